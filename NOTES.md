@@ -1,0 +1,40 @@
+# Notes
+
+## Open questions
+- **Does a mistake that's reported late hold a line back from retirement?** The brief only rules out
+  mistakes in a line's last ten runs. Here a report also starts the count again from when it was
+  linked, even if it names an older delivery or none, since that's the safer reading.
+- **Does a catch count if its run is never completed?** Here it does, from the moment it's marked.
+  A catch that stops a delivery is the most useful kind. A "fine" only counts in a completed run.
+- **Who fixes the maximum length?** Here the owner does, from 3 to 30 lines, on creating the
+  checklist. It can't be changed afterward.
+- **Is a reworded line the same line?** Here it is, and keeps its record. For a different check, the
+  owner retires the line and adds another.
+
+## Rules that always hold
+Who may see and do what:
+- A **visitor** can only sign in, create an account or reset a password.
+- **Anyone with an account** can create a checklist, and is then its owner. With a team's link they
+  can see its owner's name and ask to join, and nothing more.
+- A **member** sees all of their team's checklist. They start, mark, complete and call off runs,
+  report mistakes, correct or withdraw their own reports, and can leave.
+- The **owner** is a member who also changes the lines, lets people in and removes them, corrects
+  anyone's catch or report, and can hand the checklist to another member.
+- **Staff and admins** look after accounts. That gives them no way into a checklist.
+
+The rules:
+1. Nobody outside a team sees or changes its lines, runs or mistakes.
+2. Only the owner changes the checklist or who is on its team, though a member can leave.
+3. A checklist never has more lines than its maximum, and the maximum never changes.
+4. A run starts with the checklist's lines, and keeps them, in the same words and order, whatever
+   the owner does meanwhile.
+5. A run is only completed once every line is marked. A run that has ended never changes.
+6. No line or run is ever deleted.
+7. Nobody marks a line, or reports a mistake, in someone else's name.
+8. Only the person who recorded a catch or reported a mistake, or the owner, can change it.
+9. Every mistake is linked to one of its checklist's lines, or to a gap. If it names a run, that's a
+   completed run of the same checklist.
+10. A line is suggested for retirement only if it has been in ten completed runs, and the last ten
+    have no catches and no linked mistakes. Nothing is retired unless the owner says so.
+
+## Other rules
