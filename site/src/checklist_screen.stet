@@ -1,0 +1,47 @@
+// A checklist's first screen.
+import editing { Draft }
+import icons { Icon }
+import widgets/dialog
+import ../../src/checklists { Summary }
+import ./layout { ChecklistLayout }
+import ./parts { Field, FormButtons }
+
+view ChecklistScreen(id: Text) at "/checklists/{id}" in ChecklistLayout {
+  live checklist = await Server.checklists.summary(id)
+  var is_renaming = false
+
+  <title>{@checklist.name}</title>
+  <header>
+    <hgroup>
+      <h1>{@checklist.name}</h1>
+      <p>"Owned by {@checklist.owner_name}. Run it before every delivery."</p>
+    </hgroup>
+    if @checklist.is_owner {
+      <button class="ghost" on.click={@is_renaming = true}>
+        <Icon name={icons.pencil}/>"Rename"
+      </button>
+    }
+  </header>
+  if @is_renaming {
+    <RenameDialog checklist={@checklist} on.close={@is_renaming = false}/>
+  }
+}
+
+view RenameDialog(checklist: Summary, on.close) {
+  var draft = Draft.of(checklist.name)
+
+  <dialog.Dialog aria-label="Rename the checklist" on.close={on.close()}>
+    <form
+      edits={edit @draft}
+      key={checklist.id}
+      on.submit={
+        await Server.checklists.rename(checklist.id, form)
+        on.close()
+      }
+    >
+      <h2>"Rename the checklist"</h2>
+      <Field label="Name" value={edit @draft} required autofocus/>
+      <FormButtons submit="Save" on.cancel={on.close()}/>
+    </form>
+  </dialog.Dialog>
+}

@@ -1,0 +1,64 @@
+// The checklists that someone is on, and the form that creates one.
+import icons { Icon }
+import router
+import widgets/dialog
+import ../../share/limits { largest_maximum, smallest_maximum }
+import ../../src/checklists { Summary }
+import ./layout { HomeLayout }
+import ./parts { EmptyState, Field, FormButtons }
+
+view HomeScreen() at "/" in HomeLayout {
+  live mine = await Server.checklists.mine()
+  var is_creating = false
+
+  <title>"Your checklists"</title>
+  <header>
+    <h1>"Your checklists"</h1>
+    <button class="primary" on.click={@is_creating = true}>
+      <Icon name={icons.plus}/>"New checklist"
+    </button>
+  </header>
+  if @mine.is_empty() {
+    <EmptyState title="You have no checklists yet">
+      "Create one for your team to run before each delivery. To join someone else's, ask its owner for the link on their Team screen."
+    </EmptyState>
+  }
+  <div class="tiles">
+    for checklist in @mine { <ChecklistTile checklist={checklist}/> }
+  </div>
+  if @is_creating { <NewChecklistDialog on.close={@is_creating = false}/> }
+}
+
+view ChecklistTile(checklist: Summary) {
+  live owner = if checklist.is_owner { "you" } else { checklist.owner_name }
+
+  <a class="card stack tile" href="/checklists/{checklist.id}" aria-label={checklist.name}>
+    <hgroup>
+      <h2>{checklist.name}</h2>
+      <p>"Owned by {@owner} · {checklist.team_size.with_noun("person", "people")}"</p>
+    </hgroup>
+  </a>
+}
+
+view NewChecklistDialog(on.close) {
+  <dialog.Dialog aria-label="Create a checklist" on.close={on.close()}>
+    <form
+      on.submit={
+        id = await Server.checklists.create(form)
+        router.push("/checklists/{id}")
+      }
+    >
+      <h2>"Create a checklist"</h2>
+      <Field label="Name" name="name" placeholder="Before an order ships" required autofocus/>
+      <Field
+        label="Maximum length"
+        hint="From {smallest_maximum} to {largest_maximum} lines. It can't be changed later, so once the list is full, a new line has to replace an old one."
+        name="max_lines"
+        type="number"
+        value="10"
+        required
+      />
+      <FormButtons submit="Create checklist" on.cancel={on.close()}/>
+    </form>
+  </dialog.Dialog>
+}

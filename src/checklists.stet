@@ -1,0 +1,63 @@
+// Creating, finding and renaming checklists.
+import calls { Edit }
+import server/backend { Tx, User }
+import ./access
+import ./account { name_of }
+import ./saved/checklist { Checklist, ChecklistName, MaxLines }
+import ./saved/team { Team }
+import ./state { State }
+
+pub data Summary {
+  key id: Text,
+  name: ChecklistName,
+  owner_name: Text,
+  is_owner: Bool,
+  team_size: Int,
+  max_lines: Int,
+}
+
+fn summarize(db: State, user: User, id: Str) -> Summary {
+  me = access.member(db, user, id)
+  checklist = me.checklist(db)
+  Summary {
+    id,
+    name: checklist.name,
+    owner_name: name_of(db, me.team.owner),
+    is_owner: me.is_owner(),
+    team_size: me.team.size(),
+    max_lines: checklist.max_lines,
+  }
+}
+
+export query mine(user: User, db: State) -> List<Summary> {
+  access.checklist_ids(db, user).map(id => summarize(db, user, id))
+}
+
+export query summary(user: User, db: State, id: Text) -> Summary { summarize(db, user, id) }
+
+export mutation create(
+  user: User,
+  edit db: State,
+  edit tx: Tx,
+  name: ChecklistName,
+  max_lines: MaxLines,
+) -> Text {
+  id = tx.new_id()
+  if db.checklists.has(id) { panic("an id is never given out twice") }
+  db.teams.insert(id, Team { owner: user.id })
+  access.owner(db, user, id).save_checklist(edit db, Checklist { name, max_lines })
+  id
+}
+
+export mutation rename(
+  user: User,
+  edit db: State,
+  id: Text,
+  name: Edit<ChecklistName>,
+) -> ChecklistName {
+  me = access.owner(db, user, id)
+  var checklist = me.checklist(db)
+  checklist.name = name.over(checklist.name)
+  me.save_checklist(edit db, checklist)
+  checklist.name
+}

@@ -1,0 +1,58 @@
+import test_tabs { css, open_tab }
+import server/scenarios { anonymous }
+import ./account { join_by_form, joined, signed_in }
+import ./main { play }
+
+with scenarios
+
+test "someone joins, creates a checklist and finds it on their first screen" with test_tabs {
+  play(() => {
+    tab = open_tab("/")
+    join_by_form(tab, "Ann")
+    expect tab.is_visible("You have no checklists yet")
+    tab.click("New checklist")
+    tab.type("Name", "Print orders")
+    tab.type("Maximum length", "31")
+    tab.click("Create checklist")
+    expect tab.is_visible("Choose a number from 3 to 30.")
+
+    tab.type("Maximum length", "8")
+    tab.click("Create checklist")
+    expect tab.texts(css("h1")) == ["Print orders"]
+    tab.visit("/")
+    expect tab.texts(css(".tile h2")) == ["Print orders"]
+  })
+}
+
+test "the owner renames a checklist" with test_tabs {
+  play(() => {
+    ann = joined("Ann")
+    tab = ann.open_tab("/checklists/{ann.send(Server.checklists.create("Orders", 5))}")
+    tab.click("Rename")
+    tab.type("Name", "Rush orders")
+    tab.click("Save")
+    expect tab.texts(css("h1")) == ["Rush orders"]
+  })
+}
+
+test "neither a stranger nor the site's admin can see or rename a checklist" {
+  play(() => {
+    id = joined("Ann").send(Server.checklists.create("Orders", 5))
+    expect anonymous().send(Server.checklists.summary(id)) fails e and e.kind is :signed_out
+    for outsider in [joined("Mal"), signed_in("admin")] {
+      expect outsider.send(Server.checklists.mine()).is_empty()
+      expect outsider.send(Server.checklists.summary(id)) fails e and e.kind is :not_found
+      expect outsider.send(Server.checklists.rename(id, Edit.of("Orders", "Mine"))) fails e
+        and e.kind is :not_found
+    }
+  })
+}
+
+test "signing out clears every tab" with test_tabs {
+  play(() => {
+    tab = open_tab("/")
+    join_by_form(tab, "Ann")
+    open_tab("/").click("Sign out")
+    expect tab.is_visible("Sign in") and not tab.is_visible("Your checklists")
+  })
+}

@@ -1,0 +1,32 @@
+// What each rule in state.stet means. Each compares the State before a change with the one after.
+import server/private_rows { Private }
+import ./state { State }
+
+// Anyone can start a team of their own.
+pub fn owner_changes_team(before: State, after: State, user_id: Str) -> Bool {
+  after.teams.all_changes(before.teams, (_, old_team, new_team) => {
+    team = new_team else return false
+    previous = old_team else return team.owner == user_id and team.members.is_empty()
+    previous.owner == user_id
+  })
+}
+
+pub fn owner_changes_checklist(before: State, after: State, user_id: Str) -> Bool {
+  after.checklists.all_changes(before.checklists, (id, _, _) => is_owner(after, id, user_id))
+}
+
+pub fn maximum_is_fixed(before: State, after: State) -> Bool {
+  after.checklists.all_changes(before.checklists, (id, old_row, new_row) => {
+    previous = opened(id, old_row) else return true
+    opened(id, new_row)?.max_lines == previous.max_lines
+  })
+}
+
+fn is_owner(db: State, checklist_id: Str, user_id: Str) -> Bool {
+  db.teams.get(checklist_id) is some(team) and team.owner == user_id
+}
+
+fn opened<T: Copy + Owned>(checklist_id: Str, row: Private<T>?) -> T? {
+  stored = try row
+  copy try stored.read(private_rows.read_as(checklist_id))
+}
