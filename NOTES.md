@@ -38,3 +38,5 @@ The rules:
     have no catches and no linked mistakes. Nothing is retired unless the owner says so.
 
 ## Other rules
+- What someone marked or reported stays, under their name, after they leave a team.
+- The owner can't leave until they've handed the checklist over.

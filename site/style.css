@@ -16,6 +16,7 @@ h1, h2, h3, p, li, dialog { overflow-wrap: anywhere }
 .account-links > a { display: flex; align-items: center; gap: .5rem; min-width: 0; color: inherit; text-decoration: none }
 .account-links > a > span:last-child { max-width: 8rem; overflow: hidden; text-overflow: ellipsis; white-space: nowrap }
 .message-page { justify-items: center; align-items: center; max-width: 34rem; margin: 14vh auto; padding: 1rem; text-align: center }
+.message-page > svg { width: 2.5rem; height: 2.5rem; color: var(--primary-text) }
 
 /* Cards that are links */
 .tiles { display: grid; grid-template-columns: repeat(auto-fill, minmax(min(19rem, 100%), 1fr)); gap: 1rem }

@@ -4,7 +4,7 @@ import calls
 import server/backend { User }
 import server/private_rows { Private, Reader }
 import ./saved/checklist { Checklist }
-import ./saved/team { Team }
+import ./saved/team { JoinRequest, Team }
 import ./state { State }
 
 // Someone who is on a checklist's team. Only `member` can make one, and it opens no other
@@ -45,6 +45,25 @@ pub fn Member.checklist_id(self) -> Str { @reader.owner }
 fn Member.open<T: Copy + Owned>(self, row: Private<T>?) -> T? {
   stored = try row
   copy try stored.read(@reader)
+}
+
+// ## Joining
+
+// A team's link has its checklist's id, which can't be guessed. It only lets someone ask to join.
+pub fn team_behind_link(db: State, checklist_id: Str) -> Team {
+  db.teams.get(checklist_id)
+    else fail calls.not_found("That link doesn't lead to a team. Check that you have all of it.")
+}
+
+pub fn save_request(edit db: State, user: User, checklist_id: Str, take request: JoinRequest) {
+  db.requests.put((checklist_id, user.id), Private(checklist_id, request))
+}
+
+// Gives each applicant's id and request. These have email addresses, so only the owner gets any.
+pub fn Member.requests(self, db: State) -> List<(Text, JoinRequest)> {
+  if not @is_owner() { return [] }
+  rows = db.requests.all().under(@checklist_id()).to_list()
+  rows.filter_map(((key, row)) => some((copy key.1, copy try row.read(@reader))))
 }
 
 // ## The checklist

@@ -5,6 +5,8 @@ import ./account { joined, signed_in }
 import ./main { play }
 import ./people { invited }
 import ./checklists
+import ./helpers { Shop }
+import ./teams
 
 // This fails if a user can see or change what's another's, or use what's only for staff. It finds
 // each export by itself. If the app is meant to share
@@ -14,6 +16,10 @@ test "each route keeps users apart" with scenarios {
   access_test.run(play, set_up_users, [
     :shared("/_calls/account/join"),
     :shared("/_calls/reset/*"),
+
+    // Whoever has a team's link may ask to join it.
+    :shared_input("POST /_calls/teams/invitation", "id"),
+    :shared_input("POST /_calls/teams/ask_to_join", "id"),
   ])
 }
 
@@ -45,14 +51,19 @@ const only_for_admins = """
 fn set_up_users(name: Str) -> Customer {
   (user, signed_out, admin) = (joined(name), joined("old-{name}"), signed_in("admin"))
   expect signed_out.post("/_calls/sign_out", "").status() == 204
-  ((clerk, _), (leaver, leaver_id)) =
-    (invited("clerk-{name}", :staff), invited("left-{name}", :staff))
-  _ = user.send(Server.checklists.create("{name} orders", 5))
+  (clerk, _) = invited("clerk-{name}", :staff)
+  id = user.send(Server.checklists.create("{name} orders", 9))
+  shop = Shop { id, ann: user, bo: joined("mate-{name}") }
+  shop.let_in(shop.bo)
+  shop.ann.send(Server.teams.hand_over(id, shop.id_of("mate-{name}")))
+  shop.bo.send(Server.teams.hand_over(id, shop.id_of(name)))
+  shop.new_member("quit-{name}").send(Server.teams.leave(id))
+  leaver = shop.new_member("left-{name}")
   Customer {
-    people: [user],
-    staff: [copy admin, copy clerk],  // They may see every user's data.
+    people: [shop.ann, shop.bo],
+    staff: [copy admin, copy clerk],
     staff_only: ["/_calls/people/*"],
     refused: [(signed_out, "/_calls/account/my_name"), (clerk, only_for_admins)],
-    leavers: [(leaver, admin.new_call(Server.people.set_disabled(leaver_id, true)))],
+    leavers: [(leaver, shop.ann.new_call(Server.teams.remove(id, shop.id_of("left-{name}"))))],
   }
 }

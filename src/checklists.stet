@@ -13,6 +13,7 @@ pub data Summary {
   owner_name: Text,
   is_owner: Bool,
   team_size: Int,
+  waiting: Int,
   max_lines: Int,
 }
 
@@ -25,6 +26,7 @@ fn summarize(db: State, user: User, id: Str) -> Summary {
     owner_name: name_of(db, me.team.owner),
     is_owner: me.is_owner(),
     team_size: me.team.size(),
+    waiting: me.requests(db).size,
     max_lines: checklist.max_lines,
   }
 }

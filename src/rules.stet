@@ -2,12 +2,20 @@
 import server/private_rows { Private }
 import ./state { State }
 
-// Anyone can start a team of their own.
+// Anyone can start a team of their own, and a member can leave one.
 pub fn owner_changes_team(before: State, after: State, user_id: Str) -> Bool {
   after.teams.all_changes(before.teams, (_, old_team, new_team) => {
     team = new_team else return false
     previous = old_team else return team.owner == user_id and team.members.is_empty()
-    previous.owner == user_id
+    previous.owner == user_id or team == previous.without(user_id)
+  })
+}
+
+// All that an owner can do to someone's request is remove it, by answering.
+pub fn requests_are_own(before: State, after: State, user_id: Str) -> Bool {
+  after.requests.all_changes(before.requests, (key, _, new_row) => {
+    (id, person) = key
+    person == user_id or (new_row is none and is_owner(before, id, user_id))
   })
 }
 

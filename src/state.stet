@@ -7,7 +7,7 @@ import server/store
 import ./roles { Role }
 import ./rules
 import ./saved/checklist { Checklist }
-import ./saved/team { Team }
+import ./saved/team { JoinRequest, Team }
 
 // A form shows the message that follows each `where`.
 pub type UserName = Text
@@ -21,6 +21,9 @@ pub type State {
   // These are by checklist id.
   pub teams: store.Table<Text, Team, store.InMemory, TeamIndexes> = store.Table(),
   pub checklists: store.Table<Text, Private<Checklist>> = store.Table(),
+
+  // By checklist id, and then user id.
+  pub requests: store.Table<(Text, Text), Private<JoinRequest>> = store.Table(),
 }
 
 pub State is store.Tables
@@ -56,7 +59,7 @@ pub State is saved_state.Stored {
   // nothing is saved. `stet prove` shows that no mutation can break one that's `proved`.
   fn rules(before: State, after: State, edit tx: saved_state.Tx) {
     // A new table won't compile until it's listed here. Give it a rule, or write `name: _`.
-    State { names, teams: _, checklists: _ } = after
+    State { names, teams: _, checklists: _, requests: _ } = after
 
     only_own_name = names.all_changes(before.names, (member_id, _, _) => member_id == tx.user_id)
     tx.guard_rule(
@@ -78,5 +81,11 @@ pub State is saved_state.Stored {
 
     maximum = tx.keeps_rule("a maximum length is fixed", rules.maximum_is_fixed(before, after))
     proved require maximum
+
+    requests = tx.keeps_rule(
+      "people make their own requests",
+      rules.requests_are_own(before, after, tx.user_id),
+    )
+    proved require requests
   }
 }

@@ -41,6 +41,19 @@ test "only the owner changes a team" {
   expect broken_by("di", db => db.teams.put("new", Team { owner: "ann" })) == rule
 }
 
+test "a member can leave, but can't take anyone with them" {
+  expect broken_by("bo", db => db.teams.put("c", Team { owner: "ann", members: ["cy"] })) is none
+  expect broken_by("bo", db => db.teams.put("c", Team { owner: "ann" }))
+    == "only the owner changes a team"
+}
+
+test "people make their own requests" {
+  request = Private("c", JoinRequest { email: "di@example.com", at: Moment.epoch() })
+  expect broken_by("di", db => db.requests.put(("c", "di"), request)) is none
+  expect broken_by("ann", db => db.requests.put(("c", "di"), request))
+    == "people make their own requests"
+}
+
 test "only the owner changes a checklist" {
   rule = "only the owner changes a checklist"
   renamed = Checklist { ..orders, name: "Rush orders" }

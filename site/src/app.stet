@@ -8,6 +8,8 @@ import ./home_screen
 import ./people_screen
 import ./reset_screens
 import ./welcome { Welcome }
+import ./join_screen
+import ./team_screen
 
 const config = site.Config {}
 

@@ -57,6 +57,12 @@ pub view ChecklistLayout(id: Text, children: view()) at "/checklists/{id}" in La
         <a href="/checklists/{id}" aria-current={if @section == "" { "page" }}>
           <Icon name={icons.list_checks}/>"Checklist"
         </a>
+        <a href="/checklists/{id}/team" aria-current={if @section == "team" { "page" }}>
+          <Icon name={icons.users}/>"Team"
+          if @checklist.waiting > 0 {
+            <span class="badge primary" data-tip="Asking to join">"{@checklist.waiting}"</span>
+          }
+        </a>
       </nav>
       <AccountLinks name={@name}/>
     </header>

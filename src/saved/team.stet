@@ -4,3 +4,10 @@ pub data Team { owner: Text, members: List<Text> = [] }
 pub fn Team.includes(self, user_id: Str) -> Bool { @owner == user_id or @members.has(user_id) }
 
 pub fn Team.size(self) -> Int { @members.size + 1 }
+
+pub fn Team.without(self, user_id: Str) -> Team {
+  Team { owner: @owner, members: @members.filter(member => member != user_id) }
+}
+
+// Anyone can choose any name, so the owner is also shown the address, which has been confirmed.
+pub data JoinRequest { email: Text, at: Moment }
