@@ -40,3 +40,5 @@ The rules:
 ## Other rules
 - What someone marked or reported stays, under their name, after they leave a team.
 - The owner can't leave until they've handed the checklist over.
+- No two of a checklist's lines have the same words, even if one is retired.
+- A line that's added or brought back goes at the end of the list.

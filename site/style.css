@@ -23,6 +23,11 @@ h1, h2, h3, p, li, dialog { overflow-wrap: anywhere }
 .tile { color: inherit; text-decoration: none }
 .tile:hover { border-color: var(--ring) }
 
+/* A line, or anything else that has a title and small print */
+.words { display: grid; flex: 1; justify-items: start; gap: .1rem; min-width: 0 }
+.line-text { color: inherit; font-weight: 500; text-decoration: none }
+a.line-text:hover { text-decoration: underline }
+
 /* Signing in */
 .sign-in { width: 100%; max-width: 24rem; margin-inline: auto }
 .signed-out { visibility: hidden }

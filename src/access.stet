@@ -3,7 +3,7 @@
 import calls
 import server/backend { User }
 import server/private_rows { Private, Reader }
-import ./saved/checklist { Checklist }
+import ./saved/checklist { Checklist, Line }
 import ./saved/team { JoinRequest, Team }
 import ./state { State }
 
@@ -47,6 +47,10 @@ fn Member.open<T: Copy + Owned>(self, row: Private<T>?) -> T? {
   copy try stored.read(@reader)
 }
 
+fn Member.open_all<T: Copy + Owned>(self, rows: [Private<T>]) -> List<T> {
+  rows.filter_map(row => copy row.read(@reader))
+}
+
 // ## Joining
 
 // A team's link has its checklist's id, which can't be guessed. It only lets someone ask to join.
@@ -74,4 +78,20 @@ pub fn Member.checklist(self, db: State) -> Checklist {
 
 pub fn Member.save_checklist(self, edit db: State, take checklist: Checklist) {
   db.checklists.put(@checklist_id(), Private(@checklist_id(), checklist))
+}
+
+// ## Lines
+
+pub fn Member.line(self, db: State, id: Int) -> Line {
+  @open(db.lines.get((@checklist_id(), id)))
+    else fail calls.not_found("This checklist has no such line.")
+}
+
+// This includes the retired ones.
+pub fn Member.lines(self, db: State) -> List<Line> {
+  @open_all(db.lines.all().under(@checklist_id()).values())
+}
+
+pub fn Member.save_line(self, edit db: State, line: Line) {
+  db.lines.put((@checklist_id(), line.id), Private(@checklist_id(), line))
 }

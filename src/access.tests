@@ -59,6 +59,8 @@ fn set_up_users(name: Str) -> Customer {
   shop.bo.send(Server.teams.hand_over(id, shop.id_of(name)))
   shop.new_member("quit-{name}").send(Server.teams.leave(id))
   leaver = shop.new_member("left-{name}")
+  shop.retire(shop.add_line("{name} paper"))
+  _ = shop.add_line("{name} spelling")
   Customer {
     people: [shop.ann, shop.bo],
     staff: [copy admin, copy clerk],

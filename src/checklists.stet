@@ -14,6 +14,7 @@ pub data Summary {
   is_owner: Bool,
   team_size: Int,
   waiting: Int,
+  line_count: Int,
   max_lines: Int,
 }
 
@@ -27,6 +28,7 @@ fn summarize(db: State, user: User, id: Str) -> Summary {
     is_owner: me.is_owner(),
     team_size: me.team.size(),
     waiting: me.requests(db).size,
+    line_count: checklist.line_ids.size,
     max_lines: checklist.max_lines,
   }
 }

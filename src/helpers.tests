@@ -5,6 +5,8 @@ import server/scenarios { TestClient }
 import ./account { joined }
 import ./checklists
 import ./teams
+import ./lines
+import ./saved/checklist { Wording }
 
 // A print shop's checklist. Ann owns it, and Bo is on its team.
 pub data Shop { id: Text, ann: TestClient, bo: TestClient }
@@ -34,6 +36,24 @@ pub fn Shop.id_of(self, name: Str) -> Text {
 
 // Opens one of the checklist's screens, such as "/team".
 pub fn Shop.open(self, person: TestClient, screen: Str = "") -> BrowserTab {
-  address: Text = "/checklists/{@id}{screen}"
-  person.open_tab(address)
+  person.open_tab("/checklists/{@id}{screen}")
 }
+
+// ## Lines
+
+// These are the ids of the lines that `new_shop` starts with. It has room for one more.
+pub const spelling = 1
+pub const quantity = 2
+pub const address = 3
+
+pub fn new_shop() -> Shop {
+  shop = empty_shop()
+  for text in ["Spelling", "Quantity", "Address"] { _ = shop.add_line(text) }
+  shop
+}
+
+pub fn Shop.add_line(self, text: Str) -> Int { @ann.send(Server.lines.add(@id, Wording { text })) }
+
+pub fn Shop.retire(self, line_id: Int) { @ann.send(Server.lines.retire(@id, line_id)) }
+
+pub fn Shop.line_ids(self) -> List<Int> { @bo.send(Server.lines.current(@id)).map(line => line.id) }

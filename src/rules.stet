@@ -21,6 +21,7 @@ pub fn requests_are_own(before: State, after: State, user_id: Str) -> Bool {
 
 pub fn owner_changes_checklist(before: State, after: State, user_id: Str) -> Bool {
   after.checklists.all_changes(before.checklists, (id, _, _) => is_owner(after, id, user_id))
+    and after.lines.all_changes(before.lines, (key, _, _) => is_owner(after, key.0, user_id))
 }
 
 pub fn maximum_is_fixed(before: State, after: State) -> Bool {
@@ -28,6 +29,18 @@ pub fn maximum_is_fixed(before: State, after: State) -> Bool {
     previous = opened(id, old_row) else return true
     opened(id, new_row)?.max_lines == previous.max_lines
   })
+}
+
+pub fn stays_within_maximum(before: State, after: State) -> Bool {
+  after.checklists.all_changes(before.checklists, (id, old_row, new_row) => {
+    checklist = opened(id, new_row) else return true
+    has_grown = checklist.line_ids.size > (opened(id, old_row)?.line_ids.size else 0)
+    not has_grown or checklist.line_ids.size <= checklist.max_lines
+  })
+}
+
+pub fn lines_are_kept(before: State, after: State) -> Bool {
+  after.lines.all_changes(before.lines, (_, _, new_row) => new_row is not none)
 }
 
 fn is_owner(db: State, checklist_id: Str, user_id: Str) -> Bool {

@@ -6,7 +6,7 @@ import server/saved_state
 import server/store
 import ./roles { Role }
 import ./rules
-import ./saved/checklist { Checklist }
+import ./saved/checklist { Checklist, Line }
 import ./saved/team { JoinRequest, Team }
 
 // A form shows the message that follows each `where`.
@@ -24,6 +24,9 @@ pub type State {
 
   // By checklist id, and then user id.
   pub requests: store.Table<(Text, Text), Private<JoinRequest>> = store.Table(),
+
+  // These are by checklist id, and then the row's own id or number.
+  pub lines: store.Table<(Text, Int), Private<Line>> = store.Table(),
 }
 
 pub State is store.Tables
@@ -59,7 +62,7 @@ pub State is saved_state.Stored {
   // nothing is saved. `stet prove` shows that no mutation can break one that's `proved`.
   fn rules(before: State, after: State, edit tx: saved_state.Tx) {
     // A new table won't compile until it's listed here. Give it a rule, or write `name: _`.
-    State { names, teams: _, checklists: _, requests: _ } = after
+    State { names, teams: _, checklists: _, requests: _, lines: _ } = after
 
     only_own_name = names.all_changes(before.names, (member_id, _, _) => member_id == tx.user_id)
     tx.guard_rule(
@@ -87,5 +90,14 @@ pub State is saved_state.Stored {
       rules.requests_are_own(before, after, tx.user_id),
     )
     proved require requests
+
+    length = tx.keeps_rule(
+      "a checklist never outgrows its maximum",
+      rules.stays_within_maximum(before, after),
+    )
+    proved require length
+
+    lines = tx.keeps_rule("no line is deleted", rules.lines_are_kept(before, after))
+    proved require lines
   }
 }

@@ -1,15 +1,18 @@
 // These tests break each rule in `State.rules` on purpose. The mutations never do, so nothing else
 // would notice if a rule were weakened or removed.
+import ./saved/checklist { Wording }
 
 // Ann owns the checklist "c", and Bo and Cy are on its team.
 fn sample() -> State {
   var db = State {}
   db.teams.put("c", Team { owner: "ann", members: ["bo", "cy"] })
   put_checklist(edit db, orders)
+  db.lines.put(("c", 1), Private("c", spelling))
   db
 }
 
-const orders = Checklist { name: "Orders", max_lines: 3 }
+const orders = Checklist { name: "Orders", max_lines: 3, line_ids: [1] }
+const spelling = Line { id: 1, wording: Wording { text: "Spelling" }, since: Moment.epoch() }
 
 fn put_checklist(edit db: State, checklist: Checklist) {
   db.checklists.put("c", Private("c", checklist))
@@ -59,6 +62,10 @@ test "only the owner changes a checklist" {
   renamed = Checklist { ..orders, name: "Rush orders" }
   expect broken_by("ann", db => put_checklist(edit db, renamed)) is none
   expect broken_by(each("bo", "di"), db => put_checklist(edit db, renamed)) == rule
+
+  reworded = Private("c", Line { ..spelling, wording: Wording { text: "Names" } })
+  expect broken_by("ann", db => db.lines.put(("c", 1), reworded)) is none
+  expect broken_by("bo", db => db.lines.put(("c", 1), reworded)) == rule
 }
 
 test "a maximum length is fixed" {
@@ -66,4 +73,17 @@ test "a maximum length is fixed" {
   expect broken_by("ann", db => put_checklist(edit db, Checklist { ..orders, max_lines: 4 }))
     == rule
   expect broken_by("ann", db => db.checklists.remove("c")) == rule
+}
+
+test "a checklist never outgrows its maximum" {
+  expect broken_by("ann", db => put_checklist(edit db, Checklist { ..orders, line_ids: [1, 2, 3] }))
+    is none
+  expect broken_by("ann", db => put_checklist(edit db, Checklist {
+    ..orders,
+    line_ids: [1, 2, 3, 4],
+  })) == "a checklist never outgrows its maximum"
+}
+
+test "no line is deleted" {
+  expect broken_by("ann", db => db.lines.remove(("c", 1))) == "no line is deleted"
 }

@@ -5,9 +5,12 @@ import widgets/dialog
 import ../../src/checklists { Summary }
 import ./layout { ChecklistLayout }
 import ./parts { Field, FormButtons }
+import ../../src/lines
+import ./line_list { LineList }
 
 view ChecklistScreen(id: Text) at "/checklists/{id}" in ChecklistLayout {
   live checklist = await Server.checklists.summary(id)
+  live listed = await Server.lines.current(id)
   var is_renaming = false
 
   <title>{@checklist.name}</title>
@@ -22,6 +25,7 @@ view ChecklistScreen(id: Text) at "/checklists/{id}" in ChecklistLayout {
       </button>
     }
   </header>
+  <section><LineList checklist={@checklist} listed={@listed}/></section>
   if @is_renaming {
     <RenameDialog checklist={@checklist} on.close={@is_renaming = false}/>
   }

@@ -6,6 +6,7 @@ import ../../share/limits { largest_maximum, smallest_maximum }
 import ../../src/checklists { Summary }
 import ./layout { HomeLayout }
 import ./parts { EmptyState, Field, FormButtons }
+import ./capacity { Capacity }
 
 view HomeScreen() at "/" in HomeLayout {
   live mine = await Server.checklists.mine()
@@ -37,6 +38,7 @@ view ChecklistTile(checklist: Summary) {
       <h2>{checklist.name}</h2>
       <p>"Owned by {@owner} · {checklist.team_size.with_noun("person", "people")}"</p>
     </hgroup>
+    <Capacity taken={checklist.line_count} maximum={checklist.max_lines}/>
   </a>
 }
 

@@ -1,5 +1,7 @@
 // A checklist, as it's saved. A form shows the message that follows each `where`.
+import calls
 import ../../share/limits { largest_maximum, smallest_maximum }
+import ../../share/order
 
 pub type ChecklistName = Text
   where not it.is_blank() and it.char_count() <= 60, "Enter a name of up to 60 characters."
@@ -7,4 +9,45 @@ pub type ChecklistName = Text
 pub type MaxLines = Int
   where smallest_maximum <= it <= largest_maximum, "Choose a number from 3 to 30."
 
-pub data Checklist { name: ChecklistName, max_lines: MaxLines }
+pub type LineText = Text
+  where not it.is_blank() and it.char_count() <= 120, "Say what to check, in up to 120 characters."
+
+pub type Hint = Text where it.char_count() <= 240, "Keep this to 240 characters."
+
+pub data Wording { text: LineText, hint: Hint = "" }
+
+// A checklist numbers its lines from 1, and never deletes one.
+pub data Line {
+  id: Int,
+  wording: Wording,
+  since: Moment,  // when it last went on the list, or came off it
+}
+
+// `line_ids` has the lines that are on the list, in order. All of its other lines are retired.
+pub data Checklist { name: ChecklistName, max_lines: MaxLines, line_ids: List<Int> = [] }
+
+pub fn Checklist.add(edit self, line_id: Int) {
+  // A line is only turned away if the list is full, or has it already.
+  claim succeeds == ((old @line_ids).size < @max_lines and not (old @line_ids).has(line_id))
+
+  if @line_ids.has(line_id) { fail calls.invalid("That line is already on the list.") }
+  if @line_ids.size >= @max_lines {
+    fail calls.invalid("The checklist is full, at {@max_lines} lines. Retire one to make room.")
+  }
+
+  @line_ids.push(line_id)
+}
+
+pub fn Checklist.remove(edit self, line_id: Int) {
+  @check_has(line_id)
+  @line_ids.retain(other => other != line_id)
+}
+
+pub fn Checklist.move(edit self, line_id: Int, before: Int?) {
+  @check_has(line_id)
+  @line_ids = order.moved(@line_ids, line_id, before)
+}
+
+pub fn Checklist.check_has(self, line_id: Int) {
+  if not @line_ids.has(line_id) { fail calls.invalid("That line has been retired.") }
+}

@@ -1,0 +1,53 @@
+// The owner's forms for adding a line and rewording one.
+import editing { Draft }
+import widgets/dialog
+import ../../src/lines
+import ../../src/saved/checklist { Wording }
+import ./parts { Field, FormButtons }
+
+pub view AddLineDialog(id: Text, on.close) {
+  <dialog.Dialog aria-label="New line" on.close={on.close()}>
+    <form
+      on.submit={
+        _ = await Server.lines.add(id, form)
+        on.close()
+      }
+    >
+      <h2>"New line"</h2>
+      <Field
+        label="What to check"
+        name="text"
+        placeholder="The address matches the order"
+        required
+        autofocus
+      />
+      <Field label="How to check it (optional)" name="hint"/>
+      <FormButtons submit="Add to the list" on.cancel={on.close()}/>
+    </form>
+  </dialog.Dialog>
+}
+
+pub view RewordDialog(id: Text, line_id: Int, wording: Wording, on.close) {
+  var draft = Draft.of(wording)
+
+  <dialog.Dialog aria-label="Reword this line" on.close={on.close()}>
+    <form
+      edits={edit @draft}
+      key={line_id}
+      on.submit={
+        await Server.lines.reword(id, line_id, form)
+        on.close()
+      }
+    >
+      <hgroup>
+        <h2>"Reword this line"</h2>
+        <p>
+          "It keeps its record, so for a different check, add a new line. Runs that have started keep the old words."
+        </p>
+      </hgroup>
+      <Field label="What to check" value={edit @draft.text} required autofocus/>
+      <Field label="How to check it (optional)" value={edit @draft.hint}/>
+      <FormButtons submit="Save" on.cancel={on.close()}/>
+    </form>
+  </dialog.Dialog>
+}

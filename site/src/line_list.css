@@ -1,0 +1,1 @@
+.line { display: flex; flex: 1; align-items: center; gap: .75rem; min-width: 0; min-height: 2.25rem }

@@ -1,0 +1,108 @@
+// The lines that are on a checklist now. Its owner can add, move, reword and retire them here.
+import icons { Icon }
+import extra/sortable { Sortable }
+import widgets/dialog
+import widgets/menus
+import ../../share/order
+import ../../src/checklists { Summary }
+import ../../src/lines { ListedLine }
+import ./capacity { Capacity }
+import ./line_dialogs { AddLineDialog, RewordDialog }
+import ./parts { EmptyState }
+
+pub view LineList(checklist: Summary, listed: List<ListedLine>) {
+  var is_adding = false
+  live is_full = listed.size >= checklist.max_lines
+
+  <header>
+    <h2>"Lines"</h2>
+    <Capacity taken={listed.size} maximum={checklist.max_lines}/>
+  </header>
+  if listed.is_empty() {
+    <EmptyState title="Nothing to check yet">
+      if checklist.is_owner {
+        "Start with the mistakes that have cost you most."
+      } else {
+        "{checklist.owner_name} hasn't put any lines on the list."
+      }
+    </EmptyState>
+  } else if checklist.is_owner {
+    <SortableLines id={checklist.id} listed={listed}/>
+  } else {
+    <ul class="list lines">
+      for line in listed {
+        <li><LineRow id={checklist.id} line={line} is_owner={false}/></li>
+      }
+    </ul>
+  }
+  if checklist.is_owner {
+    <div class="row">
+      <button disabled={@is_full} on.click={@is_adding = true}>
+        <Icon name={icons.plus}/>"Add a line"
+      </button>
+      if @is_full {
+        <small class="muted">"The list is full. Retire a line to make room."</small>
+      }
+    </div>
+  }
+  if @is_adding {
+    <AddLineDialog id={checklist.id} on.close={@is_adding = false}/>
+  }
+}
+
+view SortableLines(id: Text, listed: List<ListedLine>) {
+  // A line stays where it was dropped while its move is being saved.
+  live shown = {
+    var ids = listed.map(line => line.id)
+    for call in Server.lines.move.pending {
+      ids = order.moved(ids, call.args.line_id, call.args.before)
+    }
+
+    ids.filter_map(line_id => copy listed.first_where(line => line.id == line_id))
+  }
+
+  <Sortable
+    class="lines"
+    label="Lines"
+    items={@shown}
+    id={line => line.id}
+    name={line => line.wording.text}
+    on.move={Server.lines.move(id, value.id, value.before)}
+  >
+    view row(line) { <LineRow id={id} line={line} is_owner={true}/> }
+  </Sortable>
+}
+
+view LineRow(id: Text, line: ListedLine, is_owner: Bool) {
+  var is_rewording = false
+
+  action retire() {
+    skip if running
+
+    if await dialog.confirm("Retire “{line.wording.text}”?", accept: "Retire it") {
+      await Server.lines.retire(id, line.id)
+    }
+  }
+
+  <div class="line">
+    <div class="words">
+      <span class="line-text">{line.wording.text}</span>
+      if not line.wording.hint.is_blank() { <small class="muted">{line.wording.hint}</small> }
+    </div>
+    if is_owner {
+      <menus.Menu class="ghost icon" aria-label="Actions for {line.wording.text}">
+        view label() { <Icon name={icons.ellipsis}/> }
+        <menus.MenuItem on.click={@is_rewording = true}>"Reword"</menus.MenuItem>
+        <menus.MenuItem on.click={retire()}>"Retire"</menus.MenuItem>
+      </menus.Menu>
+    }
+  </div>
+  if @is_rewording {
+    <RewordDialog
+      id={id}
+      line_id={line.id}
+      wording={line.wording}
+      on.close={@is_rewording = false}
+    />
+  }
+}

@@ -1,0 +1,85 @@
+// A checklist's lines, and the owner's changes to them.
+import calls { Edit }
+import unicode
+import server/backend { Tx, User }
+import ./access { Member }
+import ./saved/checklist { Line, Wording }
+import ./state { State }
+
+pub data ListedLine { key id: Int, wording: Wording }
+
+export query current(user: User, db: State, id: Text) -> List<ListedLine> {
+  me = access.member(db, user, id)
+  me.checklist(db).line_ids
+    .map(line_id => ListedLine { id: line_id, wording: me.line(db, line_id).wording })
+}
+
+export mutation add(user: User, edit db: State, edit tx: Tx, id: Text, wording: Wording) -> Int {
+  me = access.owner(db, user, id)
+  line = Line { id: db.lines.count_under(id) + 1, wording, since: tx.now }
+  check_not_repeated(db, me, line)
+  put_on_list(edit db, me, line)
+  line.id
+}
+
+export mutation reword(
+  user: User,
+  edit db: State,
+  id: Text,
+  line_id: Int,
+  wording: Edit<Wording>,
+) -> Wording {
+  me = access.owner(db, user, id)
+  var line = me.line(db, line_id)
+  line.wording = wording.over(line.wording)
+  check_not_repeated(db, me, line)
+  me.save_line(edit db, line)
+  line.wording
+}
+
+// Puts a line just before another, or else last.
+export mutation move(user: User, edit db: State, id: Text, line_id: Int, before: Int?) {
+  me = access.owner(db, user, id)
+  var checklist = me.checklist(db)
+  checklist.move(line_id, before)
+  me.save_checklist(edit db, checklist)
+}
+
+export mutation retire(user: User, edit db: State, edit tx: Tx, id: Text, line_id: Int) {
+  me = access.owner(db, user, id)
+  var line = me.line(db, line_id), checklist = me.checklist(db)
+  checklist.remove(line_id)
+  line.since = tx.now
+  me.save_checklist(edit db, checklist)
+  me.save_line(edit db, line)
+}
+
+export mutation restore(user: User, edit db: State, edit tx: Tx, id: Text, line_id: Int) {
+  me = access.owner(db, user, id)
+  var line = me.line(db, line_id)
+  line.since = tx.now
+  put_on_list(edit db, me, line)
+}
+
+fn put_on_list(edit db: State, me: Member, line: Line) {
+  var checklist = me.checklist(db)
+  checklist.add(line.id)
+  me.save_checklist(edit db, checklist)
+  me.save_line(edit db, line)
+}
+
+// A second copy of a line would split its record in two.
+fn check_not_repeated(db: State, me: Member, line: Line) {
+  words = unicode.name_key(line.wording.text)
+  lines = me.lines(db)
+  twin = lines.first_where(
+    other => other.id != line.id and unicode.name_key(other.wording.text) == words
+  ) else return
+  message = if me.checklist(db).line_ids.has(twin.id) {
+    "Another line already says that."
+  } else {
+    "A retired line says that. Bring it back instead, and it keeps its record."
+  }
+
+  fail calls.invalid(message, field: "text")
+}

@@ -1,0 +1,124 @@
+import tasks
+import test_tabs { BrowserTab, css }
+import server/scenarios { wait }
+import ./helpers { address, empty_shop, new_shop, quantity, spelling }
+import ./main { play }
+import ./checklists
+
+with scenarios
+
+fn shown_lines(tab: BrowserTab) -> List<Text> { tab.texts(css(".lines .line-text")) }
+
+test "the owner fills the list, and then has to retire a line to make room" with test_tabs {
+  play(() => {
+    shop = empty_shop(max_lines: 3)
+    tab = shop.open(shop.ann)
+    for text in ["Spelling", "Quantity", "Address"] {
+      tab.click("Add a line")
+      tab.type("What to check", text)
+      tab.click("Add to the list")
+    }
+
+    expect tab.is_visible("3 of 3 lines") and tab.is_disabled("Add a line")
+    tab.click("Actions for Quantity")
+    tab.click("Retire")
+    tab.click("Retire it")
+    expect shown_lines(tab) == ["Spelling", "Address"] and tab.is_enabled("Add a line")
+    expect tab.count(css(".slot")) == 3 and tab.count(css(".slot.taken")) == 2
+  })
+}
+
+test "the owner rewords a line, and a member has no buttons to" with test_tabs {
+  play(() => {
+    shop = new_shop()
+    ann = shop.open(shop.ann)
+    ann.click("Actions for Spelling")
+    ann.click("Reword")
+    ann.type("What to check", "Names")
+    ann.type("How to check it (optional)", "Read them aloud")
+    ann.click("Save")
+
+    bo = shop.open(shop.bo)
+    expect shown_lines(bo) == ["Names", "Quantity", "Address"] and bo.is_visible("Read them aloud")
+    expect not bo.is_visible(each("Add a line", "Actions for Names", "Rename"))
+  })
+}
+
+test "the owner moves a line with the keys" with test_tabs {
+  play(() => {
+    shop = new_shop()
+    tab = shop.open(shop.ann)
+    tab.focus("Move Spelling")
+    for key in ["space", "down", "space"] { tab.press(key) }
+    tab.reload()
+    expect shown_lines(tab) == ["Quantity", "Spelling", "Address"]
+    shop.ann.send(Server.lines.move(shop.id, quantity, none))
+    expect shop.line_ids() == [spelling, address, quantity]
+  })
+}
+
+test "the server refuses a member each of the owner's changes" {
+  play(() => {
+    shop = new_shop()
+    (id, bo, wording) = (copy shop.id, copy shop.bo, Wording { text: "Spelling" })
+    shop.retire(address)
+    expect bo.send(Server.lines.add(id, wording)) fails e and e.kind is :forbidden
+    expect bo.send(Server.lines.reword(id, spelling, Edit.of(wording, wording))) fails e
+      and e.kind is :forbidden
+    expect bo.send(Server.lines.move(id, spelling, none)) fails e and e.kind is :forbidden
+    expect bo.send(Server.lines.retire(id, spelling)) fails e and e.kind is :forbidden
+    expect bo.send(Server.lines.restore(id, address)) fails e and e.kind is :forbidden
+    expect bo.send(Server.checklists.rename(id, Edit.of("Print orders", "Mine"))) fails e
+      and e.kind is :forbidden
+  })
+}
+
+test "of three lines that race for the last place, one gets it" {
+  play(() => {
+    shop = new_shop()
+    replies = tasks.map_index(3, i => shop.ann.post_call(Server.lines.add(shop.id, Wording {
+      text: "Line {i}",
+    })))
+
+    expect replies.count(reply => reply.status() == 200) == 1
+    expect shop.line_ids().size == 4
+  })
+}
+
+test "a retired line only comes back once, and only if there's room" {
+  play(() => {
+    shop = new_shop()
+    restoring = Server.lines.restore(shop.id, spelling)
+    shop.retire(spelling)
+    (paper, ink) = (shop.add_line("Paper"), shop.add_line("Ink"))
+    expect shop.ann.send(restoring) fails e
+      and e.message == "The checklist is full, at 4 lines. Retire one to make room."
+    shop.retire(paper)
+    expect shop.retire(paper) fails e and e.message == "That line has been retired."
+    shop.ann.send(restoring)
+    expect shop.ann.send(restoring) fails e and e.message == "That line is already on the list."
+    expect shop.line_ids() == [quantity, address, ink, spelling]
+  })
+}
+
+test "no two lines say the same thing" {
+  play(() => {
+    shop = new_shop()
+    expect shop.add_line(" spelling") fails e and e.message == "Another line already says that."
+    shop.retire(spelling)
+    expect shop.add_line("Spelling") fails e and e.message.contains("Bring it back instead")
+  })
+}
+
+test "a line is added once, whatever the network does" with test_tabs {
+  play(() => {
+    shop = empty_shop()
+    tab = shop.open(shop.ann)
+    tab.click("Add a line")
+    tab.type("What to check", "Paper")
+    tab.set_network(each(:lost_request(1), :lost_reply(1), :repeat(5s)))
+    tab.click("Add to the list")
+    wait(45s)
+    expect shown_lines(tab) == ["Paper"] and not tab.is_visible("Add to the list")
+  })
+}
