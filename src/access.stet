@@ -6,6 +6,7 @@ import server/private_rows { Private, Reader }
 import ./saved/checklist { Checklist, Line }
 import ./saved/team { JoinRequest, Team }
 import ./state { State }
+import ./saved/run { Mark, Run }
 
 // Someone who is on a checklist's team. Only `member` can make one, and it opens no other
 // checklist's rows.
@@ -94,4 +95,31 @@ pub fn Member.lines(self, db: State) -> List<Line> {
 
 pub fn Member.save_line(self, edit db: State, line: Line) {
   db.lines.put((@checklist_id(), line.id), Private(@checklist_id(), line))
+}
+
+// ## Runs
+
+pub fn Member.run(self, db: State, number: Int) -> Run {
+  @open(db.runs.get((@checklist_id(), number)))
+    else fail calls.not_found("This checklist has no such run.")
+}
+
+pub fn Member.open_runs(self, db: State) -> List<Run> {
+  @open_all(db.runs.all_with_key(it => it.open, @checklist_id()).values())
+}
+
+pub fn Member.ended_run_count(self, db: State) -> Int {
+  db.runs.all_by(it => it.ended).under(@checklist_id()).count()
+}
+
+pub fn Member.may_undo(self, mark: Mark) -> Bool {
+  not mark.is_catch or mark.stamp.by == @id or @is_owner()
+}
+
+pub fn Member.add_run(self, edit db: State, run: Run) {
+  db.runs.insert((@checklist_id(), run.number), Private(@checklist_id(), run))
+}
+
+pub fn Member.save_run(self, edit db: State, number: Int, take run: Run) {
+  db.runs.put((@checklist_id(), number), Private(@checklist_id(), run))
 }

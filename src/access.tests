@@ -1,3 +1,4 @@
+import calls { Edit }
 import server/access_test { Customer }
 import server/scenarios { anonymous }
 import server/two_worlds
@@ -7,6 +8,8 @@ import ./people { invited }
 import ./checklists
 import ./helpers { Shop }
 import ./teams
+import ./lines
+import ./saved/checklist { Wording }
 
 // This fails if a user can see or change what's another's, or use what's only for staff. It finds
 // each export by itself. If the app is meant to share
@@ -60,7 +63,11 @@ fn set_up_users(name: Str) -> Customer {
   shop.new_member("quit-{name}").send(Server.teams.leave(id))
   leaver = shop.new_member("left-{name}")
   shop.retire(shop.add_line("{name} paper"))
-  _ = shop.add_line("{name} spelling")
+  line_id = shop.add_line("{name} ink")
+  rewording = Edit.of(Wording { text: "{name} ink" }, Wording { text: "{name} spelling" })
+  _ = shop.ann.send(Server.lines.reword(id, line_id, rewording))
+  shop.finish(shop.start_run("{name} menus"), caught: [line_id])
+  shop.tick(shop.start_run("{name} posters"), line_id)
   Customer {
     people: [shop.ann, shop.bo],
     staff: [copy admin, copy clerk],

@@ -1,5 +1,5 @@
 // What the scenes share.
-import calls { ExportCall }
+import calls { Seen }
 import test_tabs { BrowserTab }
 import server/scenarios { TestClient }
 import ./account { joined }
@@ -7,6 +7,8 @@ import ./checklists
 import ./teams
 import ./lines
 import ./saved/checklist { Wording }
+import ./running
+import ./runs { RunSheet }
 
 // A print shop's checklist. Ann owns it, and Bo is on its team.
 pub data Shop { id: Text, ann: TestClient, bo: TestClient }
@@ -57,3 +59,34 @@ pub fn Shop.add_line(self, text: Str) -> Int { @ann.send(Server.lines.add(@id, W
 pub fn Shop.retire(self, line_id: Int) { @ann.send(Server.lines.retire(@id, line_id)) }
 
 pub fn Shop.line_ids(self) -> List<Int> { @bo.send(Server.lines.current(@id)).map(line => line.id) }
+
+// ## Runs, which Bo makes
+
+pub fn Shop.start_run(self, delivery: Str) -> Int { @bo.send(Server.running.start(@id, delivery)) }
+
+pub fn Shop.sheet(self, number: Int) -> RunSheet { @bo.send(Server.runs.sheet(@id, number)) }
+
+pub fn Shop.tick(self, number: Int, line_id: Int) {
+  @bo.send(Server.running.mark_fine(@id, number, line_id))
+}
+
+pub fn Shop.complete(self, number: Int, caught: List<Int>) {
+  @bo.send(Server.running.complete(@id, number, Seen.of(caught)))
+}
+
+// Marks every line of a run, and completes it.
+pub fn Shop.finish(self, number: Int, caught: List<Int> = []) {
+  for check in @sheet(number).checks {
+    if caught.has(check.line_id) {
+      @bo.send(Server.running.mark_caught(@id, number, check.line_id, "Problem in run {number}"))
+    } else {
+      @tick(number, check.line_id)
+    }
+  }
+
+  @complete(number, caught)
+}
+
+pub fn Shop.deliver(self, times: Int = 1, caught: List<Int> = []) {
+  for _ in 0..times { @finish(@start_run("Flyers"), caught) }
+}

@@ -40,7 +40,7 @@ test "the owner rewords a line, and a member has no buttons to" with test_tabs {
 
     bo = shop.open(shop.bo)
     expect shown_lines(bo) == ["Names", "Quantity", "Address"] and bo.is_visible("Read them aloud")
-    expect not bo.is_visible(each("Add a line", "Actions for Names", "Rename"))
+    for button in ["Add a line", "Actions for Names", "Rename"] { expect not bo.is_visible(button) }
   })
 }
 

@@ -9,6 +9,8 @@ import ./reset
 import ./state { database }
 import ./teams
 import ./lines
+import ./running
+import ./runs
 
 // To keep one user from filling the server, add `calls_per_tenant` (`stet doc OVERLOAD`).
 pub fn config() -> http.Config {
@@ -25,6 +27,8 @@ pub fn add(edit router: backend.Router) {
   reset.add_routes(edit router)
   teams.add_routes(edit router)
   lines.add_routes(edit router)
+  running.add_routes(edit router)
+  runs.add_routes(edit router)
   backend.add_sign_out(edit router, database)
   router.background(() => account_mail.send_codes(database))
   router.background(() => account_mail.send_links(database))

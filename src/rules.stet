@@ -2,6 +2,8 @@
 import server/private_rows { Private }
 import ./state { State }
 
+// ## Teams
+
 // Anyone can start a team of their own, and a member can leave one.
 pub fn owner_changes_team(before: State, after: State, user_id: Str) -> Bool {
   after.teams.all_changes(before.teams, (_, old_team, new_team) => {
@@ -19,6 +21,8 @@ pub fn requests_are_own(before: State, after: State, user_id: Str) -> Bool {
   })
 }
 
+// ## Checklists
+
 pub fn owner_changes_checklist(before: State, after: State, user_id: Str) -> Bool {
   after.checklists.all_changes(before.checklists, (id, _, _) => is_owner(after, id, user_id))
     and after.lines.all_changes(before.lines, (key, _, _) => is_owner(after, key.0, user_id))
@@ -31,6 +35,7 @@ pub fn maximum_is_fixed(before: State, after: State) -> Bool {
   })
 }
 
+// A list starts from nothing and its maximum is fixed, so it's enough to test each time it grows.
 pub fn stays_within_maximum(before: State, after: State) -> Bool {
   after.checklists.all_changes(before.checklists, (id, old_row, new_row) => {
     checklist = opened(id, new_row) else return true
@@ -41,6 +46,70 @@ pub fn stays_within_maximum(before: State, after: State) -> Bool {
 
 pub fn lines_are_kept(before: State, after: State) -> Bool {
   after.lines.all_changes(before.lines, (_, _, new_row) => new_row is not none)
+}
+
+// ## Runs
+
+pub fn team_keeps_records(before: State, after: State, user_id: Str) -> Bool {
+  after.runs.all_changes(before.runs, (key, _, _) => is_on_team(before, key.0, user_id))
+}
+
+pub fn runs_start_with_list(before: State, after: State) -> Bool {
+  after.runs.all_changes(before.runs, (key, old_row, new_row) => {
+    if old_row is not none { return true }
+    id = key.0
+    run = opened(id, new_row) else return false
+    checklist = opened(id, before.checklists.get(id)) else return false
+    run.lines.map(line => line.id) == checklist.line_ids
+      and run.lines.all(
+        line => opened(id, before.lines.get((id, line.id)))?.wording == line.wording
+      )
+  })
+}
+
+// This also stops a run from being deleted.
+pub fn runs_keep_lines(before: State, after: State) -> Bool {
+  after.runs.all_changes(before.runs, (key, old_row, new_row) => {
+    previous = opened(key.0, old_row) else return true
+    opened(key.0, new_row) is some(run) and run.lines == previous.lines
+  })
+}
+
+pub fn completed_runs_are_marked(before: State, after: State) -> Bool {
+  after.runs.all_changes(before.runs, (key, _, new_row) => {
+    run = opened(key.0, new_row) else return true
+    not run.is_completed() or run.lines.all(line => run.marks.has(line.id))
+  })
+}
+
+pub fn ended_runs_are_fixed(before: State, after: State) -> Bool {
+  after.runs.all_changes(before.runs, (key, old_row, _) => opened(key.0, old_row)?.ending is none)
+}
+
+pub fn marks_are_signed(before: State, after: State, user_id: Str) -> Bool {
+  after.runs.all_changes(before.runs, (key, old_row, new_row) => {
+    run = opened(key.0, new_row) else return true
+    previous = opened(key.0, old_row) else return run.marks.size == 0
+    run.marks.all(
+      (line_id, mark) => mark.stamp.by == user_id or previous.marks.get(line_id) == mark
+    )
+  })
+}
+
+pub fn catches_are_safe(before: State, after: State, user_id: Str) -> Bool {
+  after.runs.all_changes(before.runs, (key, old_row, new_row) => {
+    previous = opened(key.0, old_row) else return true
+    run = opened(key.0, new_row) else return false
+    is_owner(before, key.0, user_id) or previous.marks.all((line_id, mark) => {
+      not mark.is_catch or mark.stamp.by == user_id or run.marks.get(line_id) == mark
+    })
+  })
+}
+
+// ## Helpers
+
+fn is_on_team(db: State, checklist_id: Str, user_id: Str) -> Bool {
+  db.teams.get(checklist_id) is some(team) and team.includes(user_id)
 }
 
 fn is_owner(db: State, checklist_id: Str, user_id: Str) -> Bool {

@@ -8,6 +8,7 @@ import ./roles { Role }
 import ./rules
 import ./saved/checklist { Checklist, Line }
 import ./saved/team { JoinRequest, Team }
+import ./saved/run { Run }
 
 // A form shows the message that follows each `where`.
 pub type UserName = Text
@@ -27,6 +28,7 @@ pub type State {
 
   // These are by checklist id, and then the row's own id or number.
   pub lines: store.Table<(Text, Int), Private<Line>> = store.Table(),
+  pub runs: store.Table<(Text, Int), Private<Run>, store.InMemory, RunIndexes> = store.Table(),
 }
 
 pub State is store.Tables
@@ -37,6 +39,18 @@ pub TeamIndexes is store.Indexes<Text, Team> {
   fn add_keys(edit self, _checklist_id: Text, team: Team) {
     @person.add(team.owner)
     for member in team.members { @person.add(member) }
+  }
+}
+
+// Both are by checklist id, and `ended` is then in the order that the runs ended.
+pub data RunIndexes { open: store.Index<Text>, ended: store.Index<(Text, Int)> }
+
+pub RunIndexes is store.Indexes<(Text, Int), Private<Run>> {
+  fn add_keys(edit self, key: (Text, Int), row: Private<Run>) {
+    match row.read_for_index(@ended).ending?.place {
+      some(place) => @ended.add_unique((key.0, place))
+      none => @open.add(key.0)
+    }
   }
 }
 
@@ -62,7 +76,7 @@ pub State is saved_state.Stored {
   // nothing is saved. `stet prove` shows that no mutation can break one that's `proved`.
   fn rules(before: State, after: State, edit tx: saved_state.Tx) {
     // A new table won't compile until it's listed here. Give it a rule, or write `name: _`.
-    State { names, teams: _, checklists: _, requests: _, lines: _ } = after
+    State { names, teams: _, checklists: _, requests: _, lines: _, runs: _ } = after
 
     only_own_name = names.all_changes(before.names, (member_id, _, _) => member_id == tx.user_id)
     tx.guard_rule(
@@ -99,5 +113,42 @@ pub State is saved_state.Stored {
 
     lines = tx.keeps_rule("no line is deleted", rules.lines_are_kept(before, after))
     proved require lines
+
+    team_only = tx.keeps_rule(
+      "only the team records anything",
+      rules.team_keeps_records(before, after, tx.user_id),
+    )
+    proved require team_only
+
+    run_start = tx.keeps_rule(
+      "a run starts with the checklist's lines",
+      rules.runs_start_with_list(before, after),
+    )
+    proved require run_start
+
+    run_lines = tx.keeps_rule("a run keeps its lines", rules.runs_keep_lines(before, after))
+    proved require run_lines
+
+    completion = tx.keeps_rule(
+      "a completed run has every line marked",
+      rules.completed_runs_are_marked(before, after),
+    )
+    proved require completion
+
+    endings =
+      tx.keeps_rule("a run that has ended never changes", rules.ended_runs_are_fixed(before, after))
+    proved require endings
+
+    marks = tx.keeps_rule(
+      "nobody marks a line in someone else's name",
+      rules.marks_are_signed(before, after, tx.user_id),
+    )
+    proved require marks
+
+    catches = tx.keeps_rule(
+      "only its author or the owner undoes a catch",
+      rules.catches_are_safe(before, after, tx.user_id),
+    )
+    proved require catches
   }
 }

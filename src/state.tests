@@ -1,13 +1,16 @@
 // These tests break each rule in `State.rules` on purpose. The mutations never do, so nothing else
 // would notice if a rule were weakened or removed.
 import ./saved/checklist { Wording }
+import ./saved/run { Ending, Mark, RunLine, Stamp }
 
-// Ann owns the checklist "c", and Bo and Cy are on its team.
+// Ann owns the checklist "c", and Bo and Cy are on its team. Run 1 is open, and 2 is completed.
 fn sample() -> State {
   var db = State {}
   db.teams.put("c", Team { owner: "ann", members: ["bo", "cy"] })
   put_checklist(edit db, orders)
   db.lines.put(("c", 1), Private("c", spelling))
+  put_run(edit db, open_run())
+  put_run(edit db, Run { ..open_run(), number: 2, ending: completion(1) })
   db
 }
 
@@ -86,4 +89,66 @@ test "a checklist never outgrows its maximum" {
 
 test "no line is deleted" {
   expect broken_by("ann", db => db.lines.remove(("c", 1))) == "no line is deleted"
+}
+
+// ## Runs
+
+fn by(user_id: Str) -> Stamp { Stamp { by: user_id, at: Moment.epoch() } }
+
+fn completion(place: Int) -> Ending { Ending { is_completed: true, place, stamp: by("bo") } }
+
+fn new_run(number: Int) -> Run {
+  Run {
+    number,
+    delivery: "Menus",
+    started: by("bo"),
+    lines: [RunLine { id: 1, wording: spelling.wording }],
+  }
+}
+
+fn marked_run(mark: Mark) -> Run {
+  var run = new_run(1)
+  run.marks[1] = mark
+  run
+}
+
+fn open_run() -> Run { marked_run(Mark { is_catch: true, stamp: by("bo") }) }
+
+fn put_run(edit db: State, run: Run) { db.runs.put(("c", run.number), Private("c", run)) }
+
+test "only the team starts a run, and only with the checklist's lines" {
+  expect broken_by("bo", db => put_run(edit db, new_run(3))) is none
+  expect broken_by("di", db => put_run(edit db, new_run(3))) == "only the team records anything"
+
+  var other = new_run(3)
+  if each(true, false) { other.lines.clear() } else { other.lines[0].wording.text = "Names" }
+  expect broken_by("bo", db => put_run(edit db, other)) == "a run starts with the checklist's lines"
+}
+
+test "a run keeps its lines" {
+  var reworded = open_run()
+  reworded.lines[0].wording.text = "Names"
+  expect broken_by("ann", db => put_run(edit db, reworded)) == "a run keeps its lines"
+  expect broken_by("ann", db => db.runs.remove(("c", 1))) == "a run keeps its lines"
+}
+
+test "a completed run has every line marked, and never changes" {
+  expect broken_by("bo", db => put_run(edit db, Run { ..open_run(), ending: completion(2) }))
+    is none
+  expect broken_by("bo", db => put_run(edit db, Run { ..new_run(1), ending: completion(2) }))
+    == "a completed run has every line marked"
+  expect broken_by("ann", db => put_run(edit db, Run { ..open_run(), number: 2 }))
+    == "a run that has ended never changes"
+}
+
+test "nobody marks a line in someone else's name" {
+  forged = marked_run(Mark { is_catch: false, stamp: by("cy") })
+  expect broken_by("bo", db => put_run(edit db, forged))
+    == "nobody marks a line in someone else's name"
+}
+
+test "only its author or the owner undoes a catch" {
+  expect broken_by(each("ann", "bo"), db => put_run(edit db, new_run(1))) is none
+  expect broken_by("cy", db => put_run(edit db, new_run(1)))
+    == "only its author or the owner undoes a catch"
 }

@@ -1,0 +1,134 @@
+// These call the server directly, as anyone could. runs.tests goes through the page.
+import calls { Edit }
+import tasks
+import server/scenarios { kill }
+import ./helpers { address, empty_shop, new_shop, quantity, spelling }
+import ./lines
+import ./main { play }
+import ./saved/checklist { Wording }
+
+with scenarios
+
+test "a run keeps its lines through each kind of edit, and the next run has the new ones" {
+  play(() => {
+    shop = new_shop()
+    number = shop.start_run("Menus")
+    paper = shop.add_line("Paper")
+    shop.retire(quantity)
+    shop.ann.send(Server.lines.move(shop.id, address, spelling))
+    rewording = Edit.of(Wording { text: "Spelling" }, Wording { text: "Names" })
+    _ = shop.ann.send(Server.lines.reword(shop.id, spelling, rewording))
+
+    expect shop.sheet(number).checks.map(check => check.wording.text)
+      == ["Spelling", "Quantity", "Address"]
+    expect shop.tick(number, paper) fails e and e.message == "That line isn't in this run."
+    shop.finish(number, caught: [quantity])
+    expect shop.sheet(number).summary.status is :completed
+
+    next = shop.sheet(shop.start_run("Posters"))
+    expect next.checks.map(check => check.wording.text) == ["Address", "Names", "Paper"]
+  })
+}
+
+test "a run needs lines, and a delivery that isn't being checked already" {
+  play(() => {
+    shop = empty_shop()
+    expect shop.start_run("Menus") fails e and e.message == "The checklist has no lines to run."
+    _ = shop.add_line("Paper")
+    number = shop.start_run("Menus")
+    expect shop.ann.send(Server.running.start(shop.id, "menus ")) fails e
+      and e.message == "Bo has already started a run for that delivery."
+    shop.finish(number)
+    expect shop.start_run("Menus") == 2
+  })
+}
+
+test "a run isn't completed with a line unmarked, or a catch unseen" {
+  play(() => {
+    shop = new_shop()
+    number = shop.start_run("Menus")
+    for line_id in [spelling, quantity] { shop.tick(number, line_id) }
+    expect shop.complete(number, []) fails e
+      and e.message == "Mark every line before you complete the run."
+    shop.ann.send(Server.running.mark_caught(shop.id, number, address, "Old postcode"))
+    expect shop.complete(number, []) fails e and e.message.contains("catches have just changed")
+    shop.complete(number, [address])
+  })
+}
+
+test "nothing changes a run that has ended" {
+  play(() => {
+    shop = new_shop()
+    number = shop.start_run("Menus")
+    shop.tick(number, spelling)
+    calling_off = Server.running.call_off(shop.id, number)
+    how = each("completed", "called off")
+    if how == "completed" { shop.finish(number) } else { shop.bo.send(calling_off) }
+
+    refusal: Text = "This run has been {how}, so it can't be changed."
+    mark = copy shop.sheet(number).checks[0].mark else never
+    expect shop.ann.send(Server.running.mark_caught(shop.id, number, spelling, "")) fails e
+      and e.message == refusal
+    expect shop.ann.send(Server.running.unmark(shop.id, number, Seen.of(mark))) fails e
+      and e.message == refusal
+    expect shop.ann.send(calling_off) fails e and e.message == refusal
+    expect shop.complete(number, []) fails e and e.message == refusal
+  })
+}
+
+test "if one person ticks a line as another catches something on it, the catch stands" {
+  play(() => {
+    shop = new_shop()
+    number = shop.start_run("Menus")
+    catcher = each(0, 1)
+    _ = tasks.map_index(2, i => if i == catcher {
+      shop.bo.post_call(Server.running.mark_caught(shop.id, number, spelling, "Typo"))
+    } else {
+      shop.ann.post_call(Server.running.mark_fine(shop.id, number, spelling))
+    })
+
+    expect shop.sheet(number).checks[0].mark?.note == "Typo"
+  })
+}
+
+test "a catch is only undone by its author or the owner, and only once they've seen it" {
+  play(() => {
+    shop = new_shop()
+    (cy, number) = (shop.new_member("Cy"), shop.start_run("Menus"))
+    shop.tick(number, spelling)
+    tick = copy shop.sheet(number).checks[0].mark else never
+    shop.bo.send(Server.running.mark_caught(shop.id, number, spelling, "Typo"))
+    expect shop.ann.send(Server.running.unmark(shop.id, number, Seen.of(tick))) fails e
+      and e.code == "changed_elsewhere"
+
+    undoing =
+      Server.running.unmark(shop.id, number, Seen.of(shop.sheet(number).checks[0].mark else never))
+    expect not cy.send(Server.runs.sheet(shop.id, number)).checks[0].may_undo
+    expect cy.send(undoing) fails e and e.kind is :forbidden
+    if each(true, false) { shop.ann.send(undoing) } else { shop.bo.send(undoing) }
+    expect shop.sheet(number).checks[0].mark is none
+  })
+}
+
+test "a run is started once, even if the server crashes or its disk fails" {
+  play(() => {
+    shop = new_shop()
+    same_call = shop.bo.with_header("idempotency-key", "first-run")
+    starting = Server.running.start(shop.id, "Menus")
+    _ = simulate(() => same_call.post_call(starting))
+    expect same_call.send(starting) == 1
+    expect shop.bo.send(Server.runs.under_way(shop.id)).size == 1
+  })
+}
+
+test "a run carries on after a restart" {
+  play(() => {
+    shop = new_shop()
+    number = shop.start_run("Menus")
+    shop.bo.send(Server.running.mark_caught(shop.id, number, spelling, "Typo"))
+    before = shop.sheet(number)
+    kill()
+    scenarios.start([])
+    expect shop.sheet(number) == before
+  })
+}

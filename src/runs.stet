@@ -1,0 +1,88 @@
+// What the page is told about runs. running.stet changes them.
+import server/backend { User }
+import ./access { Member }
+import ./account { name_of }
+import ./saved/checklist { Wording }
+import ./saved/run { Mark, Run, Stamp }
+import ./state { State }
+
+// A Stamp, with the person's name in place of their id.
+pub data Signature { name: Text, at: Moment }
+
+pub fn Signature.new(db: State, stamp: Stamp) -> Signature {
+  Signature { name: name_of(db, stamp.by), at: stamp.at }
+}
+
+pub data ShownMark { line_id: Int, is_catch: Bool, note: Text, signature: Signature }
+
+pub fn ShownMark.new(db: State, line_id: Int, mark: Mark) -> ShownMark {
+  ShownMark {
+    line_id,
+    is_catch: mark.is_catch,
+    note: mark.note,
+    signature: Signature(db, mark.stamp),
+  }
+}
+
+pub type Status = open | completed | called_off
+
+pub data RunSummary {
+  key number: Int,
+  delivery: Text,
+  status: Status,
+  started: Signature,
+  line_count: Int,
+  marked: Int,
+  catches: Int,
+}
+
+fn summarize(db: State, run: Run) -> RunSummary {
+  RunSummary {
+    number: run.number,
+    delivery: run.delivery,
+    status: status_of(run),
+    started: Signature(db, run.started),
+    line_count: run.lines.size,
+    marked: run.marks.size,
+    catches: run.catch_count(),
+  }
+}
+
+fn status_of(run: Run) -> Status {
+  ending = run.ending else return :open
+  if ending.is_completed { :completed } else { :called_off }
+}
+
+export query under_way(user: User, db: State, id: Text) -> List<RunSummary> {
+  access.member(db, user, id).open_runs(db).map(run => summarize(db, run))
+}
+
+pub data Check { key line_id: Int, wording: Wording, mark: ShownMark?, may_undo: Bool }
+
+pub data RunSheet {
+  summary: RunSummary,
+  checks: List<Check>,
+  ended: Signature?,
+  has_list_changed: Bool,
+}
+
+export query sheet(user: User, db: State, id: Text, number: Int) -> RunSheet {
+  me = access.member(db, user, id)
+  run = me.run(db, number)
+  RunSheet {
+    summary: summarize(db, run),
+    checks: run.lines.map(line => Check {
+      line_id: line.id,
+      wording: line.wording,
+      mark: run.marks.get(line.id).map(mark => ShownMark(db, line.id, mark)),
+      may_undo: run.marks.get(line.id) is some(mark) and me.may_undo(mark),
+    }),
+    ended: run.ending.map(ending => Signature(db, ending.stamp)),
+    has_list_changed: has_list_changed(db, me, run),
+  }
+}
+
+fn has_list_changed(db: State, me: Member, run: Run) -> Bool {
+  run.lines.map(line => line.id) != me.checklist(db).line_ids
+    or run.lines.any(line => line.wording != me.line(db, line.id).wording)
+}
