@@ -5,6 +5,9 @@
 
 :root { --font-heading: Charter, "Iowan Old Style", Georgia, "Liberation Serif", serif; --font-size: 15px }
 
+/* A catch is amber wherever it's drawn, and a mistake that slipped through is red. */
+:root { --catch: #f2b13d; --on-catch: #3d2800 }
+
 h1 { font-size: 2rem }
 h2 { font-size: 1.3rem }
 h1, h2, h3, p, li, dialog { overflow-wrap: anywhere }

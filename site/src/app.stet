@@ -10,6 +10,7 @@ import ./reset_screens
 import ./welcome { Welcome }
 import ./join_screen
 import ./team_screen
+import ./run_screen
 
 const config = site.Config {}
 

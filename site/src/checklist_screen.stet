@@ -7,10 +7,13 @@ import ./layout { ChecklistLayout }
 import ./parts { Field, FormButtons }
 import ../../src/lines
 import ./line_list { LineList }
+import ../../src/runs
+import ./run_parts { OpenRunTile, StartRunForm }
 
 view ChecklistScreen(id: Text) at "/checklists/{id}" in ChecklistLayout {
   live checklist = await Server.checklists.summary(id)
   live listed = await Server.lines.current(id)
+  live under_way = await Server.runs.under_way(id)
   var is_renaming = false
 
   <title>{@checklist.name}</title>
@@ -25,6 +28,15 @@ view ChecklistScreen(id: Text) at "/checklists/{id}" in ChecklistLayout {
       </button>
     }
   </header>
+  if not @listed.is_empty() { <StartRunForm id={id}/> }
+  if not @under_way.is_empty() {
+    <div class="stack">
+      <h2>"Under way"</h2>
+      <div class="tiles">
+        for run in @under_way { <OpenRunTile id={id} run={run}/> }
+      </div>
+    </div>
+  }
   <section><LineList checklist={@checklist} listed={@listed}/></section>
   if @is_renaming {
     <RenameDialog checklist={@checklist} on.close={@is_renaming = false}/>

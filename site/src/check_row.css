@@ -1,0 +1,16 @@
+.check { display: flex; flex-wrap: wrap; align-items: center; gap: .6rem .85rem; padding: .75rem 1rem; border: 1px solid var(--border); border-radius: var(--radius); background: var(--card) }
+.words { flex-basis: 15rem }
+.answer { justify-content: end; margin-inline-start: auto }
+.signed { color: var(--muted-foreground) }
+.undo:disabled { visibility: hidden }
+form { flex-basis: 100% }
+.note { flex: 1 1 16rem }
+.note input { width: 100% }
+
+.bullet { display: grid; flex: none; place-items: center; width: 2rem; height: 2rem; border: 1.5px solid var(--input); border-radius: 50%; color: var(--muted-foreground) }
+.fine .bullet, [aria-pressed=true] { border-color: var(--success-mark); background: var(--success-soft); color: var(--success) }
+
+.caught { border-color: var(--warning-mark); background: var(--warning-soft) }
+.caught .bullet { border: 0; background: var(--catch); color: var(--on-catch) }
+.caught .signed, q { color: var(--warning) }
+q { font-style: italic }

@@ -1,0 +1,99 @@
+// One line of a run, with the buttons that mark it.
+import calls { Seen }
+import icons { Icon }
+import ../../src/running
+import ../../src/runs { Check, ShownMark }
+
+pub view CheckRow(id: Text, number: Int, position: Int, check: Check, is_open: Bool) {
+  var is_describing = false
+  live text = check.wording.text
+  live is_caught = check.mark?.is_catch == true
+
+  // A tick shows at once, and goes back if the server refuses it.
+  live is_ticking = Server.running.mark_fine.pending.any(call => {
+    call.args.id == id and call.args.number == number and call.args.line_id == check.line_id
+  })
+
+  live is_fine = not @is_caught and (check.mark is not none or @is_ticking)
+
+  <li class="check" class.fine={@is_fine} class.caught={@is_caught} tabindex="-1">
+    <span class="bullet" aria-hidden="true">
+      if @is_caught {
+        <Icon name={icons.flag}/>
+      } else if @is_fine {
+        <Icon name={icons.check}/>
+      } else {
+        "{position}"
+      }
+    </span>
+    <div class="words">
+      <span class="line-text">{@text}</span>
+      if not check.wording.hint.is_blank() { <small class="muted">{check.wording.hint}</small> }
+      if check.mark is some(mark) and not mark.note.is_blank() { <q>{mark.note}</q> }
+    </div>
+    <div class="row answer">
+      if check.mark is some(mark) { <small class="signed">{describe(mark)}</small> }
+      if is_open and not @is_caught {
+        <button
+          aria-label="{@text}: fine"
+          aria-pressed={@is_fine}
+          on.click={Server.running.mark_fine(id, number, check.line_id)}
+        >
+          <Icon name={icons.check}/>"Fine"
+        </button>
+        <button
+          aria-label="{@text}: caught a problem"
+          aria-expanded={@is_describing}
+          on.click={@is_describing = true}
+        >
+          <Icon name={icons.flag}/>"Caught a problem"
+        </button>
+      }
+      if is_open { <UndoButton id={id} number={number} check={check}/> }
+    </div>
+    if @is_describing and is_open and not @is_caught {
+      <CatchForm id={id} number={number} line_id={check.line_id} on.close={@is_describing = false}/>
+    }
+  </li>
+}
+
+fn describe(mark: ShownMark) -> Text {
+  if mark.is_catch { "Caught by {mark.signature.name}" } else { "Ticked by {mark.signature.name}" }
+}
+
+// It keeps its place while there's nothing to undo, so that the other buttons never shift.
+view UndoButton(id: Text, number: Int, check: Check) {
+  <button
+    class="ghost icon undo"
+    aria-label="{check.wording.text}: undo"
+    data-tip="Undo"
+    disabled={not check.may_undo}
+    on.click={
+      if check.mark is some(mark) { await Server.running.unmark(id, number, Seen.of(mark)) }
+    }
+  >
+    <Icon name={icons.undo_2}/>
+  </button>
+}
+
+view CatchForm(id: Text, number: Int, line_id: Int, on.close) {
+  <form
+    class="row"
+    on.submit={
+      await Server.running.mark_caught(id, number, line_id, form)
+      await on.close()
+    }
+  >
+    <div class="note">
+      <input
+        name="note"
+        aria-label="What was wrong?"
+        placeholder="What was wrong? (optional)"
+        autocomplete="off"
+        autofocus
+      />
+    </div>
+    <button class="primary">"Record catch"</button>
+    <button type="button" class="ghost" on.click={on.close()}>"Cancel"</button>
+  </form>
+}

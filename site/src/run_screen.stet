@@ -1,0 +1,78 @@
+// One run. While it's open, the team marks its lines here. Afterward it's a record.
+import calls { Seen }
+import icons { Icon }
+import locale
+import widgets/dialog
+import ../../src/running
+import ../../src/runs { RunSheet }
+import ./check_row { CheckRow }
+import ./layout { ChecklistLayout }
+import ./run_parts { Progress, StatusBadge, status_label }
+
+view RunScreen(id: Text, number: Int) at "/checklists/{id}/runs/{number}" in ChecklistLayout {
+  live sheet = await Server.runs.sheet(id, number)
+  live run = @sheet.summary
+  live is_open = @run.status is :open
+
+  <title>"{@run.delivery} · Run {number}"</title>
+  <header>
+    <hgroup>
+      <h1>{@run.delivery}</h1>
+      <p class="byline">
+        "Run {number} · Started by {@run.started.name}, {locale.date_time(@run.started.at)}"
+        if @sheet.ended is some(ended) {
+          " · {status_label(@run.status)} by {ended.name}, {locale.date_time(ended.at)}"
+        }
+      </p>
+    </hgroup>
+    <StatusBadge status={@run.status}/>
+  </header>
+  <ol class="checks">
+    for i, check in @sheet.checks {
+      <CheckRow id={id} number={number} position={i + 1} check={check} is_open={@is_open}/>
+    }
+  </ol>
+
+  // This is below the lines, so that it can't push another line's button under someone's finger.
+  if @is_open and @sheet.has_list_changed {
+    <p class="alert">
+      "The checklist has been edited since this run started. The run keeps the lines it started with."
+    </p>
+  }
+  if @is_open { <SignOff id={id} sheet={@sheet}/> }
+}
+
+view SignOff(id: Text, sheet: RunSheet) {
+  live run = sheet.summary
+  live caught =
+    sheet.checks.filter(check => check.mark?.is_catch == true).map(check => check.line_id)
+
+  action complete() {
+    skip if running
+
+    await Server.running.complete(id, @run.number, Seen.of(@caught))
+  }
+
+  action call_off() {
+    skip if running
+
+    detail = "Use this if the delivery isn't going out. Any catches will still count, but the lines marked fine won't."
+    if await dialog.confirm(
+      "Call off this run?",
+      detail: detail,
+      accept: "Call it off",
+      decline: "Keep going",
+      is_destructive: true,
+    ) {
+      await Server.running.call_off(id, @run.number)
+    }
+  }
+
+  <div class="row sign-off">
+    <Progress run={@run}/>
+    <button class="ghost" on.click={call_off()}>"Call off"</button>
+    <button class="primary" disabled={@run.marked < @run.line_count} on.click={complete()}>
+      <Icon name={icons.check_check}/>"Complete run"
+    </button>
+  </div>
+}
