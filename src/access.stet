@@ -7,6 +7,7 @@ import ./saved/checklist { Checklist, Line }
 import ./saved/team { JoinRequest, Team }
 import ./state { State }
 import ./saved/run { Mark, Run }
+import ./saved/mistake { Mistake }
 
 // Someone who is on a checklist's team. Only `member` can make one, and it opens no other
 // checklist's rows.
@@ -108,6 +109,11 @@ pub fn Member.open_runs(self, db: State) -> List<Run> {
   @open_all(db.runs.all_with_key(it => it.open, @checklist_id()).values())
 }
 
+// These are in the order that they ended.
+pub fn Member.ended_runs(self, db: State) -> List<Run> {
+  @open_all(db.runs.all_by(it => it.ended).under(@checklist_id()).values())
+}
+
 pub fn Member.ended_run_count(self, db: State) -> Int {
   db.runs.all_by(it => it.ended).under(@checklist_id()).count()
 }
@@ -122,4 +128,33 @@ pub fn Member.add_run(self, edit db: State, run: Run) {
 
 pub fn Member.save_run(self, edit db: State, number: Int, take run: Run) {
   db.runs.put((@checklist_id(), number), Private(@checklist_id(), run))
+}
+
+// ## Mistakes
+
+// These are in the order that they were reported.
+pub fn Member.mistakes(self, db: State) -> List<Mistake> {
+  @open_all(db.mistakes.all().under(@checklist_id()).values())
+}
+
+pub fn Member.may_change(self, mistake: Mistake) -> Bool {
+  mistake.reported.by == @id or @is_owner()
+}
+
+pub fn Member.mistake_to_change(self, db: State, id: Str) -> Mistake {
+  mistake = @open(db.mistakes.get((@checklist_id(), id)))
+    else fail calls.not_found("That report has been withdrawn.")
+  if not @may_change(mistake) {
+    fail calls.forbidden("Only the person who reported a mistake, or the owner, can change it.")
+  }
+
+  mistake
+}
+
+pub fn Member.add_mistake(self, edit db: State, mistake: Mistake) {
+  db.mistakes.insert((@checklist_id(), mistake.id), Private(@checklist_id(), mistake))
+}
+
+pub fn Member.save_mistake(self, edit db: State, id: Str, take mistake: Mistake) {
+  db.mistakes.put((@checklist_id(), id), Private(@checklist_id(), mistake))
 }

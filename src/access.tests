@@ -10,6 +10,7 @@ import ./helpers { Shop }
 import ./teams
 import ./lines
 import ./saved/checklist { Wording }
+import ./reporting
 
 // This fails if a user can see or change what's another's, or use what's only for staff. It finds
 // each export by itself. If the app is meant to share
@@ -68,6 +69,12 @@ fn set_up_users(name: Str) -> Customer {
   _ = shop.ann.send(Server.lines.reword(id, line_id, rewording))
   shop.finish(shop.start_run("{name} menus"), caught: [line_id])
   shop.tick(shop.start_run("{name} posters"), line_id)
+  shop.report(:gap, description: "{name} smudge")
+  shop.ann.send(Server.reporting.close_gap(id, shop.mistakes()[0].id, Wording {
+    text: "{name} drying",
+  }))
+
+  shop.report(:gap, run: 1, description: "{name} tear")
   Customer {
     people: [shop.ann, shop.bo],
     staff: [copy admin, copy clerk],

@@ -9,6 +9,9 @@ import ./lines
 import ./saved/checklist { Wording }
 import ./running
 import ./runs { RunSheet }
+import ./reporting
+import ./mistakes { Report, ShownMistake }
+import ./saved/mistake { Link }
 
 // A print shop's checklist. Ann owns it, and Bo is on its team.
 pub data Shop { id: Text, ann: TestClient, bo: TestClient }
@@ -89,4 +92,18 @@ pub fn Shop.finish(self, number: Int, caught: List<Int> = []) {
 
 pub fn Shop.deliver(self, times: Int = 1, caught: List<Int> = []) {
   for _ in 0..times { @finish(@start_run("Flyers"), caught) }
+}
+
+// ## Mistakes, which Bo reports
+
+pub fn Shop.report(self, link: Link, run: Int? = none, description: Str = "A client complained") {
+  @bo.send(Server.reporting.add(@id, Report {
+    description,
+    link,
+    run: run.map(number => "{number}"),
+  }))
+}
+
+pub fn Shop.mistakes(self) -> List<ShownMistake> {
+  @bo.send(Server.mistakes.list(@id, false, 1)).items
 }

@@ -15,8 +15,12 @@ export query current(user: User, db: State, id: Text) -> List<ListedLine> {
 }
 
 export mutation add(user: User, edit db: State, edit tx: Tx, id: Text, wording: Wording) -> Int {
-  me = access.owner(db, user, id)
-  line = Line { id: db.lines.count_under(id) + 1, wording, since: tx.now }
+  add_new(edit db, access.owner(db, user, id), wording, tx.now)
+}
+
+// Returns the new line's id.
+pub fn add_new(edit db: State, me: Member, wording: Wording, now: Moment) -> Int {
+  line = Line { id: db.lines.count_under(me.checklist_id()) + 1, wording, since: now }
   check_not_repeated(db, me, line)
   put_on_list(edit db, me, line)
   line.id

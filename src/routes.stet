@@ -11,6 +11,8 @@ import ./teams
 import ./lines
 import ./running
 import ./runs
+import ./reporting
+import ./mistakes
 
 // To keep one user from filling the server, add `calls_per_tenant` (`stet doc OVERLOAD`).
 pub fn config() -> http.Config {
@@ -29,6 +31,8 @@ pub fn add(edit router: backend.Router) {
   lines.add_routes(edit router)
   running.add_routes(edit router)
   runs.add_routes(edit router)
+  reporting.add_routes(edit router)
+  mistakes.add_routes(edit router)
   backend.add_sign_out(edit router, database)
   router.background(() => account_mail.send_codes(database))
   router.background(() => account_mail.send_links(database))

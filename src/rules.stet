@@ -52,6 +52,10 @@ pub fn lines_are_kept(before: State, after: State) -> Bool {
 
 pub fn team_keeps_records(before: State, after: State, user_id: Str) -> Bool {
   after.runs.all_changes(before.runs, (key, _, _) => is_on_team(before, key.0, user_id))
+    and after.mistakes.all_changes(
+      before.mistakes,
+      (key, _, _) => is_on_team(before, key.0, user_id),
+    )
 }
 
 pub fn runs_start_with_list(before: State, after: State) -> Bool {
@@ -103,6 +107,33 @@ pub fn catches_are_safe(before: State, after: State, user_id: Str) -> Bool {
     is_owner(before, key.0, user_id) or previous.marks.all((line_id, mark) => {
       not mark.is_catch or mark.stamp.by == user_id or run.marks.get(line_id) == mark
     })
+  })
+}
+
+// ## Mistakes
+
+// A report is made in its reporter's name, and stays in it.
+pub fn reports_are_own(before: State, after: State, user_id: Str) -> Bool {
+  after.mistakes.all_changes(before.mistakes, (key, old_row, new_row) => {
+    mistake = opened(key.0, new_row)
+    previous = opened(key.0, old_row) else return mistake?.reported.by == user_id
+    (previous.reported.by == user_id or is_owner(before, key.0, user_id))
+      and (mistake is none or mistake?.reported == previous.reported)
+  })
+}
+
+// Lines and completed runs last forever, so a link only has to be tested when it's made.
+pub fn links_are_real(before: State, after: State) -> Bool {
+  after.mistakes.all_changes(before.mistakes, (key, old_row, new_row) => {
+    (id, previous) = (key.0, opened(key.0, old_row))
+    mistake = opened(id, new_row) else return true
+    if mistake.link is :line(line_id) and previous?.link != mistake.link {
+      if not after.lines.has((id, line_id)) { return false }
+    }
+
+    number = mistake.run_number else return true
+    previous?.run_number == number
+      or (opened(id, after.runs.get((id, number))) is some(run) and run.is_completed())
   })
 }
 

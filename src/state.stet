@@ -9,6 +9,7 @@ import ./rules
 import ./saved/checklist { Checklist, Line }
 import ./saved/team { JoinRequest, Team }
 import ./saved/run { Run }
+import ./saved/mistake { Mistake }
 
 // A form shows the message that follows each `where`.
 pub type UserName = Text
@@ -29,6 +30,7 @@ pub type State {
   // These are by checklist id, and then the row's own id or number.
   pub lines: store.Table<(Text, Int), Private<Line>> = store.Table(),
   pub runs: store.Table<(Text, Int), Private<Run>, store.InMemory, RunIndexes> = store.Table(),
+  pub mistakes: store.Table<(Text, Text), Private<Mistake>> = store.Table(),
 }
 
 pub State is store.Tables
@@ -76,7 +78,7 @@ pub State is saved_state.Stored {
   // nothing is saved. `stet prove` shows that no mutation can break one that's `proved`.
   fn rules(before: State, after: State, edit tx: saved_state.Tx) {
     // A new table won't compile until it's listed here. Give it a rule, or write `name: _`.
-    State { names, teams: _, checklists: _, requests: _, lines: _, runs: _ } = after
+    State { names, teams: _, checklists: _, requests: _, lines: _, runs: _, mistakes: _ } = after
 
     only_own_name = names.all_changes(before.names, (member_id, _, _) => member_id == tx.user_id)
     tx.guard_rule(
@@ -150,5 +152,17 @@ pub State is saved_state.Stored {
       rules.catches_are_safe(before, after, tx.user_id),
     )
     proved require catches
+
+    reports = tx.keeps_rule(
+      "only its reporter or the owner changes a report",
+      rules.reports_are_own(before, after, tx.user_id),
+    )
+    proved require reports
+
+    links = tx.keeps_rule(
+      "a mistake names a real line and a completed run",
+      rules.links_are_real(before, after),
+    )
+    proved require links
   }
 }

@@ -11,6 +11,7 @@ fn sample() -> State {
   db.lines.put(("c", 1), Private("c", spelling))
   put_run(edit db, open_run())
   put_run(edit db, Run { ..open_run(), number: 2, ending: completion(1) })
+  put_mistake(edit db, typo())
   db
 }
 
@@ -151,4 +152,46 @@ test "only its author or the owner undoes a catch" {
   expect broken_by(each("ann", "bo"), db => put_run(edit db, new_run(1))) is none
   expect broken_by("cy", db => put_run(edit db, new_run(1)))
     == "only its author or the owner undoes a catch"
+}
+
+// ## Mistakes
+
+fn typo() -> Mistake {
+  Mistake {
+    id: "m",
+    description: "Typo",
+    link: :line(1),
+    run_number: 2,
+    reported: by("bo"),
+    runs_before: 1,
+  }
+}
+
+fn put_mistake(edit db: State, mistake: Mistake) {
+  db.mistakes.put(("c", mistake.id), Private("c", mistake))
+}
+
+test "only the team reports mistakes" {
+  expect broken_by("di", db => put_mistake(edit db, Mistake {
+    ..typo(),
+    id: "n",
+    reported: by("di"),
+  })) == "only the team records anything"
+}
+
+test "only its reporter or the owner changes a report" {
+  rule = "only its reporter or the owner changes a report"
+  expect broken_by(each("ann", "bo"), db => db.mistakes.remove(("c", "m"))) is none
+  expect broken_by("cy", db => db.mistakes.remove(("c", "m"))) == rule
+  expect broken_by("cy", db => put_mistake(edit db, Mistake { ..typo(), link: :gap })) == rule
+  expect broken_by("ann", db => put_mistake(edit db, Mistake { ..typo(), id: "n" })) == rule
+  expect broken_by("ann", db => put_mistake(edit db, Mistake { ..typo(), reported: by("cy") }))
+    == rule
+}
+
+test "a mistake names a real line and a completed run" {
+  rule = "a mistake names a real line and a completed run"
+  expect broken_by("bo", db => put_mistake(edit db, Mistake { ..typo(), id: "n" })) is none
+  expect broken_by("bo", db => put_mistake(edit db, Mistake { ..typo(), link: :line(9) })) == rule
+  expect broken_by("bo", db => put_mistake(edit db, Mistake { ..typo(), run_number: 1 })) == rule
 }

@@ -1,0 +1,87 @@
+// Reporting a mistake that slipped through, and correcting or withdrawing the report.
+import calls { Edit, Seen }
+import server/backend { Tx, User }
+import ./access { Member }
+import ./lines
+import ./mistakes { Report }
+import ./saved/checklist { Wording }
+import ./saved/mistake { Link, Mistake }
+import ./saved/run { Stamp }
+import ./state { State }
+
+export mutation add(user: User, edit db: State, edit tx: Tx, id: Text, report: Report) {
+  me = access.member(db, user, id)
+  me.add_mistake(edit db, Mistake {
+    id: tx.new_id(),
+    description: report.description,
+    link: checked_link(db, me, report),
+    run_number: checked_run_number(db, me, report),
+    reported: Stamp { by: me.id, at: tx.now },
+    runs_before: me.ended_run_count(db),
+  })
+}
+
+export mutation correct(
+  user: User,
+  edit db: State,
+  id: Text,
+  mistake_id: Text,
+  change: Edit<Report>,
+) -> Report {
+  me = access.member(db, user, id)
+  var mistake = me.mistake_to_change(db, mistake_id)
+  report = change.over(Report(mistake))
+  (link, run_number) = (checked_link(db, me, report), checked_run_number(db, me, report))
+
+  // A new link is new evidence about a line, but mending a typo isn't.
+  if link != mistake.link or run_number != mistake.run_number {
+    mistake.runs_before = me.ended_run_count(db)
+  }
+
+  corrected = Mistake { ..mistake, description: report.description, link, run_number }
+  me.save_mistake(edit db, mistake_id, corrected)
+  Report(corrected)
+}
+
+export mutation withdraw(
+  user: User,
+  edit db: State,
+  id: Text,
+  mistake_id: Text,
+  seen: Seen<Report>,
+) {
+  mistake = access.member(db, user, id).mistake_to_change(db, mistake_id)
+  seen.check_unchanged(Report(mistake))
+  db.mistakes.remove((id, mistake_id))
+}
+
+// Adds a line for a gap, and links the mistake to it, so that the line remembers why it's there.
+export mutation close_gap(
+  user: User,
+  edit db: State,
+  edit tx: Tx,
+  id: Text,
+  mistake_id: Text,
+  wording: Wording,
+) {
+  me = access.owner(db, user, id)
+  var mistake = me.mistake_to_change(db, mistake_id)
+  if mistake.link is not :gap {
+    fail calls.invalid("That mistake has already been linked to a line.")
+  }
+
+  mistake.link = :line(lines.add_new(edit db, me, wording, tx.now))
+  mistake.runs_before = me.ended_run_count(db)
+  me.save_mistake(edit db, mistake_id, mistake)
+}
+
+fn checked_link(db: State, me: Member, report: Report) -> Link {
+  if report.link is :line(line_id) { _ = me.line(db, line_id) }
+  report.link
+}
+
+fn checked_run_number(db: State, me: Member, report: Report) -> Int? {
+  chosen = try report.run
+  if chosen.to_int() is some(number) and me.run(db, number).is_completed() { return number }
+  fail calls.invalid("Choose a delivery whose run has been completed.", field: "run")
+}

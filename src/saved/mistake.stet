@@ -1,0 +1,20 @@
+// A mistake that slipped through to a delivery.
+import ./run { Stamp }
+
+pub type Description = Text
+  where not it.is_blank() and it.char_count() <= 500,
+    "Say what went wrong, in up to 500 characters."
+
+// The id of the line that should have caught it, or else a gap in the list.
+pub type Link = line(Int) | gap
+
+pub data Mistake {
+  id: Text,
+  description: Description,
+  link: Link,
+  run_number: Int?,  // none if nobody knows which delivery it was in
+  reported: Stamp,
+
+  // How many of the checklist's runs had ended when this was linked.
+  runs_before: Int,
+}
