@@ -91,3 +91,19 @@ test "a run is completed without complaint if the reply is lost" with test_tabs 
     expect tab.is_visible("Completed") and not tab.has_text(css("body"), "can't be changed")
   })
 }
+
+test "Complete is stopped once if a teammate's catch has just come onto the screen" with test_tabs {
+  play(() => {
+    shop = new_shop()
+    number = shop.start_run("Menus")
+    for line_id in shop.line_ids() { shop.tick(number, line_id) }
+    tab = shop.open(shop.bo, "/runs/{number}")
+    shop.ann.send(Server.running.mark_caught(shop.id, number, spelling, "Typo"))
+    wait(3s)
+    tab.click("Complete run")
+    expect tab.has_text(css("body"), "has changed since") and tab.is_visible("Under way")
+    wait(1s)
+    tab.click("Complete run")
+    expect tab.is_visible("Completed")
+  })
+}

@@ -1,13 +1,14 @@
-.check { display: flex; flex-wrap: wrap; align-items: center; gap: .6rem .85rem; padding: .75rem 1rem; border: 1px solid var(--border); border-radius: var(--radius); background: var(--card) }
+.check { counter-increment: check; display: flex; flex-wrap: wrap; align-items: center; gap: .6rem .85rem; padding: .75rem 1rem; border: 1px solid var(--border); border-radius: var(--radius); background: var(--card) }
 .words { flex-basis: 15rem }
 .answer { justify-content: end; margin-inline-start: auto }
 .signed { color: var(--muted-foreground) }
-.undo:disabled { visibility: hidden }
+.undo { width: 2.25rem }
 form { flex-basis: 100% }
 .note { flex: 1 1 16rem }
 .note input { width: 100% }
 
 .bullet { display: grid; flex: none; place-items: center; width: 2rem; height: 2rem; border: 1.5px solid var(--input); border-radius: 50%; color: var(--muted-foreground) }
+.check:not(.fine, .caught) .bullet::before { content: counter(check) }
 .fine .bullet, [aria-pressed=true] { border-color: var(--success-mark); background: var(--success-soft); color: var(--success) }
 
 .caught { border-color: var(--warning-mark); background: var(--warning-soft) }

@@ -1,10 +1,10 @@
 // One line of a run, with the buttons that mark it.
-import calls { Seen }
+import calls
 import icons { Icon }
 import ../../src/running
 import ../../src/runs { Check, ShownMark }
 
-pub view CheckRow(id: Text, number: Int, position: Int, check: Check, is_open: Bool) {
+pub view CheckRow(id: Text, number: Int, check: Check, is_open: Bool) {
   var is_describing = false
   live text = check.wording.text
   live is_caught = check.mark?.is_catch == true
@@ -22,8 +22,6 @@ pub view CheckRow(id: Text, number: Int, position: Int, check: Check, is_open: B
         <Icon name={icons.flag}/>
       } else if @is_fine {
         <Icon name={icons.check}/>
-      } else {
-        "{position}"
       }
     </span>
     <div class="words">
@@ -49,7 +47,14 @@ pub view CheckRow(id: Text, number: Int, position: Int, check: Check, is_open: B
           <Icon name={icons.flag}/>"Caught a problem"
         </button>
       }
-      if is_open { <UndoButton id={id} number={number} check={check}/> }
+      if is_open {
+        // This keeps its place while it's empty, so that the other buttons never shift.
+        <span class="undo">
+          if check.mark is some(mark) and check.may_undo {
+            <UndoButton id={id} number={number} mark={mark} aria-label="{@text}: undo"/>
+          }
+        </span>
+      }
     </div>
     if @is_describing and is_open and not @is_caught {
       <CatchForm id={id} number={number} line_id={check.line_id} on.close={@is_describing = false}/>
@@ -61,16 +66,14 @@ fn describe(mark: ShownMark) -> Text {
   if mark.is_catch { "Caught by {mark.signature.name}" } else { "Ticked by {mark.signature.name}" }
 }
 
-// It keeps its place while there's nothing to undo, so that the other buttons never shift.
-view UndoButton(id: Text, number: Int, check: Check) {
+view UndoButton(id: Text, number: Int, mark: ShownMark, ...button) {
+  live decision = calls.deciding_on(mark)
+
   <button
-    class="ghost icon undo"
-    aria-label="{check.wording.text}: undo"
+    class="ghost icon"
     data-tip="Undo"
-    disabled={not check.may_undo}
-    on.click={
-      if check.mark is some(mark) { await Server.running.unmark(id, number, Seen.of(mark)) }
-    }
+    on.click={await Server.running.unmark(id, number, @decision.seen)}
+    ...
   >
     <Icon name={icons.undo_2}/>
   </button>

@@ -1,5 +1,5 @@
 // One run. While it's open, the team marks its lines here. Afterward it's a record.
-import calls { Seen }
+import calls
 import icons { Icon }
 import locale
 import widgets/dialog
@@ -28,8 +28,8 @@ view RunScreen(id: Text, number: Int) at "/checklists/{id}/runs/{number}" in Che
     <StatusBadge status={@run.status}/>
   </header>
   <ol class="checks">
-    for i, check in @sheet.checks {
-      <CheckRow id={id} number={number} position={i + 1} check={check} is_open={@is_open}/>
+    for check in @sheet.checks {
+      <CheckRow id={id} number={number} check={check} is_open={@is_open}/>
     }
   </ol>
 
@@ -46,11 +46,12 @@ view SignOff(id: Text, sheet: RunSheet) {
   live run = sheet.summary
   live caught =
     sheet.checks.filter(check => check.mark?.is_catch == true).map(check => check.line_id)
+  live decision = calls.deciding_on(@caught)
 
   action complete() {
     skip if running
 
-    await Server.running.complete(id, @run.number, Seen.of(@caught))
+    await Server.running.complete(id, @run.number, @decision.seen)
   }
 
   action call_off() {
