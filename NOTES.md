@@ -42,3 +42,6 @@ The rules:
 - The owner can't leave until they've handed the checklist over.
 - No two of a checklist's lines have the same words, even if one is retired.
 - A line that's added or brought back goes at the end of the list.
+- Only one run at a time can be open for a delivery's name.
+- A catch replaces a tick, but a tick never replaces a catch. Anyone on the team can undo a tick.
+- Adding a line for a gap links that mistake to the new line.

@@ -5,6 +5,7 @@ import ./account { name_of }
 import ./saved/checklist { Wording }
 import ./saved/run { Mark, Run, Stamp }
 import ./state { State }
+import ./mistakes { ShownMistake }
 
 // A Stamp, with the person's name in place of their id.
 pub data Signature { name: Text, at: Moment }
@@ -64,6 +65,7 @@ pub data RunSheet {
   checks: List<Check>,
   ended: Signature?,
   has_list_changed: Bool,
+  mistakes: List<ShownMistake>,
 }
 
 export query sheet(user: User, db: State, id: Text, number: Int) -> RunSheet {
@@ -79,6 +81,9 @@ export query sheet(user: User, db: State, id: Text, number: Int) -> RunSheet {
     }),
     ended: run.ending.map(ending => Signature(db, ending.stamp)),
     has_list_changed: has_list_changed(db, me, run),
+    mistakes: me.mistakes(db)
+      .filter(mistake => mistake.run_number == number)
+      .map(mistake => ShownMistake(db, me, mistake)),
   }
 }
 

@@ -11,6 +11,7 @@ import ./welcome { Welcome }
 import ./join_screen
 import ./team_screen
 import ./run_screen
+import ./mistakes_screen
 
 const config = site.Config {}
 

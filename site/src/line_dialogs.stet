@@ -4,16 +4,28 @@ import widgets/dialog
 import ../../src/lines
 import ../../src/saved/checklist { Wording }
 import ./parts { Field, FormButtons }
+import ../../src/mistakes { ShownMistake }
+import ../../src/reporting
 
-pub view AddLineDialog(id: Text, on.close) {
+// `gap` is the mistake that the line is being added for, if there is one.
+pub view AddLineDialog(id: Text, gap: ShownMistake? = none, on.close) {
   <dialog.Dialog aria-label="New line" on.close={on.close()}>
     <form
       on.submit={
-        _ = await Server.lines.add(id, form)
+        if gap is some(mistake) {
+          await Server.reporting.close_gap(id, mistake.id, form)
+        } else {
+          _ = await Server.lines.add(id, form)
+        }
         on.close()
       }
     >
-      <h2>"New line"</h2>
+      <hgroup>
+        <h2>"New line"</h2>
+        if gap is some(mistake) {
+          <p>"What check would have caught this? “{mistake.report.description}”"</p>
+        }
+      </hgroup>
       <Field
         label="What to check"
         name="text"

@@ -8,8 +8,13 @@ import ../../src/runs { RunSheet }
 import ./check_row { CheckRow }
 import ./layout { ChecklistLayout }
 import ./run_parts { Progress, StatusBadge, status_label }
+import ../../src/checklists
+import ../../src/mistakes { RunChoice }
+import ./mistake_row { MistakeRow }
+import ./report_dialogs { ReportButton }
 
 view RunScreen(id: Text, number: Int) at "/checklists/{id}/runs/{number}" in ChecklistLayout {
+  live checklist = await Server.checklists.summary(id)
   live sheet = await Server.runs.sheet(id, number)
   live run = @sheet.summary
   live is_open = @run.status is :open
@@ -40,6 +45,29 @@ view RunScreen(id: Text, number: Int) at "/checklists/{id}/runs/{number}" in Che
     </p>
   }
   if @is_open { <SignOff id={id} sheet={@sheet}/> }
+  if @run.status is :completed {
+    <SlippedThrough id={id} sheet={@sheet} is_owner={@checklist.is_owner}/>
+  }
+}
+
+view SlippedThrough(id: Text, sheet: RunSheet, is_owner: Bool) {
+  <section>
+    <header>
+      <h2>"What slipped through"</h2>
+      <ReportButton
+        id={id}
+        run={RunChoice { number: sheet.summary.number, delivery: sheet.summary.delivery }}
+      />
+    </header>
+    if sheet.mistakes.is_empty() {
+      <p class="muted">"No mistakes have been reported for this delivery."</p>
+    }
+    <ul class="list" tabindex="-1">
+      for mistake in sheet.mistakes {
+        <MistakeRow id={id} mistake={mistake} is_owner={is_owner}/>
+      }
+    </ul>
+  </section>
 }
 
 view SignOff(id: Text, sheet: RunSheet) {

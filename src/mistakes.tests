@@ -1,0 +1,85 @@
+import test_tabs { css }
+import server/scenarios { wait }
+import ./helpers { address, new_shop, quantity, spelling }
+import ./main { play }
+
+with scenarios, test_tabs
+
+test "a member reports a mistake from the run that it got past" {
+  play(() => {
+    shop = new_shop()
+    shop.finish(shop.start_run("Menus"))
+    tab = shop.open(shop.bo, "/runs/1")
+    tab.click("Report a mistake")
+    tab.type("What went wrong?", "Desert for dessert")
+    tab.click("Report it")
+    expect tab.count(css(".field-error")) == 1 and shop.mistakes().is_empty()
+
+    tab.click("Yes, a line covers this")
+    tab.type("Which line?", "Spelling")
+    tab.set_network(:lost_reply(1))
+    tab.click("Report it")
+    wait(45s)
+    expect tab.texts(css(".mistake .description")) == ["Desert for dessert"]
+    expect tab.texts(css(".linked")) == ["Ticked as fine Spelling"]
+
+    shop.deliver()
+    expect shop.open(shop.bo, "/runs/2").count(css(".mistake")) == 0
+  })
+}
+
+test "a member finds a delivery and reports a gap, and the owner adds a line for it" {
+  play(() => {
+    shop = new_shop()
+    for delivery in ["Menus", "Posters"] { shop.finish(shop.start_run(delivery)) }
+    bo = shop.open(shop.bo, "/mistakes")
+    expect bo.is_visible("No mistakes reported")
+    bo.click("Report a mistake")
+    bo.type("What went wrong?", "Smudged")
+    bo.type("Which delivery?", "men")
+    expect bo.texts(css("[role=option]")) == ["Menus (run 1)"]
+    bo.click("Menus (run 1)")
+    bo.click("No, it's a gap in the list")
+    bo.click("Report it")
+    expect bo.is_visible("Gaps (1)") and not bo.is_visible("Add a line for Smudged")
+
+    ann = shop.open(shop.ann, "/mistakes")
+    ann.click("Add a line for Smudged")
+    ann.type("What to check", "Ink is dry")
+    ann.click("Add to the list")
+    expect ann.is_visible("Gaps (0)")
+      and ann.texts(css(".linked")) == ["Wasn't in that run Ink is dry"]
+  })
+}
+
+test "a reporter links their mistake to a retired line instead, and then withdraws it" {
+  play(() => {
+    shop = new_shop()
+    shop.report(:line(spelling), description: "Lost")
+    shop.retire(address)
+    tab = shop.open(shop.bo, "/mistakes")
+    tab.click("Actions for Lost")
+    tab.click("Correct")
+    tab.type("Which line?", "Address (retired)")
+    tab.click("Save")
+    expect tab.texts(css(".linked")) == ["Linked to Address"]
+    tab.click("Actions for Lost")
+    tab.click("Withdraw")
+    tab.click("Withdraw it")
+    expect tab.is_visible("All (0)")
+  })
+}
+
+test "the list is newest first, in pages, and can show just the gaps" {
+  play(() => {
+    shop = new_shop()
+    shop.deliver(caught: [quantity])
+    shop.report(:gap, description: "Torn")
+    for n in 1..=21 { shop.report(:line(quantity), run: 1, description: "Box {n}") }
+    tab = shop.open(shop.bo, "/mistakes?page=9")
+    expect tab.texts(css(".description")) == ["Box 1", "Torn"] and tab.is_visible("All (22)")
+    expect tab.texts(css(".linked")) == ["Caught something else Quantity", "Gap in the list"]
+    tab.click("Gaps (1)")
+    expect tab.texts(css(".description")) == ["Torn"]
+  })
+}
