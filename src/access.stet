@@ -8,6 +8,7 @@ import ./saved/team { JoinRequest, Team }
 import ./state { State }
 import ./saved/run { Mark, Run }
 import ./saved/mistake { Mistake }
+import ./history { History }
 
 // Someone who is on a checklist's team. Only `member` can make one, and it opens no other
 // checklist's rows.
@@ -157,4 +158,10 @@ pub fn Member.add_mistake(self, edit db: State, mistake: Mistake) {
 
 pub fn Member.save_mistake(self, edit db: State, id: Str, take mistake: Mistake) {
   db.mistakes.put((@checklist_id(), id), Private(@checklist_id(), mistake))
+}
+
+// ## All of them together
+
+pub fn Member.history(self, db: State) -> History {
+  History { ended: @ended_runs(db), open: @open_runs(db), mistakes: @mistakes(db) }
 }

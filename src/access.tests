@@ -1,4 +1,4 @@
-import calls { Edit }
+import calls { Edit, Seen }
 import server/access_test { Customer }
 import server/scenarios { anonymous }
 import server/two_worlds
@@ -11,6 +11,7 @@ import ./teams
 import ./lines
 import ./saved/checklist { Wording }
 import ./reporting
+import ./running
 
 // This fails if a user can see or change what's another's, or use what's only for staff. It finds
 // each export by itself. If the app is meant to share
@@ -68,7 +69,12 @@ fn set_up_users(name: Str) -> Customer {
   rewording = Edit.of(Wording { text: "{name} ink" }, Wording { text: "{name} spelling" })
   _ = shop.ann.send(Server.lines.reword(id, line_id, rewording))
   shop.finish(shop.start_run("{name} menus"), caught: [line_id])
-  shop.tick(shop.start_run("{name} posters"), line_id)
+  number = shop.start_run("{name} posters")
+  shop.tick(number, line_id)
+  shop.bo.send(
+    Server.running.unmark(id, number, Seen.of(shop.sheet(number).checks[0].mark else never))
+  )
+  shop.tick(number, line_id)
   shop.report(:gap, description: "{name} smudge")
   shop.ann.send(Server.reporting.close_gap(id, shop.mistakes()[0].id, Wording {
     text: "{name} drying",

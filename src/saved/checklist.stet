@@ -21,6 +21,9 @@ pub data Line {
   id: Int,
   wording: Wording,
   since: Moment,  // when it last went on the list, or came off it
+
+  // How many runs had ended when the owner last chose to keep it, or brought it back.
+  kept_after: Int = 0,
 }
 
 // `line_ids` has the lines that are on the list, in order. All of its other lines are retired.

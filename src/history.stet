@@ -1,0 +1,70 @@
+// A checklist's memory, and when that says a line could be retired.
+import ../share/limits { quiet_runs_needed }
+import ./saved/checklist { Line }
+import ./saved/mistake { Mistake }
+import ./saved/run { Run }
+
+// `ended` has the runs that were completed or called off, in the order that they ended.
+pub data History { ended: List<Run> = [], open: List<Run> = [], mistakes: List<Mistake> = [] }
+
+pub fn History.suggests_retiring(self, line: Line) -> Bool {
+  // The line has had ten completed runs, and the last ten have no catches and no linked mistakes.
+  claim if result { completed_runs(@ended, line.id) >= 10 }
+  claim if result {
+    every i in 0..@ended.size {
+      if completed_runs(@ended[i + 1..], line.id) < 10 { is_clean(@ended[i], line.id, @mistakes) }
+    }
+  }
+
+  // An owner is never told to drop a line that's catching something right now, or one that a
+  // mistake has just been linked to, whichever delivery that was in.
+  claim if result {
+    every run in @open { run.marks.get(line.id)?.is_catch != true }
+  }
+
+  claim if result {
+    every mistake in @mistakes {
+      if mistake.link == :line(line.id) { mistake.runs_before + 10 <= @ended.size }
+    }
+  }
+
+  @quiet_runs(line) >= quiet_runs_needed
+}
+
+spec fn completed_runs(runs: [Run], line_id: Int) -> Int {
+  runs.count(run => run.ending?.is_completed == true and run.lines.any(line => line.id == line_id))
+}
+
+spec fn is_clean(run: Run, line_id: Int, mistakes: [Mistake]) -> Bool {
+  run.marks.get(line_id)?.is_catch != true and every mistake in mistakes {
+    mistake.link != :line(line_id) or mistake.run_number != run.number
+  }
+}
+
+// How many completed runs a line has been in since there was last any reason to keep it.
+pub fn History.quiet_runs(self, line: Line) -> Int {
+  if @open.any(run => run.has_catch(line.id)) { return 0 }
+  @ended[@quiet_from(line)..].count(run => run.is_completed() and run.has_line(line.id))
+}
+
+// Returns the position in `ended` that follows the line's last catch, its last mistake, and the
+// owner's last decision to keep it.
+fn History.quiet_from(self, line: Line) -> Int {
+  linked = @mistakes_of(line.id)
+  last_eventful = @ended.find_last_where(run => {
+    run.has_catch(line.id) or linked.any(mistake => mistake.run_number == run.number)
+  })
+
+  after_events = (last_eventful else -1) + 1
+  after_reports = linked.map(mistake => mistake.runs_before).max() else 0
+  min(@ended.size, max(after_events, max(after_reports, line.kept_after)))
+}
+
+pub fn History.mistakes_of(self, line_id: Int) -> List<Mistake> {
+  @mistakes.filter(mistake => mistake.link == :line(line_id))
+}
+
+// A mistake asks for the owner's attention for as long as it would hold back a retirement.
+pub fn History.is_recent(self, mistake: Mistake) -> Bool {
+  @ended[mistake.runs_before..].count(run => run.is_completed()) < quiet_runs_needed
+}
