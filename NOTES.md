@@ -45,3 +45,7 @@ The rules:
 - Only one run at a time can be open for a delivery's name.
 - A catch replaces a tick, but a tick never replaces a catch. Anyone on the team can undo a tick.
 - Adding a line for a gap links that mistake to the new line.
+- Lines rank by all the catches that they've ever made. Ties share a rank, and the line with fewer
+  runs is shown first.
+- A miss, a gap or a mistake on a retired line asks for attention until ten more runs have been
+  completed. It stays in the counts and the lists for good.

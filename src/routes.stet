@@ -13,6 +13,7 @@ import ./running
 import ./runs
 import ./reporting
 import ./mistakes
+import ./review
 
 // To keep one user from filling the server, add `calls_per_tenant` (`stet doc OVERLOAD`).
 pub fn config() -> http.Config {
@@ -33,6 +34,7 @@ pub fn add(edit router: backend.Router) {
   runs.add_routes(edit router)
   reporting.add_routes(edit router)
   mistakes.add_routes(edit router)
+  review.add_routes(edit router)
   backend.add_sign_out(edit router, database)
   router.background(() => account_mail.send_codes(database))
   router.background(() => account_mail.send_links(database))

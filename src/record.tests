@@ -1,0 +1,34 @@
+import ./history { Event, history_of, marked_run, quiet, spelling }
+
+fn record_after(events: [Event]) -> Record { Record(history_of(events), spelling, is_listed: true) }
+
+test "a catch counts in any run, and a tick only in a completed one" {
+  var history =
+    history_of([:fine, :caught, :fine_but_called_off, :caught_and_called_off, :left_out])
+  history.open = [marked_run(6, false), marked_run(7, true)]
+  record = Record(history, spelling, is_listed: true)
+  expect (record.runs, record.catches) == (4, 3)
+  expect record.latest.map(it => it.run_number) == [1, 2, 4, 7]
+}
+
+test "two mistakes in one delivery are one missed run" {
+  record =
+    record_after([:fine, :fine, :mistake_in_last_run, :mistake_in_last_run, :mistake_elsewhere])
+  expect (record.misses, record.mistakes) == (1, 2)
+  expect record.latest.map(it => it.outcome) == [:fine, :missed]
+}
+
+test "a line is only blamed for a mistake if it was ticked in that run" {
+  expect record_after([:caught, :fine, :mistake_in_last_run]).verdict is :ticked_but_missed
+  expect record_after([:caught, :mistake_in_last_run]).verdict is :catching
+  expect record_after([:left_out, :mistake_in_last_run]).verdict is :needed
+  expect record_after([:fine, :mistake_in_unknown_run]).verdict is :needed
+  expect record_after([:fine, :mistake_elsewhere]).verdict is :watching
+}
+
+test "a miss is pointed out for ten runs, and is counted forever" {
+  missed: List<Event> = [:fine, :mistake_in_last_run]
+  expect record_after(missed + quiet(9)).verdict is :ticked_but_missed
+  later = record_after(missed + quiet(10))
+  expect later.verdict is :could_retire and later.misses == 1 and later.latest.size == 10
+}

@@ -1,0 +1,40 @@
+// How the lines are doing, for the screens on which a team reviews its checklist.
+import server/backend { User }
+import ./access
+import ./record { Record, ranked }
+import ./state { State }
+
+// Lines with as many catches share a rank.
+pub data Ranked { rank: Int, record: Record }
+
+pub data Review {
+  listed: List<Record>,  // in the list's order
+  ranking: List<Ranked>,
+  retired: List<Record>,  // the latest to be retired first
+  completed_runs: Int,
+  catches: Int,
+  mistakes: Int,
+  recent_gaps: Int,
+}
+
+export query whole_list(user: User, db: State, id: Text) -> Review {
+  me = access.member(db, user, id)
+  (history, line_ids) = (me.history(db), me.checklist(db).line_ids)
+  listed = line_ids.map(line_id => Record(history, me.line(db, line_id), is_listed: true))
+  off_list = me.lines(db).filter(line => not line_ids.has(line.id)).sorted_by(line => line.since)
+  retired = off_list.reversed().map(line => Record(history, line, is_listed: false))
+  Review {
+    ranking: ranked(listed).map(record => Ranked {
+      rank: 1 + listed.count(other => other.catches > record.catches),
+      record,
+    }),
+    completed_runs: history.ended.count(run => run.is_completed()),
+    catches: listed.sum(record => record.catches) + retired.sum(record => record.catches),
+    mistakes: history.mistakes.size,
+    recent_gaps: history.mistakes.count(
+      mistake => mistake.link is :gap and history.is_recent(mistake)
+    ),
+    listed,
+    retired,
+  }
+}
