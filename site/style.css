@@ -9,7 +9,7 @@
 :root { --catch: #f2b13d; --on-catch: #3d2800 }
 
 h1 { font-size: 2rem }
-h2 { font-size: 1.3rem }
+h2 { font: 700 1.4rem / 1.25 var(--font-heading) }
 h1, h2, h3, p, li, dialog { overflow-wrap: anywhere }
 .field { display: grid; gap: .35rem }
 

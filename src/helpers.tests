@@ -12,6 +12,8 @@ import ./runs { RunSheet }
 import ./reporting
 import ./mistakes { Report, ShownMistake }
 import ./saved/mistake { Link }
+import ./review
+import ./record { Record }
 
 // A print shop's checklist. Ann owns it, and Bo is on its team.
 pub data Shop { id: Text, ann: TestClient, bo: TestClient }
@@ -106,4 +108,12 @@ pub fn Shop.report(self, link: Link, run: Int? = none, description: Str = "A cli
 
 pub fn Shop.mistakes(self) -> List<ShownMistake> {
   @bo.send(Server.mistakes.list(@id, false, 1)).items
+}
+
+// ## The review
+
+pub fn Shop.records(self) -> List<Record> { @bo.send(Server.review.whole_list(@id)).listed }
+
+pub fn Shop.suggested(self) -> List<Int> {
+  @records().filter(line => line.verdict is :could_retire).map(line => line.id)
 }

@@ -12,6 +12,7 @@ import ./join_screen
 import ./team_screen
 import ./run_screen
 import ./mistakes_screen
+import ./review_screen
 
 const config = site.Config {}
 

@@ -36,7 +36,7 @@ pub view LineList(checklist: Summary, listed: List<ListedLine>) {
     </ul>
   }
   if checklist.is_owner {
-    <div class="row">
+    <div class="row add">
       <button disabled={@is_full} on.click={@is_adding = true}>
         <Icon name={icons.plus}/>"Add a line"
       </button>

@@ -1,0 +1,87 @@
+// The pieces of a line's record that several screens show.
+import icons { Icon }
+import ../../share/limits { quiet_runs_needed }
+import ../../src/record { Outcome, Record }
+
+pub fn verdict_label(record: Record) -> Text {
+  match record.verdict {
+    :ticked_but_missed => "Ticked, but missed"
+    :could_retire => "Could be retired"
+    :catching => "Catching problems"
+    :needed => "Recent mistake"
+    :watching => if record.runs == 0 {
+      "New"
+    } else {
+      "Quiet for {record.quiet_runs} of {quiet_runs_needed}"
+    }
+    :retired => "Retired"
+    :wanted_back => "Needed again"
+  }
+}
+
+pub view VerdictBadge(record: Record) {
+  <span
+    class="badge verdict"
+    class.danger={record.verdict is :ticked_but_missed | :wanted_back}
+    class.primary={record.verdict is :could_retire}
+    class.warning={record.verdict is :catching}
+  >
+    {verdict_label(record)}
+  </span>
+}
+
+// Says why a line has its verdict.
+pub fn explain(record: Record) -> Text {
+  match record.verdict {
+    :ticked_but_missed => "Marked fine on {record.misses.with_noun("delivery", "deliveries")} that turned out to have this mistake. Is it clear how to check it?"
+    :could_retire =>
+      "No catches and no linked mistakes in its last {record.quiet_runs} completed runs."
+    :catching => "It has caught a problem in its last {quiet_runs_needed} runs."
+    :needed => "A recent mistake is linked to it, so it needs more runs before it's judged."
+    :watching => "It takes {quiet_runs_needed} quiet runs in a row to be suggested for retirement, and it has had {record.quiet_runs}."
+    :retired => "It's off the list, and keeps its record in case it's needed again."
+    :wanted_back => "A mistake that it would have caught has been reported since it was retired."
+  }
+}
+
+table outcome_label(outcome: Outcome) -> Str {
+  :fine   => "Fine"
+  :caught => "Caught a problem"
+  :missed => "Ticked, but a mistake got past"
+}
+
+// A line's last ten runs, with the newest at the end. Each square leads to its run.
+pub view Strip(id: Text, record: Record) {
+  <span class="strip" role="group" aria-label="Latest runs of {record.wording.text}">
+    for unused in record.latest.size..quiet_runs_needed { <span class="square"></span> }
+    for result in record.latest {
+      label = "{result.delivery}: {outcome_label(result.outcome)}"
+      <a
+        href="/checklists/{id}/runs/{result.run_number}"
+        aria-label={label}
+        data-tip={label}
+        tabindex="-1"
+      >
+        <Square outcome={result.outcome}/>
+      </a>
+    }
+  </span>
+}
+
+pub view Legend() {
+  <p class="row legend muted">
+    for outcome in Outcome.all {
+      <span><Square outcome={outcome}/> {outcome_label(outcome)}</span>
+    }
+  </p>
+}
+
+view Square(outcome: Outcome) {
+  <span class="square {outcome.name}">
+    match outcome {
+      :fine => {}
+      :caught => <Icon name={icons.flag}/>
+      :missed => <Icon name={icons.x}/>
+    }
+  </span>
+}
