@@ -49,3 +49,5 @@ The rules:
   runs is shown first.
 - A miss, a gap or a mistake on a retired line asks for attention until ten more runs have been
   completed. It stays in the counts and the lists for good.
+- The owner can retire any line, and is warned if it isn't suggested. Keeping a suggested line, or
+  bringing one back, starts its count of ten quiet runs again.

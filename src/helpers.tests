@@ -61,9 +61,11 @@ pub fn new_shop() -> Shop {
 
 pub fn Shop.add_line(self, text: Str) -> Int { @ann.send(Server.lines.add(@id, Wording { text })) }
 
-pub fn Shop.retire(self, line_id: Int) { @ann.send(Server.lines.retire(@id, line_id)) }
+pub fn Shop.retire(self, line_id: Int) {
+  @ann.send(Server.lines.retire(@id, Seen.of(@record(line_id))))
+}
 
-pub fn Shop.line_ids(self) -> List<Int> { @bo.send(Server.lines.current(@id)).map(line => line.id) }
+pub fn Shop.line_ids(self) -> List<Int> { @records().map(line => line.id) }
 
 // ## Runs, which Bo makes
 
@@ -113,6 +115,12 @@ pub fn Shop.mistakes(self) -> List<ShownMistake> {
 // ## The review
 
 pub fn Shop.records(self) -> List<Record> { @bo.send(Server.review.whole_list(@id)).listed }
+
+pub fn Shop.record(self, line_id: Int) -> Record {
+  found = @bo.send(Server.review.whole_list(@id))
+  all = found.listed + found.retired
+  all.first_where(line => line.id == line_id) else panic("there's no such line")
+}
 
 pub fn Shop.suggested(self) -> List<Int> {
   @records().filter(line => line.verdict is :could_retire).map(line => line.id)

@@ -1,18 +1,11 @@
-// A checklist's lines, and the owner's changes to them.
-import calls { Edit }
+// The owner's changes to a checklist's lines.
+import calls { Edit, Seen }
 import unicode
 import server/backend { Tx, User }
 import ./access { Member }
 import ./saved/checklist { Line, Wording }
 import ./state { State }
-
-pub data ListedLine { key id: Int, wording: Wording }
-
-export query current(user: User, db: State, id: Text) -> List<ListedLine> {
-  me = access.member(db, user, id)
-  me.checklist(db).line_ids
-    .map(line_id => ListedLine { id: line_id, wording: me.line(db, line_id).wording })
-}
+import ./record { Record }
 
 export mutation add(user: User, edit db: State, edit tx: Tx, id: Text, wording: Wording) -> Int {
   add_new(edit db, access.owner(db, user, id), wording, tx.now)
@@ -49,12 +42,27 @@ export mutation move(user: User, edit db: State, id: Text, line_id: Int, before:
   me.save_checklist(edit db, checklist)
 }
 
-export mutation retire(user: User, edit db: State, edit tx: Tx, id: Text, line_id: Int) {
+// The owner passes the record that they saw, so a line that has just caught something isn't retired
+// on an old suggestion.
+export mutation retire(user: User, edit db: State, edit tx: Tx, id: Text, seen: Seen<Record>) {
   me = access.owner(db, user, id)
-  var line = me.line(db, line_id), checklist = me.checklist(db)
-  checklist.remove(line_id)
+  var line = me.line(db, seen.value.id), checklist = me.checklist(db)
+  checklist.remove(line.id)
+  seen.check_unchanged(
+    Record(me.history(db), line, is_listed: true),
+    message: "That line's record has changed since you saw it. Look again before you retire it.",
+  )
   line.since = tx.now
   me.save_checklist(edit db, checklist)
+  me.save_line(edit db, line)
+}
+
+// Turns down a suggestion, by starting the line's count of quiet runs again.
+export mutation keep(user: User, edit db: State, id: Text, line_id: Int) {
+  me = access.owner(db, user, id)
+  var line = me.line(db, line_id)
+  me.checklist(db).check_has(line_id)
+  line.kept_after = me.ended_run_count(db)
   me.save_line(edit db, line)
 }
 
@@ -62,6 +70,7 @@ export mutation restore(user: User, edit db: State, edit tx: Tx, id: Text, line_
   me = access.owner(db, user, id)
   var line = me.line(db, line_id)
   line.since = tx.now
+  line.kept_after = me.ended_run_count(db)
   put_on_list(edit db, me, line)
 }
 

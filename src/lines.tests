@@ -66,7 +66,9 @@ test "the server refuses a member each of the owner's changes" {
     expect bo.send(Server.lines.reword(id, spelling, Edit.of(wording, wording))) fails e
       and e.kind is :forbidden
     expect bo.send(Server.lines.move(id, spelling, none)) fails e and e.kind is :forbidden
-    expect bo.send(Server.lines.retire(id, spelling)) fails e and e.kind is :forbidden
+    expect bo.send(Server.lines.keep(id, spelling)) fails e and e.kind is :forbidden
+    expect bo.send(Server.lines.retire(id, Seen.of(shop.record(spelling)))) fails e
+      and e.kind is :forbidden
     expect bo.send(Server.lines.restore(id, address)) fails e and e.kind is :forbidden
     expect bo.send(Server.checklists.rename(id, Edit.of("Print orders", "Mine"))) fails e
       and e.kind is :forbidden

@@ -1,11 +1,12 @@
-import calls { Edit }
+import calls { Edit, Seen }
 import test_tabs { BrowserTab, css }
-import server/scenarios
+import server/scenarios { wait }
 import ./helpers { Shop, address, empty_shop, new_shop, quantity, spelling }
 import ./main { play }
 import ./checklists
 import ./mistakes { Report }
 import ./reporting
+import ./lines
 
 with scenarios
 
@@ -102,5 +103,97 @@ test "one checklist's history doesn't count toward another's" {
     second.deliver()
     found = second.bo.send(Server.review.whole_list(second.id))
     expect (found.completed_runs, found.catches, found.mistakes, found.retired.size) == (1, 0, 0, 0)
+  })
+}
+
+// ## Findings, and what the owner does about them
+
+fn findings(tab: BrowserTab) -> List<Text> {
+  tab.texts(css(".finding .badge, .finding .line-text"))
+}
+
+test "the review points out a line that was ticked despite a mistake, and a gap" with test_tabs {
+  play(() => {
+    shop = busy_shop()
+    tab = shop.open(shop.bo)
+    expect tab.texts(css(".lines .verdict")) == ["Ticked, but missed"]
+    tab.click("2 things to review")
+    expect findings(tab) == [
+      "Ticked, but missed",
+      "Spelling",
+      "Gap in the list",
+      "1 recent mistake that no line covers",
+    ]
+    expect tab.has_text(css(".findings"), "Marked fine on 1 delivery")
+    expect tab.count(css(".finding button")) == 0
+    tab.click("See the gaps")
+    expect tab.texts(css(".linked")) == ["Gap in the list"]
+
+    shop.deliver(times: 10)
+    expect shop.bo.send(Server.review.whole_list(shop.id)).recent_gaps == 0
+  })
+}
+
+test "the owner keeps one suggested line, and retires another until it's needed" with test_tabs {
+  play(() => {
+    shop = new_shop()
+    shop.deliver(caught: [address])
+    shop.deliver(times: 10, caught: [quantity])
+    tab = shop.open(shop.ann, "/review")
+    expect findings(tab) == ["Could be retired", "Spelling", "Could be retired", "Address"]
+    tab.click("Keep Spelling")
+    wait(1s)
+    tab.click("Retire Address")
+    tab.click("Retire it")
+    expect findings(tab).is_empty()
+    expect tab.texts(css(".retired small")) == ["Retired Mar 1, 2027 · 1 catch in 11 runs"]
+    expect tab.texts(css(".stats dd")) == ["11", "11", "0", "2 of 4"]
+
+    shop.report(:line(address))
+    wait(10s)
+    expect findings(tab) == ["Needed again", "Address"]
+    tab.click(css(".finding button"))
+    expect tab.texts(css(".ranking .verdict"))
+      == ["Catching problems", "Recent mistake", "Quiet for 0 of 10"]
+  })
+}
+
+test "a line that's kept or brought back gets ten more runs" {
+  play(() => {
+    shop = new_shop()
+    shop.deliver(times: 10)
+    shop.ann.send(Server.lines.keep(shop.id, spelling))
+    shop.retire(address)
+    shop.ann.send(Server.lines.restore(shop.id, address))
+    shop.deliver(times: 9)
+    expect shop.suggested() == [quantity]
+    shop.deliver()
+    expect shop.suggested() == [spelling, quantity, address]
+  })
+}
+
+test "a line isn't retired on a suggestion that a catch or a mistake has overtaken" {
+  play(() => {
+    shop = new_shop()
+    shop.deliver(times: 10)
+    retiring = Server.lines.retire(shop.id, Seen.of(shop.record(spelling)))
+    if each(true, false) { shop.deliver(caught: [spelling]) } else { shop.report(:line(spelling)) }
+    expect shop.ann.send(retiring) fails e
+      and e.message.contains("Look again before you retire it.")
+    expect shop.line_ids().has(spelling)
+  })
+}
+
+test "the owner is warned before retiring a line that isn't suggested" with test_tabs {
+  play(() => {
+    shop = busy_shop()
+    tab = shop.open(shop.ann, "/review")
+    tab.click("Retire Spelling")
+    expect tab.has_text(
+      css("dialog"),
+      "isn't suggested for retirement. It has 0 catches and 1 linked mistake.",
+    )
+    tab.click("Retire it")
+    expect shop.record(spelling).verdict is :retired
   })
 }

@@ -5,14 +5,15 @@ import widgets/dialog
 import ../../src/checklists { Summary }
 import ./layout { ChecklistLayout }
 import ./parts { Field, FormButtons }
-import ../../src/lines
+import ../../src/review
 import ./line_list { LineList }
 import ../../src/runs
 import ./run_parts { OpenRunTile, StartRunForm }
+import ./findings { FindingsLink }
 
 view ChecklistScreen(id: Text) at "/checklists/{id}" in ChecklistLayout {
   live checklist = await Server.checklists.summary(id)
-  live listed = await Server.lines.current(id)
+  live found = await Server.review.whole_list(id)
   live under_way = await Server.runs.under_way(id)
   var is_renaming = false
 
@@ -22,13 +23,14 @@ view ChecklistScreen(id: Text) at "/checklists/{id}" in ChecklistLayout {
       <h1>{@checklist.name}</h1>
       <p>"Owned by {@checklist.owner_name}. Run it before every delivery."</p>
     </hgroup>
+    <FindingsLink id={id} found={@found}/>
     if @checklist.is_owner {
       <button class="ghost" on.click={@is_renaming = true}>
         <Icon name={icons.pencil}/>"Rename"
       </button>
     }
   </header>
-  if not @listed.is_empty() { <StartRunForm id={id}/> }
+  if not @found.listed.is_empty() { <StartRunForm id={id}/> }
   if not @under_way.is_empty() {
     <div class="stack">
       <h2>"Under way"</h2>
@@ -37,7 +39,7 @@ view ChecklistScreen(id: Text) at "/checklists/{id}" in ChecklistLayout {
       </div>
     </div>
   }
-  <section><LineList checklist={@checklist} listed={@listed}/></section>
+  <section><LineList checklist={@checklist} listed={@found.listed}/></section>
   if @is_renaming {
     <RenameDialog checklist={@checklist} on.close={@is_renaming = false}/>
   }

@@ -1,2 +1,4 @@
-.line { display: flex; flex: 1; align-items: center; gap: .75rem; min-width: 0; min-height: 2.25rem }
+.line { display: flex; flex: 1; align-items: center; gap: .5rem; min-width: 0; min-height: 2.25rem }
+.about { display: flex; flex: 1; flex-wrap: wrap; align-items: center; gap: .4rem .9rem; min-width: 0 }
+.words { flex-basis: 16rem }
 .add { margin-top: .75rem }

@@ -1,16 +1,17 @@
 // The lines that are on a checklist now. Its owner can add, move, reword and retire them here.
 import icons { Icon }
 import extra/sortable { Sortable }
-import widgets/dialog
-import widgets/menus
 import ../../share/order
 import ../../src/checklists { Summary }
-import ../../src/lines { ListedLine }
+import ../../src/lines
+import ../../src/record { Record }
 import ./capacity { Capacity }
-import ./line_dialogs { AddLineDialog, RewordDialog }
+import ./line_dialogs { AddLineDialog }
 import ./parts { EmptyState }
+import ./line_actions { LineActions }
+import ./record_parts { Legend, Strip, VerdictBadge }
 
-pub view LineList(checklist: Summary, listed: List<ListedLine>) {
+pub view LineList(checklist: Summary, listed: List<Record>) {
   var is_adding = false
   live is_full = listed.size >= checklist.max_lines
 
@@ -35,22 +36,23 @@ pub view LineList(checklist: Summary, listed: List<ListedLine>) {
       }
     </ul>
   }
-  if checklist.is_owner {
-    <div class="row add">
-      <button disabled={@is_full} on.click={@is_adding = true}>
+  <div class="row add">
+    if checklist.is_owner {
+      <button class.primary={listed.is_empty()} disabled={@is_full} on.click={@is_adding = true}>
         <Icon name={icons.plus}/>"Add a line"
       </button>
       if @is_full {
         <small class="muted">"The list is full. Retire a line to make room."</small>
       }
-    </div>
-  }
+    }
+    if not listed.is_empty() { <div class="end"><Legend/></div> }
+  </div>
   if @is_adding {
     <AddLineDialog id={checklist.id} on.close={@is_adding = false}/>
   }
 }
 
-view SortableLines(id: Text, listed: List<ListedLine>) {
+view SortableLines(id: Text, listed: List<Record>) {
   // A line stays where it was dropped while its move is being saved.
   live shown = {
     var ids = listed.map(line => line.id)
@@ -73,36 +75,16 @@ view SortableLines(id: Text, listed: List<ListedLine>) {
   </Sortable>
 }
 
-view LineRow(id: Text, line: ListedLine, is_owner: Bool) {
-  var is_rewording = false
-
-  action retire() {
-    skip if running
-
-    if await dialog.confirm("Retire “{line.wording.text}”?", accept: "Retire it") {
-      await Server.lines.retire(id, line.id)
-    }
-  }
-
+view LineRow(id: Text, line: Record, is_owner: Bool) {
   <div class="line">
-    <div class="words">
-      <span class="line-text">{line.wording.text}</span>
-      if not line.wording.hint.is_blank() { <small class="muted">{line.wording.hint}</small> }
+    <div class="about">
+      <div class="words">
+        <span class="line-text">{line.wording.text}</span>
+        if not line.wording.hint.is_blank() { <small class="muted">{line.wording.hint}</small> }
+      </div>
+      if line.verdict is :ticked_but_missed | :could_retire { <VerdictBadge record={line}/> }
+      <Strip id={id} record={line}/>
     </div>
-    if is_owner {
-      <menus.Menu class="ghost icon" aria-label="Actions for {line.wording.text}">
-        view label() { <Icon name={icons.ellipsis}/> }
-        <menus.MenuItem on.click={@is_rewording = true}>"Reword"</menus.MenuItem>
-        <menus.MenuItem on.click={retire()}>"Retire"</menus.MenuItem>
-      </menus.Menu>
-    }
+    if is_owner { <LineActions id={id} record={line} is_menu={true}/> }
   </div>
-  if @is_rewording {
-    <RewordDialog
-      id={id}
-      line_id={line.id}
-      wording={line.wording}
-      on.close={@is_rewording = false}
-    />
-  }
 }

@@ -70,6 +70,7 @@ pub view Strip(id: Text, record: Record) {
 
 pub view Legend() {
   <p class="row legend muted">
+    <span>"Last ten runs:"</span>
     for outcome in Outcome.all {
       <span><Square outcome={outcome}/> {outcome_label(outcome)}</span>
     }

@@ -1,9 +1,13 @@
 // What the checklist's history says about its lines.
+import locale
 import ../../src/checklists
 import ../../src/review
 import ./layout { ChecklistLayout }
 import ./ranking_table { RankingTable }
 import ./record_parts { Legend }
+import ../../src/record { Record }
+import ./findings { Findings }
+import ./line_actions { LineActions }
 
 view ReviewScreen(id: Text) at "/checklists/{id}/review" in ChecklistLayout {
   live checklist = await Server.checklists.summary(id)
@@ -23,7 +27,34 @@ view ReviewScreen(id: Text) at "/checklists/{id}/review" in ChecklistLayout {
     <div><dt>"Lines in use"</dt><dd>"{@checklist.line_count} of {@checklist.max_lines}"</dd></div>
   </dl>
   <section>
+    <h2>"Worth a look"</h2>
+    <Findings id={id} found={@found} is_owner={@checklist.is_owner}/>
+  </section>
+  <section>
     <header><h2>"Ranked by catches"</h2> <Legend/></header>
     <RankingTable id={id} ranking={@found.ranking}/>
   </section>
+  if not @found.retired.is_empty() {
+    <section>
+      <h2>"Retired lines"</h2>
+      <ul class="list retired">
+        for record in @found.retired {
+          <RetiredRow id={id} record={record} is_owner={@checklist.is_owner}/>
+        }
+      </ul>
+    </section>
+  }
+}
+
+view RetiredRow(id: Text, record: Record, is_owner: Bool) {
+  <li>
+    <div class="words">
+      <span class="line-text">{record.wording.text}</span>
+      <small class="muted">
+        "Retired {locale.moment_date(record.since)} · "
+        "{record.catches.with_noun("catch", "catches")} in {record.runs.with_noun("run", "runs")}"
+      </small>
+    </div>
+    if is_owner { <LineActions id={id} record={record}/> }
+  </li>
 }
