@@ -64,7 +64,10 @@ fn set_up_users(name: Str) -> Customer {
   shop.bo.send(Server.teams.hand_over(id, shop.id_of(name)))
   shop.new_member("quit-{name}").send(Server.teams.leave(id))
   leaver = shop.new_member("left-{name}")
-  shop.retire(shop.add_line("{name} paper"))
+  paper = shop.add_line("{name} paper")
+  shop.retire(paper)
+  shop.ann.send(Server.lines.restore(id, paper))
+  shop.retire(paper)
   line_id = shop.add_line("{name} ink")
   rewording = Edit.of(Wording { text: "{name} ink" }, Wording { text: "{name} spelling" })
   _ = shop.ann.send(Server.lines.reword(id, line_id, rewording))

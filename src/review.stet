@@ -3,6 +3,9 @@ import server/backend { User }
 import ./access
 import ./record { Record, ranked }
 import ./state { State }
+import ./mistakes { ShownMistake }
+import ./runs { Signature }
+import ./saved/run { Run }
 
 // Lines with as many catches share a rank.
 pub data Ranked { rank: Int, record: Record }
@@ -37,4 +40,39 @@ export query whole_list(user: User, db: State, id: Text) -> Review {
     listed,
     retired,
   }
+}
+
+pub data Catch { key run_number: Int, delivery: Text, note: Text, signature: Signature }
+
+// Both lists have just the latest, newest first.
+pub data LineStory { record: Record, catches: List<Catch>, mistakes: List<ShownMistake> }
+
+export query one_line(user: User, db: State, id: Text, line_id: Int) -> LineStory {
+  me = access.member(db, user, id)
+  history = me.history(db)
+  catches = catches_in(db, history.ended, line_id) + catches_in(db, history.open, line_id)
+  LineStory {
+    record: Record(history, me.line(db, line_id), me.checklist(db).line_ids.has(line_id)),
+    catches: latest(catches),
+    mistakes: latest(history.mistakes_of(line_id)).map(mistake => ShownMistake(db, me, mistake)),
+  }
+}
+
+fn catches_in(db: State, among: [Run], line_id: Int) -> List<Catch> {
+  among.filter_map(run => {
+    mark = try run.marks.get(line_id)
+    if not mark.is_catch { return none }
+    some(Catch {
+      run_number: run.number,
+      delivery: run.delivery,
+      note: mark.note,
+      signature: Signature(db, mark.stamp),
+    })
+  })
+}
+
+const story_length = 20
+
+fn latest<T: Copy + Owned>(oldest_first: [T]) -> List<T> {
+  oldest_first[max(0, oldest_first.size - story_length)..].reversed()
 }

@@ -197,3 +197,23 @@ test "the owner is warned before retiring a line that isn't suggested" with test
     expect shop.record(spelling).verdict is :retired
   })
 }
+
+// ## One line
+
+test "a line's screen has its own catches and mistakes, newest first" with test_tabs {
+  play(() => {
+    shop = busy_shop()
+    for description in ["Ten short", "Ten over"] {
+      shop.report(:line(quantity), description: description)
+    }
+
+    shop.deliver()
+    tab = shop.open(shop.bo)
+    tab.click("Quantity")
+    expect tab.texts(css(".stats dd")) == ["5", "3", "2", "1"]
+    expect tab.texts(css(".note")) == ["Problem in run 3", "Problem in run 2", "Problem in run 1"]
+    expect tab.texts(css(".description")) == ["Ten over", "Ten short"]
+    tab.visit("/checklists/{shop.id}/review/9")
+    expect tab.is_visible("This checklist has no such line.")
+  })
+}

@@ -13,6 +13,7 @@ import ./team_screen
 import ./run_screen
 import ./mistakes_screen
 import ./review_screen
+import ./line_screen
 
 const config = site.Config {}
 

@@ -4,7 +4,7 @@ import ../../share/limits { quiet_runs_needed }
 import ../../src/record { Record }
 import ../../src/review { Review }
 import ./line_actions { LineActions }
-import ./record_parts { VerdictBadge, explain }
+import ./record_parts { LineLink, VerdictBadge, explain }
 
 // The most urgent come first.
 fn flagged_lines(found: Review) -> List<Record> {
@@ -25,7 +25,7 @@ pub view Findings(id: Text, found: Review, is_owner: Bool) {
     for record in @flagged {
       <li class="card finding">
         <VerdictBadge record={record}/>
-        <span class="line-text">{record.wording.text}</span>
+        <LineLink id={id} record={record}/>
         <p class="muted">{explain(record)}</p>
         if is_owner { <LineActions id={id} record={record}/> }
       </li>

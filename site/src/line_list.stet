@@ -9,7 +9,7 @@ import ./capacity { Capacity }
 import ./line_dialogs { AddLineDialog }
 import ./parts { EmptyState }
 import ./line_actions { LineActions }
-import ./record_parts { Legend, Strip, VerdictBadge }
+import ./record_parts { LineLink, Legend, Strip, VerdictBadge }
 
 pub view LineList(checklist: Summary, listed: List<Record>) {
   var is_adding = false
@@ -79,7 +79,7 @@ view LineRow(id: Text, line: Record, is_owner: Bool) {
   <div class="line">
     <div class="about">
       <div class="words">
-        <span class="line-text">{line.wording.text}</span>
+        <LineLink id={id} record={line}/>
         if not line.wording.hint.is_blank() { <small class="muted">{line.wording.hint}</small> }
       </div>
       if line.verdict is :ticked_but_missed | :could_retire { <VerdictBadge record={line}/> }

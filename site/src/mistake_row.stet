@@ -72,12 +72,12 @@ view LinkLine(id: Text, mistake: ShownMistake) {
   <p class="linked">
     match mistake.report.link {
       :gap => <span class="badge primary">"Gap in the list"</span>
-      :line(_) => {
+      :line(line_id) => {
         <span class="badge" class.danger={mistake.handling is some(:ticked)}>
           {handling_label(mistake.handling)}
         </span>
         " "
-        {mistake.line_text}
+        <a href="/checklists/{id}/review/{line_id}">{mistake.line_text}</a>
       }
     }
   </p>

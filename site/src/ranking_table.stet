@@ -2,7 +2,7 @@
 import fields
 import extra/data_table { Query, column }
 import ../../src/review { Ranked }
-import ./record_parts { Strip, VerdictBadge }
+import ./record_parts { LineLink, Strip, VerdictBadge }
 import ../../share/limits { largest_maximum }
 
 // The fields that the table can be sorted by.
@@ -45,7 +45,7 @@ pub view RankingTable(id: Text, ranking: List<Ranked>) {
       record = ranking.first_where(it => it.record.id == row.id)?.record else return
       match field {
         "text" => <span class="ranked-line">
-          <span class="rank">"{row.rank}"</span> <span class="line-text">{row.text}</span>
+          <span class="rank">"{row.rank}"</span> <LineLink id={id} record={record}/>
         </span>
         "catches" => <span class="catches">
           <span class="track">

@@ -3,7 +3,11 @@ import icons { Icon }
 import ../../share/limits { quiet_runs_needed }
 import ../../src/record { Outcome, Record }
 
-pub fn verdict_label(record: Record) -> Text {
+pub view LineLink(id: Text, record: Record) {
+  <a class="line-text" href="/checklists/{id}/review/{record.id}">{record.wording.text}</a>
+}
+
+fn verdict_label(record: Record) -> Text {
   match record.verdict {
     :ticked_but_missed => "Ticked, but missed"
     :could_retire => "Could be retired"

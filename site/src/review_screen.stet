@@ -4,7 +4,7 @@ import ../../src/checklists
 import ../../src/review
 import ./layout { ChecklistLayout }
 import ./ranking_table { RankingTable }
-import ./record_parts { Legend }
+import ./record_parts { LineLink, Legend }
 import ../../src/record { Record }
 import ./findings { Findings }
 import ./line_actions { LineActions }
@@ -49,7 +49,7 @@ view ReviewScreen(id: Text) at "/checklists/{id}/review" in ChecklistLayout {
 view RetiredRow(id: Text, record: Record, is_owner: Bool) {
   <li>
     <div class="words">
-      <span class="line-text">{record.wording.text}</span>
+      <LineLink id={id} record={record}/>
       <small class="muted">
         "Retired {locale.moment_date(record.since)} · "
         "{record.catches.with_noun("catch", "catches")} in {record.runs.with_noun("run", "runs")}"
