@@ -106,6 +106,10 @@ pub fn Member.run(self, db: State, number: Int) -> Run {
     else fail calls.not_found("This checklist has no such run.")
 }
 
+pub fn Member.runs(self, db: State) -> List<Run> {
+  @open_all(db.runs.all().under(@checklist_id()).values())
+}
+
 pub fn Member.open_runs(self, db: State) -> List<Run> {
   @open_all(db.runs.all_with_key(it => it.open, @checklist_id()).values())
 }

@@ -14,6 +14,7 @@ import ./runs
 import ./reporting
 import ./mistakes
 import ./review
+import ./run_log
 
 // To keep one user from filling the server, add `calls_per_tenant` (`stet doc OVERLOAD`).
 pub fn config() -> http.Config {
@@ -35,6 +36,7 @@ pub fn add(edit router: backend.Router) {
   reporting.add_routes(edit router)
   mistakes.add_routes(edit router)
   review.add_routes(edit router)
+  run_log.add_routes(edit router)
   backend.add_sign_out(edit router, database)
   router.background(() => account_mail.send_codes(database))
   router.background(() => account_mail.send_links(database))

@@ -49,7 +49,7 @@ fn summarize(db: State, run: Run) -> RunSummary {
   }
 }
 
-fn status_of(run: Run) -> Status {
+pub fn status_of(run: Run) -> Status {
   ending = run.ending else return :open
   if ending.is_completed { :completed } else { :called_off }
 }

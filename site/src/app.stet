@@ -14,6 +14,7 @@ import ./run_screen
 import ./mistakes_screen
 import ./review_screen
 import ./line_screen
+import ./runs_screen
 
 const config = site.Config {}
 

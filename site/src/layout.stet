@@ -57,6 +57,9 @@ pub view ChecklistLayout(id: Text, children: view()) at "/checklists/{id}" in La
         <a href="/checklists/{id}" aria-current={if @section == "" { "page" }}>
           <Icon name={icons.list_checks}/>"Checklist"
         </a>
+        <a href="/checklists/{id}/runs" aria-current={if @section == "runs" { "page" }}>
+          <Icon name={icons.history}/>"Runs"
+        </a>
         <a href="/checklists/{id}/review" aria-current={if @section == "review" { "page" }}>
           <Icon name={icons.chart_no_axes_column}/>"Review"
         </a>

@@ -1,0 +1,1 @@
+.zero { background: none; color: var(--muted-foreground) }

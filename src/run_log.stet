@@ -1,0 +1,58 @@
+// The table of all of a checklist's runs, a page at a time.
+import fields
+import text_search
+import extra/data_table { Query, ServerPage }
+import server/backend { User }
+import ./access { Member }
+import ./account { name_of }
+import ./runs { Status, status_of }
+import ./state { State }
+
+pub data LoggedRun {
+  number: Int,
+  delivery: Text,
+  status: Status,
+  started_by: Text,
+  started_at: Moment,
+  catches: Int,
+  mistakes: Int,
+}
+
+pub LoggedRun is fields.Fields
+
+export query list(user: User, db: State, id: Text, query: Query) -> ServerPage<LoggedRun> {
+  (words, statuses) = (query.search_words(), query.filter_values("status"))
+  var found = logged_runs(db, access.member(db, user, id))
+  found.retain(run => statuses.is_empty() or statuses.has(run.status.name))
+  found.retain(
+    run => words.all(word => text_search.contains("{run.delivery} {run.started_by}", word))
+  )
+  order = query.order("-started_at")
+  match order.field {
+    "delivery" => found.sort_by(run => text_search.fold(run.delivery))
+    "status" => found.sort_by(run => Int(run.status))
+    "catches" => found.sort_by(run => run.catches)
+    "mistakes" => found.sort_by(run => run.mistakes)
+    else => found.sort_by(run => run.number)
+  }
+
+  if order.is_descending { found.reverse() }
+  query.page_of(found)
+}
+
+fn logged_runs(db: State, me: Member) -> List<LoggedRun> {
+  var mistakes_by_run = Map<Int, Int>()
+  for mistake in me.mistakes(db) {
+    if mistake.run_number is some(number) { mistakes_by_run.get_or_insert(number, 0) += 1 }
+  }
+
+  me.runs(db).map(run => LoggedRun {
+    number: run.number,
+    delivery: run.delivery,
+    status: status_of(run),
+    started_by: name_of(db, run.started.by),
+    started_at: run.started.at,
+    catches: run.catch_count(),
+    mistakes: mistakes_by_run.get(run.number) else 0,
+  })
+}

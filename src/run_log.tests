@@ -1,0 +1,50 @@
+import test_tabs { css }
+import server/scenarios { wait }
+import ./helpers { Shop, address, new_shop, quantity, spelling }
+import ./main { play }
+import ./running
+
+with scenarios
+
+fn shop_with_runs() -> Shop {
+  shop = new_shop()
+  shop.finish(shop.start_run("Menus"))
+  shop.finish(shop.start_run("banners"), caught: [quantity, address])
+  shop.bo.send(Server.running.call_off(shop.id, shop.start_run("Posters")))
+  _ = shop.ann.send(Server.running.start(shop.id, "Cards"))
+  shop.report(:line(spelling), run: 1)
+  shop
+}
+
+test "the table has every run, newest first, and can be searched" with test_tabs {
+  play(() => {
+    shop = shop_with_runs()
+    tab = shop.open(shop.bo, "/runs")
+    expect tab.texts(css("tbody td")).chunks(5).map(cells => cells.join(" | ")) == [
+      "Cards | Mar 1, 2027 · Ann | Under way | 0 | 0",
+      "Posters | Mar 1, 2027 · Bo | Called off | 0 | 0",
+      "banners | Mar 1, 2027 · Bo | Completed | 2 | 0",
+      "Menus | Mar 1, 2027 · Bo | Completed | 0 | 1",
+    ]
+    tab.type("Search", "menu")
+    wait(2s)
+    expect tab.texts(css(".row-link")) == ["Menus"]
+    tab.click("Menus")
+    expect tab.address().ends_with("/runs/1")
+  })
+}
+
+fn numbers(shop: Shop, query: Query) -> List<Int> {
+  shop.bo.send(Server.run_log.list(shop.id, query)).rows.map(run => run.number)
+}
+
+test "runs are filtered, sorted and paged" {
+  play(() => {
+    shop = shop_with_runs()
+    expect numbers(shop, Query { filter: "status:completed" }) == [2, 1]
+    expect numbers(shop, Query { sort: "delivery" }) == [2, 4, 1, 3]
+    expect numbers(shop, Query { sort: "-catches" }) == [2, 4, 3, 1]
+    expect numbers(shop, Query { sort: "-mistakes" }) == [1, 4, 3, 2]
+    expect numbers(shop, Query { page: 2, page_size: 3 }) == [1]
+  })
+}
