@@ -12,12 +12,16 @@ h1 { font-size: 2rem }
 h2 { font: 700 1.4rem / 1.25 var(--font-heading) }
 h1, h2, h3, p, li, dialog { overflow-wrap: anywhere }
 .field { display: grid; gap: .35rem }
+.field input { width: 100% }
+dialog:has(form):not(.sign-in-again) { width: 32rem }
 
 /* The frame */
 .nav-title { margin: 1rem .6rem .35rem; font: 600 1.05rem / 1.25 var(--font-heading) }
+nav .badge { background: var(--primary); color: var(--primary-foreground) }
 .account-links { flex-wrap: nowrap; justify-content: space-between; min-width: 0 }
 .account-links > a { display: flex; align-items: center; gap: .5rem; min-width: 0; color: inherit; text-decoration: none }
 .account-links > a > span:last-child { max-width: 8rem; overflow: hidden; text-overflow: ellipsis; white-space: nowrap }
+main:has(> form.card) { max-width: 46rem }
 .message-page { justify-items: center; align-items: center; max-width: 34rem; margin: 14vh auto; padding: 1rem; text-align: center }
 .message-page > svg { width: 2.5rem; height: 2.5rem; color: var(--primary-text) }
 
@@ -33,6 +37,7 @@ a.line-text:hover { text-decoration: underline }
 
 /* Signing in */
 .sign-in { width: 100%; max-width: 24rem; margin-inline: auto }
+.sign-in button { width: 100% }
 .signed-out { visibility: hidden }
 .sign-in-again { width: 26rem; border: 0; background: none; box-shadow: none }
 .sign-in-again[open] { display: grid; gap: 1rem }

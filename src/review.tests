@@ -187,8 +187,9 @@ test "a line isn't retired on a suggestion that a catch or a mistake has overtak
 test "the owner is warned before retiring a line that isn't suggested" with test_tabs {
   play(() => {
     shop = busy_shop()
-    tab = shop.open(shop.ann, "/review")
-    tab.click("Retire Spelling")
+    tab = shop.open(shop.ann)
+    tab.click("Actions for Spelling")
+    tab.click("Retire")
     expect tab.has_text(
       css("dialog"),
       "isn't suggested for retirement. It has 0 catches and 1 linked mistake.",

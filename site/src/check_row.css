@@ -15,3 +15,14 @@ form { flex-basis: 100% }
 .caught .bullet { border: 0; background: var(--catch); color: var(--on-catch) }
 .caught .signed, q { color: var(--warning) }
 q { font-style: italic }
+
+/* With less room, a name beside the buttons would make them jump as each line is ticked. */
+@media (max-width: 68rem) {
+  .answer:has([aria-pressed]) .signed { display: none }
+}
+
+@media (max-width: 40rem) {
+  .words { flex-basis: 10rem }
+  .answer:has(.undo) { flex-basis: 100%; flex-wrap: nowrap }
+  .answer > button { flex: auto; min-height: 2.6rem }
+}

@@ -10,6 +10,7 @@ import ./line_list { LineList }
 import ../../src/runs
 import ./run_parts { OpenRunTile, StartRunForm }
 import ./findings { FindingsLink }
+import ./report_dialogs { ReportButton }
 
 view ChecklistScreen(id: Text) at "/checklists/{id}" in ChecklistLayout {
   live checklist = await Server.checklists.summary(id)
@@ -24,6 +25,7 @@ view ChecklistScreen(id: Text) at "/checklists/{id}" in ChecklistLayout {
       <p>"Owned by {@checklist.owner_name}. Run it before every delivery."</p>
     </hgroup>
     <FindingsLink id={id} found={@found}/>
+    <ReportButton id={id} class="ghost wide-only"/>
     if @checklist.is_owner {
       <button class="ghost" on.click={@is_renaming = true}>
         <Icon name={icons.pencil}/>"Rename"
@@ -32,12 +34,12 @@ view ChecklistScreen(id: Text) at "/checklists/{id}" in ChecklistLayout {
   </header>
   if not @found.listed.is_empty() { <StartRunForm id={id}/> }
   if not @under_way.is_empty() {
-    <div class="stack">
+    <section>
       <h2>"Under way"</h2>
       <div class="tiles">
         for run in @under_way { <OpenRunTile id={id} run={run}/> }
       </div>
-    </div>
+    </section>
   }
   <section><LineList checklist={@checklist} listed={@found.listed}/></section>
   if @is_renaming {

@@ -55,9 +55,13 @@ pub view LineActions(id: Text, record: Record, is_menu: Bool = false) {
           <Icon name={icons.pencil}/>"Reword"
         </button>
       }
-      <button aria-label="Retire {@text}" on.click={retire()}>
-        <Icon name={icons.archive}/>"Retire"
-      </button>
+
+      // A line that mistakes get past needs mending, so only its menu offers to drop it.
+      if record.verdict is not :ticked_but_missed {
+        <button aria-label="Retire {@text}" on.click={retire()}>
+          <Icon name={icons.archive}/>"Retire"
+        </button>
+      }
     </div>
   }
   if @is_rewording {

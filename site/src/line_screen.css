@@ -1,3 +1,3 @@
-.summary { --square: 1.6rem; gap: 1rem }
+.summary { --square: 1.6rem; gap: 1rem; margin-bottom: 2rem }
 .summary .words { flex-basis: 18rem; gap: .4rem }
 small a { color: inherit }

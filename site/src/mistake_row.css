@@ -1,4 +1,4 @@
-.mistake { align-items: start }
-.words { gap: .3rem }
-.description { font-weight: 500; white-space: pre-line }
+.mistake { flex-wrap: wrap; align-items: start; padding-block: .9rem }
+.words { flex-basis: 14rem; gap: .3rem }
+.description { font-weight: 600; white-space: pre-line }
 .linked a, small a { color: inherit }

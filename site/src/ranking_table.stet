@@ -39,7 +39,7 @@ pub view RankingTable(id: Text, ranking: List<Ranked>) {
     table={@table}
     label="Lines ranked by catches"
     empty="The list has no lines."
-    class="ranking"
+    class="ranking in-pane"
   >
     view cell(row, field) {
       record = ranking.first_where(it => it.record.id == row.id)?.record else return

@@ -1,4 +1,4 @@
-.checks { counter-reset: check; display: grid; gap: .5rem; margin: 0; padding: 0; list-style: none }
+.checks { counter-reset: check; display: grid; gap: .5rem; margin: 0 0 1rem; padding: 0; list-style: none }
 .sign-off { justify-content: end; padding: .85rem 1rem; border: 1px solid var(--border); border-radius: var(--radius); background: var(--muted) }
 
 @media (min-width: 48rem) {
