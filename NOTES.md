@@ -51,3 +51,4 @@ The rules:
   completed. It stays in the counts and the lists for good.
 - The owner can retire any line, and is warned if it isn't suggested. Keeping a suggested line, or
   bringing one back, starts its count of ten quiet runs again.
+- An open run shows each line's latest linked mistake, until ten more runs have ended.

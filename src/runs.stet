@@ -6,6 +6,7 @@ import ./saved/checklist { Wording }
 import ./saved/run { Mark, Run, Stamp }
 import ./state { State }
 import ./mistakes { ShownMistake }
+import ../share/limits { quiet_runs_needed }
 
 // A Stamp, with the person's name in place of their id.
 pub data Signature { name: Text, at: Moment }
@@ -58,7 +59,13 @@ export query under_way(user: User, db: State, id: Text) -> List<RunSummary> {
   access.member(db, user, id).open_runs(db).map(run => summarize(db, run))
 }
 
-pub data Check { key line_id: Int, wording: Wording, mark: ShownMark?, may_undo: Bool }
+pub data Check {
+  key line_id: Int,
+  wording: Wording,
+  mark: ShownMark?,
+  may_undo: Bool,
+  reminder: Text?,  // the latest mistake to get past this line, if that was recent
+}
 
 pub data RunSheet {
   summary: RunSummary,
@@ -71,6 +78,8 @@ pub data RunSheet {
 export query sheet(user: User, db: State, id: Text, number: Int) -> RunSheet {
   me = access.member(db, user, id)
   run = me.run(db, number)
+  (reported, ended) = (me.mistakes(db), me.ended_run_count(db))
+  recent = reported.filter(mistake => ended - mistake.runs_before < quiet_runs_needed)
   RunSheet {
     summary: summarize(db, run),
     checks: run.lines.map(line => Check {
@@ -78,10 +87,11 @@ export query sheet(user: User, db: State, id: Text, number: Int) -> RunSheet {
       wording: line.wording,
       mark: run.marks.get(line.id).map(mark => ShownMark(db, line.id, mark)),
       may_undo: run.marks.get(line.id) is some(mark) and me.may_undo(mark),
+      reminder: recent.last_where(mistake => mistake.link == :line(line.id))?.description,
     }),
     ended: run.ending.map(ending => Signature(db, ending.stamp)),
     has_list_changed: has_list_changed(db, me, run),
-    mistakes: me.mistakes(db)
+    mistakes: reported
       .filter(mistake => mistake.run_number == number)
       .map(mistake => ShownMistake(db, me, mistake)),
   }

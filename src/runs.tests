@@ -107,3 +107,20 @@ test "Complete is stopped once if a teammate's catch has just come onto the scre
     expect tab.is_visible("Completed")
   })
 }
+
+test "for ten runs, a line reminds the team of the last mistake to get past it" with test_tabs {
+  play(() => {
+    shop = new_shop()
+    for description in ["Ten short", "Ten over"] {
+      shop.report(:line(quantity), description: description)
+    }
+
+    shop.deliver(times: 9)
+    tab = shop.open(shop.bo, "/runs/{shop.start_run("Menus")}")
+    expect tab.count(css(".reminder")) == 1
+    expect tab.texts(css(".check:nth-child(2) .reminder")) == ["Slipped through recently: Ten over"]
+    shop.deliver()
+    tab.reload()
+    expect tab.count(css(".reminder")) == 0
+  })
+}

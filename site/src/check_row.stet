@@ -27,6 +27,9 @@ pub view CheckRow(id: Text, number: Int, check: Check, is_open: Bool) {
     <div class="words">
       <span class="line-text">{@text}</span>
       if not check.wording.hint.is_blank() { <small class="muted">{check.wording.hint}</small> }
+      if is_open and check.reminder is some(mistake) {
+        <small class="danger reminder">"Slipped through recently: {mistake}"</small>
+      }
       if check.mark is some(mark) and not mark.note.is_blank() { <q>{mark.note}</q> }
     </div>
     <div class="row answer">
