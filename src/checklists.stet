@@ -16,6 +16,7 @@ pub data Summary {
   waiting: Int,
   line_count: Int,
   max_lines: Int,
+  open_runs: Int,
 }
 
 fn summarize(db: State, user: User, id: Str) -> Summary {
@@ -30,6 +31,7 @@ fn summarize(db: State, user: User, id: Str) -> Summary {
     waiting: me.requests(db).size,
     line_count: checklist.line_ids.size,
     max_lines: checklist.max_lines,
+    open_runs: me.open_runs(db).size,
   }
 }
 

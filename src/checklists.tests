@@ -2,6 +2,8 @@ import test_tabs { css, open_tab }
 import server/scenarios { anonymous }
 import ./account { join_by_form, joined, signed_in }
 import ./main { play }
+import ./helpers { new_shop }
+import ./teams
 
 with scenarios
 
@@ -54,5 +56,18 @@ test "signing out clears every tab" with test_tabs {
     join_by_form(tab, "Ann")
     open_tab("/").click("Sign out")
     expect tab.is_visible("Sign in") and not tab.is_visible("Your checklists")
+  })
+}
+
+test "a checklist's tile has its figures, and only the owner's says who is asking" with test_tabs {
+  play(() => {
+    shop = new_shop()
+    shop.deliver(times: 2)
+    _ = shop.start_run("Menus")
+    joined("Cy").send(Server.teams.ask_to_join(shop.id))
+    (ann, bo) = (shop.ann.open_tab("/"), shop.bo.open_tab("/"))
+    expect ann.texts(css(".tile .badge")) == ["1 run under way", "1 asking to join"]
+    expect bo.texts(css(".tile .badge")) == ["1 run under way"]
+    expect bo.is_visible("Owned by Ann · 2 people") and bo.is_visible("3 of 4 lines")
   })
 }

@@ -27,6 +27,7 @@ view HomeScreen() at "/" in HomeLayout {
   <div class="tiles">
     for checklist in @mine { <ChecklistTile checklist={checklist}/> }
   </div>
+  <HowItWorks/>
   if @is_creating { <NewChecklistDialog on.close={@is_creating = false}/> }
 }
 
@@ -39,7 +40,45 @@ view ChecklistTile(checklist: Summary) {
       <p>"Owned by {@owner} · {checklist.team_size.with_noun("person", "people")}"</p>
     </hgroup>
     <Capacity taken={checklist.line_count} maximum={checklist.max_lines}/>
+    if checklist.open_runs + checklist.waiting > 0 {
+      <div class="row">
+        if checklist.open_runs > 0 {
+          <span class="badge primary">
+            "{checklist.open_runs.with_noun("run", "runs")} under way"
+          </span>
+        }
+        if checklist.waiting > 0 {
+          <span class="badge">"{checklist.waiting} asking to join"</span>
+        }
+      </div>
+    }
   </a>
+}
+
+view HowItWorks() {
+  <section>
+    <h2>"How it works"</h2>
+    <div class="columns steps">
+      <div>
+        <h3><Icon name={icons.list_checks}/>"Run it"</h3>
+        <p class="muted">
+          "Before each delivery, mark every line as fine, or as having caught a problem."
+        </p>
+      </div>
+      <div>
+        <h3><Icon name={icons.triangle_alert}/>"Report what slips"</h3>
+        <p class="muted">
+          "Link each mistake to the line that should have caught it, or to a gap in the list."
+        </p>
+      </div>
+      <div>
+        <h3><Icon name={icons.archive}/>"Keep it short"</h3>
+        <p class="muted">
+          "A line with no catches and no mistakes in ten runs can make room for a better one."
+        </p>
+      </div>
+    </div>
+  </section>
 }
 
 view NewChecklistDialog(on.close) {
