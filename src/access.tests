@@ -6,7 +6,8 @@ import ./account { joined, signed_in }
 import ./main { play }
 import ./people { invited }
 import ./checklists
-import ./helpers { Shop }
+import ./helpers { Shop, new_shop, spelling }
+import ./mistakes { Report }
 import ./teams
 import ./lines
 import ./saved/checklist { Wording }
@@ -14,8 +15,7 @@ import ./reporting
 import ./running
 
 // This fails if a user can see or change what's another's, or use what's only for staff. It finds
-// each export by itself. If the app is meant to share
-// something, list that here.
+// each export by itself.
 test "each route keeps users apart" with scenarios {
   set_time_limit(5m)
   access_test.run(play, set_up_users, [
@@ -29,8 +29,7 @@ test "each route keeps users apart" with scenarios {
 }
 
 // The test above lets a `:shared` route send anything. This one plays a scene twice, changing only
-// a secret, and fails if any route then sends an outsider something different. Copy it for each
-// thing that your app hides, such as a private title or a bid.
+// a secret, and fails if any route then sends an outsider something different.
 test "only staff can tell what a member's email address is" with scenarios {
   set_time_limit(5m)
   two_worlds.run(play, worlds => {
@@ -41,7 +40,27 @@ test "only staff can tell what a member's email address is" with scenarios {
       () => admin.post_call(Server.people.invite("Ann", "ann@example.com", :member)),
       () => admin.post_call(Server.people.invite("Ann", "amy@example.com", :member)),
     )
-    _ = bo.send(Server.checklists.create("Orders", 5))
+    own = Shop { id: bo.send(Server.checklists.create("Orders", 5)), ann: bo, bo }
+    bo.send(Server.lines.move(own.id, own.add_line("Paper"), none))
+  })
+}
+
+test "neither an applicant nor the admin can tell what a team catches or reports" with scenarios {
+  set_time_limit(5m)
+  two_worlds.run(play, worlds => {
+    (shop, cy, admin) = (new_shop(), joined("Cy"), signed_in("admin"))
+    cy.send(Server.teams.ask_to_join(shop.id))
+    number = shop.start_run("Menus")
+    report = Report { description: "Lost a client", link: :line(spelling) }
+    _ = worlds.secretly(owner: shop.bo, outsiders: [cy, admin, anonymous()], () => {
+      shop.bo.send(Server.running.mark_caught(shop.id, number, spelling, "Typo"))
+      shop.bo.post_call(Server.reporting.add(shop.id, report))
+    })
+
+    for outsider in [cy, admin] {
+      _ = outsider.send(Server.checklists.create("Orders", 5))
+      expect outsider.send(Server.lines.move(shop.id, spelling, none)) fails _
+    }
   })
 }
 
@@ -60,35 +79,57 @@ fn set_up_users(name: Str) -> Customer {
   id = user.send(Server.checklists.create("{name} orders", 9))
   shop = Shop { id, ann: user, bo: joined("mate-{name}") }
   shop.let_in(shop.bo)
-  shop.ann.send(Server.teams.hand_over(id, shop.id_of("mate-{name}")))
-  shop.bo.send(Server.teams.hand_over(id, shop.id_of(name)))
-  shop.new_member("quit-{name}").send(Server.teams.leave(id))
   leaver = shop.new_member("left-{name}")
-  paper = shop.add_line("{name} paper")
-  shop.retire(paper)
-  shop.ann.send(Server.lines.restore(id, paper))
-  shop.retire(paper)
-  line_id = shop.add_line("{name} ink")
-  rewording = Edit.of(Wording { text: "{name} ink" }, Wording { text: "{name} spelling" })
-  _ = shop.ann.send(Server.lines.reword(id, line_id, rewording))
-  shop.finish(shop.start_run("{name} menus"), caught: [line_id])
-  number = shop.start_run("{name} posters")
-  shop.tick(number, line_id)
-  shop.bo.send(
-    Server.running.unmark(id, number, Seen.of(shop.sheet(number).checks[0].mark else never))
-  )
-  shop.tick(number, line_id)
-  shop.report(:gap, description: "{name} smudge")
-  shop.ann.send(Server.reporting.close_gap(id, shop.mistakes()[0].id, Wording {
-    text: "{name} drying",
-  }))
-
-  shop.report(:gap, run: 1, description: "{name} tear")
+  line_id = use_lines(shop, name)
+  use_runs(shop, name, line_id)
+  use_reports(shop, name)
+  use_team(shop, name)
   Customer {
     people: [shop.ann, shop.bo],
     staff: [copy admin, copy clerk],
     staff_only: ["/_calls/people/*"],
-    refused: [(signed_out, "/_calls/account/my_name"), (clerk, only_for_admins)],
+    refused: [
+      (signed_out, "/_calls/account/my_name"),
+      (clerk, only_for_admins),
+      (shop.bo, "/_calls/lines/*"),
+    ],
     leavers: [(leaver, shop.ann.new_call(Server.teams.remove(id, shop.id_of("left-{name}"))))],
   }
+}
+
+// The test can't guess the arguments of the calls below, so these show it one of each that works.
+
+fn use_lines(shop: Shop, name: Str) -> Int {
+  line_id = shop.add_line("{name} ink")
+  shop.retire(line_id)
+  shop.ann.send(Server.lines.restore(shop.id, line_id))
+  shop.ann.send(Server.lines.move(shop.id, line_id, none))
+  shop.ann.send(Server.lines.keep(shop.id, line_id))
+  rewording = Edit.of(Wording { text: "{name} ink" }, Wording { text: "{name} spelling" })
+  _ = shop.ann.send(Server.lines.reword(shop.id, line_id, rewording))
+  shop.retire(shop.add_line("{name} paper"))
+  line_id
+}
+
+fn use_runs(shop: Shop, name: Str, line_id: Int) {
+  shop.finish(shop.start_run("{name} menus"), caught: [line_id])
+  number = shop.start_run("{name} posters")
+  shop.tick(number, line_id)
+  mark = copy shop.sheet(number).checks[0].mark else never
+  shop.bo.send(Server.running.unmark(shop.id, number, Seen.of(mark)))
+  shop.tick(number, line_id)
+}
+
+fn use_reports(shop: Shop, name: Str) {
+  shop.report(:gap, description: "{name} smudge")
+  wording = Wording { text: "{name} drying" }
+  shop.ann.send(Server.reporting.close_gap(shop.id, shop.mistakes()[0].id, wording))
+  shop.report(:gap, run: 1, description: "{name} tear")
+}
+
+fn use_team(shop: Shop, name: Str) {
+  shop.ann.send(Server.teams.hand_over(shop.id, shop.id_of("mate-{name}")))
+  shop.bo.send(Server.teams.hand_over(shop.id, shop.id_of(name)))
+  shop.bo.send(Server.teams.leave(shop.id))
+  shop.let_in(shop.bo)
 }

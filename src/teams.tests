@@ -1,7 +1,7 @@
 import test_tabs { css }
 import server/scenarios { becomes_true }
 import ./account { joined }
-import ./helpers { empty_shop }
+import ./helpers { empty_shop, new_shop, spelling }
 import ./main { play }
 
 with scenarios
@@ -86,5 +86,19 @@ test "a member can't remove anyone, or take over" {
       and e.kind is :forbidden
     expect shop.bo.send(Server.teams.hand_over(shop.id, shop.id_of("Bo"))) fails e
       and e.kind is :forbidden
+  })
+}
+
+test "someone who has been removed can't take over, be handed the checklist, or mark a run" {
+  play(() => {
+    shop = new_shop()
+    (bo_id, number) = (shop.id_of("Bo"), shop.start_run("Menus"))
+    shop.ann.send(Server.teams.remove(shop.id, bo_id))
+    handing_over = Server.teams.hand_over(shop.id, bo_id)
+    expect shop.ann.send(handing_over) fails e
+      and e.message == "Choose someone else who is on the team."
+    expect shop.bo.send(handing_over) fails e and e.kind is :not_found
+    expect shop.bo.send(Server.teams.leave(shop.id)) fails e and e.kind is :not_found
+    expect shop.tick(number, spelling) fails e and e.kind is :not_found
   })
 }
