@@ -1,0 +1,108 @@
+#!/usr/bin/env python3
+"""Gives the built server the longest list and years of runs, restarts it, and reads the review.
+
+It prints how long each screen's query takes. To try a longer history, set RUNS.
+"""
+import contextlib
+import http.client
+import json
+import os
+import socket
+import subprocess
+import threading
+import time
+import uuid
+from concurrent.futures import ThreadPoolExecutor
+
+RUNS = int(os.environ.get("RUNS", 250))
+LINES = range(1, 31)
+LOGIN = {"email": "admin@example.com", "password": "a-long-test-password"}
+
+
+class Client:
+    def __init__(self, port):
+        self.port, self.cookie, self.local = port, "", threading.local()
+
+    def call(self, export, **arguments):
+        if not hasattr(self.local, "connection"):
+            self.local.connection = http.client.HTTPConnection("127.0.0.1", self.port, timeout=60)
+        headers = {
+            "Content-Type": "application/json",
+            "Cookie": self.cookie,
+            "Idempotency-Key": str(uuid.uuid4()),
+        }
+        self.local.connection.request("POST", f"/_calls/{export}", json.dumps(arguments).encode(), headers)
+        reply = self.local.connection.getresponse()
+        body = reply.read()
+        assert reply.status < 300, (export, reply.status, body)
+        if cookies := reply.headers.get_all("Set-Cookie"):
+            self.cookie = "; ".join(cookie.split(";")[0] for cookie in cookies)
+        return json.loads(body or "null")
+
+
+@contextlib.contextmanager
+def signed_in_to_server():
+    with socket.create_server(("127.0.0.1", 0)) as probe:
+        port = probe.getsockname()[1]
+    settings = {"PORT": str(port), "ADMIN_EMAIL": LOGIN["email"], "ADMIN_PASSWORD": LOGIN["password"]}
+    with open("server.log", "a") as log:
+        server = subprocess.Popen([os.environ["PROGRAM"]], env=os.environ | settings, stderr=log)
+    try:
+        wait_for(port)
+        client = Client(port)
+        client.call("account/sign_in", **LOGIN)
+        yield client
+    finally:
+        server.kill()
+        server.wait()
+
+
+def wait_for(port):
+    for _ in range(600):
+        with contextlib.suppress(OSError), socket.create_connection(("127.0.0.1", port)):
+            return
+        time.sleep(0.1)
+    raise SystemExit("The server didn't start.")
+
+
+def deliver(client, checklist, count):
+    """Line n catches something in every nth run, except for the last line, which never does."""
+    number = client.call("running/start", id=checklist, delivery=f"Order {count}")
+    run = {"id": checklist, "number": number}
+    caught = [line for line in LINES[:-1] if count % line == 0]
+    for line in LINES:
+        if line in caught:
+            client.call("running/mark_caught", **run, line_id=line, note="n" * 300)
+        else:
+            client.call("running/mark_fine", **run, line_id=line)
+    client.call("running/complete", **run, caught=caught)
+    if count % 10 == 0:
+        report = {"description": "d" * 500, "link": {"line": 2}, "run": str(number)}
+        client.call("reporting/add", id=checklist, report=report)
+
+
+def timed(client, export, **arguments):
+    start = time.monotonic()
+    answer = client.call(export, **arguments)
+    print(f"{export}: {(time.monotonic() - start) * 1000:.0f} ms")
+    return answer
+
+
+with signed_in_to_server() as client:
+    checklist = client.call("checklists/create", name="Orders", max_lines=len(LINES))
+    for line in LINES:
+        client.call("lines/add", id=checklist, wording={"text": f"{line:x>120}", "hint": "h" * 240})
+    with ThreadPoolExecutor(8) as pool:
+        list(pool.map(lambda count: deliver(client, checklist, count), range(1, RUNS + 1)))
+
+with signed_in_to_server() as client:
+    review = timed(client, "review/whole_list", id=checklist)
+    assert (review["completed_runs"], review["mistakes"]) == (RUNS, RUNS // 10)
+    assert [line["catches"] for line in review["listed"]] == [RUNS // n for n in LINES[:-1]] + [0]
+    assert review["listed"][-1]["quiet_runs"] == RUNS
+
+    story = timed(client, "review/one_line", id=checklist, line_id=2)
+    assert (len(story["catches"]), len(story["mistakes"])) == (20, 20)
+    assert timed(client, "run_log/list", id=checklist, query={})["total"] == RUNS
+    assert len(timed(client, "mistakes/run_choices", id=checklist, search="order")) == 20
+    assert len(timed(client, "runs/sheet", id=checklist, number=1)["checks"]) == len(LINES)
