@@ -6,6 +6,12 @@ pub fn Team.includes(self, user_id: Str) -> Bool { @owner == user_id or @members
 pub fn Team.size(self) -> Int { @members.size + 1 }
 
 pub fn Team.without(self, user_id: Str) -> Team {
+  // The rule about leaving calls this too, so only this claim would notice a mistake in it.
+  claim result.owner == @owner
+  claim every person: Text {
+    result.members.has(person) == (@members.has(person) and person != user_id)
+  }
+
   Team { owner: @owner, members: @members.filter(member => member != user_id) }
 }
 
