@@ -3,12 +3,12 @@
 import calls
 import server/backend { User }
 import server/private_rows { Private, Reader }
+import ./history { History }
 import ./saved/checklist { Checklist, Line }
+import ./saved/mistake { Mistake }
+import ./saved/run { Mark, Run }
 import ./saved/team { JoinRequest, Team }
 import ./state { State }
-import ./saved/run { Mark, Run }
-import ./saved/mistake { Mistake }
-import ./history { History }
 
 // Someone who is on a checklist's team. Only `member` can make one, and it opens no other
 // checklist's rows.

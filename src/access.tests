@@ -3,16 +3,16 @@ import server/access_test { Customer }
 import server/scenarios { anonymous }
 import server/two_worlds
 import ./account { joined, signed_in }
-import ./main { play }
-import ./people { invited }
 import ./checklists
 import ./helpers { Shop, new_shop, spelling }
-import ./mistakes { Report }
-import ./teams
 import ./lines
-import ./saved/checklist { Wording }
+import ./main { play }
+import ./mistakes { Report }
+import ./people { invited }
 import ./reporting
 import ./running
+import ./saved/checklist { Wording }
+import ./teams
 
 // This fails if a user can see or change what's another's, or use what's only for staff. It finds
 // each export by itself.

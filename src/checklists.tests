@@ -1,8 +1,8 @@
 import test_tabs { css, open_tab }
 import server/scenarios { anonymous }
 import ./account { join_by_form, joined, signed_in }
-import ./main { play }
 import ./helpers { new_shop }
+import ./main { play }
 import ./teams
 
 with scenarios

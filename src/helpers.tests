@@ -4,16 +4,16 @@ import test_tabs { BrowserTab }
 import server/scenarios { TestClient }
 import ./account { joined }
 import ./checklists
-import ./teams
 import ./lines
-import ./saved/checklist { Wording }
+import ./mistakes { Report, ShownMistake }
+import ./record { Record }
+import ./reporting
+import ./review
 import ./running
 import ./runs { RunSheet }
-import ./reporting
-import ./mistakes { Report, ShownMistake }
+import ./saved/checklist { Wording }
 import ./saved/mistake { Link }
-import ./review
-import ./record { Record }
+import ./teams
 
 // A print shop's checklist. Ann owns it, and Bo is on its team.
 pub data Shop { id: Text, ann: TestClient, bo: TestClient }

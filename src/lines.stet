@@ -3,9 +3,9 @@ import calls { Edit, Seen }
 import unicode
 import server/backend { Tx, User }
 import ./access { Member }
+import ./record { Record }
 import ./saved/checklist { Line, Wording }
 import ./state { State }
-import ./record { Record }
 
 export mutation add(user: User, edit db: State, edit tx: Tx, id: Text, wording: Wording) -> Int {
   add_new(edit db, access.owner(db, user, id), wording, tx.now)

@@ -1,9 +1,9 @@
 import tasks
 import test_tabs { BrowserTab, css }
 import server/scenarios { wait }
+import ./checklists
 import ./helpers { address, empty_shop, new_shop, quantity, spelling }
 import ./main { play }
-import ./checklists
 
 with scenarios
 

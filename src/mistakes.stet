@@ -1,12 +1,12 @@
 // What the page is told about mistakes. reporting.stet changes them.
 import text_search
 import server/backend { User }
+import ../share/labels { run_label }
 import ./access { Member }
 import ./runs { Signature }
 import ./saved/mistake { Description, Link, Mistake }
 import ./saved/run { Run }
 import ./state { State }
-import ../share/labels { run_label }
 
 // What a person fills in. `run` is a run's number, as the field for choosing one gives it.
 pub data Report { description: Description, link: Link, run: Text? = none }

@@ -1,11 +1,11 @@
 // How the lines are doing, for the screens on which a team reviews its checklist.
 import server/backend { User }
 import ./access
-import ./record { Record, ranked }
-import ./state { State }
 import ./mistakes { ShownMistake }
+import ./record { Record, ranked }
 import ./runs { Signature }
 import ./saved/run { Run }
+import ./state { State }
 
 // Lines with as many catches share a rank.
 pub data Ranked { rank: Int, record: Record }

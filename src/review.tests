@@ -1,12 +1,12 @@
 import calls { Edit, Seen }
 import test_tabs { BrowserTab, css }
 import server/scenarios { wait }
-import ./helpers { Shop, address, empty_shop, new_shop, quantity, spelling }
-import ./main { play }
 import ./checklists
+import ./helpers { Shop, address, empty_shop, new_shop, quantity, spelling }
+import ./lines
+import ./main { play }
 import ./mistakes { Report }
 import ./reporting
-import ./lines
 
 with scenarios
 

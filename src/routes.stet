@@ -4,17 +4,17 @@ import server/http
 import ./account
 import ./account_mail
 import ./checklists
-import ./people
-import ./reset
-import ./state { database }
-import ./teams
 import ./lines
-import ./running
-import ./runs
-import ./reporting
 import ./mistakes
+import ./people
+import ./reporting
+import ./reset
 import ./review
 import ./run_log
+import ./running
+import ./runs
+import ./state { database }
+import ./teams
 
 // To keep one user from filling the server, add `calls_per_tenant` (`stet doc OVERLOAD`).
 pub fn config() -> http.Config {
@@ -27,16 +27,16 @@ pub fn config() -> http.Config {
 pub fn add(edit router: backend.Router) {
   account.add_routes(edit router)
   checklists.add_routes(edit router)
-  people.add_routes(edit router)
-  reset.add_routes(edit router)
-  teams.add_routes(edit router)
   lines.add_routes(edit router)
-  running.add_routes(edit router)
-  runs.add_routes(edit router)
-  reporting.add_routes(edit router)
   mistakes.add_routes(edit router)
+  people.add_routes(edit router)
+  reporting.add_routes(edit router)
+  reset.add_routes(edit router)
   review.add_routes(edit router)
   run_log.add_routes(edit router)
+  running.add_routes(edit router)
+  runs.add_routes(edit router)
+  teams.add_routes(edit router)
   backend.add_sign_out(edit router, database)
   router.background(() => account_mail.send_codes(database))
   router.background(() => account_mail.send_links(database))

@@ -1,12 +1,12 @@
 // What the page is told about runs. running.stet changes them.
 import server/backend { User }
+import ../share/limits { quiet_runs_needed }
 import ./access { Member }
 import ./account { name_of }
+import ./mistakes { ShownMistake }
 import ./saved/checklist { Wording }
 import ./saved/run { Mark, Run, Stamp }
 import ./state { State }
-import ./mistakes { ShownMistake }
-import ../share/limits { quiet_runs_needed }
 
 // A Stamp, with the person's name in place of their id.
 pub data Signature { name: Text, at: Moment }

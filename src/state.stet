@@ -7,9 +7,9 @@ import server/store
 import ./roles { Role }
 import ./rules
 import ./saved/checklist { Checklist, Line }
-import ./saved/team { JoinRequest, Team }
-import ./saved/run { Run }
 import ./saved/mistake { Mistake }
+import ./saved/run { Run }
+import ./saved/team { JoinRequest, Team }
 
 // A form shows the message that follows each `where`.
 pub type UserName = Text

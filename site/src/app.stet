@@ -1,20 +1,20 @@
 // The page. Each screen is a view with an address, in one of the files that's imported here.
 import calls { CallError }
 import site
-import ./layout { Layout }
 import ./account_screen
 import ./checklist_screen
 import ./home_screen
+import ./join_screen
+import ./layout { Layout }
+import ./line_screen
+import ./mistakes_screen
 import ./people_screen
 import ./reset_screens
-import ./welcome { Welcome }
-import ./join_screen
-import ./team_screen
-import ./run_screen
-import ./mistakes_screen
 import ./review_screen
-import ./line_screen
+import ./run_screen
 import ./runs_screen
+import ./team_screen
+import ./welcome { Welcome }
 
 const config = site.Config {}
 

@@ -3,14 +3,14 @@ import editing { Draft }
 import icons { Icon }
 import widgets/dialog
 import ../../src/checklists { Summary }
-import ./layout { ChecklistLayout }
-import ./parts { Field, FormButtons }
 import ../../src/review
-import ./line_list { LineList }
 import ../../src/runs
-import ./run_parts { OpenRunTile, StartRunForm }
 import ./findings { FindingsLink }
+import ./layout { ChecklistLayout }
+import ./line_list { LineList }
+import ./parts { Field, FormButtons }
 import ./report_dialogs { ReportButton }
+import ./run_parts { OpenRunTile, StartRunForm }
 
 view ChecklistScreen(id: Text) at "/checklists/{id}" in ChecklistLayout {
   live checklist = await Server.checklists.summary(id)

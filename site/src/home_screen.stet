@@ -4,9 +4,9 @@ import router
 import widgets/dialog
 import ../../share/limits { largest_maximum, smallest_maximum }
 import ../../src/checklists { Summary }
+import ./capacity { Capacity }
 import ./layout { HomeLayout }
 import ./parts { EmptyState, Field, FormButtons }
-import ./capacity { Capacity }
 
 view HomeScreen() at "/" in HomeLayout {
   live mine = await Server.checklists.mine()

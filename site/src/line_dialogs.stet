@@ -2,10 +2,10 @@
 import editing { Draft }
 import widgets/dialog
 import ../../src/lines
-import ../../src/saved/checklist { Wording }
-import ./parts { Field, FormButtons }
 import ../../src/mistakes { ShownMistake }
 import ../../src/reporting
+import ../../src/saved/checklist { Wording }
+import ./parts { Field, FormButtons }
 
 // `gap` is the mistake that the line is being added for, if there is one.
 pub view AddLineDialog(id: Text, gap: ShownMistake? = none, on.close) {

@@ -6,9 +6,9 @@ import ../../src/checklists { Summary }
 import ../../src/lines
 import ../../src/record { Record }
 import ./capacity { Capacity }
+import ./line_actions { LineActions }
 import ./line_dialogs { AddLineDialog }
 import ./parts { EmptyState }
-import ./line_actions { LineActions }
 import ./record_parts { LineLink, Legend, Strip, VerdictBadge }
 
 pub view LineList(checklist: Summary, listed: List<Record>) {

@@ -1,9 +1,9 @@
 // The lines on the list, ranked by catches.
 import fields
 import extra/data_table { Query, column }
+import ../../share/limits { largest_maximum }
 import ../../src/review { Ranked }
 import ./record_parts { LineLink, Strip, VerdictBadge }
-import ../../share/limits { largest_maximum }
 
 // The fields that the table can be sorted by.
 data Row { id: Int, rank: Int, text: Text, catches: Int, runs: Int, mistakes: Int }

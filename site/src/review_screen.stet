@@ -1,13 +1,13 @@
 // What the checklist's history says about its lines.
 import locale
 import ../../src/checklists
+import ../../src/record { Record }
 import ../../src/review
+import ./findings { Findings }
 import ./layout { ChecklistLayout }
+import ./line_actions { LineActions }
 import ./ranking_table { RankingTable }
 import ./record_parts { LineLink, Legend }
-import ../../src/record { Record }
-import ./findings { Findings }
-import ./line_actions { LineActions }
 
 view ReviewScreen(id: Text) at "/checklists/{id}/review" in ChecklistLayout {
   live checklist = await Server.checklists.summary(id)

@@ -3,15 +3,15 @@ import calls
 import icons { Icon }
 import locale
 import widgets/dialog
+import ../../src/checklists
+import ../../src/mistakes { RunChoice }
 import ../../src/running
 import ../../src/runs { RunSheet }
 import ./check_row { CheckRow }
 import ./layout { ChecklistLayout }
-import ./run_parts { Progress, StatusBadge, status_label }
-import ../../src/checklists
-import ../../src/mistakes { RunChoice }
 import ./mistake_row { MistakeRow }
 import ./report_dialogs { ReportButton }
+import ./run_parts { Progress, StatusBadge, status_label }
 
 view RunScreen(id: Text, number: Int) at "/checklists/{id}/runs/{number}" in ChecklistLayout {
   live checklist = await Server.checklists.summary(id)
