@@ -22,9 +22,10 @@ test "a member reports a mistake from the run that it got past" {
     wait(45s)
     expect tab.texts(css(".mistake .description")) == ["Desert for dessert"]
     expect tab.texts(css(".linked")) == ["Ticked as fine Spelling"]
+    expect tab.texts(css(".missed .line-text")) == ["Spelling"]
 
     shop.deliver()
-    expect shop.open(shop.bo, "/runs/2").count(css(".mistake")) == 0
+    expect shop.open(shop.bo, "/runs/2").count(css(".mistake, .missed")) == 0
   })
 }
 

@@ -64,7 +64,8 @@ pub data Check {
   wording: Wording,
   mark: ShownMark?,
   may_undo: Bool,
-  reminder: Text?,  // the latest mistake to get past this line, if that was recent
+  has_mistake: Bool,  // in this delivery
+  reminder: Text?,    // the latest mistake to get past this line, if that was recent
 }
 
 pub data RunSheet {
@@ -80,6 +81,7 @@ export query sheet(user: User, db: State, id: Text, number: Int) -> RunSheet {
   run = me.run(db, number)
   (reported, ended) = (me.mistakes(db), me.ended_run_count(db))
   recent = reported.filter(mistake => ended - mistake.runs_before < quiet_runs_needed)
+  own = reported.filter(mistake => mistake.run_number == number)
   RunSheet {
     summary: summarize(db, run),
     checks: run.lines.map(line => Check {
@@ -87,13 +89,12 @@ export query sheet(user: User, db: State, id: Text, number: Int) -> RunSheet {
       wording: line.wording,
       mark: run.marks.get(line.id).map(mark => ShownMark(db, line.id, mark)),
       may_undo: run.marks.get(line.id) is some(mark) and me.may_undo(mark),
+      has_mistake: own.any(mistake => mistake.link == :line(line.id)),
       reminder: recent.last_where(mistake => mistake.link == :line(line.id))?.description,
     }),
     ended: run.ending.map(ending => Signature(db, ending.stamp)),
     has_list_changed: has_list_changed(db, me, run),
-    mistakes: reported
-      .filter(mistake => mistake.run_number == number)
-      .map(mistake => ShownMistake(db, me, mistake)),
+    mistakes: own.map(mistake => ShownMistake(db, me, mistake)),
   }
 }
 

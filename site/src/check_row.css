@@ -16,6 +16,8 @@ form { flex-basis: 100% }
 .caught .signed, q { color: var(--warning) }
 q { font-style: italic }
 
+.missed { border-color: var(--destructive) }
+
 /* With less room, a name beside the buttons would make them jump as each line is ticked. */
 @media (max-width: 68rem) {
   .answer:has([aria-pressed]) .signed { display: none }

@@ -16,7 +16,13 @@ pub view CheckRow(id: Text, number: Int, check: Check, is_open: Bool) {
 
   live is_fine = not @is_caught and (check.mark is not none or @is_ticking)
 
-  <li class="check" class.fine={@is_fine} class.caught={@is_caught} tabindex="-1">
+  <li
+    class="check"
+    class.fine={@is_fine}
+    class.caught={@is_caught}
+    class.missed={check.has_mistake}
+    tabindex="-1"
+  >
     <span class="bullet" aria-hidden="true">
       if @is_caught {
         <Icon name={icons.flag}/>
@@ -27,6 +33,9 @@ pub view CheckRow(id: Text, number: Int, check: Check, is_open: Bool) {
     <div class="words">
       <span class="line-text">{@text}</span>
       if not check.wording.hint.is_blank() { <small class="muted">{check.wording.hint}</small> }
+      if check.has_mistake {
+        <small class="danger">"A mistake got past this line."</small>
+      }
       if is_open and check.reminder is some(mistake) {
         <small class="danger reminder">"Slipped through recently: {mistake}"</small>
       }
