@@ -14,6 +14,8 @@ h1, h2, h3, p, li, dialog { overflow-wrap: anywhere }
 .field { display: grid; gap: .35rem }
 .field input { width: 100% }
 dialog:has(form):not(.sign-in-again) { width: 32rem }
+[role=listbox] { max-height: 15rem; overflow-y: auto }
+.stats { grid-template-columns: repeat(auto-fit, minmax(8rem, 1fr)) }
 
 /* The frame */
 .nav-title { margin: 1rem .6rem .35rem; font: 600 1.05rem / 1.25 var(--font-heading) }

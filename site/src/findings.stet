@@ -32,7 +32,7 @@ pub view Findings(id: Text, found: Review, is_owner: Bool) {
     }
     if found.recent_gaps > 0 {
       <li class="card finding">
-        <span class="badge danger">"Gap in the list"</span>
+        <span class="badge hue-4">"Gap in the list"</span>
         <span class="line-text">
           "{found.recent_gaps.with_noun("recent mistake", "recent mistakes")} that no line covers"
         </span>

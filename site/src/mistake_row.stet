@@ -71,7 +71,7 @@ pub view MistakeRow(id: Text, mistake: ShownMistake, is_owner: Bool) {
 view LinkLine(id: Text, mistake: ShownMistake) {
   <p class="linked">
     match mistake.report.link {
-      :gap => <span class="badge primary">"Gap in the list"</span>
+      :gap => <span class="badge hue-4">"Gap in the list"</span>
       :line(line_id) => {
         <span class="badge" class.danger={mistake.handling is some(:ticked)}>
           {handling_label(mistake.handling)}
