@@ -10,7 +10,7 @@
 
 h1 { font-size: 2rem }
 h2 { font: 700 1.4rem / 1.25 var(--font-heading) }
-h1, h2, h3, p, li, dialog { overflow-wrap: anywhere }
+h1, h2, h3, p, li, dialog, .words, .line-text, .row-link { overflow-wrap: anywhere }
 .field { display: grid; gap: .35rem }
 .field input { width: 100% }
 dialog:has(form):not(.sign-in-again) { width: 32rem }
@@ -34,6 +34,7 @@ main:has(> form.card) { max-width: 46rem }
 
 /* A line, or anything else that has a title and small print */
 .words { display: grid; flex: 1; justify-items: start; gap: .1rem; min-width: 0 }
+.words small { white-space: normal }
 .line-text { color: inherit; font-weight: 500; text-decoration: none }
 a.line-text:hover { text-decoration: underline }
 

@@ -2,7 +2,9 @@ import test_tabs { css, open_tab }
 import server/scenarios { anonymous }
 import ./account { join_by_form, joined, signed_in }
 import ./helpers { new_shop }
+import ./lines
 import ./main { play }
+import ./saved/checklist { Wording }
 import ./teams
 
 with scenarios
@@ -69,5 +71,25 @@ test "a checklist's tile has its figures, and only the owner's says who is askin
     expect ann.texts(css(".tile .badge")) == ["1 run under way", "1 asking to join"]
     expect bo.texts(css(".tile .badge")) == ["1 run under way"]
     expect bo.is_visible("Owned by Ann · 2 people") and bo.is_visible("3 of 4 lines")
+  })
+}
+
+test "the longest texts fit a phone on every screen" with test_tabs {
+  set_time_limit(3m)
+  play(() => {
+    shop = new_shop()
+    wording = Wording { text: "t".repeat(120), hint: "hint ".repeat(48) }
+    line_id = shop.ann.send(Server.lines.add(shop.id, wording))
+    shop.finish(shop.start_run("d".repeat(80)))
+    _ = shop.start_run("d".repeat(80))
+    shop.report(:line(line_id), run: 1, description: "m".repeat(500))
+    tab = shop.open(shop.bo)
+    tab.resize(360, 800)
+    for screen in [
+      "", "/runs", "/runs/1", "/runs/2", "/review", "/review/4", "/mistakes", "/team",
+    ] {
+      tab.visit("/checklists/{shop.id}{screen}")
+      expect not tab.overflows_horizontally(css("main"))
+    }
   })
 }

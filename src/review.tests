@@ -7,11 +7,13 @@ import ./lines
 import ./main { play }
 import ./mistakes { Report }
 import ./reporting
+import ./running
 
 with scenarios
 
 // Quantity catches three problems and Address one. Spelling is ticked in run 2, which had a typo.
-// Paper is only in the last of the four runs, and catches something there.
+// Paper is only in the last of the four runs, and catches something there. A fifth run is called
+// off, and a sixth is still open.
 fn busy_shop() -> Shop {
   shop = new_shop()
   shop.deliver(times: 2, caught: [quantity])
@@ -19,6 +21,7 @@ fn busy_shop() -> Shop {
   shop.deliver(caught: [shop.add_line("Paper")])
   shop.report(:line(spelling), run: 2)
   shop.report(:gap)
+  shop.bo.send(Server.running.call_off(shop.id, shop.start_run("Posters")))
   shop.tick(shop.start_run("Menus"), spelling)
   shop
 }
@@ -141,6 +144,8 @@ test "the owner keeps one suggested line, and retires another until it's needed"
     shop.deliver(times: 10, caught: [quantity])
     tab = shop.open(shop.ann, "/review")
     expect findings(tab) == ["Could be retired", "Spelling", "Could be retired", "Address"]
+    expect tab.has_text(css(".finding:nth-child(1)"), "in its last 11 completed runs")
+    expect tab.has_text(css(".finding:nth-child(2)"), "in its last 10 completed runs")
     tab.click("Keep Spelling")
     wait(1s)
     tab.click("Retire Address")
@@ -199,6 +204,19 @@ test "the owner is warned before retiring a line that isn't suggested" with test
   })
 }
 
+test "retired lines are listed with the latest first" with test_tabs {
+  play(() => {
+    shop = new_shop()
+    for line_id in [quantity, spelling, address] {
+      shop.retire(line_id)
+      wait(1m)
+    }
+
+    tab = shop.open(shop.bo, "/review")
+    expect tab.texts(css(".retired .line-text")) == ["Address", "Spelling", "Quantity"]
+  })
+}
+
 // ## One line
 
 test "a line's screen has its own catches and mistakes, newest first" with test_tabs {
@@ -214,6 +232,8 @@ test "a line's screen has its own catches and mistakes, newest first" with test_
     expect tab.texts(css(".stats dd")) == ["5", "3", "2", "1"]
     expect tab.texts(css(".note")) == ["Problem in run 3", "Problem in run 2", "Problem in run 1"]
     expect tab.texts(css(".description")) == ["Ten over", "Ten short"]
+    expect tab.attribute(css(".strip > :nth-child(6)"), "href") == "/checklists/{shop.id}/runs/1"
+    expect tab.attribute(css(".strip > :last-child"), "href") == "/checklists/{shop.id}/runs/7"
     tab.visit("/checklists/{shop.id}/review/9")
     expect tab.is_visible("This checklist has no such line.")
   })

@@ -30,6 +30,16 @@ test "a run keeps its lines through each kind of edit, and the next run has the 
   })
 }
 
+test "a rewording is enough for a run to say that the list has changed" {
+  play(() => {
+    shop = new_shop()
+    number = shop.start_run("Menus")
+    rewording = Edit.of(Wording { text: "Spelling" }, Wording { text: "Names" })
+    _ = shop.ann.send(Server.lines.reword(shop.id, spelling, rewording))
+    expect shop.sheet(number).has_list_changed
+  })
+}
+
 test "a run needs lines, and a delivery that isn't being checked already" {
   play(() => {
     shop = empty_shop()

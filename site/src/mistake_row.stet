@@ -42,16 +42,16 @@ pub view MistakeRow(id: Text, mistake: ShownMistake, is_owner: Bool) {
         " · Reported by {mistake.reported.name} · "
         <RelativeTime at={mistake.reported.at} is_past={true}/>
       </small>
+      if is_owner and mistake.report.link is :gap {
+        <button
+          class="small"
+          aria-label="Add a line for {@description}"
+          on.click={@is_closing_gap = true}
+        >
+          <Icon name={icons.plus}/>"Add a line"
+        </button>
+      }
     </div>
-    if is_owner and mistake.report.link is :gap {
-      <button
-        class="small"
-        aria-label="Add a line for {@description}"
-        on.click={@is_closing_gap = true}
-      >
-        <Icon name={icons.plus}/>"Add a line"
-      </button>
-    }
     if mistake.may_change {
       <menus.Menu class="ghost icon" aria-label="Actions for {@description}">
         view label() { <Icon name={icons.ellipsis}/> }
