@@ -1,5 +1,6 @@
 // What each rule in state.stet means. Each compares the State before a change with the one after.
 import server/private_rows { Private }
+import ./saved/checklist { are_distinct }
 import ./state { State }
 
 // ## Teams
@@ -41,6 +42,23 @@ pub fn stays_within_maximum(before: State, after: State) -> Bool {
     checklist = opened(id, new_row) else return true
     has_grown = checklist.line_ids.size > (opened(id, old_row)?.line_ids.size else 0)
     not has_grown or checklist.line_ids.size <= checklist.max_lines
+  })
+}
+
+// A list starts from nothing, so it's enough that no change brings in a repeat.
+pub fn lists_have_no_repeats(before: State, after: State) -> Bool {
+  after.checklists.all_changes(before.checklists, (id, old_row, new_row) => {
+    listed = opened(id, new_row)?.line_ids else return true
+    previous = opened(id, old_row)?.line_ids else []
+    are_distinct(listed) or not are_distinct(previous)
+  })
+}
+
+pub fn listed_lines_are_real(before: State, after: State) -> Bool {
+  after.checklists.all_changes(before.checklists, (id, old_row, new_row) => {
+    listed = opened(id, new_row)?.line_ids else return true
+    previous = opened(id, old_row)?.line_ids else []
+    listed.all(line_id => previous.has(line_id) or after.lines.has((id, line_id)))
   })
 }
 
@@ -88,6 +106,25 @@ pub fn completed_runs_are_marked(before: State, after: State) -> Bool {
 
 pub fn ended_runs_are_fixed(before: State, after: State) -> Bool {
   after.runs.all_changes(before.runs, (key, old_row, _) => opened(key.0, old_row)?.ending is none)
+}
+
+// Whoever starts or ends a run does so in their own name, and its start is never rewritten.
+pub fn runs_are_signed(before: State, after: State, user_id: Str) -> Bool {
+  after.runs.all_changes(before.runs, (key, old_row, new_row) => {
+    run = opened(key.0, new_row) else return true
+    if run.ending is some(ending) and ending.stamp.by != user_id { return false }
+    previous = opened(key.0, old_row) else return run.started.by == user_id
+    run.started == previous.started
+  })
+}
+
+// A run keeps its lines, so a mark only has to be tested when it's made.
+pub fn marks_are_on_run_lines(before: State, after: State) -> Bool {
+  after.runs.all_changes(before.runs, (key, old_row, new_row) => {
+    run = opened(key.0, new_row) else return true
+    previous = opened(key.0, old_row)
+    run.marks.all((line_id, _) => previous?.marks.has(line_id) == true or run.has_line(line_id))
+  })
 }
 
 pub fn marks_are_signed(before: State, after: State, user_id: Str) -> Bool {

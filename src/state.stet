@@ -113,6 +113,16 @@ pub State is saved_state.Stored {
     )
     proved require length
 
+    repeats =
+      tx.keeps_rule("a list never has a line twice", rules.lists_have_no_repeats(before, after))
+    proved require repeats
+
+    listed = tx.keeps_rule(
+      "a list only has its checklist's lines",
+      rules.listed_lines_are_real(before, after),
+    )
+    proved require listed
+
     lines = tx.keeps_rule("no line is deleted", rules.lines_are_kept(before, after))
     proved require lines
 
@@ -140,6 +150,18 @@ pub State is saved_state.Stored {
     endings =
       tx.keeps_rule("a run that has ended never changes", rules.ended_runs_are_fixed(before, after))
     proved require endings
+
+    signatures = tx.keeps_rule(
+      "nobody starts or ends a run in someone else's name",
+      rules.runs_are_signed(before, after, tx.user_id),
+    )
+    proved require signatures
+
+    marked_lines = tx.keeps_rule(
+      "only a run's own lines are marked",
+      rules.marks_are_on_run_lines(before, after),
+    )
+    proved require marked_lines
 
     marks = tx.keeps_rule(
       "nobody marks a line in someone else's name",

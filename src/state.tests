@@ -3,12 +3,13 @@
 import ./saved/checklist { Wording }
 import ./saved/run { Ending, Mark, RunLine, Stamp }
 
-// Ann owns the checklist "c", and Bo and Cy are on its team. Run 1 is open, and 2 is completed.
+// Ann owns the checklist "c", and Bo and Cy are on its team. Line 1 is listed, and 2 to 4 are
+// retired. Run 1 is open, and 2 is completed.
 fn sample() -> State {
   var db = State {}
   db.teams.put("c", Team { owner: "ann", members: ["bo", "cy"] })
   put_checklist(edit db, orders)
-  db.lines.put(("c", 1), Private("c", spelling))
+  for id in 1..=4 { put_line(edit db, Line { ..spelling, id }) }
   put_run(edit db, open_run())
   put_run(edit db, Run { ..open_run(), number: 2, ending: completion(1) })
   put_mistake(edit db, typo())
@@ -21,6 +22,8 @@ const spelling = Line { id: 1, wording: Wording { text: "Spelling" }, since: Mom
 fn put_checklist(edit db: State, checklist: Checklist) {
   db.checklists.put("c", Private("c", checklist))
 }
+
+fn put_line(edit db: State, line: Line) { db.lines.put(("c", line.id), Private("c", line)) }
 
 // Returns the name of the rule that stops `user_id` from making this edit, if any does.
 fn broken_by(user_id: Str, role: Int = 0, make_edit: fn(edit State)) -> Text? {
@@ -88,6 +91,18 @@ test "a checklist never outgrows its maximum" {
   })) == "a checklist never outgrows its maximum"
 }
 
+fn put_list(edit db: State, line_ids: List<Int>) {
+  put_checklist(edit db, Checklist { ..orders, line_ids })
+}
+
+test "a list only has its checklist's lines, and none of them twice" {
+  expect broken_by("ann", db => put_list(edit db, [2, 1])) is none
+  expect broken_by("ann", db => put_list(edit db, [1, 2, each(1, 2)]))
+    == "a list never has a line twice"
+  expect broken_by("ann", db => put_list(edit db, [1, 9]))
+    == "a list only has its checklist's lines"
+}
+
 test "no line is deleted" {
   expect broken_by("ann", db => db.lines.remove(("c", 1))) == "no line is deleted"
 }
@@ -140,6 +155,24 @@ test "a completed run has every line marked, and never changes" {
     == "a completed run has every line marked"
   expect broken_by("ann", db => put_run(edit db, Run { ..open_run(), number: 2 }))
     == "a run that has ended never changes"
+}
+
+test "nobody starts or ends a run in someone else's name" {
+  rule = "nobody starts or ends a run in someone else's name"
+  forger = each("ann", "cy")
+  expect broken_by(forger, db => put_run(edit db, new_run(3))) == rule
+  expect broken_by(forger, db => put_run(edit db, Run { ..open_run(), started: by(forger) }))
+    == rule
+
+  ended = Run { ..open_run(), ending: Ending { ..completion(2), is_completed: each(true, false) } }
+  expect broken_by("bo", db => put_run(edit db, ended)) is none
+  expect broken_by(forger, db => put_run(edit db, ended)) == rule
+}
+
+test "only a run's own lines are marked" {
+  var run = open_run()
+  run.marks[2] = Mark { is_catch: each(true, false), stamp: by("bo") }
+  expect broken_by("bo", db => put_run(edit db, run)) == "only a run's own lines are marked"
 }
 
 test "nobody marks a line in someone else's name" {
