@@ -174,6 +174,22 @@ pub fn links_are_real(before: State, after: State) -> Bool {
   })
 }
 
+// ## Filing
+
+// The rules above pass over a row that they can't open, and so would a team's history. So each row
+// has to belong to the checklist in its key, and have the id or the number that's there.
+pub fn rows_match_keys(before: State, after: State) -> Bool {
+  after.checklists.all_changes(before.checklists, (id, _, row) => row is none or row?.owner == id)
+    and after.requests.all_changes(before.requests, (key, _, row) => row is none or row?.owner == key.0)
+    and after.lines.all_changes(before.lines, (key, _, row) => row is none or opened(key.0, row)?.id == key.1)
+    and after.runs.all_changes(before.runs, (key, old_row, row) => {
+      row is none or opened(key.0, row)?.number == (opened(key.0, old_row)?.number else key.1)
+    })
+    and after.mistakes.all_changes(before.mistakes, (key, old_row, row) => {
+      row is none or opened(key.0, row)?.id == (opened(key.0, old_row)?.id else key.1)
+    })
+}
+
 // ## Helpers
 
 fn is_on_team(db: State, checklist_id: Str, user_id: Str) -> Bool {

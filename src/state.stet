@@ -187,4 +187,10 @@ pub State is saved_state.Stored {
     )
     proved require links
   }
+
+  // These run after every change too, and a start tests them on rows that another build saved.
+  fn invariants(before: State, after: State, edit checks: saved_state.Checks) {
+    filing = checks.keeps_rule("a row matches its key", rules.rows_match_keys(before, after))
+    proved require filing
+  }
 }

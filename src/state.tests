@@ -228,3 +228,27 @@ test "a mistake names a real line and a completed run" {
   expect broken_by("bo", db => put_mistake(edit db, Mistake { ..typo(), link: :line(9) })) == rule
   expect broken_by("bo", db => put_mistake(edit db, Mistake { ..typo(), run_number: 1 })) == rule
 }
+
+// ## Filing
+
+const filing = "a row matches its key"
+
+test "a row belongs to the checklist in its key" {
+  request = JoinRequest { email: "di@example.com", at: Moment.epoch() }
+  expect broken_by("di", db => db.requests.put(("c", "di"), Private("other", request))) == filing
+  expect broken_by("ann", db => db.lines.put(("c", 1), Private("other", spelling))) == filing
+  expect broken_by("bo", db => db.mistakes.put(("c", "m"), Private("other", typo()))) == filing
+  expect broken_by("di", db => {
+    db.teams.put("new", Team { owner: "di" })
+    db.checklists.put("new", Private("c", orders))
+  }) == filing
+}
+
+test "a row has the id or the number that's in its key" {
+  (renumbered, renamed) = (Run { ..open_run(), number: 2 }, Mistake { ..typo(), id: "x" })
+  expect broken_by("ann", db => db.lines.put(("c", each(2, 5)), Private("c", spelling))) == filing
+  expect broken_by("bo", db => db.runs.put(("c", 3), Private("c", new_run(2)))) == filing
+  expect broken_by("bo", db => db.runs.put(("c", 1), Private("c", renumbered))) == filing
+  expect broken_by("bo", db => db.mistakes.put(("c", each("m", "n")), Private("c", renamed)))
+    == filing
+}
