@@ -86,8 +86,10 @@ pub fn Member.save_checklist(self, edit db: State, take checklist: Checklist) {
 // ## Lines
 
 pub fn Member.line(self, db: State, id: Int) -> Line {
-  @open(db.lines.get((@checklist_id(), id)))
+  line = @open(db.lines.get((@checklist_id(), id)))
     else fail calls.not_found("This checklist has no such line.")
+  if line.id != id { panic("a row matches its key") }
+  line
 }
 
 // This includes the retired ones.
@@ -119,9 +121,7 @@ pub fn Member.ended_runs(self, db: State) -> List<Run> {
   @open_all(db.runs.all_by(it => it.ended).under(@checklist_id()).values())
 }
 
-pub fn Member.ended_run_count(self, db: State) -> Int {
-  db.runs.all_by(it => it.ended).under(@checklist_id()).count()
-}
+pub fn Member.ended_run_count(self, db: State) -> Int { db.ended_run_count(@checklist_id()) }
 
 pub fn Member.may_undo(self, mark: Mark) -> Bool {
   not mark.is_catch or mark.stamp.by == @id or @is_owner()

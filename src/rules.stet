@@ -174,14 +174,61 @@ pub fn links_are_real(before: State, after: State) -> Bool {
   })
 }
 
+// ## The order of events
+
+pub fn runs_end_in_turn(before: State, after: State) -> Bool {
+  after.runs.all_changes(before.runs, (key, _, new_row) => {
+    ending = opened(key.0, new_row)?.ending else return true
+    ending.place == before.ended_run_count(key.0) + 1
+  })
+}
+
+// Linking a mistake to another line or run is news, and mending its words isn't.
+pub fn links_are_dated(before: State, after: State) -> Bool {
+  after.mistakes.all_changes(before.mistakes, (key, old_row, new_row) => {
+    mistake = opened(key.0, new_row) else return true
+    if opened(key.0, old_row) is some(previous)
+        and previous.link == mistake.link
+        and previous.run_number == mistake.run_number {
+      return mistake.runs_before == previous.runs_before
+    }
+
+    mistake.runs_before == before.ended_run_count(key.0)
+  })
+}
+
+// The count of quiet runs only restarts from now, and always does for a line that's brought back.
+pub fn restarts_are_dated(before: State, after: State) -> Bool {
+  after.lines.all_changes(before.lines, (key, old_row, new_row) => {
+    line = opened(key.0, new_row) else return true
+    line.kept_after == (opened(key.0, old_row)?.kept_after else 0)
+      or line.kept_after == before.ended_run_count(key.0)
+  })
+    and after.checklists.all_changes(before.checklists, (id, old_row, new_row) => {
+      listed = opened(id, new_row)?.line_ids else return true
+      previous = opened(id, old_row)?.line_ids else []
+      listed.all(line_id => {
+        is_back = not previous.has(line_id) and before.lines.has((id, line_id))
+        not is_back
+          or opened(id, after.lines.get((id, line_id)))?.kept_after == before.ended_run_count(id)
+      })
+    })
+}
+
 // ## Filing
 
 // The rules above pass over a row that they can't open, and so would a team's history. So each row
 // has to belong to the checklist in its key, and have the id or the number that's there.
 pub fn rows_match_keys(before: State, after: State) -> Bool {
   after.checklists.all_changes(before.checklists, (id, _, row) => row is none or row?.owner == id)
-    and after.requests.all_changes(before.requests, (key, _, row) => row is none or row?.owner == key.0)
-    and after.lines.all_changes(before.lines, (key, _, row) => row is none or opened(key.0, row)?.id == key.1)
+    and after.requests.all_changes(
+      before.requests,
+      (key, _, row) => row is none or row?.owner == key.0,
+    )
+    and after.lines.all_changes(
+      before.lines,
+      (key, _, row) => row is none or opened(key.0, row)?.id == key.1,
+    )
     and after.runs.all_changes(before.runs, (key, old_row, row) => {
       row is none or opened(key.0, row)?.number == (opened(key.0, old_row)?.number else key.1)
     })
@@ -200,7 +247,7 @@ fn is_owner(db: State, checklist_id: Str, user_id: Str) -> Bool {
   db.teams.get(checklist_id) is some(team) and team.owner == user_id
 }
 
-fn opened<T: Copy + Owned>(checklist_id: Str, row: Private<T>?) -> T? {
+pub fn opened<T: Copy + Owned>(checklist_id: Str, row: Private<T>?) -> T? {
   stored = try row
   copy try stored.read(private_rows.read_as(checklist_id))
 }

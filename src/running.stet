@@ -5,6 +5,7 @@ import unicode
 import server/backend { Tx, User }
 import ./access { Member }
 import ./account { name_of }
+import ./rules { opened }
 import ./runs { ShownMark }
 import ./saved/run { CatchNote, Delivery, Ending, Mark, Run, RunLine, Stamp }
 import ./state { State }
@@ -26,6 +27,17 @@ export mutation start(
 }
 
 fn copy_lines(db: State, me: Member) -> List<RunLine> {
+  spec checklist_id = me.checklist_id()
+  claim if succeeds {
+    opened(checklist_id, db.checklists.row(checklist_id))?.line_ids == result.map(line => line.id)
+  }
+
+  claim if succeeds {
+    every line in result {
+      opened(checklist_id, db.lines.row((checklist_id, line.id)))?.wording == line.wording
+    }
+  }
+
   me.checklist(db).line_ids.map(id => RunLine { id, wording: me.line(db, id).wording })
 }
 

@@ -56,6 +56,11 @@ pub RunIndexes is store.Indexes<(Text, Int), Private<Run>> {
   }
 }
 
+// Neither count visits the rows. A proof can follow these two, but not a count of `ended`.
+pub fn State.ended_run_count(self, checklist_id: Str) -> Int {
+  @runs.count_under(checklist_id) - @runs.count_by(it => it.open, checklist_id)
+}
+
 pub const database = saved_state.Database<State>.new()
 
 // Users sign in with an email address that they've shown is theirs. Their session is in a cookie.
@@ -186,6 +191,22 @@ pub State is saved_state.Stored {
       rules.links_are_real(before, after),
     )
     proved require links
+
+    places =
+      tx.keeps_rule("a run that ends takes the next place", rules.runs_end_in_turn(before, after))
+    proved require places
+
+    link_dates = tx.keeps_rule(
+      "a mistake records how many runs had ended",
+      rules.links_are_dated(before, after),
+    )
+    proved require link_dates
+
+    restarts = tx.keeps_rule(
+      "a line's quiet runs only restart from now",
+      rules.restarts_are_dated(before, after),
+    )
+    proved require restarts
   }
 
   // These run after every change too, and a start tests them on rows that another build saved.

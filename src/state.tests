@@ -3,16 +3,18 @@
 import ./saved/checklist { Wording }
 import ./saved/run { Ending, Mark, RunLine, Stamp }
 
-// Ann owns the checklist "c", and Bo and Cy are on its team. Line 1 is listed, and 2 to 4 are
+// Ann owns the checklist "c", and Bo and Cy are on its team. Line 1 is listed, and 2 to 5 are
 // retired. Run 1 is open, and 2 is completed.
 fn sample() -> State {
   var db = State {}
   db.teams.put("c", Team { owner: "ann", members: ["bo", "cy"] })
   put_checklist(edit db, orders)
-  for id in 1..=4 { put_line(edit db, Line { ..spelling, id }) }
+  for id in [1, 5] { put_line(edit db, Line { ..spelling, id }) }
+  for id in 2..=4 { put_line(edit db, Line { ..spelling, id, kept_after: 1 }) }
   put_run(edit db, open_run())
   put_run(edit db, Run { ..open_run(), number: 2, ending: completion(1) })
   put_mistake(edit db, typo())
+  put_mistake(edit db, early_gap())
   db
 }
 
@@ -200,6 +202,10 @@ fn typo() -> Mistake {
   }
 }
 
+fn early_gap() -> Mistake {
+  Mistake { ..typo(), id: "early", link: :gap, run_number: none, runs_before: 0 }
+}
+
 fn put_mistake(edit db: State, mistake: Mistake) {
   db.mistakes.put(("c", mistake.id), Private("c", mistake))
 }
@@ -229,6 +235,43 @@ test "a mistake names a real line and a completed run" {
   expect broken_by("bo", db => put_mistake(edit db, Mistake { ..typo(), run_number: 1 })) == rule
 }
 
+// ## The order of events
+
+test "a run that ends takes the next place" {
+  (place, is_completed) = (each(0..=3), each(true, false))
+  ended = Run { ..open_run(), ending: Ending { is_completed, place, stamp: by("bo") } }
+  expect broken_by("bo", db => put_run(edit db, ended))
+    == unless(place == 2, "a run that ends takes the next place")
+}
+
+fn unless(is_allowed: Bool, rule: Str) -> Text? {
+  if is_allowed { none } else { rule }
+}
+
+// One run has ended, and "early" was linked before it had.
+test "a mistake records how many runs had ended when it was linked" {
+  (rule, runs_before) = ("a mistake records how many runs had ended", each(0..=2))
+  early = Mistake { ..early_gap(), runs_before }
+  linked = each(
+    Mistake { ..early, id: "n" },
+    Mistake { ..early, link: :line(1) },
+    Mistake { ..early, run_number: 2 },
+  )
+  expect broken_by("bo", db => put_mistake(edit db, linked)) == unless(runs_before == 1, rule)
+  expect broken_by("bo", db => put_mistake(edit db, Mistake { ..early, description: "Smudge" }))
+    == unless(runs_before == 0, rule)
+}
+
+test "a line's quiet runs only restart from now, and do when it's brought back" {
+  (rule, kept_after) = ("a line's quiet runs only restart from now", each(0..=2))
+  expect broken_by("ann", db => put_line(edit db, Line { ..spelling, kept_after }))
+    == unless(kept_after != 2, rule)
+  expect broken_by("ann", db => {
+    put_list(edit db, [1, 5])
+    put_line(edit db, Line { ..spelling, id: 5, kept_after })
+  }) == unless(kept_after == 1, rule)
+}
+
 // ## Filing
 
 const filing = "a row matches its key"
@@ -246,7 +289,7 @@ test "a row belongs to the checklist in its key" {
 
 test "a row has the id or the number that's in its key" {
   (renumbered, renamed) = (Run { ..open_run(), number: 2 }, Mistake { ..typo(), id: "x" })
-  expect broken_by("ann", db => db.lines.put(("c", each(2, 5)), Private("c", spelling))) == filing
+  expect broken_by("ann", db => db.lines.put(("c", each(5, 6)), Private("c", spelling))) == filing
   expect broken_by("bo", db => db.runs.put(("c", 3), Private("c", new_run(2)))) == filing
   expect broken_by("bo", db => db.runs.put(("c", 1), Private("c", renumbered))) == filing
   expect broken_by("bo", db => db.mistakes.put(("c", each("m", "n")), Private("c", renamed)))

@@ -43,7 +43,10 @@ pub fn Checklist.add(edit self, line_id: Int) {
 
 pub fn Checklist.remove(edit self, line_id: Int) {
   // Retiring one line takes no other off the list.
-  claim if succeeds { @line_ids == (old @line_ids).filter(other => other != line_id) }
+  claim if succeeds {
+    @line_ids == (old @line_ids).filter(other => other != line_id)
+  }
+
   claim if are_distinct(old @line_ids) { are_distinct(@line_ids) }
 
   @check_has(line_id)
@@ -66,7 +69,9 @@ pub fn Checklist.check_has(self, line_id: Int) {
 pub fn are_distinct(ids: [Int]) -> Bool {
   claim result == ids.all_distinct(id => id)
 
-  every i in 0..ids.size { every j in 0..i { ids[i] != ids[j] } }
+  every i in 0..ids.size {
+    every j in 0..i { ids[i] != ids[j] }
+  }
 }
 
 proof fn distinct_after_removing(ids: [Int], line_id: Int) {
