@@ -215,6 +215,22 @@ pub fn restarts_are_dated(before: State, after: State) -> Bool {
     })
 }
 
+// The next two test what those rules add up to, so they suit rows of any age. The index `ended`
+// lets no two runs share a place, so places that are all in range have no gaps.
+pub fn places_count_from_one(before: State, after: State) -> Bool {
+  after.runs.all_changes(before.runs, (key, _, new_row) => {
+    place = opened(key.0, new_row)?.ending?.place else return true
+    1 <= place <= after.ended_run_count(key.0)
+  })
+}
+
+pub fn links_are_not_ahead(before: State, after: State) -> Bool {
+  after.mistakes.all_changes(before.mistakes, (key, _, new_row) => {
+    mistake = opened(key.0, new_row) else return true
+    0 <= mistake.runs_before <= after.ended_run_count(key.0)
+  })
+}
+
 // ## Filing
 
 // The rules above pass over a row that they can't open, and so would a team's history. So each row

@@ -213,5 +213,14 @@ pub State is saved_state.Stored {
   fn invariants(before: State, after: State, edit checks: saved_state.Checks) {
     filing = checks.keeps_rule("a row matches its key", rules.rows_match_keys(before, after))
     proved require filing
+
+    checks.guard_rule(
+      "ended runs are numbered from one",
+      rules.places_count_from_one(before, after),
+    )
+    checks.guard_rule(
+      "no mistake was linked in the future",
+      rules.links_are_not_ahead(before, after),
+    )
   }
 }

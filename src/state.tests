@@ -272,6 +272,19 @@ test "a line's quiet runs only restart from now, and do when it's brought back" 
   }) == unless(kept_after == 1, rule)
 }
 
+// A start tests the saved rows as if they had all been added to an empty State.
+test "rows that were saved earlier have no gap in their places, and no link in the future" {
+  (place, runs_before) = (each(0, 2, 3), each(-1..=3))
+  before = State {}
+  var saved = copy before
+  put_run(edit saved, Run { ..open_run(), ending: completion(place) })
+  put_run(edit saved, Run { ..open_run(), number: 2, ending: completion(1) })
+  put_run(edit saved, new_run(3))
+  put_mistake(edit saved, Mistake { ..typo(), runs_before })
+  expect rules.places_count_from_one(before, saved) == (place == 2)
+  expect rules.links_are_not_ahead(before, saved) == (0 <= runs_before <= 2)
+}
+
 // ## Filing
 
 const filing = "a row matches its key"
