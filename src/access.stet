@@ -3,6 +3,7 @@
 import calls
 import server/backend { User }
 import server/private_rows { Private, Reader }
+import ./gathering
 import ./history { History }
 import ./saved/checklist { Checklist, Line }
 import ./saved/mistake { Mistake }
@@ -109,16 +110,63 @@ pub fn Member.run(self, db: State, number: Int) -> Run {
 }
 
 pub fn Member.runs(self, db: State) -> List<Run> {
-  @open_all(db.runs.all().under(@checklist_id()).values())
+  claim gathering.are_saved_runs(result, db, @checklist_id(), :all)
+  claim result.size == db.runs.count_in(:under(@checklist_id()))
+
+  keys = db.runs.all().under(@checklist_id()).keys()
+  prove gathering.are_run_keys(keys, db, @checklist_id(), :all)
+  @runs_at(db, keys)
 }
 
 pub fn Member.open_runs(self, db: State) -> List<Run> {
-  @open_all(db.runs.all_with_key(it => it.open, @checklist_id()).values())
+  claim gathering.are_saved_runs(result, db, @checklist_id(), :open)
+  claim result.size == db.runs.count_by(it => it.open, @checklist_id())
+
+  keys = db.runs.all_with_key(it => it.open, @checklist_id()).keys()
+  prove gathering.are_run_keys(keys, db, @checklist_id(), :open)
+  @runs_at(db, keys)
 }
 
-// These are in the order that they ended.
 pub fn Member.ended_runs(self, db: State) -> List<Run> {
-  @open_all(db.runs.all_by(it => it.ended).under(@checklist_id()).values())
+  claim gathering.are_saved_runs(result, db, @checklist_id(), :ended)
+  claim gathering.are_in_ending_order(result)
+
+  in_ending_order(@runs(db))
+}
+
+// Leaves out the open ones. A proof wouldn't know that a walk of the index `ended` repeats no run.
+fn in_ending_order(take runs: List<Run>) -> List<Run> {
+  claim gathering.are_in_ending_order(result)
+  claim every run in result {
+    run.ending is not none and any other in old runs { identical(other, run) }
+  }
+
+  claim every run in old runs {
+    if run.ending is not none {
+      any other in result { other.number == run.number }
+    }
+  }
+
+  claim if (old runs).all_distinct(run => run.number) { result.all_distinct(run => run.number) }
+
+  runs.retain(run => run.ending is not none)
+  runs.sort_by(run => run.ending?.place else 0)
+  runs
+}
+
+fn Member.runs_at(self, db: State, keys: [(Text, Int)]) -> List<Run> {
+  claim result.size == keys.size
+  claim every which: gathering.Which {
+    if gathering.are_run_keys(keys, db, @checklist_id(), which) {
+      gathering.are_saved_runs(result, db, @checklist_id(), which)
+    }
+  }
+
+  keys.map(key => {
+    run = @open(db.runs.get((@checklist_id(), key.1))) else panic("a row matches its key")
+    if run.number != key.1 { panic("a row matches its key") }
+    run
+  })
 }
 
 pub fn Member.ended_run_count(self, db: State) -> Int { db.ended_run_count(@checklist_id()) }
@@ -139,7 +187,13 @@ pub fn Member.save_run(self, edit db: State, number: Int, take run: Run) {
 
 // These are in the order that they were reported.
 pub fn Member.mistakes(self, db: State) -> List<Mistake> {
-  @open_all(db.mistakes.all().under(@checklist_id()).values())
+  claim gathering.are_saved_mistakes(result, db, @checklist_id())
+
+  db.mistakes.all().under(@checklist_id()).keys().map(key => {
+    mistake = @open(db.mistakes.get(key)) else panic("a row matches its key")
+    if mistake.id != key.1 { panic("a row matches its key") }
+    mistake
+  })
 }
 
 pub fn Member.may_change(self, mistake: Mistake) -> Bool {
@@ -167,5 +221,12 @@ pub fn Member.save_mistake(self, edit db: State, id: Str, take mistake: Mistake)
 // ## All of them together
 
 pub fn Member.history(self, db: State) -> History {
-  History { ended: @ended_runs(db), open: @open_runs(db), mistakes: @mistakes(db) }
+  claim gathering.is_history_of(result, db, @checklist_id())
+
+  // The rules about places and dates use this count too, so only this would notice a slip in it.
+  claim result.ended.size == db.ended_run_count(@checklist_id())
+
+  (ended, open) = (@ended_runs(db), @open_runs(db))
+  proof gathering.runs_add_up(@runs(db), open, ended, db, @checklist_id())
+  History { ended, open, mistakes: @mistakes(db) }
 }
