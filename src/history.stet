@@ -28,6 +28,19 @@ pub fn History.suggests_retiring(self, line: Line) -> Bool {
     }
   }
 
+  claim if result {
+    every mistake in @mistakes {
+      if mistake.link == :line(line.id) { @completed_since(mistake) >= 10 }
+    }
+  }
+
+  // Every line that has earned it is suggested, and no other.
+  claim result
+    == (not @open.any(run => run.marks.get(line.id)?.is_catch == true)
+      and any start in 0..=@ended.size {
+        @is_quiet_since(line, start) and completed_runs(@ended[start..], line.id) >= 10
+      })
+
   @quiet_runs(line) >= quiet_runs_needed
 }
 
@@ -41,6 +54,18 @@ spec fn is_clean(run: Run, line_id: Int, mistakes: [Mistake]) -> Bool {
   }
 }
 
+// Whether nothing has spoken for a line since `start` runs had ended: no catch, no mistake in a
+// run, no link to it, and no decision to keep it.
+spec fn History.is_quiet_since(self, line: Line, start: Int) -> Bool {
+  require 0 <= start
+
+  line.kept_after <= start
+    and (every i in start..@ended.size { is_clean(@ended[i], line.id, @mistakes) })
+    and every mistake in @mistakes {
+      mistake.link != :line(line.id) or mistake.runs_before <= start
+    }
+}
+
 // How many completed runs a line has been in since there was last any reason to keep it.
 pub fn History.quiet_runs(self, line: Line) -> Int {
   if @open.any(run => run.has_catch(line.id)) { return 0 }
@@ -50,6 +75,9 @@ pub fn History.quiet_runs(self, line: Line) -> Int {
 // Returns the position in `ended` that follows the line's last catch, its last mistake, and the
 // owner's last decision to keep it.
 fn History.quiet_from(self, line: Line) -> Int {
+  claim 0 <= result <= @ended.size
+  claim every start in 0..@ended.size { @is_quiet_since(line, start) == (result <= start) }
+
   linked = @mistakes_of(line.id)
   last_eventful = @ended.find_last_where(run => {
     run.has_catch(line.id) or linked.any(mistake => mistake.run_number == run.number)
@@ -66,5 +94,14 @@ pub fn History.mistakes_of(self, line_id: Int) -> List<Mistake> {
 
 // A mistake asks for the owner's attention for as long as it would hold back a retirement.
 pub fn History.is_recent(self, mistake: Mistake) -> Bool {
+  claim result == (@completed_since(mistake) < 10)
+
   @ended[mistake.runs_before..].count(run => run.is_completed()) < quiet_runs_needed
+}
+
+// How many of the checklist's runs have been completed since a mistake was linked.
+pub spec fn History.completed_since(self, mistake: Mistake) -> Int {
+  @ended[min(max(0, mistake.runs_before), @ended.size)..].count(
+    run => run.ending?.is_completed == true
+  )
 }

@@ -97,6 +97,12 @@ test "a catch in a run that's still open holds a line back" {
   expect not history.suggests_retiring(spelling)
 }
 
+test "keeping a line holds it back for ten runs, even if that's dated past the last run" {
+  expect not history_of(quiet(12))
+    .suggests_retiring(Line { ..spelling, kept_after: each(3, 12, 99) })
+  expect history_of(quiet(12)).suggests_retiring(Line { ..spelling, kept_after: 2 })
+}
+
 test "the quiet runs match a count that's kept as things happen" (events: List<Event>, more: u8) {
   all = events + quiet(more % 12)
   var count = 0

@@ -34,8 +34,8 @@ pub data Record {
 }
 
 pub fn Record.new(history: History, line: Line, is_listed: Bool) -> Record {
-  // Only a line that's on the list, and passes the rule, is ever labeled as one to retire.
-  claim if result.verdict is :could_retire { is_listed and history.suggests_retiring(line) }
+  // The lines that are labeled as ones to retire are just those on the list that pass the rule.
+  claim (result.verdict is :could_retire) == (is_listed and history.suggests_retiring(line))
 
   linked = history.mistakes_of(line.id)
   results = results_of(history, line.id, linked)
