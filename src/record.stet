@@ -37,14 +37,31 @@ pub fn Record.new(history: History, line: Line, is_listed: Bool) -> Record {
   // The lines that are labeled as ones to retire are just those on the list that pass the rule.
   claim (result.verdict is :could_retire) == (is_listed and history.suggests_retiring(line))
 
+  // A line is pointed out just when a recent mistake is linked to it, in a run where it was ticked.
+  claim (result.verdict is :ticked_but_missed)
+    == (is_listed and was_missed_lately(history, line.id))
+
+  // Every catch counts, once, for the line that made it.
+  claim result.id == line.id and result.wording == line.wording
+  claim result.catches == every_run(history).count(run => was_caught(run, line.id))
+  claim result.runs
+    == every_run(history).count(run => was_caught(run, line.id) or was_ticked(run, line.id))
+  claim result.misses == every_run(history).count(run => was_missed(run, line.id, history.mistakes))
+  claim result.mistakes == history.mistakes.count(mistake => mistake.link == :line(line.id))
+
   linked = history.mistakes_of(line.id)
-  results = results_of(history, line.id, linked)
+  results = results_of(history.ended, line.id, history.mistakes)
+    + results_of(history.open, line.id, history.mistakes)
+  prove every mistake in history.mistakes {
+    (mistake.link == :line(line.id) and has_miss_for(results, mistake))
+      == got_past_any(mistake, every_run(history), line.id)
+  }
+
   latest = results[max(0, results.size - quiet_runs_needed)..]
   recent = linked.filter(mistake => history.is_recent(mistake))
-  misses = results.filter(it => it.outcome is :missed)
   verdict: Verdict = if is_listed {
     verdict_of(
-      has_missed: recent.any(mistake => misses.any(miss => mistake.run_number == miss.run_number)),
+      has_missed: recent.any(mistake => has_miss_for(results, mistake)),
       is_quiet: history.suggests_retiring(line),
       has_caught: latest.any(it => it.outcome is :caught),
       has_mistake: not recent.is_empty(),
@@ -61,11 +78,40 @@ pub fn Record.new(history: History, line: Line, is_listed: Bool) -> Record {
     since: line.since,
     runs: results.size,
     catches: results.count(it => it.outcome is :caught),
-    misses: misses.size,
+    misses: results.count(it => it.outcome is :missed),
     mistakes: linked.size,
     quiet_runs: history.quiet_runs(line),
     latest,
     verdict,
+  }
+}
+
+spec fn every_run(history: History) -> [Run] { history.ended + history.open }
+
+spec fn was_caught(run: Run, line_id: Int) -> Bool { run.marks.get(line_id)?.is_catch == true }
+
+// A completed run has every line marked, so one that caught nothing was ticked as fine.
+spec fn was_ticked(run: Run, line_id: Int) -> Bool {
+  run.ending?.is_completed == true
+    and run.lines.any(line => line.id == line_id)
+    and not was_caught(run, line_id)
+}
+
+spec fn got_past_tick(mistake: Mistake, run: Run, line_id: Int) -> Bool {
+  mistake.link == :line(line_id) and mistake.run_number == run.number and was_ticked(run, line_id)
+}
+
+spec fn got_past_any(mistake: Mistake, runs: [Run], line_id: Int) -> Bool {
+  runs.any(run => got_past_tick(mistake, run, line_id))
+}
+
+spec fn was_missed(run: Run, line_id: Int, mistakes: [Mistake]) -> Bool {
+  mistakes.any(mistake => got_past_tick(mistake, run, line_id))
+}
+
+spec fn was_missed_lately(history: History, line_id: Int) -> Bool {
+  any mistake in history.mistakes {
+    history.completed_since(mistake) < 10 and got_past_any(mistake, every_run(history), line_id)
   }
 }
 
@@ -78,10 +124,39 @@ table verdict_of(has_missed: Bool, is_quiet: Bool, has_caught: Bool, has_mistake
 }
 
 // A catch counts whatever becomes of its run, but a tick only counts once the run is completed.
-fn results_of(history: History, line_id: Int, linked: [Mistake]) -> List<Result> {
-  got_past = Set.of(linked.filter_map(mistake => mistake.run_number))
-  history.ended.filter_map(run => result_in(run, line_id, got_past))
-    + history.open.filter_map(run => result_in(run, line_id, got_past))
+fn results_of(runs: [Run], line_id: Int, mistakes: [Mistake]) -> List<Result> {
+  claim result.size == runs.count(run => was_caught(run, line_id) or was_ticked(run, line_id))
+  claim result.count(it => it.outcome is :caught) == runs.count(run => was_caught(run, line_id))
+  claim result.count(it => it.outcome is :missed)
+    == runs.count(run => was_missed(run, line_id, mistakes))
+  claim every mistake in mistakes {
+    (mistake.link == :line(line_id) and has_miss_for(result, mistake))
+      == got_past_any(mistake, runs, line_id)
+  }
+
+  got_past = runs_named_by(mistakes, line_id)
+  prove every run in runs {
+    (result_in(run, line_id, got_past)?.outcome == :missed) == was_missed(run, line_id, mistakes)
+  }
+
+  runs.filter_map(run => result_in(run, line_id, got_past))
+}
+
+fn runs_named_by(mistakes: [Mistake], line_id: Int) -> Set<Int> {
+  claim every number: Int {
+    result.has(number)
+      == mistakes.any(mistake => mistake.link == :line(line_id) and mistake.run_number == number)
+  }
+
+  Set.of(mistakes.filter_map(mistake => if mistake.link == :line(line_id) {
+    mistake.run_number
+  } else {
+    none
+  }))
+}
+
+fn has_miss_for(results: [Result], mistake: Mistake) -> Bool {
+  results.any(it => it.outcome is :missed and mistake.run_number == it.run_number)
 }
 
 fn result_in(run: Run, line_id: Int, got_past: Set<Int>) -> Result? {
