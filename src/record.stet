@@ -177,6 +177,9 @@ fn result_in(run: Run, line_id: Int, got_past: Set<Int>) -> Result? {
 pub fn ranked(records: [Record]) -> List<Record> {
   claim is_permutation(result, records)
   claim every i in 1..result.size { result[i - 1].catches >= result[i].catches }
+  claim every i in 1..result.size {
+    if result[i - 1].catches == result[i].catches { result[i - 1].runs <= result[i].runs }
+  }
 
   records.sorted_by(record => (-record.catches, record.runs))
 }

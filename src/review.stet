@@ -1,11 +1,13 @@
 // How the lines are doing, for the screens on which a team reviews its checklist.
 import server/backend { User }
-import ./access
+import ./access { Member }
 import ./mistakes { ShownMistake }
 import ./record { Record, ranked }
+import ./rules { opened }
 import ./runs { Signature }
 import ./saved/run { Run }
 import ./state { State }
+import ./history
 
 // Lines with as many catches share a rank.
 pub data Ranked { rank: Int, record: Record }
@@ -21,16 +23,25 @@ pub data Review {
 }
 
 export query whole_list(user: User, db: State, id: Text) -> Review {
+  // These carry what's proved of a history and of a Record through to the reply.
+  claim if succeeds {
+    are_listed_records(result.listed, db, id, access.member(db, user, id).history(db))
+  }
+
+  claim if succeeds { identical(result.ranking, ranking_of(result.listed)) }
+  claim if succeeds {
+    every record in result.retired {
+      not listed_ids(db, id).has(record.id) and record.verdict is not :could_retire
+    }
+  }
+
   me = access.member(db, user, id)
   (history, line_ids) = (me.history(db), me.checklist(db).line_ids)
-  listed = line_ids.map(line_id => Record(history, me.line(db, line_id), is_listed: true))
+  listed = listed_records(db, me, history)
   off_list = me.lines(db).filter(line => not line_ids.has(line.id)).sorted_by(line => line.since)
   retired = off_list.reversed().map(line => Record(history, line, is_listed: false))
   Review {
-    ranking: ranked(listed).map(record => Ranked {
-      rank: 1 + listed.count(other => other.catches > record.catches),
-      record,
-    }),
+    ranking: ranking_of(listed),
     completed_runs: history.ended.count(run => run.is_completed()),
     catches: listed.sum(record => record.catches) + retired.sum(record => record.catches),
     mistakes: history.mistakes.size,
@@ -42,12 +53,80 @@ export query whole_list(user: User, db: State, id: Text) -> Review {
   }
 }
 
+fn listed_records(db: State, me: Member, history: history.History) -> List<Record> {
+  claim if succeeds { are_listed_records(result, db, me.checklist_id(), history) }
+
+  line_ids = me.checklist(db).line_ids
+  var records = List<Record>()
+  for done, line_id in line_ids {
+    invariant records.size == done
+    invariant every i in 0..done {
+      is_record_of(records[i], db, me.checklist_id(), line_ids[i], history)
+    }
+
+    records.push(Record(history, me.line(db, line_id), is_listed: true))
+  }
+
+  records
+}
+
+fn ranking_of(records: [Record]) -> List<Ranked> {
+  claim identical(result.map(row => row.record), ranked(records))
+
+  // More catches always mean a better rank, and as many mean the same one.
+  claim every row in result {
+    row.rank == 1 + records.count(other => other.catches > row.record.catches)
+  }
+
+  claim every first in result {
+    every second in result {
+      (first.rank < second.rank) == (first.record.catches > second.record.catches)
+    }
+  }
+
+  ranked(records).map(record => Ranked {
+    rank: 1 + records.count(other => other.catches > record.catches),
+    record,
+  })
+}
+
+spec fn listed_ids(db: State, id: Str) -> [Int] {
+  opened(id, db.checklists.row(id))?.line_ids else []
+}
+
+spec fn is_record_of(
+  record: Record,
+  db: State,
+  id: Str,
+  line_id: Int,
+  history: history.History,
+) -> Bool {
+  opened(id, db.lines.row((id, line_id))) is some(line)
+    and record.id == line_id
+    and identical(record, Record(history, line, listed_ids(db, id).has(line_id)))
+}
+
+spec fn are_listed_records(
+  records: [Record],
+  db: State,
+  id: Str,
+  history: history.History,
+) -> Bool {
+  line_ids = listed_ids(db, id)
+  records.size == line_ids.size
+    and every i in 0..records.size { is_record_of(records[i], db, id, line_ids[i], history) }
+}
+
 pub data Catch { key run_number: Int, delivery: Text, note: Text, signature: Signature }
 
 // Both lists have just the latest, newest first.
 pub data LineStory { record: Record, catches: List<Catch>, mistakes: List<ShownMistake> }
 
 export query one_line(user: User, db: State, id: Text, line_id: Int) -> LineStory {
+  claim if succeeds {
+    is_record_of(result.record, db, id, line_id, access.member(db, user, id).history(db))
+  }
+
   me = access.member(db, user, id)
   history = me.history(db)
   catches = catches_in(db, history.ended, line_id) + catches_in(db, history.open, line_id)
