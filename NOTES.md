@@ -47,8 +47,9 @@ The rules:
 - Adding a line for a gap links that mistake to the new line.
 - Lines rank by all the catches that they've ever made. Ties share a rank, and the line with fewer
   runs is shown first.
-- A miss, a gap or a mistake on a retired line asks for attention until ten more runs have been
-  completed. It stays in the counts and the lists for good.
+- A miss or a gap asks for attention until ten more runs have been completed. So does a mistake
+  that's linked to a line after that was retired, however long ago it was reported. Each stays in
+  the counts and the lists for good.
 - The owner can retire any line, and is warned if it isn't suggested. Keeping a suggested line, or
   bringing one back, starts its count of ten quiet runs again.
 - An open run shows each line's latest linked mistake, until ten more runs have ended.

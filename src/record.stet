@@ -41,6 +41,14 @@ pub fn Record.new(history: History, line: Line, is_listed: Bool) -> Record {
   claim (result.verdict is :ticked_but_missed)
     == (is_listed and was_missed_lately(history, line.id))
 
+  // A line that was dropped too soon doesn't go unnoticed.
+  claim (result.verdict is :wanted_back)
+    == (not is_listed and any mistake in history.mistakes {
+      mistake.link == :line(line.id)
+        and history.completed_since(mistake) < 10
+        and (mistake.relinked_at else mistake.reported.at) >= line.since
+    })
+
   // Every catch counts, once, for the line that made it.
   claim result.id == line.id and result.wording == line.wording
   claim result.catches == every_run(history).count(run => was_caught(run, line.id))
@@ -66,7 +74,7 @@ pub fn Record.new(history: History, line: Line, is_listed: Bool) -> Record {
       has_caught: latest.any(it => it.outcome is :caught),
       has_mistake: not recent.is_empty(),
     )
-  } else if recent.any(mistake => mistake.reported.at >= line.since) {
+  } else if recent.any(mistake => mistake.linked_at() >= line.since) {
     :wanted_back
   } else {
     :retired

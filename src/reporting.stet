@@ -24,6 +24,7 @@ export mutation add(user: User, edit db: State, edit tx: Tx, id: Text, report: R
 export mutation correct(
   user: User,
   edit db: State,
+  edit tx: Tx,
   id: Text,
   mistake_id: Text,
   change: Edit<Report>,
@@ -38,6 +39,7 @@ export mutation correct(
     mistake.runs_before = me.ended_run_count(db)
   }
 
+  if link != mistake.link { mistake.relinked_at = tx.now }
   corrected = Mistake { ..mistake, description: report.description, link, run_number }
   me.save_mistake(edit db, mistake_id, corrected)
   Report(corrected)
@@ -71,6 +73,7 @@ export mutation close_gap(
   }
 
   mistake.link = :line(lines.add_new(edit db, me, wording, tx.now))
+  mistake.relinked_at = tx.now
   mistake.runs_before = me.ended_run_count(db)
   me.save_mistake(edit db, mistake_id, mistake)
 }

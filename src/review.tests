@@ -163,6 +163,27 @@ test "the owner keeps one suggested line, and retires another until it's needed"
   })
 }
 
+test "a retired line is needed again once an older report is linked to it, but not reworded" {
+  play(() => {
+    shop = new_shop()
+    shop.report(:line(quantity))
+    wait(1m)
+    for line_id in [quantity, address] { shop.retire(line_id) }
+    wait(1m)
+
+    mistake = copy shop.mistakes()[0]
+    reworded = Report { ..mistake.report, description: "Wrong street" }
+    _ = shop.bo.send(
+      Server.reporting.correct(shop.id, mistake.id, Edit.of(mistake.report, reworded))
+    )
+    expect shop.record(quantity).verdict == :retired
+
+    relinking = Edit.of(reworded, Report { ..reworded, link: :line(address) })
+    _ = shop.bo.send(Server.reporting.correct(shop.id, mistake.id, relinking))
+    expect shop.record(address).verdict == :wanted_back
+  })
+}
+
 test "a line that's kept or brought back gets ten more runs" {
   play(() => {
     shop = new_shop()

@@ -197,6 +197,15 @@ pub fn links_are_dated(before: State, after: State) -> Bool {
   })
 }
 
+pub fn relinks_are_timed(before: State, after: State, now: Moment) -> Bool {
+  after.mistakes.all_changes(before.mistakes, (key, old_row, new_row) => {
+    mistake = opened(key.0, new_row) else return true
+    previous = opened(key.0, old_row) else return mistake.relinked_at is none
+    mistake.relinked_at
+      == if mistake.link == previous.link { previous.relinked_at } else { some(now) }
+  })
+}
+
 // The count of quiet runs only restarts from now, and always does for a line that's brought back.
 pub fn restarts_are_dated(before: State, after: State) -> Bool {
   after.lines.all_changes(before.lines, (key, old_row, new_row) => {

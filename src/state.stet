@@ -202,6 +202,12 @@ pub State is saved_state.Stored {
     )
     proved require link_dates
 
+    relinks = tx.keeps_rule(
+      "a mistake records when its link was changed",
+      rules.relinks_are_timed(before, after, tx.now),
+    )
+    proved require relinks
+
     restarts = tx.keeps_rule(
       "a line's quiet runs only restart from now",
       rules.restarts_are_dated(before, after),

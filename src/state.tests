@@ -254,12 +254,21 @@ test "a mistake records how many runs had ended when it was linked" {
   early = Mistake { ..early_gap(), runs_before }
   linked = each(
     Mistake { ..early, id: "n" },
-    Mistake { ..early, link: :line(1) },
+    Mistake { ..early, link: :line(1), relinked_at: Moment.epoch() },
     Mistake { ..early, run_number: 2 },
   )
   expect broken_by("bo", db => put_mistake(edit db, linked)) == unless(runs_before == 1, rule)
   expect broken_by("bo", db => put_mistake(edit db, Mistake { ..early, description: "Smudge" }))
     == unless(runs_before == 0, rule)
+}
+
+test "a mistake records when its link was changed" {
+  rule = "a mistake records when its link was changed"
+  timed = Mistake { ..typo(), relinked_at: Moment.epoch() }
+  expect broken_by("bo", db => put_mistake(edit db, Mistake { ..timed, link: :gap })) is none
+  expect broken_by("bo", db => put_mistake(edit db, Mistake { ..typo(), link: :gap })) == rule
+  expect broken_by("bo", db => put_mistake(edit db, Mistake { ..timed, id: each("m", "n") }))
+    == rule
 }
 
 test "a line's quiet runs only restart from now, and do when it's brought back" {

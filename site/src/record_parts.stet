@@ -44,7 +44,7 @@ pub fn explain(record: Record) -> Text {
     :needed => "A recent mistake is linked to it, so it needs more runs before it's judged."
     :watching => "It takes {quiet_runs_needed} quiet runs in a row to be suggested for retirement, and it has had {record.quiet_runs}."
     :retired => "It's off the list, and keeps its record in case it's needed again."
-    :wanted_back => "A mistake that it would have caught has been reported since it was retired."
+    :wanted_back => "A mistake has been linked to it since it was retired."
   }
 }
 

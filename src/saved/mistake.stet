@@ -17,4 +17,9 @@ pub data Mistake {
 
   // How many of the checklist's runs had ended when this was linked.
   runs_before: Int,
+
+  // When its link was last changed, if it has been since it was reported.
+  relinked_at: Moment? = none,
 }
+
+pub fn Mistake.linked_at(self) -> Moment { @relinked_at else @reported.at }
