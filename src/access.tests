@@ -1,8 +1,8 @@
 import calls { Edit, Seen }
 import server/access_test { Customer }
-import server/scenarios { anonymous }
+import server/scenarios { anonymous, checkpoint }
 import server/two_worlds
-import ./account { joined, signed_in }
+import ./account { joined, mailed_code, signed_in }
 import ./checklists
 import ./helpers { Shop, new_shop, spelling }
 import ./lines
@@ -13,6 +13,7 @@ import ./reporting
 import ./running
 import ./saved/checklist { Wording }
 import ./teams
+import ./reset
 
 // This fails if a user can see or change what's another's, or use what's only for staff. It finds
 // each export by itself.
@@ -33,15 +34,17 @@ test "each route keeps users apart" with scenarios {
 test "only staff can tell what a member's email address is" with scenarios {
   set_time_limit(5m)
   two_worlds.run(play, worlds => {
-    (admin, (bo, _)) = (signed_in("admin"), invited("bo"))
+    (admin, (bo, bo_id), (cy, cy_id)) = (signed_in("admin"), invited("bo"), invited("cy"))
     _ = worlds.secretly_either(
       owner: admin,
-      outsiders: [bo, anonymous()],
+      outsiders: [bo, cy, anonymous()],
       () => admin.post_call(Server.people.invite("Ann", "ann@example.com", :member)),
       () => admin.post_call(Server.people.invite("Ann", "amy@example.com", :member)),
     )
-    own = Shop { id: bo.send(Server.checklists.create("Orders", 5)), ann: bo, bo }
+    own = Shop { id: bo.send(Server.checklists.create("Orders", 5)), ann: bo, bo: cy }
     bo.send(Server.lines.move(own.id, own.add_line("Paper"), none))
+    own.let_in(cy)
+    pass_round(own, bo_id, cy_id)
   })
 }
 
@@ -61,7 +64,23 @@ test "neither an applicant nor the admin can tell what a team catches or reports
       _ = outsider.send(Server.checklists.create("Orders", 5))
       expect outsider.send(Server.lines.move(shop.id, spelling, none)) fails _
     }
+
+    // This signs the account out, so it's a spare one, and the outsiders can still read afterward.
+    _ = joined("di")
+    since = checkpoint()
+    cy.send(Server.reset.send_link("di@example.com"))
+    cy.send(Server.reset.set_password(mailed_code("di", since), "another-password"))
   })
+}
+
+// The two take turns to own a checklist, and to leave its team. It ends as it began.
+fn pass_round(shop: Shop, ann_id: Str, bo_id: Str) {
+  shop.ann.send(Server.teams.hand_over(shop.id, bo_id))
+  shop.ann.send(Server.teams.leave(shop.id))
+  Shop { ..shop, ann: shop.bo }.let_in(shop.ann)
+  shop.bo.send(Server.teams.hand_over(shop.id, ann_id))
+  shop.bo.send(Server.teams.leave(shop.id))
+  shop.let_in(shop.bo)
 }
 
 // List what a lower role may use after `except`, so that a route that's added later is refused too.
@@ -80,10 +99,12 @@ fn set_up_users(name: Str) -> Customer {
   shop = Shop { id, ann: user, bo: joined("mate-{name}") }
   shop.let_in(shop.bo)
   leaver = shop.new_member("left-{name}")
+  removal = shop.ann.new_call(Server.teams.remove(id, shop.id_of("left-{name}")))
   line_id = use_lines(shop, name)
   use_runs(shop, name, line_id)
   use_reports(shop, name)
   use_team(shop, name)
+  use_retirement(shop, name)
   Customer {
     people: [shop.ann, shop.bo],
     staff: [copy admin, copy clerk],
@@ -93,7 +114,7 @@ fn set_up_users(name: Str) -> Customer {
       (clerk, only_for_admins),
       (shop.bo, "/_calls/lines/*"),
     ],
-    leavers: [(leaver, shop.ann.new_call(Server.teams.remove(id, shop.id_of("left-{name}"))))],
+    leavers: [(leaver, removal)],
   }
 }
 
@@ -101,13 +122,10 @@ fn set_up_users(name: Str) -> Customer {
 
 fn use_lines(shop: Shop, name: Str) -> Int {
   line_id = shop.add_line("{name} ink")
-  shop.retire(line_id)
-  shop.ann.send(Server.lines.restore(shop.id, line_id))
   shop.ann.send(Server.lines.move(shop.id, line_id, none))
   shop.ann.send(Server.lines.keep(shop.id, line_id))
   rewording = Edit.of(Wording { text: "{name} ink" }, Wording { text: "{name} spelling" })
   _ = shop.ann.send(Server.lines.reword(shop.id, line_id, rewording))
-  shop.retire(shop.add_line("{name} paper"))
   line_id
 }
 
@@ -132,4 +150,13 @@ fn use_team(shop: Shop, name: Str) {
   shop.bo.send(Server.teams.hand_over(shop.id, shop.id_of(name)))
   shop.bo.send(Server.teams.leave(shop.id))
   shop.let_in(shop.bo)
+}
+
+// These only work once, so a member can only be shown to be refused if they come last.
+fn use_retirement(shop: Shop, name: Str) {
+  (paper, glue) =
+    (shop.record(shop.add_line("{name} paper")), shop.record(shop.add_line("{name} glue")))
+  shop.ann.send(Server.lines.retire(shop.id, Seen.of(paper)))
+  shop.ann.send(Server.lines.restore(shop.id, paper.id))
+  shop.ann.send(Server.lines.retire(shop.id, Seen.of(glue)))
 }
