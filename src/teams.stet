@@ -43,6 +43,9 @@ pub data Applicant { key id: Text, name: Text, email: Text, asked_at: Moment }
 pub data Roster { teammates: List<Teammate>, waiting: List<Applicant> }
 
 export query roster(user: User, db: State, id: Text) -> Roster {
+  // The applicants come with their email addresses.
+  claim if succeeds and not result.waiting.is_empty() { db.teams.row(id)?.owner == user.id }
+
   me = access.member(db, user, id)
   var everyone: List<Text> = [me.team.owner]
   everyone.extend(me.team.members)
