@@ -1,0 +1,257 @@
+// The proofs would pass a server that refused good requests, or saved something other than what it
+// was sent. So this compares the real one with a plain diary of what a team did.
+import calls { Edit, Seen }
+import tasks
+import server/scenarios { kill, wait }
+import ./helpers { Shop, new_shop, spelling }
+import ./lines
+import ./main { play }
+import ./mistakes { Report }
+import ./record { Verdict }
+import ./reporting
+import ./running
+
+with scenarios
+
+type LineId = Int where 1 <= it <= 3
+type Age = oldest | newest
+
+type Step =
+  | start
+  | catch_in(Age, LineId)
+  | complete(Age)
+  | call_off(Age)
+  | deliver_once
+  | deliver_nine
+  | report(LineId, Age?)
+  | relink_newest(LineId)
+  | withdraw_newest
+  | keep(LineId)
+  | retire_or_restore(LineId)
+  | crash
+
+type Steps = List<Step> where it.size <= 12
+
+data PlainRun { number: Int, lines: List<Int>, caught: List<Int> = [] }
+data PlainReport { id: Text, line: Int, run: Int? }
+
+type Entry =
+  | completed(PlainRun)
+  | called_off(PlainRun)
+  | linked(PlainReport)
+  | kept(Int)
+  | retired(Int)
+
+data Diary { listed: List<Int> = [1, 2, 3], open: List<PlainRun> = [], entries: List<Entry> = [] }
+data Figures { catches: Int = 0, mistakes: Int = 0, quiet_runs: Int = 0, finding: Verdict? = none }
+
+test "the review agrees with a diary of what the team did" (steps: Steps) {
+  set_time_limit(5m)
+  compare_with_diary([Step.deliver_nine] + steps)
+}
+
+test "the review agrees with the diary through each finding, and until it has passed" {
+  compare_with_diary([
+    :start, :deliver_nine, :deliver_once, :keep(1), :catch_in(:oldest, 2), :start,
+    :catch_in(:newest, 3), :call_off(:newest), :complete(:oldest), :report(1, :newest),
+    :report(2, :newest), :retire_or_restore(3), :relink_newest(3), :crash, :deliver_nine,
+    :deliver_once, :retire_or_restore(3), :report(2, none), :withdraw_newest,
+  ])
+}
+
+test "runs that end at once each take a place" {
+  play(() => {
+    shop = new_shop()
+    for number in 1..=10 {
+      _ = shop.start_run("Order {number}")
+      for line_id in 1..=3 { shop.tick(number, line_id) }
+    }
+
+    _ = tasks.map_index(10, i => shop.complete(10 - i, []))
+    expect shop.records().map(record => record.quiet_runs) == [10, 10, 10]
+    shop.report(:line(spelling))
+    expect shop.records().map(record => record.quiet_runs) == [0, 10, 10]
+  })
+}
+
+// Each step is one that's allowed, so a refusal fails the test too.
+fn compare_with_diary(steps: [Step]) {
+  play(() => {
+    shop = new_shop()
+    var diary = Diary {}
+    for step in steps {
+      wait(1s)
+      diary.follow(shop, step)
+      expect shop.line_ids() == diary.listed
+      for line in 1..=3 { expect shown_figures(shop, line) == diary.figures(line) }
+    }
+  })
+}
+
+fn shown_figures(shop: Shop, line: Int) -> Figures {
+  record = shop.record(line)
+  is_finding = record.verdict is :ticked_but_missed | :could_retire | :wanted_back
+  Figures {
+    catches: record.catches,
+    mistakes: record.mistakes,
+    quiet_runs: record.quiet_runs,
+    finding: if is_finding { record.verdict } else { none },
+  }
+}
+
+// ## Taking a step, on the server and in the diary. One that doesn't apply is skipped.
+
+fn Diary.follow(edit self, shop: Shop, step: Step) {
+  match step {
+    :start => @start(shop)
+    :catch_in(age, line) => @catch_in(shop, age, line)
+    :complete(age) => @end(shop, age, is_completed: true)
+    :call_off(age) => @end(shop, age, is_completed: false)
+    :deliver_once => @deliver(shop, 1)
+    :deliver_nine => @deliver(shop, 9)
+    :report(line, age) => @report(shop, line, age)
+    :relink_newest(line) => @relink_newest(shop, line)
+    :withdraw_newest => @withdraw_newest(shop)
+    :keep(line) => if @listed.has(line) {
+      shop.ann.send(Server.lines.keep(shop.id, line))
+      @entries.push(:kept(line))
+    }
+    :retire_or_restore(line) => @retire_or_restore(shop, line)
+    :crash => {
+      kill()
+      scenarios.start([])
+    }
+  }
+}
+
+fn position(age: Age, size: Int) -> Int? {
+  if size == 0 { none } else if age is :oldest { 0 } else { size - 1 }
+}
+
+fn Diary.start(edit self, shop: Shop) {
+  if @listed.is_empty() { return }
+  number = shop.start_run("After {@open.last()?.number else 0}")
+  @open.push(PlainRun { number, lines: @listed })
+}
+
+fn Diary.catch_in(edit self, shop: Shop, age: Age, line: Int) {
+  at = position(age, @open.size) else return
+  edit run = @open[at]
+  if run.caught.has(line) or not run.lines.has(line) { return }
+  shop.ann.send(Server.running.mark_caught(shop.id, run.number, line, ""))
+  run.caught.push(line)
+}
+
+fn Diary.end(edit self, shop: Shop, age: Age, is_completed: Bool) {
+  at = position(age, @open.size) else return
+  run = @open.remove(at)
+  for line in run.lines {
+    if not run.caught.has(line) { shop.tick(run.number, line) }
+  }
+
+  if is_completed {
+    shop.complete(run.number, run.lines.filter(line => run.caught.has(line)))
+    @entries.push(:completed(run))
+  } else {
+    shop.bo.send(Server.running.call_off(shop.id, run.number))
+    @entries.push(:called_off(run))
+  }
+}
+
+fn Diary.deliver(edit self, shop: Shop, times: Int) {
+  for _ in 0..times {
+    @start(shop)
+    @end(shop, :newest, is_completed: true)
+  }
+}
+
+fn Diary.report(edit self, shop: Shop, line: Int, age: Age?) {
+  runs = @completed_runs()
+  var run: Int? = none
+  if age is some(which) and position(which, runs.size) is some(at) { run = runs[at].number }
+  shop.report(:line(line), run)
+  @entries.push(:linked(PlainReport { id: shop.mistakes()[0].id, line, run }))
+}
+
+fn Diary.relink_newest(edit self, shop: Shop, line: Int) {
+  shown = copy shop.mistakes().first() else return
+  relinked = Report { ..shown.report, link: :line(line) }
+  _ = shop.ann.send(Server.reporting.correct(shop.id, shown.id, Edit.of(shown.report, relinked)))
+  if relinked == shown.report { return }
+  @strike_out(shown.id)
+  @entries.push(:linked(PlainReport { id: shown.id, line, run: shown.run?.number }))
+}
+
+fn Diary.withdraw_newest(edit self, shop: Shop) {
+  shown = copy shop.mistakes().first() else return
+  shop.bo.send(Server.reporting.withdraw(shop.id, shown.id, Seen.of(shown.report)))
+  @strike_out(shown.id)
+}
+
+fn Diary.strike_out(edit self, id: Str) {
+  @entries.retain(entry => not (entry is :linked(report) and report.id == id))
+}
+
+fn Diary.retire_or_restore(edit self, shop: Shop, line: Int) {
+  if @listed.has(line) {
+    shop.retire(line)
+    @listed.retain(other => other != line)
+    @entries.push(:retired(line))
+  } else {
+    shop.ann.send(Server.lines.restore(shop.id, line))
+    @listed.push(line)
+    @entries.push(:kept(line))
+  }
+}
+
+// ## Reading the diary from its start
+
+fn Diary.completed_runs(self) -> List<PlainRun> {
+  @entries.filter_map(entry => if entry is :completed(run) { some(copy run) } else { none })
+}
+
+fn Diary.figures(self, line: Int) -> Figures {
+  var figures = Figures {}, miss_shows_for = 0, need_shows_for = 0
+  for entry in @entries {
+    match entry {
+      :completed(run) | :called_off(run) => if run.caught.has(line) {
+        figures.catches += 1
+        figures.quiet_runs = 0
+      } else if entry is :completed(_) and run.lines.has(line) {
+        figures.quiet_runs += 1
+      }
+      :linked(report) => if report.line == line {
+        figures.mistakes += 1
+        figures.quiet_runs = 0
+        need_shows_for = 10
+        if @was_ticked(line, report.run) { miss_shows_for = 10 }
+      }
+      :kept(kept) => if kept == line { figures.quiet_runs = 0 }
+      :retired(retired) => if retired == line { need_shows_for = 0 }
+    }
+
+    if entry is :completed(_) {
+      miss_shows_for -= 1
+      need_shows_for -= 1
+    }
+  }
+
+  catching_now = @open.count(run => run.caught.has(line))
+  figures.catches += catching_now
+  if catching_now > 0 { figures.quiet_runs = 0 }
+
+  if not @listed.has(line) {
+    if need_shows_for > 0 { figures.finding = :wanted_back }
+  } else if miss_shows_for > 0 {
+    figures.finding = :ticked_but_missed
+  } else if figures.quiet_runs >= 10 {
+    figures.finding = :could_retire
+  }
+
+  figures
+}
+
+fn Diary.was_ticked(self, line: Int, number: Int?) -> Bool {
+  @completed_runs()
+    .any(run => run.number == number and run.lines.has(line) and not run.caught.has(line))
+}
