@@ -41,6 +41,14 @@ pub fn History.suggests_retiring(self, line: Line) -> Bool {
         @is_quiet_since(line, start) and completed_runs(@ended[start..], line.id) >= 10
       })
 
+  prove every mistake in @mistakes {
+    if mistake.runs_before <= @quiet_from(line) {
+      completed_runs(@ended[@quiet_from(line)..], line.id) <= @completed_since(mistake)
+    }
+  } by {
+    @later_runs_count(mistake, @quiet_from(line), line.id)
+  }
+
   @quiet_runs(line) >= quiet_runs_needed
 }
 
@@ -104,4 +112,12 @@ pub spec fn History.completed_since(self, mistake: Mistake) -> Int {
   @ended[min(max(0, mistake.runs_before), @ended.size)..].count(
     run => run.ending?.is_completed == true
   )
+}
+
+proof fn History.later_runs_count(self, mistake: Mistake, start: Int, line_id: Int) {
+  require 0 <= start <= @ended.size, mistake.runs_before <= start
+  claim completed_runs(@ended[start..], line_id) <= @completed_since(mistake)
+
+  prove completed_runs(@ended[start..], line_id)
+    <= @ended[start..].count(run => run.ending?.is_completed == true)
 }
