@@ -117,7 +117,4 @@ pub spec fn History.completed_since(self, mistake: Mistake) -> Int {
 proof fn History.later_runs_count(self, mistake: Mistake, start: Int, line_id: Int) {
   require 0 <= start <= @ended.size, mistake.runs_before <= start
   claim completed_runs(@ended[start..], line_id) <= @completed_since(mistake)
-
-  prove completed_runs(@ended[start..], line_id)
-    <= @ended[start..].count(run => run.ending?.is_completed == true)
 }

@@ -50,7 +50,6 @@ pub fn Checklist.remove(edit self, line_id: Int) {
   claim if are_distinct(old @line_ids) { are_distinct(@line_ids) }
 
   @check_has(line_id)
-  proof distinct_after_removing(@line_ids, line_id)
   @line_ids.retain(other => other != line_id)
 }
 
@@ -59,7 +58,6 @@ pub fn Checklist.move(edit self, line_id: Int, before: Int?) {
 
   @check_has(line_id)
   @line_ids = order.moved(@line_ids, line_id, before)
-  proof permutation_distinct(@line_ids, old @line_ids, id => id)
 }
 
 pub fn Checklist.check_has(self, line_id: Int) {
@@ -72,10 +70,4 @@ pub fn are_distinct(ids: [Int]) -> Bool {
   every i in 0..ids.size {
     every j in 0..i { ids[i] != ids[j] }
   }
-}
-
-proof fn distinct_after_removing(ids: [Int], line_id: Int) {
-  claim if are_distinct(ids) { are_distinct(ids.filter(other => other != line_id)) }
-
-  if ids.size > 0 { distinct_after_removing(ids[..ids.size - 1], line_id) }
 }
