@@ -25,17 +25,23 @@ Who may see and do what:
 The rules:
 1. Nobody outside a team sees or changes its lines, runs or mistakes.
 2. Only the owner changes the checklist or who is on its team, though a member can leave.
-3. A checklist never has more lines than its maximum, and the maximum never changes.
+3. A checklist never has more lines than its maximum, and the maximum never changes. Its list has
+   only its own lines, and none of them twice.
 4. A run starts with the checklist's lines, and keeps them, in the same words and order, whatever
-   the owner does meanwhile.
+   the owner does meanwhile. No other line is marked in it.
 5. A run is only completed once every line is marked. A run that has ended never changes.
 6. No line or run is ever deleted.
-7. Nobody marks a line, or reports a mistake, in someone else's name.
+7. Nobody starts or ends a run, marks a line, or reports a mistake, in someone else's name.
 8. Only the person who recorded a catch or reported a mistake, or the owner, can change it.
 9. Every mistake is linked to one of its checklist's lines, or to a gap. If it names a run, that's a
    completed run of the same checklist.
 10. A line is suggested for retirement only if it has been in ten completed runs, and the last ten
     have no catches and no linked mistakes. Nothing is retired unless the owner says so.
+11. A listed line that has had ten quiet runs is suggested, unless an open run has a catch on it.
+12. A listed line is "ticked, but missed" just when a recent mistake is linked to it, and names a
+    run in which it was marked fine.
+13. Runs count in the order that they ended. One that ends takes the next place, and a mistake
+    records how many had ended when it was linked to its line or its run.
 
 ## Other rules
 - What someone marked or reported stays, under their name, after they leave a team.

@@ -9,22 +9,44 @@ A checklist with a memory. A team runs it before every delivery, marking each li
 It needs no settings. Create an account, with the code that the server prints in place of mailing it, and then a checklist. You're its owner, and its Team screen has a link by which others ask to join. NOTES.md says who may do what, and how the brief was read.
 
 ## What's proved
-For every change that the server can make, given that Stet's store works as it says:
-- A run starts with the checklist's lines, and keeps their words and order for good.
+The proofs take it that Stet's store works as it says. They say nothing of a call that panics, or of the page.
+
+**For every change that the server can make:**
+- A run starts with the checklist's lines, and keeps their words and order for good. No other line is marked in it.
 - A run is only completed with every line marked, and never changes once it has ended. No run or line is deleted.
-- A checklist never grows past its maximum, and the maximum never changes.
+- A list never grows past its maximum, and the maximum never changes. It has only its own checklist's lines, and none of them twice.
 - Only the owner changes the lines or the team, though a member can leave. Only the team changes its runs and mistakes.
-- Nobody marks a line or reports a mistake in another's name. Only its author or the owner changes a catch or a report.
+- Nobody starts or ends a run, marks a line or reports a mistake in another's name. Only its author or the owner changes a catch or a report.
 - A mistake is linked to a gap or to one of its checklist's lines, and any run that it names is a completed one.
+- A run that ends takes the next place, which is one more than the number that had ended. A mistake records that number when it's linked, and so does a line when it's brought back.
+- Every row is saved under its own checklist and id.
 
-For any history that the review is given:
-- A line is only suggested for retirement if it has had ten completed runs, and the last ten have no catches and no linked mistakes. It's never suggested while an open run has a catch on it. Gathering that history in the right order, and that a quiet line does get suggested, are only tested.
-- The ranking drops no line, and never puts one above another that has more catches. Counting the catches, and numbering the ranks, are only tested.
+A server that refused everything would keep those rules too. That an allowed change is accepted, and saves what was sent, is only tested.
 
-A checklist's saved rows are private, and the one function that opens them for a caller is proved to admit exactly its team. That no reply leaks them is only tested.
+**For the review,** from the saved rows to the reply, for each line on the list and for any line's own screen:
+- It's worked out from all of the checklist's runs and mistakes, each just once, with the ended runs in the order of their places.
+- A line is only suggested for retirement if it has had ten completed runs, and the last ten have no catches and no linked mistakes. It's never suggested while an open run has a catch on it.
+- Otherwise a listed line is always suggested, once it has had ten completed runs since its last catch, its last mistake, and when it was last kept or brought back. That pressing Keep restarts this count is only tested.
+- A listed line is "ticked, but missed" exactly when a recent mistake is linked to it, and names a completed run in which it was marked fine. Recent means that fewer than ten runs have been completed since the link.
+- Its counts of catches, runs, misses and mistakes are right.
+- The ranking has each listed line once, with the most catches first. Lines with as many share a rank, and the one with fewer runs comes first.
+- A retired line is never suggested. It's "needed again" exactly when a recent mistake was linked to it since it was retired. The review's list of retired lines is otherwise only tested.
+
+**For outsiders:**
+- A checklist's saved rows are private, and the one function that opens them for a caller admits exactly its team.
+- Anyone else gets the same refusal from each of the ten queries that src/privacy.stet lists, whatever is saved, and whether or not the checklist exists. A new query has to be added to that list by hand.
+- A team's roster only shows its applicants to the owner.
+
+That no other reply leaks anything, including a mutation's refusal, is only tested.
+
+## What's checked at run time
+A change that breaks one of these isn't saved. The first two are also checked on the saved rows when a new build starts.
+- A checklist's ended runs have the places 1, 2, 3 and so on, with no gap and none shared.
+- No mistake was linked after more runs than have ended.
+- Only staff set someone else's name.
 
 ## What's only tested
-Everything else, including the "ticked, but missed" finding, the other figures, that a permitted change is accepted, accounts, and all of the page. The tests cover screens that are out of date, people acting at once, lost replies, strangers and crashes.
+Everything else, including the review's totals, its gaps and its other labels, accounts, and all of the page. src/gathering.tests compares the server's review with a plain diary, over generated histories. Other tests cover screens that are out of date, people acting at once, lost replies, strangers and crashes.
 
 ## Limits
 - A checklist's first screen, its review and its table of runs read its whole history. With 3,000 runs of 30 lines, the slowest took 150 ms.
@@ -32,7 +54,7 @@ Everything else, including the "ticked, but missed" finding, the other figures, 
 
 ## Reading the code
 - src/saved/ has the saved types, src/state.stet and src/rules.stet the rules for changing them, and src/access.stet who may see what.
-- src/history.stet has the retirement rule, and src/record.stet the rest of what's worked out about a line. The other files in src/ are mostly what the screens in site/src/ call.
+- src/gathering.stet says what a whole history is, src/history.stet has the retirement rule, and src/record.stet the rest of what's worked out about a line. The other files in src/ are mostly what the screens in site/src/ call.
 - The page uses Stet's own parts. Mistakes, lines and people are plain lists and not data tables, since they have no columns to compare. widgets/shortcuts is left out on purpose: one key that ticked line after line would invite the habit that this app is meant to expose.
 - Accounts are the starter's. Anyone can join, unless share/joining.stet says otherwise. At /people, staff invite and disable accounts, and admins give roles and can demote or disable each other. Neither role opens a checklist.
 
