@@ -30,7 +30,7 @@ A server that refused everything would keep those rules too. That an allowed cha
 - A listed line is "ticked, but missed" exactly when a recent mistake is linked to it, and names a completed run in which it was marked fine. Recent means that fewer than ten runs have been completed since the link.
 - Its counts of catches, runs, misses and mistakes are right.
 - The ranking has each listed line once, with the most catches first. Lines with as many share a rank, and the one with fewer runs comes first.
-- A retired line is never suggested. It's "needed again" exactly when a recent mistake was linked to it since it was retired. The review's list of retired lines is otherwise only tested.
+- A retired line is never suggested. It's "needed again" exactly when a recent mistake was linked to it since it was retired. Saving the time of a report or a retirement, and the rest of the review's list of retired lines, are only tested.
 
 **For outsiders:**
 - A checklist's saved rows are private, and the one function that opens them for a caller admits exactly its team.
