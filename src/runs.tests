@@ -108,6 +108,23 @@ test "Complete is stopped once if a teammate's catch has just come onto the scre
   })
 }
 
+test "a run isn't completed over a catch that has been typed but not recorded" with test_tabs {
+  play(() => {
+    shop = new_shop()
+    number = shop.start_run("Menus")
+    for line_id in shop.line_ids() { shop.tick(number, line_id) }
+    tab = shop.open(shop.bo, "/runs/{number}")
+    tab.click("Spelling: caught a problem")
+    tab.type("What was wrong?", "Desert for dessert")
+    expect tab.is_disabled("Complete run")
+    expect tab.is_visible("Record or cancel your catch on “Spelling” first.")
+
+    tab.click("Record catch")
+    tab.click("Complete run")
+    expect tab.is_visible("Completed") and shop.record(spelling).catches == 1
+  })
+}
+
 test "for ten runs, a line reminds the team of the last mistake to get past it" with test_tabs {
   play(() => {
     shop = new_shop()
