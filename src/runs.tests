@@ -125,6 +125,42 @@ test "a run isn't completed over a catch that has been typed but not recorded" w
   })
 }
 
+// What becomes of a catch that someone has begun.
+type Fate = left_open | recorded | canceled | caught_by_teammate
+
+test "a run ends with every catch that was begun and not canceled, or not at all" with test_tabs {
+  play(() => {
+    shop = new_shop()
+    number = shop.start_run("Menus")
+    for line_id in shop.line_ids() { shop.tick(number, line_id) }
+    tab = shop.open(shop.bo, "/runs/{number}")
+    fates = [(spelling, each(Fate.all)), (quantity, each(Fate.all))]
+    for (line_id, fate) in fates {
+      row = ".check:nth-child({line_id})"
+      tab.click(css("{row} button", text: "Caught a problem"))
+      match fate {
+        :left_open => {}
+        :recorded => tab.click(css("{row} button", text: "Record catch"))
+        :canceled => tab.click(css("{row} button", text: "Cancel"))
+        :caught_by_teammate =>
+          shop.ann.send(Server.running.mark_caught(shop.id, number, line_id, ""))
+      }
+
+      wait(3s)
+    }
+
+    // A teammate's catch stops the first press of Complete.
+    for button in each(["Complete run", "Complete run"], ["Call off", "Call it off"]) {
+      if tab.is_visible(button) and tab.is_enabled(button) { tab.click(button) }
+      wait(1s)
+    }
+
+    run = shop.sheet(number).summary
+    expect (run.status is :open) == fates.any(((_, fate)) => fate is :left_open)
+    expect run.status is :open or run.catches == fates.count(((_, fate)) => fate is not :canceled)
+  })
+}
+
 test "for ten runs, a line reminds the team of the last mistake to get past it" with test_tabs {
   play(() => {
     shop = new_shop()
