@@ -50,6 +50,7 @@ The rules:
 - A line that's added or brought back goes at the end of the list.
 - Only one run at a time can be open for a delivery's name.
 - A catch replaces a tick, but a tick never replaces a catch. Anyone on the team can undo a tick.
+- Someone who has begun to describe a catch has to record or cancel it before they end the run.
 - Adding a line for a gap links that mistake to the new line.
 - Lines rank by all the catches that they've ever made. Ties share a rank, and the line with fewer
   runs is shown first.

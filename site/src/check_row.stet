@@ -4,8 +4,9 @@ import icons { Icon }
 import ../../src/running
 import ../../src/runs { Check, ShownMark }
 
-pub view CheckRow(id: Text, number: Int, check: Check, is_open: Bool) {
-  var is_describing = false
+// `describing` has the ids of the lines whose form for a catch has been opened.
+pub view CheckRow(id: Text, number: Int, check: Check, is_open: Bool, edit describing: Set<Int>) {
+  live is_describing = @describing.has(check.line_id)
   live text = check.wording.text
   live is_caught = check.mark?.is_catch == true
 
@@ -54,7 +55,7 @@ pub view CheckRow(id: Text, number: Int, check: Check, is_open: Bool) {
         <button
           aria-label="{@text}: caught a problem"
           aria-expanded={@is_describing}
-          on.click={@is_describing = true}
+          on.click={_ = @describing.add(check.line_id)}
         >
           <Icon name={icons.flag}/>"Caught a problem"
         </button>
@@ -69,7 +70,7 @@ pub view CheckRow(id: Text, number: Int, check: Check, is_open: Bool) {
       }
     </div>
     if @is_describing and is_open and not @is_caught {
-      <CatchForm id={id} number={number} line_id={check.line_id} on.close={@is_describing = false}/>
+      <CatchForm id={id} number={number} line_id={check.line_id} on.close={_ = @describing.swap_remove(check.line_id)}/>
     }
   </li>
 }

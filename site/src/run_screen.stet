@@ -18,6 +18,7 @@ view RunScreen(id: Text, number: Int) at "/checklists/{id}/runs/{number}" in Che
   live sheet = await Server.runs.sheet(id, number)
   live run = @sheet.summary
   live is_open = @run.status is :open
+  var describing = Set<Int>()
 
   <title>"{@run.delivery} · Run {number}"</title>
   <header>
@@ -34,7 +35,7 @@ view RunScreen(id: Text, number: Int) at "/checklists/{id}/runs/{number}" in Che
   </header>
   <ol class="checks">
     for check in @sheet.checks {
-      <CheckRow id={id} number={number} check={check} is_open={@is_open}/>
+      <CheckRow id={id} number={number} check={check} is_open={@is_open} describing={edit @describing}/>
     }
   </ol>
 
@@ -44,7 +45,7 @@ view RunScreen(id: Text, number: Int) at "/checklists/{id}/runs/{number}" in Che
       "The checklist has been edited since this run started. The run keeps the lines it started with."
     </p>
   }
-  if @is_open { <SignOff id={id} sheet={@sheet}/> }
+  if @is_open { <SignOff id={id} sheet={@sheet} describing={@describing}/> }
   if @run.status is :completed {
     <SlippedThrough id={id} sheet={@sheet} is_owner={@checklist.is_owner}/>
   }
@@ -70,11 +71,16 @@ view SlippedThrough(id: Text, sheet: RunSheet, is_owner: Bool) {
   </section>
 }
 
-view SignOff(id: Text, sheet: RunSheet) {
+view SignOff(id: Text, sheet: RunSheet, describing: Set<Int>) {
   live run = sheet.summary
   live caught =
     sheet.checks.filter(check => check.mark?.is_catch == true).map(check => check.line_id)
   live decision = calls.deciding_on(@caught)
+
+  // A run that has ended never changes, so ending it now would lose this catch for good.
+  live unrecorded = copy sheet.checks.first_where(
+    check => describing.has(check.line_id) and not @caught.has(check.line_id)
+  )
 
   action complete() {
     skip if running
@@ -99,8 +105,11 @@ view SignOff(id: Text, sheet: RunSheet) {
 
   <div class="row sign-off">
     <Progress run={@run}/>
-    <button class="ghost" on.click={call_off()}>"Call off"</button>
-    <button class="primary" disabled={@run.marked < @run.line_count} on.click={complete()}>
+    if @unrecorded is some(check) {
+      <small role="status">"Record or cancel your catch on “{check.wording.text}” first."</small>
+    }
+    <button class="ghost" disabled={@unrecorded is not none} on.click={call_off()}>"Call off"</button>
+    <button class="primary" disabled={@run.marked < @run.line_count or @unrecorded is not none} on.click={complete()}>
       <Icon name={icons.check_check}/>"Complete run"
     </button>
   </div>
