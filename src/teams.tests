@@ -1,8 +1,9 @@
 import test_tabs { css }
 import server/scenarios { becomes_true }
-import ./account { joined }
+import ./account { joined, signed_in }
 import ./helpers { empty_shop, new_shop, spelling }
 import ./main { play }
+import ./people
 
 with scenarios
 
@@ -75,6 +76,20 @@ test "the owner can only leave after handing over" with test_tabs {
     ann.click("Leave")
     expect ann.is_visible("You have no checklists yet")
     expect shop.bo.send(Server.teams.roster(shop.id)).teammates.size == 1
+  })
+}
+
+test "a checklist isn't handed to a teammate while their account is disabled" {
+  play(() => {
+    (shop, admin) = (empty_shop(), signed_in("admin"))
+    bo_id = shop.id_of("Bo")
+    handing_over = Server.teams.hand_over(shop.id, bo_id)
+    admin.send(Server.people.set_disabled(bo_id, true))
+    expect shop.ann.send(handing_over) fails e
+      and e.message == "Their account has been disabled. Choose someone else."
+
+    admin.send(Server.people.set_disabled(bo_id, false))
+    shop.ann.send(handing_over)
   })
 }
 
