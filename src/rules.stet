@@ -1,4 +1,5 @@
 // What each rule in state.stet means. Each compares the State before a change with the one after.
+import server/members { Members }
 import server/private_rows { Private }
 import ./saved/checklist { are_distinct }
 import ./state { State }
@@ -11,6 +12,14 @@ pub fn owner_changes_team(before: State, after: State, user_id: Str) -> Bool {
     team = new_team else return false
     previous = old_team else return team.owner == user_id and team.members.is_empty()
     previous.owner == user_id or team == previous.without(user_id)
+  })
+}
+
+// Only the owner can hand a checklist on, so one that went to a closed account would be stuck.
+pub fn new_owners_can_sign_in(before: State, after: State, accounts: Members) -> Bool {
+  after.teams.all_changes(before.teams, (_, old_team, new_team) => {
+    (some(previous), some(team)) = (old_team, new_team) else return true
+    team.owner == previous.owner or accounts.get(team.owner)?.disabled == false
   })
 }
 

@@ -97,6 +97,12 @@ pub State is saved_state.Stored {
     )
     proved require teams
 
+    owners = tx.keeps_rule(
+      "a new owner can sign in",
+      rules.new_owners_can_sign_in(before, after, tx.members),
+    )
+    proved require owners
+
     checklists = tx.keeps_rule(
       "only the owner changes a checklist",
       rules.owner_changes_checklist(before, after, tx.user_id),

@@ -59,6 +59,12 @@ test "a member can leave, but can't take anyone with them" {
     == "only the owner changes a team"
 }
 
+// Nobody has an account here. teams.tests hands over to someone who does.
+test "a new owner can sign in" {
+  expect broken_by("ann", db => db.teams.put("c", Team { owner: "bo", members: ["ann", "cy"] }))
+    == "a new owner can sign in"
+}
+
 test "people make their own requests" {
   request = Private("c", JoinRequest { email: "di@example.com", at: Moment.epoch() })
   expect broken_by("di", db => db.requests.put(("c", "di"), request)) is none
