@@ -24,7 +24,8 @@ Who may see and do what:
 
 The rules:
 1. Nobody outside a team sees or changes its lines, runs or mistakes.
-2. Only the owner changes the checklist or who is on its team, though a member can leave.
+2. Only the owner changes the checklist or who is on its team, though a member can leave. It's only
+   handed to a teammate whose account isn't disabled.
 3. A checklist never has more lines than its maximum, and the maximum never changes. Its list has
    only its own lines, and none of them twice.
 4. A run starts with the checklist's lines, and keeps them, in the same words and order, whatever

@@ -98,10 +98,14 @@ export mutation leave(user: User, edit db: State, id: Text) {
 const owner_must_stay = "Make someone else the owner before you leave."
 
 // The old owner stays on as a member.
-export mutation hand_over(user: User, edit db: State, id: Text, person: Text) {
+export mutation hand_over(user: User, edit db: State, edit tx: Tx, id: Text, person: Text) {
   me = access.owner(db, user, id)
   if not me.team.members.has(person) {
     fail calls.invalid("Choose someone else who is on the team.")
+  }
+
+  if tx.members.get(person)?.disabled != false {
+    fail calls.invalid("Their account has been disabled. Choose someone else.")
   }
 
   var team = me.team.without(person)
