@@ -1,7 +1,9 @@
+import calls { Edit }
 import test_tabs { css }
 import server/scenarios { wait }
 import ./helpers { address, new_shop, quantity, spelling }
 import ./main { play }
+import ./reporting
 
 with scenarios, test_tabs
 
@@ -50,6 +52,30 @@ test "a member finds a delivery and reports a gap, and the owner adds a line for
     ann.click("Add to the list")
     expect ann.is_visible("Gaps (0)")
       and ann.texts(css(".linked")) == ["Wasn't in that run Ink is dry"]
+  })
+}
+
+test "a new line isn't linked to a gap that was rewritten while the line was on its way" {
+  play(() => {
+    shop = new_shop()
+    shop.report(:gap, description: "Smudged")
+    ann = shop.open(shop.ann, "/mistakes")
+    ann.click("Add a line for Smudged")
+    ann.type("What to check", "Ink is dry")
+    ann.set_network(:late_request(3s))
+    ann.click("Add to the list")
+
+    gap = copy shop.mistakes()[0]
+    rewritten = Report { ..gap.report, description: "Wrong courier" }
+    _ = shop.bo.send(Server.reporting.correct(shop.id, gap.id, Edit.of(gap.report, rewritten)))
+    wait(10s)
+    expect shop.mistakes()[0].report == rewritten and shop.line_ids().size == 3
+    expect ann.has_text(css("dialog"), "Wrong courier")
+
+    // What she typed is still there, so she can send it now that she has seen the change.
+    ann.set_network(:ok)
+    ann.click("Add to the list")
+    expect shop.mistakes()[0].line_text == "Ink is dry"
   })
 }
 
