@@ -79,6 +79,45 @@ test "a new line isn't linked to a gap that was rewritten while the line was on 
   })
 }
 
+type Decision = correct | withdraw | add_a_line
+
+test "nothing that's decided about a report overrides a correction that hadn't been seen" {
+  play(() => {
+    shop = new_shop()
+    shop.deliver()
+    shop.report(:gap, description: "Smudged")
+    ann = shop.open(shop.ann, "/mistakes")
+    last_button = match each(Decision.all) {
+      :correct => {
+        for button in ["Actions for Smudged", "Correct"] { ann.click(button) }
+        ann.type("What went wrong?", "Smeared")
+        "Save"
+      }
+      :withdraw => {
+        for button in ["Actions for Smudged", "Withdraw"] { ann.click(button) }
+        "Withdraw it"
+      }
+      :add_a_line => {
+        ann.click("Add a line for Smudged")
+        ann.type("What to check", "Ink is dry")
+        "Add to the list"
+      }
+    }
+
+    ann.set_network(:late_request(3s))
+    ann.click(last_button)
+    gap = copy shop.mistakes()[0]
+    corrected = each(
+      Report { ..gap.report, description: "Wrong courier" },
+      Report { ..gap.report, link: :line(address) },
+      Report { ..gap.report, run: "1" },
+    )
+    _ = shop.bo.send(Server.reporting.correct(shop.id, gap.id, Edit.of(gap.report, corrected)))
+    wait(10s)
+    expect shop.mistakes().map(mistake => mistake.report) == [corrected]
+  })
+}
+
 test "a reporter links their mistake to a retired line instead, and then withdraws it" {
   play(() => {
     shop = new_shop()
