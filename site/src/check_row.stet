@@ -70,7 +70,12 @@ pub view CheckRow(id: Text, number: Int, check: Check, is_open: Bool, edit descr
       }
     </div>
     if @is_describing and is_open and not @is_caught {
-      <CatchForm id={id} number={number} line_id={check.line_id} on.close={_ = @describing.swap_remove(check.line_id)}/>
+      <CatchForm
+        id={id}
+        number={number}
+        line_id={check.line_id}
+        on.close={_ = @describing.swap_remove(check.line_id)}
+      />
     }
   </li>
 }

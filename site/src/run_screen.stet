@@ -35,7 +35,13 @@ view RunScreen(id: Text, number: Int) at "/checklists/{id}/runs/{number}" in Che
   </header>
   <ol class="checks">
     for check in @sheet.checks {
-      <CheckRow id={id} number={number} check={check} is_open={@is_open} describing={edit @describing}/>
+      <CheckRow
+        id={id}
+        number={number}
+        check={check}
+        is_open={@is_open}
+        describing={edit @describing}
+      />
     }
   </ol>
 
@@ -45,7 +51,9 @@ view RunScreen(id: Text, number: Int) at "/checklists/{id}/runs/{number}" in Che
       "The checklist has been edited since this run started. The run keeps the lines it started with."
     </p>
   }
-  if @is_open { <SignOff id={id} sheet={@sheet} describing={@describing}/> }
+  if @is_open {
+    <SignOff id={id} sheet={@sheet} describing={@describing}/>
+  }
   if @run.status is :completed {
     <SlippedThrough id={id} sheet={@sheet} is_owner={@checklist.is_owner}/>
   }
@@ -108,8 +116,14 @@ view SignOff(id: Text, sheet: RunSheet, describing: Set<Int>) {
     if @unrecorded is some(check) {
       <small role="status">"Record or cancel your catch on “{check.wording.text}” first."</small>
     }
-    <button class="ghost" disabled={@unrecorded is not none} on.click={call_off()}>"Call off"</button>
-    <button class="primary" disabled={@run.marked < @run.line_count or @unrecorded is not none} on.click={complete()}>
+    <button class="ghost" disabled={@unrecorded is not none} on.click={call_off()}>
+      "Call off"
+    </button>
+    <button
+      class="primary"
+      disabled={@run.marked < @run.line_count or @unrecorded is not none}
+      on.click={complete()}
+    >
       <Icon name={icons.check_check}/>"Complete run"
     </button>
   </div>
