@@ -140,8 +140,8 @@ fn use_runs(shop: Shop, name: Str, line_id: Int) {
 
 fn use_reports(shop: Shop, name: Str) {
   shop.report(:gap, description: "{name} smudge")
-  wording = Wording { text: "{name} drying" }
-  shop.ann.send(Server.reporting.close_gap(shop.id, shop.mistakes()[0].id, wording))
+  (gap, wording) = (copy shop.mistakes()[0], Wording { text: "{name} drying" })
+  shop.ann.send(Server.reporting.close_gap(shop.id, gap.id, Seen.of(gap.report), wording))
   shop.report(:gap, run: 1, description: "{name} tear")
 }
 

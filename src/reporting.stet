@@ -64,6 +64,7 @@ export mutation close_gap(
   edit tx: Tx,
   id: Text,
   mistake_id: Text,
+  seen: Seen<Report>,
   wording: Wording,
 ) {
   me = access.owner(db, user, id)
@@ -72,6 +73,7 @@ export mutation close_gap(
     fail calls.invalid("That mistake has already been linked to a line.")
   }
 
+  seen.check_unchanged(Report(mistake))
   mistake.link = :line(lines.add_new(edit db, me, wording, tx.now))
   mistake.relinked_at = tx.now
   mistake.runs_before = me.ended_run_count(db)

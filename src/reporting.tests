@@ -49,7 +49,9 @@ test "only the owner closes a gap, only once, and only if the list has room" {
   play(() => {
     shop = new_shop()
     shop.report(:gap)
-    closing = Server.reporting.close_gap(shop.id, shop.mistakes()[0].id, Wording { text: "Ink" })
+    gap = copy shop.mistakes()[0]
+    closing =
+      Server.reporting.close_gap(shop.id, gap.id, Seen.of(gap.report), Wording { text: "Ink" })
     expect shop.bo.send(closing) fails e and e.kind is :forbidden
 
     paper = shop.add_line("Paper")

@@ -2,28 +2,22 @@
 import editing { Draft }
 import widgets/dialog
 import ../../src/lines
-import ../../src/mistakes { ShownMistake }
-import ../../src/reporting
 import ../../src/saved/checklist { Wording }
 import ./parts { Field, FormButtons }
 
-// `gap` is the mistake that the line is being added for, if there is one.
-pub view AddLineDialog(id: Text, gap: ShownMistake? = none, on.close) {
+// `gap` describes the mistake that the line is being added for, if there is one.
+pub view AddLineDialog(gap: Text? = none, on.add: Wording, on.close) {
   <dialog.Dialog aria-label="New line" on.close={on.close()}>
     <form
       on.submit={
-        if gap is some(mistake) {
-          await Server.reporting.close_gap(id, mistake.id, form)
-        } else {
-          _ = await Server.lines.add(id, form)
-        }
+        await on.add(form)
         on.close()
       }
     >
       <hgroup>
         <h2>"New line"</h2>
-        if gap is some(mistake) {
-          <p>"What check would have caught this? “{mistake.report.description}”"</p>
+        if gap is some(description) {
+          <p>"What check would have caught this? “{description}”"</p>
         }
       </hgroup>
       <Field

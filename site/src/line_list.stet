@@ -48,7 +48,10 @@ pub view LineList(checklist: Summary, listed: List<Record>) {
     if not listed.is_empty() { <div class="end"><Legend/></div> }
   </div>
   if @is_adding {
-    <AddLineDialog id={checklist.id} on.close={@is_adding = false}/>
+    <AddLineDialog
+      on.add={_ = await Server.lines.add(checklist.id, value)}
+      on.close={@is_adding = false}
+    />
   }
 }
 

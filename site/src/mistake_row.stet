@@ -63,7 +63,11 @@ pub view MistakeRow(id: Text, mistake: ShownMistake, is_owner: Bool) {
       <CorrectReportDialog id={id} mistake={mistake} on.close={@is_correcting = false}/>
     }
     if @is_closing_gap {
-      <AddLineDialog id={id} gap={mistake} on.close={@is_closing_gap = false}/>
+      <AddLineDialog
+        gap={@description}
+        on.add={await Server.reporting.close_gap(id, mistake.id, @decision.seen, value)}
+        on.close={@is_closing_gap = false}
+      />
     }
   </li>
 }
