@@ -112,6 +112,14 @@ test "no two lines say the same thing" {
   })
 }
 
+test "a doubled space doesn't make a line a different one" {
+  play(() => {
+    shop = empty_shop()
+    shop.retire(shop.add_line("Ink is dry"))
+    expect shop.add_line("Ink  is dry") fails e and e.message.contains("Bring it back instead")
+  })
+}
+
 test "a line is added once, whatever the network does" with test_tabs {
   play(() => {
     shop = empty_shop()
