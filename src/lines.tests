@@ -4,6 +4,7 @@ import server/scenarios { wait }
 import ./checklists
 import ./helpers { address, empty_shop, new_shop, quantity, spelling }
 import ./main { play }
+import ./running
 
 with scenarios
 
@@ -117,6 +118,25 @@ test "a doubled space doesn't make a line a different one" {
     shop = empty_shop()
     shop.retire(shop.add_line("Ink is dry"))
     expect shop.add_line("Ink  is dry") fails e and e.message.contains("Bring it back instead")
+  })
+}
+
+test "lines and deliveries are the same just when their words are, however they're spaced" {
+  play(() => {
+    shop = empty_shop()
+    (paper, _) = (shop.add_line("Paper"), shop.add_line("Box 1 2"))
+    _ = shop.start_run("Box 1 2")
+
+    space: Text = each("", " ", "  ", "\t", "\n", "\u{a0}", " \u{3000}")
+    text: Text = "{space}BOX 1{space}2{space}"
+    rewording = Edit.of(Wording { text: "Paper" }, Wording { text })
+    reply = match each("add", "reword", "start") {
+      "add" => shop.ann.post_call(Server.lines.add(shop.id, Wording { text }))
+      "reword" => shop.ann.post_call(Server.lines.reword(shop.id, paper, rewording))
+      else => shop.ann.post_call(Server.running.start(shop.id, text))
+    }
+
+    expect reply.status() == if space.is_empty() { 200 } else { 400 }
   })
 }
 
