@@ -49,7 +49,8 @@ The rules:
 - The owner can't leave until they've handed the checklist over.
 - No two of a checklist's lines have the same words, even if one is retired.
 - A line that's added or brought back goes at the end of the list.
-- Only one run at a time can be open for a delivery's name.
+- Only one run at a time can be open for a delivery's name. Case and spacing don't count, here or
+  in a line's words.
 - A catch replaces a tick, but a tick never replaces a catch. Anyone on the team can undo a tick.
 - Someone who has begun to describe a catch has to record or cancel it before they end the run.
 - Adding a line for a gap links that mistake to the new line.

@@ -1,11 +1,11 @@
 // The owner's changes to a checklist's lines.
 import calls { Edit, Seen }
-import unicode
 import server/backend { Tx, User }
 import ./access { Member }
 import ./record { Record }
 import ./saved/checklist { Line, Wording }
 import ./state { State }
+import ./words
 
 export mutation add(user: User, edit db: State, edit tx: Tx, id: Text, wording: Wording) -> Int {
   add_new(edit db, access.owner(db, user, id), wording, tx.now)
@@ -84,11 +84,10 @@ fn put_on_list(edit db: State, me: Member, line: Line) {
 
 // A second copy of a line would split its record in two.
 fn check_not_repeated(db: State, me: Member, line: Line) {
-  words = unicode.name_key(line.wording.text)
+  key = words.key_of(line.wording.text)
   lines = me.lines(db)
-  twin = lines.first_where(
-    other => other.id != line.id and unicode.name_key(other.wording.text) == words
-  ) else return
+  twin = lines.first_where(other => other.id != line.id and words.key_of(other.wording.text) == key)
+    else return
   message = if me.checklist(db).line_ids.has(twin.id) {
     "Another line already says that."
   } else {

@@ -1,7 +1,6 @@
 // Running the checklist: starting a run, marking its lines, and ending it. Any member can do these,
 // and several can share one run.
 import calls { Seen }
-import unicode
 import server/backend { Tx, User }
 import ./access { Member }
 import ./account { name_of }
@@ -9,6 +8,7 @@ import ./rules { opened }
 import ./runs { ShownMark }
 import ./saved/run { CatchNote, Delivery, Ending, Mark, Run, RunLine, Stamp }
 import ./state { State }
+import ./words
 
 export mutation start(
   user: User,
@@ -43,8 +43,9 @@ fn copy_lines(db: State, me: Member) -> List<RunLine> {
 
 // Two runs for one delivery would count it twice.
 fn check_not_under_way(db: State, me: Member, delivery: Str) {
+  key = words.key_of(delivery)
   for run in me.open_runs(db) {
-    if unicode.name_key(run.delivery) != unicode.name_key(delivery) { continue }
+    if words.key_of(run.delivery) != key { continue }
     fail calls.invalid(
       "{name_of(db, run.started.by)} has already started a run for that delivery.",
       field: "delivery",
