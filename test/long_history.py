@@ -11,6 +11,7 @@ import socket
 import subprocess
 import threading
 import time
+import timeit
 import uuid
 from concurrent.futures import ThreadPoolExecutor
 
@@ -88,6 +89,18 @@ def timed(client, export, **arguments):
     return answer
 
 
+def best_seconds(client, export, **arguments):
+    return min(timeit.repeat(lambda: client.call(export, **arguments), number=1, repeat=5))
+
+
+def check_text_is_read_once(client, checklist, empty_checklist, export, arguments):
+    """A long text and a long history may each take time, but their costs mustn't multiply."""
+    text_alone = best_seconds(client, export, id=empty_checklist, **arguments)
+    history_alone = best_seconds(client, "run_log/list", id=checklist, query={})
+    both = best_seconds(client, export, id=checklist, **arguments)
+    assert both < 10 * (text_alone + history_alone), (export, text_alone, history_alone, both)
+
+
 with signed_in_to_server() as client:
     checklist = client.call("checklists/create", name="Orders", max_lines=len(LINES))
     for line in LINES:
@@ -106,3 +119,6 @@ with signed_in_to_server() as client:
     assert timed(client, "run_log/list", id=checklist, query={})["total"] == RUNS
     assert len(timed(client, "mistakes/run_choices", id=checklist, search="order")) == 20
     assert len(timed(client, "runs/sheet", id=checklist, number=1)["checks"]) == len(LINES)
+
+    empty = client.call("checklists/create", name="Empty", max_lines=3)
+    check_text_is_read_once(client, checklist, empty, "mistakes/run_choices", {"search": "é" * 200_000})
