@@ -18,6 +18,12 @@ from concurrent.futures import ThreadPoolExecutor
 RUNS = int(os.environ.get("RUNS", 250))
 LINES = range(1, 31)
 LOGIN = {"email": "admin@example.com", "password": "a-long-test-password"}
+LONG_TEXTS = [
+    "é" * 200_000,
+    "order " * 100_000,
+    " ".join(str(n) for n in range(100_000)),
+    ",".join(f"status:{n:09}" for n in range(50_000)),
+]
 
 
 class Client:
@@ -121,4 +127,7 @@ with signed_in_to_server() as client:
     assert len(timed(client, "runs/sheet", id=checklist, number=1)["checks"]) == len(LINES)
 
     empty = client.call("checklists/create", name="Empty", max_lines=3)
-    check_text_is_read_once(client, checklist, empty, "mistakes/run_choices", {"search": "é" * 200_000})
+    for text in LONG_TEXTS:
+        check_text_is_read_once(client, checklist, empty, "mistakes/run_choices", {"search": text})
+        for part in ["search", "filter", "sort"]:
+            check_text_is_read_once(client, checklist, empty, "run_log/list", {"query": {part: text}})
