@@ -106,10 +106,15 @@ export query line_choices(user: User, db: State, id: Text) -> List<LineChoice> {
 
 // Gives the latest completed runs that match.
 export query run_choices(user: User, db: State, id: Text, search: Text) -> List<RunChoice> {
+  me = access.member(db, user, id)
+
+  // A search can be very long, and `text_search.contains` would fold it again for each run.
+  wanted = text_search.fold(search)
   var found = List<RunChoice>()
-  for run in reverse access.member(db, user, id).ended_runs(db) {
+  for run in reverse me.ended_runs(db) {
     if found.size == page_size { break }
-    if run.is_completed() and text_search.contains(run_label(run.delivery, run.number), search) {
+    label = text_search.fold(run_label(run.delivery, run.number))
+    if run.is_completed() and label.contains(wanted) {
       found.push(RunChoice { number: run.number, delivery: run.delivery })
     }
   }
