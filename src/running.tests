@@ -53,6 +53,22 @@ test "a run needs lines, and a delivery that isn't being checked already" {
   })
 }
 
+test "someone who starts run after run is stopped, and their teammate isn't" {
+  set_time_limit(3m)
+  play(() => {
+    shop = empty_shop(max_lines: 30)
+    for n in 1..=30 { _ = shop.add_line("Line {n}") }
+
+    // That's one every 90 seconds of a working day.
+    for _ in 0..333 {
+      shop.bo.send(Server.running.call_off(shop.id, shop.start_run("Flyers")))
+    }
+
+    expect shop.start_run("Flyers") fails e and e.message.contains("in a day")
+    shop.finish(shop.ann.send(Server.running.start(shop.id, "Menus")), caught: [1])
+  })
+}
+
 test "a run isn't completed with a line unmarked, or a catch unseen" {
   play(() => {
     shop = new_shop()
