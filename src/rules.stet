@@ -1,6 +1,8 @@
 // What each rule in state.stet means. Each compares the State before a change with the one after.
+import time
 import server/members { Members }
 import server/private_rows { Private }
+import ./saved/allowance { entries_per_day, used_on }
 import ./saved/checklist { are_distinct }
 import ./state { State }
 
@@ -247,6 +249,21 @@ pub fn links_are_not_ahead(before: State, after: State) -> Bool {
     mistake = opened(key.0, new_row) else return true
     0 <= mistake.runs_before <= after.ended_run_count(key.0)
   })
+}
+
+// ## Room
+
+pub fn additions_are_allowed(before: State, after: State, user_id: Str, now: Moment) -> Bool {
+  added = (small_rows(after) - small_rows(before))
+    + after.runs.total_change(before.runs, row => opened(row.owner, row)?.lines.size else 0)
+  used_before = used_on(before.allowances.get(user_id), time.date(now))
+  used = used_on(after.allowances.get(user_id), time.date(now))
+  used_before + max(0, added) <= used <= entries_per_day
+    and after.allowances.all_changes(before.allowances, (person, _, _) => person == user_id)
+}
+
+fn small_rows(db: State) -> Int {
+  db.checklists.size() + db.lines.size() + db.mistakes.size() + db.requests.size()
 }
 
 // ## Filing

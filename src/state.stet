@@ -6,6 +6,7 @@ import server/saved_state
 import server/store
 import ./roles { Role }
 import ./rules
+import ./saved/allowance { Allowance }
 import ./saved/checklist { Checklist, Line }
 import ./saved/mistake { Mistake }
 import ./saved/run { Run }
@@ -19,6 +20,8 @@ pub type UserName = Text
 pub type State {
   // By user id. Show these to others, and not email addresses.
   pub names: store.Table<Text, UserName> = store.Table(),
+
+  pub allowances: store.Table<Text, Allowance> = store.Table(),  // by user id
 
   // These are by checklist id.
   pub teams: store.Table<Text, Team, store.InMemory, TeamIndexes> = store.Table(),
@@ -83,7 +86,16 @@ pub State is saved_state.Stored {
   // nothing is saved. `stet prove` shows that no mutation can break one that's `proved`.
   fn rules(before: State, after: State, edit tx: saved_state.Tx) {
     // A new table won't compile until it's listed here. Give it a rule, or write `name: _`.
-    State { names, teams: _, checklists: _, requests: _, lines: _, runs: _, mistakes: _ } = after
+    State {
+      names,
+      allowances: _,
+      teams: _,
+      checklists: _,
+      requests: _,
+      lines: _,
+      runs: _,
+      mistakes: _,
+    } = after
 
     only_own_name = names.all_changes(before.names, (member_id, _, _) => member_id == tx.user_id)
     tx.guard_rule(
@@ -219,6 +231,11 @@ pub State is saved_state.Stored {
       rules.restarts_are_dated(before, after),
     )
     proved require restarts
+
+    tx.guard_rule(
+      "nobody adds more than a day's allowance",
+      rules.additions_are_allowed(before, after, tx.user_id, tx.now),
+    )
   }
 
   // These run after every change too, and a start tests them on rows that another build saved.

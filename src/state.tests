@@ -1,5 +1,6 @@
 // These tests break each rule in `State.rules` on purpose. The mutations never do, so nothing else
 // would notice if a rule were weakened or removed.
+import time
 import ./saved/checklist { Wording }
 import ./saved/run { Ending, Mark, RunLine, Stamp }
 
@@ -27,10 +28,17 @@ fn put_checklist(edit db: State, checklist: Checklist) {
 
 fn put_line(edit db: State, line: Line) { db.lines.put(("c", line.id), Private("c", line)) }
 
-// Returns the name of the rule that stops `user_id` from making this edit, if any does.
+fn put_allowance(edit db: State, user_id: Str, used: Int) {
+  db.allowances.put(user_id, Allowance { day: time.date(Moment.epoch()), used })
+}
+
+// Returns the name of the rule that stops `user_id` from making this edit, if any does. They had
+// added five entries today, and are charged for one more.
 fn broken_by(user_id: Str, role: Int = 0, make_edit: fn(edit State)) -> Text? {
-  before = sample()
+  var before = sample()
+  put_allowance(edit before, user_id, 5)
   var after = copy before, tx = saved_state.fake_tx(user_id, Moment.epoch(), role)
+  put_allowance(edit after, user_id, 6)
   make_edit(edit after)
   saved_state.run_rules(before, after, edit tx)
   tx.broken_rule.map(rule => "{rule.text()}")
@@ -298,6 +306,32 @@ test "rows that were saved earlier have no gap in their places, and no link in t
   put_mistake(edit saved, Mistake { ..typo(), runs_before })
   expect rules.places_count_from_one(before, saved) == (place == 2)
   expect rules.links_are_not_ahead(before, saved) == (0 <= runs_before <= 2)
+}
+
+// ## Room
+
+const within_allowance = "nobody adds more than a day's allowance"
+
+test "whatever is added comes out of the day's allowance" {
+  (used, row) = (each(5, 6, 10_000, 10_001), each("checklist", "line", "run", "report", "request"))
+  request = JoinRequest { email: "ann@example.com", at: Moment.epoch() }
+  expect broken_by("ann", db => {
+    put_allowance(edit db, "ann", used)
+    match row {
+      "checklist" => {
+        db.teams.put("new", Team { owner: "ann" })
+        db.checklists.put("new", Private("new", Checklist { ..orders, line_ids: [] }))
+      }
+      "line" => put_line(edit db, Line { ..spelling, id: 6 })
+      "run" => put_run(edit db, Run { ..new_run(3), started: by("ann") })
+      "report" => put_mistake(edit db, Mistake { ..typo(), id: "n", reported: by("ann") })
+      else => db.requests.put(("other", "ann"), Private("other", request))
+    }
+  }) == unless(used == 6 or used == 10_000, within_allowance)
+}
+
+test "nobody wins back their allowance, or spends another's" {
+  expect broken_by("ann", db => put_allowance(edit db, each("ann", "bo"), 4)) == within_allowance
 }
 
 // ## Filing
