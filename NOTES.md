@@ -43,6 +43,8 @@ The rules:
     run in which it was marked fine.
 13. Runs count in the order that they ended. One that ends takes the next place, and a mistake
     records how many had ended when it was linked to its line or its run.
+14. Nobody adds more than 10,000 entries in a day, by UTC. A run is one entry for each of its lines,
+    and a checklist, a line, a report or a request to join is one. Marking and ending runs is free.
 
 ## Other rules
 - What someone marked or reported stays, under their name, after they leave a team.

@@ -44,6 +44,7 @@ A change that breaks one of these isn't saved. The first two are also checked on
 - A checklist's ended runs have the places 1, 2, 3 and so on, with no gap and none shared.
 - No mistake was linked after more runs than have ended.
 - Only staff set someone else's name.
+- Nobody adds more than a day's allowance, which is enough for one person to start 333 runs of 30 lines.
 
 ## What's only tested
 Everything else, including the review's totals, its gaps and its other labels, accounts, and all of the page. src/gathering.tests compares the server's review with a plain diary, over generated histories. Other tests cover screens that are out of date, people acting at once, lost replies, strangers and crashes.

@@ -1,10 +1,12 @@
 // Who may see and do what. Queries and mutations get their rows from these functions, and don't
 // test the user themselves.
 import calls
+import time
 import server/backend { User }
 import server/private_rows { Private, Reader }
 import ./gathering
 import ./history { History }
+import ./saved/allowance { Allowance, entries_per_day, used_on }
 import ./saved/checklist { Checklist, Line }
 import ./saved/mistake { Mistake }
 import ./saved/run { Mark, Run }
@@ -53,6 +55,19 @@ fn Member.open<T: Copy + Owned>(self, row: Private<T>?) -> T? {
 
 fn Member.open_all<T: Copy + Owned>(self, rows: [Private<T>]) -> List<T> {
   rows.filter_map(row => copy row.read(@reader))
+}
+
+// Every mutation that adds a row has to call this.
+pub fn spend_allowance(edit db: State, user_id: Str, now: Moment, entries: Size = 1) {
+  (day, allowance) = (time.date(now), db.allowances.get(user_id))
+  used = used_on(allowance, day) + entries
+  if used > entries_per_day {
+    fail calls.invalid(
+      "You've added as much as one person can in a day. Ask a teammate, or try again tomorrow."
+    )
+  }
+
+  db.allowances.put(user_id, Allowance { day, used })
 }
 
 // ## Joining

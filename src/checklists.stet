@@ -48,6 +48,7 @@ export mutation create(
   name: ChecklistName,
   max_lines: MaxLines,
 ) -> Text {
+  access.spend_allowance(edit db, user.id, tx.now)
   id = tx.new_id()
   if db.checklists.has(id) { panic("an id is never given out twice") }
   db.teams.insert(id, Team { owner: user.id })

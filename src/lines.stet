@@ -13,6 +13,7 @@ export mutation add(user: User, edit db: State, edit tx: Tx, id: Text, wording: 
 
 // Returns the new line's id.
 pub fn add_new(edit db: State, me: Member, wording: Wording, now: Moment) -> Int {
+  access.spend_allowance(edit db, me.id, now)
   line = Line { id: db.lines.count_under(me.checklist_id()) + 1, wording, since: now }
   if db.lines.has((me.checklist_id(), line.id)) { panic("a line's id is never given out twice") }
   check_not_repeated(db, me, line)

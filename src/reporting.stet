@@ -11,6 +11,7 @@ import ./state { State }
 
 export mutation add(user: User, edit db: State, edit tx: Tx, id: Text, report: Report) {
   me = access.member(db, user, id)
+  access.spend_allowance(edit db, me.id, tx.now)
   me.add_mistake(edit db, Mistake {
     id: tx.new_id(),
     description: report.description,

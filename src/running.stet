@@ -21,6 +21,7 @@ export mutation start(
   check_not_under_way(db, me, delivery)
   lines = copy_lines(db, me)
   if lines.is_empty() { fail calls.invalid("The checklist has no lines to run.") }
+  access.spend_allowance(edit db, me.id, tx.now, entries: lines.size)
   number = db.runs.count_under(id) + 1
   me.add_run(edit db, Run { number, delivery, started: stamp(tx), lines })
   number

@@ -1,7 +1,7 @@
 // These call the server directly, as anyone could. runs.tests goes through the page.
 import calls { Edit }
 import tasks
-import server/scenarios { kill }
+import server/scenarios { kill, wait }
 import ./helpers { address, empty_shop, new_shop, quantity, spelling }
 import ./lines
 import ./main { play }
@@ -53,7 +53,7 @@ test "a run needs lines, and a delivery that isn't being checked already" {
   })
 }
 
-test "someone who starts run after run is stopped, and their teammate isn't" {
+test "someone who starts run after run is stopped for the day, and their teammate isn't" {
   set_time_limit(3m)
   play(() => {
     shop = empty_shop(max_lines: 30)
@@ -66,6 +66,14 @@ test "someone who starts run after run is stopped, and their teammate isn't" {
 
     expect shop.start_run("Flyers") fails e and e.message.contains("in a day")
     shop.finish(shop.ann.send(Server.running.start(shop.id, "Menus")), caught: [1])
+
+    // With his request to join, these make exactly 10,000.
+    for _ in 0..9 { shop.report(:gap) }
+    kill()
+    scenarios.start([])
+    expect shop.report(:gap) fails e and e.message.contains("in a day")
+    wait(15h)
+    expect shop.start_run("Flyers") == 335
   })
 }
 

@@ -27,6 +27,7 @@ export query invitation(user: User, db: State, id: Text) -> Invitation {
 export mutation ask_to_join(user: User, edit db: State, edit tx: Tx, id: Text) {
   if access.team_behind_link(db, id).includes(user.id) { return }
   email = tx.members.get(user.id)?.name else fail calls.refusal(:signed_out)
+  access.spend_allowance(edit db, user.id, tx.now)
   access.save_request(edit db, user, id, JoinRequest { email, at: tx.now })
 }
 

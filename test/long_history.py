@@ -7,6 +7,7 @@ import contextlib
 import http.client
 import json
 import os
+import re
 import socket
 import subprocess
 import threading
@@ -16,6 +17,7 @@ import uuid
 from concurrent.futures import ThreadPoolExecutor
 
 RUNS = int(os.environ.get("RUNS", 250))
+RUNS_PER_PERSON = 300  # within a day's allowance
 LINES = range(1, 31)
 LOGIN = {"email": "admin@example.com", "password": "a-long-test-password"}
 LONG_TEXTS = [
@@ -51,7 +53,12 @@ class Client:
 def signed_in_to_server():
     with socket.create_server(("127.0.0.1", 0)) as probe:
         port = probe.getsockname()[1]
-    settings = {"PORT": str(port), "ADMIN_EMAIL": LOGIN["email"], "ADMIN_PASSWORD": LOGIN["password"]}
+    settings = {
+        "PORT": str(port),
+        "SMTP": "log",
+        "ADMIN_EMAIL": LOGIN["email"],
+        "ADMIN_PASSWORD": LOGIN["password"],
+    }
     with open("server.log", "a") as log:
         server = subprocess.Popen([os.environ["PROGRAM"]], env=os.environ | settings, stderr=log)
     try:
@@ -70,6 +77,26 @@ def wait_for(port):
             return
         time.sleep(0.1)
     raise SystemExit("The server didn't start.")
+
+
+def mailed_code(email):
+    for _ in range(600):
+        with open("server.log") as log:
+            if found := re.search(rf'to "{email}".*?mail: +(\w+-\w+-\w+)\n', log.read(), re.DOTALL):
+                return found[1]
+        time.sleep(0.1)
+    raise SystemExit("The server didn't print a code.")
+
+
+def new_teammate(owner, checklist, name):
+    teammate = Client(owner.port)
+    account = {"name": name, "email": f"{name}@example.com", "password": LOGIN["password"]}
+    teammate.call("account/join", **account, code=None)
+    teammate.call("account/join", **account, code=mailed_code(account["email"]))
+    teammate.call("teams/ask_to_join", id=checklist)
+    [applicant] = owner.call("teams/roster", id=checklist)["waiting"]
+    owner.call("teams/let_in", id=checklist, person=applicant["id"])
+    return teammate
 
 
 def deliver(client, checklist, count):
@@ -111,8 +138,9 @@ with signed_in_to_server() as client:
     checklist = client.call("checklists/create", name="Orders", max_lines=len(LINES))
     for line in LINES:
         client.call("lines/add", id=checklist, wording={"text": f"{line:x>120}", "hint": "h" * 240})
+    crew = [new_teammate(client, checklist, f"packer{n}") for n in range(RUNS // RUNS_PER_PERSON + 1)]
     with ThreadPoolExecutor(8) as pool:
-        list(pool.map(lambda count: deliver(client, checklist, count), range(1, RUNS + 1)))
+        list(pool.map(lambda count: deliver(crew[count % len(crew)], checklist, count), range(1, RUNS + 1)))
 
 with signed_in_to_server() as client:
     review = timed(client, "review/whole_list", id=checklist)
