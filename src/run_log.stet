@@ -24,9 +24,11 @@ export query list(user: User, db: State, id: Text, query: Query) -> ServerPage<L
   (words, statuses) = (query.search_words(), query.filter_values("status"))
   var found = logged_runs(db, access.member(db, user, id))
   found.retain(run => statuses.is_empty() or statuses.has(run.status.name))
-  found.retain(
-    run => words.all(word => text_search.contains("{run.delivery} {run.started_by}", word))
-  )
+  found.retain(run => {
+    label = text_search.fold("{run.delivery} {run.started_by}")
+    words.all(word => label.contains(word))  // The words have been folded already.
+  })
+
   order = query.order("-started_at")
   match order.field {
     "delivery" => found.sort_by(run => text_search.fold(run.delivery))
