@@ -17,6 +17,15 @@ pub fn owner_changes_team(before: State, after: State, user_id: Str) -> Bool {
   })
 }
 
+// This also keeps a checklist from being handed to a stranger.
+pub fn newcomers_have_asked(before: State, after: State) -> Bool {
+  after.teams.all_changes(before.teams, (id, old_team, new_team) => {
+    (some(previous), some(team)) = (old_team, new_team) else return true
+    previous.includes(team.owner)
+      and team.members.all(person => previous.includes(person) or before.requests.has((id, person)))
+  })
+}
+
 // Only the owner can hand a checklist on, so one that went to a closed account would be stuck.
 pub fn new_owners_can_sign_in(before: State, after: State, accounts: Members) -> Bool {
   after.teams.all_changes(before.teams, (_, old_team, new_team) => {
@@ -119,13 +128,14 @@ pub fn ended_runs_are_fixed(before: State, after: State) -> Bool {
   after.runs.all_changes(before.runs, (key, old_row, _) => opened(key.0, old_row)?.ending is none)
 }
 
-// Whoever starts or ends a run does so in their own name, and its start is never rewritten.
+// Whoever starts or ends a run does so in their own name. Who started it, when, and for which
+// delivery are never rewritten.
 pub fn runs_are_signed(before: State, after: State, user_id: Str) -> Bool {
   after.runs.all_changes(before.runs, (key, old_row, new_row) => {
     run = opened(key.0, new_row) else return true
     if run.ending is some(ending) and ending.stamp.by != user_id { return false }
     previous = opened(key.0, old_row) else return run.started.by == user_id
-    run.started == previous.started
+    run.started == previous.started and run.delivery == previous.delivery
   })
 }
 

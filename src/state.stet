@@ -109,6 +109,12 @@ pub State is saved_state.Stored {
     )
     proved require teams
 
+    newcomers = tx.keeps_rule(
+      "nobody is put on a team without asking",
+      rules.newcomers_have_asked(before, after),
+    )
+    proved require newcomers
+
     owners = tx.keeps_rule(
       "a new owner can sign in",
       rules.new_owners_can_sign_in(before, after, tx.members),

@@ -4,11 +4,16 @@ import time
 import ./saved/checklist { Wording }
 import ./saved/run { Ending, Mark, RunLine, Stamp }
 
-// Ann owns the checklist "c", and Bo and Cy are on its team. Line 1 is listed, and 2 to 5 are
-// retired. Run 1 is open, and 2 is completed.
+// Ann owns the checklist "c", and Bo and Cy are on its team, which Ed has asked to join. Line 1 is
+// listed, and 2 to 5 are retired. Run 1 is open, and 2 is completed.
 fn sample() -> State {
   var db = State {}
   db.teams.put("c", Team { owner: "ann", members: ["bo", "cy"] })
+  db.requests.put(("c", "ed"), Private("c", JoinRequest {
+    email: "ed@example.com",
+    at: Moment.epoch(),
+  }))
+
   put_checklist(edit db, orders)
   for id in [1, 5] { put_line(edit db, Line { ..spelling, id }) }
   for id in 2..=4 { put_line(edit db, Line { ..spelling, id, kept_after: 1 }) }
@@ -53,9 +58,9 @@ test "only staff can set someone else's name" {
 
 test "only the owner changes a team" {
   rule = "only the owner changes a team"
-  with_di = Team { owner: "ann", members: ["bo", "cy", "di"] }
-  expect broken_by("ann", db => db.teams.put("c", with_di)) is none
-  expect broken_by(each("bo", "di"), db => db.teams.put("c", with_di)) == rule
+  with_ed = Team { owner: "ann", members: ["bo", "cy", "ed"] }
+  expect broken_by("ann", db => db.teams.put("c", with_ed)) is none
+  expect broken_by(each("bo", "ed"), db => db.teams.put("c", with_ed)) == rule
   expect broken_by("bo", db => db.teams.put("c", Team { owner: "bo", members: ["cy"] })) == rule
   expect broken_by("di", db => db.teams.put("new", Team { owner: "di" })) is none
   expect broken_by("di", db => db.teams.put("new", Team { owner: "ann" })) == rule
@@ -65,6 +70,12 @@ test "a member can leave, but can't take anyone with them" {
   expect broken_by("bo", db => db.teams.put("c", Team { owner: "ann", members: ["cy"] })) is none
   expect broken_by("bo", db => db.teams.put("c", Team { owner: "ann" }))
     == "only the owner changes a team"
+}
+
+test "nobody is put on a team without asking" {
+  with_di = each(Team { owner: "ann", members: ["di"] }, Team { owner: "di", members: ["ann"] })
+  expect broken_by("ann", db => db.teams.put("c", with_di))
+    == "nobody is put on a team without asking"
 }
 
 // Nobody has an account here. teams.tests hands over to someone who does.
@@ -179,6 +190,8 @@ test "nobody starts or ends a run in someone else's name" {
   expect broken_by(forger, db => put_run(edit db, new_run(3))) == rule
   expect broken_by(forger, db => put_run(edit db, Run { ..open_run(), started: by(forger) }))
     == rule
+
+  expect broken_by(forger, db => put_run(edit db, Run { ..open_run(), delivery: "Cards" })) == rule
 
   ended = Run { ..open_run(), ending: Ending { ..completion(2), is_completed: each(true, false) } }
   expect broken_by("bo", db => put_run(edit db, ended)) is none

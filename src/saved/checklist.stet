@@ -33,6 +33,9 @@ pub fn Checklist.add(edit self, line_id: Int) {
   // A line is only turned away if the list is full, or has it already.
   claim succeeds == ((old @line_ids).size < @max_lines and not (old @line_ids).has(line_id))
 
+  // Adding one line takes no other off the list.
+  claim if succeeds { @line_ids == (old @line_ids) + [line_id] }
+
   if @line_ids.has(line_id) { fail calls.invalid("That line is already on the list.") }
   if @line_ids.size >= @max_lines {
     fail calls.invalid("The checklist is full, at {@max_lines} lines. Retire one to make room.")
@@ -54,6 +57,8 @@ pub fn Checklist.remove(edit self, line_id: Int) {
 }
 
 pub fn Checklist.move(edit self, line_id: Int, before: Int?) {
+  // Moving a line takes none off the list.
+  claim is_permutation(@line_ids, old @line_ids)
   claim if are_distinct(old @line_ids) { are_distinct(@line_ids) }
 
   @check_has(line_id)

@@ -42,6 +42,12 @@ pub fn Run.mark(edit self, line_id: Int, take mark: Mark) {
   // Someone who ticks a line from a screen that's behind can't wipe out a teammate's catch.
   claim if (old self).has_catch(line_id) { fails and identical(self, old self) }
 
+  // A catch that's accepted is kept, even over a tick, and no other line's mark changes.
+  claim if succeeds and (old mark).is_catch { @marks.get(line_id) == old mark }
+  claim every other: Int {
+    other == line_id or @marks.get(other) == (old @marks).get(other)
+  }
+
   @check_is_open()
   if not @has_line(line_id) { fail calls.invalid("That line isn't in this run.") }
   if @has_catch(line_id) {
