@@ -10,6 +10,26 @@
   checklist. It can't be changed afterward.
 - **Is a reworded line the same line?** Here it is, and keeps its record. For a different check, the
   owner retires the line and adds another.
+- **Should old runs be archived?** Here all are kept, and the review reads them all. Past the size
+  in README.md's limits it fails for good, and so does the screen that starts a run. Archiving or
+  summing up old runs would lift that limit.
+- **Should anyone be able to create an account?** Here they can. Rule 14 slows one account, but
+  many could still fill the server. share/joining.stet can require an invitation.
+- **Who takes over if an owner's account is disabled?** Here nobody can, so nobody changes the lines
+  or the team until it's enabled. Letting staff choose a new owner would give them a say in teams.
+- **Should a retired line be "needed again" if it catches something,** in a run that began before it
+  was retired? Here the catch is counted, but only a mistake brings the line to the owner's notice.
+- **Should "ticked, but missed" last, or cover a mistake with no delivery?** Here it passes after ten
+  completed runs, and needs the report to name the run.
+- **Should a run's reminder last as long as the review's?** Here ten runs that are called off end it,
+  while the review still calls the mistake recent. The review only counts completed runs.
+- **Can a catch be added to a run that has ended?** Here it can't, even if a teammate ended the run
+  while it was being typed. Its author is only shown what they had typed.
+- **Should an owner be able to replace the team's link?** Here it lasts for good, and its id is in
+  the server's log. Whoever has it can see the owner's name and keep asking, even once removed.
+- **Is the clock good enough for "needed again"?** Here that label compares the time of a link with
+  that of the retirement, so it can be wrong if the server's clock is set back between the two.
+  Saving their order would mend that. No other label uses the clock.
 
 ## Rules that always hold
 Who may see and do what:
@@ -63,4 +83,5 @@ The rules:
   the counts and the lists for good.
 - The owner can retire any line, and is warned if it isn't suggested. Keeping a suggested line, or
   bringing one back, starts its count of ten quiet runs again.
-- An open run shows each line's latest linked mistake, until ten more runs have ended.
+- An open run shows each line's most recently reported mistake, among those that were linked fewer
+  than ten ended runs ago.

@@ -12,10 +12,11 @@ It needs no settings. Create an account, with the code that the server prints in
 The proofs take it that Stet's store works as it says. They say nothing of a call that panics, or of the page.
 
 **For every change that the server can make:**
-- A run starts with the checklist's lines, and keeps their words and order for good. No other line is marked in it.
+- A run starts with the checklist's lines, and keeps their words and order, and its delivery, for good. No other line is marked in it.
 - A run is only completed with every line marked, and never changes once it has ended. No run or line is deleted.
 - A list never grows past its maximum, and the maximum never changes. It has only its own checklist's lines, and none of them twice.
 - Only the owner changes the lines or the team, though a member can leave. Only the team changes its runs and mistakes.
+- Nobody is put on a team without asking. A checklist is only handed to a teammate whose account isn't disabled.
 - Nobody starts or ends a run, marks a line or reports a mistake in another's name. Only its author or the owner changes a catch or a report.
 - A mistake is linked to a gap or to one of its checklist's lines, and any run that it names is a completed one.
 - A run that ends takes the next place, which is one more than the number that had ended. A mistake records that number when it's linked, and so does a line when it's brought back.
@@ -33,7 +34,7 @@ A server that refused everything would keep those rules too. That an allowed cha
 - A retired line is never suggested. It's "needed again" exactly when a recent mistake was linked to it since it was retired. Saving the time of a report or a retirement, and the rest of the review's list of retired lines, are only tested.
 
 **For outsiders:**
-- A checklist's saved rows are private, and the one function that opens them for a caller admits exactly its team.
+- A checklist's name, lines, runs, mistakes and applicants' addresses are in private rows, and the one function that opens them for a caller admits exactly its team. Who is on a team, and how many rows it has, aren't hidden from the server's other code.
 - Anyone else gets the same refusal from each of the ten queries that src/privacy.stet lists, whatever is saved, and whether or not the checklist exists. A new query has to be added to that list by hand.
 - A team's roster only shows its applicants to the owner.
 
@@ -50,8 +51,9 @@ A change that breaks one of these isn't saved. The first two are also checked on
 Everything else, including the review's totals, its gaps and its other labels, accounts, and all of the page. src/gathering.tests compares the server's review with a plain diary, over generated histories. Other tests cover screens that are out of date, people acting at once, lost replies, strangers and crashes.
 
 ## Limits
-- A checklist's first screen, its review and its table of runs read its whole history. With 3,000 runs of 30 lines, the slowest took 150 ms.
-- A checklist can't be deleted. If its owner's account is disabled, the team can still run it, but nobody can change its lines until the account is enabled again.
+- A checklist's first screen, its review and its table of runs read its whole history. With 30 lines of the longest plain text, the review took under 150 ms at 3,000 runs and 400 ms at 12,000. By 15,000 it needs more memory than a request may have, and fails. Shorter lines last longer, and text that isn't ASCII can take four times the room.
+- Each open screen repeats its queries after any team's change. Retiring a line reads the whole history too, and other writes wait for it.
+- A checklist can't be deleted. If its owner's account is disabled, the team can still run it, but nobody can change its lines or its team until the account is enabled again.
 
 ## Reading the code
 - src/saved/ has the saved types, src/state.stet and src/rules.stet the rules for changing them, and src/access.stet who may see what.
