@@ -48,3 +48,14 @@ test "runs are filtered, sorted and paged" {
     expect numbers(shop, Query { page: 2, page_size: 3 }) == [1]
   })
 }
+
+test "a search can be for the longest delivery and name, but not for thousands of words" {
+  play(() => {
+    shop = new_shop()
+    expect numbers(shop, Query { search: "{"📦".repeat(80)} {"🙂".repeat(100)}" }).is_empty()
+
+    var search = ""
+    for n in 0..2_000 { search.add("{n} ") }
+    expect numbers(shop, Query { search }) fails e and e.message == "That search is too long."
+  })
+}
