@@ -21,9 +21,11 @@ RUNS_PER_PERSON = 300  # within a day's allowance
 LINES = range(1, 31)
 LOGIN = {"email": "admin@example.com", "password": "a-long-test-password"}
 LONG_TEXTS = [
+    "é" * 1_000,
+    " ".join(str(n) for n in range(500)),
+    " ".join(str(n) for n in range(100_000)),
     "é" * 200_000,
     "order " * 100_000,
-    " ".join(str(n) for n in range(100_000)),
     ",".join(f"status:{n:09}" for n in range(50_000)),
 ]
 
@@ -33,6 +35,11 @@ class Client:
         self.port, self.cookie, self.local = port, "", threading.local()
 
     def call(self, export, **arguments):
+        status, body = self.send(export, **arguments)
+        assert status < 300, (export, status, body)
+        return json.loads(body or "null")
+
+    def send(self, export, **arguments):
         if not hasattr(self.local, "connection"):
             self.local.connection = http.client.HTTPConnection("127.0.0.1", self.port, timeout=60)
         headers = {
@@ -42,11 +49,9 @@ class Client:
         }
         self.local.connection.request("POST", f"/_calls/{export}", json.dumps(arguments).encode(), headers)
         reply = self.local.connection.getresponse()
-        body = reply.read()
-        assert reply.status < 300, (export, reply.status, body)
         if cookies := reply.headers.get_all("Set-Cookie"):
             self.cookie = "; ".join(cookie.split(";")[0] for cookie in cookies)
-        return json.loads(body or "null")
+        return reply.status, reply.read()
 
 
 @contextlib.contextmanager
@@ -123,15 +128,15 @@ def timed(client, export, **arguments):
 
 
 def best_seconds(client, export, **arguments):
-    return min(timeit.repeat(lambda: client.call(export, **arguments), number=1, repeat=5))
+    return min(timeit.repeat(lambda: client.send(export, **arguments), number=1, repeat=5))
 
 
-def check_text_is_read_once(client, checklist, empty_checklist, export, arguments):
-    """A long text and a long history may each take time, but their costs mustn't multiply."""
-    text_alone = best_seconds(client, export, id=empty_checklist, **arguments)
-    history_alone = best_seconds(client, "run_log/list", id=checklist, query={})
-    both = best_seconds(client, export, id=checklist, **arguments)
-    assert both < 10 * (text_alone + history_alone), (export, text_alone, history_alone, both)
+def check_is_cheap(client, checklist, text, export, **arguments):
+    """A query should take about as long as receiving its text and reading the history once."""
+    receiving = best_seconds(client, "checklists/summary", id=text)
+    reading = best_seconds(client, "run_log/list", id=checklist, query={})
+    taken = best_seconds(client, export, id=checklist, **arguments)
+    assert taken < 10 * (receiving + reading), (export, text[:20], receiving, reading, taken)
 
 
 with signed_in_to_server() as client:
@@ -154,8 +159,10 @@ with signed_in_to_server() as client:
     assert len(timed(client, "mistakes/run_choices", id=checklist, search="order")) == 20
     assert len(timed(client, "runs/sheet", id=checklist, number=1)["checks"]) == len(LINES)
 
-    empty = client.call("checklists/create", name="Empty", max_lines=3)
     for text in LONG_TEXTS:
-        check_text_is_read_once(client, checklist, empty, "mistakes/run_choices", {"search": text})
+        check_is_cheap(client, checklist, text, "mistakes/run_choices", search=text)
+        assert client.call("mistakes/run_choices", id=checklist, search=text) == []
         for part in ["search", "filter", "sort"]:
-            check_text_is_read_once(client, checklist, empty, "run_log/list", {"query": {part: text}})
+            check_is_cheap(client, checklist, text, "run_log/list", query={part: text})
+            status, _ = client.send("run_log/list", id=checklist, query={part: text})
+            assert status == (200 if len(text.encode()) <= 2_000 else 400), (part, text[:20], status)
