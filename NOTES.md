@@ -85,3 +85,4 @@ The rules:
   bringing one back, starts its count of ten quiet runs again.
 - An open run shows each line's most recently reported mistake, among those that were linked fewer
   than ten ended runs ago.
+- The table of runs refuses a search of over 2,000 bytes, counting its filter and sort order.

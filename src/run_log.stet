@@ -1,4 +1,5 @@
 // The table of all of a checklist's runs, a page at a time.
+import calls
 import fields
 import text_search
 import extra/data_table { Query, ServerPage }
@@ -20,9 +21,18 @@ pub data LoggedRun {
 
 pub LoggedRun is fields.Fields
 
+// The time to split a query grows with the square of its words. This is over twice what the longest
+// delivery and name take.
+const most_query_bytes = 2_000
+
 export query list(user: User, db: State, id: Text, query: Query) -> ServerPage<LoggedRun> {
+  me = access.member(db, user, id)
+  if query.search.size + query.filter.size + query.sort.size > most_query_bytes {
+    fail calls.invalid("That search is too long.")
+  }
+
   (words, statuses) = (query.search_words(), query.filter_values("status"))
-  var found = logged_runs(db, access.member(db, user, id))
+  var found = logged_runs(db, me)
   found.retain(run => statuses.is_empty() or statuses.has(run.status.name))
   found.retain(run => {
     label = text_search.fold("{run.delivery} {run.started_by}")
