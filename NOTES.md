@@ -1,35 +1,7 @@
 # Notes
 
 ## Open questions
-- **Does a mistake that's reported late hold a line back from retirement?** The brief only rules out
-  mistakes in a line's last ten runs. Here a report also starts the count again from when it was
-  linked, even if it names an older delivery or none, since that's the safer reading.
-- **Does a catch count if its run is never completed?** Here it does, from the moment it's marked.
-  A catch that stops a delivery is the most useful kind. A "fine" only counts in a completed run.
-- **Who fixes the maximum length?** Here the owner does, from 3 to 30 lines, on creating the
-  checklist. It can't be changed afterward.
-- **Is a reworded line the same line?** Here it is, and keeps its record. For a different check, the
-  owner retires the line and adds another.
-- **Should old runs be archived?** Here all are kept, and the review reads them all. Past the size
-  in README.md's limits it fails for good, and so does the screen that starts a run. Archiving or
-  summing up old runs would lift that limit.
-- **Should anyone be able to create an account?** Here they can. Rule 14 slows one account, but
-  many could still fill the server. share/joining.stet can require an invitation.
-- **Who takes over if an owner's account is disabled?** Here nobody can, so nobody changes the lines
-  or the team until it's enabled. Letting staff choose a new owner would give them a say in teams.
-- **Should a retired line be "needed again" if it catches something,** in a run that began before it
-  was retired? Here the catch is counted, but only a mistake brings the line to the owner's notice.
-- **Should "ticked, but missed" last, or cover a mistake with no delivery?** Here it passes after ten
-  completed runs, and needs the report to name the run.
-- **Should a run's reminder last as long as the review's?** Here ten runs that are called off end it,
-  while the review still calls the mistake recent. The review only counts completed runs.
-- **Can a catch be added to a run that has ended?** Here it can't, even if a teammate ended the run
-  while it was being typed. Its author is only shown what they had typed.
-- **Should an owner be able to replace the team's link?** Here it lasts for good, and its id is in
-  the server's log. Whoever has it can see the owner's name and keep asking, even once removed.
-- **Is the clock good enough for "needed again"?** Here that label compares the time of a link with
-  that of the retirement, so it can be wrong if the server's clock is set back between the two.
-  Saving their order would mend that. No other label uses the clock.
+There are none.
 
 ## Rules that always hold
 Who may see and do what:
@@ -37,15 +9,17 @@ Who may see and do what:
 - **Anyone with an account** can create a checklist, and is then its owner. With a team's link they
   can see its owner's name and ask to join, and nothing more.
 - A **member** sees all of their team's checklist. They start, mark, complete and call off runs,
-  report mistakes, correct or withdraw their own reports, and can leave.
+  report mistakes, correct or withdraw their own reports, and can leave. While the owner's account
+  is disabled, they can take the checklist over.
 - The **owner** is a member who also changes the lines, lets people in and removes them, corrects
   anyone's catch or report, and can hand the checklist to another member.
 - **Staff and admins** look after accounts. That gives them no way into a checklist.
 
 The rules:
 1. Nobody outside a team sees or changes its lines, runs or mistakes.
-2. Only the owner changes the checklist or who is on its team, though a member can leave. It's only
-   handed to a teammate whose account isn't disabled.
+2. Only the owner changes the checklist or who is on its team, though a member can leave. Its owner
+   changes only when they hand it over, or when a teammate takes it for themselves while the owner's
+   account is disabled. The new owner is always a teammate whose account isn't disabled.
 3. A checklist never has more lines than its maximum, and the maximum never changes. Its list has
    only its own lines, and none of them twice.
 4. A run starts with the checklist's lines, and keeps them, in the same words and order, whatever
@@ -65,24 +39,41 @@ The rules:
     records how many had ended when it was linked to its line or its run.
 14. Nobody adds more than 10,000 entries in a day, by UTC. A run is one entry for each of its lines,
     and a checklist, a line, a report or a request to join is one. Marking and ending runs is free.
+15. A retired line is "needed again" exactly when a recent catch or mistake has come since it was
+    last retired. A catch is recent while its run is open, and then until ten more runs have been
+    completed, however that run ended.
 
 ## Other rules
+- A team's link lasts for good. Whoever has it can keep asking to join, even once removed.
 - What someone marked or reported stays, under their name, after they leave a team.
 - The owner can't leave until they've handed the checklist over.
+- The first member to confirm a takeover becomes the owner. Anyone who confirms while there's a
+  working owner is refused, and told who that is. The old owner stays on as a member, and doesn't
+  get the checklist back if their account is enabled.
+- The owner chooses the maximum, from 3 to 30 lines, on creating the checklist.
+- A reworded line keeps its record.
 - No two of a checklist's lines have the same words, even if one is retired.
 - A line that's added or brought back goes at the end of the list.
 - Only one run at a time can be open for a delivery's name. Case and spacing don't count, here or
   in a line's words.
 - A catch replaces a tick, but a tick never replaces a catch. Anyone on the team can undo a tick.
 - Someone who has begun to describe a catch has to record or cancel it before they end the run.
+- If a teammate ends it, they're told who did, and can report each catch that they had begun as a
+  mistake, or discard it. The report starts with their words and that line, and with the delivery if
+  the run was completed. Nothing is saved until it's sent, and canceling it keeps the offer.
+- A catch counts in any run, from the moment it's recorded. A tick only counts in a completed run.
+- A mistake starts its line's count of ten quiet runs again from when it's linked, even if it names
+  an older delivery or none.
 - Adding a line for a gap links that mistake to the new line.
 - Lines rank by all the catches that they've ever made. Ties share a rank, and the line with fewer
   runs is shown first.
 - A miss or a gap asks for attention until ten more runs have been completed. So does a mistake
   that's linked to a line after that was retired, however long ago it was reported. Each stays in
   the counts and the lists for good.
+- "Needed again" says whether its reason is a catch, a mistake or both. Undoing a catch removes that
+  reason. Whether either came since the retirement goes by the server's clock, and a tie counts.
 - The owner can retire any line, and is warned if it isn't suggested. Keeping a suggested line, or
   bringing one back, starts its count of ten quiet runs again.
-- An open run shows each line's most recently reported mistake, among those that were linked fewer
-  than ten ended runs ago.
+- An open run shows each line's most recently reported mistake, among those that the review calls
+  recent. Runs that are called off don't use that up.
 - The table of runs refuses a search of over 2,000 bytes, counting its filter and sort order.
