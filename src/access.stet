@@ -3,6 +3,7 @@
 import calls
 import time
 import server/backend { User }
+import server/members { Members }
 import server/private_rows { Private, Reader }
 import ./gathering
 import ./history { History }
@@ -45,6 +46,10 @@ pub fn checklist_ids(db: State, user: User) -> List<Text> {
 }
 
 pub fn Member.is_owner(self) -> Bool { @team.owner == @id }
+
+pub fn Member.may_take_over(self, accounts: Members) -> Bool {
+  not @is_owner() and accounts.get(@team.owner)?.disabled == true
+}
 
 pub fn Member.checklist_id(self) -> Str { @reader.owner }
 

@@ -1,6 +1,6 @@
 import calls { Edit, Seen }
 import server/access_test { Customer }
-import server/scenarios { anonymous, checkpoint }
+import server/scenarios { TestClient, anonymous, checkpoint }
 import server/two_worlds
 import ./account { joined, mailed_code, signed_in }
 import ./checklists
@@ -104,6 +104,7 @@ fn set_up_users(name: Str) -> Customer {
   use_runs(shop, name, line_id)
   use_reports(shop, name)
   use_team(shop, name)
+  use_takeover(shop, name, admin)
   use_retirement(shop, name)
   Customer {
     people: [shop.ann, shop.bo],
@@ -131,6 +132,7 @@ fn use_lines(shop: Shop, name: Str) -> Int {
 
 fn use_runs(shop: Shop, name: Str, line_id: Int) {
   shop.finish(shop.start_run("{name} menus"), caught: [line_id])
+  shop.bo.send(Server.running.call_off(shop.id, shop.start_run("{name} cards")))
   number = shop.start_run("{name} posters")
   shop.tick(number, line_id)
   mark = copy shop.sheet(number).checks[0].mark else never
@@ -150,6 +152,14 @@ fn use_team(shop: Shop, name: Str) {
   shop.bo.send(Server.teams.hand_over(shop.id, shop.id_of(name)))
   shop.bo.send(Server.teams.leave(shop.id))
   shop.let_in(shop.bo)
+}
+
+fn use_takeover(shop: Shop, name: Str, admin: TestClient) {
+  _ = shop.new_member("gone-{name}")
+  gone = shop.id_of("gone-{name}")
+  shop.ann.send(Server.teams.hand_over(shop.id, gone))
+  admin.send(Server.people.set_disabled(gone, true))
+  shop.ann.send(Server.teams.take_over(shop.id))
 }
 
 // These only work once, so a member can only be shown to be refused if they come last.

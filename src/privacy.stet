@@ -3,6 +3,7 @@
 import calls { CallError }
 import extra/data_table { Query }
 import server/backend { User }
+import server/members { Members }
 import ./checklists
 import ./mistakes
 import ./review
@@ -16,6 +17,7 @@ import ./teams
 pub type Question =
   | summary
   | roster
+  | may_take_over
   | runs_under_way
   | run_sheet(number: Int)
   | run_log(query: Query)
@@ -25,10 +27,11 @@ pub type Question =
   | whole_list
   | one_line(line_id: Int)
 
-fn ask(user: User, db: State, id: Text, question: Question) {
+fn ask(user: User, db: State, accounts: Members, id: Text, question: Question) {
   match question {
     :summary => _ = checklists.summary(user, db, id)
     :roster => _ = teams.roster(user, db, id)
+    :may_take_over => _ = teams.is_offered_takeover(user, db, accounts, id)
     :runs_under_way => _ = runs.under_way(user, db, id)
     :run_sheet(number) => _ = runs.sheet(user, db, id, number)
     :run_log(query) => _ = run_log.list(user, db, id, query)
@@ -44,6 +47,7 @@ fn ask(user: User, db: State, id: Text, question: Question) {
 pub fn outsider_learns_nothing(
   user: User,
   db: State,
+  accounts: Members,
   id: Text,
   question: Question,
 ) -> ProofOnly<Bool> fails nothing {
@@ -55,7 +59,7 @@ pub fn outsider_learns_nothing(
   }
 
   usual = calls.not_found("That checklist doesn't exist, or you aren't on its team.")
-  ask(user, db, id, question) catch failure {
+  ask(user, db, accounts, id, question) catch failure {
     return proof_only(failure is CallError(refusal) and identical(refusal, usual))
   }
 

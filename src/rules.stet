@@ -8,16 +8,18 @@ import ./state { State }
 
 // ## Teams
 
-// Anyone can start a team of their own, and a member can leave one.
-pub fn owner_changes_team(before: State, after: State, user_id: Str) -> Bool {
+// Anyone can start a team of their own. A member can leave one, or take it over for themselves while
+// its owner's account is disabled.
+pub fn owner_changes_team(before: State, after: State, user_id: Str, accounts: Members) -> Bool {
   after.teams.all_changes(before.teams, (_, old_team, new_team) => {
     team = new_team else return false
     previous = old_team else return team.owner == user_id and team.members.is_empty()
-    previous.owner == user_id or team == previous.without(user_id)
+    is_takeover = team == previous.led_by(user_id) and accounts.get(previous.owner)?.disabled == true
+    previous.owner == user_id or team == previous.without(user_id) or is_takeover
   })
 }
 
-// This also keeps a checklist from being handed to a stranger.
+// This also keeps a checklist from being handed to a stranger, or taken over by one.
 pub fn newcomers_have_asked(before: State, after: State) -> Bool {
   after.teams.all_changes(before.teams, (id, old_team, new_team) => {
     (some(previous), some(team)) = (old_team, new_team) else return true
@@ -26,7 +28,7 @@ pub fn newcomers_have_asked(before: State, after: State) -> Bool {
   })
 }
 
-// Only the owner can hand a checklist on, so one that went to a closed account would be stuck.
+// A checklist that went to a closed account would have nobody to look after it.
 pub fn new_owners_can_sign_in(before: State, after: State, accounts: Members) -> Bool {
   after.teams.all_changes(before.teams, (_, old_team, new_team) => {
     (some(previous), some(team)) = (old_team, new_team) else return true

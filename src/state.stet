@@ -105,7 +105,7 @@ pub State is saved_state.Stored {
 
     teams = tx.keeps_rule(
       "only the owner changes a team",
-      rules.owner_changes_team(before, after, tx.user_id),
+      rules.owner_changes_team(before, after, tx.user_id, tx.members),
     )
     proved require teams
 

@@ -72,6 +72,12 @@ test "a member can leave, but can't take anyone with them" {
     == "only the owner changes a team"
 }
 
+// Nobody's account is disabled here. teams.tests takes over from someone whose is.
+test "a member can't take over from an owner who isn't disabled" {
+  expect broken_by("bo", db => db.teams.put("c", Team { owner: "bo", members: ["cy", "ann"] }))
+    == "only the owner changes a team"
+}
+
 test "nobody is put on a team without asking" {
   with_di = each(Team { owner: "ann", members: ["di"] }, Team { owner: "di", members: ["ann"] })
   expect broken_by("ann", db => db.teams.put("c", with_di))

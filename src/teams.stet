@@ -1,10 +1,11 @@
 // Who is on a checklist's team. People ask to join by its link, and the owner lets them in.
 import calls
 import server/backend { Tx, User }
+import server/members { Members }
 import ./access
 import ./account { name_of }
 import ./saved/team { JoinRequest }
-import ./state { State }
+import ./state { database, State }
 
 // ## For someone who has the link
 
@@ -98,7 +99,6 @@ export mutation leave(user: User, edit db: State, id: Text) {
 
 const owner_must_stay = "Make someone else the owner before you leave."
 
-// The old owner stays on as a member.
 export mutation hand_over(user: User, edit db: State, edit tx: Tx, id: Text, person: Text) {
   me = access.owner(db, user, id)
   if not me.team.members.has(person) {
@@ -109,8 +109,25 @@ export mutation hand_over(user: User, edit db: State, edit tx: Tx, id: Text, per
     fail calls.invalid("Their account has been disabled. Choose someone else.")
   }
 
-  var team = me.team.without(person)
-  team.owner = person
-  team.members.push(me.id)
-  db.teams.put(id, team)
+  db.teams.put(id, me.team.led_by(person))
+}
+
+// A query that takes `db` can't read accounts, so this isn't part of the roster.
+export query may_take_over(user: User, id: Text) -> Bool {
+  is_offered_takeover(user, database.state(), database.members(), id)
+}
+
+pub fn is_offered_takeover(user: User, db: State, accounts: Members, id: Str) -> Bool {
+  access.member(db, user, id).may_take_over(accounts)
+}
+
+export mutation take_over(user: User, edit db: State, edit tx: Tx, id: Text) {
+  me = access.member(db, user, id)
+  if not me.may_take_over(tx.members) {
+    fail calls.forbidden(
+      "{name_of(db, me.team.owner)} owns this checklist and can sign in, so it can't be taken over."
+    )
+  }
+
+  db.teams.put(id, me.team.led_by(me.id))
 }

@@ -1,9 +1,13 @@
+import calls { Seen }
+import tasks
 import test_tabs { css }
-import server/scenarios { becomes_true }
+import server/scenarios { becomes_true, kill, wait }
 import ./account { joined, signed_in }
-import ./helpers { empty_shop, new_shop, spelling }
+import ./helpers { empty_shop, new_shop, quantity, spelling }
+import ./lines
 import ./main { play }
-import ./people
+import ./people { invited }
+import ./saved/checklist { Wording }
 
 with scenarios
 
@@ -115,5 +119,100 @@ test "someone who has been removed can't take over, be handed the checklist, or 
     expect shop.bo.send(handing_over) fails e and e.kind is :not_found
     expect shop.bo.send(Server.teams.leave(shop.id)) fails e and e.kind is :not_found
     expect shop.tick(number, spelling) fails e and e.kind is :not_found
+  })
+}
+
+// ## Taking over
+
+const offer = "Take over this checklist"
+
+fn owned_by(name: Str) -> Text {
+  "{name} owns this checklist and can sign in, so it can't be taken over."
+}
+
+test "the first member to confirm takes over from a disabled owner, for good" with test_tabs {
+  play(() => {
+    (shop, admin) = (new_shop(), signed_in("admin"))
+    (cy, ann_id) = (shop.open(shop.new_member("Cy"), "/team"), shop.id_of("Ann"))
+    joined("Di").send(Server.teams.ask_to_join(shop.id))
+    admin.send(Server.people.set_disabled(ann_id, true))
+    bo = shop.open(shop.bo, "/team")
+    wait(5s)
+    for tab in [bo, cy] {
+      expect tab.has_text(css(".alert"), "Ann's account has been disabled")
+      tab.click(offer)
+    }
+
+    bo.click("Take over")
+    wait(5s)
+    expect not bo.is_visible(offer)
+    shop.bo.send(Server.lines.retire(shop.id, Seen.of(shop.record(quantity))))
+    bo.click("Let Di in")
+    cy.click("Take over")
+    expect cy.is_visible(owned_by("Bo")) and not cy.is_visible(offer)
+
+    admin.send(Server.people.set_disabled(ann_id, false))
+    if each(false, true) {
+      kill()
+      scenarios.start([])
+    }
+
+    ann = signed_in("Ann")
+    teammates = ann.send(Server.teams.roster(shop.id)).teammates
+    expect teammates.map(person => person.name) == ["Bo", "Cy", "Ann", "Di"]
+    expect teammates.map(person => person.is_owner) == [true, false, false, false]
+    expect ann.send(Server.lines.add(shop.id, Wording { text: "Paper" })) fails e
+      and e.kind is :forbidden
+    shop.bo.send(Server.teams.remove(shop.id, ann_id))
+    expect ann.send(Server.teams.roster(shop.id)) fails e and e.kind is :not_found
+  })
+}
+
+test "a takeover is refused if the owner is enabled before it's confirmed" with test_tabs {
+  play(() => {
+    (shop, admin) = (empty_shop(), signed_in("admin"))
+    (bo, ann_id) = (shop.open(shop.bo, "/team"), shop.id_of("Ann"))
+    expect not bo.is_visible(offer)
+    admin.send(Server.people.set_disabled(ann_id, true))
+    wait(5s)
+    bo.click(offer)
+    admin.send(Server.people.set_disabled(ann_id, false))
+    wait(each(0s, 5s))
+    bo.click("Take over")
+    expect bo.is_visible(owned_by("Ann")) and not bo.is_visible(offer)
+    expect bo.texts(css(".teammates .name, .teammates .badge")) == ["Ann", "Owner", "Bo (you)"]
+  })
+}
+
+test "an outsider can't take over, or tell whether the owner is disabled" {
+  play(() => {
+    (shop, admin, di) = (empty_shop(), signed_in("admin"), joined("Di"))
+    di.send(Server.teams.ask_to_join(shop.id))
+    shop.ann.send(Server.teams.remove(shop.id, shop.id_of("Bo")))
+    admin.send(Server.people.set_disabled(shop.id_of("Ann"), each(true, false)))
+
+    usual = "That checklist doesn't exist, or you aren't on its team."
+    for outsider in [admin, invited("clerk", :staff).0, di, shop.bo] {
+      expect outsider.send(Server.teams.take_over(shop.id)) fails e
+        and e.kind is :not_found
+        and e.message == usual
+      expect outsider.send(Server.teams.may_take_over(shop.id)) fails e
+        and e.kind is :not_found
+        and e.message == usual
+    }
+  })
+}
+
+test "of three members who take over at once, one gets the checklist, and nobody is dropped" {
+  play(() => {
+    shop = empty_shop()
+    rivals = [copy shop.bo, shop.new_member("Cy"), shop.new_member("Di")]
+    signed_in("admin").send(Server.people.set_disabled(shop.id_of("Ann"), true))
+    replies = tasks.map_index(3, i => rivals[i].post_call(Server.teams.take_over(shop.id)))
+
+    winner = replies.find_where(reply => reply.status() < 300) else panic("nobody got it")
+    teammates = rivals[winner].send(Server.teams.roster(shop.id)).teammates
+    expect teammates.size == 4 and teammates[0].is_owner and teammates[0].is_me
+    expect replies.count(reply => reply.contains(owned_by(teammates[0].name))) == 2
   })
 }

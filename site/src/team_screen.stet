@@ -10,10 +10,13 @@ import widgets/toasts
 import ../../src/checklists
 import ../../src/teams { Applicant, Teammate }
 import ./layout { ChecklistLayout }
+import ./parts { FormButtons }
 
 view TeamScreen(id: Text) at "/checklists/{id}/team" in ChecklistLayout {
   live checklist = await Server.checklists.summary(id)
   live roster = await Server.teams.roster(id)
+  live may_take_over = await Server.teams.may_take_over(id)
+  var is_taking_over = false
 
   <title>"Team · {@checklist.name}"</title>
   <header>
@@ -23,6 +26,16 @@ view TeamScreen(id: Text) at "/checklists/{id}/team" in ChecklistLayout {
     </hgroup>
     if not @checklist.is_owner { <button on.click={leave(id)}>"Leave the team"</button> }
   </header>
+  if @may_take_over {
+    <div class="alert warning">
+      <div class="row">
+        <span class="words">
+          "{@checklist.owner_name}'s account has been disabled, so nobody can change the lines or the team until a member takes over."
+        </span>
+        <button on.click={@is_taking_over = true}>"Take over this checklist"</button>
+      </div>
+    </div>
+  }
   if not @roster.waiting.is_empty() {
     <section class="waiting">
       <h2>"Asking to join"</h2>
@@ -46,6 +59,27 @@ view TeamScreen(id: Text) at "/checklists/{id}/team" in ChecklistLayout {
     </section>
     <InviteLink id={id}/>
   </div>
+  if @is_taking_over { <TakeOverDialog id={id} on.close={@is_taking_over = false}/> }
+}
+
+// `dialog.confirm` would go when the offer does, and whoever came second wouldn't be told why.
+view TakeOverDialog(id: Text, on.close) {
+  <dialog.Dialog aria-label="Become the owner?" on.close={on.close()}>
+    <form
+      on.submit={
+        await Server.teams.take_over(id)
+        on.close()
+      }
+    >
+      <hgroup>
+        <h2>"Become the owner?"</h2>
+        <p>
+          "Only you will be able to change the lines and the team. The old owner stays on as a member, and won't get the checklist back if their account is enabled."
+        </p>
+      </hgroup>
+      <FormButtons submit="Take over" on.cancel={on.close()}/>
+    </form>
+  </dialog.Dialog>
 }
 
 view ApplicantRow(id: Text, person: Applicant) {
