@@ -19,6 +19,7 @@ type Age = oldest | newest
 type Step =
   | start
   | catch_in(Age, LineId)
+  | undo_catch(Age)
   | complete(Age)
   | call_off(Age)
   | deliver_once
@@ -38,6 +39,7 @@ data PlainReport { id: Text, line: Int, run: Int? }
 type Entry =
   | completed(PlainRun)
   | called_off(PlainRun)
+  | caught(run: Int, line: Int)
   | linked(PlainReport)
   | kept(Int)
   | retired(Int)
@@ -57,6 +59,12 @@ test "the review agrees with the diary through each finding, and until it has pa
     :report(2, :newest), :retire_or_restore(3), :relink_newest(3), :crash, :deliver_nine,
     :deliver_once, :retire_or_restore(3), :report(2, none), :withdraw_newest,
   ])
+}
+
+test "the review agrees with the diary once a retired line has caught something" (steps: Steps) {
+  set_time_limit(5m)
+  start: List<Step> = [:start, :start, :retire_or_restore(2), :catch_in(:oldest, 2)]
+  compare_with_diary(start + steps)
 }
 
 test "runs that end at once each take a place" {
@@ -90,7 +98,7 @@ fn compare_with_diary(steps: [Step]) {
 
 fn shown_figures(shop: Shop, line: Int) -> Figures {
   record = shop.record(line)
-  is_finding = record.verdict is :ticked_but_missed | :could_retire | :wanted_back
+  is_finding = record.verdict is :ticked_but_missed | :could_retire | :wanted_back(_)
   Figures {
     catches: record.catches,
     mistakes: record.mistakes,
@@ -105,6 +113,7 @@ fn Diary.follow(edit self, shop: Shop, step: Step) {
   match step {
     :start => @start(shop)
     :catch_in(age, line) => @catch_in(shop, age, line)
+    :undo_catch(age) => @undo_catch(shop, age)
     :complete(age) => @end(shop, age, is_completed: true)
     :call_off(age) => @end(shop, age, is_completed: false)
     :deliver_once => @deliver(shop, 1)
@@ -140,6 +149,17 @@ fn Diary.catch_in(edit self, shop: Shop, age: Age, line: Int) {
   if run.caught.has(line) or not run.lines.has(line) { return }
   shop.ann.send(Server.running.mark_caught(shop.id, run.number, line, ""))
   run.caught.push(line)
+  @entries.push(:caught(run.number, line))
+}
+
+fn Diary.undo_catch(edit self, shop: Shop, age: Age) {
+  at = position(age, @open.size) else return
+  line = @open[at].caught.pop() else return
+  number = @open[at].number
+  checks = shop.sheet(number).checks
+  mark = copy checks.first_where(check => check.line_id == line)?.mark else never
+  shop.ann.send(Server.running.unmark(shop.id, number, Seen.of(mark)))
+  @entries.retain(entry => entry != :caught(number, line))
 }
 
 fn Diary.end(edit self, shop: Shop, age: Age, is_completed: Bool) {
@@ -212,6 +232,7 @@ fn Diary.completed_runs(self) -> List<PlainRun> {
 
 fn Diary.figures(self, line: Int) -> Figures {
   var figures = Figures {}, miss_shows_for = 0, need_shows_for = 0
+  var caught_since_retired = Set<Int>(), catch_shows_for = 0
   for entry in @entries {
     match entry {
       :completed(run) | :called_off(run) => if run.caught.has(line) {
@@ -220,6 +241,7 @@ fn Diary.figures(self, line: Int) -> Figures {
       } else if entry is :completed(_) and run.lines.has(line) {
         figures.quiet_runs += 1
       }
+      :caught(number, caught) => if caught == line { _ = caught_since_retired.add(number) }
       :linked(report) => if report.line == line {
         figures.mistakes += 1
         figures.quiet_runs = 0
@@ -227,12 +249,22 @@ fn Diary.figures(self, line: Int) -> Figures {
         if @was_ticked(line, report.run) { miss_shows_for = 10 }
       }
       :kept(kept) => if kept == line { figures.quiet_runs = 0 }
-      :retired(retired) => if retired == line { need_shows_for = 0 }
+      :retired(retired) => if retired == line {
+        need_shows_for = 0
+        catch_shows_for = 0
+        caught_since_retired = Set()
+      }
     }
 
     if entry is :completed(_) {
       miss_shows_for -= 1
       need_shows_for -= 1
+      catch_shows_for -= 1
+    }
+
+    if entry is :completed(run) | :called_off(run)
+        and caught_since_retired.swap_remove(run.number) {
+      catch_shows_for = 10
     }
   }
 
@@ -241,7 +273,11 @@ fn Diary.figures(self, line: Int) -> Figures {
   if catching_now > 0 { figures.quiet_runs = 0 }
 
   if not @listed.has(line) {
-    if need_shows_for > 0 { figures.finding = :wanted_back }
+    if catch_shows_for > 0 or caught_since_retired.size > 0 {
+      figures.finding = :wanted_back(if need_shows_for > 0 { :both } else { :a_catch })
+    } else if need_shows_for > 0 {
+      figures.finding = :wanted_back(:a_mistake)
+    }
   } else if miss_shows_for > 0 {
     figures.finding = :ticked_but_missed
   } else if figures.quiet_runs >= 10 {

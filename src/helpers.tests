@@ -81,6 +81,8 @@ pub fn Shop.complete(self, number: Int, caught: List<Int>) {
   @bo.send(Server.running.complete(@id, number, Seen.of(caught)))
 }
 
+pub fn Shop.call_off(self, number: Int) { @bo.send(Server.running.call_off(@id, number)) }
+
 // Marks every line of a run, and completes it.
 pub fn Shop.finish(self, number: Int, caught: List<Int> = []) {
   for check in @sheet(number).checks {

@@ -114,6 +114,27 @@ pub spec fn History.completed_since(self, mistake: Mistake) -> Int {
   )
 }
 
+// Whether a line has a recent catch that was recorded at `since` or later. A catch is recent while
+// its run is open, and then until ten more runs have been completed.
+pub fn History.has_caught_lately(self, line_id: Int, since: Moment) -> Bool {
+  claim result == @was_caught_lately(line_id, since)
+
+  if @open.any(run => run.has_catch_since(line_id, since)) { return true }
+  last = @ended.find_last_where(run => run.has_catch_since(line_id, since)) else return false
+  @ended[last + 1..].count(run => run.is_completed()) < quiet_runs_needed
+}
+
+pub spec fn History.was_caught_lately(self, line_id: Int, since: Moment) -> Bool {
+  @open.any(run => was_caught_since(run, line_id, since)) or any i in 0..@ended.size {
+    was_caught_since(@ended[i], line_id, since)
+      and @ended[i + 1..].count(run => run.ending?.is_completed == true) < 10
+  }
+}
+
+spec fn was_caught_since(run: Run, line_id: Int, since: Moment) -> Bool {
+  run.marks.get(line_id) is some(mark) and mark.is_catch and mark.stamp.at >= since
+}
+
 proof fn History.later_runs_count(self, mistake: Mistake, start: Int, line_id: Int) {
   require 0 <= start <= @ended.size, mistake.runs_before <= start
   claim completed_runs(@ended[start..], line_id) <= @completed_since(mistake)

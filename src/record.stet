@@ -18,7 +18,10 @@ pub type Verdict =
   | needed    // A recent mistake is linked to it, though it isn't known to have been ticked.
   | watching  // It's too early to say.
   | retired
-  | wanted_back  // A mistake has been linked to it since it was retired.
+  | wanted_back(Evidence)
+
+// What has recently spoken for a line, since it was retired.
+pub type Evidence = a_catch | a_mistake | both
 
 pub data Record {
   key id: Int,
@@ -41,13 +44,21 @@ pub fn Record.new(history: History, line: Line, is_listed: Bool) -> Record {
   claim (result.verdict is :ticked_but_missed)
     == (is_listed and was_missed_lately(history, line.id))
 
-  // A line that was dropped too soon doesn't go unnoticed.
-  claim (result.verdict is :wanted_back)
-    == (not is_listed and any mistake in history.mistakes {
-      mistake.link == :line(line.id)
-        and history.completed_since(mistake) < 10
-        and (mistake.relinked_at else mistake.reported.at) >= line.since
-    })
+  // A line that was dropped too soon doesn't go unnoticed, and the owner is given the right reason.
+  spec for_catch = not is_listed and history.was_caught_lately(line.id, line.since)
+  spec for_mistake = not is_listed and any mistake in history.mistakes {
+    mistake.link == :line(line.id)
+      and history.completed_since(mistake) < 10
+      and (mistake.relinked_at else mistake.reported.at) >= line.since
+  }
+
+  claim (result.verdict is :wanted_back(_)) == (for_catch or for_mistake)
+  claim (result.verdict is :wanted_back(:a_catch | :both)) == for_catch
+  claim (result.verdict is :wanted_back(:a_mistake | :both)) == for_mistake
+
+  // The owner is never asked to bring a line back for something that its record doesn't show.
+  claim if result.verdict is :wanted_back(:a_catch | :both) { result.catches > 0 }
+  claim if result.verdict is :wanted_back(:a_mistake | :both) { result.mistakes > 0 }
 
   // Every catch counts, once, for the line that made it.
   claim result.id == line.id and result.wording == line.wording
@@ -74,10 +85,11 @@ pub fn Record.new(history: History, line: Line, is_listed: Bool) -> Record {
       has_caught: latest.any(it => it.outcome is :caught),
       has_mistake: not recent.is_empty(),
     )
-  } else if recent.any(mistake => mistake.linked_at() >= line.since) {
-    :wanted_back
   } else {
-    :retired
+    retired_verdict(
+      has_caught: history.has_caught_lately(line.id, line.since),
+      has_mistake: recent.any(mistake => mistake.linked_at() >= line.since),
+    )
   }
 
   Record {
@@ -129,6 +141,13 @@ table verdict_of(has_missed: Bool, is_quiet: Bool, has_caught: Bool, has_mistake
   _    | _    | true | _    => :catching
   _    | _    | _    | true => :needed
   _    | _    | _    | _    => :watching
+}
+
+table retired_verdict(has_caught: Bool, has_mistake: Bool) -> Verdict {
+  true  | true  => :wanted_back(:both)
+  true  | false => :wanted_back(:a_catch)
+  false | true  => :wanted_back(:a_mistake)
+  false | false => :retired
 }
 
 // A catch counts whatever becomes of its run, but a tick only counts once the run is completed.

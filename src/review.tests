@@ -180,7 +180,68 @@ test "a retired line is needed again once an older report is linked to it, but n
 
     relinking = Edit.of(reworded, Report { ..reworded, link: :line(address) })
     _ = shop.bo.send(Server.reporting.correct(shop.id, mistake.id, relinking))
-    expect shop.record(address).verdict == :wanted_back
+    expect shop.record(address).verdict == :wanted_back(:a_mistake)
+  })
+}
+
+test "a retired line that catches something is needed again, for ten more runs" with test_tabs {
+  play(() => {
+    shop = new_shop()
+    number = shop.start_run("Menus")
+    shop.retire(quantity)
+    catching = Server.running.mark_caught(shop.id, number, quantity, "Ten short")
+    shop.bo.send(catching)
+    tab = shop.open(shop.ann)
+    tab.click("1 thing to review")
+    expect findings(tab) == ["Needed again", "Quantity"]
+    expect tab.is_visible("It has caught a problem since it was retired.")
+
+    mark = copy shop.sheet(number).checks[1].mark else never
+    shop.bo.send(Server.running.unmark(shop.id, number, Seen.of(mark)))
+    expect shop.record(quantity).verdict == :retired
+
+    // Runs that are completed while this one is open don't count toward its ten.
+    shop.bo.send(catching)
+    shop.deliver(times: 10)
+    expect shop.record(quantity).verdict == :wanted_back(:a_catch)
+    shop.call_off(number)
+    shop.call_off(shop.start_run("Posters"))
+    shop.deliver(times: 9)
+    expect shop.record(quantity).verdict == :wanted_back(:a_catch)
+    shop.deliver()
+    expect shop.record(quantity).verdict == :retired and shop.record(quantity).catches == 1
+  })
+}
+
+test "a line isn't needed again for a tick, or for a catch from before it was last retired" {
+  play(() => {
+    shop = new_shop()
+    number = shop.start_run("Menus")
+    was_retired_before = each(false, true)
+    if was_retired_before { shop.retire(quantity) }
+    shop.bo.send(Server.running.mark_caught(shop.id, number, quantity, "Ten short"))
+    if was_retired_before { shop.ann.send(Server.lines.restore(shop.id, quantity)) }
+    for line_id in [quantity, address] { shop.retire(line_id) }
+    for line_id in [spelling, address] { shop.tick(number, line_id) }
+    for line_id in [quantity, address] { expect shop.record(line_id).verdict == :retired }
+    shop.complete(number, [quantity])
+    for line_id in [quantity, address] { expect shop.record(line_id).verdict == :retired }
+  })
+}
+
+test "a line that's needed again says whether that's for a mistake, or a catch too" with test_tabs {
+  play(() => {
+    shop = new_shop()
+    number = shop.start_run("Menus")
+    shop.retire(quantity)
+    shop.report(:line(quantity))
+    tab = shop.open(shop.bo, "/review/{quantity}")
+    expect tab.is_visible("A mistake has been linked to it since it was retired.")
+    shop.finish(number, caught: [quantity])
+    tab.reload()
+    expect tab.is_visible(
+      "It has caught a problem, and a mistake has been linked to it, since it was retired."
+    )
   })
 }
 

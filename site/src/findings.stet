@@ -9,7 +9,7 @@ import ./record_parts { LineLink, VerdictBadge, explain }
 // The most urgent come first.
 fn flagged_lines(found: Review) -> List<Record> {
   found.listed.filter(line => line.verdict is :ticked_but_missed)
-    + found.retired.filter(line => line.verdict is :wanted_back)
+    + found.retired.filter(line => line.verdict is :wanted_back(_))
     + found.listed.filter(line => line.verdict is :could_retire)
 }
 
@@ -18,7 +18,7 @@ pub view Findings(id: Text, found: Review, is_owner: Bool) {
 
   if @flagged.is_empty() and found.recent_gaps == 0 {
     <p class="muted">
-      "Nothing right now. A line shows up here if a mistake gets past it, or once it has gone {quiet_runs_needed} completed runs with no catch and no linked mistake."
+      "Nothing right now. A line shows up here if a mistake gets past it, if it catches something after being retired, or once it has gone {quiet_runs_needed} completed runs with no catch and no linked mistake."
     </p>
   }
   <ul class="findings" tabindex="-1">

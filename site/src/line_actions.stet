@@ -42,7 +42,7 @@ pub view LineActions(id: Text, record: Record, is_menu: Bool = false) {
       <menus.MenuItem on.click={@is_rewording = true}>"Reword"</menus.MenuItem>
       <menus.MenuItem on.click={retire()}>"Retire"</menus.MenuItem>
     </menus.Menu>
-  } else if record.verdict is :retired | :wanted_back {
+  } else if record.verdict is :retired | :wanted_back(_) {
     <button aria-label="Bring back {@text}" on.click={await Server.lines.restore(id, record.id)}>
       <Icon name={icons.archive_restore}/>"Bring back"
     </button>

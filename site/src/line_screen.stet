@@ -12,7 +12,7 @@ view LineScreen(id: Text, line_id: Int) at "/checklists/{id}/review/{line_id}" i
   live checklist = await Server.checklists.summary(id)
   live story = await Server.review.one_line(id, line_id)
   live record = @story.record
-  live standing = if @record.verdict is :retired | :wanted_back {
+  live standing = if @record.verdict is :retired | :wanted_back(_) {
     "Retired"
   } else {
     "On the list since"

@@ -19,14 +19,14 @@ fn verdict_label(record: Record) -> Text {
       "Quiet for {record.quiet_runs} of {quiet_runs_needed}"
     }
     :retired => "Retired"
-    :wanted_back => "Needed again"
+    :wanted_back(_) => "Needed again"
   }
 }
 
 pub view VerdictBadge(record: Record) {
   <span
     class="badge verdict"
-    class.danger={record.verdict is :ticked_but_missed | :wanted_back}
+    class.danger={record.verdict is :ticked_but_missed | :wanted_back(_)}
     class.primary={record.verdict is :could_retire}
     class.warning={record.verdict is :catching}
   >
@@ -44,7 +44,10 @@ pub fn explain(record: Record) -> Text {
     :needed => "A recent mistake is linked to it, so it needs more runs before it's judged."
     :watching => "It takes {quiet_runs_needed} quiet runs in a row to be suggested for retirement, and it has had {record.quiet_runs}."
     :retired => "It's off the list, and keeps its record in case it's needed again."
-    :wanted_back => "A mistake has been linked to it since it was retired."
+    :wanted_back(:a_catch) => "It has caught a problem since it was retired."
+    :wanted_back(:a_mistake) => "A mistake has been linked to it since it was retired."
+    :wanted_back(:both) =>
+      "It has caught a problem, and a mistake has been linked to it, since it was retired."
   }
 }
 

@@ -36,6 +36,10 @@ pub fn Run.has_catch(self, line_id: Int) -> Bool {
   @marks.get(line_id) is some(mark) and mark.is_catch
 }
 
+pub fn Run.has_catch_since(self, line_id: Int, since: Moment) -> Bool {
+  @marks.get(line_id) is some(mark) and mark.is_catch and mark.stamp.at >= since
+}
+
 pub fn Run.catch_count(self) -> Int { @marks.count((_, mark) => mark.is_catch) }
 
 pub fn Run.mark(edit self, line_id: Int, take mark: Mark) {
