@@ -5,6 +5,7 @@ import time
 import server/backend { User }
 import server/members { Members }
 import server/private_rows { Private, Reader }
+import ../share/limits { quiet_runs_needed }
 import ./gathering
 import ./history { History }
 import ./saved/allowance { Allowance, entries_per_day, used_on }
@@ -190,6 +191,14 @@ fn Member.runs_at(self, db: State, keys: [(Text, Int)]) -> List<Run> {
 }
 
 pub fn Member.ended_run_count(self, db: State) -> Int { db.ended_run_count(@checklist_id()) }
+
+// A mistake is recent if at least this many runs had ended when it was linked. That agrees with
+// `History.is_recent`, without reading the history.
+pub fn Member.recent_from(self, db: State) -> Int {
+  completed = db.runs.all_by(it => it.completed).under(@checklist_id())
+  latest = completed.reversed().limit(quiet_runs_needed).map(row => row.walk_key().1)
+  if latest.size < quiet_runs_needed { 0 } else { latest[quiet_runs_needed - 1] }
+}
 
 pub fn Member.may_undo(self, mark: Mark) -> Bool {
   not mark.is_catch or mark.stamp.by == @id or @is_owner()

@@ -34,7 +34,7 @@ type Step =
 type Steps = List<Step> where it.size <= 12
 
 data PlainRun { number: Int, lines: List<Int>, caught: List<Int> = [] }
-data PlainReport { id: Text, line: Int, run: Int? }
+data PlainReport { id: Text, description: Text, line: Int, run: Int? }
 
 type Entry =
   | completed(PlainRun)
@@ -49,7 +49,7 @@ data Figures { catches: Int = 0, mistakes: Int = 0, quiet_runs: Int = 0, finding
 
 test "the review agrees with a diary of what the team did" (steps: Steps) {
   set_time_limit(5m)
-  compare_with_diary([Step.deliver_nine] + steps)
+  compare_with_diary([Step.deliver_nine] + steps + [Step.start])
 }
 
 test "the review agrees with the diary through each finding, and until it has passed" {
@@ -92,6 +92,9 @@ fn compare_with_diary(steps: [Step]) {
       diary.follow(shop, step)
       expect shop.line_ids() == diary.listed
       for line in 1..=3 { expect shown_figures(shop, line) == diary.figures(line) }
+      for check in diary.open.flat_map(run => shop.sheet(run.number).checks) {
+        expect check.reminder == diary.reminder(check.line_id)
+      }
     }
   })
 }
@@ -189,8 +192,9 @@ fn Diary.report(edit self, shop: Shop, line: Int, age: Age?) {
   runs = @completed_runs()
   var run: Int? = none
   if age is some(which) and position(which, runs.size) is some(at) { run = runs[at].number }
-  shop.report(:line(line), run)
-  @entries.push(:linked(PlainReport { id: shop.mistakes()[0].id, line, run }))
+  description: Text = "Entry {@entries.size}"
+  shop.report(:line(line), run, description: description)
+  @entries.push(:linked(PlainReport { id: shop.mistakes()[0].id, description, line, run }))
 }
 
 fn Diary.relink_newest(edit self, shop: Shop, line: Int) {
@@ -199,7 +203,8 @@ fn Diary.relink_newest(edit self, shop: Shop, line: Int) {
   _ = shop.ann.send(Server.reporting.correct(shop.id, shown.id, Edit.of(shown.report, relinked)))
   if relinked == shown.report { return }
   @strike_out(shown.id)
-  @entries.push(:linked(PlainReport { id: shown.id, line, run: shown.run?.number }))
+  description = relinked.description
+  @entries.push(:linked(PlainReport { id: shown.id, description, line, run: shown.run?.number }))
 }
 
 fn Diary.withdraw_newest(edit self, shop: Shop) {
@@ -285,6 +290,19 @@ fn Diary.figures(self, line: Int) -> Figures {
   }
 
   figures
+}
+
+// Ids sort in the order that reports were made.
+fn Diary.reminder(self, line: Int) -> Text? {
+  var recent = List<PlainReport>()
+  for i, entry in @entries {
+    completed_since = @entries[i..].count(later => later is :completed(_))
+    if entry is :linked(report) and report.line == line and completed_since < 10 {
+      recent.push(report)
+    }
+  }
+
+  recent.max_by(report => report.id[..])?.description
 }
 
 fn Diary.was_ticked(self, line: Int, number: Int?) -> Bool {

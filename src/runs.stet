@@ -1,6 +1,5 @@
 // What the page is told about runs. running.stet changes them.
 import server/backend { User }
-import ../share/limits { quiet_runs_needed }
 import ./access { Member }
 import ./account { name_of }
 import ./mistakes { ShownMistake }
@@ -79,8 +78,8 @@ pub data RunSheet {
 export query sheet(user: User, db: State, id: Text, number: Int) -> RunSheet {
   me = access.member(db, user, id)
   run = me.run(db, number)
-  (reported, ended) = (me.mistakes(db), me.ended_run_count(db))
-  recent = reported.filter(mistake => ended - mistake.runs_before < quiet_runs_needed)
+  (reported, recent_from) = (me.mistakes(db), me.recent_from(db))
+  recent = reported.filter(mistake => mistake.runs_before >= recent_from)
   own = reported.filter(mistake => mistake.run_number == number)
   RunSheet {
     summary: summarize(db, run),

@@ -177,3 +177,22 @@ test "for ten runs, a line reminds the team of the last mistake to get past it" 
     expect tab.count(css(".reminder")) == 0
   })
 }
+
+test "runs that are called off don't use up a reminder" with test_tabs {
+  play(() => {
+    shop = new_shop()
+    shop.deliver()
+    shop.report(:line(quantity), run: 1, description: "Smudged")
+    for _ in 0..10 { shop.call_off(shop.start_run("Posters")) }
+    shop.deliver(times: 9)
+    number = shop.start_run("Menus")
+    tab = shop.open(shop.bo, "/runs/{number}")
+    expect tab.texts(css(".check:nth-child(2) .reminder")) == ["Slipped through recently: Smudged"]
+    expect shop.record(quantity).verdict == :ticked_but_missed
+
+    shop.finish(number)
+    tab.visit("/checklists/{shop.id}/runs/{shop.start_run("Cards")}")
+    expect tab.is_visible("Under way") and tab.count(css(".reminder")) == 0
+    expect shop.record(quantity).verdict == :could_retire
+  })
+}

@@ -47,13 +47,20 @@ pub TeamIndexes is store.Indexes<Text, Team> {
   }
 }
 
-// Both are by checklist id, and `ended` is then in the order that the runs ended.
-pub data RunIndexes { open: store.Index<Text>, ended: store.Index<(Text, Int)> }
+// All are by checklist id, and the last two are then by place, which is the order that runs ended.
+pub data RunIndexes {
+  open: store.Index<Text>,
+  ended: store.Index<(Text, Int)>,
+  completed: store.Index<(Text, Int)>,
+}
 
 pub RunIndexes is store.Indexes<(Text, Int), Private<Run>> {
   fn add_keys(edit self, key: (Text, Int), row: Private<Run>) {
-    match row.read_for_index(@ended).ending?.place {
-      some(place) => @ended.add_unique((key.0, place))
+    match row.read_for_index(@ended).ending {
+      some(ending) => {
+        @ended.add_unique((key.0, ending.place))
+        if ending.is_completed { @completed.add((key.0, ending.place)) }
+      }
       none => @open.add(key.0)
     }
   }
