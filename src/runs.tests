@@ -1,7 +1,8 @@
-import test_tabs { css }
+import test_tabs { BrowserTab, css }
 import server/scenarios { becomes_true, wait }
-import ./helpers { new_shop, quantity, spelling }
+import ./helpers { Shop, new_shop, quantity, spelling }
 import ./main { play }
+import ./mistakes { Report }
 import ./running
 
 with scenarios
@@ -194,5 +195,136 @@ test "runs that are called off don't use up a reminder" with test_tabs {
     tab.visit("/checklists/{shop.id}/runs/{shop.start_run("Cards")}")
     expect tab.is_visible("Under way") and tab.count(css(".reminder")) == 0
     expect shop.record(quantity).verdict == :could_retire
+  })
+}
+
+// ## A catch that comes too late
+
+const offer = "Report it as a mistake"
+
+fn button_on(line_id: Int, label: Str) -> Text {
+  css(".check:nth-child({line_id}) button", text: label)
+}
+
+fn note_on(line_id: Int) -> Text { css(".check:nth-child({line_id}) .note input") }
+
+fn begin_catch(tab: BrowserTab, line_id: Int, note: Str) {
+  tab.click(button_on(line_id, "Caught a problem"))
+  tab.type(note_on(line_id), note)
+}
+
+// Bo ticks every line of a new run, and then begins a catch on Spelling.
+fn describe_typo(shop: Shop, note: Str = "Desert for dessert") -> (Int, BrowserTab) {
+  number = shop.start_run("Menus")
+  for line_id in shop.line_ids() { shop.tick(number, line_id) }
+  tab = shop.open(shop.bo, "/runs/{number}")
+  begin_catch(tab, spelling, note)
+  (number, tab)
+}
+
+fn as_ann(shop: Shop) -> Shop { Shop { ..shop, bo: shop.ann } }
+
+test "a catch that a completed run missed is reported against that delivery" with test_tabs {
+  play(() => {
+    shop = new_shop()
+    shop.deliver(times: 9)
+    (number, tab) = describe_typo(shop)
+    if each(false, true) {
+      tab.set_network(:late_request(1s))
+      tab.click("Record catch")
+    }
+
+    as_ann(shop).complete(number, [])
+    wait(5s)
+    expect tab.is_visible("Ann completed this run, so your catch wasn't recorded.")
+    tab.click(offer)
+    expect tab.value("Which delivery?") == "Menus (run 10)" and shop.mistakes().is_empty()
+    tab.click("Report it")
+    expect not tab.is_visible(offer) and tab.count(css("#notices *")) == 0
+    expect shop.mistakes().map(mistake => mistake.report)
+      == [Report { description: "Desert for dessert", link: :line(spelling), run: "10" }]
+    expect (shop.record(spelling).catches, shop.record(spelling).mistakes) == (0, 1)
+    expect tab.texts(css(".signed"))[0] == "Ticked by Bo"
+
+    tab.click("Checklist")
+    expect tab.texts(css(".lines .verdict"))
+      == ["Ticked, but missed", "Could be retired", "Could be retired"]
+  })
+}
+
+test "each catch that a called-off run missed is offered until it's dealt with" with test_tabs {
+  play(() => {
+    shop = new_shop()
+    (number, tab) = describe_typo(shop)
+    begin_catch(tab, quantity, "Ten short")
+    as_ann(shop).call_off(number)
+    wait(5s)
+    expect tab.texts(css(".catch .alert"))
+      == List.filled(2, Text("Ann called off this run, so your catch wasn't recorded."))
+
+    tab.click(button_on(spelling, offer))
+    tab.type("What went wrong?", "Second thoughts")
+    tab.click("Cancel")
+    expect [spelling, quantity].map(line_id => tab.value(note_on(line_id)))
+      == ["Desert for dessert", "Ten short"]
+    expect shop.mistakes().is_empty()
+
+    tab.click(button_on(spelling, offer))
+    tab.click("Report it")
+    wait(1s)
+    tab.click("Discard")
+    expect tab.count(css(".catch, #notices *")) == 0
+    expect shop.mistakes().map(mistake => mistake.report)
+      == [Report { description: "Desert for dessert", link: :line(spelling), run: none }]
+    tab.click("Review")
+    expect tab.texts(css(".ranking .verdict")) == ["Recent mistake", "New", "New"]
+  })
+}
+
+test "a late catch with no words, or too many, has to be mended before it's sent" with test_tabs {
+  play(() => {
+    (shop, note) = (new_shop(), "x".repeat(each(0, 501)))
+    (number, tab) = describe_typo(shop, note: note)
+    shop.retire(spelling)
+    as_ann(shop).complete(number, [])
+    wait(5s)
+    tab.click(offer)
+    tab.click("Report it")
+    expect tab.value("What went wrong?") == note and shop.mistakes().is_empty()
+    tab.type("What went wrong?", "Typo")
+    tab.click("Report it")
+    expect shop.mistakes().map(mistake => mistake.line_text) == ["Spelling"]
+  })
+}
+
+test "a catch that was recorded in time isn't offered, even if its reply is lost" with test_tabs {
+  play(() => {
+    shop = new_shop()
+    (number, tab) = describe_typo(shop)
+    tab.set_network(each(:lost_reply(1), :late_reply(1500ms)))
+    tab.click("Record catch")
+    as_ann(shop).complete(number, [spelling])
+    expect not becomes_true(45s, () => tab.is_visible(offer))
+    expect tab.is_visible("Completed") and tab.is_visible("Caught by Bo")
+  })
+}
+
+test "words that gave way to a teammate's catch are offered if a teammate ends the run"
+    with test_tabs {
+  play(() => {
+    shop = new_shop()
+    (number, tab) = describe_typo(shop)
+    shop.ann.send(Server.running.mark_caught(shop.id, number, spelling, "Another typo"))
+    wait(5s)
+    expect tab.has_text(css("#notices"), "Desert for dessert")
+    if each(true, false) {
+      as_ann(shop).call_off(number)
+      wait(5s)
+      expect tab.is_visible(offer) and tab.value(note_on(spelling)) == "Desert for dessert"
+    } else {
+      tab.click("Call off")
+      tab.click("Call it off")
+      expect tab.is_visible("Called off") and not tab.is_visible(offer)
+    }
   })
 }

@@ -3,9 +3,6 @@
 .answer { justify-content: end; margin-inline-start: auto }
 .signed { color: var(--muted-foreground) }
 .undo { width: 2.25rem }
-form { flex-basis: 100% }
-.note { flex: 1 1 16rem }
-.note input { width: 100% }
 
 .bullet { display: grid; flex: none; place-items: center; width: 2rem; height: 2rem; border: 1.5px solid var(--input); border-radius: 50%; color: var(--muted-foreground) }
 .check:not(.fine, .caught) .bullet::before { content: counter(check) }

@@ -2,20 +2,32 @@
 import calls
 import icons { Icon }
 import ../../src/running
-import ../../src/runs { Check, ShownMark }
+import ../../src/runs { Check, RunSummary, ShownMark }
+import ./catch_form { CatchForm }
 
 // `describing` has the ids of the lines whose form for a catch has been opened.
-pub view CheckRow(id: Text, number: Int, check: Check, is_open: Bool, edit describing: Set<Int>) {
+pub view CheckRow(
+  id: Text,
+  run: RunSummary,
+  ended_by: Text?,
+  check: Check,
+  edit describing: Set<Int>,
+) {
+  var note = ""
+  live is_open = run.status is :open
   live is_describing = @describing.has(check.line_id)
   live text = check.wording.text
   live is_caught = check.mark?.is_catch == true
 
   // A tick shows at once, and goes back if the server refuses it.
   live is_ticking = Server.running.mark_fine.pending.any(call => {
-    call.args.id == id and call.args.number == number and call.args.line_id == check.line_id
+    call.args.id == id and call.args.number == run.number and call.args.line_id == check.line_id
   })
 
   live is_fine = not @is_caught and (check.mark is not none or @is_ticking)
+
+  // A catch stays on offer once the run has ended, unless the run has it in those words.
+  live is_settled = @is_caught and (@is_open or check.mark?.note == @note)
 
   <li
     class="check"
@@ -37,18 +49,18 @@ pub view CheckRow(id: Text, number: Int, check: Check, is_open: Bool, edit descr
       if check.has_mistake {
         <small class="danger">"A mistake got past this line."</small>
       }
-      if is_open and check.reminder is some(mistake) {
+      if @is_open and check.reminder is some(mistake) {
         <small class="danger reminder">"Slipped through recently: {mistake}"</small>
       }
       if check.mark is some(mark) and not mark.note.is_blank() { <q>{mark.note}</q> }
     </div>
     <div class="row answer">
       if check.mark is some(mark) { <small class="signed">{describe(mark)}</small> }
-      if is_open and not @is_caught {
+      if @is_open and not @is_caught {
         <button
           aria-label="{@text}: fine"
           aria-pressed={@is_fine}
-          on.click={Server.running.mark_fine(id, number, check.line_id)}
+          on.click={Server.running.mark_fine(id, run.number, check.line_id)}
         >
           <Icon name={icons.check}/>"Fine"
         </button>
@@ -60,21 +72,26 @@ pub view CheckRow(id: Text, number: Int, check: Check, is_open: Bool, edit descr
           <Icon name={icons.flag}/>"Caught a problem"
         </button>
       }
-      if is_open {
+      if @is_open {
         // This keeps its place while it's empty, so that the other buttons never shift.
         <span class="undo">
           if check.mark is some(mark) and check.may_undo {
-            <UndoButton id={id} number={number} mark={mark} aria-label="{@text}: undo"/>
+            <UndoButton id={id} number={run.number} mark={mark} aria-label="{@text}: undo"/>
           }
         </span>
       }
     </div>
-    if @is_describing and is_open and not @is_caught {
+    if @is_describing and not @is_settled {
       <CatchForm
         id={id}
-        number={number}
+        run={run}
+        ended_by={ended_by}
         line_id={check.line_id}
-        on.close={_ = @describing.swap_remove(check.line_id)}
+        note={edit @note}
+        on.close={
+          _ = @describing.swap_remove(check.line_id)
+          @note = ""
+        }
       />
     }
   </li>
@@ -95,26 +112,4 @@ view UndoButton(id: Text, number: Int, mark: ShownMark, ...button) {
   >
     <Icon name={icons.undo_2}/>
   </button>
-}
-
-view CatchForm(id: Text, number: Int, line_id: Int, on.close) {
-  <form
-    class="row"
-    on.submit={
-      await Server.running.mark_caught(id, number, line_id, form)
-      await on.close()
-    }
-  >
-    <div class="note">
-      <input
-        name="note"
-        aria-label="What was wrong?"
-        placeholder="What was wrong? (optional)"
-        autocomplete="off"
-        autofocus
-      />
-    </div>
-    <button class="primary">"Record catch"</button>
-    <button type="button" class="ghost" on.click={on.close()}>"Cancel"</button>
-  </form>
 }

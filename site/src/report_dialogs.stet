@@ -21,23 +21,32 @@ pub view ReportButton(id: Text, run: RunChoice? = none, ...button) {
   }
 }
 
-view NewReportDialog(id: Text, run: RunChoice?, on.close) {
-  var draft = Draft<Report>.blank()
-    .preset((edit new) => if run is some(chosen) { new.run.set("{chosen.number}") })
+// A catch that was still being described when its run ended.
+pub data LateCatch { line_id: Int, note: Text }
 
-  <dialog.Dialog aria-label="A mistake slipped through" on.close={on.close()}>
+// `on.close` is told whether the report was sent.
+pub view NewReportDialog(id: Text, run: RunChoice?, late: LateCatch? = none, on.close: Bool) {
+  var draft = Draft<Report>.blank().preset((edit new) => {
+    if run is some(chosen) { new.run.set("{chosen.number}") }
+    if late is some(begun) {
+      editing.enter(edit new.description, begun.note)
+      new.link.set(:line(begun.line_id))
+    }
+  })
+
+  <dialog.Dialog aria-label="A mistake slipped through" on.close={on.close(false)}>
     <form
       edits={edit @draft}
       key={id}
       on.submit={
         await Server.reporting.add(id, form)
         toasts.show("Thank you. The mistake has been recorded.", kind: :success)
-        on.close()
+        on.close(true)
       }
     >
       <h2>"A mistake slipped through"</h2>
       <ReportFields id={id} report={edit @draft} run={run}/>
-      <FormButtons submit="Report it" on.cancel={on.close()}/>
+      <FormButtons submit="Report it" on.cancel={on.close(false)}/>
     </form>
   </dialog.Dialog>
 }

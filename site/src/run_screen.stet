@@ -37,9 +37,9 @@ view RunScreen(id: Text, number: Int) at "/checklists/{id}/runs/{number}" in Che
     for check in @sheet.checks {
       <CheckRow
         id={id}
-        number={number}
+        run={@run}
+        ended_by={@sheet.ended?.name}
         check={check}
-        is_open={@is_open}
         describing={edit @describing}
       />
     }
@@ -52,7 +52,7 @@ view RunScreen(id: Text, number: Int) at "/checklists/{id}/runs/{number}" in Che
     </p>
   }
   if @is_open {
-    <SignOff id={id} sheet={@sheet} describing={@describing}/>
+    <SignOff id={id} sheet={@sheet} describing={edit @describing}/>
   }
   if @run.status is :completed {
     <SlippedThrough id={id} sheet={@sheet} is_owner={@checklist.is_owner}/>
@@ -79,7 +79,7 @@ view SlippedThrough(id: Text, sheet: RunSheet, is_owner: Bool) {
   </section>
 }
 
-view SignOff(id: Text, sheet: RunSheet, describing: Set<Int>) {
+view SignOff(id: Text, sheet: RunSheet, edit describing: Set<Int>) {
   live run = sheet.summary
   live caught =
     sheet.checks.filter(check => check.mark?.is_catch == true).map(check => check.line_id)
@@ -87,12 +87,16 @@ view SignOff(id: Text, sheet: RunSheet, describing: Set<Int>) {
 
   // A run that has ended never changes, so ending it now would lose this catch for good.
   live unrecorded = copy sheet.checks.first_where(
-    check => describing.has(check.line_id) and not @caught.has(check.line_id)
+    check => @describing.has(check.line_id) and not @caught.has(check.line_id)
   )
+
+  // Someone who ends the run themselves has let a teammate's catch stand in place of theirs.
+  fn drop_replaced_catches() { @describing.retain(line_id => not @caught.has(line_id)) }
 
   action complete() {
     skip if running
 
+    drop_replaced_catches()
     await Server.running.complete(id, @run.number, @decision.seen)
   }
 
@@ -107,6 +111,7 @@ view SignOff(id: Text, sheet: RunSheet, describing: Set<Int>) {
       decline: "Keep going",
       is_destructive: true,
     ) {
+      drop_replaced_catches()
       await Server.running.call_off(id, @run.number)
     }
   }
