@@ -8,13 +8,14 @@ import ./state { State }
 
 // ## Teams
 
-// Anyone can start a team of their own. A member can leave one, or take it over for themselves while
-// its owner's account is disabled.
+// Anyone can start a team of their own. A member can leave one, or take it over for themselves
+// while its owner's account is disabled.
 pub fn owner_changes_team(before: State, after: State, user_id: Str, accounts: Members) -> Bool {
   after.teams.all_changes(before.teams, (_, old_team, new_team) => {
     team = new_team else return false
     previous = old_team else return team.owner == user_id and team.members.is_empty()
-    is_takeover = team == previous.led_by(user_id) and accounts.get(previous.owner)?.disabled == true
+    is_takeover =
+      team == previous.led_by(user_id) and accounts.get(previous.owner)?.disabled == true
     previous.owner == user_id or team == previous.without(user_id) or is_takeover
   })
 }

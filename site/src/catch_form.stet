@@ -28,6 +28,7 @@ pub view CatchForm(
         form.reset()
         @is_reporting = true
       } else {
+        // allow(unchecked-edit): the field only starts from this person's own unsaved words.
         await Server.running.mark_caught(id, run.number, line_id, form)
         await on.close()
       }
@@ -35,7 +36,9 @@ pub view CatchForm(
   >
     if ended_by is some(name) {
       how = if @is_delivered { "completed" } else { "called off" }
-      <p class="alert warning" role="alert">"{name} {how} this run, so your catch wasn't recorded."</p>
+      <p class="alert warning" role="alert">
+        "{name} {how} this run, so your catch wasn't recorded."
+      </p>
     }
     <div class="note">
       <input
@@ -58,7 +61,9 @@ pub view CatchForm(
   if @is_reporting {
     <NewReportDialog
       id={id}
-      run={if @is_delivered { RunChoice { number: run.number, delivery: run.delivery } } else { none }}
+      run={
+        if @is_delivered { RunChoice { number: run.number, delivery: run.delivery } } else { none }
+      }
       late={LateCatch { line_id, note: @note }}
       on.close={if value { on.close() } else { @is_reporting = false }}
     />

@@ -59,7 +59,9 @@ view TeamScreen(id: Text) at "/checklists/{id}/team" in ChecklistLayout {
     </section>
     <InviteLink id={id}/>
   </div>
-  if @is_taking_over { <TakeOverDialog id={id} on.close={@is_taking_over = false}/> }
+  if @is_taking_over {
+    <TakeOverDialog id={id} on.close={@is_taking_over = false}/>
+  }
 }
 
 // `dialog.confirm` would go when the offer does, and whoever came second wouldn't be told why.
