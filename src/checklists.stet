@@ -3,7 +3,7 @@ import calls { Edit }
 import server/backend { Tx, User }
 import ./access
 import ./account { name_of }
-import ./saved/checklist { Checklist, ChecklistName, MaxLines }
+import ./saved/checklist { Checklist, ChecklistName, MaxLines, Wording }
 import ./saved/team { Team }
 import ./state { State }
 
@@ -40,6 +40,15 @@ export query mine(user: User, db: State) -> List<Summary> {
 }
 
 export query summary(user: User, db: State, id: Text) -> Summary { summarize(db, user, id) }
+
+pub data ListedLine { key id: Int, wording: Wording }
+
+// Unlike the review, this reads none of the history.
+export query listed_lines(user: User, db: State, id: Text) -> List<ListedLine> {
+  me = access.member(db, user, id)
+  me.checklist(db).line_ids
+    .map(line_id => ListedLine { id: line_id, wording: me.line(db, line_id).wording })
+}
 
 export mutation create(
   user: User,

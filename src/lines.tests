@@ -1,4 +1,5 @@
 import tasks
+import test_server
 import test_tabs { BrowserTab, css }
 import server/scenarios { wait }
 import ./checklists
@@ -150,5 +151,52 @@ test "a line is added once, whatever the network does" with test_tabs {
     tab.click("Add to the list")
     wait(45s)
     expect shown_lines(tab) == ["Paper"] and not tab.is_visible("Add to the list")
+  })
+}
+
+// slow/longest_history.py has the records fail for real, on 20,000 runs.
+test "the first screen shows the lines and starts runs, even without their records" with test_tabs {
+  play(() => {
+    shop = new_shop()
+    _ = shop.start_run("Posters")
+    is_owner = each(true, false)
+    tab = shop.open(if is_owner { shop.ann } else { shop.bo })
+    expect tab.count(css(".strip")) == 3 and tab.count(css(".alert")) == 0
+
+    tab.set_network(:lost_request(test_server.every_time), only: `"is_wanted":true`)
+    tab.reload()
+    wait(5s)
+    expect shown_lines(tab) == ["Spelling", "Quantity", "Address"]
+    expect tab.texts(css(".alert span, .strip, .legend"))
+      == ["The lines' records couldn't be worked out. You can still run the checklist."]
+    if each(true, false) {
+      tab.click("Continue Posters")
+    } else {
+      tab.type("What's about to go out?", "Menus")
+      tab.click("Start a run")
+    }
+
+    expect tab.is_visible("0 of 3 marked")
+  })
+}
+
+test "a line with no record can be reworded, but not retired" with test_tabs {
+  play(() => {
+    shop = new_shop()
+    tab = shop.open(shop.ann)
+    tab.set_network(:lost_request(test_server.every_time), only: `"is_wanted":true`)
+    tab.reload()
+    wait(5s)
+    tab.click("Actions for Spelling")
+    expect not tab.is_visible("Retire")
+    tab.click("Reword")
+    tab.type("What to check", "Names")
+    tab.click("Save")
+    expect shown_lines(tab) == ["Names", "Quantity", "Address"]
+
+    tab.set_network(:ok)
+    wait(1s)
+    tab.click("Try again")
+    expect tab.count(css(".strip")) == 3 and tab.count(css(".alert")) == 0
   })
 }

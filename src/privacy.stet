@@ -16,6 +16,7 @@ import ./teams
 // `teams.invitation` isn't here, since it's meant for whoever has the link.
 pub type Question =
   | summary
+  | listed_lines
   | roster
   | may_take_over
   | runs_under_way
@@ -25,11 +26,13 @@ pub type Question =
   | line_choices
   | run_choices(search: Text)
   | whole_list
+  | review_if_wanted(is_wanted: Bool)
   | one_line(line_id: Int)
 
 fn ask(user: User, db: State, accounts: Members, id: Text, question: Question) {
   match question {
     :summary => _ = checklists.summary(user, db, id)
+    :listed_lines => _ = checklists.listed_lines(user, db, id)
     :roster => _ = teams.roster(user, db, id)
     :may_take_over => _ = teams.is_offered_takeover(user, db, accounts, id)
     :runs_under_way => _ = runs.under_way(user, db, id)
@@ -39,6 +42,7 @@ fn ask(user: User, db: State, accounts: Members, id: Text, question: Question) {
     :line_choices => _ = mistakes.line_choices(user, db, id)
     :run_choices(search) => _ = mistakes.run_choices(user, db, id, search)
     :whole_list => _ = review.whole_list(user, db, id)
+    :review_if_wanted(is_wanted) => _ = review.if_wanted(user, db, id, is_wanted)
     :one_line(line_id) => _ = review.one_line(user, db, id, line_id)
   }
 }

@@ -53,6 +53,12 @@ export query whole_list(user: User, db: State, id: Text) -> Review {
   }
 }
 
+// A view can't switch a query off, so this is for one that has to be able to stop asking.
+export query if_wanted(user: User, db: State, id: Text, is_wanted: Bool) -> Review? {
+  _ = access.member(db, user, id)
+  if is_wanted { whole_list(user, db, id) } else { none }
+}
+
 fn listed_records(db: State, me: Member, history: history.History) -> List<Record> {
   claim if succeeds { are_listed_records(result, db, me.checklist_id(), history) }
 

@@ -286,6 +286,20 @@ test "the owner is warned before retiring a line that isn't suggested" with test
   })
 }
 
+test "a retirement on the first screen is stopped by a catch that comes as it's confirmed"
+    with test_tabs {
+  play(() => {
+    shop = new_shop()
+    tab = shop.open(shop.ann)
+    tab.click("Actions for Spelling")
+    tab.click("Retire")
+    shop.deliver(caught: [spelling])
+    wait(3s)
+    tab.click("Retire it")
+    expect tab.has_text(css("body"), "has changed since") and shop.line_ids().has(spelling)
+  })
+}
+
 test "retired lines are listed with the latest first" with test_tabs {
   play(() => {
     shop = new_shop()

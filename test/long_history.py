@@ -139,30 +139,36 @@ def check_is_cheap(client, checklist, text, export, **arguments):
     assert taken < 10 * (receiving + reading), (export, text[:20], receiving, reading, taken)
 
 
-with signed_in_to_server() as client:
+def longest_checklist(client):
     checklist = client.call("checklists/create", name="Orders", max_lines=len(LINES))
     for line in LINES:
         client.call("lines/add", id=checklist, wording={"text": f"{line:x>120}", "hint": "h" * 240})
-    crew = [new_teammate(client, checklist, f"packer{n}") for n in range(RUNS // RUNS_PER_PERSON + 1)]
-    with ThreadPoolExecutor(8) as pool:
-        list(pool.map(lambda count: deliver(crew[count % len(crew)], checklist, count), range(1, RUNS + 1)))
+    return checklist
 
-with signed_in_to_server() as client:
-    review = timed(client, "review/whole_list", id=checklist)
-    assert (review["completed_runs"], review["mistakes"]) == (RUNS, RUNS // 10)
-    assert [line["catches"] for line in review["listed"]] == [RUNS // n for n in LINES[:-1]] + [0]
-    assert review["listed"][-1]["quiet_runs"] == RUNS
 
-    story = timed(client, "review/one_line", id=checklist, line_id=2)
-    assert (len(story["catches"]), len(story["mistakes"])) == (20, 20)
-    assert timed(client, "run_log/list", id=checklist, query={})["total"] == RUNS
-    assert len(timed(client, "mistakes/run_choices", id=checklist, search="order")) == 20
-    assert len(timed(client, "runs/sheet", id=checklist, number=1)["checks"]) == len(LINES)
+if __name__ == "__main__":
+    with signed_in_to_server() as client:
+        checklist = longest_checklist(client)
+        crew = [new_teammate(client, checklist, f"packer{n}") for n in range(RUNS // RUNS_PER_PERSON + 1)]
+        with ThreadPoolExecutor(8) as pool:
+            list(pool.map(lambda count: deliver(crew[count % len(crew)], checklist, count), range(1, RUNS + 1)))
 
-    for text in LONG_TEXTS:
-        check_is_cheap(client, checklist, text, "mistakes/run_choices", search=text)
-        assert client.call("mistakes/run_choices", id=checklist, search=text) == []
-        for part in ["search", "filter", "sort"]:
-            check_is_cheap(client, checklist, text, "run_log/list", query={part: text})
-            status, _ = client.send("run_log/list", id=checklist, query={part: text})
-            assert status == (200 if len(text.encode()) <= 2_000 else 400), (part, text[:20], status)
+    with signed_in_to_server() as client:
+        review = timed(client, "review/whole_list", id=checklist)
+        assert (review["completed_runs"], review["mistakes"]) == (RUNS, RUNS // 10)
+        assert [line["catches"] for line in review["listed"]] == [RUNS // n for n in LINES[:-1]] + [0]
+        assert review["listed"][-1]["quiet_runs"] == RUNS
+
+        story = timed(client, "review/one_line", id=checklist, line_id=2)
+        assert (len(story["catches"]), len(story["mistakes"])) == (20, 20)
+        assert timed(client, "run_log/list", id=checklist, query={})["total"] == RUNS
+        assert len(timed(client, "mistakes/run_choices", id=checklist, search="order")) == 20
+        assert len(timed(client, "runs/sheet", id=checklist, number=1)["checks"]) == len(LINES)
+
+        for text in LONG_TEXTS:
+            check_is_cheap(client, checklist, text, "mistakes/run_choices", search=text)
+            assert client.call("mistakes/run_choices", id=checklist, search=text) == []
+            for part in ["search", "filter", "sort"]:
+                check_is_cheap(client, checklist, text, "run_log/list", query={part: text})
+                status, _ = client.send("run_log/list", id=checklist, query={part: text})
+                assert status == (200 if len(text.encode()) <= 2_000 else 400), (part, text[:20], status)

@@ -14,9 +14,21 @@ import ./run_parts { OpenRunTile, StartRunForm }
 
 view ChecklistScreen(id: Text) at "/checklists/{id}" in ChecklistLayout {
   live checklist = await Server.checklists.summary(id)
-  live found = await Server.review.whole_list(id)
+  live listed = await Server.checklists.listed_lines(id)
   live under_way = await Server.runs.under_way(id)
   var is_renaming = false
+  var has_review_failed = false
+
+  // This isn't awaited, since it fails if the history is too long, and runs must still start.
+  live reply = Server.review.if_wanted(id, not @has_review_failed)
+  live found = @reply else none
+
+  // A query that had failed would be run again at each save, and would hold up the screen's forms.
+  task give_up_on_review {
+    run while @reply.failure is not none
+
+    @has_review_failed = true
+  }
 
   <title>{@checklist.name}</title>
   <header>
@@ -24,7 +36,7 @@ view ChecklistScreen(id: Text) at "/checklists/{id}" in ChecklistLayout {
       <h1>{@checklist.name}</h1>
       <p>"Owned by {@checklist.owner_name}. Run it before every delivery."</p>
     </hgroup>
-    <FindingsLink id={id} found={@found}/>
+    if @found is some(found) { <FindingsLink id={id} found={found}/> }
     <ReportButton id={id} class="ghost wide-only"/>
     if @checklist.is_owner {
       <button class="ghost" on.click={@is_renaming = true}>
@@ -32,7 +44,7 @@ view ChecklistScreen(id: Text) at "/checklists/{id}" in ChecklistLayout {
       </button>
     }
   </header>
-  if not @found.listed.is_empty() { <StartRunForm id={id}/> }
+  if not @listed.is_empty() { <StartRunForm id={id}/> }
   if not @under_way.is_empty() {
     <section>
       <h2>"Under way"</h2>
@@ -41,7 +53,15 @@ view ChecklistScreen(id: Text) at "/checklists/{id}" in ChecklistLayout {
       </div>
     </section>
   }
-  <section><LineList checklist={@checklist} listed={@found.listed}/></section>
+  <section>
+    <LineList
+      checklist={@checklist}
+      listed={@listed}
+      records={@found?.listed else []}
+      has_failed={@has_review_failed}
+      on.retry={@has_review_failed = false}
+    />
+  </section>
   if @is_renaming {
     <RenameDialog checklist={@checklist} on.close={@is_renaming = false}/>
   }

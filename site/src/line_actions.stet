@@ -5,6 +5,7 @@ import widgets/dialog
 import widgets/menus
 import widgets/toasts
 import ../../share/limits { quiet_runs_needed }
+import ../../src/checklists { ListedLine }
 import ../../src/lines
 import ../../src/record { Record }
 import ./line_dialogs { RewordDialog }
@@ -69,6 +70,24 @@ pub view LineActions(id: Text, record: Record, is_menu: Bool = false) {
       id={id}
       line_id={record.id}
       wording={record.wording}
+      on.close={@is_rewording = false}
+    />
+  }
+}
+
+// For a line whose record isn't known. The owner has to see that to retire it.
+pub view RewordMenu(id: Text, line: ListedLine) {
+  var is_rewording = false
+
+  <menus.Menu class="ghost icon" aria-label="Actions for {line.wording.text}">
+    view label() { <Icon name={icons.ellipsis}/> }
+    <menus.MenuItem on.click={@is_rewording = true}>"Reword"</menus.MenuItem>
+  </menus.Menu>
+  if @is_rewording {
+    <RewordDialog
+      id={id}
+      line_id={line.id}
+      wording={line.wording}
       on.close={@is_rewording = false}
     />
   }

@@ -2,16 +2,23 @@
 import icons { Icon }
 import extra/sortable { Sortable }
 import ../../share/order
-import ../../src/checklists { Summary }
+import ../../src/checklists { ListedLine, Summary }
 import ../../src/lines
 import ../../src/record { Record }
 import ./capacity { Capacity }
-import ./line_actions { LineActions }
+import ./line_actions { LineActions, RewordMenu }
 import ./line_dialogs { AddLineDialog }
 import ./parts { EmptyState }
-import ./record_parts { LineLink, Legend, Strip, VerdictBadge }
+import ./record_parts { Legend, Strip, VerdictBadge }
 
-pub view LineList(checklist: Summary, listed: List<Record>) {
+// `records` is empty until they've come, and `has_failed` says that they won't.
+pub view LineList(
+  checklist: Summary,
+  listed: List<ListedLine>,
+  records: List<Record>,
+  has_failed: Bool,
+  on.retry,
+) {
   var is_adding = false
   live is_full = listed.size >= checklist.max_lines
 
@@ -19,6 +26,16 @@ pub view LineList(checklist: Summary, listed: List<Record>) {
     <h2>"Lines"</h2>
     <Capacity taken={listed.size} maximum={checklist.max_lines}/>
   </header>
+  if has_failed {
+    <div class="alert warning">
+      <div class="row">
+        <span class="words" role="status">
+          "The lines' records couldn't be worked out. You can still run the checklist."
+        </span>
+        <button on.click={on.retry()}>"Try again"</button>
+      </div>
+    </div>
+  }
   if listed.is_empty() {
     <EmptyState title="Nothing to check yet">
       if checklist.is_owner {
@@ -28,11 +45,11 @@ pub view LineList(checklist: Summary, listed: List<Record>) {
       }
     </EmptyState>
   } else if checklist.is_owner {
-    <SortableLines id={checklist.id} listed={listed}/>
+    <SortableLines id={checklist.id} listed={listed} records={records}/>
   } else {
     <ul class="list lines">
       for line in listed {
-        <li><LineRow id={checklist.id} line={line} is_owner={false}/></li>
+        <li><LineRow id={checklist.id} line={line} records={records} is_owner={false}/></li>
       }
     </ul>
   }
@@ -45,7 +62,7 @@ pub view LineList(checklist: Summary, listed: List<Record>) {
         <small class="muted">"The list is full. Retire a line to make room."</small>
       }
     }
-    if not listed.is_empty() { <div class="end"><Legend/></div> }
+    if not records.is_empty() { <div class="end"><Legend/></div> }
   </div>
   if @is_adding {
     <AddLineDialog
@@ -55,7 +72,7 @@ pub view LineList(checklist: Summary, listed: List<Record>) {
   }
 }
 
-view SortableLines(id: Text, listed: List<Record>) {
+view SortableLines(id: Text, listed: List<ListedLine>, records: List<Record>) {
   // A line stays where it was dropped while its move is being saved.
   live shown = {
     var ids = listed.map(line => line.id)
@@ -74,20 +91,32 @@ view SortableLines(id: Text, listed: List<Record>) {
     name={line => line.wording.text}
     on.move={Server.lines.move(id, value.id, value.before)}
   >
-    view row(line) { <LineRow id={id} line={line} is_owner={true}/> }
+    view row(line) {
+      <LineRow id={id} line={line} records={records} is_owner={true}/>
+    }
   </Sortable>
 }
 
-view LineRow(id: Text, line: Record, is_owner: Bool) {
+view LineRow(id: Text, line: ListedLine, records: List<Record>, is_owner: Bool) {
+  live record = copy records.first_where(other => other.id == line.id)
+
   <div class="line">
     <div class="about">
       <div class="words">
-        <LineLink id={id} record={line}/>
+        <a class="line-text" href="/checklists/{id}/review/{line.id}">{line.wording.text}</a>
         if not line.wording.hint.is_blank() { <small class="muted">{line.wording.hint}</small> }
       </div>
-      if line.verdict is :ticked_but_missed | :could_retire { <VerdictBadge record={line}/> }
-      <Strip id={id} record={line}/>
+      if @record is some(record) {
+        if record.verdict is :ticked_but_missed | :could_retire { <VerdictBadge record={record}/> }
+        <Strip id={id} record={record}/>
+      }
     </div>
-    if is_owner { <LineActions id={id} record={line} is_menu={true}/> }
+    if is_owner {
+      if @record is some(record) {
+        <LineActions id={id} record={record} is_menu={true}/>
+      } else {
+        <RewordMenu id={id} line={line}/>
+      }
+    }
   </div>
 }
