@@ -192,9 +192,14 @@ fn Member.runs_at(self, db: State, keys: [(Text, Int)]) -> List<Run> {
 
 pub fn Member.ended_run_count(self, db: State) -> Int { db.ended_run_count(@checklist_id()) }
 
+// These are in the order that they were completed.
+pub fn Member.completed_run_numbers(self, db: State) -> List<Int> {
+  db.runs.all_by(it => it.completed).under(@checklist_id()).map(row => row.key().1)
+}
+
 // A mistake is recent if at least this many runs had ended when it was linked. That agrees with
 // `History.is_recent`, without reading the history.
-pub fn Member.recent_from(self, db: State) -> Int {
+fn Member.recent_from(self, db: State) -> Int {
   completed = db.runs.all_by(it => it.completed).under(@checklist_id())
   latest = completed.reversed().limit(quiet_runs_needed).map(row => row.walk_key().1)
   if latest.size < quiet_runs_needed { 0 } else { latest[quiet_runs_needed - 1] }
@@ -223,6 +228,17 @@ pub fn Member.mistakes(self, db: State) -> List<Mistake> {
     if mistake.id != key.1 { panic("a row matches its key") }
     mistake
   })
+}
+
+pub fn Member.mistakes_in_run(self, db: State, number: Int) -> List<Mistake> {
+  @open_all(db.mistakes.all_with_key(it => it.run, (@checklist_id(), number)).values())
+}
+
+// Of the recent mistakes that are linked to a line, gives the last to be reported.
+pub fn Member.last_recent_mistake(self, db: State, line_id: Int) -> Mistake? {
+  linked = db.mistakes.all_by(it => it.line).under((@checklist_id(), line_id))
+  recent = linked.from((@checklist_id(), line_id, @recent_from(db))).keys()
+  @open(db.mistakes.get(try recent.max()))
 }
 
 pub fn Member.may_change(self, mistake: Mistake) -> Bool {

@@ -111,10 +111,11 @@ export query run_choices(user: User, db: State, id: Text, search: Text) -> List<
   // A search can be very long, and `text_search.contains` would fold it again for each run.
   wanted = text_search.fold(search)
   var found = List<RunChoice>()
-  for run in reverse me.ended_runs(db) {
+  for number in reverse me.completed_run_numbers(db) {
     if found.size == page_size { break }
+    run = me.run(db, number)
     label = text_search.fold(run_label(run.delivery, run.number))
-    if run.is_completed() and label.contains(wanted) {
+    if label.contains(wanted) {
       found.push(RunChoice { number: run.number, delivery: run.delivery })
     }
   }

@@ -78,9 +78,7 @@ pub data RunSheet {
 export query sheet(user: User, db: State, id: Text, number: Int) -> RunSheet {
   me = access.member(db, user, id)
   run = me.run(db, number)
-  (reported, recent_from) = (me.mistakes(db), me.recent_from(db))
-  recent = reported.filter(mistake => mistake.runs_before >= recent_from)
-  own = reported.filter(mistake => mistake.run_number == number)
+  own = me.mistakes_in_run(db, number)
   RunSheet {
     summary: summarize(db, run),
     checks: run.lines.map(line => Check {
@@ -89,7 +87,7 @@ export query sheet(user: User, db: State, id: Text, number: Int) -> RunSheet {
       mark: run.marks.get(line.id).map(mark => ShownMark(db, line.id, mark)),
       may_undo: run.marks.get(line.id) is some(mark) and me.may_undo(mark),
       has_mistake: own.any(mistake => mistake.link == :line(line.id)),
-      reminder: recent.last_where(mistake => mistake.link == :line(line.id))?.description,
+      reminder: me.last_recent_mistake(db, line.id)?.description,
     }),
     ended: run.ending.map(ending => Signature(db, ending.stamp)),
     has_list_changed: has_list_changed(db, me, run),

@@ -4,6 +4,7 @@ import ./helpers { Shop, new_shop, quantity, spelling }
 import ./main { play }
 import ./mistakes { Report }
 import ./running
+import ./checklists
 
 with scenarios
 
@@ -195,6 +196,22 @@ test "runs that are called off don't use up a reminder" with test_tabs {
     tab.visit("/checklists/{shop.id}/runs/{shop.start_run("Cards")}")
     expect tab.is_visible("Under way") and tab.count(css(".reminder")) == 0
     expect shop.record(quantity).verdict == :could_retire
+  })
+}
+
+test "a reminder goes by its own checklist's runs and mistakes" {
+  play(() => {
+    first = new_shop()
+    second = Shop { ..first, id: first.ann.send(Server.checklists.create("Signs", 5)) }
+    second.let_in(second.bo)
+    _ = second.add_line("Size")
+    (reporting, busy) = each((first, second), (second, first))
+    reporting.deliver()
+    reporting.report(:line(1), run: 1, description: "Smudged")
+    busy.deliver()
+    expect busy.sheet(1).checks[0].reminder is none and busy.sheet(1).mistakes.is_empty()
+    busy.deliver(times: 11)
+    expect reporting.sheet(reporting.start_run("Menus")).checks[0].reminder == "Smudged"
   })
 }
 

@@ -33,7 +33,8 @@ pub type State {
   // These are by checklist id, and then the row's own id or number.
   pub lines: store.Table<(Text, Int), Private<Line>> = store.Table(),
   pub runs: store.Table<(Text, Int), Private<Run>, store.InMemory, RunIndexes> = store.Table(),
-  pub mistakes: store.Table<(Text, Text), Private<Mistake>> = store.Table(),
+  pub mistakes: store.Table<(Text, Text), Private<Mistake>, store.InMemory, MistakeIndexes> =
+    store.Table(),
 }
 
 pub State is store.Tables
@@ -63,6 +64,18 @@ pub RunIndexes is store.Indexes<(Text, Int), Private<Run>> {
       }
       none => @open.add(key.0)
     }
+  }
+}
+
+// Both are by checklist id. `run` is then by the run's number, and `line` by the line's id and how
+// many runs had ended when the mistake was linked.
+pub data MistakeIndexes { run: store.Index<(Text, Int)>, line: store.Index<(Text, Int, Int)> }
+
+pub MistakeIndexes is store.Indexes<(Text, Text), Private<Mistake>> {
+  fn add_keys(edit self, key: (Text, Text), row: Private<Mistake>) {
+    mistake = row.read_for_index(@run)
+    if mistake.run_number is some(number) { @run.add((key.0, number)) }
+    if mistake.link is :line(line_id) { @line.add((key.0, line_id, mistake.runs_before)) }
   }
 }
 
