@@ -129,5 +129,7 @@ export mutation take_over(user: User, edit db: State, edit tx: Tx, id: Text) {
     )
   }
 
+  // Their own account may have been disabled while this request waited for its turn.
+  if tx.members.get(me.id)?.disabled != false { fail calls.refusal(:signed_out) }
   db.teams.put(id, me.team.led_by(me.id))
 }
