@@ -76,6 +76,7 @@ pub fn Record.new(history: History, line: Line, is_listed: Bool) -> Record {
       == got_past_any(mistake, every_run(history), line.id)
   }
 
+  proof late_catch_counts(history, line)
   latest = results[max(0, results.size - quiet_runs_needed)..]
   recent = linked.filter(mistake => history.is_recent(mistake))
   verdict: Verdict = if is_listed {
@@ -103,6 +104,12 @@ pub fn Record.new(history: History, line: Line, is_listed: Bool) -> Record {
     quiet_runs: history.quiet_runs(line),
     latest,
     verdict,
+  }
+}
+
+proof fn late_catch_counts(history: History, line: Line) {
+  claim if history.was_caught_lately(line.id, line.since) {
+    every_run(history).count(run => was_caught(run, line.id)) > 0
   }
 }
 
