@@ -41,7 +41,7 @@ pub view NewReportDialog(id: Text, run: RunChoice?, late: LateCatch? = none, on.
       on.submit={
         await Server.reporting.add(id, form)
         toasts.show("Thank you. The mistake has been recorded.", kind: :success)
-        on.close(true)
+        await on.close(true)
       }
     >
       <h2>"A mistake slipped through"</h2>
