@@ -60,7 +60,8 @@ The rules:
 - Someone who has begun to describe a catch has to record or cancel it before they end the run.
 - If a teammate ends it, they're told who did, and can report each catch that they had begun as a
   mistake, or discard it. The report starts with their words and that line, and with the delivery if
-  the run was completed. Nothing is saved until it's sent, and canceling it keeps the offer.
+  the run was completed. Nothing is saved until it's sent, and canceling it keeps the offer. The offer
+  lasts until they leave or reload that screen.
 - A catch counts in any run, from the moment it's recorded. A tick only counts in a completed run.
 - A mistake starts its line's count of ten quiet runs again from when it's linked, even if it names
   an older delivery or none.
@@ -76,4 +77,7 @@ The rules:
   bringing one back, starts its count of ten quiet runs again.
 - An open run shows each line's most recently reported mistake, among those that the review calls
   recent. Runs that are called off don't use that up.
+- However long the history, the first screen shows the lines' words, starts runs and opens those
+  under way. If the lines' records can't be worked out, it says so, and offers to try again. The
+  owner can then add, move and reword lines, but not retire one.
 - The table of runs refuses a search of over 2,000 bytes, counting its filter and sort order.
