@@ -11,8 +11,8 @@ Who may see and do what:
 - A **member** sees all of their team's checklist. They start, mark, complete and call off runs,
   report mistakes, correct or withdraw their own reports, and can leave. While the owner's account
   is disabled, they can take the checklist over.
-- The **owner** is a member who also changes the lines, lets people in and removes them, corrects
-  anyone's catch or report, and can hand the checklist to another member.
+- The **owner** is a member who also changes the lines, makes them essential, lets people in and
+  removes them, corrects anyone's catch or report, and can hand the checklist to another member.
 - **Staff and admins** look after accounts. That gives them no way into a checklist.
 
 The rules:
@@ -26,13 +26,16 @@ The rules:
    the owner does meanwhile. No other line is marked in it.
 5. A run is only completed once every line is marked. A run that has ended never changes.
 6. No line or run is ever deleted.
-7. Nobody starts or ends a run, marks a line, or reports a mistake, in someone else's name.
+7. Nobody starts or ends a run, marks a line, reports a mistake, or makes a line essential, in
+   someone else's name.
 8. Only the person who recorded a catch or reported a mistake, or the owner, can change it.
 9. Every mistake is linked to one of its checklist's lines, or to a gap. If it names a run, that's a
    completed run of the same checklist.
 10. A line is suggested for retirement only if it has been in ten completed runs, and the last ten
     have no catches and no linked mistakes. Nothing is retired unless the owner says so.
-11. A listed line that has had ten quiet runs is suggested, unless an open run has a catch on it.
+11. A listed line is suggested exactly when it isn't essential, its quiet runs have reached its wait,
+    and no open run has a catch on it. Its wait is ten for each catch that it has ever made, but at
+    least 10 and at most 50. It's 100 if it has any serious catch or serious linked mistake.
 12. A listed line is "ticked, but missed" just when a recent mistake is linked to it, and names a
     run in which it was marked fine.
 13. Runs count in the order that they ended. One that ends takes the next place, and a mistake
@@ -42,6 +45,8 @@ The rules:
 15. A retired line is "needed again" exactly when a recent catch or mistake has come since it was
     last retired. A catch is recent while its run is open, and then until ten more runs have been
     completed, however that run ended.
+16. An essential line is always on the list, and only the owner makes a line essential or lifts that.
+17. A swap happens whole or not at all.
 
 ## Other rules
 - A team's link lasts for good. Whoever has it can keep asking to join, even once removed.
@@ -59,25 +64,50 @@ The rules:
 - A catch replaces a tick, but a tick never replaces a catch. Anyone on the team can undo a tick.
 - Someone who has begun to describe a catch has to record or cancel it before they end the run.
 - If a teammate ends it, they're told who did, and can report each catch that they had begun as a
-  mistake, or discard it. The report starts with their words and that line, and with the delivery if
-  the run was completed. Nothing is saved until it's sent, and canceling it keeps the offer. The offer
-  lasts until they leave or reload that screen.
+  mistake, or discard it. The report starts with their words, their "Serious" box and that line, and
+  with the delivery if the run was completed. Nothing is saved until it's sent, and canceling it keeps
+  the offer. The offer lasts until they leave or reload that screen.
+- A catch or a report can be marked "Serious", meaning that it could cause harm or lose a client. The
+  box is off at first. A serious one is labeled wherever it's shown, including in a run's reminder
+  and among a line's last ten runs. The totals for a run or a whole checklist don't tell them apart.
+- Correcting a report can change whether it's serious, and that alone isn't a new link. To change
+  that for a catch, undo it and record it again while its run is open.
 - A catch counts in any run, from the moment it's recorded. A tick only counts in a completed run.
-- A mistake starts its line's count of ten quiet runs again from when it's linked, even if it names
-  an older delivery or none.
+- A mistake starts its line's count of quiet runs again from when it's linked, even if it names an
+  older delivery or none.
+- A line's wait follows its record at once, as when a catch is undone, or a report is corrected,
+  relinked or withdrawn.
 - Adding a line for a gap links that mistake to the new line.
 - Lines rank by all the catches that they've ever made. Ties share a rank, and the line with fewer
-  runs is shown first.
+  runs is shown first. The ranking shows serious catches, but doesn't go by them.
+- Suggestions come weakest first. Lines with nothing serious come before the rest, and then they go
+  by fewer catches, fewer linked mistakes, more quiet runs, and the list's order.
+- Each suggestion, choice for a swap and confirmation of a retirement shows the line's runs, catches
+  and linked mistakes, how many were serious, and the delivery of its latest catch. That's the last
+  catch to be recorded, by the server's clock, whenever its run ended.
 - A miss or a gap asks for attention until ten more runs have been completed. So does a mistake
   that's linked to a line after that was retired, however long ago it was reported. Each stays in
   the counts and the lists for good.
 - "Needed again" says whether its reason is a catch, a mistake or both. Undoing a catch removes that
   reason. Whether either came since the retirement goes by the server's clock, and a tie counts.
-- The owner can retire any line, and is warned if it isn't suggested. Keeping a suggested line, or
-  bringing one back, starts its count of ten quiet runs again.
+- The owner can retire any line that isn't essential, and is warned if it isn't suggested. They're
+  refused if its record has changed since the confirmation opened. Keeping a suggested line, or
+  bringing one back, starts its count of quiet runs again.
+- Making a listed line essential takes a reason of up to 200 characters that isn't blank. The line's
+  own screen shows the team the reason, who gave it and when, and the owner lifts it there. To change
+  the reason, they lift it and give another. Neither step restarts its quiet runs.
+- An essential line is labeled "Essential", unless it's "Ticked, but missed". It's still run, ranked
+  and counted toward the maximum, and stays essential when it's reworded, or under a new owner.
+- If the list is full, adding a line, adding one for a gap or bringing one back asks which line to
+  retire for it. The choices are the suggestions, in their order, and then the other lines that aren't
+  essential, in the list's order and with a warning. None is chosen in advance.
+- A swap is refused if either half would be, or if the chosen line's record has changed since it was
+  chosen. The owner is told why and keeps what they typed, but has to choose again if the record has
+  changed. If room appears while the form is open, it stops asking. A swap that's already on its way
+  still does both halves.
 - An open run shows each line's most recently reported mistake, among those that the review calls
   recent. Runs that are called off don't use that up.
 - However long the history, the first screen shows the lines' words, starts runs and opens those
   under way. If the lines' records can't be worked out, it says so, and offers to try again. The
-  owner can then add, move and reword lines, but not retire one.
+  owner can then add, move and reword lines, but not retire or swap one.
 - The table of runs refuses a search of over 2,000 bytes, counting its filter and sort order.
