@@ -93,7 +93,7 @@ fn compare_with_diary(steps: [Step]) {
       expect shop.line_ids() == diary.listed
       for line in 1..=3 { expect shown_figures(shop, line) == diary.figures(line) }
       for check in diary.open.flat_map(run => shop.sheet(run.number).checks) {
-        expect check.reminder == diary.reminder(check.line_id)
+        expect check.reminder?.description == diary.reminder(check.line_id)
       }
     }
   })

@@ -102,11 +102,12 @@ pub fn Shop.deliver(self, times: Int = 1, caught: List<Int> = []) {
 
 // ## Mistakes, which Bo reports
 
-pub fn Shop.report(self, link: Link, run: Int? = none, description: Str = "A client complained") {
+pub fn Shop.report(self, link: Link, run: Int? = none, description: Str = "A client complained", is_serious: Bool = false) {
   @bo.send(Server.reporting.add(@id, Report {
     description,
     link,
     run: run.map(number => "{number}"),
+    is_serious,
   }))
 }
 

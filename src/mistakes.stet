@@ -9,13 +9,19 @@ import ./saved/run { Run }
 import ./state { State }
 
 // What a person fills in. `run` is a run's number, as the field for choosing one gives it.
-pub data Report { description: Description, link: Link, run: Text? = none }
+pub data Report {
+  description: Description,
+  link: Link,
+  run: Text? = none,
+  is_serious: Bool = false,
+}
 
 pub fn Report.new(mistake: Mistake) -> Report {
   Report {
     description: mistake.description,
     link: mistake.link,
     run: mistake.run_number.map(number => "{number}"),
+    is_serious: mistake.is_serious,
   }
 }
 

@@ -79,6 +79,41 @@ test "a new line isn't linked to a gap that was rewritten while the line was on 
   })
 }
 
+test "a serious mistake is labeled wherever it's shown, until it's corrected" {
+  play(() => {
+    shop = new_shop()
+    shop.deliver()
+    shop.report(:line(quantity), run: 1, description: "Ten over")
+    tab = shop.open(shop.bo, "/runs/1")
+    tab.click("Report a mistake")
+    expect not tab.is_checked("Serious")
+    tab.type("What went wrong?", "Wrong dose")
+    for choice in ["Serious", "Yes, a line covers this"] { tab.click(choice) }
+    tab.type("Which line?", "Spelling")
+    tab.click("Report it")
+    expect tab.texts(css(".linked"))
+      == ["Ticked as fine Quantity", "Serious Ticked as fine Spelling"]
+    expect tab.texts(css(".missed small.danger"))
+      == ["A serious mistake got past this line.", "A mistake got past this line."]
+
+    tab.visit("/checklists/{shop.id}/runs/{shop.start_run("Menus")}")
+    expect tab.texts(css(".reminder"))
+      == ["Serious Slipped through recently: Wrong dose", "Slipped through recently: Ten over"]
+    tab.click("Checklist")
+    expect tab.count(css(".strip .missed")) == 2 and tab.count(css(".strip .ringed")) == 1
+    expect tab.is_visible("Flyers: Ticked, but a mistake got past (serious)")
+    for screen in ["review/{spelling}", "mistakes"] {
+      tab.visit("/checklists/{shop.id}/{screen}")
+      expect tab.texts(css(".mistake:has(.serious) .description")) == ["Wrong dose"]
+    }
+
+    for button in ["Actions for Wrong dose", "Correct"] { tab.click(button) }
+    expect tab.is_checked("Serious")
+    for button in ["Serious", "Save"] { tab.click(button) }
+    expect tab.count(css(".serious")) == 0
+  })
+}
+
 type Decision = correct | withdraw | add_a_line
 
 test "nothing that's decided about a report overrides a correction that hadn't been seen" {
@@ -111,6 +146,7 @@ test "nothing that's decided about a report overrides a correction that hadn't b
       Report { ..gap.report, description: "Wrong courier" },
       Report { ..gap.report, link: :line(address) },
       Report { ..gap.report, run: "1" },
+      Report { ..gap.report, is_serious: true },
     )
     _ = shop.bo.send(Server.reporting.correct(shop.id, gap.id, Edit.of(gap.report, corrected)))
     wait(10s)

@@ -9,7 +9,8 @@ import ./saved/run { Run }
 // it.
 pub type Outcome = fine | caught | missed
 
-pub data Result { key run_number: Int, delivery: Text, outcome: Outcome }
+// `is_serious` is about the catch, or the mistakes that got past.
+pub data Result { key run_number: Int, delivery: Text, outcome: Outcome, is_serious: Bool }
 
 pub type Verdict =
   | ticked_but_missed  // A recent mistake got past it.
@@ -169,11 +170,13 @@ fn results_of(runs: [Run], line_id: Int, mistakes: [Mistake]) -> List<Result> {
   }
 
   got_past = runs_named_by(mistakes, line_id)
+  serious = runs_named_by(mistakes.filter(mistake => mistake.is_serious), line_id)
   prove every run in runs {
-    (result_in(run, line_id, got_past)?.outcome == :missed) == was_missed(run, line_id, mistakes)
+    (result_in(run, line_id, got_past, serious)?.outcome == :missed)
+      == was_missed(run, line_id, mistakes)
   }
 
-  runs.filter_map(run => result_in(run, line_id, got_past))
+  runs.filter_map(run => result_in(run, line_id, got_past, serious))
 }
 
 fn runs_named_by(mistakes: [Mistake], line_id: Int) -> Set<Int> {
@@ -193,7 +196,9 @@ fn has_miss_for(results: [Result], mistake: Mistake) -> Bool {
   results.any(it => it.outcome is :missed and mistake.run_number == it.run_number)
 }
 
-fn result_in(run: Run, line_id: Int, got_past: Set<Int>) -> Result? {
+// The sets have the numbers of the runs in which a mistake got past the line, and a serious one
+// did.
+fn result_in(run: Run, line_id: Int, got_past: Set<Int>, serious: Set<Int>) -> Result? {
   is_catch = run.has_catch(line_id)
   if not is_catch and not (run.is_completed() and run.has_line(line_id)) { return none }
   outcome: Outcome = if is_catch {
@@ -204,7 +209,8 @@ fn result_in(run: Run, line_id: Int, got_past: Set<Int>) -> Result? {
     :fine
   }
 
-  Result { run_number: run.number, delivery: run.delivery, outcome }
+  is_serious = if is_catch { run.has_serious_catch(line_id) } else { serious.has(run.number) }
+  Result { run_number: run.number, delivery: run.delivery, outcome, is_serious }
 }
 
 // Of two lines with as many catches, the one that took fewer runs to make them comes first.

@@ -123,7 +123,13 @@ spec fn are_listed_records(
     and every i in 0..records.size { is_record_of(records[i], db, id, line_ids[i], history) }
 }
 
-pub data Catch { key run_number: Int, delivery: Text, note: Text, signature: Signature }
+pub data Catch {
+  key run_number: Int,
+  delivery: Text,
+  note: Text,
+  is_serious: Bool,
+  signature: Signature,
+}
 
 // Both lists have just the latest, newest first.
 pub data LineStory { record: Record, catches: List<Catch>, mistakes: List<ShownMistake> }
@@ -151,6 +157,7 @@ fn catches_in(db: State, among: [Run], line_id: Int) -> List<Catch> {
       run_number: run.number,
       delivery: run.delivery,
       note: mark.note,
+      is_serious: mark.is_serious,
       signature: Signature(db, mark.stamp),
     })
   })

@@ -76,10 +76,11 @@ export mutation mark_caught(
   number: Int,
   line_id: Int,
   note: CatchNote,
+  is_serious: Bool = false,
 ) {
   me = access.member(db, user, id)
   var run = me.run(db, number)
-  run.mark(line_id, Mark { is_catch: true, note, stamp: stamp(tx) })
+  run.mark(line_id, Mark { is_catch: true, note, stamp: stamp(tx), is_serious })
   me.save_run(edit db, number, run)
 }
 

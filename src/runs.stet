@@ -14,12 +14,19 @@ pub fn Signature.new(db: State, stamp: Stamp) -> Signature {
   Signature { name: name_of(db, stamp.by), at: stamp.at }
 }
 
-pub data ShownMark { line_id: Int, is_catch: Bool, note: Text, signature: Signature }
+pub data ShownMark {
+  line_id: Int,
+  is_catch: Bool,
+  is_serious: Bool,
+  note: Text,
+  signature: Signature,
+}
 
 pub fn ShownMark.new(db: State, line_id: Int, mark: Mark) -> ShownMark {
   ShownMark {
     line_id,
     is_catch: mark.is_catch,
+    is_serious: mark.is_serious,
     note: mark.note,
     signature: Signature(db, mark.stamp),
   }
@@ -58,13 +65,16 @@ export query under_way(user: User, db: State, id: Text) -> List<RunSummary> {
   access.member(db, user, id).open_runs(db).map(run => summarize(db, run))
 }
 
+pub data Reminder { description: Text, is_serious: Bool }
+
 pub data Check {
   key line_id: Int,
   wording: Wording,
   mark: ShownMark?,
   may_undo: Bool,
   has_mistake: Bool,  // in this delivery
-  reminder: Text?,    // the latest mistake to get past this line, if that was recent
+  has_serious_mistake: Bool,
+  reminder: Reminder?,  // the latest mistake to get past this line, if that was recent
 }
 
 pub data RunSheet {
@@ -87,7 +97,13 @@ export query sheet(user: User, db: State, id: Text, number: Int) -> RunSheet {
       mark: run.marks.get(line.id).map(mark => ShownMark(db, line.id, mark)),
       may_undo: run.marks.get(line.id) is some(mark) and me.may_undo(mark),
       has_mistake: own.any(mistake => mistake.link == :line(line.id)),
-      reminder: me.last_recent_mistake(db, line.id)?.description,
+      has_serious_mistake: own.any(
+        mistake => mistake.link == :line(line.id) and mistake.is_serious
+      ),
+      reminder: me.last_recent_mistake(db, line.id).map(mistake => Reminder {
+        description: mistake.description,
+        is_serious: mistake.is_serious,
+      }),
     }),
     ended: run.ending.map(ending => Signature(db, ending.stamp)),
     has_list_changed: has_list_changed(db, me, run),

@@ -29,6 +29,26 @@ test "a member starts a run, marks each line, and completes it" with test_tabs {
   })
 }
 
+test "a serious catch is labeled wherever it's shown, and the box starts off" with test_tabs {
+  play(() => {
+    shop = new_shop()
+    tab = shop.open(shop.bo, "/runs/{shop.start_run("Menus")}")
+    for button in ["Spelling: caught a problem", "Serious", "Cancel"] { tab.click(button) }
+    for button in ["Spelling: caught a problem", "Record catch"] { tab.click(button) }
+    for button in ["Quantity: caught a problem", "Serious", "Record catch"] { tab.click(button) }
+    expect tab.count(css(".caught")) == 2
+    expect tab.texts(css(".check:has(.serious) .line-text")) == ["Quantity"]
+
+    tab.click("Checklist")
+    expect tab.count(css(".strip .ringed")) == 1
+      and tab.is_visible("Menus: Caught a problem (serious)")
+    for (line_id, labels) in [(spelling, 0), (quantity, 1)] {
+      tab.visit("/checklists/{shop.id}/review/{line_id}")
+      expect tab.count(css(".list .serious")) == labels
+    }
+  })
+}
+
 test "two people share a run, which keeps a line that's retired meanwhile" with test_tabs {
   play(() => {
     shop = new_shop()
@@ -211,7 +231,8 @@ test "a reminder goes by its own checklist's runs and mistakes" {
     busy.deliver()
     expect busy.sheet(1).checks[0].reminder is none and busy.sheet(1).mistakes.is_empty()
     busy.deliver(times: 11)
-    expect reporting.sheet(reporting.start_run("Menus")).checks[0].reminder == "Smudged"
+    expect reporting.sheet(reporting.start_run("Menus")).checks[0].reminder?.description
+      == "Smudged"
   })
 }
 
@@ -223,7 +244,7 @@ fn button_on(line_id: Int, label: Str) -> Text {
   css(".check:nth-child({line_id}) button", text: label)
 }
 
-fn note_on(line_id: Int) -> Text { css(".check:nth-child({line_id}) .note input") }
+fn note_on(line_id: Int) -> Text { css(".check:nth-child({line_id}) [name=note]") }
 
 fn begin_catch(tab: BrowserTab, line_id: Int, note: Str) {
   tab.click(button_on(line_id, "Caught a problem"))
@@ -266,6 +287,43 @@ test "a catch that a completed run missed is reported against that delivery" wit
     tab.click("Checklist")
     expect tab.texts(css(".lines .verdict"))
       == ["Ticked, but missed", "Could be retired", "Could be retired"]
+  })
+}
+
+test "a late catch carries its Serious box into the report" with test_tabs {
+  play(() => {
+    shop = new_shop()
+    (number, tab) = describe_typo(shop)
+    tab.click("Serious")
+    if each(false, true) {
+      tab.set_network(:late_request(1s))
+      tab.click("Record catch")
+    }
+
+    as_ann(shop).complete(number, [])
+    wait(5s)
+    for button in [offer, "Cancel"] { tab.click(button) }
+    expect tab.is_checked("Serious")
+    tab.click(offer)
+    expect tab.is_checked(css("dialog [type=checkbox]"))
+    tab.click("Report it")
+    expect shop.mistakes().map(mistake => mistake.report.is_serious) == [true]
+    expect shop.record(spelling).verdict is :ticked_but_missed
+  })
+}
+
+test "a serious catch is still offered if a teammate's has the same words, but isn't serious"
+    with test_tabs {
+  play(() => {
+    (shop, is_serious) = (new_shop(), each(false, true))
+    (number, tab) = describe_typo(shop, note: "")
+    tab.click("Serious")
+    shop.ann.send(Server.running.mark_caught(shop.id, number, spelling, "", is_serious))
+    wait(5s)
+    as_ann(shop).complete(number, [spelling])
+    wait(5s)
+    expect tab.is_visible(offer) == not is_serious
+    expect is_serious or tab.is_checked(css(".catch [type=checkbox]"))
   })
 }
 

@@ -3,6 +3,7 @@
 import ../../src/mistakes { RunChoice }
 import ../../src/running
 import ../../src/runs { RunSummary }
+import ./parts { SeriousBox }
 import ./report_dialogs { LateCatch, NewReportDialog }
 
 pub view CatchForm(
@@ -11,10 +12,12 @@ pub view CatchForm(
   ended_by: Text?,
   line_id: Int,
   edit note: Text,
+  edit is_serious: Bool,
   on.close,
 ) {
   // The field isn't tied to `note`, so that the page quotes it if a teammate's catch replaces it.
   var earlier_note = @note
+  var was_serious = @is_serious
   var is_reporting = false
   live is_late = ended_by is not none
   live is_delivered = run.status is :completed
@@ -24,7 +27,7 @@ pub view CatchForm(
     on.submit={
       if @is_late {
         // The words stay, but after a refused "Record catch" the page would warn that they're lost.
-        @earlier_note = @note
+        (@earlier_note, @was_serious) = (@note, @is_serious)
         form.reset()
         @is_reporting = true
       } else {
@@ -50,6 +53,7 @@ pub view CatchForm(
         autocomplete="off"
         autofocus
       />
+      <SeriousBox name="is_serious" checked={@was_serious} on.change={@is_serious = checked}/>
     </div>
     <button class="primary">
       if @is_late { "Report it as a mistake" } else { "Record catch" }
@@ -64,7 +68,7 @@ pub view CatchForm(
       run={
         if @is_delivered { RunChoice { number: run.number, delivery: run.delivery } } else { none }
       }
-      late={LateCatch { line_id, note: @note }}
+      late={LateCatch { line_id, note: @note, is_serious: @is_serious }}
       on.close={if value { on.close() } else { @is_reporting = false }}
     />
   }

@@ -4,6 +4,7 @@ import icons { Icon }
 import ../../src/running
 import ../../src/runs { Check, RunSummary, ShownMark }
 import ./catch_form { CatchForm }
+import ./parts { SeriousBadge }
 
 // `describing` has the ids of the lines whose form for a catch has been opened.
 pub view CheckRow(
@@ -14,6 +15,7 @@ pub view CheckRow(
   edit describing: Set<Int>,
 ) {
   var note = ""
+  var is_serious = false
   live is_open = run.status is :open
   live is_describing = @describing.has(check.line_id)
   live text = check.wording.text
@@ -26,8 +28,10 @@ pub view CheckRow(
 
   live is_fine = not @is_caught and (check.mark is not none or @is_ticking)
 
-  // A catch stays on offer once the run has ended, unless the run has it in those words.
-  live is_settled = @is_caught and (@is_open or check.mark?.note == @note)
+  // A catch stays on offer once the run has ended, unless the run has it in those words, and as
+  // no less serious.
+  live is_recorded = check.mark is some(mark) and mark.note == @note and (mark.is_serious or not @is_serious)
+  live is_settled = @is_caught and (@is_open or @is_recorded)
 
   <li
     class="check"
@@ -46,12 +50,18 @@ pub view CheckRow(
     <div class="words">
       <span class="line-text">{@text}</span>
       if not check.wording.hint.is_blank() { <small class="muted">{check.wording.hint}</small> }
-      if check.has_mistake {
+      if check.has_serious_mistake {
+        <small class="danger">"A serious mistake got past this line."</small>
+      } else if check.has_mistake {
         <small class="danger">"A mistake got past this line."</small>
       }
       if @is_open and check.reminder is some(mistake) {
-        <small class="danger reminder">"Slipped through recently: {mistake}"</small>
+        <small class="danger reminder">
+          if mistake.is_serious { <SeriousBadge/> " " }
+          "Slipped through recently: {mistake.description}"
+        </small>
       }
+      if check.mark?.is_serious == true { <SeriousBadge/> }
       if check.mark is some(mark) and not mark.note.is_blank() { <q>{mark.note}</q> }
     </div>
     <div class="row answer">
@@ -88,9 +98,10 @@ pub view CheckRow(
         ended_by={ended_by}
         line_id={check.line_id}
         note={edit @note}
+        is_serious={edit @is_serious}
         on.close={
           _ = @describing.swap_remove(check.line_id)
-          @note = ""
+          (@note, @is_serious) = ("", false)
         }
       />
     }

@@ -2,11 +2,12 @@
 import editing { Draft }
 import widgets/dialog
 import ../../src/lines
+import ../../src/mistakes { Report }
 import ../../src/saved/checklist { Wording }
-import ./parts { Field, FormButtons }
+import ./parts { Field, FormButtons, SeriousBadge }
 
 // `gap` describes the mistake that the line is being added for, if there is one.
-pub view AddLineDialog(gap: Text? = none, on.add: Wording, on.close) {
+pub view AddLineDialog(gap: Report? = none, on.add: Wording, on.close) {
   <dialog.Dialog aria-label="New line" on.close={on.close()}>
     <form
       on.submit={
@@ -16,8 +17,11 @@ pub view AddLineDialog(gap: Text? = none, on.add: Wording, on.close) {
     >
       <hgroup>
         <h2>"New line"</h2>
-        if gap is some(description) {
-          <p>"What check would have caught this? “{description}”"</p>
+        if gap is some(report) {
+          <p>
+            "What check would have caught this? “{report.description}”"
+            if report.is_serious { " " <SeriousBadge/> }
+          </p>
         }
       </hgroup>
       <Field

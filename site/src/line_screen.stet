@@ -6,6 +6,7 @@ import ../../src/review { Catch }
 import ./layout { ChecklistLayout }
 import ./line_actions { LineActions }
 import ./mistake_row { MistakeRow }
+import ./parts { SeriousBadge }
 import ./record_parts { Strip, VerdictBadge, explain }
 
 view LineScreen(id: Text, line_id: Int) at "/checklists/{id}/review/{line_id}" in ChecklistLayout {
@@ -70,6 +71,7 @@ view CatchRow(id: Text, found: Catch) {
       <span class="note">
         if found.note.is_blank() { "Caught a problem" } else { "{found.note}" }
       </span>
+      if found.is_serious { <SeriousBadge/> }
       <small class="muted">
         <a href="/checklists/{id}/runs/{found.run_number}">{found.delivery}</a>
         " · {found.signature.name} · "

@@ -7,6 +7,7 @@ import widgets/relative_time { RelativeTime }
 import ../../src/mistakes { Handling, ShownMistake }
 import ../../src/reporting
 import ./line_dialogs { AddLineDialog }
+import ./parts { SeriousBadge }
 import ./report_dialogs { CorrectReportDialog }
 
 pub view MistakeRow(id: Text, mistake: ShownMistake, is_owner: Bool) {
@@ -64,7 +65,7 @@ pub view MistakeRow(id: Text, mistake: ShownMistake, is_owner: Bool) {
     }
     if @is_closing_gap {
       <AddLineDialog
-        gap={@description}
+        gap={mistake.report}
         on.add={await Server.reporting.close_gap(id, mistake.id, @decision.seen, value)}
         on.close={@is_closing_gap = false}
       />
@@ -74,6 +75,7 @@ pub view MistakeRow(id: Text, mistake: ShownMistake, is_owner: Bool) {
 
 view LinkLine(id: Text, mistake: ShownMistake) {
   <p class="linked">
+    if mistake.report.is_serious { <SeriousBadge/> " " }
     match mistake.report.link {
       :gap => <span class="badge hue-4">"Gap in the list"</span>
       :line(line_id) => {

@@ -20,3 +20,13 @@ pub view FormButtons(submit: Str, on.cancel) {
 pub view EmptyState(title: Str, children: view()) {
   <div class="empty"><h3>{title}</h3><p>children()</p></div>
 }
+
+// The box on the forms for a catch and a report.
+pub view SeriousBox(...input) {
+  <div class="row serious-box">
+    <label><input type="checkbox" .../> "Serious"</label>
+    <small class="muted">"It could cause harm or lose a client."</small>
+  </div>
+}
+
+pub view SeriousBadge() { <span class="badge danger serious">"Serious"</span> }

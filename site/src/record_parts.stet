@@ -62,14 +62,15 @@ pub view Strip(id: Text, record: Record) {
   <span class="strip" role="group" aria-label="Latest runs of {record.wording.text}">
     for unused in record.latest.size..quiet_runs_needed { <span class="square"></span> }
     for result in record.latest {
-      label = "{result.delivery}: {outcome_label(result.outcome)}"
+      weight = if result.is_serious { " (serious)" } else { "" }
+      label = "{result.delivery}: {outcome_label(result.outcome)}{weight}"
       <a
         href="/checklists/{id}/runs/{result.run_number}"
         aria-label={label}
         data-tip={label}
         tabindex="-1"
       >
-        <Square outcome={result.outcome}/>
+        <Square outcome={result.outcome} is_serious={result.is_serious}/>
       </a>
     }
   </span>
@@ -81,11 +82,12 @@ pub view Legend() {
     for outcome in Outcome.all {
       <span><Square outcome={outcome}/> {outcome_label(outcome)}</span>
     }
+    <span><span class="square ringed"></span> "Serious catch or mistake"</span>
   </p>
 }
 
-view Square(outcome: Outcome) {
-  <span class="square {outcome.name}">
+view Square(outcome: Outcome, is_serious: Bool = false) {
+  <span class="square {outcome.name}" class.ringed={is_serious}>
     match outcome {
       :fine => {}
       :caught => <Icon name={icons.flag}/>

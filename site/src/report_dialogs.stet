@@ -7,7 +7,7 @@ import widgets/toasts
 import ../../share/labels { run_label }
 import ../../src/mistakes { Report, RunChoice, ShownMistake }
 import ../../src/reporting
-import ./parts { FormButtons }
+import ./parts { FormButtons, SeriousBox }
 
 // `run` is the delivery that the form starts with.
 pub view ReportButton(id: Text, run: RunChoice? = none, ...button) {
@@ -22,7 +22,7 @@ pub view ReportButton(id: Text, run: RunChoice? = none, ...button) {
 }
 
 // A catch that was still being described when its run ended.
-pub data LateCatch { line_id: Int, note: Text }
+pub data LateCatch { line_id: Int, note: Text, is_serious: Bool }
 
 // `on.close` is told whether the report was sent.
 pub view NewReportDialog(id: Text, run: RunChoice?, late: LateCatch? = none, on.close: Bool) {
@@ -31,6 +31,7 @@ pub view NewReportDialog(id: Text, run: RunChoice?, late: LateCatch? = none, on.
     if late is some(begun) {
       editing.enter(edit new.description, begun.note)
       new.link.set(:line(begun.line_id))
+      new.is_serious.set(begun.is_serious)
     }
   })
 
@@ -79,6 +80,7 @@ view ReportFields(id: Text, edit report: Draft<Report>, run: RunChoice?) {
       <textarea rows="3" value={edit @report.description} required autofocus></textarea>
     </label>
   </div>
+  <SeriousBox checked={edit @report.is_serious}/>
   <RunField id={id} number={edit @report.run} saved={run}/>
   <fieldset>
     <legend>"Should a line have caught it?"</legend>

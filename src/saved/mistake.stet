@@ -20,6 +20,8 @@ pub data Mistake {
 
   // When its link was last changed, if it has been since it was reported.
   relinked_at: Moment? = none,
+
+  is_serious: Bool = false,  // It could cause harm or lose a client.
 }
 
 pub fn Mistake.linked_at(self) -> Moment { @relinked_at else @reported.at }

@@ -10,7 +10,8 @@ pub type CatchNote = Text where it.char_count() <= 300, "Keep this to 300 charac
 // Who did something, by user id, and when.
 pub data Stamp { by: Text, at: Moment }
 
-pub data Mark { is_catch: Bool, note: CatchNote = "", stamp: Stamp }
+// A catch is serious if the problem could cause harm or lose a client.
+pub data Mark { is_catch: Bool, note: CatchNote = "", stamp: Stamp, is_serious: Bool = false }
 
 // A run has its own copy of each line's words, so that the owner's edits can't reach it.
 pub data RunLine { id: Int, wording: Wording }
@@ -34,6 +35,10 @@ pub fn Run.has_line(self, line_id: Int) -> Bool { @lines.any(line => line.id == 
 
 pub fn Run.has_catch(self, line_id: Int) -> Bool {
   @marks.get(line_id) is some(mark) and mark.is_catch
+}
+
+pub fn Run.has_serious_catch(self, line_id: Int) -> Bool {
+  @marks.get(line_id) is some(mark) and mark.is_catch and mark.is_serious
 }
 
 pub fn Run.has_catch_since(self, line_id: Int, since: Moment) -> Bool {

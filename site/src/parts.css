@@ -1,0 +1,1 @@
+.serious-box { gap: .1rem .6rem }
