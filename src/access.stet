@@ -5,7 +5,7 @@ import time
 import server/backend { User }
 import server/members { Members }
 import server/private_rows { Private, Reader }
-import ../share/limits { quiet_runs_needed }
+import ../share/limits { recent_runs }
 import ./gathering
 import ./history { History }
 import ./saved/allowance { Allowance, entries_per_day, used_on }
@@ -201,8 +201,8 @@ pub fn Member.completed_run_numbers(self, db: State) -> List<Int> {
 // `History.is_recent`, without reading the history.
 fn Member.recent_from(self, db: State) -> Int {
   completed = db.runs.all_by(it => it.completed).under(@checklist_id())
-  latest = completed.reversed().limit(quiet_runs_needed).map(row => row.walk_key().1)
-  if latest.size < quiet_runs_needed { 0 } else { latest[quiet_runs_needed - 1] }
+  latest = completed.reversed().limit(recent_runs).map(row => row.walk_key().1)
+  if latest.size < recent_runs { 0 } else { latest[recent_runs - 1] }
 }
 
 pub fn Member.may_undo(self, mark: Mark) -> Bool {

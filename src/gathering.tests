@@ -10,6 +10,7 @@ import ./mistakes { Report }
 import ./record { Verdict }
 import ./reporting
 import ./running
+import ./runs { Reminder }
 
 with scenarios
 
@@ -19,6 +20,7 @@ type Age = oldest | newest
 type Step =
   | start
   | catch_in(Age, LineId)
+  | serious_catch_in(Age, LineId)
   | undo_catch(Age)
   | complete(Age)
   | call_off(Age)
@@ -26,6 +28,7 @@ type Step =
   | deliver_nine
   | report(LineId, Age?)
   | relink_newest(LineId)
+  | switch_newest_serious
   | withdraw_newest
   | keep(LineId)
   | retire_or_restore(LineId)
@@ -33,8 +36,8 @@ type Step =
 
 type Steps = List<Step> where it.size <= 12
 
-data PlainRun { number: Int, lines: List<Int>, caught: List<Int> = [] }
-data PlainReport { id: Text, description: Text, line: Int, run: Int? }
+data PlainRun { number: Int, lines: List<Int>, caught: List<Int> = [], serious: List<Int> = [] }
+data PlainReport { id: Text, description: Text, line: Int, run: Int?, is_serious: Bool = false }
 
 type Entry =
   | completed(PlainRun)
@@ -45,7 +48,14 @@ type Entry =
   | retired(Int)
 
 data Diary { listed: List<Int> = [1, 2, 3], open: List<PlainRun> = [], entries: List<Entry> = [] }
-data Figures { catches: Int = 0, mistakes: Int = 0, quiet_runs: Int = 0, finding: Verdict? = none }
+
+data Figures {
+  catches: Int = 0,
+  mistakes: Int = 0,
+  quiet_runs: Int = 0,
+  wait: Int = 10,
+  finding: Verdict? = none,
+}
 
 test "the review agrees with a diary of what the team did" (steps: Steps) {
   set_time_limit(5m)
@@ -65,6 +75,16 @@ test "the review agrees with the diary once a retired line has caught something"
   set_time_limit(5m)
   start: List<Step> = [:start, :start, :retire_or_restore(2), :catch_in(:oldest, 2)]
   compare_with_diary(start + steps)
+}
+
+test "the review agrees with the diary as a line's wait rises and falls" {
+  compare_with_diary([
+    :start, :catch_in(:oldest, 1), :complete(:oldest), :start, :catch_in(:oldest, 1),
+    :call_off(:oldest), :report(2, :oldest), :deliver_nine, :deliver_once, :switch_newest_serious,
+    :start, :serious_catch_in(:oldest, 3), :undo_catch(:oldest), :relink_newest(3), :deliver_nine,
+    :deliver_once, :switch_newest_serious, :serious_catch_in(:oldest, 2), :call_off(:oldest),
+    :switch_newest_serious, :crash, :withdraw_newest,
+  ])
 }
 
 test "runs that end at once each take a place" {
@@ -93,7 +113,7 @@ fn compare_with_diary(steps: [Step]) {
       expect shop.line_ids() == diary.listed
       for line in 1..=3 { expect shown_figures(shop, line) == diary.figures(line) }
       for check in diary.open.flat_map(run => shop.sheet(run.number).checks) {
-        expect check.reminder?.description == diary.reminder(check.line_id)
+        expect check.reminder == diary.reminder(check.line_id)
       }
     }
   })
@@ -106,6 +126,7 @@ fn shown_figures(shop: Shop, line: Int) -> Figures {
     catches: record.catches,
     mistakes: record.mistakes,
     quiet_runs: record.quiet_runs,
+    wait: record.wait,
     finding: if is_finding { record.verdict } else { none },
   }
 }
@@ -115,7 +136,8 @@ fn shown_figures(shop: Shop, line: Int) -> Figures {
 fn Diary.follow(edit self, shop: Shop, step: Step) {
   match step {
     :start => @start(shop)
-    :catch_in(age, line) => @catch_in(shop, age, line)
+    :catch_in(age, line) => @catch_in(shop, age, line, is_serious: false)
+    :serious_catch_in(age, line) => @catch_in(shop, age, line, is_serious: true)
     :undo_catch(age) => @undo_catch(shop, age)
     :complete(age) => @end(shop, age, is_completed: true)
     :call_off(age) => @end(shop, age, is_completed: false)
@@ -123,6 +145,7 @@ fn Diary.follow(edit self, shop: Shop, step: Step) {
     :deliver_nine => @deliver(shop, 9)
     :report(line, age) => @report(shop, line, age)
     :relink_newest(line) => @relink_newest(shop, line)
+    :switch_newest_serious => @switch_newest_serious(shop)
     :withdraw_newest => @withdraw_newest(shop)
     :keep(line) => if @listed.has(line) {
       shop.ann.send(Server.lines.keep(shop.id, line))
@@ -146,18 +169,20 @@ fn Diary.start(edit self, shop: Shop) {
   @open.push(PlainRun { number, lines: @listed })
 }
 
-fn Diary.catch_in(edit self, shop: Shop, age: Age, line: Int) {
+fn Diary.catch_in(edit self, shop: Shop, age: Age, line: Int, is_serious: Bool) {
   at = position(age, @open.size) else return
   edit run = @open[at]
   if run.caught.has(line) or not run.lines.has(line) { return }
-  shop.ann.send(Server.running.mark_caught(shop.id, run.number, line, ""))
+  shop.ann.send(Server.running.mark_caught(shop.id, run.number, line, "", is_serious))
   run.caught.push(line)
+  if is_serious { run.serious.push(line) }
   @entries.push(:caught(run.number, line))
 }
 
 fn Diary.undo_catch(edit self, shop: Shop, age: Age) {
   at = position(age, @open.size) else return
   line = @open[at].caught.pop() else return
+  @open[at].serious.retain(other => other != line)
   number = @open[at].number
   checks = shop.sheet(number).checks
   mark = copy checks.first_where(check => check.line_id == line)?.mark else never
@@ -203,8 +228,20 @@ fn Diary.relink_newest(edit self, shop: Shop, line: Int) {
   _ = shop.ann.send(Server.reporting.correct(shop.id, shown.id, Edit.of(shown.report, relinked)))
   if relinked == shown.report { return }
   @strike_out(shown.id)
-  description = relinked.description
-  @entries.push(:linked(PlainReport { id: shown.id, description, line, run: shown.run?.number }))
+  (description, run, is_serious) = (relinked.description, shown.run?.number, relinked.is_serious)
+  @entries.push(:linked(PlainReport { id: shown.id, description, line, run, is_serious }))
+}
+
+// This isn't a new link, so the report keeps its place in the diary.
+fn Diary.switch_newest_serious(edit self, shop: Shop) {
+  shown = copy shop.mistakes().first() else return
+  switched = Report { ..shown.report, is_serious: not shown.report.is_serious }
+  _ = shop.bo.send(Server.reporting.correct(shop.id, shown.id, Edit.of(shown.report, switched)))
+  for edit entry in @entries {
+    if edit entry is :linked(report) and report.id == shown.id {
+      report.is_serious = not report.is_serious
+    }
+  }
 }
 
 fn Diary.withdraw_newest(edit self, shop: Shop) {
@@ -276,6 +313,15 @@ fn Diary.figures(self, line: Int) -> Figures {
   catching_now = @open.count(run => run.caught.has(line))
   figures.catches += catching_now
   if catching_now > 0 { figures.quiet_runs = 0 }
+  figures.wait = match figures.catches {
+    0 | 1 => 10
+    2 => 20
+    3 => 30
+    4 => 40
+    else => 50
+  }
+
+  if @serious_catches(line) + @serious_mistakes(line) > 0 { figures.wait = 100 }
 
   if not @listed.has(line) {
     if catch_shows_for > 0 or caught_since_retired.size > 0 {
@@ -285,15 +331,24 @@ fn Diary.figures(self, line: Int) -> Figures {
     }
   } else if miss_shows_for > 0 {
     figures.finding = :ticked_but_missed
-  } else if figures.quiet_runs >= 10 {
+  } else if figures.quiet_runs >= figures.wait {
     figures.finding = :could_retire
   }
 
   figures
 }
 
+fn Diary.serious_catches(self, line: Int) -> Int {
+  @entries.count(entry => entry is :completed(run) | :called_off(run) and run.serious.has(line))
+    + @open.count(run => run.serious.has(line))
+}
+
+fn Diary.serious_mistakes(self, line: Int) -> Int {
+  @entries.count(entry => entry is :linked(report) and report.line == line and report.is_serious)
+}
+
 // Ids sort in the order that reports were made.
-fn Diary.reminder(self, line: Int) -> Text? {
+fn Diary.reminder(self, line: Int) -> Reminder? {
   var recent = List<PlainReport>()
   for i, entry in @entries {
     completed_since = @entries[i..].count(later => later is :completed(_))
@@ -302,7 +357,8 @@ fn Diary.reminder(self, line: Int) -> Text? {
     }
   }
 
-  recent.max_by(report => report.id[..])?.description
+  last = try recent.max_by(report => report.id[..])
+  Reminder { description: last.description, is_serious: last.is_serious }
 }
 
 fn Diary.was_ticked(self, line: Int, number: Int?) -> Bool {

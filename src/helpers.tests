@@ -59,6 +59,17 @@ pub fn new_shop() -> Shop {
   shop
 }
 
+// `full_shop` starts with Spelling and these, and has no room for more.
+pub const allergens = 2
+pub const ink = 3
+pub const staple = 4
+
+pub fn full_shop() -> Shop {
+  shop = empty_shop()
+  for text in ["Spelling", "Allergens", "Ink", "Staple"] { _ = shop.add_line(text) }
+  shop
+}
+
 pub fn Shop.add_line(self, text: Str) -> Int { @ann.send(Server.lines.add(@id, Wording { text })) }
 
 pub fn Shop.retire(self, line_id: Int) {
@@ -83,11 +94,12 @@ pub fn Shop.complete(self, number: Int, caught: List<Int>) {
 
 pub fn Shop.call_off(self, number: Int) { @bo.send(Server.running.call_off(@id, number)) }
 
-// Marks every line of a run, and completes it.
-pub fn Shop.finish(self, number: Int, caught: List<Int> = []) {
+// Marks every line of a run, and completes it. `serious` says which of the catches are.
+pub fn Shop.finish(self, number: Int, caught: List<Int> = [], serious: List<Int> = []) {
   for check in @sheet(number).checks {
     if caught.has(check.line_id) {
-      @bo.send(Server.running.mark_caught(@id, number, check.line_id, "Problem in run {number}"))
+      (note, is_serious) = ("Problem in run {number}", serious.has(check.line_id))
+      @bo.send(Server.running.mark_caught(@id, number, check.line_id, note, is_serious))
     } else {
       @tick(number, check.line_id)
     }

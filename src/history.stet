@@ -1,5 +1,7 @@
 // A checklist's memory, and when that says a line could be retired.
-import ../share/limits { quiet_runs_needed }
+import ../share/limits {
+  longest_usual_wait, recent_runs, serious_wait, shortest_wait, wait_per_catch,
+}
 import ./saved/checklist { Line }
 import ./saved/mistake { Mistake }
 import ./saved/run { Run }
@@ -34,11 +36,24 @@ pub fn History.suggests_retiring(self, line: Line) -> Bool {
     }
   }
 
+  // A line that guards against real harm isn't offered up after an ordinary quiet spell.
+  claim if result {
+    every i, run in @ended {
+      if was_caught_seriously(run, line.id) { completed_runs(@ended[i + 1..], line.id) >= 100 }
+    }
+  }
+
+  claim if result {
+    every mistake in @mistakes {
+      if mistake.link == :line(line.id) and mistake.is_serious { @completed_since(mistake) >= 100 }
+    }
+  }
+
   // Every line that has earned it is suggested, and no other.
   claim result
     == (not @open.any(run => run.marks.get(line.id)?.is_catch == true)
       and any start in 0..=@ended.size {
-        @is_quiet_since(line, start) and completed_runs(@ended[start..], line.id) >= 10
+        @is_quiet_since(line, start) and completed_runs(@ended[start..], line.id) >= @wait(line.id)
       })
 
   prove every mistake in @mistakes {
@@ -49,7 +64,29 @@ pub fn History.suggests_retiring(self, line: Line) -> Bool {
     @later_runs_count(mistake, @quiet_from(line), line.id)
   }
 
-  @quiet_runs(line) >= quiet_runs_needed
+  @quiet_runs(line) >= @wait(line.id)
+}
+
+// How many quiet runs a line needs before it's suggested.
+pub fn History.wait(self, line_id: Int) -> Int {
+  spec runs = @ended + @open
+  spec catches = runs.count(run => run.marks.get(line_id)?.is_catch == true)
+  spec is_serious = runs.any(run => was_caught_seriously(run, line_id))
+    or any mistake in @mistakes { mistake.link == :line(line_id) and mistake.is_serious }
+  claim result == if is_serious { 100 } else { max(10, min(50, 10 * catches)) }
+
+  if @ended.any(run => run.has_serious_catch(line_id))
+      or @open.any(run => run.has_serious_catch(line_id))
+      or @mistakes.any(mistake => mistake.is_serious and mistake.link == :line(line_id)) {
+    return serious_wait
+  }
+
+  caught = @ended.count(run => run.has_catch(line_id)) + @open.count(run => run.has_catch(line_id))
+  (caught * wait_per_catch).clamp(shortest_wait, longest_usual_wait)
+}
+
+pub spec fn was_caught_seriously(run: Run, line_id: Int) -> Bool {
+  run.marks.get(line_id)?.is_catch == true and run.marks.get(line_id)?.is_serious == true
 }
 
 spec fn completed_runs(runs: [Run], line_id: Int) -> Int {
@@ -100,11 +137,12 @@ pub fn History.mistakes_of(self, line_id: Int) -> List<Mistake> {
   @mistakes.filter(mistake => mistake.link == :line(line_id))
 }
 
-// A mistake asks for the owner's attention for as long as it would hold back a retirement.
+// A mistake asks for the owner's attention until ten more runs have been completed, whatever
+// its line's wait is.
 pub fn History.is_recent(self, mistake: Mistake) -> Bool {
   claim result == (@completed_since(mistake) < 10)
 
-  @ended[mistake.runs_before..].count(run => run.is_completed()) < quiet_runs_needed
+  @ended[mistake.runs_before..].count(run => run.is_completed()) < recent_runs
 }
 
 // How many of the checklist's runs have been completed since a mistake was linked.
@@ -121,7 +159,7 @@ pub fn History.has_caught_lately(self, line_id: Int, since: Moment) -> Bool {
 
   if @open.any(run => run.has_catch_since(line_id, since)) { return true }
   last = @ended.find_last_where(run => run.has_catch_since(line_id, since)) else return false
-  @ended[last + 1..].count(run => run.is_completed()) < quiet_runs_needed
+  @ended[last + 1..].count(run => run.is_completed()) < recent_runs
 }
 
 pub spec fn History.was_caught_lately(self, line_id: Int, since: Moment) -> Bool {

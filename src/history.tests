@@ -4,17 +4,19 @@ import ./saved/run { Ending, Mark, RunLine, Stamp }
 pub const spelling = Line { id: 1, wording: Wording { text: "Spelling" }, since: Moment.epoch() }
 const stamp = Stamp { by: "bo", at: Moment.epoch() }
 
-// What can happen to the spelling line. Another line catches something in every run, so that a
-// mix-up between the two shows.
+// What can happen to the spelling line. Another line catches something serious in every run, so
+// that a mix-up between the two shows.
 pub type Event =
   | fine
   | caught
+  | caught_seriously
   | left_out
   | fine_but_called_off
   | caught_and_called_off
   | mistake_in_last_run
   | mistake_in_first_run
   | mistake_in_unknown_run
+  | serious_mistake
   | mistake_elsewhere
 
 pub fn quiet(runs: Int) -> List<Event> { List.filled(runs, Event.fine) }
@@ -26,13 +28,22 @@ pub fn history_of(events: [Event]) -> History {
     match event {
       :fine => history.end_run(is_catch: false)
       :caught => history.end_run(is_catch: true)
+      :caught_seriously => {
+        history.end_run(is_catch: true)
+        history.ended[history.ended.size - 1].marks[1] = Mark {
+          is_catch: true,
+          stamp,
+          is_serious: true,
+        }
+      }
       :left_out => history.end_run(is_catch: none)
       :fine_but_called_off => history.end_run(is_catch: false, is_completed: false)
       :caught_and_called_off => history.end_run(is_catch: true, is_completed: false)
       :mistake_in_last_run => history.report(1, completed.last())
       :mistake_in_first_run => history.report(1, completed.first())
       :mistake_in_unknown_run => history.report(1, none)
-      :mistake_elsewhere => history.report(2, completed.last())
+      :serious_mistake => history.report(1, completed.last(), is_serious: true)
+      :mistake_elsewhere => history.report(2, completed.last(), is_serious: true)
     }
   }
 
@@ -47,7 +58,7 @@ pub fn marked_run(number: Int, is_catch: Bool?) -> Run {
     lines: [RunLine { id: 2, wording: Wording { text: "Paper" } }],
   }
 
-  run.marks[2] = Mark { is_catch: true, stamp }
+  run.marks[2] = Mark { is_catch: true, stamp, is_serious: true }
   if is_catch is some(answer) {
     run.lines.push(RunLine { id: 1, wording: spelling.wording })
     run.marks[1] = Mark { is_catch: answer, stamp }
@@ -61,7 +72,7 @@ fn History.end_run(edit self, is_catch: Bool?, is_completed: Bool = true) {
   @ended.push(Run { ..marked_run(place, is_catch), ending: Ending { is_completed, place, stamp } })
 }
 
-fn History.report(edit self, line_id: Int, run_number: Int?) {
+fn History.report(edit self, line_id: Int, run_number: Int?, is_serious: Bool = false) {
   @mistakes.push(Mistake {
     id: "{@mistakes.size}",
     description: "Typo",
@@ -69,6 +80,7 @@ fn History.report(edit self, line_id: Int, run_number: Int?) {
     run_number,
     reported: stamp,
     runs_before: @ended.size,
+    is_serious,
   })
 }
 
@@ -89,6 +101,19 @@ test "each kind of catch and mistake holds a line back for exactly ten runs" {
   expect is_suggested(quiet(12) + [event] + quiet(10))
 }
 
+test "a line waits ten runs for each catch that it has made, up to fifty" {
+  (catches, runs) = each((1, 10), (2, 20), (4, 40), (5, 50), (6, 50), (19, 50))
+  events = List.filled(catches, each(Event.caught, Event.caught_and_called_off))
+  expect not is_suggested(events + quiet(runs - 1))
+  expect is_suggested(events + quiet(runs))
+}
+
+test "anything serious makes a line wait a hundred runs, however long ago it was" {
+  events = [each(Event.caught_seriously, Event.serious_mistake)] + quiet(150) + [Event.caught]
+  expect not is_suggested(events + quiet(99))
+  expect is_suggested(events + quiet(100))
+}
+
 test "a catch in a run that's still open holds a line back" {
   var history = history_of(quiet(10))
   history.open.push(marked_run(11, false))
@@ -104,9 +129,11 @@ test "keeping a line holds it back for ten runs, even if that's dated past the l
 }
 
 test "the quiet runs match a count that's kept as things happen" (events: List<Event>, more: u8) {
-  all = events + quiet(more % 12)
-  var count = 0
+  all = events + quiet(more % 112)
+  var count = 0, wait = 0
   for event in all {
+    if event is :caught | :caught_and_called_off and wait < 50 { wait += 10 }
+    if event is :caught_seriously | :serious_mistake { wait = 100 }
     match event {
       :fine => count += 1
       :left_out | :fine_but_called_off | :mistake_elsewhere => {}
@@ -115,5 +142,5 @@ test "the quiet runs match a count that's kept as things happen" (events: List<E
   }
 
   expect history_of(all).quiet_runs(spelling) == count
-  expect is_suggested(all) == (count >= 10)
+  expect is_suggested(all) == (count >= 10 and count >= wait)
 }

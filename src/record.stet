@@ -1,5 +1,5 @@
 // What a checklist's history says about each of its lines.
-import ../share/limits { quiet_runs_needed }
+import ../share/limits { recent_runs }
 import ./history { History }
 import ./saved/checklist { Line, Wording }
 import ./saved/mistake { Mistake }
@@ -33,6 +33,7 @@ pub data Record {
   misses: Int,
   mistakes: Int,
   quiet_runs: Int,
+  wait: Int,             // how many of those it needs to be suggested
   latest: List<Result>,  // oldest first
   verdict: Verdict,
 }
@@ -68,6 +69,7 @@ pub fn Record.new(history: History, line: Line, is_listed: Bool) -> Record {
     == every_run(history).count(run => was_caught(run, line.id) or was_ticked(run, line.id))
   claim result.misses == every_run(history).count(run => was_missed(run, line.id, history.mistakes))
   claim result.mistakes == history.mistakes.count(mistake => mistake.link == :line(line.id))
+  claim result.wait == history.wait(line.id)
 
   linked = history.mistakes_of(line.id)
   results = results_of(history.ended, line.id, history.mistakes)
@@ -78,7 +80,7 @@ pub fn Record.new(history: History, line: Line, is_listed: Bool) -> Record {
   }
 
   proof late_catch_counts(history, line)
-  latest = results[max(0, results.size - quiet_runs_needed)..]
+  latest = results[max(0, results.size - recent_runs)..]
   recent = linked.filter(mistake => history.is_recent(mistake))
   verdict: Verdict = if is_listed {
     verdict_of(
@@ -103,6 +105,7 @@ pub fn Record.new(history: History, line: Line, is_listed: Bool) -> Record {
     misses: results.count(it => it.outcome is :missed),
     mistakes: linked.size,
     quiet_runs: history.quiet_runs(line),
+    wait: history.wait(line.id),
     latest,
     verdict,
   }

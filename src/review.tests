@@ -2,7 +2,7 @@ import calls { Edit, Seen }
 import test_tabs { BrowserTab, css }
 import server/scenarios { wait }
 import ./checklists
-import ./helpers { Shop, address, empty_shop, new_shop, quantity, spelling }
+import ./helpers { Shop, address, empty_shop, full_shop, ink, new_shop, quantity, spelling, staple }
 import ./lines
 import ./main { play }
 import ./mistakes { Report }
@@ -313,6 +313,82 @@ test "retired lines are listed with the latest first" with test_tabs {
   })
 }
 
+// ## Each line's own wait
+
+fn verdict_on(tab: BrowserTab, line_id: Int) -> List<Text> {
+  tab.reload()
+  tab.texts(css(".ranking tr:has([href$='/review/{line_id}']) .verdict"))
+}
+
+test "three catches earn a line thirty quiet runs, and so does keeping it" with test_tabs {
+  play(() => {
+    shop = full_shop()
+    shop.deliver(times: 2, caught: [spelling])
+    shop.finish(shop.start_run("Menus"), caught: [spelling, ink])
+    shop.deliver(times: 10)
+    tab = shop.open(shop.ann, "/review/{spelling}")
+    expect tab.texts(css(".summary .verdict, .summary p")) == [
+      "Quiet for 10 of 30",
+      "It takes 30 quiet runs in a row to be suggested for retirement, and it has had 10.",
+    ]
+
+    tab.click("Review")
+    shop.deliver(times: 19)
+    expect verdict_on(tab, spelling) == ["Quiet for 29 of 30"]
+    shop.deliver()
+    expect verdict_on(tab, spelling) == ["Could be retired"]
+    tab.click("Keep Spelling")
+    expect tab.is_visible("Kept. It won't be suggested again for 30 runs.")
+    expect verdict_on(tab, spelling) == ["Quiet for 0 of 30"]
+  })
+}
+
+test "seven catches earn fifty quiet runs, and a serious one that's undone earns none"
+    with test_tabs {
+  play(() => {
+    shop = full_shop()
+    shop.deliver(times: 7, caught: [spelling])
+    shop.deliver(times: 49)
+    tab = shop.open(shop.ann, "/review")
+    expect verdict_on(tab, spelling) == ["Quiet for 49 of 50"]
+    shop.deliver()
+    expect verdict_on(tab, spelling) == ["Could be retired"]
+
+    bo = shop.open(shop.bo, "/runs/{shop.start_run("Menus")}")
+    for button in ["Spelling: caught a problem", "Serious", "Record catch"] { bo.click(button) }
+    expect verdict_on(tab, spelling) == ["Catching problems"] and shop.record(spelling).wait == 100
+    bo.click("Spelling: undo")
+    expect verdict_on(tab, spelling) == ["Could be retired"] and shop.record(spelling).wait == 50
+  })
+}
+
+test "a wait follows a report that's corrected, relinked or withdrawn" with test_tabs {
+  play(() => {
+    shop = full_shop()
+    shop.deliver(times: 12)
+    shop.report(:line(ink), run: 12, is_serious: true)
+    tab = shop.open(shop.ann, "/review")
+    expect verdict_on(tab, ink) == ["Ticked, but missed"]
+    shop.deliver(times: 10)
+    expect verdict_on(tab, ink) == ["Quiet for 10 of 100"]
+
+    mistake = copy shop.mistakes()[0]
+    mild = Report { ..mistake.report, is_serious: false }
+    correcting = Server.reporting.correct(shop.id, mistake.id, Edit.of(mistake.report, mild))
+    expect shop.new_member("Cy").send(correcting) fails e and e.kind is :forbidden
+    _ = shop.bo.send(correcting)
+    expect verdict_on(tab, ink) == ["Could be retired"]
+
+    relinked = Report { ..mistake.report, link: :line(staple) }
+    _ = shop.ann.send(Server.reporting.correct(shop.id, mistake.id, Edit.of(mild, relinked)))
+    expect verdict_on(tab, staple) == ["Ticked, but missed"]
+    expect shop.records().map(record => record.wait) == [10, 10, 10, 100]
+
+    shop.ann.send(Server.reporting.withdraw(shop.id, mistake.id, Seen.of(relinked)))
+    expect verdict_on(tab, staple) == ["Could be retired"]
+  })
+}
+
 // ## One line
 
 test "a line's screen has its own catches and mistakes, newest first" with test_tabs {
@@ -325,7 +401,7 @@ test "a line's screen has its own catches and mistakes, newest first" with test_
     shop.deliver()
     tab = shop.open(shop.bo)
     tab.click("Quantity")
-    expect tab.texts(css(".stats dd")) == ["5", "3", "2", "1"]
+    expect tab.texts(css(".stats dd")) == ["5", "3", "2", "1", "30"]
     expect tab.texts(css(".note")) == ["Problem in run 3", "Problem in run 2", "Problem in run 1"]
     expect tab.texts(css(".description")) == ["Ten over", "Ten short"]
     expect tab.attribute(css(".strip > :nth-child(6)"), "href") == "/checklists/{shop.id}/runs/1"

@@ -1,6 +1,6 @@
 // What the review asks a team to look at.
 import icons { Icon }
-import ../../share/limits { quiet_runs_needed }
+import ../../share/limits { serious_wait, shortest_wait }
 import ../../src/record { Record }
 import ../../src/review { Review }
 import ./line_actions { LineActions }
@@ -18,7 +18,7 @@ pub view Findings(id: Text, found: Review, is_owner: Bool) {
 
   if @flagged.is_empty() and found.recent_gaps == 0 {
     <p class="muted">
-      "Nothing right now. A line shows up here if a mistake gets past it, if it catches something after being retired, or once it has gone {quiet_runs_needed} completed runs with no catch and no linked mistake."
+      "Nothing right now. A line shows up here if a mistake gets past it, if it catches something after being retired, or once it has gone long enough with no catch and no linked mistake. That's from {shortest_wait} to {serious_wait} completed runs, depending on its record."
     </p>
   }
   <ul class="findings" tabindex="-1">

@@ -74,7 +74,7 @@ view HowItWorks() {
       <div>
         <h3><Icon name={icons.archive}/>"Keep it short"</h3>
         <p class="muted">
-          "A line with no catches and no mistakes in ten runs can make room for a better one."
+          "A line that stays quiet can make room for a better one. The more it has caught, the longer it gets."
         </p>
       </div>
     </div>

@@ -4,7 +4,6 @@ import icons { Icon }
 import widgets/dialog
 import widgets/menus
 import widgets/toasts
-import ../../share/limits { quiet_runs_needed }
 import ../../src/checklists { ListedLine }
 import ../../src/lines
 import ../../src/record { Record }
@@ -34,7 +33,7 @@ pub view LineActions(id: Text, record: Record, is_menu: Bool = false) {
     skip if running
 
     await Server.lines.keep(id, record.id)
-    toasts.show("Kept. It won't be suggested again for {quiet_runs_needed} runs.")
+    toasts.show("Kept. It won't be suggested again for {record.wait} runs.")
   }
 
   if is_menu {

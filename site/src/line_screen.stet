@@ -36,6 +36,7 @@ view LineScreen(id: Text, line_id: Int) at "/checklists/{id}/review/{line_id}" i
     <div><dt>"Catches"</dt><dd>{@record.catches.with_commas()}</dd></div>
     <div><dt>"Linked mistakes"</dt><dd>{@record.mistakes.with_commas()}</dd></div>
     <div><dt>"Quiet runs in a row"</dt><dd>{@record.quiet_runs.with_commas()}</dd></div>
+    <div><dt>"Quiet runs needed"</dt><dd>"{@record.wait}"</dd></div>
   </dl>
   <div class="columns">
     <section>

@@ -1,6 +1,6 @@
 // The pieces of a line's record that several screens show.
 import icons { Icon }
-import ../../share/limits { quiet_runs_needed }
+import ../../share/limits { recent_runs }
 import ../../src/record { Outcome, Record }
 
 pub view LineLink(id: Text, record: Record) {
@@ -16,7 +16,7 @@ fn verdict_label(record: Record) -> Text {
     :watching => if record.runs == 0 {
       "New"
     } else {
-      "Quiet for {record.quiet_runs} of {quiet_runs_needed}"
+      "Quiet for {record.quiet_runs} of {record.wait}"
     }
     :retired => "Retired"
     :wanted_back(_) => "Needed again"
@@ -36,13 +36,14 @@ pub view VerdictBadge(record: Record) {
 
 // Says why a line has its verdict.
 pub fn explain(record: Record) -> Text {
+  progress = "It takes {record.wait} quiet runs in a row to be suggested for retirement, and it has had {record.quiet_runs}."
   match record.verdict {
     :ticked_but_missed => "Marked fine on {record.misses.with_noun("delivery", "deliveries")} that turned out to have this mistake. Is it clear how to check it?"
     :could_retire =>
-      "No catches and no linked mistakes in its last {record.quiet_runs} completed runs."
-    :catching => "It has caught a problem in its last {quiet_runs_needed} runs."
-    :needed => "A recent mistake is linked to it, so it needs more runs before it's judged."
-    :watching => "It takes {quiet_runs_needed} quiet runs in a row to be suggested for retirement, and it has had {record.quiet_runs}."
+      "No catches and no linked mistakes in its last {record.quiet_runs} completed runs, and it needed {record.wait}."
+    :catching => "It has caught a problem in its last {recent_runs} runs. {progress}"
+    :needed => "A recent mistake is linked to it. {progress}"
+    :watching => progress
     :retired => "It's off the list, and keeps its record in case it's needed again."
     :wanted_back(:a_catch) => "It has caught a problem since it was retired."
     :wanted_back(:a_mistake) => "A mistake has been linked to it since it was retired."
@@ -60,7 +61,7 @@ table outcome_label(outcome: Outcome) -> Str {
 // A line's last ten runs, with the newest at the end. Each square leads to its run.
 pub view Strip(id: Text, record: Record) {
   <span class="strip" role="group" aria-label="Latest runs of {record.wording.text}">
-    for unused in record.latest.size..quiet_runs_needed { <span class="square"></span> }
+    for unused in record.latest.size..recent_runs { <span class="square"></span> }
     for result in record.latest {
       weight = if result.is_serious { " (serious)" } else { "" }
       label = "{result.delivery}: {outcome_label(result.outcome)}{weight}"
