@@ -168,5 +168,8 @@ fn use_retirement(shop: Shop, name: Str) {
     (shop.record(shop.add_line("{name} paper")), shop.record(shop.add_line("{name} glue")))
   shop.ann.send(Server.lines.retire(shop.id, Seen.of(paper)))
   shop.ann.send(Server.lines.restore(shop.id, paper.id))
+  shop.make_essential(paper.id, reason: "{name} law")
+  shop.lift_essential(paper.id)
+  shop.make_essential(paper.id, reason: "{name} contract")
   shop.ann.send(Server.lines.retire(shop.id, Seen.of(glue)))
 }

@@ -31,6 +31,7 @@ type Step =
   | switch_newest_serious
   | withdraw_newest
   | keep(LineId)
+  | switch_essential(LineId)
   | retire_or_restore(LineId)
   | crash
 
@@ -47,7 +48,12 @@ type Entry =
   | kept(Int)
   | retired(Int)
 
-data Diary { listed: List<Int> = [1, 2, 3], open: List<PlainRun> = [], entries: List<Entry> = [] }
+data Diary {
+  listed: List<Int> = [1, 2, 3],
+  essential: Set<Int> = Set(),
+  open: List<PlainRun> = [],
+  entries: List<Entry> = [],
+}
 
 data Figures {
   catches: Int = 0,
@@ -87,6 +93,14 @@ test "the review agrees with the diary as a line's wait rises and falls" {
   ])
 }
 
+test "the review agrees with the diary while a line is essential, and afterward" {
+  compare_with_diary([
+    :deliver_nine, :switch_essential(1), :switch_essential(2), :deliver_once, :retire_or_restore(1),
+    :report(2, :newest), :crash, :switch_essential(1), :retire_or_restore(1), :switch_essential(1),
+    :deliver_nine, :deliver_once,
+  ])
+}
+
 test "runs that end at once each take a place" {
   play(() => {
     shop = new_shop()
@@ -102,7 +116,7 @@ test "runs that end at once each take a place" {
   })
 }
 
-// Each step is one that's allowed, so a refusal fails the test too.
+// A refusal that the diary doesn't expect fails the test too.
 fn compare_with_diary(steps: [Step]) {
   play(() => {
     shop = new_shop()
@@ -121,7 +135,7 @@ fn compare_with_diary(steps: [Step]) {
 
 fn shown_figures(shop: Shop, line: Int) -> Figures {
   record = shop.record(line)
-  is_finding = record.verdict is :ticked_but_missed | :could_retire | :wanted_back(_)
+  is_finding = record.verdict is :ticked_but_missed | :essential | :could_retire | :wanted_back(_)
   Figures {
     catches: record.catches,
     mistakes: record.mistakes,
@@ -151,6 +165,7 @@ fn Diary.follow(edit self, shop: Shop, step: Step) {
       shop.ann.send(Server.lines.keep(shop.id, line))
       @entries.push(:kept(line))
     }
+    :switch_essential(line) => @switch_essential(shop, line)
     :retire_or_restore(line) => @retire_or_restore(shop, line)
     :crash => {
       kill()
@@ -254,8 +269,21 @@ fn Diary.strike_out(edit self, id: Str) {
   @entries.retain(entry => not (entry is :linked(report) and report.id == id))
 }
 
+fn Diary.switch_essential(edit self, shop: Shop, line: Int) {
+  if @essential.swap_remove(line) {
+    shop.lift_essential(line)
+  } else if @listed.has(line) {
+    shop.make_essential(line)
+    _ = @essential.add(line)
+  } else {
+    expect shop.make_essential(line) fails e and e.message == "That line has been retired."
+  }
+}
+
 fn Diary.retire_or_restore(edit self, shop: Shop, line: Int) {
-  if @listed.has(line) {
+  if @essential.has(line) {
+    expect shop.retire(line) fails e and e.message.contains("is essential")
+  } else if @listed.has(line) {
     shop.retire(line)
     @listed.retain(other => other != line)
     @entries.push(:retired(line))
@@ -331,6 +359,8 @@ fn Diary.figures(self, line: Int) -> Figures {
     }
   } else if miss_shows_for > 0 {
     figures.finding = :ticked_but_missed
+  } else if @essential.has(line) {
+    figures.finding = :essential
   } else if figures.quiet_runs >= figures.wait {
     figures.finding = :could_retire
   }

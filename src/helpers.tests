@@ -8,7 +8,7 @@ import ./lines
 import ./mistakes { Report, ShownMistake }
 import ./record { Record }
 import ./reporting
-import ./review
+import ./review { ShownEssential }
 import ./running
 import ./runs { RunSheet }
 import ./saved/checklist { Wording }
@@ -76,6 +76,18 @@ pub fn Shop.retire(self, line_id: Int) {
   @ann.send(Server.lines.retire(@id, Seen.of(@record(line_id))))
 }
 
+pub fn Shop.make_essential(self, line_id: Int, reason: Str = "Required by law") {
+  @ann.send(Server.lines.make_essential(@id, line_id, reason))
+}
+
+pub fn Shop.essential(self, line_id: Int) -> ShownEssential {
+  @ann.send(Server.review.one_line(@id, line_id)).essential else panic("it isn't essential")
+}
+
+pub fn Shop.lift_essential(self, line_id: Int) {
+  @ann.send(Server.lines.lift_essential(@id, line_id, Seen.of(@essential(line_id))))
+}
+
 pub fn Shop.line_ids(self) -> List<Int> { @records().map(line => line.id) }
 
 // ## Runs, which Bo makes
@@ -114,7 +126,13 @@ pub fn Shop.deliver(self, times: Int = 1, caught: List<Int> = []) {
 
 // ## Mistakes, which Bo reports
 
-pub fn Shop.report(self, link: Link, run: Int? = none, description: Str = "A client complained", is_serious: Bool = false) {
+pub fn Shop.report(
+  self,
+  link: Link,
+  run: Int? = none,
+  description: Str = "A client complained",
+  is_serious: Bool = false,
+) {
   @bo.send(Server.reporting.add(@id, Report {
     description,
     link,

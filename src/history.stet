@@ -51,7 +51,8 @@ pub fn History.suggests_retiring(self, line: Line) -> Bool {
 
   // Every line that has earned it is suggested, and no other.
   claim result
-    == (not @open.any(run => run.marks.get(line.id)?.is_catch == true)
+    == (line.essential is none
+      and not @open.any(run => run.marks.get(line.id)?.is_catch == true)
       and any start in 0..=@ended.size {
         @is_quiet_since(line, start) and completed_runs(@ended[start..], line.id) >= @wait(line.id)
       })
@@ -64,7 +65,7 @@ pub fn History.suggests_retiring(self, line: Line) -> Bool {
     @later_runs_count(mistake, @quiet_from(line), line.id)
   }
 
-  @quiet_runs(line) >= @wait(line.id)
+  line.essential is none and @quiet_runs(line) >= @wait(line.id)
 }
 
 // How many quiet runs a line needs before it's suggested.

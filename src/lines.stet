@@ -3,7 +3,9 @@ import calls { Edit, Seen }
 import server/backend { Tx, User }
 import ./access { Member }
 import ./record { Record }
-import ./saved/checklist { Line, Wording }
+import ./review { ShownEssential }
+import ./saved/checklist { Essential, Line, Reason, Wording }
+import ./saved/run { Stamp }
 import ./state { State }
 import ./words
 
@@ -50,6 +52,10 @@ export mutation retire(user: User, edit db: State, edit tx: Tx, id: Text, seen: 
   me = access.owner(db, user, id)
   var line = me.line(db, seen.value.id), checklist = me.checklist(db)
   checklist.remove(line.id)
+  if line.essential is not none {
+    fail calls.invalid("“{line.wording.text}” is essential, so it can't be retired.")
+  }
+
   seen.check_unchanged(
     Record(me.history(db), line, is_listed: true),
     message: "That line's record has changed since you saw it. Look again before you retire it.",
@@ -65,6 +71,37 @@ export mutation keep(user: User, edit db: State, id: Text, line_id: Int) {
   var line = me.line(db, line_id)
   me.checklist(db).check_has(line_id)
   line.kept_after = me.ended_run_count(db)
+  me.save_line(edit db, line)
+}
+
+export mutation make_essential(
+  user: User,
+  edit db: State,
+  edit tx: Tx,
+  id: Text,
+  line_id: Int,
+  reason: Reason,
+) {
+  me = access.owner(db, user, id)
+  var line = me.line(db, line_id)
+  me.checklist(db).check_has(line_id)
+  if line.essential is not none { fail calls.invalid("That line is already essential.") }
+  line.essential = Essential { reason, stamp: Stamp { by: me.id, at: tx.now } }
+  me.save_line(edit db, line)
+}
+
+// The owner passes the reason that they saw, so that a late call can't lift a newer one.
+export mutation lift_essential(
+  user: User,
+  edit db: State,
+  id: Text,
+  line_id: Int,
+  seen: Seen<ShownEssential>,
+) {
+  me = access.owner(db, user, id)
+  var line = me.line(db, line_id)
+  essential = line.essential.take() else return
+  seen.check_unchanged(ShownEssential(db, essential))
   me.save_line(edit db, line)
 }
 

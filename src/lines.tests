@@ -1,11 +1,12 @@
 import tasks
 import test_server
 import test_tabs { BrowserTab, css }
-import server/scenarios { wait }
+import server/scenarios { kill, wait }
 import ./checklists
-import ./helpers { address, empty_shop, new_shop, quantity, spelling }
+import ./helpers { address, allergens, empty_shop, full_shop, ink, new_shop, quantity, spelling }
 import ./main { play }
 import ./running
+import ./teams
 
 with scenarios
 
@@ -94,14 +95,14 @@ test "a retired line only comes back once, and only if there's room" {
     shop = new_shop()
     restoring = Server.lines.restore(shop.id, spelling)
     shop.retire(spelling)
-    (paper, ink) = (shop.add_line("Paper"), shop.add_line("Ink"))
+    (paper, glue) = (shop.add_line("Paper"), shop.add_line("Glue"))
     expect shop.ann.send(restoring) fails e
       and e.message == "The checklist is full, at 4 lines. Retire one to make room."
     shop.retire(paper)
     expect shop.retire(paper) fails e and e.message == "That line has been retired."
     shop.ann.send(restoring)
     expect shop.ann.send(restoring) fails e and e.message == "That line is already on the list."
-    expect shop.line_ids() == [quantity, address, ink, spelling]
+    expect shop.line_ids() == [quantity, address, glue, spelling]
   })
 }
 
@@ -198,5 +199,113 @@ test "a line with no record can be reworded, but not retired" with test_tabs {
     wait(1s)
     tab.click("Try again")
     expect tab.count(css(".strip")) == 3 and tab.count(css(".alert")) == 0
+  })
+}
+
+// ## Essential lines
+
+test "a line that's made essential can't be retired from a confirmation that was open"
+    with test_tabs {
+  set_time_limit(3m)
+  play(() => {
+    shop = full_shop()
+    shop.deliver(times: 10)
+    screen = each("", "/review", "/review/2")
+    first = shop.open(shop.ann, screen)
+    if screen.is_empty() {
+      for button in ["Actions for Allergens", "Retire"] { first.click(button) }
+    } else {
+      first.click("Retire Allergens")
+    }
+
+    second = shop.ann.open_tab("/checklists/{shop.id}", browser: "phone")
+    for button in ["Actions for Allergens", "Make essential"] { second.click(button) }
+    for reason in [" ", "r".repeat(201)] {
+      second.type("Why is it essential?", reason)
+      second.click("Make it essential")
+      expect second.count(css(".field-error")) == 1 and not shop.record(allergens).is_essential
+    }
+
+    second.type("Why is it essential?", "Required by law")
+    second.click("Make it essential")
+    wait(5s)
+    first.click("Retire it")
+    expect first.is_visible("“Allergens” is essential, so it can't be retired.")
+    expect second.texts(css(".lines .verdict"))
+      == ["Could be retired", "Essential", "Could be retired", "Could be retired"]
+    expect second.is_visible("3 things to review") and second.is_visible("4 of 4 lines")
+    second.click("Actions for Allergens")
+    expect second.texts(css("[role=menuitem]")) == ["Reword"]
+  })
+}
+
+test "a reason outlasts a rewording, its owner and a restart, until it's lifted" with test_tabs {
+  play(() => {
+    shop = full_shop()
+    shop.deliver(times: 10)
+    shop.make_essential(allergens)
+    lifting = Server.lines.lift_essential(shop.id, allergens, Seen.of(shop.essential(allergens)))
+    expect shop.bo.send(lifting) fails e and e.kind is :forbidden
+    expect shop.bo.send(Server.lines.make_essential(shop.id, ink, "Mine")) fails e
+      and e.kind is :forbidden
+
+    wait(1h)
+    rewording = Edit.of(Wording { text: "Allergens" }, Wording { text: "Nuts" })
+    _ = shop.ann.send(Server.lines.reword(shop.id, allergens, rewording))
+    shop.ann.send(Server.teams.hand_over(shop.id, shop.id_of("Bo")))
+    kill()
+    scenarios.start([])
+
+    ann = shop.open(shop.ann, "/review/{allergens}")
+    expect ann.texts(css(".verdict, .essential q")) == ["Essential", "Required by law"]
+    expect ann.has_text(css(".essential small"), "Made essential by Ann, Mar 1, 2027, 9:00")
+    expect ann.count(css("main button")) == 0
+
+    bo = shop.open(shop.bo, "/review/{allergens}")
+    expect not bo.is_visible("Retire Nuts")
+    bo.click("No longer essential")
+    expect bo.texts(css(".verdict, .essential q")) == ["Could be retired"]
+  })
+}
+
+test "an essential line is still run and ranked, and pointed out if it's missed" with test_tabs {
+  play(() => {
+    shop = full_shop()
+    for line_id in [allergens, ink] { shop.make_essential(line_id) }
+    shop.deliver(caught: [ink])
+    shop.report(:line(allergens), run: 1)
+    tab = shop.open(shop.ann, "/review")
+    expect tab.texts(css(".ranking .line-text")) == ["Ink", "Spelling", "Allergens", "Staple"]
+    expect tab.texts(css(".ranking .verdict"))
+      == ["Essential", "Quiet for 1 of 10", "Ticked, but missed", "Quiet for 1 of 10"]
+    tab.click(css(".finding a"))
+    expect tab.texts(css(".verdict, .essential q")) == ["Ticked, but missed", "Required by law"]
+  })
+}
+
+test "a late call neither replaces a reason nor lifts a newer one" {
+  play(() => {
+    shop = full_shop()
+    shop.make_essential(ink, reason: "é".repeat(200))
+    expect shop.make_essential(ink) fails e and e.message == "That line is already essential."
+    lifting = Server.lines.lift_essential(shop.id, ink, Seen.of(shop.essential(ink)))
+    shop.ann.send(lifting)
+    shop.make_essential(ink)
+    expect shop.ann.send(lifting) fails e and e.code == "changed_elsewhere"
+  })
+}
+
+test "if a line is retired as it's made essential, just one of those happens" {
+  play(() => {
+    (shop, retirer) = (full_shop(), each(0, 1))
+    seen = Seen.of(shop.record(ink))
+    replies = tasks.map_index(2, i => if i == retirer {
+      shop.ann.post_call(Server.lines.retire(shop.id, seen))
+    } else {
+      shop.ann.post_call(Server.lines.make_essential(shop.id, ink, "Required by law"))
+    })
+
+    expect replies.map(reply => reply.status()).sorted() == [200, 400]
+    expect shop.record(ink).is_essential == shop.line_ids().has(ink)
   })
 }

@@ -14,6 +14,7 @@ pub data Result { key run_number: Int, delivery: Text, outcome: Outcome, is_seri
 
 pub type Verdict =
   | ticked_but_missed  // A recent mistake got past it.
+  | essential
   | could_retire
   | catching  // It has caught something in its last ten runs.
   | needed    // A recent mistake is linked to it, though it isn't known to have been ticked.
@@ -28,6 +29,7 @@ pub data Record {
   key id: Int,
   wording: Wording,
   since: Moment,
+  is_essential: Bool,
   runs: Int,
   catches: Int,
   misses: Int,
@@ -45,6 +47,11 @@ pub fn Record.new(history: History, line: Line, is_listed: Bool) -> Record {
   // A line is pointed out just when a recent mistake is linked to it, in a run where it was ticked.
   claim (result.verdict is :ticked_but_missed)
     == (is_listed and was_missed_lately(history, line.id))
+
+  // An essential line is labeled as one, unless it's being pointed out for that.
+  claim result.is_essential == (line.essential is not none)
+  claim (result.verdict is :essential)
+    == (is_listed and line.essential is not none and result.verdict is not :ticked_but_missed)
 
   // A line that was dropped too soon doesn't go unnoticed, and the owner is given the right reason.
   spec for_catch = not is_listed and history.was_caught_lately(line.id, line.since)
@@ -85,6 +92,7 @@ pub fn Record.new(history: History, line: Line, is_listed: Bool) -> Record {
   verdict: Verdict = if is_listed {
     verdict_of(
       has_missed: recent.any(mistake => has_miss_for(results, mistake)),
+      is_essential: line.essential is not none,
       is_quiet: history.suggests_retiring(line),
       has_caught: latest.any(it => it.outcome is :caught),
       has_mistake: not recent.is_empty(),
@@ -100,6 +108,7 @@ pub fn Record.new(history: History, line: Line, is_listed: Bool) -> Record {
     id: line.id,
     wording: line.wording,
     since: line.since,
+    is_essential: line.essential is not none,
     runs: results.size,
     catches: results.count(it => it.outcome is :caught),
     misses: results.count(it => it.outcome is :missed),
@@ -146,12 +155,19 @@ spec fn was_missed_lately(history: History, line_id: Int) -> Bool {
   }
 }
 
-table verdict_of(has_missed: Bool, is_quiet: Bool, has_caught: Bool, has_mistake: Bool) -> Verdict {
-  true | _    | _    | _    => :ticked_but_missed
-  _    | true | _    | _    => :could_retire
-  _    | _    | true | _    => :catching
-  _    | _    | _    | true => :needed
-  _    | _    | _    | _    => :watching
+table verdict_of(
+  has_missed: Bool,
+  is_essential: Bool,
+  is_quiet: Bool,
+  has_caught: Bool,
+  has_mistake: Bool,
+) -> Verdict {
+  true | _    | _    | _    | _    => :ticked_but_missed
+  _    | true | _    | _    | _    => :essential
+  _    | _    | true | _    | _    => :could_retire
+  _    | _    | _    | true | _    => :catching
+  _    | _    | _    | _    | true => :needed
+  _    | _    | _    | _    | _    => :watching
 }
 
 table retired_verdict(has_caught: Bool, has_mistake: Bool) -> Verdict {

@@ -36,13 +36,21 @@ export mutation correct(
   report = change.over(Report(mistake))
   (link, run_number) = (checked_link(db, me, report), checked_run_number(db, me, report))
 
-  // A new link is new evidence about a line, but mending a typo or changing how serious it was isn't.
+  // A new link is new evidence about a line, but mending a typo or changing how serious it was
+  // isn't.
   if link != mistake.link or run_number != mistake.run_number {
     mistake.runs_before = me.ended_run_count(db)
   }
 
   if link != mistake.link { mistake.relinked_at = tx.now }
-  corrected = Mistake { ..mistake, description: report.description, link, run_number, is_serious: report.is_serious }
+  corrected = Mistake {
+    ..mistake,
+    description: report.description,
+    link,
+    run_number,
+    is_serious: report.is_serious,
+  }
+
   me.save_mistake(edit db, mistake_id, corrected)
   Report(corrected)
 }

@@ -5,6 +5,7 @@ import ./mistakes { ShownMistake }
 import ./record { Record, ranked }
 import ./rules { opened }
 import ./runs { Signature }
+import ./saved/checklist { Essential }
 import ./saved/run { Run }
 import ./state { State }
 import ./history
@@ -131,8 +132,19 @@ pub data Catch {
   signature: Signature,
 }
 
+pub data ShownEssential { reason: Text, signature: Signature }
+
+pub fn ShownEssential.new(db: State, essential: Essential) -> ShownEssential {
+  ShownEssential { reason: essential.reason, signature: Signature(db, essential.stamp) }
+}
+
 // Both lists have just the latest, newest first.
-pub data LineStory { record: Record, catches: List<Catch>, mistakes: List<ShownMistake> }
+pub data LineStory {
+  record: Record,
+  essential: ShownEssential?,
+  catches: List<Catch>,
+  mistakes: List<ShownMistake>,
+}
 
 export query one_line(user: User, db: State, id: Text, line_id: Int) -> LineStory {
   claim if succeeds {
@@ -140,10 +152,11 @@ export query one_line(user: User, db: State, id: Text, line_id: Int) -> LineStor
   }
 
   me = access.member(db, user, id)
-  history = me.history(db)
+  (line, history) = (me.line(db, line_id), me.history(db))
   catches = catches_in(db, history.ended, line_id) + catches_in(db, history.open, line_id)
   LineStory {
-    record: Record(history, me.line(db, line_id), me.checklist(db).line_ids.has(line_id)),
+    record: Record(history, line, me.checklist(db).line_ids.has(line_id)),
+    essential: line.essential.map(essential => ShownEssential(db, essential)),
     catches: latest(catches),
     mistakes: latest(history.mistakes_of(line_id)).map(mistake => ShownMistake(db, me, mistake)),
   }

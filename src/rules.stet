@@ -89,6 +89,29 @@ pub fn lines_are_kept(before: State, after: State) -> Bool {
   after.lines.all_changes(before.lines, (_, _, new_row) => new_row is not none)
 }
 
+// A line can come to break this in two ways: by being made essential, or by leaving the list.
+pub fn essential_lines_are_listed(before: State, after: State) -> Bool {
+  after.lines.all_changes(before.lines, (key, old_row, new_row) => {
+    (id, line_id) = key
+    is_new = opened(id, old_row)?.essential is none and opened(id, new_row)?.essential is not none
+    not is_new or opened(id, after.checklists.get(id))?.line_ids.has(line_id) == true
+  })
+    and after.checklists.all_changes(before.checklists, (id, old_row, new_row) => {
+      previous = opened(id, old_row)?.line_ids else return true
+      listed = opened(id, new_row)?.line_ids else []
+      previous.all(line_id => {
+        listed.has(line_id) or opened(id, after.lines.get((id, line_id)))?.essential is none
+      })
+    })
+}
+
+pub fn reasons_are_signed(before: State, after: State, user_id: Str) -> Bool {
+  after.lines.all_changes(before.lines, (key, old_row, new_row) => {
+    essential = opened(key.0, new_row)?.essential else return true
+    essential.stamp.by == user_id or opened(key.0, old_row)?.essential == essential
+  })
+}
+
 // ## Runs
 
 pub fn team_keeps_records(before: State, after: State, user_id: Str) -> Bool {

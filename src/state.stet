@@ -175,6 +175,12 @@ pub State is saved_state.Stored {
     lines = tx.keeps_rule("no line is deleted", rules.lines_are_kept(before, after))
     proved require lines
 
+    reasons = tx.keeps_rule(
+      "nobody makes a line essential in someone else's name",
+      rules.reasons_are_signed(before, after, tx.user_id),
+    )
+    proved require reasons
+
     team_only = tx.keeps_rule(
       "only the team records anything",
       rules.team_keeps_records(before, after, tx.user_id),
@@ -268,6 +274,12 @@ pub State is saved_state.Stored {
   fn invariants(before: State, after: State, edit checks: saved_state.Checks) {
     filing = checks.keeps_rule("a row matches its key", rules.rows_match_keys(before, after))
     proved require filing
+
+    essentials = checks.keeps_rule(
+      "an essential line is on the list",
+      rules.essential_lines_are_listed(before, after),
+    )
+    proved require essentials
 
     checks.guard_rule(
       "ended runs are numbered from one",

@@ -1,11 +1,11 @@
 // These tests break each rule in `State.rules` on purpose. The mutations never do, so nothing else
 // would notice if a rule were weakened or removed.
 import time
-import ./saved/checklist { Wording }
+import ./saved/checklist { Essential, Wording }
 import ./saved/run { Ending, Mark, RunLine, Stamp }
 
 // Ann owns the checklist "c", and Bo and Cy are on its team, which Ed has asked to join. Line 1 is
-// listed, and 2 to 5 are retired. Run 1 is open, and 2 is completed.
+// listed and essential, and 2 to 5 are retired. Run 1 is open, and 2 is completed.
 fn sample() -> State {
   var db = State {}
   db.teams.put("c", Team { owner: "ann", members: ["bo", "cy"] })
@@ -15,7 +15,8 @@ fn sample() -> State {
   }))
 
   put_checklist(edit db, orders)
-  for id in [1, 5] { put_line(edit db, Line { ..spelling, id }) }
+  put_line(edit db, Line { ..spelling, essential: said_by("cy") })
+  put_line(edit db, Line { ..spelling, id: 5 })
   for id in 2..=4 { put_line(edit db, Line { ..spelling, id, kept_after: 1 }) }
   put_run(edit db, open_run())
   put_run(edit db, Run { ..open_run(), number: 2, ending: completion(1) })
@@ -138,6 +139,36 @@ test "a list only has its checklist's lines, and none of them twice" {
 
 test "no line is deleted" {
   expect broken_by("ann", db => db.lines.remove(("c", 1))) == "no line is deleted"
+}
+
+fn said_by(user_id: Str, reason: Str = "Required by law") -> Essential {
+  Essential { reason, stamp: by(user_id) }
+}
+
+test "only the owner makes a line essential or lifts that, and only in their own name" {
+  user_id = each("ann", "bo")
+  essential: Essential? = each(none, some(said_by(user_id)))
+  expect broken_by(user_id, db => put_line(edit db, Line { ..spelling, essential }))
+    == unless(user_id == "ann", "only the owner changes a checklist")
+
+  forged = each(said_by("bo"), said_by("cy", reason: "A whim"))
+  expect broken_by("ann", db => put_line(edit db, Line { ..spelling, essential: forged }))
+    == "nobody makes a line essential in someone else's name"
+}
+
+test "an essential line is on the list" {
+  rule = "an essential line is on the list"
+  expect broken_by("ann", db => put_list(edit db, [2])) == rule
+  expect broken_by("ann", db => put_line(edit db, Line {
+    ..spelling,
+    id: each(5, 6),
+    essential: said_by("ann"),
+  })) == rule
+
+  expect broken_by("ann", db => {
+    put_line(edit db, spelling)
+    put_list(edit db, [2])
+  }) is none
 }
 
 // ## Runs

@@ -30,7 +30,8 @@ pub view CheckRow(
 
   // A catch stays on offer once the run has ended, unless the run has it in those words, and as
   // no less serious.
-  live is_recorded = check.mark is some(mark) and mark.note == @note and (mark.is_serious or not @is_serious)
+  live is_recorded =
+    check.mark is some(mark) and mark.note == @note and (mark.is_serious or not @is_serious)
   live is_settled = @is_caught and (@is_open or @is_recorded)
 
   <li

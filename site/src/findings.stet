@@ -3,7 +3,7 @@ import icons { Icon }
 import ../../share/limits { serious_wait, shortest_wait }
 import ../../src/record { Record }
 import ../../src/review { Review }
-import ./line_actions { LineActions }
+import ./line_actions { LineActions, RetireDialog }
 import ./record_parts { LineLink, VerdictBadge, explain }
 
 // The most urgent come first.
@@ -15,6 +15,7 @@ fn flagged_lines(found: Review) -> List<Record> {
 
 pub view Findings(id: Text, found: Review, is_owner: Bool) {
   live flagged = flagged_lines(found)
+  var retiring: Record? = none
 
   if @flagged.is_empty() and found.recent_gaps == 0 {
     <p class="muted">
@@ -27,7 +28,9 @@ pub view Findings(id: Text, found: Review, is_owner: Bool) {
         <VerdictBadge record={record}/>
         <LineLink id={id} record={record}/>
         <p class="muted">{explain(record)}</p>
-        if is_owner { <LineActions id={id} record={record}/> }
+        if is_owner {
+          <LineActions id={id} record={record} on.retire={@retiring = record}/>
+        }
       </li>
     }
     if found.recent_gaps > 0 {
@@ -43,6 +46,9 @@ pub view Findings(id: Text, found: Review, is_owner: Bool) {
       </li>
     }
   </ul>
+  if @retiring is some(chosen) {
+    <RetireDialog id={id} record={chosen} on.close={@retiring = none}/>
+  }
 }
 
 // A pointer to the review, for the checklist's first screen.

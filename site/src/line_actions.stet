@@ -1,5 +1,5 @@
 // What the owner can decide about a line, on whichever screen shows it.
-import calls
+import calls { Seen }
 import icons { Icon }
 import widgets/dialog
 import widgets/menus
@@ -7,27 +7,13 @@ import widgets/toasts
 import ../../src/checklists { ListedLine }
 import ../../src/lines
 import ../../src/record { Record }
-import ./line_dialogs { RewordDialog }
+import ./line_dialogs { EssentialDialog, RewordDialog }
 
-// These are buttons, unless there's only room for a menu.
-pub view LineActions(id: Text, record: Record, is_menu: Bool = false) {
+// These are buttons, unless there's only room for a menu. `on.retire` asks for a RetireDialog.
+pub view LineActions(id: Text, record: Record, is_menu: Bool = false, on.retire) {
   live text = record.wording.text
-  live decision = calls.deciding_on(record)
   var is_rewording = false
-
-  action retire() {
-    skip if running
-
-    is_risky = record.verdict is not :could_retire
-    if await dialog.confirm(
-      "Retire “{@text}”?",
-      detail: advice(record),
-      accept: "Retire it",
-      is_destructive: is_risky,
-    ) {
-      await Server.lines.retire(id, @decision.seen)
-    }
-  }
+  var is_giving_reason = false
 
   action keep() {
     skip if running
@@ -40,12 +26,13 @@ pub view LineActions(id: Text, record: Record, is_menu: Bool = false) {
     <menus.Menu class="ghost icon" aria-label="Actions for {@text}">
       view label() { <Icon name={icons.ellipsis}/> }
       <menus.MenuItem on.click={@is_rewording = true}>"Reword"</menus.MenuItem>
-      <menus.MenuItem on.click={retire()}>"Retire"</menus.MenuItem>
+      if not record.is_essential {
+        <menus.MenuItem on.click={@is_giving_reason = true}>"Make essential"</menus.MenuItem>
+        <menus.MenuItem on.click={on.retire()}>"Retire"</menus.MenuItem>
+      }
     </menus.Menu>
   } else if record.verdict is :retired | :wanted_back(_) {
-    <button aria-label="Bring back {@text}" on.click={await Server.lines.restore(id, record.id)}>
-      <Icon name={icons.archive_restore}/>"Bring back"
-    </button>
+    <BringBackButton id={id} record={record}/>
   } else {
     <div class="row">
       if record.verdict is :could_retire {
@@ -57,12 +44,24 @@ pub view LineActions(id: Text, record: Record, is_menu: Bool = false) {
       }
 
       // A line that mistakes get past needs mending, so only its menu offers to drop it.
-      if record.verdict is not :ticked_but_missed {
-        <button aria-label="Retire {@text}" on.click={retire()}>
+      if record.verdict is not :ticked_but_missed | :essential {
+        <button aria-label="Retire {@text}" on.click={on.retire()}>
           <Icon name={icons.archive}/>"Retire"
         </button>
       }
+      if not record.is_essential {
+        <button
+          class="ghost"
+          aria-label="Make essential: {@text}"
+          on.click={@is_giving_reason = true}
+        >
+          <Icon name={icons.shield_check}/>"Make essential"
+        </button>
+      }
     </div>
+  }
+  if @is_giving_reason {
+    <EssentialDialog id={id} line_id={record.id} text={@text} on.close={@is_giving_reason = false}/>
   }
   if @is_rewording {
     <RewordDialog
@@ -72,6 +71,41 @@ pub view LineActions(id: Text, record: Record, is_menu: Bool = false) {
       on.close={@is_rewording = false}
     />
   }
+}
+
+pub view BringBackButton(id: Text, record: Record) {
+  <button
+    aria-label="Bring back {record.wording.text}"
+    on.click={await Server.lines.restore(id, record.id)}
+  >
+    <Icon name={icons.archive_restore}/>"Bring back"
+  </button>
+}
+
+// `record` is the line's as it was when this opened. A change to that can take the line's buttons
+// off the screen, which would close a `dialog.confirm`. This stays, so that the server can say why
+// it's too late.
+pub view RetireDialog(id: Text, record: Record, on.close) {
+  live question = "Retire “{record.wording.text}”?"
+  live is_risky = record.verdict is not :could_retire
+
+  <dialog.AlertDialog aria-label={@question} on.close={on.close()}>
+    <form
+      on.submit={
+        on.close()
+        // allow(unchecked-edit): this is the record that the question shows, and no refresh changes it.
+        await Server.lines.retire(id, Seen.of(record))
+      }
+    >
+      <hgroup><h2>{@question}</h2> <p>{advice(record)}</p></hgroup>
+      <footer>
+        <button type="button" on.click={on.close()}>"Cancel"</button>
+        <button class={if @is_risky { "danger" } else { "primary" }}>
+          "Retire it"
+        </button>
+      </footer>
+    </form>
+  </dialog.AlertDialog>
 }
 
 // For a line whose record isn't known. The owner has to see that to retire it.

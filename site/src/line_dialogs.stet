@@ -61,3 +61,29 @@ pub view RewordDialog(id: Text, line_id: Int, wording: Wording, on.close) {
     </form>
   </dialog.Dialog>
 }
+
+pub view EssentialDialog(id: Text, line_id: Int, text: Text, on.close) {
+  <dialog.Dialog aria-label="Make this line essential" on.close={on.close()}>
+    <form
+      on.submit={
+        await Server.lines.make_essential(id, line_id, form)
+        on.close()
+      }
+    >
+      <hgroup>
+        <h2>"Make “{text}” essential"</h2>
+        <p>
+          "It won't be suggested, and can't be retired, until you lift that. The team will see your reason."
+        </p>
+      </hgroup>
+      <Field
+        label="Why is it essential?"
+        name="reason"
+        placeholder="Required by law"
+        required
+        autofocus
+      />
+      <FormButtons submit="Make it essential" on.cancel={on.close()}/>
+    </form>
+  </dialog.Dialog>
+}

@@ -6,7 +6,7 @@ import ../../src/checklists { ListedLine, Summary }
 import ../../src/lines
 import ../../src/record { Record }
 import ./capacity { Capacity }
-import ./line_actions { LineActions, RewordMenu }
+import ./line_actions { LineActions, RetireDialog, RewordMenu }
 import ./line_dialogs { AddLineDialog }
 import ./parts { EmptyState }
 import ./record_parts { Legend, Strip, VerdictBadge }
@@ -99,6 +99,7 @@ view SortableLines(id: Text, listed: List<ListedLine>, records: List<Record>) {
 
 view LineRow(id: Text, line: ListedLine, records: List<Record>, is_owner: Bool) {
   live record = copy records.first_where(other => other.id == line.id)
+  var retiring: Record? = none
 
   <div class="line">
     <div class="about">
@@ -107,16 +108,21 @@ view LineRow(id: Text, line: ListedLine, records: List<Record>, is_owner: Bool) 
         if not line.wording.hint.is_blank() { <small class="muted">{line.wording.hint}</small> }
       </div>
       if @record is some(record) {
-        if record.verdict is :ticked_but_missed | :could_retire { <VerdictBadge record={record}/> }
+        if record.verdict is :ticked_but_missed | :essential | :could_retire {
+          <VerdictBadge record={record}/>
+        }
         <Strip id={id} record={record}/>
       }
     </div>
     if is_owner {
       if @record is some(record) {
-        <LineActions id={id} record={record} is_menu={true}/>
+        <LineActions id={id} record={record} is_menu={true} on.retire={@retiring = record}/>
       } else {
         <RewordMenu id={id} line={line}/>
       }
     }
   </div>
+  if @retiring is some(chosen) {
+    <RetireDialog id={id} record={chosen} on.close={@retiring = none}/>
+  }
 }

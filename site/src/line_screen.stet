@@ -1,10 +1,13 @@
 // All that's remembered about one line.
+import calls
 import locale
 import widgets/relative_time { RelativeTime }
 import ../../src/checklists
-import ../../src/review { Catch }
+import ../../src/lines
+import ../../src/record { Record }
+import ../../src/review { Catch, ShownEssential }
 import ./layout { ChecklistLayout }
-import ./line_actions { LineActions }
+import ./line_actions { LineActions, RetireDialog }
 import ./mistake_row { MistakeRow }
 import ./parts { SeriousBadge }
 import ./record_parts { Strip, VerdictBadge, explain }
@@ -13,6 +16,7 @@ view LineScreen(id: Text, line_id: Int) at "/checklists/{id}/review/{line_id}" i
   live checklist = await Server.checklists.summary(id)
   live story = await Server.review.one_line(id, line_id)
   live record = @story.record
+  var retiring: Record? = none
   live standing = if @record.verdict is :retired | :wanted_back(_) {
     "Retired"
   } else {
@@ -25,18 +29,28 @@ view LineScreen(id: Text, line_id: Int) at "/checklists/{id}/review/{line_id}" i
       <h1>{@record.wording.text}</h1>
       <p>"{@standing} {locale.moment_date(@record.since)}. {@record.wording.hint}"</p>
     </hgroup>
-    if @checklist.is_owner { <LineActions id={id} record={@record}/> }
+    if @checklist.is_owner {
+      <LineActions id={id} record={@record} on.retire={@retiring = @record}/>
+    }
   </header>
+  if @retiring is some(chosen) {
+    <RetireDialog id={id} record={chosen} on.close={@retiring = none}/>
+  }
   <div class="card row summary">
     <div class="words"><VerdictBadge record={@record}/> <p>{explain(@record)}</p></div>
     <Strip id={id} record={@record}/>
   </div>
+  if @story.essential is some(essential) {
+    <EssentialNote id={id} line_id={line_id} essential={essential} is_owner={@checklist.is_owner}/>
+  }
   <dl class="stats">
     <div><dt>"Runs"</dt><dd>{@record.runs.with_commas()}</dd></div>
     <div><dt>"Catches"</dt><dd>{@record.catches.with_commas()}</dd></div>
     <div><dt>"Linked mistakes"</dt><dd>{@record.mistakes.with_commas()}</dd></div>
     <div><dt>"Quiet runs in a row"</dt><dd>{@record.quiet_runs.with_commas()}</dd></div>
-    <div><dt>"Quiet runs needed"</dt><dd>"{@record.wait}"</dd></div>
+    if not @record.is_essential {
+      <div><dt>"Quiet runs needed"</dt><dd>"{@record.wait}"</dd></div>
+    }
   </dl>
   <div class="columns">
     <section>
@@ -55,6 +69,25 @@ view LineScreen(id: Text, line_id: Int) at "/checklists/{id}/review/{line_id}" i
         }
       </ul>
     </section>
+  </div>
+}
+
+view EssentialNote(id: Text, line_id: Int, essential: ShownEssential, is_owner: Bool) {
+  live decision = calls.deciding_on(essential)
+  live signature = essential.signature
+
+  <div class="card row essential">
+    <div class="words">
+      <q>{essential.reason}</q>
+      <small class="muted">
+        "Made essential by {@signature.name}, {locale.date_time(@signature.at)}"
+      </small>
+    </div>
+    if is_owner {
+      <button on.click={await Server.lines.lift_essential(id, line_id, @decision.seen)}>
+        "No longer essential"
+      </button>
+    }
   </div>
 }
 

@@ -10,6 +10,7 @@ pub view LineLink(id: Text, record: Record) {
 fn verdict_label(record: Record) -> Text {
   match record.verdict {
     :ticked_but_missed => "Ticked, but missed"
+    :essential => "Essential"
     :could_retire => "Could be retired"
     :catching => "Catching problems"
     :needed => "Recent mistake"
@@ -27,6 +28,7 @@ pub view VerdictBadge(record: Record) {
   <span
     class="badge verdict"
     class.danger={record.verdict is :ticked_but_missed | :wanted_back(_)}
+    class.success={record.verdict is :essential}
     class.primary={record.verdict is :could_retire}
     class.warning={record.verdict is :catching}
   >
@@ -39,8 +41,8 @@ pub fn explain(record: Record) -> Text {
   progress = "It takes {record.wait} quiet runs in a row to be suggested for retirement, and it has had {record.quiet_runs}."
   match record.verdict {
     :ticked_but_missed => "Marked fine on {record.misses.with_noun("delivery", "deliveries")} that turned out to have this mistake. Is it clear how to check it?"
-    :could_retire =>
-      "No catches and no linked mistakes in its last {record.quiet_runs} completed runs, and it needed {record.wait}."
+    :essential => "It's never suggested, and can't be retired, however quiet it is."
+    :could_retire => "No catches and no linked mistakes in its last {record.quiet_runs} completed runs, and it needed {record.wait}."
     :catching => "It has caught a problem in its last {recent_runs} runs. {progress}"
     :needed => "A recent mistake is linked to it. {progress}"
     :watching => progress

@@ -5,7 +5,7 @@ import ../../src/record { Record }
 import ../../src/review
 import ./findings { Findings }
 import ./layout { ChecklistLayout }
-import ./line_actions { LineActions }
+import ./line_actions { BringBackButton }
 import ./ranking_table { RankingTable }
 import ./record_parts { LineLink, Legend }
 
@@ -55,6 +55,6 @@ view RetiredRow(id: Text, record: Record, is_owner: Bool) {
         "{record.catches.with_noun("catch", "catches")} in {record.runs.with_noun("run", "runs")}"
       </small>
     </div>
-    if is_owner { <LineActions id={id} record={record}/> }
+    if is_owner { <BringBackButton id={id} record={record}/> }
   </li>
 }

@@ -2,6 +2,7 @@
 import calls
 import ../../share/limits { largest_maximum, smallest_maximum }
 import ../../share/order
+import ./run { Stamp }
 
 pub type ChecklistName = Text
   where not it.is_blank() and it.char_count() <= 60, "Enter a name of up to 60 characters."
@@ -16,6 +17,12 @@ pub type Hint = Text where it.char_count() <= 240, "Keep this to 240 characters.
 
 pub data Wording { text: LineText, hint: Hint = "" }
 
+pub type Reason = Text
+  where not it.is_blank() and it.char_count() <= 200, "Give a reason, in up to 200 characters."
+
+// Why a line has to stay on the list, however quiet it is, and who said so.
+pub data Essential { reason: Reason, stamp: Stamp }
+
 // A checklist numbers its lines from 1, and never deletes one.
 pub data Line {
   id: Int,
@@ -24,6 +31,8 @@ pub data Line {
 
   // How many runs had ended when the owner last chose to keep it, or brought it back.
   kept_after: Int = 0,
+
+  essential: Essential? = none,
 }
 
 // `line_ids` has the lines that are on the list, in order. All of its other lines are retired.
