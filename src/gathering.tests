@@ -57,7 +57,9 @@ data Diary {
 
 data Figures {
   catches: Int = 0,
+  serious_catches: Int = 0,
   mistakes: Int = 0,
+  serious_mistakes: Int = 0,
   quiet_runs: Int = 0,
   wait: Int = 10,
   finding: Verdict? = none,
@@ -124,7 +126,7 @@ fn compare_with_diary(steps: [Step]) {
     for step in steps {
       wait(1s)
       diary.follow(shop, step)
-      expect shop.line_ids() == diary.listed
+      expect shop.line_ids() == diary.listed and shop.suggested() == diary.suggested()
       for line in 1..=3 { expect shown_figures(shop, line) == diary.figures(line) }
       for check in diary.open.flat_map(run => shop.sheet(run.number).checks) {
         expect check.reminder == diary.reminder(check.line_id)
@@ -138,7 +140,9 @@ fn shown_figures(shop: Shop, line: Int) -> Figures {
   is_finding = record.verdict is :ticked_but_missed | :essential | :could_retire | :wanted_back(_)
   Figures {
     catches: record.catches,
+    serious_catches: record.serious_catches,
     mistakes: record.mistakes,
+    serious_mistakes: record.serious_mistakes,
     quiet_runs: record.quiet_runs,
     wait: record.wait,
     finding: if is_finding { record.verdict } else { none },
@@ -349,7 +353,9 @@ fn Diary.figures(self, line: Int) -> Figures {
     else => 50
   }
 
-  if @serious_catches(line) + @serious_mistakes(line) > 0 { figures.wait = 100 }
+  (figures.serious_catches, figures.serious_mistakes) =
+    (@serious_catches(line), @serious_mistakes(line))
+  if figures.serious_catches + figures.serious_mistakes > 0 { figures.wait = 100 }
 
   if not @listed.has(line) {
     if catch_shows_for > 0 or caught_since_retired.size > 0 {
@@ -366,6 +372,16 @@ fn Diary.figures(self, line: Int) -> Figures {
   }
 
   figures
+}
+
+// Each sort is stable, so the last one matters most.
+fn Diary.suggested(self) -> List<Int> {
+  @listed
+    .filter(line => @figures(line).finding == :could_retire)
+    .sorted_by(line => -@figures(line).quiet_runs)
+    .sorted_by(line => @figures(line).mistakes)
+    .sorted_by(line => @figures(line).catches)
+    .sorted_by(line => @serious_catches(line) + @serious_mistakes(line) > 0)
 }
 
 fn Diary.serious_catches(self, line: Int) -> Int {

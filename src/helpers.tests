@@ -156,5 +156,5 @@ pub fn Shop.record(self, line_id: Int) -> Record {
 }
 
 pub fn Shop.suggested(self) -> List<Int> {
-  @records().filter(line => line.verdict is :could_retire).map(line => line.id)
+  @bo.send(Server.review.whole_list(@id)).suggested.map(line => line.id)
 }

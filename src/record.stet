@@ -1,6 +1,6 @@
 // What a checklist's history says about each of its lines.
 import ../share/limits { recent_runs }
-import ./history { History }
+import ./history { History, was_caught_seriously }
 import ./saved/checklist { Line, Wording }
 import ./saved/mistake { Mistake }
 import ./saved/run { Run }
@@ -32,8 +32,11 @@ pub data Record {
   is_essential: Bool,
   runs: Int,
   catches: Int,
+  serious_catches: Int,
+  latest_catch: Text?,  // its delivery
   misses: Int,
   mistakes: Int,
+  serious_mistakes: Int,
   quiet_runs: Int,
   wait: Int,             // how many of those it needs to be suggested
   latest: List<Result>,  // oldest first
@@ -76,6 +79,10 @@ pub fn Record.new(history: History, line: Line, is_listed: Bool) -> Record {
     == every_run(history).count(run => was_caught(run, line.id) or was_ticked(run, line.id))
   claim result.misses == every_run(history).count(run => was_missed(run, line.id, history.mistakes))
   claim result.mistakes == history.mistakes.count(mistake => mistake.link == :line(line.id))
+  claim result.serious_catches
+    == every_run(history).count(run => was_caught_seriously(run, line.id))
+  claim result.serious_mistakes
+    == history.mistakes.count(mistake => mistake.link == :line(line.id) and mistake.is_serious)
   claim result.wait == history.wait(line.id)
 
   linked = history.mistakes_of(line.id)
@@ -104,6 +111,7 @@ pub fn Record.new(history: History, line: Line, is_listed: Bool) -> Record {
     )
   }
 
+  caught = catches_in(history.ended, line.id) + catches_in(history.open, line.id)
   Record {
     id: line.id,
     wording: line.wording,
@@ -111,8 +119,11 @@ pub fn Record.new(history: History, line: Line, is_listed: Bool) -> Record {
     is_essential: line.essential is not none,
     runs: results.size,
     catches: results.count(it => it.outcome is :caught),
+    serious_catches: caught.count(it => it.is_serious),
+    latest_catch: caught.max_by(it => it.at)?.delivery,
     misses: results.count(it => it.outcome is :missed),
     mistakes: linked.size,
+    serious_mistakes: linked.count(mistake => mistake.is_serious),
     quiet_runs: history.quiet_runs(line),
     wait: history.wait(line.id),
     latest,
@@ -232,6 +243,16 @@ fn result_in(run: Run, line_id: Int, got_past: Set<Int>, serious: Set<Int>) -> R
   Result { run_number: run.number, delivery: run.delivery, outcome, is_serious }
 }
 
+data Caught { delivery: Str, at: Moment, is_serious: Bool }
+
+fn catches_in(runs: [Run], line_id: Int) -> List<Caught> {
+  runs.filter_map(run => {
+    mark = try run.marks.get(line_id)
+    if not mark.is_catch { return none }
+    some(Caught { delivery: run.delivery, at: mark.stamp.at, is_serious: mark.is_serious })
+  })
+}
+
 // Of two lines with as many catches, the one that took fewer runs to make them comes first.
 pub fn ranked(records: [Record]) -> List<Record> {
   claim is_permutation(result, records)
@@ -241,4 +262,29 @@ pub fn ranked(records: [Record]) -> List<Record> {
   }
 
   records.sorted_by(record => (-record.catches, record.runs))
+}
+
+// Gives the suggested lines, weakest first. Those that tie stay in the order that they came in.
+pub fn suggestions(listed: [Record]) -> List<Record> {
+  claim is_permutation(result, listed.filter(record => record.verdict is :could_retire))
+  claim every i in 1..result.size { is_no_stronger(result[i - 1], result[i]) }
+
+  listed.filter(record => record.verdict is :could_retire).sorted_by(record => {
+    is_serious = record.serious_catches > 0 or record.serious_mistakes > 0
+    (is_serious, record.catches, record.mistakes, -record.quiet_runs)
+  })
+}
+
+spec fn is_no_stronger(first: Record, second: Record) -> Bool {
+  if has_anything_serious(first) != has_anything_serious(second) {
+    return has_anything_serious(second)
+  }
+
+  if first.catches != second.catches { return first.catches < second.catches }
+  if first.mistakes != second.mistakes { return first.mistakes < second.mistakes }
+  first.quiet_runs >= second.quiet_runs
+}
+
+spec fn has_anything_serious(record: Record) -> Bool {
+  record.serious_catches > 0 or record.serious_mistakes > 0
 }

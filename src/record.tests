@@ -32,3 +32,20 @@ test "a miss is pointed out for ten runs, and is counted forever" {
   later = record_after(missed + quiet(10))
   expect later.verdict is :could_retire and later.misses == 1 and later.latest.size == 10
 }
+
+test "suggestions go by what's serious, catches, mistakes, quiet runs, and then the list's order" {
+  weakest = record_after(quiet(200))
+  in_order: List<Record> = [
+    Record { ..weakest, id: 9 },
+    Record { ..weakest, id: 8, quiet_runs: 150 },
+    Record { ..weakest, id: 7, mistakes: 5 },
+    Record { ..weakest, id: 6, catches: 1 },
+    Record { ..weakest, id: 5, catches: 19 },
+    Record { ..weakest, id: 4, mistakes: 2, serious_mistakes: 2 },
+    Record { ..weakest, id: 3, catches: 1, serious_catches: 1 },
+  ]
+  expect suggestions(in_order.reversed() + [record_after(quiet(9))]) == in_order
+
+  tied = [3, 1, 2].map(id => Record { ..weakest, id })
+  expect suggestions(tied) == tied
+}

@@ -2,7 +2,7 @@
 import server/backend { User }
 import ./access { Member }
 import ./mistakes { ShownMistake }
-import ./record { Record, ranked }
+import ./record { Record, ranked, suggestions }
 import ./rules { opened }
 import ./runs { Signature }
 import ./saved/checklist { Essential }
@@ -16,7 +16,8 @@ pub data Ranked { rank: Int, record: Record }
 pub data Review {
   listed: List<Record>,  // in the list's order
   ranking: List<Ranked>,
-  retired: List<Record>,  // the latest to be retired first
+  suggested: List<Record>,  // the weakest first
+  retired: List<Record>,    // the latest to be retired first
   completed_runs: Int,
   catches: Int,
   mistakes: Int,
@@ -30,6 +31,7 @@ export query whole_list(user: User, db: State, id: Text) -> Review {
   }
 
   claim if succeeds { identical(result.ranking, ranking_of(result.listed)) }
+  claim if succeeds { identical(result.suggested, suggestions(result.listed)) }
   claim if succeeds {
     every record in result.retired {
       not listed_ids(db, id).has(record.id) and record.verdict is not :could_retire
@@ -43,6 +45,7 @@ export query whole_list(user: User, db: State, id: Text) -> Review {
   retired = off_list.reversed().map(line => Record(history, line, is_listed: false))
   Review {
     ranking: ranking_of(listed),
+    suggested: suggestions(listed),
     completed_runs: history.ended.count(run => run.is_completed()),
     catches: listed.sum(record => record.catches) + retired.sum(record => record.catches),
     mistakes: history.mistakes.size,

@@ -2,7 +2,9 @@ import calls { Edit, Seen }
 import test_tabs { BrowserTab, css }
 import server/scenarios { wait }
 import ./checklists
-import ./helpers { Shop, address, empty_shop, full_shop, ink, new_shop, quantity, spelling, staple }
+import ./helpers {
+  Shop, address, allergens, empty_shop, full_shop, ink, new_shop, quantity, spelling, staple,
+}
 import ./lines
 import ./main { play }
 import ./mistakes { Report }
@@ -38,8 +40,8 @@ test "the review ranks the lines, and shows what each has done" with test_tabs {
     expect tab.texts(css(".ranking .line-text")) == ["Quantity", "Paper", "Address", "Spelling"]
     expect tab.texts(css(".rank")) == ["1", "2", "2", "4"]
     expect tab.texts(css(".catches b")) == ["3", "1", "1", "0"]
-    expect table_column(tab, 3) == ["4", "1", "4", "4"]
-    expect table_column(tab, 4) == ["0", "0", "0", "1"]
+    expect table_column(tab, 4) == ["4", "1", "4", "4"]
+    expect table_column(tab, 5) == ["0", "0", "0", "1"]
     expect tab.texts(css(".ranking .verdict"))[2..] == ["Catching problems", "Ticked, but missed"]
     expect ["100%", " 33%", " 0%"].map(width => tab.count(css(".bar[style*='{width}']")))
       == [1, 2, 1]
@@ -89,7 +91,7 @@ test "relinking a mistake starts the new line's count again, and rewording it do
     _ = shop.bo.send(
       Server.reporting.correct(shop.id, mistake.id, Edit.of(mistake.report, reworded))
     )
-    expect shop.suggested() == [spelling, quantity, address]
+    expect shop.suggested() == [quantity, address, spelling]
 
     relinking = Edit.of(reworded, Report { ..reworded, link: :line(quantity) })
     _ = shop.bo.send(Server.reporting.correct(shop.id, mistake.id, relinking))
@@ -255,7 +257,7 @@ test "a line that's kept or brought back gets ten more runs" {
     shop.deliver(times: 9)
     expect shop.suggested() == [quantity]
     shop.deliver()
-    expect shop.suggested() == [spelling, quantity, address]
+    expect shop.suggested() == [quantity, spelling, address]
   })
 }
 
@@ -279,7 +281,7 @@ test "the owner is warned before retiring a line that isn't suggested" with test
     tab.click("Retire")
     expect tab.has_text(
       css("dialog"),
-      "isn't suggested for retirement. It has 0 catches and 1 linked mistake.",
+      "isn't suggested for retirement. It has 4 runs, 0 catches and 1 linked mistake (none serious).",
     )
     tab.click("Retire it")
     expect shop.record(spelling).verdict is :retired
@@ -320,6 +322,11 @@ fn verdict_on(tab: BrowserTab, line_id: Int) -> List<Text> {
   tab.texts(css(".ranking tr:has([href$='/review/{line_id}']) .verdict"))
 }
 
+fn suggestions_on(tab: BrowserTab) -> List<Text> {
+  tab.reload()
+  tab.texts(css(".finding:has(.figures) .line-text"))
+}
+
 test "three catches earn a line thirty quiet runs, and so does keeping it" with test_tabs {
   play(() => {
     shop = full_shop()
@@ -333,10 +340,19 @@ test "three catches earn a line thirty quiet runs, and so does keeping it" with 
     ]
 
     tab.click("Review")
+    expect suggestions_on(tab) == ["Allergens", "Staple", "Ink"]
     shop.deliver(times: 19)
     expect verdict_on(tab, spelling) == ["Quiet for 29 of 30"]
     shop.deliver()
     expect verdict_on(tab, spelling) == ["Could be retired"]
+    expect suggestions_on(tab) == ["Allergens", "Staple", "Ink", "Spelling"]
+    figures = "It has 33 runs, 3 catches (none serious) and 0 linked mistakes. Its latest catch was in “Menus”."
+    expect tab.texts(css(".figures"))[3] == figures
+    tab.click("Retire Spelling")
+    expect tab.has_text(css("dialog"), figures)
+      and not tab.has_text(css("dialog"), "isn't suggested")
+    tab.click("Cancel")
+    wait(1s)
     tab.click("Keep Spelling")
     expect tab.is_visible("Kept. It won't be suggested again for 30 runs.")
     expect verdict_on(tab, spelling) == ["Quiet for 0 of 30"]
@@ -359,6 +375,7 @@ test "seven catches earn fifty quiet runs, and a serious one that's undone earns
     expect verdict_on(tab, spelling) == ["Catching problems"] and shop.record(spelling).wait == 100
     bo.click("Spelling: undo")
     expect verdict_on(tab, spelling) == ["Could be retired"] and shop.record(spelling).wait == 50
+    expect tab.has_text(css(".finding:last-child"), "It has 57 runs, 7 catches (none serious)")
   })
 }
 
@@ -377,15 +394,53 @@ test "a wait follows a report that's corrected, relinked or withdrawn" with test
     correcting = Server.reporting.correct(shop.id, mistake.id, Edit.of(mistake.report, mild))
     expect shop.new_member("Cy").send(correcting) fails e and e.kind is :forbidden
     _ = shop.bo.send(correcting)
-    expect verdict_on(tab, ink) == ["Could be retired"]
+    expect suggestions_on(tab) == ["Spelling", "Allergens", "Staple", "Ink"]
 
     relinked = Report { ..mistake.report, link: :line(staple) }
     _ = shop.ann.send(Server.reporting.correct(shop.id, mistake.id, Edit.of(mild, relinked)))
     expect verdict_on(tab, staple) == ["Ticked, but missed"]
     expect shop.records().map(record => record.wait) == [10, 10, 10, 100]
+    expect suggestions_on(tab) == ["Spelling", "Allergens", "Ink"]
 
     shop.ann.send(Server.reporting.withdraw(shop.id, mistake.id, Seen.of(relinked)))
     expect verdict_on(tab, staple) == ["Could be retired"]
+  })
+}
+
+test "a serious catch puts a line last among the suggestions, and leaves its rank alone"
+    with test_tabs {
+  set_time_limit(2m)
+  play(() => {
+    shop = full_shop()
+    shop.finish(shop.start_run("Menus"), caught: [spelling, allergens], serious: [allergens])
+    shop.deliver(caught: [spelling])
+    shop.deliver(times: 98)
+    tab = shop.open(shop.bo, "/review")
+    expect verdict_on(tab, allergens) == ["Quiet for 99 of 100"]
+    shop.deliver()
+    expect suggestions_on(tab) == ["Ink", "Staple", "Spelling", "Allergens"]
+    expect tab.texts(css(".figures")) == [
+      "It has 101 runs, 0 catches and 0 linked mistakes.",
+      "It has 101 runs, 0 catches and 0 linked mistakes.",
+      "It has 101 runs, 2 catches (none serious) and 0 linked mistakes. Its latest catch was in “Flyers”.",
+      "It has 101 runs, 1 catch (1 serious) and 0 linked mistakes. Its latest catch was in “Menus”.",
+    ]
+    expect tab.texts(css(".ranking .line-text")) == ["Spelling", "Allergens", "Ink", "Staple"]
+    expect table_column(tab, 3) == ["0", "1", "0", "0"]
+  })
+}
+
+test "a line's latest catch is the last to be recorded, whenever its run ends" {
+  play(() => {
+    shop = new_shop()
+    slow = shop.start_run("Catalog")
+    shop.bo.send(Server.running.mark_caught(shop.id, slow, spelling, ""))
+    wait(1m)
+    shop.deliver(caught: [spelling, quantity])
+    wait(1m)
+    shop.bo.send(Server.running.mark_caught(shop.id, slow, quantity, ""))
+    if each(true, false) { shop.call_off(slow) }
+    expect shop.records().map(record => record.latest_catch) == ["Flyers", "Catalog", none]
   })
 }
 

@@ -4,13 +4,13 @@ import ../../share/limits { serious_wait, shortest_wait }
 import ../../src/record { Record }
 import ../../src/review { Review }
 import ./line_actions { LineActions, RetireDialog }
-import ./record_parts { LineLink, VerdictBadge, explain }
+import ./record_parts { LineLink, VerdictBadge, explain, figures }
 
 // The most urgent come first.
 fn flagged_lines(found: Review) -> List<Record> {
   found.listed.filter(line => line.verdict is :ticked_but_missed)
     + found.retired.filter(line => line.verdict is :wanted_back(_))
-    + found.listed.filter(line => line.verdict is :could_retire)
+    + found.suggested
 }
 
 pub view Findings(id: Text, found: Review, is_owner: Bool) {
@@ -27,7 +27,10 @@ pub view Findings(id: Text, found: Review, is_owner: Bool) {
       <li class="card finding">
         <VerdictBadge record={record}/>
         <LineLink id={id} record={record}/>
-        <p class="muted">{explain(record)}</p>
+        <div class="stack reasons">
+          <p class="muted">{explain(record)}</p>
+          if record.verdict is :could_retire { <p class="figures">{figures(record)}</p> }
+        </div>
         if is_owner {
           <LineActions id={id} record={record} on.retire={@retiring = record}/>
         }

@@ -8,6 +8,7 @@ import ../../src/checklists { ListedLine }
 import ../../src/lines
 import ../../src/record { Record }
 import ./line_dialogs { EssentialDialog, RewordDialog }
+import ./record_parts { figures }
 
 // These are buttons, unless there's only room for a menu. `on.retire` asks for a RetireDialog.
 pub view LineActions(id: Text, record: Record, is_menu: Bool = false, on.retire) {
@@ -127,9 +128,10 @@ pub view RewordMenu(id: Text, line: ListedLine) {
 }
 
 fn advice(record: Record) -> Text {
-  afterward = "Runs that have started keep it, and you can bring it back later."
-  if record.verdict is :could_retire { return afterward }
-  catches = record.catches.with_noun("catch", "catches")
-  mistakes = record.mistakes.with_noun("linked mistake", "linked mistakes")
-  "This line isn't suggested for retirement. It has {catches} and {mistakes}. {afterward}"
+  facts = "{figures(record)} Runs that have started keep it, and you can bring it back later."
+  if record.verdict is :could_retire {
+    facts
+  } else {
+    "This line isn't suggested for retirement. {facts}"
+  }
 }

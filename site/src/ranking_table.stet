@@ -6,7 +6,7 @@ import ../../src/review { Ranked }
 import ./record_parts { LineLink, Strip, VerdictBadge }
 
 // The fields that the table can be sorted by.
-data Row { id: Int, rank: Int, text: Text, catches: Int, runs: Int, mistakes: Int }
+data Row { id: Int, rank: Int, text: Text, catches: Int, serious: Int, runs: Int, mistakes: Int }
 
 Row is fields.Fields
 
@@ -16,6 +16,7 @@ pub view RankingTable(id: Text, ranking: List<Ranked>) {
     rank,
     text: record.wording.text,
     catches: record.catches,
+    serious: record.serious_catches,
     runs: record.runs,
     mistakes: record.mistakes,
   })
@@ -24,6 +25,7 @@ pub view RankingTable(id: Text, ranking: List<Ranked>) {
   live columns = [
     column("text", "Line", cell_class: "wrap"),
     column("catches", "Catches"),
+    column("serious", "Serious catches"),
     column("runs", "Runs"),
     column("mistakes", "Mistakes"),
     column("latest", "Last ten runs", has_data: false),

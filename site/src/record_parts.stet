@@ -54,6 +54,21 @@ pub fn explain(record: Record) -> Text {
   }
 }
 
+// What the owner would be giving up, for wherever they decide whether to retire a line.
+pub fn figures(record: Record) -> Text {
+  catches = tally(record.catches, record.serious_catches, "catch", "catches")
+  mistakes = tally(record.mistakes, record.serious_mistakes, "linked mistake", "linked mistakes")
+  totals = "It has {record.runs.with_noun("run", "runs")}, {catches} and {mistakes}."
+  delivery = record.latest_catch else return totals
+  "{totals} Its latest catch was in “{delivery}”."
+}
+
+fn tally(count: Int, serious: Int, one: Str, many: Str) -> Text {
+  total = count.with_noun(one, many)
+  if count == 0 { return total }
+  if serious == 0 { "{total} (none serious)" } else { "{total} ({serious.with_commas()} serious)" }
+}
+
 table outcome_label(outcome: Outcome) -> Str {
   :fine   => "Fine"
   :caught => "Caught a problem"
