@@ -33,6 +33,7 @@ type Step =
   | keep(LineId)
   | switch_essential(LineId)
   | retire_or_restore(LineId)
+  | bring_back_in_place_of(LineId)
   | crash
 
 type Steps = List<Step> where it.size <= 12
@@ -99,7 +100,7 @@ test "the review agrees with the diary while a line is essential, and afterward"
   compare_with_diary([
     :deliver_nine, :switch_essential(1), :switch_essential(2), :deliver_once, :retire_or_restore(1),
     :report(2, :newest), :crash, :switch_essential(1), :retire_or_restore(1), :switch_essential(1),
-    :deliver_nine, :deliver_once,
+    :bring_back_in_place_of(2), :bring_back_in_place_of(3), :deliver_nine, :deliver_once,
   ])
 }
 
@@ -171,6 +172,7 @@ fn Diary.follow(edit self, shop: Shop, step: Step) {
     }
     :switch_essential(line) => @switch_essential(shop, line)
     :retire_or_restore(line) => @retire_or_restore(shop, line)
+    :bring_back_in_place_of(line) => @bring_back_in_place_of(shop, line)
     :crash => {
       kill()
       scenarios.start([])
@@ -296,6 +298,19 @@ fn Diary.retire_or_restore(edit self, shop: Shop, line: Int) {
     @listed.push(line)
     @entries.push(:kept(line))
   }
+}
+
+fn Diary.bring_back_in_place_of(edit self, shop: Shop, outgoing: Int) {
+  incoming = [1, 2, 3].first_where(line => not @listed.has(line)) else return
+  swapping = Server.lines.restore(shop.id, incoming, Seen.of(some(shop.record(outgoing))))
+  if @essential.has(outgoing) or not @listed.has(outgoing) {
+    expect shop.ann.send(swapping) fails e and e.kind is :invalid
+    return
+  }
+
+  shop.ann.send(swapping)
+  @listed = @listed.filter(other => other != outgoing) + [incoming]
+  @entries.extend([:retired(outgoing), :kept(incoming)])
 }
 
 // ## Reading the diary from its start

@@ -76,6 +76,11 @@ pub fn Shop.retire(self, line_id: Int) {
   @ann.send(Server.lines.retire(@id, Seen.of(@record(line_id))))
 }
 
+// Adds a line, and retires another for it.
+pub fn Shop.swap(self, text: Str, line_id: Int) -> Int {
+  @ann.send(Server.lines.add(@id, Wording { text }, Seen.of(some(@record(line_id)))))
+}
+
 pub fn Shop.make_essential(self, line_id: Int, reason: Str = "Required by law") {
   @ann.send(Server.lines.make_essential(@id, line_id, reason))
 }

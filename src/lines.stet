@@ -9,17 +9,32 @@ import ./saved/run { Stamp }
 import ./state { State }
 import ./words
 
-export mutation add(user: User, edit db: State, edit tx: Tx, id: Text, wording: Wording) -> Int {
-  add_new(edit db, access.owner(db, user, id), wording, tx.now)
+// Each way of putting a line on the list can retire another `in_place_of` it. That's one change,
+// so if either half is refused, neither is saved.
+export mutation add(
+  user: User,
+  edit db: State,
+  edit tx: Tx,
+  id: Text,
+  wording: Wording,
+  in_place_of: Seen<Record?> = Seen.of(none),
+) -> Int {
+  add_new(edit db, access.owner(db, user, id), wording, in_place_of, tx.now)
 }
 
 // Returns the new line's id.
-pub fn add_new(edit db: State, me: Member, wording: Wording, now: Moment) -> Int {
+pub fn add_new(
+  edit db: State,
+  me: Member,
+  wording: Wording,
+  in_place_of: Seen<Record?>,
+  now: Moment,
+) -> Int {
   access.spend_allowance(edit db, me.id, now)
   line = Line { id: db.lines.count_under(me.checklist_id()) + 1, wording, since: now }
   if db.lines.has((me.checklist_id(), line.id)) { panic("a line's id is never given out twice") }
   check_not_repeated(db, me, line)
-  put_on_list(edit db, me, line)
+  put_on_list(edit db, me, line, in_place_of, now)
   line.id
 }
 
@@ -46,10 +61,13 @@ export mutation move(user: User, edit db: State, id: Text, line_id: Int, before:
   me.save_checklist(edit db, checklist)
 }
 
+export mutation retire(user: User, edit db: State, edit tx: Tx, id: Text, seen: Seen<Record>) {
+  take_off_list(edit db, access.owner(db, user, id), seen, tx.now)
+}
+
 // The owner passes the record that they saw, so a line that has just caught something isn't retired
 // on an old suggestion.
-export mutation retire(user: User, edit db: State, edit tx: Tx, id: Text, seen: Seen<Record>) {
-  me = access.owner(db, user, id)
+fn take_off_list(edit db: State, me: Member, seen: Seen<Record>, now: Moment) {
   var line = me.line(db, seen.value.id), checklist = me.checklist(db)
   checklist.remove(line.id)
   if line.essential is not none {
@@ -60,7 +78,7 @@ export mutation retire(user: User, edit db: State, edit tx: Tx, id: Text, seen: 
     Record(me.history(db), line, is_listed: true),
     message: "That line's record has changed since you saw it. Look again before you retire it.",
   )
-  line.since = tx.now
+  line.since = now
   me.save_checklist(edit db, checklist)
   me.save_line(edit db, line)
 }
@@ -105,15 +123,27 @@ export mutation lift_essential(
   me.save_line(edit db, line)
 }
 
-export mutation restore(user: User, edit db: State, edit tx: Tx, id: Text, line_id: Int) {
+export mutation restore(
+  user: User,
+  edit db: State,
+  edit tx: Tx,
+  id: Text,
+  line_id: Int,
+  in_place_of: Seen<Record?> = Seen.of(none),
+) {
   me = access.owner(db, user, id)
   var line = me.line(db, line_id)
   line.since = tx.now
   line.kept_after = me.ended_run_count(db)
-  put_on_list(edit db, me, line)
+  put_on_list(edit db, me, line, in_place_of, tx.now)
 }
 
-fn put_on_list(edit db: State, me: Member, line: Line) {
+fn put_on_list(edit db: State, me: Member, line: Line, in_place_of: Seen<Record?>, now: Moment) {
+  if in_place_of.value is some(outgoing) {
+    me.checklist(db).check_lacks(line.id)  // Otherwise a line could be swapped for itself.
+    take_off_list(edit db, me, Seen.of(outgoing), now)
+  }
+
   var checklist = me.checklist(db)
   checklist.add(line.id)
   me.save_checklist(edit db, checklist)

@@ -3,8 +3,12 @@ import test_server
 import test_tabs { BrowserTab, css }
 import server/scenarios { kill, wait }
 import ./checklists
-import ./helpers { address, allergens, empty_shop, full_shop, ink, new_shop, quantity, spelling }
+import ./helpers {
+  address, allergens, empty_shop, full_shop, ink, new_shop, quantity, spelling, staple,
+}
 import ./main { play }
+import ./reporting
+import ./review
 import ./running
 import ./teams
 
@@ -307,5 +311,110 @@ test "if a line is retired as it's made essential, just one of those happens" {
 
     expect replies.map(reply => reply.status()).sorted() == [200, 400]
     expect shop.record(ink).is_essential == shop.line_ids().has(ink)
+  })
+}
+
+// ## Swaps
+
+type Incoming = new_line | line_for_gap | retired_line
+type Hitch = no_hitch | bad_incoming | made_essential | already_retired | caught_since | not_owner
+
+const paper_id = 5
+
+test "each kind of swap does both halves, or else changes nothing and says why" {
+  play(() => {
+    (shop, incoming, hitch) = (full_shop(), each(Incoming.all), each(Hitch.all))
+    _ = shop.swap("Paper", staple)
+    shop.deliver()
+    shop.report(:gap)
+    (gap, outgoing) = (copy shop.mistakes()[0], Seen.of(some(shop.record(ink))))
+    wait(1m)
+    match hitch {
+      :made_essential => shop.make_essential(ink)
+      :already_retired => shop.retire(ink)
+      :caught_since => shop.deliver(caught: [ink])
+      else => {}
+    }
+
+    // A bad incoming line is the outgoing one again.
+    wording = Wording { text: if hitch is :bad_incoming { "ink" } else { "Glue" } }
+    returning = if hitch is :bad_incoming { ink } else { staple }
+    caller = copy if hitch is :not_owner { shop.bo } else { shop.ann }
+    before = shop.bo.send(Server.review.whole_list(shop.id))
+    var refusal: Text? = none
+    {
+      match incoming {
+        :new_line => _ = caller.send(Server.lines.add(shop.id, wording, outgoing))
+        :line_for_gap => caller.send(
+          Server.reporting.close_gap(shop.id, gap.id, Seen.of(gap.report), wording, outgoing)
+        )
+        :retired_line => caller.send(Server.lines.restore(shop.id, returning, outgoing))
+      }
+    } catch e {
+      refusal = e.message
+    }
+
+    expect refusal == refusal_for(hitch, incoming)
+    after = shop.bo.send(Server.review.whole_list(shop.id))
+    if hitch is :no_hitch {
+      last = if incoming is :retired_line { staple } else { paper_id + 1 }
+      expect shop.line_ids() == [spelling, allergens, paper_id, last]
+      expect shop.record(ink).verdict == :retired
+        and shop.record(ink).since == shop.record(last).since
+      expect after.recent_gaps == if incoming is :line_for_gap { 0 } else { 1 }
+    } else {
+      expect after == before
+    }
+  })
+}
+
+table refusal_for(hitch: Hitch, incoming: Incoming) -> Str? {
+  :no_hitch        | _             => none
+  :bad_incoming    | :retired_line => "That line is already on the list."
+  :bad_incoming    | _             => "Another line already says that."
+  :made_essential  | _             => "“Ink” is essential, so it can't be retired."
+  :already_retired | _             => "That line has been retired."
+  :caught_since    | _             => "That line's record has changed since you saw it. Look again before you retire it."
+  :not_owner       | _             => "Only the checklist's owner can do that."
+}
+
+test "of three swaps that race for one line's place, one happens" {
+  play(() => {
+    shop = full_shop()
+    outgoing = Seen.of(some(shop.record(ink)))
+    replies = tasks.map_index(3, i => {
+      shop.ann.post_call(Server.lines.add(shop.id, Wording { text: "Line {i}" }, outgoing))
+    })
+
+    expect replies.map(reply => reply.status()).sorted() == [200, 400, 400]
+    expect shop.line_ids() == [spelling, allergens, staple, paper_id]
+    expect shop.bo.send(Server.review.whole_list(shop.id)).retired.map(line => line.id) == [ink]
+  })
+}
+
+test "a swap happens whole and once, even if the server crashes or its disk fails" {
+  play(() => {
+    shop = full_shop()
+    same_call = shop.ann.with_header("idempotency-key", "first-swap")
+    swapping = Server.lines.add(shop.id, Wording { text: "Paper" }, Seen.of(some(shop.record(ink))))
+    _ = simulate(() => same_call.post_call(swapping))
+    swapped: List<Int> = [spelling, allergens, staple, paper_id]
+    expect shop.line_ids() == swapped or shop.line_ids() == [spelling, allergens, ink, staple]
+    expect same_call.send(swapping) == paper_id and shop.line_ids() == swapped
+  })
+}
+
+test "the choices for a swap are the suggestions, and then the rest that aren't essential" {
+  play(() => {
+    shop = empty_shop(max_lines: 5)
+    for n in 1..=4 { _ = shop.add_line("Line {n}") }
+    expect shop.ann.send(Server.review.swap_choices(shop.id)) is none
+    _ = shop.add_line("Line 5")
+    shop.deliver(caught: [1, 2])
+    shop.deliver(caught: [1])
+    shop.deliver(times: 10)
+    for line_id in [3, 5] { shop.report(:line(line_id), run: 1) }
+    shop.make_essential(3)
+    expect shop.ann.send(Server.review.swap_choices(shop.id))?.map(line => line.id) == [4, 2, 1, 5]
   })
 }

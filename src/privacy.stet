@@ -27,6 +27,7 @@ pub type Question =
   | run_choices(search: Text)
   | whole_list
   | review_if_wanted(is_wanted: Bool)
+  | swap_choices
   | one_line(line_id: Int)
 
 fn ask(user: User, db: State, accounts: Members, id: Text, question: Question) {
@@ -43,6 +44,7 @@ fn ask(user: User, db: State, accounts: Members, id: Text, question: Question) {
     :run_choices(search) => _ = mistakes.run_choices(user, db, id, search)
     :whole_list => _ = review.whole_list(user, db, id)
     :review_if_wanted(is_wanted) => _ = review.if_wanted(user, db, id, is_wanted)
+    :swap_choices => _ = review.swap_choices(user, db, id)
     :one_line(line_id) => _ = review.one_line(user, db, id, line_id)
   }
 }

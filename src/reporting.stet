@@ -4,6 +4,7 @@ import server/backend { Tx, User }
 import ./access { Member }
 import ./lines
 import ./mistakes { Report }
+import ./record { Record }
 import ./saved/checklist { Wording }
 import ./saved/mistake { Link, Mistake }
 import ./saved/run { Stamp }
@@ -76,6 +77,7 @@ export mutation close_gap(
   mistake_id: Text,
   seen: Seen<Report>,
   wording: Wording,
+  in_place_of: Seen<Record?> = Seen.of(none),
 ) {
   me = access.owner(db, user, id)
   var mistake = me.mistake_to_change(db, mistake_id)
@@ -84,7 +86,7 @@ export mutation close_gap(
   }
 
   seen.check_unchanged(Report(mistake))
-  mistake.link = :line(lines.add_new(edit db, me, wording, tx.now))
+  mistake.link = :line(lines.add_new(edit db, me, wording, in_place_of, tx.now))
   mistake.relinked_at = tx.now
   mistake.runs_before = me.ended_run_count(db)
   me.save_mistake(edit db, mistake_id, mistake)

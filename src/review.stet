@@ -63,6 +63,19 @@ export query if_wanted(user: User, db: State, id: Text, is_wanted: Bool) -> Revi
   if is_wanted { whole_list(user, db, id) } else { none }
 }
 
+// Gives the lines that could be retired to make room for another, or none if there's room already.
+export query swap_choices(user: User, db: State, id: Text) -> List<Record>? {
+  me = access.member(db, user, id)
+  checklist = me.checklist(db)
+  if checklist.line_ids.size < checklist.max_lines { return none }
+  in_swap_order(listed_records(db, me, me.history(db)))
+}
+
+fn in_swap_order(listed: [Record]) -> List<Record> {
+  suggestions(listed)
+    + listed.filter(record => record.verdict is not :could_retire and not record.is_essential)
+}
+
 fn listed_records(db: State, me: Member, history: history.History) -> List<Record> {
   claim if succeeds { are_listed_records(result, db, me.checklist_id(), history) }
 

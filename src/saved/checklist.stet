@@ -45,7 +45,7 @@ pub fn Checklist.add(edit self, line_id: Int) {
   // Adding one line takes no other off the list.
   claim if succeeds { @line_ids == (old @line_ids) + [line_id] }
 
-  if @line_ids.has(line_id) { fail calls.invalid("That line is already on the list.") }
+  @check_lacks(line_id)
   if @line_ids.size >= @max_lines {
     fail calls.invalid("The checklist is full, at {@max_lines} lines. Retire one to make room.")
   }
@@ -76,6 +76,10 @@ pub fn Checklist.move(edit self, line_id: Int, before: Int?) {
 
 pub fn Checklist.check_has(self, line_id: Int) {
   if not @line_ids.has(line_id) { fail calls.invalid("That line has been retired.") }
+}
+
+pub fn Checklist.check_lacks(self, line_id: Int) {
+  if @line_ids.has(line_id) { fail calls.invalid("That line is already on the list.") }
 }
 
 pub fn are_distinct(ids: [Int]) -> Bool {
