@@ -302,7 +302,7 @@ fn Diary.retire_or_restore(edit self, shop: Shop, line: Int) {
 
 fn Diary.bring_back_in_place_of(edit self, shop: Shop, outgoing: Int) {
   incoming = [1, 2, 3].first_where(line => not @listed.has(line)) else return
-  swapping = Server.lines.restore(shop.id, incoming, Seen.of(some(shop.record(outgoing))))
+  swapping = Server.lines.restore(shop.id, incoming, shop.record(outgoing))
   if @essential.has(outgoing) or not @listed.has(outgoing) {
     expect shop.ann.send(swapping) fails e and e.kind is :invalid
     return

@@ -78,7 +78,7 @@ pub fn Shop.retire(self, line_id: Int) {
 
 // Adds a line, and retires another for it.
 pub fn Shop.swap(self, text: Str, line_id: Int) -> Int {
-  @ann.send(Server.lines.add(@id, Wording { text }, Seen.of(some(@record(line_id)))))
+  @ann.send(Server.lines.add(@id, Wording { text }, @record(line_id)))
 }
 
 pub fn Shop.make_essential(self, line_id: Int, reason: Str = "Required by law") {

@@ -9,15 +9,16 @@ import ./saved/run { Stamp }
 import ./state { State }
 import ./words
 
-// Each way of putting a line on the list can retire another `in_place_of` it. That's one change,
-// so if either half is refused, neither is saved.
+// Each way of putting a line on the list can retire another for it. `in_place_of` is that one's
+// record, as the owner saw it. A swap is one change, so if either half is refused, neither is
+// saved.
 export mutation add(
   user: User,
   edit db: State,
   edit tx: Tx,
   id: Text,
   wording: Wording,
-  in_place_of: Seen<Record?> = Seen.of(none),
+  in_place_of: Record? = none,
 ) -> Int {
   add_new(edit db, access.owner(db, user, id), wording, in_place_of, tx.now)
 }
@@ -27,7 +28,7 @@ pub fn add_new(
   edit db: State,
   me: Member,
   wording: Wording,
-  in_place_of: Seen<Record?>,
+  in_place_of: Record?,
   now: Moment,
 ) -> Int {
   access.spend_allowance(edit db, me.id, now)
@@ -129,7 +130,7 @@ export mutation restore(
   edit tx: Tx,
   id: Text,
   line_id: Int,
-  in_place_of: Seen<Record?> = Seen.of(none),
+  in_place_of: Record? = none,
 ) {
   me = access.owner(db, user, id)
   var line = me.line(db, line_id)
@@ -138,8 +139,8 @@ export mutation restore(
   put_on_list(edit db, me, line, in_place_of, tx.now)
 }
 
-fn put_on_list(edit db: State, me: Member, line: Line, in_place_of: Seen<Record?>, now: Moment) {
-  if in_place_of.value is some(outgoing) {
+fn put_on_list(edit db: State, me: Member, line: Line, in_place_of: Record?, now: Moment) {
+  if in_place_of is some(outgoing) {
     me.checklist(db).check_lacks(line.id)  // Otherwise a line could be swapped for itself.
     take_off_list(edit db, me, Seen.of(outgoing), now)
   }

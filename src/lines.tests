@@ -11,6 +11,7 @@ import ./reporting
 import ./review
 import ./running
 import ./teams
+import ./mistakes
 
 with scenarios
 
@@ -26,7 +27,10 @@ test "the owner fills the list, and then has to retire a line to make room" with
       tab.click("Add to the list")
     }
 
-    expect tab.is_visible("3 of 3 lines") and tab.is_disabled("Add a line")
+    expect tab.is_visible("3 of 3 lines")
+    tab.click("Add a line")
+    expect tab.count(css(".choice")) == 3 and not tab.is_visible("Add to the list")
+    tab.click("Cancel")
     tab.click("Actions for Quantity")
     tab.click("Retire")
     tab.click("Retire it")
@@ -327,7 +331,7 @@ test "each kind of swap does both halves, or else changes nothing and says why" 
     _ = shop.swap("Paper", staple)
     shop.deliver()
     shop.report(:gap)
-    (gap, outgoing) = (copy shop.mistakes()[0], Seen.of(some(shop.record(ink))))
+    (gap, outgoing) = (copy shop.mistakes()[0], shop.record(ink))
     wait(1m)
     match hitch {
       :made_essential => shop.make_essential(ink)
@@ -381,7 +385,7 @@ table refusal_for(hitch: Hitch, incoming: Incoming) -> Str? {
 test "of three swaps that race for one line's place, one happens" {
   play(() => {
     shop = full_shop()
-    outgoing = Seen.of(some(shop.record(ink)))
+    outgoing = shop.record(ink)
     replies = tasks.map_index(3, i => {
       shop.ann.post_call(Server.lines.add(shop.id, Wording { text: "Line {i}" }, outgoing))
     })
@@ -396,7 +400,7 @@ test "a swap happens whole and once, even if the server crashes or its disk fail
   play(() => {
     shop = full_shop()
     same_call = shop.ann.with_header("idempotency-key", "first-swap")
-    swapping = Server.lines.add(shop.id, Wording { text: "Paper" }, Seen.of(some(shop.record(ink))))
+    swapping = Server.lines.add(shop.id, Wording { text: "Paper" }, shop.record(ink))
     _ = simulate(() => same_call.post_call(swapping))
     swapped: List<Int> = [spelling, allergens, staple, paper_id]
     expect shop.line_ids() == swapped or shop.line_ids() == [spelling, allergens, ink, staple]
@@ -416,5 +420,129 @@ test "the choices for a swap are the suggestions, and then the rest that aren't 
     for line_id in [3, 5] { shop.report(:line(line_id), run: 1) }
     shop.make_essential(3)
     expect shop.ann.send(Server.review.swap_choices(shop.id))?.map(line => line.id) == [4, 2, 1, 5]
+  })
+}
+
+fn choices(tab: BrowserTab) -> List<Text> { tab.texts(css(".choice .line-text")) }
+
+fn choose(tab: BrowserTab, line_id: Int) { tab.click(css(".choice [value='{line_id}']")) }
+
+test "a full list swaps a line for a gap's, and then for one that's needed again" with test_tabs {
+  play(() => {
+    shop = full_shop()
+    shop.deliver(times: 10)
+    number = shop.start_run("Menus")
+    shop.report(:gap, description: "Wrong paper stock", is_serious: true)
+    tab = shop.open(shop.ann, "/mistakes")
+    tab.click("Add a line for Wrong paper stock")
+    expect tab.texts(css("dialog .serious")) == ["Serious"]
+    tab.type("What to check", "Paper")
+    choose(tab, staple)
+    tab.click("Swap the lines")
+    expect tab.texts(css(".linked")) == ["Serious Linked to Paper"]
+    expect shop.line_ids() == [spelling, allergens, ink, paper_id]
+      and shop.record(paper_id).wait == 100
+    expect shop.sheet(number).checks.map(check => check.line_id)
+      == [spelling, allergens, ink, staple]
+
+    shop.bo.send(Server.running.mark_caught(shop.id, number, staple, "Loose"))
+    tab.click("Review")
+    expect tab.texts(css(".finding:first-child :is(.verdict, .line-text)"))
+      == ["Needed again", "Staple"]
+    tab.click(each(css(".finding:first-child button"), css(".retired button")))
+    choose(tab, ink)
+    tab.click("Swap the lines")
+    expect tab.count(css("dialog, #notices *")) == 0
+    tab.click(css(".retired a"))
+    expect tab.texts(css("h1, .verdict")) == ["Ink", "Retired"]
+    tab.click("Checklist")
+    expect shown_lines(tab) == ["Spelling", "Allergens", "Paper", "Staple"]
+  })
+}
+
+test "a swap that's refused says why, and keeps what was typed" with test_tabs {
+  play(() => {
+    shop = full_shop()
+    shop.deliver(times: 10)
+    tab = shop.open(shop.ann)
+    tab.click("Add a line")
+    tab.type("What to check", "ink")
+    choose(tab, staple)
+    tab.click("Swap the lines")
+    expect tab.texts(css(".field-error")) == ["Another line already says that."]
+
+    tab.type("What to check", "Paper")
+    is_screen_behind = each(false, true)
+    if is_screen_behind {
+      tab.set_network(:late_request(3s))
+      tab.click("Swap the lines")
+    }
+
+    shop.bo.send(Server.running.mark_caught(shop.id, shop.start_run("Menus"), staple, ""))
+    wait(15s)
+    tab.set_network(:ok)
+    if not is_screen_behind { tab.click("Swap the lines") }
+    expect tab.has_text(css("dialog"), "That line's record has changed since you saw it.")
+    expect tab.value("What to check") == "Paper"
+      and not tab.is_checked(css(".choice [value='{staple}']"))
+    expect shop.bo.send(Server.mistakes.line_choices(shop.id))
+        .map(line => (line.id, line.is_retired))
+      == [spelling, allergens, ink, staple].map(line_id => (line_id, false))
+
+    choose(tab, staple)
+    tab.click("Swap the lines")
+    expect shown_lines(tab) == ["Spelling", "Allergens", "Ink", "Paper"]
+    expect tab.count(css("dialog, #notices *")) == 0
+  })
+}
+
+test "a swap shows each choice's figures and warning, and chooses none in advance" with test_tabs {
+  play(() => {
+    shop = full_shop()
+    shop.finish(shop.start_run("Menus"), caught: [spelling, allergens], serious: [spelling])
+    shop.deliver(times: 10)
+    shop.make_essential(ink)
+    tab = shop.open(shop.ann)
+    for button in ["Add a line", css(".choice:first-child input"), "Cancel", "Add a line"] {
+      tab.click(button)
+    }
+
+    expect choices(tab) == ["Staple", "Allergens", "Spelling"]
+    expect tab.texts(css(".choice small")) == [
+      "It has 11 runs, 0 catches and 0 linked mistakes.",
+      "It has 11 runs, 1 catch (none serious) and 0 linked mistakes. Its latest catch was in “Menus”.",
+      "It has 11 runs, 1 catch (1 serious) and 0 linked mistakes. Its latest catch was in “Menus”.",
+      "This line isn't suggested for retirement.",
+    ]
+
+    tab.type("What to check", "Paper")
+    tab.click("Swap the lines")
+    expect tab.count(css(".field-error")) == 1
+      and shop.line_ids() == [spelling, allergens, ink, staple]
+  })
+}
+
+test "if every line is essential, adding one says that none can be swapped" with test_tabs {
+  play(() => {
+    shop = full_shop()
+    for line_id in shop.line_ids() { shop.make_essential(line_id) }
+    tab = shop.open(shop.ann)
+    tab.click("Add a line")
+    expect tab.is_visible("The list is full, and every line is essential, so none can be swapped.")
+    expect choices(tab).is_empty() and tab.is_disabled("Swap the lines")
+  })
+}
+
+test "if room appears while a swap is being chosen, nothing more is retired" with test_tabs {
+  play(() => {
+    shop = full_shop()
+    tab = shop.open(shop.ann)
+    tab.click("Add a line")
+    tab.type("What to check", "Paper")
+    choose(tab, staple)
+    shop.retire(ink)
+    wait(5s)
+    tab.click("Add to the list")
+    expect shown_lines(tab) == ["Spelling", "Allergens", "Staple", "Paper"]
   })
 }

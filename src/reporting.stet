@@ -77,7 +77,7 @@ export mutation close_gap(
   mistake_id: Text,
   seen: Seen<Report>,
   wording: Wording,
-  in_place_of: Seen<Record?> = Seen.of(none),
+  in_place_of: Record? = none,
 ) {
   me = access.owner(db, user, id)
   var mistake = me.mistake_to_change(db, mistake_id)

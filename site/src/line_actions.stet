@@ -7,8 +7,8 @@ import widgets/toasts
 import ../../src/checklists { ListedLine }
 import ../../src/lines
 import ../../src/record { Record }
-import ./line_dialogs { EssentialDialog, RewordDialog }
-import ./record_parts { figures }
+import ./line_dialogs { BringBackDialog, EssentialDialog, RewordDialog }
+import ./record_parts { figures, not_suggested, way_back }
 
 // These are buttons, unless there's only room for a menu. `on.retire` asks for a RetireDialog.
 pub view LineActions(id: Text, record: Record, is_menu: Bool = false, on.retire) {
@@ -75,12 +75,21 @@ pub view LineActions(id: Text, record: Record, is_menu: Bool = false, on.retire)
 }
 
 pub view BringBackButton(id: Text, record: Record) {
-  <button
-    aria-label="Bring back {record.wording.text}"
-    on.click={await Server.lines.restore(id, record.id)}
-  >
+  live text = record.wording.text
+  var is_swapping = false
+
+  fn bring_back() {
+    checklist = await Server.checklists.summary(id)
+    @is_swapping = checklist.line_count >= checklist.max_lines
+    if not @is_swapping { await Server.lines.restore(id, record.id) }
+  }
+
+  <button aria-label="Bring back {@text}" on.click={await bring_back()}>
     <Icon name={icons.archive_restore}/>"Bring back"
   </button>
+  if @is_swapping {
+    <BringBackDialog id={id} line_id={record.id} text={@text} on.close={@is_swapping = false}/>
+  }
 }
 
 // `record` is the line's as it was when this opened. A change to that can take the line's buttons
@@ -128,10 +137,6 @@ pub view RewordMenu(id: Text, line: ListedLine) {
 }
 
 fn advice(record: Record) -> Text {
-  facts = "{figures(record)} Runs that have started keep it, and you can bring it back later."
-  if record.verdict is :could_retire {
-    facts
-  } else {
-    "This line isn't suggested for retirement. {facts}"
-  }
+  facts = "{figures(record)} {way_back}"
+  if record.verdict is :could_retire { facts } else { "{not_suggested} {facts}" }
 }

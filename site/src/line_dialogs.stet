@@ -1,17 +1,26 @@
-// The owner's forms for adding a line and rewording one.
+// The owner's forms for adding a line, bringing one back, rewording one and making one essential.
 import editing { Draft }
 import widgets/dialog
 import ../../src/lines
 import ../../src/mistakes { Report }
+import ../../src/record { Record }
 import ../../src/saved/checklist { Wording }
 import ./parts { Field, FormButtons, SeriousBadge }
+import ./swap_fields { SwapFields }
+
+pub data NewLine { wording: Wording, in_place_of: Record? }
 
 // `gap` describes the mistake that the line is being added for, if there is one.
-pub view AddLineDialog(gap: Report? = none, on.add: Wording, on.close) {
+pub view AddLineDialog(id: Text, gap: Report? = none, on.add: NewLine, on.close) {
+  var outgoing: Record? = none
+
+  fn add(wording: Wording) { await on.add(NewLine { wording, in_place_of: @outgoing }) }
+
   <dialog.Dialog aria-label="New line" on.close={on.close()}>
     <form
       on.submit={
-        await on.add(form)
+        // allow(unchecked-edit): the line's fields start blank, and replace nothing.
+        await add(form)
         on.close()
       }
     >
@@ -32,7 +41,24 @@ pub view AddLineDialog(gap: Report? = none, on.add: Wording, on.close) {
         autofocus
       />
       <Field label="How to check it (optional)" name="hint"/>
-      <FormButtons submit="Add to the list" on.cancel={on.close()}/>
+      <SwapFields id={id} chosen={edit @outgoing} submit="Add to the list" on.cancel={on.close()}/>
+    </form>
+  </dialog.Dialog>
+}
+
+// For a list that's full.
+pub view BringBackDialog(id: Text, line_id: Int, text: Text, on.close) {
+  var outgoing: Record? = none
+
+  <dialog.Dialog aria-label="Bring this line back" on.close={on.close()}>
+    <form
+      on.submit={
+        await Server.lines.restore(id, line_id, @outgoing)
+        on.close()
+      }
+    >
+      <h2>"Bring back “{text}”"</h2>
+      <SwapFields id={id} chosen={edit @outgoing} submit="Bring it back" on.cancel={on.close()}/>
     </form>
   </dialog.Dialog>
 }

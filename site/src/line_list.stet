@@ -55,18 +55,19 @@ pub view LineList(
   }
   <div class="row add">
     if checklist.is_owner {
-      <button class.primary={listed.is_empty()} disabled={@is_full} on.click={@is_adding = true}>
+      <button class.primary={listed.is_empty()} on.click={@is_adding = true}>
         <Icon name={icons.plus}/>"Add a line"
       </button>
       if @is_full {
-        <small class="muted">"The list is full. Retire a line to make room."</small>
+        <small class="muted">"The list is full, so a new line has to take another's place."</small>
       }
     }
     if not records.is_empty() { <div class="end"><Legend/></div> }
   </div>
   if @is_adding {
     <AddLineDialog
-      on.add={_ = await Server.lines.add(checklist.id, value)}
+      id={checklist.id}
+      on.add={_ = await Server.lines.add(checklist.id, value.wording, value.in_place_of)}
       on.close={@is_adding = false}
     />
   }

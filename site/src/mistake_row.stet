@@ -65,8 +65,13 @@ pub view MistakeRow(id: Text, mistake: ShownMistake, is_owner: Bool) {
     }
     if @is_closing_gap {
       <AddLineDialog
+        id={id}
         gap={mistake.report}
-        on.add={await Server.reporting.close_gap(id, mistake.id, @decision.seen, value)}
+        on.add={
+          await Server.reporting.close_gap(
+            id, mistake.id, @decision.seen, value.wording, value.in_place_of,
+          )
+        }
         on.close={@is_closing_gap = false}
       />
     }

@@ -10,10 +10,10 @@ pub view Field(label: Str, hint: Str = "", ...input) {
 }
 
 // The foot of a form in a dialog.
-pub view FormButtons(submit: Str, on.cancel) {
+pub view FormButtons(submit: Str, is_disabled: Bool = false, on.cancel) {
   <footer>
     <button type="button" on.click={on.cancel()}>"Cancel"</button>
-    <button class="primary">{submit}</button>
+    <button class="primary" disabled={is_disabled}>{submit}</button>
   </footer>
 }
 

@@ -54,6 +54,9 @@ pub fn explain(record: Record) -> Text {
   }
 }
 
+pub const not_suggested = "This line isn't suggested for retirement."
+pub const way_back = "Runs that have started keep it, and you can bring it back later."
+
 // What the owner would be giving up, for wherever they decide whether to retire a line.
 pub fn figures(record: Record) -> Text {
   catches = tally(record.catches, record.serious_catches, "catch", "catches")
