@@ -80,9 +80,10 @@ test "the longest texts fit a phone on every screen" with test_tabs {
     shop = new_shop()
     wording = Wording { text: "t".repeat(120), hint: "hint ".repeat(48) }
     line_id = shop.ann.send(Server.lines.add(shop.id, wording))
-    shop.finish(shop.start_run("d".repeat(80)))
+    shop.finish(shop.start_run("d".repeat(80)), caught: [1], serious: [1])
     _ = shop.start_run("d".repeat(80))
-    shop.report(:line(line_id), run: 1, description: "m".repeat(500))
+    shop.report(:line(line_id), run: 1, description: "m".repeat(500), is_serious: true)
+    shop.make_essential(line_id, reason: "r".repeat(200))
     tab = shop.open(shop.bo)
     tab.resize(360, 800)
     for screen in [
@@ -91,5 +92,11 @@ test "the longest texts fit a phone on every screen" with test_tabs {
       tab.visit("/checklists/{shop.id}{screen}")
       expect not tab.overflows_horizontally(css("main"))
     }
+
+    shop.lift_essential(line_id)
+    owner = shop.open(shop.ann)
+    owner.resize(360, 800)
+    owner.click("Add a line")
+    expect owner.count(css(".choice")) == 4 and not owner.overflows_horizontally(css("dialog"))
   })
 }

@@ -25,7 +25,7 @@ pub view RankingTable(id: Text, ranking: List<Ranked>) {
   live columns = [
     column("text", "Line", cell_class: "wrap"),
     column("catches", "Catches"),
-    column("serious", "Serious catches"),
+    column("serious", "Serious"),
     column("runs", "Runs"),
     column("mistakes", "Mistakes"),
     column("latest", "Last ten runs", has_data: false),
