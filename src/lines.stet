@@ -63,25 +63,40 @@ export mutation move(user: User, edit db: State, id: Text, line_id: Int, before:
 }
 
 export mutation retire(user: User, edit db: State, edit tx: Tx, id: Text, seen: Seen<Record>) {
-  take_off_list(edit db, access.owner(db, user, id), seen, tx.now)
+  me = access.owner(db, user, id)
+  var line = me.line(db, seen.value.id), checklist = me.checklist(db)
+  checklist.remove(line.id)
+  check_may_retire(db, me, line, seen)
+  line.since = tx.now
+  me.save_checklist(edit db, checklist)
+  me.save_line(edit db, line)
 }
 
 // The owner passes the record that they saw, so a line that has just caught something isn't retired
 // on an old suggestion.
-fn take_off_list(edit db: State, me: Member, seen: Seen<Record>, now: Moment) {
-  var line = me.line(db, seen.value.id), checklist = me.checklist(db)
-  checklist.remove(line.id)
+fn check_may_retire(db: State, me: Member, line: Line, seen: Seen<Record>) {
   if line.essential is not none {
     fail calls.invalid("“{line.wording.text}” is essential, so it can't be retired.")
   }
 
+  check_is_as_seen(db, me, line, seen)
+}
+
+// The next two have claims so that the proofs of `State.rules` can go by those. Without them, the
+// search gets lost in the history.
+fn check_is_as_seen(db: State, me: Member, line: Line, seen: Seen<Record>) {
+  claim if succeeds { seen.value.wording == line.wording }
+
   seen.check_unchanged(
-    Record(me.history(db), line, is_listed: true),
+    current_record(db, me, line),
     message: "That line's record has changed since you saw it. Look again before you retire it.",
   )
-  line.since = now
-  me.save_checklist(edit db, checklist)
-  me.save_line(edit db, line)
+}
+
+fn current_record(db: State, me: Member, line: Line) -> Record {
+  claim result.wording == line.wording
+
+  Record(me.history(db), line, is_listed: true)
 }
 
 // Turns down a suggestion, by starting the line's count of quiet runs again.
@@ -132,21 +147,25 @@ export mutation restore(
   line_id: Int,
   in_place_of: Record? = none,
 ) {
-  me = access.owner(db, user, id)
-  var line = me.line(db, line_id)
-  line.since = tx.now
-  line.kept_after = me.ended_run_count(db)
-  put_on_list(edit db, me, line, in_place_of, tx.now)
+  bring_back(edit db, access.owner(db, user, id), line_id, in_place_of, tx.now)
+}
+
+fn bring_back(edit db: State, me: Member, line_id: Int, in_place_of: Record?, now: Moment) {
+  line = Line { ..me.line(db, line_id), since: now, kept_after: me.ended_run_count(db) }
+  put_on_list(edit db, me, line, in_place_of, now)
 }
 
 fn put_on_list(edit db: State, me: Member, line: Line, in_place_of: Record?, now: Moment) {
-  if in_place_of is some(outgoing) {
-    me.checklist(db).check_lacks(line.id)  // Otherwise a line could be swapped for itself.
-    take_off_list(edit db, me, Seen.of(outgoing), now)
+  var checklist = me.checklist(db)
+  if in_place_of is some(seen) {
+    outgoing = me.line(db, seen.id)
+    checklist.swap(outgoing.id, line.id)
+    check_may_retire(db, me, outgoing, Seen.of(seen))
+    me.save_line(edit db, Line { ..outgoing, since: now })
+  } else {
+    checklist.add(line.id)
   }
 
-  var checklist = me.checklist(db)
-  checklist.add(line.id)
   me.save_checklist(edit db, checklist)
   me.save_line(edit db, line)
 }

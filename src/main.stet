@@ -17,6 +17,7 @@ import ./people
 import ./privacy
 import ./routes
 import ./state { database }
+import ./swapping
 
 // Only a team's own people, and the rules, can look inside its rows. This doesn't cover a copy.
 claim never uses private_rows.read_as except [

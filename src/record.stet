@@ -83,6 +83,7 @@ pub fn Record.new(history: History, line: Line, is_listed: Bool) -> Record {
     == every_run(history).count(run => was_caught_seriously(run, line.id))
   claim result.serious_mistakes
     == history.mistakes.count(mistake => mistake.link == :line(line.id) and mistake.is_serious)
+  claim (result.latest_catch is none) == (result.catches == 0)
   claim result.wait == history.wait(line.id)
 
   linked = history.mistakes_of(line.id)
@@ -246,6 +247,9 @@ fn result_in(run: Run, line_id: Int, got_past: Set<Int>, serious: Set<Int>) -> R
 data Caught { delivery: Str, at: Moment, is_serious: Bool }
 
 fn catches_in(runs: [Run], line_id: Int) -> List<Caught> {
+  claim result.size == runs.count(run => was_caught(run, line_id))
+  claim result.count(it => it.is_serious) == runs.count(run => was_caught_seriously(run, line_id))
+
   runs.filter_map(run => {
     mark = try run.marks.get(line_id)
     if not mark.is_catch { return none }

@@ -65,6 +65,13 @@ export query if_wanted(user: User, db: State, id: Text, is_wanted: Bool) -> Revi
 
 // Gives the lines that could be retired to make room for another, or none if there's room already.
 export query swap_choices(user: User, db: State, id: Text) -> List<Record>? {
+  claim if succeeds and result is some(choices) {
+    any listed: List<Record> {
+      are_listed_records(listed, db, id, access.member(db, user, id).history(db))
+        and identical(choices, in_swap_order(listed))
+    }
+  }
+
   me = access.member(db, user, id)
   checklist = me.checklist(db)
   if checklist.line_ids.size < checklist.max_lines { return none }
@@ -72,6 +79,15 @@ export query swap_choices(user: User, db: State, id: Text) -> List<Record>? {
 }
 
 fn in_swap_order(listed: [Record]) -> List<Record> {
+  // No line that isn't suggested is offered ahead of one that is.
+  claim every i in 1..result.size {
+    result[i - 1].verdict is :could_retire or result[i].verdict is not :could_retire
+  }
+
+  // An essential line is never suggested, so it's never offered. Every other line is.
+  claim every record in result { record.verdict is :could_retire or not record.is_essential }
+  claim every record in listed { record.is_essential or result.has(record) }
+
   suggestions(listed)
     + listed.filter(record => record.verdict is not :could_retire and not record.is_essential)
 }
@@ -113,7 +129,7 @@ fn ranking_of(records: [Record]) -> List<Ranked> {
   })
 }
 
-spec fn listed_ids(db: State, id: Str) -> [Int] {
+pub spec fn listed_ids(db: State, id: Str) -> [Int] {
   opened(id, db.checklists.row(id))?.line_ids else []
 }
 

@@ -89,20 +89,23 @@ pub fn lines_are_kept(before: State, after: State) -> Bool {
   after.lines.all_changes(before.lines, (_, _, new_row) => new_row is not none)
 }
 
-// A line can come to break this in two ways: by being made essential, or by leaving the list.
-pub fn essential_lines_are_listed(before: State, after: State) -> Bool {
+// Together, the next two keep every essential line on the list.
+pub fn only_listed_lines_become_essential(before: State, after: State) -> Bool {
   after.lines.all_changes(before.lines, (key, old_row, new_row) => {
     (id, line_id) = key
     is_new = opened(id, old_row)?.essential is none and opened(id, new_row)?.essential is not none
     not is_new or opened(id, after.checklists.get(id))?.line_ids.has(line_id) == true
   })
-    and after.checklists.all_changes(before.checklists, (id, old_row, new_row) => {
-      previous = opened(id, old_row)?.line_ids else return true
-      listed = opened(id, new_row)?.line_ids else []
-      previous.all(line_id => {
-        listed.has(line_id) or opened(id, after.lines.get((id, line_id)))?.essential is none
-      })
+}
+
+pub fn essential_lines_stay_listed(before: State, after: State) -> Bool {
+  after.checklists.all_changes(before.checklists, (id, old_row, new_row) => {
+    previous = opened(id, old_row)?.line_ids else return true
+    listed = opened(id, new_row)?.line_ids else []
+    previous.all(line_id => {
+      listed.has(line_id) or opened(id, before.lines.get((id, line_id)))?.essential is none
     })
+  })
 }
 
 pub fn reasons_are_signed(before: State, after: State, user_id: Str) -> Bool {
@@ -253,22 +256,24 @@ pub fn relinks_are_timed(before: State, after: State, now: Moment) -> Bool {
   })
 }
 
-// The count of quiet runs only restarts from now, and always does for a line that's brought back.
 pub fn restarts_are_dated(before: State, after: State) -> Bool {
   after.lines.all_changes(before.lines, (key, old_row, new_row) => {
     line = opened(key.0, new_row) else return true
     line.kept_after == (opened(key.0, old_row)?.kept_after else 0)
       or line.kept_after == before.ended_run_count(key.0)
   })
-    and after.checklists.all_changes(before.checklists, (id, old_row, new_row) => {
-      listed = opened(id, new_row)?.line_ids else return true
-      previous = opened(id, old_row)?.line_ids else []
-      listed.all(line_id => {
-        is_back = not previous.has(line_id) and before.lines.has((id, line_id))
-        not is_back
-          or opened(id, after.lines.get((id, line_id)))?.kept_after == before.ended_run_count(id)
-      })
+}
+
+pub fn returning_lines_restart(before: State, after: State) -> Bool {
+  after.checklists.all_changes(before.checklists, (id, old_row, new_row) => {
+    listed = opened(id, new_row)?.line_ids else return true
+    previous = opened(id, old_row)?.line_ids else []
+    listed.all(line_id => {
+      is_back = not previous.has(line_id) and before.lines.has((id, line_id))
+      not is_back
+        or opened(id, after.lines.get((id, line_id)))?.kept_after == before.ended_run_count(id)
     })
+  })
 }
 
 // The next two test what those rules add up to, so they suit rows of any age. The index `ended`

@@ -175,6 +175,18 @@ pub State is saved_state.Stored {
     lines = tx.keeps_rule("no line is deleted", rules.lines_are_kept(before, after))
     proved require lines
 
+    new_essentials = tx.keeps_rule(
+      "only a listed line is made essential",
+      rules.only_listed_lines_become_essential(before, after),
+    )
+    proved require new_essentials
+
+    essentials = tx.keeps_rule(
+      "an essential line stays on the list",
+      rules.essential_lines_stay_listed(before, after),
+    )
+    proved require essentials
+
     reasons = tx.keeps_rule(
       "nobody makes a line essential in someone else's name",
       rules.reasons_are_signed(before, after, tx.user_id),
@@ -264,6 +276,12 @@ pub State is saved_state.Stored {
     )
     proved require restarts
 
+    comebacks = tx.keeps_rule(
+      "a line that's brought back restarts its quiet runs",
+      rules.returning_lines_restart(before, after),
+    )
+    proved require comebacks
+
     tx.guard_rule(
       "nobody adds more than a day's allowance",
       rules.additions_are_allowed(before, after, tx.user_id, tx.now),
@@ -274,12 +292,6 @@ pub State is saved_state.Stored {
   fn invariants(before: State, after: State, edit checks: saved_state.Checks) {
     filing = checks.keeps_rule("a row matches its key", rules.rows_match_keys(before, after))
     proved require filing
-
-    essentials = checks.keeps_rule(
-      "an essential line is on the list",
-      rules.essential_lines_are_listed(before, after),
-    )
-    proved require essentials
 
     checks.guard_rule(
       "ended runs are numbered from one",

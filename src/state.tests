@@ -157,17 +157,16 @@ test "only the owner makes a line essential or lifts that, and only in their own
 }
 
 test "an essential line is on the list" {
-  rule = "an essential line is on the list"
-  expect broken_by("ann", db => put_list(edit db, [2])) == rule
+  expect broken_by("ann", db => put_list(edit db, [2])) == "an essential line stays on the list"
   expect broken_by("ann", db => put_line(edit db, Line {
     ..spelling,
     id: each(5, 6),
     essential: said_by("ann"),
-  })) == rule
+  })) == "only a listed line is made essential"
 
   expect broken_by("ann", db => {
-    put_line(edit db, spelling)
-    put_list(edit db, [2])
+    put_line(edit db, Line { ..spelling, id: 2, kept_after: 1, essential: said_by("ann") })
+    put_list(edit db, [1, 2])
   }) is none
 }
 
@@ -342,7 +341,12 @@ test "a line's quiet runs only restart from now, and do when it's brought back" 
   expect broken_by("ann", db => {
     put_list(edit db, [1, 5])
     put_line(edit db, Line { ..spelling, id: 5, kept_after })
-  }) == unless(kept_after == 1, rule)
+  })
+    == match kept_after {
+      0 => some("a line that's brought back restarts its quiet runs")
+      1 => none
+      else => some(rule)
+    }
 }
 
 // A start tests the saved rows as if they had all been added to an empty State.

@@ -59,10 +59,39 @@ pub fn Checklist.remove(edit self, line_id: Int) {
     @line_ids == (old @line_ids).filter(other => other != line_id)
   }
 
+  claim if succeeds {
+    every other in old @line_ids { other == line_id or @line_ids.has(other) }
+  }
+
   claim if are_distinct(old @line_ids) { are_distinct(@line_ids) }
 
   @check_has(line_id)
   @line_ids.retain(other => other != line_id)
+}
+
+pub fn Checklist.swap(edit self, outgoing: Int, incoming: Int) {
+  // Just the one line leaves the list, and the other goes last.
+  claim if succeeds {
+    (old @line_ids).has(outgoing) and not (old @line_ids).has(incoming)
+  }
+
+  claim if succeeds {
+    @line_ids == (old @line_ids).filter(other => other != outgoing) + [incoming]
+  }
+
+  claim if succeeds {
+    every other in old @line_ids { other == outgoing or @line_ids.has(other) }
+  }
+
+  claim if succeeds {
+    every other in @line_ids { other == incoming or (old @line_ids).has(other) }
+  }
+
+  claim if are_distinct(old @line_ids) { are_distinct(@line_ids) }
+
+  @check_lacks(incoming)  // Otherwise a line could be swapped for itself.
+  @remove(outgoing)
+  @add(incoming)
 }
 
 pub fn Checklist.move(edit self, line_id: Int, before: Int?) {
@@ -78,7 +107,7 @@ pub fn Checklist.check_has(self, line_id: Int) {
   if not @line_ids.has(line_id) { fail calls.invalid("That line has been retired.") }
 }
 
-pub fn Checklist.check_lacks(self, line_id: Int) {
+fn Checklist.check_lacks(self, line_id: Int) {
   if @line_ids.has(line_id) { fail calls.invalid("That line is already on the list.") }
 }
 
