@@ -57,6 +57,12 @@ def reword_first_line(tab):
     tab.wait_for(".line-text", "Names")
 
 
+def try_to_swap(tab):
+    tab.click(".add > button")
+    tab.wait_for("dialog .alert", "so none can be swapped")
+    assert tab.texts(".choice") == []
+
+
 with tempfile.TemporaryDirectory() as folder:
     os.chdir(folder)
     with signed_in_to_server() as owner:
@@ -70,6 +76,7 @@ with tempfile.TemporaryDirectory() as folder:
             deliver_together(first, second)
         with open_tab(owner, f"/checklists/{checklist}") as tab:
             reword_first_line(tab)
+            try_to_swap(tab)
 
         assert len(timed(bo, "checklists/listed_lines", id=checklist)) == len(LINES)
         assert timed(bo, "runs/sheet", id=checklist, number=RUNS + 1)["summary"]["status"] == "completed"

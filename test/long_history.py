@@ -105,18 +105,21 @@ def new_teammate(owner, checklist, name):
 
 
 def deliver(client, checklist, count):
-    """Line n catches something in every nth run, except for the last line, which never does."""
+    """Line n catches something in every nth run, except for the last line, which never does.
+
+    Line 3's catches are serious, and so are the mistakes, which get past line 2.
+    """
     number = client.call("running/start", id=checklist, delivery=f"Order {count}")
     run = {"id": checklist, "number": number}
     caught = [line for line in LINES[:-1] if count % line == 0]
     for line in LINES:
         if line in caught:
-            client.call("running/mark_caught", **run, line_id=line, note="n" * 300)
+            client.call("running/mark_caught", **run, line_id=line, note="n" * 300, is_serious=line == 3)
         else:
             client.call("running/mark_fine", **run, line_id=line)
     client.call("running/complete", **run, caught=caught)
     if count % 10 == 0:
-        report = {"description": "d" * 500, "link": {"line": 2}, "run": str(number)}
+        report = {"description": "d" * 500, "link": {"line": 2}, "run": str(number), "is_serious": True}
         client.call("reporting/add", id=checklist, report=report)
 
 
@@ -158,6 +161,7 @@ if __name__ == "__main__":
         assert (review["completed_runs"], review["mistakes"]) == (RUNS, RUNS // 10)
         assert [line["catches"] for line in review["listed"]] == [RUNS // n for n in LINES[:-1]] + [0]
         assert review["listed"][-1]["quiet_runs"] == RUNS
+        assert [line["wait"] for line in review["listed"]] == [50, 100, 100] + [50] * 26 + [10]
 
         story = timed(client, "review/one_line", id=checklist, line_id=2)
         assert (len(story["catches"]), len(story["mistakes"])) == (20, 20)
@@ -172,3 +176,12 @@ if __name__ == "__main__":
                 check_is_cheap(client, checklist, text, "run_log/list", query={part: text})
                 status, _ = client.send("run_log/list", id=checklist, query={part: text})
                 assert status == (200 if len(text.encode()) <= 2_000 else 400), (part, text[:20], status)
+
+        timed(client, "lines/make_essential", id=checklist, line_id=1, reason="é" * 200)
+        choices = timed(client, "review/swap_choices", id=checklist)
+        assert [line["id"] for line in choices] == [30, *range(2, 30)]
+        wording = {"text": "y" * 120, "hint": "h" * 240}
+        assert timed(client, "lines/add", id=checklist, wording=wording, in_place_of=choices[0]) == 31
+        timed(client, "lines/restore", id=checklist, line_id=30, in_place_of=choices[1])
+        listed = client.call("checklists/listed_lines", id=checklist)
+        assert [line["id"] for line in listed] == [1, *range(3, 30), 31, 30]
