@@ -65,7 +65,9 @@ pub fn History.suggests_retiring(self, line: Line) -> Bool {
     @later_runs_count(mistake, @quiet_from(line), line.id)
   }
 
-  line.essential is none and @quiet_runs(line) >= @wait(line.id)
+  // Working out the wait reads every run, and there's often no need.
+  quiet = @quiet_runs(line)
+  line.essential is none and quiet >= shortest_wait and quiet >= @wait(line.id)
 }
 
 // How many quiet runs a line needs before it's suggested.
@@ -76,14 +78,18 @@ pub fn History.wait(self, line_id: Int) -> Int {
     or any mistake in @mistakes { mistake.link == :line(line_id) and mistake.is_serious }
   claim result == if is_serious { 100 } else { max(10, min(50, 10 * catches)) }
 
-  if @ended.any(run => run.has_serious_catch(line_id))
-      or @open.any(run => run.has_serious_catch(line_id))
-      or @mistakes.any(mistake => mistake.is_serious and mistake.link == :line(line_id)) {
-    return serious_wait
-  }
-
   caught = @ended.count(run => run.has_catch(line_id)) + @open.count(run => run.has_catch(line_id))
-  (caught * wait_per_catch).clamp(shortest_wait, longest_usual_wait)
+  wait_for(
+    caught,
+    is_serious: @ended.any(run => run.has_serious_catch(line_id))
+      or @open.any(run => run.has_serious_catch(line_id))
+      or @mistakes.any(mistake => mistake.is_serious and mistake.link == :line(line_id)),
+  )
+}
+
+pub fn wait_for(catches: Int, is_serious: Bool) -> Int {
+  if is_serious { return serious_wait }
+  (catches * wait_per_catch).clamp(shortest_wait, longest_usual_wait)
 }
 
 pub spec fn was_caught_seriously(run: Run, line_id: Int) -> Bool {

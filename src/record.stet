@@ -1,6 +1,6 @@
 // What a checklist's history says about each of its lines.
 import ../share/limits { recent_runs }
-import ./history { History, was_caught_seriously }
+import ./history { History, wait_for, was_caught_seriously }
 import ./saved/checklist { Line, Wording }
 import ./saved/mistake { Mistake }
 import ./saved/run { Run }
@@ -113,6 +113,9 @@ pub fn Record.new(history: History, line: Line, is_listed: Bool) -> Record {
   }
 
   caught = catches_in(history.ended, line.id) + catches_in(history.open, line.id)
+  serious_catches = caught.count(it => it.is_serious)
+  serious_mistakes = linked.count(mistake => mistake.is_serious)
+  proof wait_follows_counts(history, line.id)
   Record {
     id: line.id,
     wording: line.wording,
@@ -120,16 +123,23 @@ pub fn Record.new(history: History, line: Line, is_listed: Bool) -> Record {
     is_essential: line.essential is not none,
     runs: results.size,
     catches: results.count(it => it.outcome is :caught),
-    serious_catches: caught.count(it => it.is_serious),
+    serious_catches,
     latest_catch: caught.max_by(it => it.at)?.delivery,
     misses: results.count(it => it.outcome is :missed),
     mistakes: linked.size,
-    serious_mistakes: linked.count(mistake => mistake.is_serious),
+    serious_mistakes,
     quiet_runs: history.quiet_runs(line),
-    wait: history.wait(line.id),
+    wait: wait_for(caught.size, is_serious: serious_catches > 0 or serious_mistakes > 0),
     latest,
     verdict,
   }
+}
+
+proof fn wait_follows_counts(history: History, line_id: Int) {
+  spec catches = every_run(history).count(run => was_caught(run, line_id))
+  spec serious = every_run(history).count(run => was_caught_seriously(run, line_id))
+    + history.mistakes.count(mistake => mistake.link == :line(line_id) and mistake.is_serious)
+  claim history.wait(line_id) == if serious > 0 { 100 } else { max(10, min(50, 10 * catches)) }
 }
 
 proof fn late_catch_counts(history: History, line: Line) {
