@@ -1,11 +1,12 @@
 # Catchlist
 
-A checklist with a memory. A team runs it before every delivery, marking each line as fine or as having caught a problem, and reports the mistakes that slip through. The app ranks the lines by catches, points out those that were ticked despite a later mistake, and suggests quiet ones for retirement, so the list stays within its maximum without losing the lines that work.
+A checklist with a memory. A team runs it before every delivery, marking each line as fine or as having caught a problem, and reports the mistakes that slip through. The app ranks the lines by catches, points out those that were ticked despite a later mistake, and suggests quiet ones for retirement, so the list stays within its maximum without losing the lines that work. A line that has caught more, or anything serious, waits longer to be suggested, and one that the owner calls essential never is. A full list offers to swap a line for a new one.
 
     stet run --watch    # serves it at http://127.0.0.1:8081, and needs Node 22.15 or later
     stet test           # with --scripts, this also tries the built server, using Python 3 and Chromium
     stet prove
     stet build && slow/longest_history.py    # makes a delivery in Chromium, after 20,000 runs
+    stet build && slow/upgrade.py OLD_BUILD  # carries on from runs that an older build saved
 
 It needs no settings. Create an account, with the code that the server prints in place of mailing it, and then a checklist. You're its owner, and its Team screen has a link by which others ask to join. NOTES.md says who may do what, and how the brief was read.
 
@@ -17,6 +18,7 @@ The proofs take it that Stet's store works as it says. They say nothing of a cal
 - A run is only completed with every line marked, and never changes once it has ended. No run or line is deleted.
 - A list never grows past its maximum, and the maximum never changes. It has only its own checklist's lines, and none of them twice.
 - Only the owner changes the lines or the team, though a member can leave or take over. Only the team changes its runs and mistakes.
+- Only a listed line is made essential, and an essential line never leaves the list. Only the owner makes one essential, in their own name, or lifts that.
 - Nobody is put on a team without asking.
 - A checklist's owner changes only when they hand it over, or when a teammate takes it for themselves while the owner's account is disabled. A takeover keeps everyone on the team. The new owner is always a teammate whose account isn't disabled.
 - Nobody starts or ends a run, marks a line or reports a mistake in another's name. Only its author or the owner changes a catch or a report.
@@ -26,18 +28,23 @@ The proofs take it that Stet's store works as it says. They say nothing of a cal
 
 A server that refused everything would keep those rules too. That an allowed change is accepted, and saves what was sent, is only tested.
 
+**For a swap** that adds a line or brings one back: if it's accepted, the chosen line has left the list, the incoming one is last, and no other has moved. The store saves nothing of one that's refused. A swap for a gap shares that code, but is only tested, and so is refusing a swap because the chosen line's record has changed.
+
 **For the review,** from the saved rows to the reply, for each line on the list and for any line's own screen:
 - It's worked out from all of the checklist's runs and mistakes, each just once, with the ended runs in the order of their places.
 - A line is only suggested for retirement if it has had ten completed runs, and the last ten have no catches and no linked mistakes. It's never suggested while an open run has a catch on it.
-- Otherwise a listed line is always suggested, once it has had ten completed runs since its last catch, its last mistake, and when it was last kept or brought back. That pressing Keep restarts this count is only tested.
-- A listed line is "ticked, but missed" exactly when a recent mistake is linked to it, and names a completed run in which it was marked fine. Recent means that fewer than ten runs have been completed since the link.
-- Its counts of catches, runs, misses and mistakes are right.
+- A listed line is suggested exactly when it isn't essential, no open run has a catch on it, and it has had as many completed runs as its wait since its last catch, its last mistake, and when it was last kept or brought back. That pressing Keep restarts this count is only tested.
+- Its wait is ten for each catch, from 10 to 50, or else 100 if it has any serious catch or serious linked mistake. No line is suggested within 100 completed runs of either. Saving the "Serious" box is only tested.
+- The suggestions have each suggested line once. Those with nothing serious come first, and then they go by fewer catches, fewer mistakes and more quiet runs. That ties keep the list's order is only tested.
+- The choices for a swap have every listed line that isn't essential, and none that is, with the suggested ones first. That they're offered just when the list is full, and the rest of their order, are only tested.
+- A listed line is "ticked, but missed" exactly when a recent mistake is linked to it, and names a completed run in which it was marked fine. Recent means that fewer than ten runs have been completed since the link. Otherwise it's labeled "Essential" exactly when it is.
+- Its counts of catches, runs, misses and mistakes are right, and so are those of its serious catches and mistakes. Which delivery had its latest catch is only tested.
 - The ranking has each listed line once, with the most catches first. Lines with as many share a rank, and the one with fewer runs comes first.
 - A retired line is never suggested. It's "needed again" exactly when a recent catch was recorded, or a recent mistake was linked to it, no earlier than it was last retired, and the reason given is the right one. A catch is recent while its run is open, and then until ten more runs have been completed. Saving the time of a catch, a report or a retirement, and the rest of the review's list of retired lines, are only tested.
 
 **For outsiders:**
 - A checklist's name, lines, runs, mistakes and applicants' addresses are in private rows, and the one function that opens them for a caller admits exactly its team. Who is on a team, how many rows it has, and the numbers by which its runs and mistakes are indexed aren't hidden from the server's other code.
-- Anyone else gets the same refusal from each of the thirteen queries that src/privacy.stet lists, whatever is saved, and whether or not the checklist exists. A new query has to be added to that list by hand. For the one that offers a takeover, this is proved of the function that it passes the saved data to.
+- Anyone else gets the same refusal from each of the fourteen queries that src/privacy.stet lists, whatever is saved, and whether or not the checklist exists. A new query has to be added to that list by hand. For the one that offers a takeover, this is proved of the function that it passes the saved data to.
 - A team's roster only shows its applicants to the owner.
 
 That no other reply leaks anything, including a mutation's refusal, is only tested.
@@ -50,21 +57,22 @@ A change that breaks one of these isn't saved. The first two are also checked on
 - Nobody adds more than a day's allowance, which is enough for one person to start 333 runs of 30 lines.
 
 ## What's only tested
-Everything else, including the review's totals, its gaps and its other labels, passing it on to the first screen, a run's reminders, accounts, and all of the page. src/gathering.tests compares the server's review and reminders with a plain diary, over generated histories. Other tests cover screens that are out of date, people acting at once, lost replies, strangers and crashes.
+Everything else, including the review's totals, its gaps and its other labels, passing it on to the first screen, a run's reminders, the "Serious" labels, accounts, and all of the page. src/gathering.tests compares the server's review and reminders with a plain diary, over generated histories. Other tests cover screens that are out of date, people acting at once, lost replies, strangers and crashes.
 
 ## Limits
-- Every run is kept. A checklist's review, each line's own screen, the table of runs and retiring a line all read its whole history. With 30 lines of the longest plain text, the review took under 150 ms at 3,000 runs and 400 ms at 12,000. By 15,000 it needs more memory than a request may have, and fails. Shorter lines last longer, and text that isn't ASCII can take four times the room.
-- Past that limit, the first screen still shows the lines' words, starts runs and opens those under way, and says that the records couldn't be worked out. If it was already open, it keeps the last records and says that it's out of date. Runs and reports work as usual, but no line can be retired.
+- Every run is kept. A checklist's review, each line's own screen, the table of runs, and retiring or swapping a line all read its whole history. With 30 lines of the longest plain text, the review took under 150 ms at 3,000 runs, and about 400 ms at 12,000. By 15,000 it needs more memory than a request may have, and fails. Shorter lines last longer, and text that isn't ASCII can take four times the room.
+- Past that limit, the first screen still shows the lines' words, starts runs and opens those under way, and says that the records couldn't be worked out. If it was already open, it keeps the last records and says that it's out of date. Runs and reports work as usual, but no line can be retired or swapped, so a full list can't make room. Nor does the page show which lines are essential, or offer to change that.
 - Runs that are still under way are all read by each of a checklist's screens, so the same limit applies to how many are left open at once.
-- Each open screen repeats its queries after any team's change. Other writes wait while a line is retired.
+- Each open screen repeats its queries after any team's change. Other writes wait while a line is retired or swapped.
 - A checklist can't be deleted. Its team's link can't be replaced, and its id is in the server's log.
 - Anyone can create an account, and the allowance is for each one, so many accounts could still fill the server.
-- "Needed again" goes by the server's clock, so it can be wrong if that's set back.
+- "Needed again" and a line's latest catch go by the server's clock, so they can be wrong if that's set back.
+- Once anything has been saved as serious or essential, a build from before those existed won't start on the data.
 
 ## Reading the code
 - src/saved/ has the saved types, src/state.stet and src/rules.stet the rules for changing them, and src/access.stet who may see what.
-- src/gathering.stet says what a whole history is, src/history.stet has the retirement rule, and src/record.stet the rest of what's worked out about a line. The other files in src/ are mostly what the screens in site/src/ call.
-- The page uses Stet's own parts. Mistakes, lines and people are plain lists and not data tables, since they have no columns to compare. widgets/shortcuts is left out on purpose: one key that ticked line after line would invite the habit that this app is meant to expose. A takeover is confirmed in a Dialog, since `dialog.confirm` would close as soon as someone else took over.
+- src/gathering.stet says what a whole history is, src/history.stet has the retirement rule and each line's wait, and src/record.stet the rest of what's worked out about a line. The other files in src/ are mostly what the screens in site/src/ call.
+- The page uses Stet's own parts. Mistakes, lines and people are plain lists and not data tables, since they have no columns to compare, and a swap's choices are radio buttons, since their order is fixed and one has to be picked. widgets/shortcuts is left out on purpose: one key that ticked line after line would invite the habit that this app is meant to expose. A takeover and a retirement are confirmed in a Dialog, since `dialog.confirm` would close as soon as someone else took over, or the line's card left the review.
 - Accounts are the starter's. Anyone can join, unless share/joining.stet says otherwise. At /people, staff invite and disable accounts, and admins give roles and can demote or disable each other. Neither role opens a checklist.
 
 ## Putting it online
