@@ -63,6 +63,7 @@ test "neither an applicant nor the admin can tell what a team catches or reports
     for outsider in [cy, admin] {
       _ = outsider.send(Server.checklists.create("Orders", 5))
       expect outsider.send(Server.lines.move(shop.id, spelling, none)) fails _
+      expect outsider.send(Server.mistakes.list(shop.id, false, 1)) fails _
     }
 
     // This signs the account out, so it's a spare one, and the outsiders can still read afterward.
@@ -95,7 +96,7 @@ fn set_up_users(name: Str) -> Customer {
   (user, signed_out, admin) = (joined(name), joined("old-{name}"), signed_in("admin"))
   expect signed_out.post("/_calls/sign_out", "").status() == 204
   (clerk, _) = invited("clerk-{name}", :staff)
-  id = user.send(Server.checklists.create("{name} orders", 9))
+  id = user.send(Server.checklists.create("{name} orders", 4))
   shop = Shop { id, ann: user, bo: joined("mate-{name}") }
   shop.let_in(shop.bo)
   leaver = shop.new_member("left-{name}")
@@ -106,6 +107,7 @@ fn set_up_users(name: Str) -> Customer {
   use_team(shop, name)
   use_takeover(shop, name, admin)
   use_retirement(shop, name)
+  _ = shop.add_line("{name} size")  // This fills the list, so that a swap is offered.
   Customer {
     people: [shop.ann, shop.bo],
     staff: [copy admin, copy clerk],

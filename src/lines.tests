@@ -321,7 +321,15 @@ test "if a line is retired as it's made essential, just one of those happens" {
 // ## Swaps
 
 type Incoming = new_line | line_for_gap | retired_line
-type Hitch = no_hitch | bad_incoming | made_essential | already_retired | caught_since | not_owner
+
+type Hitch =
+  | no_hitch
+  | bad_incoming
+  | made_essential
+  | already_retired
+  | caught_since
+  | not_owner
+  | removed
 
 const paper_id = 5
 
@@ -343,7 +351,12 @@ test "each kind of swap does both halves, or else changes nothing and says why" 
     // A bad incoming line is the outgoing one again.
     wording = Wording { text: if hitch is :bad_incoming { "ink" } else { "Glue" } }
     returning = if hitch is :bad_incoming { ink } else { staple }
-    caller = copy if hitch is :not_owner { shop.bo } else { shop.ann }
+    var caller = copy if hitch is :not_owner { shop.bo } else { shop.ann }
+    if hitch is :removed {
+      caller = shop.new_member("Cy")
+      shop.ann.send(Server.teams.remove(shop.id, shop.id_of("Cy")))
+    }
+
     before = shop.bo.send(Server.review.whole_list(shop.id))
     var refusal: Text? = none
     {
@@ -380,6 +393,7 @@ table refusal_for(hitch: Hitch, incoming: Incoming) -> Str? {
   :already_retired | _             => "That line has been retired."
   :caught_since    | _             => "That line's record has changed since you saw it. Look again before you retire it."
   :not_owner       | _             => "Only the checklist's owner can do that."
+  :removed         | _             => "That checklist doesn't exist, or you aren't on its team."
 }
 
 test "of three swaps that race for one line's place, one happens" {
