@@ -1,7 +1,12 @@
 # Notes
 
 ## Open questions
-There are none.
+- **May a line be suggested while a mistake that's set aside is in its last ten runs?** Setting one
+  aside is meant to leave the line's label as if it had never been reported. But it keeps its link,
+  and SPEC.md only allows a suggestion if the last ten runs have no linked mistakes (rule 10). For
+  now SPEC.md wins. Say that Ink has had 12 quiet runs, and a mistake in the 12th is set aside. It's
+  labeled "Quiet for 12 runs", its screen says why, and it's suggested after run 22. The owner can
+  still retire it. A mistake that names an older delivery, or none, holds nothing back once set aside.
 
 ## Rules that always hold
 Who may see and do what:
@@ -12,7 +17,8 @@ Who may see and do what:
   report mistakes, correct or withdraw their own reports, and can leave. While the owner's account
   is disabled, they can take the checklist over.
 - The **owner** is a member who also changes the lines, makes them essential, lets people in and
-  removes them, corrects anyone's catch or report, and can hand the checklist to another member.
+  removes them, corrects anyone's catch or report, sets mistakes aside or counts them again, and can
+  hand the checklist to another member.
 - **Staff and admins** look after accounts. That gives them no way into a checklist.
 
 The rules:
@@ -32,21 +38,26 @@ The rules:
 9. Every mistake is linked to one of its checklist's lines, or to a gap. If it names a run, that's a
    completed run of the same checklist.
 10. A line is suggested for retirement only if it has been in ten completed runs, and the last ten
-    have no catches and no linked mistakes. Nothing is retired unless the owner says so.
+    have no catches and no linked mistakes, even ones that are set aside. Nothing is retired unless
+    the owner says so.
 11. A listed line is suggested exactly when it isn't essential, its quiet runs have reached its wait,
-    and no open run has a catch on it. Its wait is ten for each catch that it has ever made, but at
-    least 10 and at most 50. It's 100 if it has any serious catch or serious linked mistake.
-12. A listed line is "ticked, but missed" just when a recent mistake is linked to it, and names a
-    run in which it was marked fine.
+    no open run has a catch on it, and rule 10 allows it. Its wait is ten for each catch that it has
+    ever made, but at least 10 and at most 50. It's 100 if it has any serious catch or serious linked
+    mistake.
+12. A listed line is "ticked, but missed" just when a recent mistake that isn't set aside is linked
+    to it, and names a run in which it was marked fine.
 13. Runs count in the order that they ended. One that ends takes the next place, and a mistake
     records how many had ended when it was linked to its line or its run.
 14. Nobody adds more than 10,000 entries in a day, by UTC. A run is one entry for each of its lines,
     and a checklist, a line, a report or a request to join is one. Marking and ending runs is free.
 15. A retired line is "needed again" exactly when a recent catch or mistake has come since it was
     last retired. A catch is recent while its run is open, and then until ten more runs have been
-    completed, however that run ended.
+    completed, however that run ended. A mistake that's set aside doesn't count.
 16. An essential line is always on the list, and only the owner makes a line essential or lifts that.
 17. A swap happens whole or not at all.
+18. Only the owner sets a mistake aside, and no serious mistake is ever set aside.
+19. A mistake that's set aside never makes a line "ticked, but missed" or "needed again", and is
+    never a reminder.
 
 ## Other rules
 - A team's link lasts for good. Whoever has it can keep asking to join, even once removed.
@@ -78,6 +89,15 @@ The rules:
 - A line's wait follows its record at once, as when a catch is undone, or a report is corrected,
   relinked or withdrawn.
 - Adding a line for a gap links that mistake to the new line.
+- The owner can "Set aside" a mistake from its menu, or "Count it again", with no reason and no
+  confirmation. Setting one aside is refused, with the reason, if it's serious or its report has
+  changed since they saw it. Counting it again isn't a new link, and is allowed even if it has changed.
+- A mistake that's set aside keeps its link, and stays in every list, labeled "Set aside". It stays in
+  the counts of linked mistakes, gaps and what slipped through, and so in the order of suggestions.
+  It isn't a recent gap. Its line's label, quiet runs, misses, last ten squares, reminders and row in
+  that run are as if it had never been reported, except that rule 10 can put off a suggestion.
+- It can still be corrected or withdrawn. It counts again if it's made serious, has its link or its
+  delivery changed or removed, or has a line added for it. Mending its words leaves it set aside.
 - Lines rank by all the catches that they've ever made. Ties share a rank, and the line with fewer
   runs is shown first. The ranking shows serious catches, but doesn't go by them.
 - Suggestions come weakest first. Lines with nothing serious come before the rest, and then they go
