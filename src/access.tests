@@ -115,7 +115,7 @@ fn set_up_users(name: Str) -> Customer {
     refused: [
       (signed_out, "/_calls/account/my_name"),
       (clerk, only_for_admins),
-      (shop.bo, "/_calls/lines/*"),
+      (shop.bo, "/_calls/lines/* /_calls/reporting/set_aside /_calls/reporting/count_again"),
     ],
     leavers: [(leaver, removal)],
   }
@@ -147,6 +147,9 @@ fn use_reports(shop: Shop, name: Str) {
   (gap, wording) = (copy shop.mistakes()[0], Wording { text: "{name} drying" })
   shop.ann.send(Server.reporting.close_gap(shop.id, gap.id, Seen.of(gap.report), wording))
   shop.report(:gap, run: 1, description: "{name} tear")
+  tear = copy shop.mistakes()[0]
+  shop.set_aside(tear)
+  shop.count_again(tear)
 }
 
 fn use_team(shop: Shop, name: Str) {

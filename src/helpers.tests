@@ -1,5 +1,5 @@
 // What the scenes share.
-import calls { Seen }
+import calls { Edit, Seen }
 import test_tabs { BrowserTab }
 import server/scenarios { TestClient }
 import ./account { joined }
@@ -148,6 +148,18 @@ pub fn Shop.report(
 
 pub fn Shop.mistakes(self) -> List<ShownMistake> {
   @bo.send(Server.mistakes.list(@id, false, 1)).items
+}
+
+pub fn Shop.correct(self, mistake: ShownMistake, report: Report) {
+  _ = @bo.send(Server.reporting.correct(@id, mistake.id, Edit.of(mistake.report, report)))
+}
+
+pub fn Shop.set_aside(self, mistake: ShownMistake) {
+  @ann.send(Server.reporting.set_aside(@id, mistake.id, Seen.of(mistake.report)))
+}
+
+pub fn Shop.count_again(self, mistake: ShownMistake) {
+  @ann.send(Server.reporting.count_again(@id, mistake.id))
 }
 
 // ## The review

@@ -38,6 +38,7 @@ pub data ShownMistake {
   run: RunChoice?,
   handling: Handling?,
   reported: Signature,
+  is_set_aside: Bool,
   may_change: Bool,
 }
 
@@ -56,6 +57,7 @@ pub fn ShownMistake.new(db: State, me: Member, mistake: Mistake) -> ShownMistake
     run: run.map(it => RunChoice { number: it.number, delivery: it.delivery }),
     handling,
     reported: Signature(db, mistake.reported),
+    is_set_aside: mistake.is_set_aside,
     may_change: me.may_change(mistake),
   }
 }

@@ -1,4 +1,5 @@
-// Reporting a mistake that slipped through, and correcting or withdrawing the report.
+// Reporting a mistake that slipped through, correcting or withdrawing the report, and setting it
+// aside.
 import calls { Edit, Seen }
 import server/backend { Tx, User }
 import ./access { Member }
@@ -41,6 +42,7 @@ export mutation correct(
   // isn't.
   if link != mistake.link or run_number != mistake.run_number {
     mistake.runs_before = me.ended_run_count(db)
+    mistake.is_set_aside = false
   }
 
   if link != mistake.link { mistake.relinked_at = tx.now }
@@ -50,6 +52,7 @@ export mutation correct(
     link,
     run_number,
     is_serious: report.is_serious,
+    is_set_aside: mistake.is_set_aside and not report.is_serious,
   }
 
   me.save_mistake(edit db, mistake_id, corrected)
@@ -89,7 +92,37 @@ export mutation close_gap(
   mistake.link = :line(lines.add_new(edit db, me, wording, in_place_of, tx.now))
   mistake.relinked_at = tx.now
   mistake.runs_before = me.ended_run_count(db)
+  mistake.is_set_aside = false
   me.save_mistake(edit db, mistake_id, mistake)
+}
+
+// For a mistake that no check could have caught. It stays on record, and keeps its link.
+export mutation set_aside(
+  user: User,
+  edit db: State,
+  id: Text,
+  mistake_id: Text,
+  seen: Seen<Report>,
+) {
+  me = access.owner(db, user, id)
+  mistake = me.mistake_to_change(db, mistake_id)
+  if mistake.is_serious {
+    fail calls.invalid("That mistake is marked as serious, so it can't be set aside.")
+  }
+
+  seen.check_unchanged(
+    Report(mistake),
+    message: "That report has changed since you saw it. Look again before you set it aside.",
+  )
+
+  me.save_mistake(edit db, mistake_id, Mistake { ..mistake, is_set_aside: true })
+}
+
+// This isn't a new link, so the mistake keeps its dates.
+export mutation count_again(user: User, edit db: State, id: Text, mistake_id: Text) {
+  me = access.owner(db, user, id)
+  mistake = me.mistake_to_change(db, mistake_id)
+  me.save_mistake(edit db, mistake_id, Mistake { ..mistake, is_set_aside: false })
 }
 
 fn checked_link(db: State, me: Member, report: Report) -> Link {

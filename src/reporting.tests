@@ -1,7 +1,9 @@
 // These call the server directly, as anyone could.
+import tasks
 import server/scenarios
 import ./helpers { new_shop, quantity, spelling }
 import ./main { play }
+import ./mistakes { ShownMistake }
 import ./running
 
 with scenarios
@@ -62,5 +64,69 @@ test "only the owner closes a gap, only once, and only if the list has room" {
     shop.ann.send(closing)
     expect shop.mistakes()[0].line_text == "Ink"
     expect shop.ann.send(closing) fails e and e.message.contains("already been linked")
+  })
+}
+
+test "only the owner sets a mistake aside or counts it again, and doing so twice is harmless" {
+  play(() => {
+    shop = new_shop()
+    shop.report(:line(spelling))
+    mistake = copy shop.mistakes()[0]
+    setting_aside = Server.reporting.set_aside(shop.id, mistake.id, Seen.of(mistake.report))
+    counting = Server.reporting.count_again(shop.id, mistake.id)
+    expect shop.bo.send(setting_aside) fails e and e.kind is :forbidden
+    expect not shop.mistakes()[0].is_set_aside
+
+    for _ in 0..2 { shop.ann.send(setting_aside) }
+    expect shop.bo.send(counting) fails e and e.kind is :forbidden
+    expect shop.mistakes() == [ShownMistake { ..mistake, is_set_aside: true }]
+    for _ in 0..2 { shop.ann.send(counting) }
+    expect shop.mistakes() == [mistake]
+
+    shop.bo.send(Server.reporting.withdraw(shop.id, mistake.id, Seen.of(mistake.report)))
+    for call in [setting_aside, counting] {
+      expect shop.ann.send(call) fails e and e.message == "That report has been withdrawn."
+    }
+  })
+}
+
+test "a correction makes a mistake count again, unless it only mends the words" {
+  play(() => {
+    shop = new_shop()
+    shop.deliver(times: 2)
+    shop.report(:line(spelling), run: 1)
+    mistake = copy shop.mistakes()[0]
+    shop.set_aside(mistake)
+    (corrected, stays_aside) = each(
+      (Report { ..mistake.report, description: "Crushed" }, true),
+      (Report { ..mistake.report, is_serious: true }, false),
+      (Report { ..mistake.report, link: :line(quantity) }, false),
+      (Report { ..mistake.report, link: :gap }, false),
+      (Report { ..mistake.report, run: "2" }, false),
+      (Report { ..mistake.report, run: none }, false),
+    )
+    shop.correct(mistake, corrected)
+    expect shop.mistakes().map(it => (it.report, it.is_set_aside)) == [(corrected, stays_aside)]
+
+    // Taking the correction back doesn't set it aside again.
+    shop.correct(shop.mistakes()[0], mistake.report)
+    expect shop.mistakes()[0].is_set_aside == stays_aside
+  })
+}
+
+test "a mistake that's made serious as it's set aside ends up counting, whichever comes first" {
+  play(() => {
+    shop = new_shop()
+    shop.report(:line(spelling))
+    (mistake, owners_turn) = (copy shop.mistakes()[0], each(0, 1))
+    _ = tasks.map_index(2, turn => {
+      if turn == owners_turn {
+        shop.set_aside(mistake) catch e { expect e.message.contains("is marked as serious") }
+      } else {
+        shop.correct(mistake, Report { ..mistake.report, is_serious: true })
+      }
+    })
+
+    expect shop.mistakes().map(it => (it.report.is_serious, it.is_set_aside)) == [(true, false)]
   })
 }

@@ -224,6 +224,18 @@ pub fn links_are_real(before: State, after: State) -> Bool {
   })
 }
 
+// A mistake stays set aside until the owner says otherwise, or it becomes serious or is relinked.
+// Its type says that a serious one is never set aside.
+pub fn owner_sets_mistakes_aside(before: State, after: State, user_id: Str) -> Bool {
+  after.mistakes.all_changes(before.mistakes, (key, old_row, new_row) => {
+    mistake = opened(key.0, new_row) else return true
+    previous = opened(key.0, old_row) else return not mistake.is_set_aside
+    is_relinked = mistake.link != previous.link or mistake.run_number != previous.run_number
+    if mistake.is_serious or is_relinked { return not mistake.is_set_aside }
+    mistake.is_set_aside == previous.is_set_aside or is_owner(before, key.0, user_id)
+  })
+}
+
 // ## The order of events
 
 pub fn runs_end_in_turn(before: State, after: State) -> Bool {

@@ -254,6 +254,12 @@ pub State is saved_state.Stored {
     )
     proved require links
 
+    asides = tx.keeps_rule(
+      "only the owner sets a mistake aside, and a new link undoes that",
+      rules.owner_sets_mistakes_aside(before, after, tx.user_id),
+    )
+    proved require asides
+
     places =
       tx.keeps_rule("a run that ends takes the next place", rules.runs_end_in_turn(before, after))
     proved require places

@@ -22,6 +22,7 @@ fn sample() -> State {
   put_run(edit db, Run { ..open_run(), number: 2, ending: completion(1) })
   put_mistake(edit db, typo())
   put_mistake(edit db, early_gap())
+  put_mistake(edit db, dropped_box())
   db
 }
 
@@ -269,6 +270,8 @@ fn early_gap() -> Mistake {
   Mistake { ..typo(), id: "early", link: :gap, run_number: none, runs_before: 0 }
 }
 
+fn dropped_box() -> Mistake { Mistake { ..typo(), id: "box", is_set_aside: true } }
+
 fn put_mistake(edit db: State, mistake: Mistake) {
   db.mistakes.put(("c", mistake.id), Private("c", mistake))
 }
@@ -296,6 +299,35 @@ test "a mistake names a real line and a completed run" {
   expect broken_by("bo", db => put_mistake(edit db, Mistake { ..typo(), id: "n" })) is none
   expect broken_by("bo", db => put_mistake(edit db, Mistake { ..typo(), link: :line(9) })) == rule
   expect broken_by("bo", db => put_mistake(edit db, Mistake { ..typo(), run_number: 1 })) == rule
+}
+
+const owner_sets_aside = "only the owner sets a mistake aside, and a new link undoes that"
+
+test "only the owner sets a mistake aside or counts it again, and none starts out set aside" {
+  user_id = each("ann", "bo")
+  switched =
+    each(Mistake { ..typo(), is_set_aside: true }, Mistake { ..dropped_box(), is_set_aside: false })
+  expect broken_by(user_id, db => put_mistake(edit db, switched))
+    == unless(user_id == "ann", owner_sets_aside)
+
+  new = Mistake { ..dropped_box(), id: "n", reported: by(user_id) }
+  expect broken_by(user_id, db => put_mistake(edit db, new)) == owner_sets_aside
+}
+
+test "a mistake counts again once it's relinked or made serious, but not once it's reworded" {
+  (user_id, is_set_aside) = (each("ann", "bo"), each(true, false))
+  relinked = each(
+    Mistake { ..dropped_box(), is_set_aside, link: :gap, relinked_at: Moment.epoch() },
+    Mistake { ..dropped_box(), is_set_aside, run_number: none },
+  )
+  expect broken_by(user_id, db => put_mistake(edit db, relinked))
+    == unless(not is_set_aside, owner_sets_aside)
+
+  allowed = each(
+    Mistake { ..dropped_box(), is_set_aside: false, is_serious: true },
+    Mistake { ..dropped_box(), description: "Crushed" },
+  )
+  expect broken_by(user_id, db => put_mistake(edit db, allowed)) is none
 }
 
 // ## The order of events

@@ -57,6 +57,17 @@ pub view MistakeRow(id: Text, mistake: ShownMistake, is_owner: Bool) {
       <menus.Menu class="ghost icon" aria-label="Actions for {@description}">
         view label() { <Icon name={icons.ellipsis}/> }
         <menus.MenuItem on.click={@is_correcting = true}>"Correct"</menus.MenuItem>
+        if is_owner and mistake.is_set_aside {
+          <menus.MenuItem on.click={await Server.reporting.count_again(id, mistake.id)}>
+            "Count it again"
+          </menus.MenuItem>
+        } else if is_owner {
+          <menus.MenuItem
+            on.click={await Server.reporting.set_aside(id, mistake.id, @decision.seen)}
+          >
+            "Set aside"
+          </menus.MenuItem>
+        }
         <menus.MenuItem on.click={withdraw()}>"Withdraw"</menus.MenuItem>
       </menus.Menu>
     }
@@ -81,10 +92,14 @@ pub view MistakeRow(id: Text, mistake: ShownMistake, is_owner: Bool) {
 view LinkLine(id: Text, mistake: ShownMistake) {
   <p class="linked">
     if mistake.report.is_serious { <SeriousBadge/> " " }
+    if mistake.is_set_aside { <span class="badge set-aside">"Set aside"</span> " " }
     match mistake.report.link {
       :gap => <span class="badge hue-4">"Gap in the list"</span>
       :line(line_id) => {
-        <span class="badge" class.danger={mistake.handling is some(:ticked)}>
+        <span
+          class="badge"
+          class.danger={mistake.handling is some(:ticked) and not mistake.is_set_aside}
+        >
           {handling_label(mistake.handling)}
         </span>
         " "

@@ -22,6 +22,9 @@ pub data Mistake {
   relinked_at: Moment? = none,
 
   is_serious: Bool = false,  // It could cause harm or lose a client.
-}
+
+  // The owner has said that no check could have caught it.
+  is_set_aside: Bool = false,
+} where not (is_serious and is_set_aside)
 
 pub fn Mistake.linked_at(self) -> Moment { @relinked_at else @reported.at }
