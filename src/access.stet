@@ -234,7 +234,7 @@ pub fn Member.mistakes_in_run(self, db: State, number: Int) -> List<Mistake> {
   @open_all(db.mistakes.all_with_key(it => it.run, (@checklist_id(), number)).values())
 }
 
-// Of the recent mistakes that are linked to a line, gives the last to be reported.
+// Of the recent mistakes that count against a line, gives the last to be reported.
 pub fn Member.last_recent_mistake(self, db: State, line_id: Int) -> Mistake? {
   linked = db.mistakes.all_by(it => it.line).under((@checklist_id(), line_id))
   recent = linked.from((@checklist_id(), line_id, @recent_from(db))).keys()

@@ -10,29 +10,26 @@ import ./saved/run { Run }
 pub data History { ended: List<Run> = [], open: List<Run> = [], mistakes: List<Mistake> = [] }
 
 pub fn History.suggests_retiring(self, line: Line) -> Bool {
-  // The line has had ten completed runs, and the last ten have no catches and no linked mistakes.
+  // The line has had ten completed runs, and the last ten have no catches and no linked mistakes,
+  // even ones that are set aside.
   claim if result { completed_runs(@ended, line.id) >= 10 }
-  claim if result {
-    every i in 0..@ended.size {
-      if completed_runs(@ended[i + 1..], line.id) < 10 { is_clean(@ended[i], line.id, @mistakes) }
-    }
-  }
+  claim if result { @are_last_ten_clean(line.id) }
 
   // An owner is never told to drop a line that's catching something right now, or one that a
-  // mistake has just been linked to, whichever delivery that was in.
+  // mistake has just been linked to, whichever delivery that was in, unless they've set it aside.
   claim if result {
     every run in @open { run.marks.get(line.id)?.is_catch != true }
   }
 
   claim if result {
     every mistake in @mistakes {
-      if mistake.link == :line(line.id) { mistake.runs_before + 10 <= @ended.size }
+      if is_held_against(mistake, line.id) { mistake.runs_before + 10 <= @ended.size }
     }
   }
 
   claim if result {
     every mistake in @mistakes {
-      if mistake.link == :line(line.id) { @completed_since(mistake) >= 10 }
+      if is_held_against(mistake, line.id) { @completed_since(mistake) >= 10 }
     }
   }
 
@@ -53,6 +50,7 @@ pub fn History.suggests_retiring(self, line: Line) -> Bool {
   claim result
     == (line.essential is none
       and not @open.any(run => run.marks.get(line.id)?.is_catch == true)
+      and @are_last_ten_clean(line.id)
       and any start in 0..=@ended.size {
         @is_quiet_since(line, start) and completed_runs(@ended[start..], line.id) >= @wait(line.id)
       })
@@ -67,7 +65,18 @@ pub fn History.suggests_retiring(self, line: Line) -> Bool {
 
   // Working out the wait reads every run, and there's often no need.
   quiet = @quiet_runs(line)
-  line.essential is none and quiet >= shortest_wait and quiet >= @wait(line.id)
+  line.essential is none
+    and quiet >= shortest_wait
+    and quiet >= @wait(line.id)
+    and not @has_mistake_in_last_ten(line.id)
+}
+
+// A mistake that's set aside doesn't end a line's quiet runs, but it keeps its link. So this is
+// what stops a line from being suggested while that delivery is among its last ten.
+fn History.has_mistake_in_last_ten(self, line_id: Int) -> Bool {
+  named = Set.of(@mistakes_of(line_id).filter_map(mistake => mistake.run_number))
+  last = @ended.find_last_where(run => named.has(run.number)) else return false
+  @ended[last + 1..].count(run => run.is_completed() and run.has_line(line_id)) < recent_runs
 }
 
 // How many quiet runs a line needs before it's suggested.
@@ -106,15 +115,31 @@ spec fn is_clean(run: Run, line_id: Int, mistakes: [Mistake]) -> Bool {
   }
 }
 
+spec fn History.are_last_ten_clean(self, line_id: Int) -> Bool {
+  every i in 0..@ended.size {
+    if completed_runs(@ended[i + 1..], line_id) < 10 { is_clean(@ended[i], line_id, @mistakes) }
+  }
+}
+
+pub spec fn is_held_against(mistake: Mistake, line_id: Int) -> Bool {
+  mistake.link == :line(line_id) and not mistake.is_set_aside
+}
+
+spec fn is_quiet(run: Run, line_id: Int, mistakes: [Mistake]) -> Bool {
+  run.marks.get(line_id)?.is_catch != true and every mistake in mistakes {
+    not is_held_against(mistake, line_id) or mistake.run_number != run.number
+  }
+}
+
 // Whether nothing has spoken for a line since `start` runs had ended: no catch, no mistake in a
-// run, no link to it, and no decision to keep it.
+// run, no link to it, and no decision to keep it. Mistakes that are set aside don't count.
 spec fn History.is_quiet_since(self, line: Line, start: Int) -> Bool {
   require 0 <= start
 
   line.kept_after <= start
-    and (every i in start..@ended.size { is_clean(@ended[i], line.id, @mistakes) })
+    and (every i in start..@ended.size { is_quiet(@ended[i], line.id, @mistakes) })
     and every mistake in @mistakes {
-      mistake.link != :line(line.id) or mistake.runs_before <= start
+      not is_held_against(mistake, line.id) or mistake.runs_before <= start
     }
 }
 
@@ -124,19 +149,19 @@ pub fn History.quiet_runs(self, line: Line) -> Int {
   @ended[@quiet_from(line)..].count(run => run.is_completed() and run.has_line(line.id))
 }
 
-// Returns the position in `ended` that follows the line's last catch, its last mistake, and the
-// owner's last decision to keep it.
+// Returns the position in `ended` that follows the line's last catch, the last mistake that counts
+// against it, and the owner's last decision to keep it.
 fn History.quiet_from(self, line: Line) -> Int {
   claim 0 <= result <= @ended.size
   claim every start in 0..@ended.size { @is_quiet_since(line, start) == (result <= start) }
 
-  linked = @mistakes_of(line.id)
+  counted = @mistakes.filter(mistake => mistake.counts_against(line.id))
   last_eventful = @ended.find_last_where(run => {
-    run.has_catch(line.id) or linked.any(mistake => mistake.run_number == run.number)
+    run.has_catch(line.id) or counted.any(mistake => mistake.run_number == run.number)
   })
 
   after_events = (last_eventful else -1) + 1
-  after_reports = linked.map(mistake => mistake.runs_before).max() else 0
+  after_reports = counted.map(mistake => mistake.runs_before).max() else 0
   min(@ended.size, max(after_events, max(after_reports, line.kept_after)))
 }
 

@@ -18,6 +18,9 @@ pub type Event =
   | mistake_in_unknown_run
   | serious_mistake
   | mistake_elsewhere
+  | set_aside_in_last_run
+  | set_aside_in_first_run
+  | set_aside_in_unknown_run
 
 pub fn quiet(runs: Int) -> List<Event> { List.filled(runs, Event.fine) }
 
@@ -44,6 +47,9 @@ pub fn history_of(events: [Event]) -> History {
       :mistake_in_unknown_run => history.report(1, none)
       :serious_mistake => history.report(1, completed.last(), is_serious: true)
       :mistake_elsewhere => history.report(2, completed.last(), is_serious: true)
+      :set_aside_in_last_run => history.report(1, completed.last(), is_set_aside: true)
+      :set_aside_in_first_run => history.report(1, completed.first(), is_set_aside: true)
+      :set_aside_in_unknown_run => history.report(1, none, is_set_aside: true)
     }
   }
 
@@ -72,7 +78,13 @@ fn History.end_run(edit self, is_catch: Bool?, is_completed: Bool = true) {
   @ended.push(Run { ..marked_run(place, is_catch), ending: Ending { is_completed, place, stamp } })
 }
 
-fn History.report(edit self, line_id: Int, run_number: Int?, is_serious: Bool = false) {
+fn History.report(
+  edit self,
+  line_id: Int,
+  run_number: Int?,
+  is_serious: Bool = false,
+  is_set_aside: Bool = false,
+) {
   @mistakes.push(Mistake {
     id: "{@mistakes.size}",
     description: "Typo",
@@ -81,6 +93,7 @@ fn History.report(edit self, line_id: Int, run_number: Int?, is_serious: Bool = 
     reported: stamp,
     runs_before: @ended.size,
     is_serious,
+    is_set_aside,
   })
 }
 
@@ -99,6 +112,17 @@ test "each kind of catch and mistake holds a line back for exactly ten runs" {
   )
   expect not is_suggested(quiet(12) + [event] + quiet(9))
   expect is_suggested(quiet(12) + [event] + quiet(10))
+}
+
+test "a mistake that's set aside only holds a line back while its run is among the last ten" {
+  events = quiet(12) + [Event.set_aside_in_last_run]
+  expect history_of(events).quiet_runs(spelling) == 12
+  expect not is_suggested(events + quiet(9) + [each(Event.left_out, Event.fine_but_called_off)])
+  expect is_suggested(events + quiet(10))
+
+  expect not is_suggested(quiet(10) + [Event.set_aside_in_first_run])
+  expect is_suggested(quiet(11) + [Event.set_aside_in_first_run])
+  expect is_suggested(quiet(10) + [Event.set_aside_in_unknown_run])
 }
 
 test "a line waits ten runs for each catch that it has made, up to fifty" {
@@ -131,16 +155,31 @@ test "keeping a line holds it back for ten runs, even if that's dated past the l
 test "the quiet runs match a count that's kept as things happen" (events: List<Event>, more: u8) {
   all = events + quiet(more % 112)
   var count = 0, wait = 0
+
+  // How many runs the line has completed, in all and by the end of the first and the last completed
+  // run. It can't be suggested until that reaches `held_until`.
+  var runs = 0, by_first: Int? = none, by_last: Int? = none, held_until = 0
   for event in all {
     if event is :caught | :caught_and_called_off and wait < 50 { wait += 10 }
     if event is :caught_seriously | :serious_mistake { wait = 100 }
+    if event is :fine | :caught | :caught_seriously { runs += 1 }
+    if event is :fine | :caught | :caught_seriously | :left_out {
+      (by_first, by_last) = (by_first else runs, runs)
+    }
+
+    if event is :set_aside_in_first_run and by_first is some(then) {
+      held_until = max(held_until, then + 10)
+    }
+
+    if event is :set_aside_in_last_run and by_last is some(then) { held_until = then + 10 }
     match event {
       :fine => count += 1
+      :set_aside_in_last_run | :set_aside_in_first_run | :set_aside_in_unknown_run => {}
       :left_out | :fine_but_called_off | :mistake_elsewhere => {}
       else => count = 0
     }
   }
 
   expect history_of(all).quiet_runs(spelling) == count
-  expect is_suggested(all) == (count >= 10 and count >= wait)
+  expect is_suggested(all) == (count >= 10 and count >= wait and runs >= held_until)
 }

@@ -1,12 +1,12 @@
 // What a checklist's history says about each of its lines.
 import ../share/limits { recent_runs }
-import ./history { History, wait_for, was_caught_seriously }
+import ./history { History, is_held_against, wait_for, was_caught_seriously }
 import ./saved/checklist { Line, Wording }
 import ./saved/mistake { Mistake }
 import ./saved/run { Run }
 
 // `missed` means that the line was ticked as fine, and a mistake in that run was later linked to
-// it.
+// it, and isn't set aside.
 pub type Outcome = fine | caught | missed
 
 // `is_serious` is about the catch, or the mistakes that got past.
@@ -35,8 +35,9 @@ pub data Record {
   serious_catches: Int,
   latest_catch: Text?,  // its delivery
   misses: Int,
-  mistakes: Int,
+  mistakes: Int,  // including those that are set aside
   serious_mistakes: Int,
+  mistakes_set_aside: Int,
   quiet_runs: Int,
   wait: Int,             // how many of those it needs to be suggested
   latest: List<Result>,  // oldest first
@@ -47,7 +48,8 @@ pub fn Record.new(history: History, line: Line, is_listed: Bool) -> Record {
   // The lines that are labeled as ones to retire are just those on the list that pass the rule.
   claim (result.verdict is :could_retire) == (is_listed and history.suggests_retiring(line))
 
-  // A line is pointed out just when a recent mistake is linked to it, in a run where it was ticked.
+  // A line is pointed out just when a recent mistake counts against it, in a run where it was
+  // ticked.
   claim (result.verdict is :ticked_but_missed)
     == (is_listed and was_missed_lately(history, line.id))
 
@@ -59,7 +61,7 @@ pub fn Record.new(history: History, line: Line, is_listed: Bool) -> Record {
   // A line that was dropped too soon doesn't go unnoticed, and the owner is given the right reason.
   spec for_catch = not is_listed and history.was_caught_lately(line.id, line.since)
   spec for_mistake = not is_listed and any mistake in history.mistakes {
-    mistake.link == :line(line.id)
+    is_held_against(mistake, line.id)
       and history.completed_since(mistake) < 10
       and (mistake.relinked_at else mistake.reported.at) >= line.since
   }
@@ -83,6 +85,8 @@ pub fn Record.new(history: History, line: Line, is_listed: Bool) -> Record {
     == every_run(history).count(run => was_caught_seriously(run, line.id))
   claim result.serious_mistakes
     == history.mistakes.count(mistake => mistake.link == :line(line.id) and mistake.is_serious)
+  claim result.mistakes_set_aside
+    == history.mistakes.count(mistake => mistake.link == :line(line.id) and mistake.is_set_aside)
   claim (result.latest_catch is none) == (result.catches == 0)
   claim result.wait == history.wait(line.id)
 
@@ -90,13 +94,13 @@ pub fn Record.new(history: History, line: Line, is_listed: Bool) -> Record {
   results = results_of(history.ended, line.id, history.mistakes)
     + results_of(history.open, line.id, history.mistakes)
   prove every mistake in history.mistakes {
-    (mistake.link == :line(line.id) and has_miss_for(results, mistake))
+    (is_held_against(mistake, line.id) and has_miss_for(results, mistake))
       == got_past_any(mistake, every_run(history), line.id)
   }
 
   proof late_catch_counts(history, line)
   latest = results[max(0, results.size - recent_runs)..]
-  recent = linked.filter(mistake => history.is_recent(mistake))
+  recent = linked.filter(mistake => not mistake.is_set_aside and history.is_recent(mistake))
   verdict: Verdict = if is_listed {
     verdict_of(
       has_missed: recent.any(mistake => has_miss_for(results, mistake)),
@@ -128,6 +132,7 @@ pub fn Record.new(history: History, line: Line, is_listed: Bool) -> Record {
     misses: results.count(it => it.outcome is :missed),
     mistakes: linked.size,
     serious_mistakes,
+    mistakes_set_aside: linked.count(mistake => mistake.is_set_aside),
     quiet_runs: history.quiet_runs(line),
     wait: wait_for(caught.size, is_serious: serious_catches > 0 or serious_mistakes > 0),
     latest,
@@ -160,7 +165,9 @@ spec fn was_ticked(run: Run, line_id: Int) -> Bool {
 }
 
 spec fn got_past_tick(mistake: Mistake, run: Run, line_id: Int) -> Bool {
-  mistake.link == :line(line_id) and mistake.run_number == run.number and was_ticked(run, line_id)
+  is_held_against(mistake, line_id)
+    and mistake.run_number == run.number
+    and was_ticked(run, line_id)
 }
 
 spec fn got_past_any(mistake: Mistake, runs: [Run], line_id: Int) -> Bool {
@@ -206,7 +213,7 @@ fn results_of(runs: [Run], line_id: Int, mistakes: [Mistake]) -> List<Result> {
   claim result.count(it => it.outcome is :missed)
     == runs.count(run => was_missed(run, line_id, mistakes))
   claim every mistake in mistakes {
-    (mistake.link == :line(line_id) and has_miss_for(result, mistake))
+    (is_held_against(mistake, line_id) and has_miss_for(result, mistake))
       == got_past_any(mistake, runs, line_id)
   }
 
@@ -223,10 +230,10 @@ fn results_of(runs: [Run], line_id: Int, mistakes: [Mistake]) -> List<Result> {
 fn runs_named_by(mistakes: [Mistake], line_id: Int) -> Set<Int> {
   claim every number: Int {
     result.has(number)
-      == mistakes.any(mistake => mistake.link == :line(line_id) and mistake.run_number == number)
+      == mistakes.any(mistake => is_held_against(mistake, line_id) and mistake.run_number == number)
   }
 
-  Set.of(mistakes.filter_map(mistake => if mistake.link == :line(line_id) {
+  Set.of(mistakes.filter_map(mistake => if mistake.counts_against(line_id) {
     mistake.run_number
   } else {
     none

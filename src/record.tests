@@ -33,6 +33,24 @@ test "a miss is pointed out for ten runs, and is counted forever" {
   expect later.verdict is :could_retire and later.misses == 1 and later.latest.size == 10
 }
 
+test "a mistake that's set aside changes only a line's counts, or puts off its suggestion" (
+  events: List<Event>,
+  more: u8,
+  is_listed: Bool,
+) {
+  history = history_of(quiet(more % 16) + events)
+  unreported = History { ..history, mistakes: history.mistakes.filter(it => not it.is_set_aside) }
+  (record, plain) = (Record(history, spelling, is_listed), Record(unreported, spelling, is_listed))
+  aside = history.mistakes.size - unreported.mistakes.size
+  is_put_off = aside > 0 and plain.verdict is :could_retire and record.verdict is :watching
+  expect record == Record {
+    ..plain,
+    mistakes: plain.mistakes + aside,
+    mistakes_set_aside: aside,
+    verdict: if is_put_off { :watching } else { plain.verdict },
+  }
+}
+
 test "suggestions go by what's serious, catches, mistakes, quiet runs, and then the list's order" {
   weakest = record_after(quiet(200))
   in_order: List<Record> = [

@@ -50,7 +50,7 @@ export query whole_list(user: User, db: State, id: Text) -> Review {
     catches: listed.sum(record => record.catches) + retired.sum(record => record.catches),
     mistakes: history.mistakes.size,
     recent_gaps: history.mistakes.count(
-      mistake => mistake.link is :gap and history.is_recent(mistake)
+      mistake => mistake.link is :gap and not mistake.is_set_aside and history.is_recent(mistake)
     ),
     listed,
     retired,

@@ -444,6 +444,61 @@ test "a line's latest catch is the last to be recorded, whenever its run ends" {
   })
 }
 
+// ## Mistakes that are set aside
+
+test "a mistake that's set aside in one of a line's last ten runs puts off its suggestion"
+    with test_tabs {
+  play(() => {
+    shop = full_shop()
+    shop.deliver(times: 12)
+    shop.report(:line(ink), run: 12)
+    shop.report(:line(spelling), run: 2)
+    shop.report(:line(allergens))
+    for mistake in shop.mistakes() { shop.set_aside(mistake) }
+    tab = shop.open(shop.ann, "/review/{ink}")
+    expect tab.texts(css(".summary .verdict, .summary p")) == [
+      "Quiet for 12 runs",
+      "It has had enough quiet runs, but a mistake that's set aside is still linked to it. It won't be suggested for retirement until it has had 10 runs since that delivery.",
+    ]
+
+    tab.click("Review")
+    expect suggestions_on(tab) == ["Staple", "Spelling", "Allergens"]
+    expect tab.texts(css(".finding .muted"))[..2] == [
+      "No catches and no linked mistakes in its last 12 completed runs, and it needed 10.",
+      "No catches and no linked mistakes in its last 12 completed runs, apart from any that are set aside, and it needed 10.",
+    ]
+
+    shop.deliver(times: 9)
+    expect verdict_on(tab, ink) == ["Quiet for 21 runs"]
+    shop.deliver()
+    expect suggestions_on(tab) == ["Staple", "Spelling", "Allergens", "Ink"]
+  })
+}
+
+test "a run is still missed, and the next reminded, if only one of its two mistakes is set aside" {
+  play(() => {
+    shop = new_shop()
+    shop.deliver()
+    for description in ["Typo", "Dropped"] {
+      shop.report(:line(spelling), run: 1, description: description)
+    }
+
+    shop.report(:gap)
+    (gap, dropped, typo) =
+      (copy shop.mistakes()[0], copy shop.mistakes()[1], copy shop.mistakes()[2])
+    open = shop.start_run("Menus")
+    shop.set_aside(dropped)
+    expect shop.record(spelling).misses == 1 and shop.sheet(1).checks[0].has_mistake
+    expect shop.sheet(open).checks[0].reminder?.description == "Typo"
+    expect shop.bo.send(Server.review.whole_list(shop.id)).recent_gaps == 1
+
+    for mistake in [typo, gap] { shop.set_aside(mistake) }
+    expect shop.record(spelling).misses == 0 and not shop.sheet(1).checks[0].has_mistake
+    expect shop.sheet(open).checks[0].reminder is none
+    expect shop.bo.send(Server.review.whole_list(shop.id)).recent_gaps == 0
+  })
+}
+
 // ## One line
 
 test "a line's screen has its own catches and mistakes, newest first" with test_tabs {

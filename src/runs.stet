@@ -72,7 +72,7 @@ pub data Check {
   wording: Wording,
   mark: ShownMark?,
   may_undo: Bool,
-  has_mistake: Bool,  // in this delivery
+  has_mistake: Bool,  // in this delivery, and not set aside
   has_serious_mistake: Bool,
   reminder: Reminder?,  // the latest mistake to get past this line, if that was recent
 }
@@ -96,7 +96,7 @@ export query sheet(user: User, db: State, id: Text, number: Int) -> RunSheet {
       wording: line.wording,
       mark: run.marks.get(line.id).map(mark => ShownMark(db, line.id, mark)),
       may_undo: run.marks.get(line.id) is some(mark) and me.may_undo(mark),
-      has_mistake: own.any(mistake => mistake.link == :line(line.id)),
+      has_mistake: own.any(mistake => mistake.counts_against(line.id)),
       has_serious_mistake: own.any(
         mistake => mistake.link == :line(line.id) and mistake.is_serious
       ),

@@ -7,6 +7,12 @@ pub view LineLink(id: Text, record: Record) {
   <a class="line-text" href="/checklists/{id}/review/{record.id}">{record.wording.text}</a>
 }
 
+// A line that has waited long enough is only still watched if one of its last ten runs has a
+// mistake that's set aside.
+fn is_held_back(record: Record) -> Bool {
+  record.verdict is :watching and record.quiet_runs >= record.wait
+}
+
 fn verdict_label(record: Record) -> Text {
   match record.verdict {
     :ticked_but_missed => "Ticked, but missed"
@@ -16,6 +22,8 @@ fn verdict_label(record: Record) -> Text {
     :needed => "Recent mistake"
     :watching => if record.runs == 0 {
       "New"
+    } else if is_held_back(record) {
+      "Quiet for {record.quiet_runs} runs"
     } else {
       "Quiet for {record.quiet_runs} of {record.wait}"
     }
@@ -39,12 +47,14 @@ pub view VerdictBadge(record: Record) {
 // Says why a line has its verdict.
 pub fn explain(record: Record) -> Text {
   progress = "It takes {record.wait} quiet runs in a row to be suggested for retirement, and it has had {record.quiet_runs}."
+  exception = if record.mistakes_set_aside > 0 { ", apart from any that are set aside" } else { "" }
   match record.verdict {
     :ticked_but_missed => "Marked fine on {record.misses.with_noun("delivery", "deliveries")} that turned out to have this mistake. Is it clear how to check it?"
     :essential => "It's never suggested, and can't be retired, however quiet it is."
-    :could_retire => "No catches and no linked mistakes in its last {record.quiet_runs} completed runs, and it needed {record.wait}."
+    :could_retire => "No catches and no linked mistakes in its last {record.quiet_runs} completed runs{exception}, and it needed {record.wait}."
     :catching => "It has caught a problem in its last {recent_runs} runs. {progress}"
     :needed => "A recent mistake is linked to it. {progress}"
+    :watching if is_held_back(record) => "It has had enough quiet runs, but a mistake that's set aside is still linked to it. It won't be suggested for retirement until it has had {recent_runs} runs since that delivery."
     :watching => progress
     :retired => "It's off the list, and keeps its record in case it's needed again."
     :wanted_back(:a_catch) => "It has caught a problem since it was retired."

@@ -28,3 +28,7 @@ pub data Mistake {
 } where not (is_serious and is_set_aside)
 
 pub fn Mistake.linked_at(self) -> Moment { @relinked_at else @reported.at }
+
+pub fn Mistake.counts_against(self, line_id: Int) -> Bool {
+  @link == :line(line_id) and not @is_set_aside
+}
