@@ -29,6 +29,7 @@ type Step =
   | report(LineId, Age?)
   | relink_newest(LineId)
   | switch_newest_serious
+  | switch_newest_aside
   | withdraw_newest
   | keep(LineId)
   | switch_essential(LineId)
@@ -39,7 +40,15 @@ type Step =
 type Steps = List<Step> where it.size <= 12
 
 data PlainRun { number: Int, lines: List<Int>, caught: List<Int> = [], serious: List<Int> = [] }
-data PlainReport { id: Text, description: Text, line: Int, run: Int?, is_serious: Bool = false }
+
+data PlainReport {
+  id: Text,
+  description: Text,
+  line: Int,
+  run: Int?,
+  is_serious: Bool = false,
+  is_set_aside: Bool = false,
+}
 
 type Entry =
   | completed(PlainRun)
@@ -104,6 +113,22 @@ test "the review agrees with the diary while a line is essential, and afterward"
   ])
 }
 
+test "the review agrees with the diary once a mistake has been set aside" (steps: Steps) {
+  set_time_limit(5m)
+  start: List<Step> = [:deliver_nine, :deliver_once, :report(1, :newest), :switch_newest_aside]
+  compare_with_diary(start + [Step.start] + steps)
+}
+
+test "the review agrees with the diary as mistakes are set aside and count again" {
+  compare_with_diary([
+    :deliver_nine, :deliver_once, :start, :report(1, :oldest), :switch_newest_aside, :deliver_once,
+    :switch_newest_aside, :switch_newest_aside, :relink_newest(1), :relink_newest(2),
+    :switch_newest_aside, :switch_newest_serious, :switch_newest_aside, :switch_newest_serious,
+    :retire_or_restore(3), :report(3, none), :switch_newest_aside, :crash, :report(1, :newest),
+    :switch_newest_aside, :deliver_nine, :deliver_once, :switch_newest_aside, :withdraw_newest,
+  ])
+}
+
 test "runs that end at once each take a place" {
   play(() => {
     shop = new_shop()
@@ -165,6 +190,7 @@ fn Diary.follow(edit self, shop: Shop, step: Step) {
     :report(line, age) => @report(shop, line, age)
     :relink_newest(line) => @relink_newest(shop, line)
     :switch_newest_serious => @switch_newest_serious(shop)
+    :switch_newest_aside => @switch_newest_aside(shop)
     :withdraw_newest => @withdraw_newest(shop)
     :keep(line) => if @listed.has(line) {
       shop.ann.send(Server.lines.keep(shop.id, line))
@@ -261,6 +287,23 @@ fn Diary.switch_newest_serious(edit self, shop: Shop) {
   for edit entry in @entries {
     if edit entry is :linked(report) and report.id == shown.id {
       report.is_serious = not report.is_serious
+      if report.is_serious { report.is_set_aside = false }
+    }
+  }
+}
+
+// Nor is this.
+fn Diary.switch_newest_aside(edit self, shop: Shop) {
+  shown = copy shop.mistakes().first() else return
+  for edit entry in @entries {
+    if edit entry is :linked(report) and report.id == shown.id {
+      if report.is_serious {
+        expect shop.set_aside(shown) fails e and e.message.contains("is marked as serious")
+        return
+      }
+
+      if report.is_set_aside { shop.count_again(shown) } else { shop.set_aside(shown) }
+      report.is_set_aside = not report.is_set_aside
     }
   }
 }
@@ -333,6 +376,7 @@ fn Diary.figures(self, line: Int) -> Figures {
       :caught(number, caught) => if caught == line { _ = caught_since_retired.add(number) }
       :linked(report) => if report.line == line {
         figures.mistakes += 1
+        if report.is_set_aside { continue }
         figures.quiet_runs = 0
         need_shows_for = 10
         if @was_ticked(line, report.run) { miss_shows_for = 10 }
@@ -382,11 +426,28 @@ fn Diary.figures(self, line: Int) -> Figures {
     figures.finding = :ticked_but_missed
   } else if @essential.has(line) {
     figures.finding = :essential
-  } else if figures.quiet_runs >= figures.wait {
+  } else if figures.quiet_runs >= figures.wait and not @is_linked_in_last_ten(line) {
     figures.finding = :could_retire
   }
 
   figures
+}
+
+// The brief's rule, which counts a mistake even if it's set aside.
+fn Diary.is_linked_in_last_ten(self, line: Int) -> Bool {
+  var later = 0
+  for run in reverse @completed_runs() {
+    if later == 10 { break }
+    if @entries.any(
+      it => it is :linked(report) and report.line == line and report.run == run.number
+    ) {
+      return true
+    }
+
+    if run.lines.has(line) { later += 1 }
+  }
+
+  false
 }
 
 // Each sort is stable, so the last one matters most.
@@ -414,7 +475,7 @@ fn Diary.reminder(self, line: Int) -> Reminder? {
   for i, entry in @entries {
     completed_since = @entries[i..].count(later => later is :completed(_))
     if entry is :linked(report) and report.line == line and completed_since < 10 {
-      recent.push(report)
+      if not report.is_set_aside { recent.push(report) }
     }
   }
 
