@@ -49,6 +49,15 @@ class Tab:
         self.wait_for(selector)
         self.evaluate(f"{all_of(selector)}[0].click()")
 
+    def press(self, selector):
+        """Uses the mouse. A question that a menu item asks closes at once if a script clicked it."""
+        self.wait_for(selector)
+        time.sleep(0.6)  # A quicker press could be taken for the rest of a double click.
+        box = self.evaluate(f"{all_of(selector)}[0].getBoundingClientRect().toJSON()")
+        place = {"x": box["x"] + box["width"] / 2, "y": box["y"] + box["height"] / 2}
+        for step in ["mousePressed", "mouseReleased"]:
+            self.call("Input.dispatchMouseEvent", type=step, **place, button="left", clickCount=1)
+
     def type(self, selector, text):
         self.wait_for(selector)
         self.evaluate(f"{all_of(selector)}[0].focus(); document.activeElement.select()")
@@ -73,6 +82,7 @@ def open_tab(client, path):
                 name, value = cookie.split("=", 1)
                 tab.call("Network.setCookie", name=name, value=value, url=origin)
             tab.call("Page.navigate", url=origin + path)
+            tab.wait_for(".toasts:popover-open")  # The page's script has started, so it hears clicks.
             yield tab
         finally:
             process.terminate()

@@ -142,6 +142,23 @@ def check_is_cheap(client, checklist, text, export, **arguments):
     assert taken < 10 * (receiving + reading), (export, text[:20], receiving, reading, taken)
 
 
+def set_aside_and_count_again(client, checklist):
+    """Reports a mistake against the quiet last line, in the last run to end. It's withdrawn afterward."""
+    def last_line():
+        return timed(client, "review/whole_list", id=checklist)["listed"][-1]
+
+    report = {"description": "é" * 500, "link": {"line": 30}, "run": str(last_line()["latest"][-1]["run_number"])}
+    client.call("reporting/add", id=checklist, report=report)
+    newest = timed(client, "mistakes/list", id=checklist, only_gaps=False, wanted_page=1)["items"][0]
+    mistake = {"id": checklist, "mistake_id": newest["id"]}
+    timed(client, "reporting/set_aside", **mistake, seen=report)
+    line = last_line()
+    assert (line["verdict"], line["quiet_runs"], line["mistakes"]) == ("watching", RUNS, 1)
+    timed(client, "reporting/count_again", **mistake)
+    assert last_line()["verdict"] == "ticked_but_missed"
+    client.call("reporting/withdraw", **mistake, seen=report)
+
+
 def longest_checklist(client):
     checklist = client.call("checklists/create", name="Orders", max_lines=len(LINES))
     for line in LINES:
@@ -177,6 +194,7 @@ if __name__ == "__main__":
                 status, _ = client.send("run_log/list", id=checklist, query={part: text})
                 assert status == (200 if len(text.encode()) <= 2_000 else 400), (part, text[:20], status)
 
+        set_aside_and_count_again(client, checklist)
         timed(client, "lines/make_essential", id=checklist, line_id=1, reason="é" * 200)
         choices = timed(client, "review/swap_choices", id=checklist)
         assert [line["id"] for line in choices] == [30, *range(2, 30)]
