@@ -7,7 +7,7 @@ import server/members { Members }
 import server/private_rows { Private, Reader }
 import ../share/limits { recent_runs }
 import ./gathering
-import ./history { History }
+import ./history { History, is_held_against }
 import ./saved/allowance { Allowance, entries_per_day, used_on }
 import ./saved/checklist { Checklist, Line }
 import ./saved/mistake { Mistake }
@@ -236,9 +236,17 @@ pub fn Member.mistakes_in_run(self, db: State, number: Int) -> List<Mistake> {
 
 // Of the recent mistakes that count against a line, gives the last to be reported.
 pub fn Member.last_recent_mistake(self, db: State, line_id: Int) -> Mistake? {
+  claim if result is some(mistake) { is_held_against(mistake, line_id) }
+
   linked = db.mistakes.all_by(it => it.line).under((@checklist_id(), line_id))
   recent = linked.from((@checklist_id(), line_id, @recent_from(db))).keys()
-  @open(db.mistakes.get(try recent.max()))
+  for key in reverse recent.sorted() {
+    if @open(db.mistakes.get(key)) is some(mistake) and mistake.counts_against(line_id) {
+      return mistake
+    }
+  }
+
+  none
 }
 
 pub fn Member.may_change(self, mistake: Mistake) -> Bool {

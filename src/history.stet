@@ -13,7 +13,11 @@ pub fn History.suggests_retiring(self, line: Line) -> Bool {
   // The line has had ten completed runs, and the last ten have no catches and no linked mistakes,
   // even ones that are set aside.
   claim if result { completed_runs(@ended, line.id) >= 10 }
-  claim if result { @are_last_ten_clean(line.id) }
+  claim if result {
+    every i in 0..@ended.size {
+      if completed_runs(@ended[i + 1..], line.id) < 10 { is_clean(@ended[i], line.id, @mistakes) }
+    }
+  }
 
   // An owner is never told to drop a line that's catching something right now, or one that a
   // mistake has just been linked to, whichever delivery that was in, unless they've set it aside.
@@ -50,18 +54,12 @@ pub fn History.suggests_retiring(self, line: Line) -> Bool {
   claim result
     == (line.essential is none
       and not @open.any(run => run.marks.get(line.id)?.is_catch == true)
-      and @are_last_ten_clean(line.id)
+      and not @was_linked_in_last_ten(line.id)
       and any start in 0..=@ended.size {
         @is_quiet_since(line, start) and completed_runs(@ended[start..], line.id) >= @wait(line.id)
       })
 
-  prove every mistake in @mistakes {
-    if mistake.runs_before <= @quiet_from(line) {
-      completed_runs(@ended[@quiet_from(line)..], line.id) <= @completed_since(mistake)
-    }
-  } by {
-    @later_runs_count(mistake, @quiet_from(line), line.id)
-  }
+  proof @nothing_since_quiet(line)
 
   // Working out the wait reads every run, and there's often no need.
   quiet = @quiet_runs(line)
@@ -74,9 +72,25 @@ pub fn History.suggests_retiring(self, line: Line) -> Bool {
 // A mistake that's set aside doesn't end a line's quiet runs, but it keeps its link. So this is
 // what stops a line from being suggested while that delivery is among its last ten.
 fn History.has_mistake_in_last_ten(self, line_id: Int) -> Bool {
+  claim result == @was_linked_in_last_ten(line_id)
+
   named = Set.of(@mistakes_of(line_id).filter_map(mistake => mistake.run_number))
+  prove every number: Int {
+    named.has(number) == any mistake in @mistakes {
+      mistake.link == :line(line_id) and mistake.run_number == number
+    }
+  }
+
   last = @ended.find_last_where(run => named.has(run.number)) else return false
   @ended[last + 1..].count(run => run.is_completed() and run.has_line(line_id)) < recent_runs
+}
+
+spec fn History.was_linked_in_last_ten(self, line_id: Int) -> Bool {
+  any i in 0..@ended.size {
+    completed_runs(@ended[i + 1..], line_id) < 10 and any mistake in @mistakes {
+      mistake.link == :line(line_id) and mistake.run_number == @ended[i].number
+    }
+  }
 }
 
 // How many quiet runs a line needs before it's suggested.
@@ -112,12 +126,6 @@ spec fn completed_runs(runs: [Run], line_id: Int) -> Int {
 spec fn is_clean(run: Run, line_id: Int, mistakes: [Mistake]) -> Bool {
   run.marks.get(line_id)?.is_catch != true and every mistake in mistakes {
     mistake.link != :line(line_id) or mistake.run_number != run.number
-  }
-}
-
-spec fn History.are_last_ten_clean(self, line_id: Int) -> Bool {
-  every i in 0..@ended.size {
-    if completed_runs(@ended[i + 1..], line_id) < 10 { is_clean(@ended[i], line_id, @mistakes) }
   }
 }
 
@@ -208,4 +216,25 @@ spec fn was_caught_since(run: Run, line_id: Int, since: Moment) -> Bool {
 proof fn History.later_runs_count(self, mistake: Mistake, start: Int, line_id: Int) {
   require 0 <= start <= @ended.size, mistake.runs_before <= start
   claim completed_runs(@ended[start..], line_id) <= @completed_since(mistake)
+}
+
+// A line's quiet runs have all come since each of its catches, and each mistake that counts.
+proof fn History.nothing_since_quiet(self, line: Line) {
+  claim every i, run in @ended {
+    if run.marks.get(line.id)?.is_catch == true {
+      @quiet_runs(line) <= completed_runs(@ended[i + 1..], line.id)
+    }
+  }
+
+  claim every mistake in @mistakes {
+    if is_held_against(mistake, line.id) { @quiet_runs(line) <= @completed_since(mistake) }
+  }
+
+  prove every mistake in @mistakes {
+    if mistake.runs_before <= @quiet_from(line) {
+      completed_runs(@ended[@quiet_from(line)..], line.id) <= @completed_since(mistake)
+    }
+  } by {
+    @later_runs_count(mistake, @quiet_from(line), line.id)
+  }
 }

@@ -157,6 +157,7 @@ fn bring_back(edit db: State, me: Member, line_id: Int, in_place_of: Record?, no
 
 fn put_on_list(edit db: State, me: Member, line: Line, in_place_of: Record?, now: Moment) {
   var checklist = me.checklist(db)
+  spec listed = checklist.line_ids
   if in_place_of is some(seen) {
     outgoing = me.line(db, seen.id)
     checklist.swap(outgoing.id, line.id)
@@ -166,6 +167,8 @@ fn put_on_list(edit db: State, me: Member, line: Line, in_place_of: Record?, now
     checklist.add(line.id)
   }
 
+  // The proof that a returning line restarts its quiet runs needs this.
+  prove every other in checklist.line_ids { other == line.id or listed.has(other) }
   me.save_checklist(edit db, checklist)
   me.save_line(edit db, line)
 }

@@ -38,6 +38,11 @@ export query whole_list(user: User, db: State, id: Text) -> Review {
     }
   }
 
+  // A mistake that's set aside still slipped through, but isn't a gap to look at.
+  claim if succeeds {
+    are_mistakes_counted(result, access.member(db, user, id).history(db))
+  }
+
   me = access.member(db, user, id)
   (history, line_ids) = (me.history(db), me.checklist(db).line_ids)
   listed = listed_records(db, me, history)
@@ -127,6 +132,13 @@ fn ranking_of(records: [Record]) -> List<Ranked> {
     rank: 1 + records.count(other => other.catches > record.catches),
     record,
   })
+}
+
+spec fn are_mistakes_counted(review: Review, history: history.History) -> Bool {
+  review.mistakes == history.mistakes.size
+    and review.recent_gaps == history.mistakes.count(mistake => {
+      mistake.link == :gap and not mistake.is_set_aside and history.completed_since(mistake) < 10
+    })
 }
 
 pub spec fn listed_ids(db: State, id: Str) -> [Int] {

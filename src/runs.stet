@@ -86,6 +86,18 @@ pub data RunSheet {
 }
 
 export query sheet(user: User, db: State, id: Text, number: Int) -> RunSheet {
+  // Each reminder is of a mistake that's linked to its line, and isn't set aside.
+  claim if succeeds {
+    every check in result.checks {
+      if check.reminder is some(reminder) {
+        access.member(db, user, id).last_recent_mistake(db, check.line_id) is some(mistake)
+          and mistake.link == :line(check.line_id)
+          and not mistake.is_set_aside
+          and mistake.description == reminder.description
+      }
+    }
+  }
+
   me = access.member(db, user, id)
   run = me.run(db, number)
   own = me.mistakes_in_run(db, number)

@@ -68,17 +68,14 @@ pub RunIndexes is store.Indexes<(Text, Int), Private<Run>> {
 }
 
 // Both are by checklist id. `run` is then by the run's number, and `line` by the line's id and how
-// many runs had ended when the mistake was linked. It's for reminders, so it leaves out mistakes
-// that are set aside.
+// many runs had ended when the mistake was linked.
 pub data MistakeIndexes { run: store.Index<(Text, Int)>, line: store.Index<(Text, Int, Int)> }
 
 pub MistakeIndexes is store.Indexes<(Text, Text), Private<Mistake>> {
   fn add_keys(edit self, key: (Text, Text), row: Private<Mistake>) {
     mistake = row.read_for_index(@run)
     if mistake.run_number is some(number) { @run.add((key.0, number)) }
-    if mistake.link is :line(line_id) and not mistake.is_set_aside {
-      @line.add((key.0, line_id, mistake.runs_before))
-    }
+    if mistake.link is :line(line_id) { @line.add((key.0, line_id, mistake.runs_before)) }
   }
 }
 
