@@ -1,6 +1,6 @@
 # Catchlist
 
-A checklist with a memory. A team runs it before every delivery, marking each line as fine or as having caught a problem, and reports the mistakes that slip through. The app ranks the lines by catches, points out those that were ticked despite a later mistake, and suggests quiet ones for retirement, so the list stays within its maximum without losing the lines that work. A line that has caught more, or anything serious, waits longer to be suggested, and one that the owner calls essential never is. A full list offers to swap a line for a new one.
+A checklist with a memory. A team runs it before every delivery, marking each line as fine or as having caught a problem, and reports the mistakes that slip through. The app ranks the lines by catches, points out those that were ticked despite a later mistake, and suggests quiet ones for retirement, so the list stays within its maximum without losing the lines that work. A line that has caught more, or anything serious, waits longer to be suggested, and one that the owner calls essential never is. A full list offers to swap a line for a new one. The owner can set aside a mistake that no check could have caught, which stays on record but no longer counts against its line.
 
     stet run --watch    # serves it at http://127.0.0.1:8081, and needs Node 22.15 or later
     stet test           # with --scripts, this also tries the built server, using Python 3 and Chromium
@@ -23,6 +23,7 @@ The proofs take it that Stet's store works as it says. They say nothing of a cal
 - A checklist's owner changes only when they hand it over, or when a teammate takes it for themselves while the owner's account is disabled. A takeover keeps everyone on the team. The new owner is always a teammate whose account isn't disabled.
 - Nobody starts or ends a run, marks a line or reports a mistake in another's name. Only its author or the owner changes a catch or a report.
 - A mistake is linked to a gap or to one of its checklist's lines, and any run that it names is a completed one.
+- Only the owner sets a mistake aside, and no serious mistake is ever set aside. It counts again once it's made serious or its link or delivery changes, and otherwise only when the owner says so. Neither setting it aside nor counting it again changes when it was linked.
 - A run that ends takes the next place, which is one more than the number that had ended. A mistake records that number when it's linked, and so does a line when it's brought back.
 - Every row is saved under its own checklist and id.
 
@@ -32,15 +33,18 @@ A server that refused everything would keep those rules too. That an allowed cha
 
 **For the review,** from the saved rows to the reply, for each line on the list and for any line's own screen:
 - It's worked out from all of the checklist's runs and mistakes, each just once, with the ended runs in the order of their places.
-- A line is only suggested for retirement if it has had ten completed runs, and the last ten have no catches and no linked mistakes. It's never suggested while an open run has a catch on it.
-- A listed line is suggested exactly when it isn't essential, no open run has a catch on it, and it has had as many completed runs as its wait since its last catch, its last mistake, and when it was last kept or brought back. That pressing Keep restarts this count is only tested.
+- A line is only suggested for retirement if it has had ten completed runs, and the last ten have no catches and no linked mistakes, even ones that are set aside. It's never suggested while an open run has a catch on it.
+- A listed line is suggested exactly when it isn't essential, no open run has a catch on it, no mistake in its last ten runs is linked to it, and it has had as many completed runs as its wait since its last catch, its last mistake that isn't set aside, and when it was last kept or brought back. That pressing Keep restarts this count is only tested.
 - Its wait is ten for each catch, from 10 to 50, or else 100 if it has any serious catch or serious linked mistake. No line is suggested within 100 completed runs of either. Saving the "Serious" box is only tested.
 - The suggestions have each suggested line once. Those with nothing serious come first, and then they go by fewer catches, fewer mistakes and more quiet runs. That ties keep the list's order is only tested.
 - The choices for a swap have every listed line that isn't essential, and none that is, with the suggested ones first. That they're offered just when the list is full, and the rest of their order, are only tested.
-- A listed line is "ticked, but missed" exactly when a recent mistake is linked to it, and names a completed run in which it was marked fine. Recent means that fewer than ten runs have been completed since the link. Otherwise it's labeled "Essential" exactly when it is.
-- Its counts of catches, runs, misses and mistakes are right, and so are those of its serious catches and mistakes. Which delivery had its latest catch is only tested.
+- A listed line is "ticked, but missed" exactly when a recent mistake that isn't set aside is linked to it, and names a completed run in which it was marked fine. Recent means that fewer than ten runs have been completed since the link. Otherwise it's labeled "Essential" exactly when it is.
+- Its counts of catches, runs, misses and mistakes are right, and so are those of its serious catches and mistakes. A mistake that's set aside is among its mistakes, but isn't a miss. Which delivery had its latest catch is only tested.
 - The ranking has each listed line once, with the most catches first. Lines with as many share a rank, and the one with fewer runs comes first.
-- A retired line is never suggested. It's "needed again" exactly when a recent catch was recorded, or a recent mistake was linked to it, no earlier than it was last retired, and the reason given is the right one. A catch is recent while its run is open, and then until ten more runs have been completed. Saving the time of a catch, a report or a retirement, and the rest of the review's list of retired lines, are only tested.
+- A retired line is never suggested. It's "needed again" exactly when a recent catch was recorded, or a recent mistake that isn't set aside was linked to it, no earlier than it was last retired, and the reason given is the right one. A catch is recent while its run is open, and then until ten more runs have been completed. Saving the time of a catch, a report or a retirement, and the rest of the review's list of retired lines, are only tested.
+- The total that slipped through has every mistake, and the count of recent gaps has just those that aren't set aside.
+
+**For a run's reminders:** each is of a mistake that's linked to its line, and isn't set aside. That it's the latest recent one, and that there is one when there should be, are only tested.
 
 **For outsiders:**
 - A checklist's name, lines, runs, mistakes and applicants' addresses are in private rows, and the one function that opens them for a caller admits exactly its team. Who is on a team, how many rows it has, and the numbers by which its runs and mistakes are indexed aren't hidden from the server's other code.
@@ -57,7 +61,7 @@ A change that breaks one of these isn't saved. The first two are also checked on
 - Nobody adds more than a day's allowance, which is enough for one person to start 333 runs of 30 lines.
 
 ## What's only tested
-Everything else, including the review's totals, its gaps and its other labels, passing it on to the first screen, a run's reminders, the "Serious" labels, accounts, and all of the page. src/gathering.tests compares the server's review and reminders with a plain diary, over generated histories. Other tests cover screens that are out of date, people acting at once, lost replies, strangers and crashes.
+Everything else, including the review's other totals and labels, a line's last ten squares, passing the review on to the first screen, which of a run's lines a mistake got past, refusing to set aside a report that has changed, the "Serious" and "Set aside" labels, accounts, and all of the page. src/gathering.tests compares the server's review and reminders with a plain diary, over generated histories. Other tests cover screens that are out of date, people acting at once, lost replies, strangers and crashes.
 
 ## Limits
 - Every run is kept. A checklist's review, each line's own screen, the table of runs, and retiring or swapping a line all read its whole history. With 30 lines of the longest plain text, the review took under 150 ms at 3,000 runs, and about 400 ms at 12,000. By 15,000 it needs more memory than a request may have, and fails. Shorter lines last longer, and text that isn't ASCII can take four times the room.
@@ -67,7 +71,7 @@ Everything else, including the review's totals, its gaps and its other labels, p
 - A checklist can't be deleted. Its team's link can't be replaced, and its id is in the server's log.
 - Anyone can create an account, and the allowance is for each one, so many accounts could still fill the server.
 - "Needed again" and a line's latest catch go by the server's clock, so they can be wrong if that's set back.
-- Once anything has been saved as serious or essential, a build from before those existed won't start on the data.
+- Once anything has been saved as serious, essential or set aside, a build from before those existed won't start on the data.
 
 ## Reading the code
 - src/saved/ has the saved types, src/state.stet and src/rules.stet the rules for changing them, and src/access.stet who may see what.
