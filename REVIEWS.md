@@ -1,0 +1,55 @@
+# Reviews
+
+## 2027-01-08, at cfa55d6
+I found two small bugs. Neither loses data, or shows anyone what isn't theirs.
+
+### Bugs
+**1. A mistake that's set aside holds back a suggestion, though its run isn't one of the line's.**
+- Input: start run 1, and leave it open. Add the line Paper. Complete runs 2 to 11 with every line
+  fine, and then run 1, which doesn't have Paper. Paper is now suggested. Report a mistake against
+  Paper in run 1, and set it aside.
+- Right answer: Paper is suggested again. Its last ten completed runs are 2 to 11, and none has a catch
+  or a linked mistake, so SPEC.md allows it and rule 11 in NOTES.md requires it. The ticket also wants
+  its label as if the mistake had never been reported.
+- What happened: it's labeled "Quiet for 10 runs", beside ten fine squares and a mistake that says
+  "Wasn't in that run". It took ten more runs to be suggested.
+
+**2. A report's "Which delivery?" doesn't find a delivery by the name that it shows.**
+- Input: complete a run for `Order  12`, typed with two spaces. The page shows it as "Order 12".
+  Press "Report a mistake" on the Mistakes screen, and type `Order 12` in "Which delivery?".
+- Right answer: it offers "Order 12 (run 1)". That's the name on the screen, the table of runs finds
+  it by those words, and NOTES.md says that spacing doesn't count in a delivery's name.
+- What happened: it offers nothing, though `12` finds it. A reporter who gives up and leaves the field
+  blank files a mistake that can't make its line "Ticked, but missed".
+
+### For the owner to decide
+- **Should a long history stop the review for good?** README.md names this limit. With 30 lines of the
+  longest Chinese text, all worked at 6,000 runs. At 6,700, the review, a line's screen, the table of
+  runs and a swap's choices all failed. Runs still worked, but the app has no way to recover.
+- **Should a run be completed over a catch that has just become serious?** Ann presses "Complete run"
+  while Spelling's catch says "typo". Before that arrives, Bo undoes it and records "Nut warning
+  missing" as serious. The run is completed in her name. A catch on another line would have stopped her.
+- **Should a minor catch shut out a serious one on the same line?** Bo has ticked "Serious" on his form
+  when Ann records "typo" on that line. His form closes, and the line's wait is 10, not 100. Any words
+  that he had typed are quoted, but nothing mentions "Serious". With no words, he gets no notice.
+- **Should a mistake that's set aside delay its line's suggestion?** This is the open question in
+  NOTES.md, and the program does as that says.
+- **Should it change the order of suggestions?** Spelling and Ink are both suggested, in that order.
+  Report a mistake against Spelling with no delivery, and set it aside. Ink is now first. NOTES.md
+  allows that, but the ticket says that it "no longer counts against its line".
+- **Should an exact name come first in "Which delivery?"** After Order 1 to Order 130, typing `Order 1`
+  offers Order 130 down to Order 111, and doesn't say that there are more.
+- **Should the owner be able to stop someone from asking to join?** A removed member can ask again each
+  time that they're turned away, as NOTES.md says. They see nothing of the checklist.
+
+### What I tried
+- 80 random histories of 150 steps on the built server, compared after each step with a model of the
+  rules in NOTES.md. They had overlapping and called-off runs, undone catches, corrections, swaps,
+  essential lines and setting aside. Labels, counts, waits, squares and reminders all agreed. They
+  didn't meet bug 1, which I built by hand.
+- An applicant and a visitor calling eleven exports, extreme numbers, markup and odd text, eight callers
+  at once, the daily allowance and a restart after a kill. With its data file cut short, the server
+  started without the last changes, and logged that.
+- In scenes and in Chromium: lost replies, going offline, reloading or losing a row while typing, two
+  people changing one report, a swap whose choice had gone, and the dialogs on the list of lines.
+- I didn't set the server's clock back, or fill the server with accounts. README.md names both.
