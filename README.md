@@ -11,10 +11,10 @@ A checklist with a memory. A team runs it before every delivery, marking each li
 It needs no settings. Create an account, with the code that the server prints in place of mailing it, and then a checklist. You're its owner, and its Team screen has a link by which others ask to join. NOTES.md says who may do what, and how the brief was read.
 
 ## What's proved
-The proofs take it that Stet's store works as it says. They say nothing of a call that panics, or of the page.
+The proofs are about the server, and take it that Stet's store works as it says. They say nothing of the page, or of a call that panics. A server that refused everything would pass them too. So it's only tested that an allowed call is accepted, and that it saves what was sent, such as the "Serious" box.
 
 **For every change that the server can make:**
-- A run starts with the checklist's lines, and keeps their words and order, and its delivery, for good. No other line is marked in it.
+- A run starts with the checklist's lines. Their words and order never change, and nor does its delivery. No other line is marked in it.
 - A run is only completed with every line marked, and never changes once it has ended. No run or line is deleted.
 - A list never grows past its maximum, and the maximum never changes. It has only its own checklist's lines, and none of them twice.
 - Only the owner changes the lines or the team, though a member can leave or take over. Only the team changes its runs and mistakes.
@@ -24,38 +24,40 @@ The proofs take it that Stet's store works as it says. They say nothing of a cal
 - Nobody starts or ends a run, marks a line or reports a mistake in another's name. Only its author or the owner changes a catch or a report.
 - A mistake is linked to a gap or to one of its checklist's lines, and any run that it names is a completed one.
 - Only the owner sets a mistake aside, and no serious mistake is ever set aside. It counts again once it's made serious or its link or delivery changes, and otherwise only when the owner says so. Neither setting it aside nor counting it again changes when it was linked.
-- A run that ends takes the next place, which is one more than the number that had ended. A mistake records that number when it's linked, and so does a line when it's brought back.
-- Every row is saved under its own checklist and id.
+- Runs are put in the order that they end. A mistake records how many had ended when it was linked, and so does a line when it's brought back.
+- Everything is saved under its own checklist and id.
 
-A server that refused everything would keep those rules too. That an allowed change is accepted, and saves what was sent, is only tested.
+**For a swap** that adds a line or brings one back: the chosen line leaves the list, the incoming one goes last, and no other moves. A swap for a gap is only tested, and so is refusing a swap because the chosen line's record has changed.
 
-**For a swap** that adds a line or brings one back: if it's accepted, the chosen line has left the list, the incoming one is last, and no other has moved. The store saves nothing of one that's refused. A swap for a gap shares that code, but is only tested, and so is refusing a swap because the chosen line's record has changed.
-
-**For the review,** from the saved rows to the reply, for each line on the list and for any line's own screen:
-- It's worked out from all of the checklist's runs and mistakes, each just once, with the ended runs in the order of their places.
-- A line is only suggested for retirement if it has had ten completed runs, and the last ten have no catches and no linked mistakes, even ones that are set aside. It's never suggested while an open run has a catch on it.
-- A listed line is suggested exactly when it isn't essential, no open run has a catch on it, no mistake in its last ten runs is linked to it, and it has had as many completed runs as its wait since its last catch, its last mistake that isn't set aside, and when it was last kept or brought back. That pressing Keep restarts this count is only tested.
-- Its wait is ten for each catch, from 10 to 50, or else 100 if it has any serious catch or serious linked mistake. No line is suggested within 100 completed runs of either. Saving the "Serious" box is only tested.
-- The suggestions have each suggested line once. Those with nothing serious come first, and then they go by fewer catches, fewer mistakes and more quiet runs. That ties keep the list's order is only tested.
-- The choices for a swap have every listed line that isn't essential, and none that is, with the suggested ones first. That they're offered just when the list is full, and the rest of their order, are only tested.
-- A listed line is "ticked, but missed" exactly when a recent mistake that isn't set aside is linked to it, and names a completed run in which it was marked fine. Recent means that fewer than ten runs have been completed since the link. Otherwise it's labeled "Essential" exactly when it is.
-- Its counts of catches, runs, misses and mistakes are right, and so are those of its serious catches and mistakes. A mistake that's set aside is among its mistakes, but isn't a miss. Which delivery had its latest catch is only tested.
+**For the review, and each line's own screen.** A mistake is *recent* until ten runs have been completed since it was linked. A catch is recent while its run is open, and then for ten more completed runs.
+- Every run and mistake of the checklist is read, each just once, with the runs in the order that they ended.
+- A line is only suggested for retirement if it has had ten completed runs, and the last ten have no catches and no linked mistakes, even ones that are set aside.
+- A listed line is suggested exactly when all of these hold:
+  - It isn't essential, and no open run has a catch on it.
+  - Its quiet runs have reached its wait. Those are its completed runs since its last catch, since its last mistake that isn't set aside, and since it was last kept or brought back. That pressing Keep restarts them is only tested.
+  - It has had ten completed runs since the delivery of each of its linked mistakes, even one that's set aside. For now that includes a delivery whose run didn't have the line, which is bug 1 in REVIEWS.md.
+- A line's wait is ten runs for each catch, but at least 10 and at most 50. With any serious catch or serious linked mistake it's 100, so no line is suggested within 100 completed runs of either.
+- Each suggested line is among the suggestions once. Those with nothing serious come first, and then they go by fewer catches and fewer linked mistakes. Breaking a tie, by more quiet runs and then the list's order, is only tested.
+- The choices for a swap are just the listed lines that aren't essential, with the suggested ones first. That they're offered just when the list is full, and the rest of their order, are only tested.
+- A listed line is "Ticked, but missed" exactly when a recent mistake that isn't set aside is linked to it, and names a completed run in which it was marked fine. Any other listed line is labeled "Essential" exactly when it's essential.
+- A line's counts of runs, catches, misses and linked mistakes are right, and so is how many of those catches and mistakes were serious. A mistake that's set aside is still linked, but isn't a miss. The number of quiet runs that's shown, as in "Quiet for 5 of 10", is only tested, and so is which delivery had its latest catch.
 - The ranking has each listed line once, with the most catches first. Lines with as many share a rank, and the one with fewer runs comes first.
-- A retired line is never suggested. It's "needed again" exactly when a recent catch was recorded, or a recent mistake that isn't set aside was linked to it, no earlier than it was last retired, and the reason given is the right one. A catch is recent while its run is open, and then until ten more runs have been completed. Saving the time of a catch, a report or a retirement, and the rest of the review's list of retired lines, are only tested.
-- The total that slipped through has every mistake, and the count of recent gaps has just those that aren't set aside.
+- A retired line is never suggested.
+- On its own screen, a retired line is "Needed again" exactly when it has had a recent catch, or a recent mistake that isn't set aside, since it was last retired. The reason given is the right one. That the review lists every retired line, and points out those that are needed again, is only tested. So is saving the time of a catch, a report or a retirement.
+- "Slipped through" counts every mistake. The count of recent gaps leaves out just those that are set aside.
 
 **For a run's reminders:** each is of a mistake that's linked to its line, and isn't set aside. That it's the latest recent one, and that there is one when there should be, are only tested.
 
 **For outsiders:**
-- A checklist's name, lines, runs, mistakes and applicants' addresses are in private rows, and the one function that opens them for a caller admits exactly its team. Who is on a team, how many rows it has, and the numbers by which its runs and mistakes are indexed aren't hidden from the server's other code.
-- Anyone else gets the same refusal from each of the fourteen queries that src/privacy.stet lists, whatever is saved, and whether or not the checklist exists. A new query has to be added to that list by hand. For the one that offers a takeover, this is proved of the function that it passes the saved data to.
-- A team's roster only shows its applicants to the owner.
+- The server only opens a checklist's name, lines, runs, mistakes and applicants' addresses for someone on its team. This doesn't cover who is on a team, or the numbers by which its records are counted and looked up.
+- Anyone else gets the same refusal from each of the fourteen queries that src/privacy.stet lists, whatever is saved, and whether or not the checklist exists. A new query has to be added to that list by hand. For the one that offers a takeover, fetching the saved data is outside the proof.
+- The Team screen's list of applicants is only sent to the owner.
 
-That no other reply leaks anything, including a mutation's refusal, is only tested.
+That no other reply leaks anything, including the refusal of a change, is only tested.
 
 ## What's checked at run time
 A change that breaks one of these isn't saved. The first two are also checked on the saved rows when a new build starts.
-- A checklist's ended runs have the places 1, 2, 3 and so on, with no gap and none shared.
+- A checklist's runs are counted 1, 2, 3 and so on as they end, with no gap and no tie.
 - No mistake was linked after more runs than have ended.
 - Only staff set someone else's name.
 - Nobody adds more than a day's allowance, which is enough for one person to start 333 runs of 30 lines.
