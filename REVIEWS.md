@@ -53,3 +53,59 @@ I found two small bugs. Neither loses data, or shows anyone what isn't theirs.
 - In scenes and in Chromium: lost replies, going offline, reloading or losing a row while typing, two
   people changing one report, a swap whose choice had gone, and the dialogs on the list of lines.
 - I didn't set the server's clock back, or fill the server with accounts. README.md names both.
+
+## 2027-01-08, a second review, at 283e87f
+I found two more small bugs, and numbered them after the first review's, which are still open. Neither
+loses anything that was saved, or shows anyone what isn't theirs.
+
+### Bugs
+**3. After a look at another screen, a run can be completed over a catch that was begun.**
+- Input: tick every line of a run. On Allergens, press "Caught a problem", type `nuts missing` and tick
+  "Serious". Follow the link to Mistakes, press the browser's Back button, and press "Complete run".
+- Right answer: the run isn't completed yet. NOTES.md says that someone who has begun to describe a
+  catch has to record or cancel it before they end the run, and they did neither.
+- What happened: the form was gone, and the run was completed for good, with Allergens fine and no
+  catches. A notice quoted the words, but not their line or "Serious". With the box ticked and no
+  words, there was no notice.
+
+**4. Case counts in Turkish words.**
+- Input: start a run for `İzmir 4`, and another for `izmir 4`. Or add the lines `Işık` and `IŞIK`.
+- Right answer: the second of each is refused, as `PAPER` is after `Paper`. NOTES.md says that case
+  doesn't count in a delivery's name or a line's words.
+- What happened: both runs were open at once, and both lines went on the list.
+
+### For the owner to decide
+- **Should staff who are on a team be able to take its checklist?** Bo is staff, and on Ann's team. He
+  disables her account, takes over, removes her and enables her again. She signs in to no checklists,
+  and can only ask to join. NOTES.md allows each step.
+- **Should a minor mistake hide a serious one's reminder?** Report "Nut warning missing" as serious
+  against Allergens, and then "typo". The next run is reminded only of "typo", as NOTES.md says.
+- **Should a square be ringed for a serious mistake if the line caught something else in that run?**
+  Allergens makes a minor catch in a run, and a serious mistake in that delivery is linked to it. The
+  run says "A serious mistake got past this line", but its square is a plain catch. The legend says
+  that a ring means "Serious catch or mistake".
+- **Should teammates with the same name be told apart?** With two Sams, the Team screen and "Make Sam the
+  owner?" show nothing that differs, and only the new owner can undo a handover. A second Ann's ticks
+  are signed just as the owner's are. Nobody can change their name.
+- **Should a report say that the owner rewrote it?** Ann corrects Bo's "typo" to "I skipped the check".
+  It still says "Reported by bo", with no sign of her change.
+- **Should a clock that's set back hide "Needed again"?** README.md names this limit. Retire Ink, and set
+  the clock back an hour. After a catch on it in an open run, and a serious mistake, it's still
+  "Retired", even once the clock is put right. The order of mistakes and reminders stayed right.
+- **Should reports alone be able to stop the review?** README.md gives its limit only in runs. With no
+  runs, 20,000 of the longest reports on one line worked, and 30,000 stopped the review and that
+  line's screen. That's three days of one member's allowance, and they're withdrawn one at a time.
+
+### What I tried
+- Accounts on the built server: invitations, joining while invited, a used link, staff acting on an
+  admin, two admins disabling each other at once, and old sessions after a new password or a disabling.
+  Also each of a checklist's screens as the server draws it for a visitor and a stranger.
+- In Chromium: a session that ends while typing, signing in again as someone else, Back after signing
+  out, joining by a team's link, nine windows at once, double clicks, dragging a line, a phone, another
+  time zone and odd addresses. Also slow saves, odd names in "Which delivery?", and a server that was
+  down for over a minute during a run.
+- 4,000 runs with 1,000 mistakes and 300 retired lines, where the review took 90 ms. Sixteen readers of
+  it didn't hold up another team's writes.
+- A second server on the same data, which was refused, data reached through a link, and, in a scene,
+  the clock set back with and without a restart.
+- I didn't try a real mail relay, a backup and restore, or filling the server with accounts.
