@@ -70,6 +70,13 @@ pub fn full_shop() -> Shop {
   shop
 }
 
+// This has the first three of those.
+pub fn three_line_shop() -> Shop {
+  shop = empty_shop()
+  for text in ["Spelling", "Allergens", "Ink"] { _ = shop.add_line(text) }
+  shop
+}
+
 pub fn Shop.add_line(self, text: Str) -> Int { @ann.send(Server.lines.add(@id, Wording { text })) }
 
 pub fn Shop.retire(self, line_id: Int) {

@@ -1,17 +1,11 @@
 // What a team sees as its owner sets mistakes aside, from the report to the review.
 import test_tabs { BrowserTab, css }
 import server/scenarios { kill, wait }
-import ./helpers { Shop, allergens, empty_shop, ink, spelling }
+import ./helpers { Shop, allergens, ink, spelling, three_line_shop }
 import ./main { play }
 import ./mistakes { Report }
 
 with scenarios, test_tabs
-
-fn three_line_shop() -> Shop {
-  shop = empty_shop()
-  for text in ["Spelling", "Allergens", "Ink"] { _ = shop.add_line(text) }
-  shop
-}
 
 fn choose(tab: BrowserTab, description: Str, item: Str) {
   tab.click("Actions for {description}")
