@@ -1,7 +1,7 @@
 // A catch that someone has begun in an open run isn't dropped without their say.
 import test_tabs { BrowserTab, css }
-import server/scenarios
-import ./helpers { Shop, allergens, three_line_shop }
+import server/scenarios { wait }
+import ./helpers { Shop, allergens, spelling, three_line_shop }
 import ./main { play }
 
 with scenarios, test_tabs
@@ -69,4 +69,138 @@ test "someone who goes Back from a catch with no words is asked first, and leavi
     tab.click("Mistakes")
     expect question(tab) == "" and tab.address().ends_with("/mistakes")
   })
+}
+
+// ## Any steps at all
+
+type LineId = Int where 1 <= it <= 2
+
+table Words | text: Str {
+  blank     | ""
+  typo      | "typo"
+  nuts      | "nuts missing"
+}
+
+data Catch { words: Words, is_serious: Bool }
+
+// Every link on a run's screen.
+table Link  | label: Str {
+  brand     | "Catchlist"
+  home      | "All checklists"
+  checklist | "Checklist"
+  runs      | "Runs"
+  review    | "Review"
+  mistakes  | "Mistakes"
+  team      | "Team"
+  account   | "Your account"
+}
+
+type Exit = link(Link) | back
+
+type Step =
+  | describe(LineId, Catch)
+  | cancel(LineId)
+  | record(LineId)
+  | head_for(Exit, is_sure: Bool)
+  | reload
+
+type Steps = List<Step> where it.size <= 8
+
+// What Bo's screen should have, by line id.
+data Expected { forms: Map<Int, Catch> = Map(), recorded: Map<Int, Catch> = Map() }
+
+test "a catch that was begun stays until it's recorded or given up" (first: Catch, steps: Steps) {
+  set_time_limit(5m)
+  follow([Step.describe(1, first)] + steps)
+}
+
+test "every way out asks about each catch, and asks nothing once they're gone" {
+  exit = each(Link.all.map(link => Exit.link(link)) + [Exit.back])
+  follow([
+    :describe(2, Catch { words: :nuts, is_serious: true }),
+    :head_for(exit, is_sure: false),
+    :describe(1, Catch { words: :blank, is_serious: false }),
+    :head_for(exit, is_sure: false),
+    :head_for(exit, is_sure: true),
+    :head_for(exit, is_sure: true),
+  ])
+}
+
+fn follow(steps: [Step]) {
+  play(() => {
+    shop = three_line_shop()
+    tab = open_ticked_run(shop)
+    var expected = Expected {}
+    for step in steps {
+      expected.take_step(tab, step)
+      wait(3s)
+      expected.check(shop, tab)
+    }
+  })
+}
+
+// A step that doesn't apply is skipped.
+fn Expected.take_step(edit self, tab: BrowserTab, step: Step) {
+  match step {
+    :describe(line_id, begun) => @describe(tab, line_id, begun)
+    :cancel(line_id) => if @forms.swap_remove(line_id) is not none {
+      tab.click(button_on(line_id, "Cancel"))
+    }
+    :record(line_id) => if @forms.swap_remove(line_id) is some(begun) {
+      tab.click(button_on(line_id, "Record catch"))
+      @recorded[line_id] = begun
+    }
+    :head_for(exit, is_sure) => @head_for(tab, exit, is_sure)
+    :reload => {
+      earlier = tab.browser_messages().size
+      tab.reload()
+      expect tab.browser_messages()[earlier..].has("Leave site?") == not @forms.is_empty()
+      @forms.clear()
+    }
+  }
+}
+
+fn Expected.describe(edit self, tab: BrowserTab, line_id: Int, begun: Catch) {
+  if not @forms.has(line_id) {
+    if @recorded.has(line_id) { return }
+    begin_catch(tab, line_id)
+    @forms[line_id] = Catch { words: :blank, is_serious: false }
+  }
+
+  if begun.words != @forms[line_id].words { tab.type(note_on(line_id), begun.words.text) }
+  if begun.is_serious != @forms[line_id].is_serious { tab.click(box_on(line_id)) }
+  @forms[line_id] = begun
+}
+
+// If he leaves, he comes straight back by the browser's buttons.
+fn Expected.head_for(edit self, tab: BrowserTab, exit: Exit, is_sure: Bool) {
+  run_address = tab.address()
+  if exit is :link(link) { tab.click(link.label) } else { tab.back() }
+  expect question(tab).contains("“Spelling”") == @forms.has(spelling)
+  expect question(tab).contains("“Allergens”") == @forms.has(allergens)
+  if not @forms.is_empty() {
+    if not is_sure { return tab.click(stay) }
+    tab.click(leave)
+    @forms.clear()
+  }
+
+  expect tab.address() != run_address
+  if exit is :back { tab.forward() } else { tab.back() }
+}
+
+fn Expected.check(self, shop: Shop, tab: BrowserTab) {
+  expect tab.address().ends_with("/runs/1") and question(tab) == ""
+  expect tab.count(css(".catch")) == @forms.size
+  for line_id, begun in @forms {
+    expect tab.value(note_on(line_id)) == begun.words.text
+    expect tab.is_checked(box_on(line_id)) == begun.is_serious
+  }
+
+  expect tab.is_disabled("Call off") == not @forms.is_empty()
+  expect tab.is_disabled("Complete run") == not @forms.is_empty()
+  expect shop.sheet(1).summary.catches == @recorded.size
+  for line_id, caught in @recorded {
+    mark = copy shop.sheet(1).checks[line_id - 1].mark else never
+    expect mark.note == caught.words.text and mark.is_serious == caught.is_serious
+  }
 }
