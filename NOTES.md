@@ -58,6 +58,7 @@ The rules:
 18. Only the owner sets a mistake aside, and no serious mistake is ever set aside.
 19. A mistake that's set aside never makes a line "ticked, but missed" or "needed again", and is
     never a reminder.
+20. Leaving an open run never silently drops a catch that someone has begun.
 
 ## Other rules
 - A team's link lasts for good. Whoever has it can keep asking to join, even once removed.
@@ -74,6 +75,9 @@ The rules:
   in a line's words.
 - A catch replaces a tick, but a tick never replaces a catch. Anyone on the team can undo a tick.
 - Someone who has begun to describe a catch has to record or cancel it before they end the run.
+- While a catch's form is open in an open run, a link, Back or signing out asks first, and names each
+  such line, unless the session has ended. Staying keeps the forms, and leaving cancels the catches.
+  If they're recorded meanwhile, the person just leaves. A reload gets the browser's own question.
 - If a teammate ends it, they're told who did, and can report each catch that they had begun as a
   mistake, or discard it. The report starts with their words, their "Serious" box and that line, and
   with the delivery if the run was completed. Nothing is saved until it's sent, and canceling it keeps

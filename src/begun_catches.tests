@@ -1,8 +1,11 @@
 // A catch that someone has begun in an open run isn't dropped without their say.
 import test_tabs { BrowserTab, css }
 import server/scenarios { wait }
+import ./account { signed_in }
 import ./helpers { Shop, allergens, spelling, three_line_shop }
 import ./main { play }
+import ./people
+import ./running
 
 with scenarios, test_tabs
 
@@ -68,6 +71,51 @@ test "someone who goes Back from a catch with no words is asked first, and leavi
 
     tab.click("Mistakes")
     expect question(tab) == "" and tab.address().ends_with("/mistakes")
+  })
+}
+
+test "once a slow catch has been recorded, its link is followed with no answer needed" {
+  play(() => {
+    shop = three_line_shop()
+    tab = open_ticked_run(shop)
+    begin_catch(tab, allergens, note: "nuts missing")
+    tab.set_network(:late_request(3s))
+    for target in ["Record catch", "Mistakes"] { tab.click(target) }
+    expect question(tab).contains("“Allergens”")
+    wait(10s)
+    expect question(tab) == "" and tab.address().ends_with("/mistakes")
+    expect shop.record(allergens).catches == 1
+  })
+}
+
+test "if a teammate ends the run meanwhile, the question gives way to the offer of a report" {
+  play(() => {
+    shop = three_line_shop()
+    tab = open_ticked_run(shop)
+    begin_catch(tab, allergens, note: "nuts missing")
+    tab.click("Mistakes")
+    shop.ann.send(Server.running.call_off(shop.id, 1))
+    wait(5s)
+    expect question(tab) == "" and tab.is_visible("Report it as a mistake")
+    tab.click("Mistakes")
+    expect question(tab) == "" and tab.address().ends_with("/mistakes")
+  })
+}
+
+test "signing out asks too, and the question names no line once the session has ended" {
+  play(() => {
+    shop = three_line_shop()
+    tab = open_ticked_run(shop)
+    begin_catch(tab, allergens, note: "nuts missing")
+    tab.click("Sign out")
+    expect tab.browser_messages()
+      == ["Leave without recording your catch? That cancels your catch on “Allergens”."]
+    expect tab.value(note_on(allergens)) == "nuts missing"
+
+    signed_in("admin").send(Server.people.set_disabled(shop.id_of("Bo"), true))
+    wait(40s)
+    tab.back()
+    expect tab.is_visible(stay) and not tab.screen().contains("Allergens")
   })
 }
 

@@ -9,6 +9,7 @@ import ../../src/running
 import ../../src/runs { RunSheet }
 import ./check_row { CheckRow }
 import ./layout { ChecklistLayout }
+import ./leaving_question { LeavingQuestion }
 import ./mistake_row { MistakeRow }
 import ./report_dialogs { ReportButton }
 import ./run_parts { Progress, StatusBadge, status_label }
@@ -85,10 +86,10 @@ view SignOff(id: Text, sheet: RunSheet, edit describing: Set<Int>) {
     sheet.checks.filter(check => check.mark?.is_catch == true).map(check => check.line_id)
   live decision = calls.deciding_on(@caught)
 
-  // A run that has ended never changes, so ending it now would lose this catch for good.
-  live unrecorded = copy sheet.checks.first_where(
-    check => @describing.has(check.line_id) and not @caught.has(check.line_id)
-  )
+  // These lines' catches would be lost if the run ended now, since it never changes after that.
+  live unrecorded = sheet.checks
+    .filter(check => @describing.has(check.line_id) and not @caught.has(check.line_id))
+    .map(check => Text(check.wording.text))
 
   // Someone who ends the run themselves has let a teammate's catch stand in place of theirs.
   fn drop_replaced_catches() { @describing.retain(line_id => not @caught.has(line_id)) }
@@ -118,18 +119,19 @@ view SignOff(id: Text, sheet: RunSheet, edit describing: Set<Int>) {
 
   <div class="row sign-off">
     <Progress run={@run}/>
-    if @unrecorded is some(check) {
-      <small role="status">"Record or cancel your catch on “{check.wording.text}” first."</small>
+    if @unrecorded.first() is some(line) {
+      <small role="status">"Record or cancel your catch on “{line}” first."</small>
     }
-    <button class="ghost" disabled={@unrecorded is not none} on.click={call_off()}>
+    <button class="ghost" disabled={not @unrecorded.is_empty()} on.click={call_off()}>
       "Call off"
     </button>
     <button
       class="primary"
-      disabled={@run.marked < @run.line_count or @unrecorded is not none}
+      disabled={@run.marked < @run.line_count or not @unrecorded.is_empty()}
       on.click={complete()}
     >
       <Icon name={icons.check_check}/>"Complete run"
     </button>
   </div>
+  <LeavingQuestion lines={@unrecorded} on.leave={@describing.clear()}/>
 }
