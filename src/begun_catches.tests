@@ -2,7 +2,7 @@
 import test_tabs { BrowserTab, css }
 import server/scenarios { wait }
 import ./account { signed_in }
-import ./helpers { Shop, allergens, spelling, three_line_shop }
+import ./helpers { Shop, allergens, ink, spelling, three_line_shop }
 import ./main { play }
 import ./people
 import ./running
@@ -116,6 +116,53 @@ test "signing out asks too, and the question names no line once the session has 
     wait(40s)
     tab.back()
     expect tab.is_visible(stay) and not tab.screen().contains("Allergens")
+  })
+}
+
+// ## A teammate's catch on the same line
+
+const in_the_way = "Ann has recorded a catch on this line. They or the owner must undo it before yours can be recorded."
+
+fn ann_records(shop: Shop, line_id: Int, note: Str, is_serious: Bool = false) {
+  shop.ann.send(Server.running.mark_caught(shop.id, 1, line_id, note, is_serious))
+  wait(3s)
+}
+
+test "a serious catch outlasts a teammate's minor one, and is recorded once that's undone" {
+  play(() => {
+    shop = three_line_shop()
+    tab = open_ticked_run(shop)
+    begin_catch(tab, allergens, is_serious: true)
+    ann_records(shop, allergens, "typo")
+    expect tab.texts(css(".catch .alert")) == [in_the_way] and tab.is_checked(box_on(allergens))
+    expect not tab.is_visible("Allergens: undo")
+    expect ["Record catch", "Complete run", "Call off"].all(button => tab.is_disabled(button))
+
+    shop.open(shop.ann, "/runs/1").click("Allergens: undo")
+    wait(3s)
+    tab.click("Record catch")
+    record = shop.record(allergens)
+    expect (record.catches, record.serious_catches, record.wait) == (1, 1, 100)
+  })
+}
+
+test "a teammate's catch closes a form with the same words, and leaves one with others" {
+  play(() => {
+    shop = three_line_shop()
+    tab = open_ticked_run(shop)
+    begin_catch(tab, spelling, note: "typo")
+    begin_catch(tab, ink, note: "smudge")
+    for line_id in [spelling, ink] { ann_records(shop, line_id, "typo") }
+    expect tab.texts(css(".check:has(.catch) .line-text")) == ["Ink"]
+    expect tab.value(note_on(ink)) == "smudge" and tab.is_disabled("Complete run")
+
+    // As ever, the first press is stopped to point out the new catches.
+    for button in ["Cancel", "Complete run"] { tab.click(button) }
+    expect tab.has_text(css("body"), "has changed since")
+    wait(1s)
+    tab.click("Complete run")
+    expect tab.is_visible("Completed") and tab.count(css(".catch, #notices *")) == 0
+    expect tab.texts(css(".signed")) == ["Caught by Ann", "Ticked by Bo", "Caught by Ann"]
   })
 }
 
