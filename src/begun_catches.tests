@@ -1,4 +1,5 @@
 // A catch that someone has begun in an open run isn't dropped without their say.
+import calls { Seen }
 import test_tabs { BrowserTab, css }
 import server/scenarios { wait }
 import ./account { signed_in }
@@ -196,13 +197,19 @@ type Step =
   | describe(LineId, Catch)
   | cancel(LineId)
   | record(LineId)
+  | ann_records(LineId, Catch)
+  | ann_undoes(LineId)
   | head_for(Exit, is_sure: Bool)
   | reload
 
 type Steps = List<Step> where it.size <= 8
 
-// What Bo's screen should have, by line id.
-data Expected { forms: Map<Int, Catch> = Map(), recorded: Map<Int, Catch> = Map() }
+// What Bo's screen should have, by line id. `matched` has the forms that Ann's catch has closed.
+data Expected {
+  forms: Map<Int, Catch> = Map(),
+  matched: Map<Int, Catch> = Map(),
+  recorded: Map<Int, Catch> = Map(),
+}
 
 test "a catch that was begun stays until it's recorded or given up" (first: Catch, steps: Steps) {
   set_time_limit(5m)
@@ -221,13 +228,36 @@ test "every way out asks about each catch, and asks nothing once they're gone" {
   ])
 }
 
+fn each_catch() -> Catch {
+  Catch { words: each(Words.blank, Words.typo), is_serious: each(false, true) }
+}
+
+test "a form only gives way to a catch that says all that it does, and only while that stands" {
+  set_time_limit(2m)
+  follow([
+    :describe(1, each_catch()), :ann_records(1, each_catch()), :head_for(:back, is_sure: false),
+    :record(1), :ann_undoes(1), :record(1),
+  ])
+}
+
+test "a form doesn't close because what's being typed matches a teammate's catch for a moment" {
+  hers = each_catch()
+  follow([
+    :describe(1, Catch { words: :nuts, is_serious: true }),
+    :ann_records(1, hers),
+    :describe(1, hers),
+    :ann_undoes(1),
+    :ann_records(1, hers),
+  ])
+}
+
 fn follow(steps: [Step]) {
   play(() => {
     shop = three_line_shop()
     tab = open_ticked_run(shop)
     var expected = Expected {}
     for step in steps {
-      expected.take_step(tab, step)
+      expected.take_step(shop, tab, step)
       wait(3s)
       expected.check(shop, tab)
     }
@@ -235,24 +265,46 @@ fn follow(steps: [Step]) {
 }
 
 // A step that doesn't apply is skipped.
-fn Expected.take_step(edit self, tab: BrowserTab, step: Step) {
+fn Expected.take_step(edit self, shop: Shop, tab: BrowserTab, step: Step) {
   match step {
     :describe(line_id, begun) => @describe(tab, line_id, begun)
     :cancel(line_id) => if @forms.swap_remove(line_id) is not none {
       tab.click(button_on(line_id, "Cancel"))
     }
-    :record(line_id) => if @forms.swap_remove(line_id) is some(begun) {
+    :record(line_id) => if not @recorded.has(line_id)
+        and @forms.swap_remove(line_id) is some(begun) {
       tab.click(button_on(line_id, "Record catch"))
       @recorded[line_id] = begun
     }
+    :ann_records(line_id, hers) => @ann_records(shop, line_id, hers)
+    :ann_undoes(line_id) => @ann_undoes(shop, line_id)
     :head_for(exit, is_sure) => @head_for(tab, exit, is_sure)
     :reload => {
       earlier = tab.browser_messages().size
       tab.reload()
       expect tab.browser_messages()[earlier..].has("Leave site?") == not @forms.is_empty()
-      @forms.clear()
+      self = Expected { recorded: @recorded }
     }
   }
+}
+
+fn Expected.ann_records(edit self, shop: Shop, line_id: Int, hers: Catch) {
+  if @recorded.has(line_id) { return }
+  ann_records(shop, line_id, hers.words.text, is_serious: hers.is_serious)
+  @recorded[line_id] = hers
+  his = copy @forms.get(line_id) else return
+  if his.words != hers.words or (his.is_serious and not hers.is_serious) { return }
+  _ = @forms.swap_remove(line_id)
+  @matched[line_id] = his
+}
+
+// She ticks the line again, so that only a form can stop the run from being completed.
+fn Expected.ann_undoes(edit self, shop: Shop, line_id: Int) {
+  if @recorded.swap_remove(line_id) is none { return }
+  mark = copy shop.sheet(1).checks[line_id - 1].mark else never
+  shop.ann.send(Server.running.unmark(shop.id, 1, Seen.of(mark)))
+  shop.ann.send(Server.running.mark_fine(shop.id, 1, line_id))
+  if @matched.swap_remove(line_id) is some(his) { @forms[line_id] = his }
 }
 
 fn Expected.describe(edit self, tab: BrowserTab, line_id: Int, begun: Catch) {
@@ -276,9 +328,9 @@ fn Expected.head_for(edit self, tab: BrowserTab, exit: Exit, is_sure: Bool) {
   if not @forms.is_empty() {
     if not is_sure { return tab.click(stay) }
     tab.click(leave)
-    @forms.clear()
   }
 
+  self = Expected { recorded: @recorded }
   expect tab.address() != run_address
   if exit is :back { tab.forward() } else { tab.back() }
 }
@@ -289,6 +341,8 @@ fn Expected.check(self, shop: Shop, tab: BrowserTab) {
   for line_id, begun in @forms {
     expect tab.value(note_on(line_id)) == begun.words.text
     expect tab.is_checked(box_on(line_id)) == begun.is_serious
+    expect tab.texts(on(line_id, ".alert")).has(in_the_way) == @recorded.has(line_id)
+    expect tab.is_disabled(button_on(line_id, "Record catch")) == @recorded.has(line_id)
   }
 
   expect tab.is_disabled("Call off") == not @forms.is_empty()
