@@ -58,7 +58,8 @@ The rules:
 18. Only the owner sets a mistake aside, and no serious mistake is ever set aside.
 19. A mistake that's set aside never makes a line "ticked, but missed" or "needed again", and is
     never a reminder.
-20. Leaving an open run never silently drops a catch that someone has begun.
+20. Neither leaving an open run nor a teammate's different catch silently drops a catch that someone
+    has begun.
 
 ## Other rules
 - A team's link lasts for good. Whoever has it can keep asking to join, even once removed.
@@ -78,7 +79,11 @@ The rules:
 - While a catch's form is open in an open run, a link, Back or signing out asks first, and names each
   such line, unless the session has ended. Staying keeps the forms, and leaving cancels the catches.
   If they're recorded meanwhile, the person just leaves. A reload gets the browser's own question.
-- If a teammate ends it, they're told who did, and can report each catch that they had begun as a
+- If a teammate records a catch on that line, the form stays, with its words and its box. It says who
+  did, and that they or the owner must undo that catch before this one can be recorded. It only closes
+  if theirs has exactly the same words and is no less serious, and it comes back if theirs is undone.
+  Editing a form to match a catch that's already there doesn't close it.
+- If a teammate ends the run, whoever had begun a catch is told who did, and can report each one as a
   mistake, or discard it. The report starts with their words, their "Serious" box and that line, and
   with the delivery if the run was completed. Nothing is saved until it's sent, and canceling it keeps
   the offer. The offer lasts until they leave or reload that screen.

@@ -167,6 +167,34 @@ test "a teammate's catch closes a form with the same words, and leaves one with 
   })
 }
 
+test "a catch that a teammate's has just beaten to the server keeps its form" {
+  play(() => {
+    shop = three_line_shop()
+    tab = open_ticked_run(shop)
+    begin_catch(tab, allergens, note: "nuts missing", is_serious: true)
+    tab.set_network(:late_request(1s))
+    tab.click("Record catch")
+    ann_records(shop, allergens, "typo")
+    expect tab.is_visible(in_the_way) and tab.is_disabled("Complete run")
+
+    shop.open(shop.ann, "/runs/1").click("Allergens: undo")
+    wait(3s)
+    tab.click("Record catch")
+    expect tab.texts(css(".caught :is(.serious, q)")) == ["Serious", "nuts missing"]
+    expect tab.count(css(".catch, #notices *")) == 0
+  })
+}
+
+test "a catch with too many words is refused, and its form stays" {
+  play(() => {
+    (tab, note) = (open_ticked_run(three_line_shop()), "x".repeat(301))
+    begin_catch(tab, allergens, note: note)
+    tab.click("Record catch")
+    expect tab.texts(css(".field-error")) == ["Keep this to 300 characters."]
+    expect tab.value(note_on(allergens)) == note
+  })
+}
+
 // ## Any steps at all
 
 type LineId = Int where 1 <= it <= 2

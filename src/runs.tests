@@ -384,21 +384,22 @@ test "a catch that was recorded in time isn't offered, even if its reply is lost
   })
 }
 
-test "words that gave way to a teammate's catch are offered if a teammate ends the run"
+test "words that a teammate's catch kept out are offered if a teammate ends the run"
     with test_tabs {
   play(() => {
     shop = new_shop()
     (number, tab) = describe_typo(shop)
     shop.ann.send(Server.running.mark_caught(shop.id, number, spelling, "Another typo"))
     wait(5s)
-    expect tab.has_text(css("#notices"), "Desert for dessert")
+    expect tab.value(note_on(spelling)) == "Desert for dessert" and tab.is_disabled("Call off")
     if each(true, false) {
       as_ann(shop).call_off(number)
       wait(5s)
-      expect tab.is_visible(offer) and tab.value(note_on(spelling)) == "Desert for dessert"
+      expect tab.is_enabled(offer) and tab.value(note_on(spelling)) == "Desert for dessert"
+      expect tab.texts(css(".catch .alert"))
+        == ["Ann called off this run, so your catch wasn't recorded."]
     } else {
-      tab.click("Call off")
-      tab.click("Call it off")
+      for button in ["Cancel", "Call off", "Call it off"] { tab.click(button) }
       expect tab.is_visible("Called off") and not tab.is_visible(offer)
     }
   })

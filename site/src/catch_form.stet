@@ -1,8 +1,9 @@
-// The form for describing a catch. If the run ends meanwhile, the form stays, so that nobody's
-// typing is cut off, and offers to report the problem as a mistake.
+// The form for describing a catch. It stays if a teammate records a different one, or if the run
+// ends meanwhile, when it offers to report the problem as a mistake.
 import ../../src/mistakes { RunChoice }
 import ../../src/running
-import ../../src/runs { RunSummary }
+import ../../src/runs { Check, RunSummary }
+import ./begun_catches { BegunCatch }
 import ./parts { SeriousBox }
 import ./report_dialogs { LateCatch, NewReportDialog }
 
@@ -10,29 +11,26 @@ pub view CatchForm(
   id: Text,
   run: RunSummary,
   ended_by: Text?,
-  line_id: Int,
-  edit note: Text,
-  edit is_serious: Bool,
+  check: Check,
+  edit begun: BegunCatch,
   on.close,
 ) {
-  // The field isn't tied to `note`, so that the page quotes it if a teammate's catch replaces it.
-  var earlier_note = @note
-  var was_serious = @is_serious
   var is_reporting = false
   live is_late = ended_by is not none
   live is_delivered = run.status is :completed
+  live is_blocked = not @is_late and check.mark?.is_catch == true
 
   <form
     class="row catch"
     on.submit={
       if @is_late {
         // The words stay, but after a refused "Record catch" the page would warn that they're lost.
-        (@earlier_note, @was_serious) = (@note, @is_serious)
+        entered = copy @begun
         form.reset()
+        @begun = entered
         @is_reporting = true
       } else {
-        // allow(unchecked-edit): the field only starts from this person's own unsaved words.
-        await Server.running.mark_caught(id, run.number, line_id, form)
+        await Server.running.mark_caught(id, run.number, check.line_id, form)
         await on.close()
       }
     }
@@ -42,20 +40,28 @@ pub view CatchForm(
       <p class="alert warning" role="alert">
         "{name} {how} this run, so your catch wasn't recorded."
       </p>
+    } else if @is_blocked and check.mark is some(mark) {
+      <p class="alert warning" role="alert">
+        "{mark.signature.name} has recorded a catch on this line. They or the owner must undo it before yours can be recorded."
+      </p>
     }
     <div class="note">
       <input
         name="note"
-        value={@earlier_note}
-        on.input={@note = value}
+        value={edit @begun.note}
+        on.input={@begun.edited_beside = check.mark}
         aria-label="What was wrong?"
         placeholder="What was wrong? (optional)"
         autocomplete="off"
         autofocus
       />
-      <SeriousBox name="is_serious" checked={@was_serious} on.change={@is_serious = checked}/>
+      <SeriousBox
+        name="is_serious"
+        checked={edit @begun.is_serious}
+        on.change={@begun.edited_beside = check.mark}
+      />
     </div>
-    <button class="primary">
+    <button class="primary" disabled={@is_blocked}>
       if @is_late { "Report it as a mistake" } else { "Record catch" }
     </button>
     <button type="button" class="ghost" on.click={on.close()}>
@@ -68,7 +74,7 @@ pub view CatchForm(
       run={
         if @is_delivered { RunChoice { number: run.number, delivery: run.delivery } } else { none }
       }
-      late={LateCatch { line_id, note: @note, is_serious: @is_serious }}
+      late={LateCatch { line_id: check.line_id, note: @begun.note, is_serious: @begun.is_serious }}
       on.close={if value { on.close() } else { @is_reporting = false }}
     />
   }

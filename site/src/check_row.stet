@@ -3,21 +3,19 @@ import calls
 import icons { Icon }
 import ../../src/running
 import ../../src/runs { Check, RunSummary, ShownMark }
+import ./begun_catches { BegunCatch, BegunCatches, is_unrecorded }
 import ./catch_form { CatchForm }
 import ./parts { SeriousBadge }
 
-// `describing` has the ids of the lines whose form for a catch has been opened.
 pub view CheckRow(
   id: Text,
   run: RunSummary,
   ended_by: Text?,
   check: Check,
-  edit describing: Set<Int>,
+  edit begun: BegunCatches,
 ) {
-  var note = ""
-  var is_serious = false
   live is_open = run.status is :open
-  live is_describing = @describing.has(check.line_id)
+  live is_describing = is_unrecorded(check, @begun)
   live text = check.wording.text
   live is_caught = check.mark?.is_catch == true
 
@@ -27,12 +25,6 @@ pub view CheckRow(
   })
 
   live is_fine = not @is_caught and (check.mark is not none or @is_ticking)
-
-  // A catch stays on offer once the run has ended, unless the run has it in those words, and as
-  // no less serious.
-  live is_recorded =
-    check.mark is some(mark) and mark.note == @note and (mark.is_serious or not @is_serious)
-  live is_settled = @is_caught and (@is_open or @is_recorded)
 
   <li
     class="check"
@@ -78,7 +70,7 @@ pub view CheckRow(
         <button
           aria-label="{@text}: caught a problem"
           aria-expanded={@is_describing}
-          on.click={_ = @describing.add(check.line_id)}
+          on.click={if not @is_describing { @begun[check.line_id] = BegunCatch {} }}
         >
           <Icon name={icons.flag}/>"Caught a problem"
         </button>
@@ -92,18 +84,14 @@ pub view CheckRow(
         </span>
       }
     </div>
-    if @is_describing and not @is_settled {
+    if @is_describing {
       <CatchForm
         id={id}
         run={run}
         ended_by={ended_by}
-        line_id={check.line_id}
-        note={edit @note}
-        is_serious={edit @is_serious}
-        on.close={
-          _ = @describing.swap_remove(check.line_id)
-          (@note, @is_serious) = ("", false)
-        }
+        check={check}
+        begun={edit @begun[check.line_id]}
+        on.close={_ = @begun.swap_remove(check.line_id)}
       />
     }
   </li>

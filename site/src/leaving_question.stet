@@ -17,13 +17,14 @@ pub view LeavingQuestion(lines: List<Text>, on.leave) {
     restart on @names, @detail
 
     // A catch that was on its way may have been recorded since the question was put.
-    if lines.is_empty() or await dialog.confirm(
-      @question,
-      detail: @detail,
-      accept: "Leave and cancel",
-      decline: "Stay",
-      is_destructive: true,
-    ) {
+    if lines.is_empty()
+        or await dialog.confirm(
+          @question,
+          detail: @detail,
+          accept: "Leave and cancel",
+          decline: "Stay",
+          is_destructive: true,
+        ) {
       @leaving.go_on()
       on.leave()
     } else {

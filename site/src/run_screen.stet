@@ -7,6 +7,7 @@ import ../../src/checklists
 import ../../src/mistakes { RunChoice }
 import ../../src/running
 import ../../src/runs { RunSheet }
+import ./begun_catches { BegunCatches, is_unrecorded }
 import ./check_row { CheckRow }
 import ./layout { ChecklistLayout }
 import ./leaving_question { LeavingQuestion }
@@ -19,7 +20,7 @@ view RunScreen(id: Text, number: Int) at "/checklists/{id}/runs/{number}" in Che
   live sheet = await Server.runs.sheet(id, number)
   live run = @sheet.summary
   live is_open = @run.status is :open
-  var describing = Set<Int>()
+  var begun: BegunCatches = Map()
 
   <title>"{@run.delivery} · Run {number}"</title>
   <header>
@@ -36,13 +37,7 @@ view RunScreen(id: Text, number: Int) at "/checklists/{id}/runs/{number}" in Che
   </header>
   <ol class="checks">
     for check in @sheet.checks {
-      <CheckRow
-        id={id}
-        run={@run}
-        ended_by={@sheet.ended?.name}
-        check={check}
-        describing={edit @describing}
-      />
+      <CheckRow id={id} run={@run} ended_by={@sheet.ended?.name} check={check} begun={edit @begun}/>
     }
   </ol>
 
@@ -53,7 +48,7 @@ view RunScreen(id: Text, number: Int) at "/checklists/{id}/runs/{number}" in Che
     </p>
   }
   if @is_open {
-    <SignOff id={id} sheet={@sheet} describing={edit @describing}/>
+    <SignOff id={id} sheet={@sheet} begun={edit @begun}/>
   }
   if @run.status is :completed {
     <SlippedThrough id={id} sheet={@sheet} is_owner={@checklist.is_owner}/>
@@ -80,7 +75,7 @@ view SlippedThrough(id: Text, sheet: RunSheet, is_owner: Bool) {
   </section>
 }
 
-view SignOff(id: Text, sheet: RunSheet, edit describing: Set<Int>) {
+view SignOff(id: Text, sheet: RunSheet, edit begun: BegunCatches) {
   live run = sheet.summary
   live caught =
     sheet.checks.filter(check => check.mark?.is_catch == true).map(check => check.line_id)
@@ -88,16 +83,12 @@ view SignOff(id: Text, sheet: RunSheet, edit describing: Set<Int>) {
 
   // These lines' catches would be lost if the run ended now, since it never changes after that.
   live unrecorded = sheet.checks
-    .filter(check => @describing.has(check.line_id) and not @caught.has(check.line_id))
+    .filter(check => is_unrecorded(check, @begun))
     .map(check => Text(check.wording.text))
-
-  // Someone who ends the run themselves has let a teammate's catch stand in place of theirs.
-  fn drop_replaced_catches() { @describing.retain(line_id => not @caught.has(line_id)) }
 
   action complete() {
     skip if running
 
-    drop_replaced_catches()
     await Server.running.complete(id, @run.number, @decision.seen)
   }
 
@@ -112,7 +103,6 @@ view SignOff(id: Text, sheet: RunSheet, edit describing: Set<Int>) {
       decline: "Keep going",
       is_destructive: true,
     ) {
-      drop_replaced_catches()
       await Server.running.call_off(id, @run.number)
     }
   }
@@ -133,5 +123,5 @@ view SignOff(id: Text, sheet: RunSheet, edit describing: Set<Int>) {
       <Icon name={icons.check_check}/>"Complete run"
     </button>
   </div>
-  <LeavingQuestion lines={@unrecorded} on.leave={@describing.clear()}/>
+  <LeavingQuestion lines={@unrecorded} on.leave={@begun.clear()}/>
 }
