@@ -1,8 +1,10 @@
+import calls { Seen }
 import test_tabs { BrowserTab, css }
 import server/scenarios { becomes_true, wait }
-import ./helpers { Shop, new_shop, quantity, spelling }
+import ./helpers { Shop, allergens, new_shop, quantity, spelling, three_line_shop }
 import ./main { play }
 import ./mistakes { Report }
+import ./reporting
 import ./running
 import ./checklists
 
@@ -197,6 +199,48 @@ test "for ten runs, a line reminds the team of the last mistake to get past it" 
     shop.deliver()
     tab.reload()
     expect tab.count(css(".reminder")) == 0
+  })
+}
+
+test "a serious mistake is the reminder for its ten runs, whatever is reported after it"
+    with test_tabs {
+  play(() => {
+    shop = three_line_shop()
+    shop.deliver()
+    shop.report(:line(allergens), description: "Nut warning missing", is_serious: true)
+    for number in 2..=14 {
+      tab = shop.open(shop.bo, "/runs/{shop.start_run("Menus")}")
+      expect tab.texts(css(".reminder")).join("|") == match number {
+        2..=11 => "Serious Slipped through recently: Nut warning missing"
+        12 | 13 => "Slipped through recently: typo"
+        else => ""
+      }
+
+      tab.close()
+      shop.finish(number)
+      if number == 3 { shop.report(:line(allergens), description: "typo") }
+    }
+  })
+}
+
+test "a reminder is the latest serious mistake, as reports are corrected and withdrawn"
+    with test_tabs {
+  play(() => {
+    shop = three_line_shop()
+    tab = shop.open(shop.bo, "/runs/{shop.start_run("Menus")}")
+    for (description, is_serious) in [("Nuts", true), ("Milk", true), ("typo", false)] {
+      shop.report(:line(allergens), description: description, is_serious: is_serious)
+    }
+
+    wait(5s)
+    expect tab.texts(css(".reminder")) == ["Serious Slipped through recently: Milk"]
+    (milk, nuts) = (copy shop.mistakes()[1], copy shop.mistakes()[2])
+    shop.correct(milk, Report { ..milk.report, is_serious: false })
+    wait(5s)
+    expect tab.texts(css(".reminder")) == ["Serious Slipped through recently: Nuts"]
+    shop.bo.send(Server.reporting.withdraw(shop.id, nuts.id, Seen.of(nuts.report)))
+    wait(5s)
+    expect tab.texts(css(".reminder")) == ["Slipped through recently: typo"]
   })
 }
 
