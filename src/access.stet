@@ -8,6 +8,7 @@ import server/private_rows { Private, Reader }
 import ../share/limits { recent_runs }
 import ./gathering
 import ./history { History, is_held_against }
+import ./rules { opened }
 import ./saved/allowance { Allowance, entries_per_day, used_on }
 import ./saved/checklist { Checklist, Line }
 import ./saved/mistake { Mistake }
@@ -234,13 +235,28 @@ pub fn Member.mistakes_in_run(self, db: State, number: Int) -> List<Mistake> {
   @open_all(db.mistakes.all_with_key(it => it.run, (@checklist_id(), number)).values())
 }
 
+// These are in the order that they were reported, and include any that are set aside.
+fn Member.recent_mistake_keys(self, db: State, line_id: Int) -> List<(Text, Text)> {
+  linked = db.mistakes.all_by(it => it.line).under((@checklist_id(), line_id))
+  linked.from((@checklist_id(), line_id, @recent_from(db))).keys().sorted()
+}
+
+// Whether a recent mistake counts against a line, or with `only_serious`, a serious one does.
+pub spec fn Member.has_recent_mistake(self, db: State, line_id: Int, only_serious: Bool) -> Bool {
+  any key in @recent_mistake_keys(db, line_id) {
+    opened(@checklist_id(), db.mistakes.row(key)) is some(mistake)
+      and is_held_against(mistake, line_id)
+      and (mistake.is_serious or not only_serious)
+  }
+}
+
 // Of the recent mistakes that count against a line, gives the last to be reported.
 pub fn Member.last_recent_mistake(self, db: State, line_id: Int) -> Mistake? {
   claim if result is some(mistake) { is_held_against(mistake, line_id) }
+  claim (result is not none) == @has_recent_mistake(db, line_id, only_serious: false)
+  claim (result?.is_serious == true) == @has_recent_mistake(db, line_id, only_serious: true)
 
-  linked = db.mistakes.all_by(it => it.line).under((@checklist_id(), line_id))
-  recent = linked.from((@checklist_id(), line_id, @recent_from(db))).keys()
-  for key in reverse recent.sorted() {
+  for key in reverse @recent_mistake_keys(db, line_id) {
     if @open(db.mistakes.get(key)) is some(mistake) and mistake.counts_against(line_id) {
       return mistake
     }

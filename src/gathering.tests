@@ -129,6 +129,16 @@ test "the review agrees with the diary as mistakes are set aside and count again
   ])
 }
 
+test "the reminders agree with the diary once a line has serious and minor mistakes" (
+  steps: Steps,
+) {
+  set_time_limit(5m)
+  start: List<Step> = [
+    :start, :report(1, none), :switch_newest_serious, :deliver_once, :report(1, none),
+  ]
+  compare_with_diary(start + steps)
+}
+
 test "runs that end at once each take a place" {
   play(() => {
     shop = new_shop()
@@ -479,6 +489,7 @@ fn Diary.reminder(self, line: Int) -> Reminder? {
     }
   }
 
+  if recent.any(report => report.is_serious) { recent.retain(report => report.is_serious) }
   last = try recent.max_by(report => report.id[..])
   Reminder { description: last.description, is_serious: last.is_serious }
 }

@@ -98,6 +98,17 @@ export query sheet(user: User, db: State, id: Text, number: Int) -> RunSheet {
     }
   }
 
+  // A line has a reminder just when it has a recent mistake, and it's serious if any of them is.
+  claim if succeeds {
+    every check in result.checks {
+      reader = access.member(db, user, id)
+      (check.reminder is not none)
+          == reader.has_recent_mistake(db, check.line_id, only_serious: false)
+        and (check.reminder?.is_serious == true)
+          == reader.has_recent_mistake(db, check.line_id, only_serious: true)
+    }
+  }
+
   me = access.member(db, user, id)
   run = me.run(db, number)
   own = me.mistakes_in_run(db, number)
