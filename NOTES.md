@@ -60,6 +60,7 @@ The rules:
     never a reminder.
 20. Neither leaving an open run nor a teammate's different catch silently drops a catch that someone
     has begun.
+21. While a line has a recent serious mistake, its reminder is a serious one.
 
 ## Other rules
 - A team's link lasts for good. Whoever has it can keep asking to join, even once removed.
@@ -134,8 +135,9 @@ The rules:
   chosen. The owner is told why and keeps what they typed, but has to choose again if the record has
   changed. If room appears while the form is open, it stops asking. A swap that's already on its way
   still does both halves.
-- An open run shows each line's most recently reported mistake, among those that the review calls
-  recent. Runs that are called off don't use that up.
+- An open run reminds the team of one of each line's recent mistakes. That's the most recently
+  reported serious one, or if none is serious, the most recently reported. Runs that are called off
+  don't use that up.
 - However long the history, the first screen shows the lines' words, starts runs and opens those
   under way. If the lines' records can't be worked out, it says so, and offers to try again. The
   owner can then add, move and reword lines, but not retire or swap one.

@@ -46,7 +46,7 @@ The proofs are about the server, and take it that Stet's store works as it says.
 - On its own screen, a retired line is "Needed again" exactly when it has had a recent catch, or a recent mistake that isn't set aside, since it was last retired. The reason given is the right one. That the review lists every retired line, and points out those that are needed again, is only tested. So is saving the time of a catch, a report or a retirement.
 - "Slipped through" counts every mistake. The count of recent gaps leaves out just those that are set aside.
 
-**For a run's reminders:** each is of a mistake that's linked to its line, and isn't set aside. That it's the latest recent one, and that there is one when there should be, are only tested.
+**For a run's reminders:** each is of a mistake that's linked to its line, and isn't set aside. A line has one just when a mistake that counts is among the recent ones that were found for it, and it's serious just when one of those is. Finding the recent ones, and choosing the latest, are only tested.
 
 **For outsiders:**
 - The server only opens a checklist's name, lines, runs, mistakes and applicants' addresses for someone on its team. This doesn't cover who is on a team, or the numbers by which its records are counted and looked up.

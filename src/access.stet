@@ -250,19 +250,22 @@ pub spec fn Member.has_recent_mistake(self, db: State, line_id: Int, only_seriou
   }
 }
 
-// Of the recent mistakes that count against a line, gives the last to be reported.
-pub fn Member.last_recent_mistake(self, db: State, line_id: Int) -> Mistake? {
+// Of the recent mistakes that count against a line, gives the last serious one to be reported, or
+// else the last of any. There can be too many to hold at once, so this reads them one by one.
+pub fn Member.mistake_to_recall(self, db: State, line_id: Int) -> Mistake? {
   claim if result is some(mistake) { is_held_against(mistake, line_id) }
   claim (result is not none) == @has_recent_mistake(db, line_id, only_serious: false)
   claim (result?.is_serious == true) == @has_recent_mistake(db, line_id, only_serious: true)
 
+  var last_minor: Mistake? = none
   for key in reverse @recent_mistake_keys(db, line_id) {
     if @open(db.mistakes.get(key)) is some(mistake) and mistake.counts_against(line_id) {
-      return mistake
+      if mistake.is_serious { return mistake }
+      if last_minor is none { last_minor = mistake }
     }
   }
 
-  none
+  last_minor
 }
 
 pub fn Member.may_change(self, mistake: Mistake) -> Bool {

@@ -74,7 +74,7 @@ pub data Check {
   may_undo: Bool,
   has_mistake: Bool,  // in this delivery, and not set aside
   has_serious_mistake: Bool,
-  reminder: Reminder?,  // the latest mistake to get past this line, if that was recent
+  reminder: Reminder?,  // the latest recent mistake to get past this line, with serious ones first
 }
 
 pub data RunSheet {
@@ -90,7 +90,7 @@ export query sheet(user: User, db: State, id: Text, number: Int) -> RunSheet {
   claim if succeeds {
     every check in result.checks {
       if check.reminder is some(reminder) {
-        access.member(db, user, id).last_recent_mistake(db, check.line_id) is some(mistake)
+        access.member(db, user, id).mistake_to_recall(db, check.line_id) is some(mistake)
           and mistake.link == :line(check.line_id)
           and not mistake.is_set_aside
           and mistake.description == reminder.description
@@ -123,7 +123,7 @@ export query sheet(user: User, db: State, id: Text, number: Int) -> RunSheet {
       has_serious_mistake: own.any(
         mistake => mistake.link == :line(line.id) and mistake.is_serious
       ),
-      reminder: me.last_recent_mistake(db, line.id).map(mistake => Reminder {
+      reminder: me.mistake_to_recall(db, line.id).map(mistake => Reminder {
         description: mistake.description,
         is_serious: mistake.is_serious,
       }),
