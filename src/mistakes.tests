@@ -1,7 +1,7 @@
 import calls { Edit }
 import test_tabs { css }
 import server/scenarios { wait }
-import ./helpers { address, new_shop, quantity, spelling }
+import ./helpers { address, new_shop, quantity, spelling, three_line_shop }
 import ./main { play }
 import ./reporting
 
@@ -52,6 +52,43 @@ test "a member finds a delivery and reports a gap, and the owner adds a line for
     ann.click("Add to the list")
     expect ann.is_visible("Gaps (0)")
       and ann.texts(css(".linked")) == ["Wasn't in that run Ink is dry"]
+  })
+}
+
+fn orders(from: Int, down_to: Int) -> List<Text> {
+  List.filled_by(from - down_to + 1, i => "Order {from - i} (run {from - i})")
+}
+
+test "a delivery is offered first by its exact name, whatever the case and spacing" {
+  set_time_limit(2m)
+  play(() => {
+    shop = three_line_shop()
+    for n in 1..=130 { shop.finish(shop.start_run("Order {n}")) }
+    shop.finish(shop.start_run("Menu  7"))
+    tab = shop.open(shop.bo, "/mistakes")
+    tab.click("Report a mistake")
+    tab.type("Which delivery?", "Order 1")
+    expect tab.texts(css("[role=option]")) == orders(1, 1) + orders(130, 112)
+
+    menu: List<Text> = ["Menu 7 (run 131)"]
+    for search in ["Menu 7", "Menu  7", " menu 7 "] {
+      tab.type("Which delivery?", search)
+      expect tab.texts(css("[role=option]")) == menu
+    }
+
+    tab.type("Which delivery?", "")
+    expect tab.texts(css("[role=option]")) == menu + orders(130, 112)
+  })
+}
+
+test "a delivery that was entered with two spaces is found by the name that's shown" {
+  play(() => {
+    shop = three_line_shop()
+    shop.finish(shop.start_run("Order  12"))
+    tab = shop.open(shop.bo, "/mistakes")
+    tab.click("Report a mistake")
+    tab.type("Which delivery?", "Order 12")
+    expect tab.texts(css("[role=option]")) == ["Order 12 (run 1)"]
   })
 }
 
