@@ -75,6 +75,9 @@ The rules:
 - A line that's added or brought back goes at the end of the list.
 - Only one run at a time can be open for a delivery's name. Case and spacing don't count, here or
   in a line's words.
+- "Which delivery?" offers up to twenty completed runs. Those with exactly the typed name come first,
+  and then the other matches, each with the last to be completed first. Case and extra spaces don't
+  count, though "Menu7" isn't "Menu 7". Accents only count toward an exact name.
 - A catch replaces a tick, but a tick never replaces a catch. Anyone on the team can undo a tick.
 - Someone who has begun to describe a catch has to record or cancel it before they end the run.
 - While a catch's form is open in an open run, a link, Back or signing out asks first, and names each

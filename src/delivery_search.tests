@@ -1,6 +1,6 @@
 // Compares what "Which delivery?" offers with a plain model, however names and searches are typed.
 import server/scenarios
-import ./helpers { Shop, empty_shop }
+import ./helpers { Shop, empty_shop, new_shop }
 import ./main { play }
 import ./mistakes
 
@@ -52,6 +52,19 @@ test "an exact name is offered however many newer runs match, and only completed
   ])
 }
 
+test "accents don't stop a match, but they count in an exact name" {
+  play(() => {
+    shop = new_shop()
+    for delivery in ["Café", "Cafe", "CAFÉ", "İzmir"] { shop.finish(shop.start_run(delivery)) }
+    expect offered(shop, "café") == [3, 1, 2] and offered(shop, "cafe") == [2, 3, 1]
+    expect offered(shop, "izm") == [4] and offered(shop, "İZM") == [4]
+  })
+}
+
+fn offered(shop: Shop, search: Str) -> List<Int> {
+  shop.bo.send(Server.mistakes.run_choices(shop.id, search)).map(run => run.number)
+}
+
 fn compare_with_model(batches: [Batch]) {
   play(() => {
     shop = empty_shop()
@@ -59,8 +72,7 @@ fn compare_with_model(batches: [Batch]) {
     completed = make_runs(shop, batches)
     for search in Name.all.map(name => name.text) + ["", "der 1", "1 (run 1)"] {
       for style in Style.all {
-        offered = shop.bo.send(Server.mistakes.run_choices(shop.id, style.write(search)))
-        expect offered.map(run => run.number) == expected_for(search, completed)
+        expect offered(shop, style.write(search)) == expected_for(search, completed)
       }
     }
   })

@@ -7,6 +7,7 @@ import ./runs { Signature }
 import ./saved/mistake { Description, Link, Mistake }
 import ./saved/run { Run }
 import ./state { State }
+import ./words
 
 // What a person fills in. `run` is a run's number, as the field for choosing one gives it.
 pub data Report {
@@ -112,21 +113,28 @@ export query line_choices(user: User, db: State, id: Text) -> List<LineChoice> {
   })
 }
 
-// Gives the latest completed runs that match.
+// Gives the completed runs that have just this name, and then the others that match, each with the
+// latest first.
 export query run_choices(user: User, db: State, id: Text, search: Text) -> List<RunChoice> {
   me = access.member(db, user, id)
+  name = words.key_of(search)
 
   // A search can be very long, and `text_search.contains` would fold it again for each run.
-  wanted = text_search.fold(search)
-  var found = List<RunChoice>()
+  wanted = text_search.fold(name)
+  var exact = List<RunChoice>(), others = List<RunChoice>()
   for number in reverse me.completed_run_numbers(db) {
-    if found.size == page_size { break }
-    run = me.run(db, number)
-    label = text_search.fold(run_label(run.delivery, run.number))
-    if label.contains(wanted) {
-      found.push(RunChoice { number: run.number, delivery: run.delivery })
+    // However many others match, an older run may have the name, unless that's blank.
+    if exact.size == page_size or (name.is_empty() and others.size == page_size) { break }
+    run = RunChoice { number, delivery: me.run(db, number).delivery }
+    key = words.key_of(run.delivery)
+    if key == name {
+      exact.push(run)
+    } else if others.size < page_size
+        and text_search.fold(run_label(key, number)).contains(wanted) {
+      others.push(run)
     }
   }
 
-  found
+  others.truncate(page_size - exact.size)
+  exact + others
 }
