@@ -200,3 +200,25 @@ test "its reporter or the owner can withdraw a mistake that's set aside" {
     expect tab.texts(css(".stats dd")) == ["4", "0", "0", "4", "10"]
   })
 }
+
+test "a mistake that's set aside only holds a line back from one of its own last ten runs" {
+  play(() => {
+    shop = three_line_shop()
+    slow = shop.start_run("Menus")
+    paper = shop.add_line("Paper")
+    shop.deliver(times: 10)
+    shop.finish(slow)
+    expect label(shop, paper) == "Could be retired"
+    shop.report(:line(paper), run: slow, description: "Torn")
+    decide(shop, "Torn", "Set aside")
+    expect label(shop, paper) == "Could be retired"
+
+    shop.report(:line(paper), run: 11, description: "Damp")
+    decide(shop, "Damp", "Set aside")
+    expect label(shop, paper) == "Quiet for 10 runs"
+    shop.deliver(times: 9)
+    expect label(shop, paper) == "Quiet for 19 runs"
+    shop.deliver()
+    expect label(shop, paper) == "Could be retired"
+  })
+}
