@@ -129,6 +129,18 @@ test "the review agrees with the diary as mistakes are set aside and count again
   ])
 }
 
+test "the review agrees with the diary once a mistake in a run without its line is set aside" (
+  steps: Steps,
+) {
+  set_time_limit(5m)
+  start: List<Step> = [
+    :retire_or_restore(1), :start, :retire_or_restore(1), :deliver_nine, :deliver_once,
+    :complete(:oldest), :report(1, :newest), :switch_newest_aside,
+  ]
+
+  compare_with_diary(start + steps)
+}
+
 test "the reminders agree with the diary once a line has serious and minor mistakes" (
   steps: Steps,
 ) {
@@ -445,19 +457,12 @@ fn Diary.figures(self, line: Int) -> Figures {
 
 // The brief's rule, which counts a mistake even if it's set aside.
 fn Diary.is_linked_in_last_ten(self, line: Int) -> Bool {
-  var later = 0
-  for run in reverse @completed_runs() {
-    if later == 10 { break }
-    if @entries.any(
+  own = @completed_runs().filter(run => run.lines.has(line))
+  own[max(0, own.size - 10)..].any(
+    run => @entries.any(
       it => it is :linked(report) and report.line == line and report.run == run.number
-    ) {
-      return true
-    }
-
-    if run.lines.has(line) { later += 1 }
-  }
-
-  false
+    )
+  )
 }
 
 // Each sort is stable, so the last one matters most.

@@ -15,7 +15,14 @@ pub fn History.suggests_retiring(self, line: Line) -> Bool {
   claim if result { completed_runs(@ended, line.id) >= 10 }
   claim if result {
     every i in 0..@ended.size {
-      if completed_runs(@ended[i + 1..], line.id) < 10 { is_clean(@ended[i], line.id, @mistakes) }
+      if @is_among_last_ten(i, line.id) { is_clean(@ended[i], line.id, @mistakes) }
+    }
+  }
+
+  // Nor has any other run since the first of those had a catch, or a mistake that counts.
+  claim if result {
+    every i in 0..@ended.size {
+      if completed_runs(@ended[i + 1..], line.id) < 10 { is_quiet(@ended[i], line.id, @mistakes) }
     }
   }
 
@@ -87,10 +94,20 @@ fn History.has_mistake_in_last_ten(self, line_id: Int) -> Bool {
 
 spec fn History.was_linked_in_last_ten(self, line_id: Int) -> Bool {
   any i in 0..@ended.size {
-    completed_runs(@ended[i + 1..], line_id) < 10 and any mistake in @mistakes {
+    @is_among_last_ten(i, line_id) and any mistake in @mistakes {
       mistake.link == :line(line_id) and mistake.run_number == @ended[i].number
     }
   }
+}
+
+// Whether the run at this position in `ended` is one of the last ten completed runs that had the
+// line.
+spec fn History.is_among_last_ten(self, i: Int, line_id: Int) -> Bool {
+  require 0 <= i < @ended.size
+
+  @ended[i].ending?.is_completed == true
+    and @ended[i].lines.any(line => line.id == line_id)
+    and completed_runs(@ended[i + 1..], line_id) < 10
 }
 
 // How many quiet runs a line needs before it's suggested.

@@ -123,6 +123,9 @@ test "a mistake that's set aside only holds a line back while its run is among t
   expect not is_suggested(quiet(10) + [Event.set_aside_in_first_run])
   expect is_suggested(quiet(11) + [Event.set_aside_in_first_run])
   expect is_suggested(quiet(10) + [Event.set_aside_in_unknown_run])
+
+  expect is_suggested(quiet(10) + [Event.left_out, Event.set_aside_in_last_run])
+  expect not is_suggested(events + [Event.left_out, Event.set_aside_in_last_run])
 }
 
 test "a line waits ten runs for each catch that it has made, up to fifty" {
@@ -156,22 +159,20 @@ test "the quiet runs match a count that's kept as things happen" (events: List<E
   all = events + quiet(more % 112)
   var count = 0, wait = 0
 
-  // How many runs the line has completed, in all and by the end of the first and the last completed
-  // run. It can't be suggested until that reaches `held_until`.
-  var runs = 0, by_first: Int? = none, by_last: Int? = none, held_until = 0
+  // The line can't be suggested until it has had `held_until` completed runs. `holds` has what that
+  // would be for a mistake in each of the checklist's completed runs.
+  var runs = 0, held_until = 0, holds = List<Int>()
   for event in all {
     if event is :caught | :caught_and_called_off and wait < 50 { wait += 10 }
     if event is :caught_seriously | :serious_mistake { wait = 100 }
-    if event is :fine | :caught | :caught_seriously { runs += 1 }
-    if event is :fine | :caught | :caught_seriously | :left_out {
-      (by_first, by_last) = (by_first else runs, runs)
+    if event is :fine | :caught | :caught_seriously {
+      runs += 1
+      holds.push(runs + 10)
     }
 
-    if event is :set_aside_in_first_run and by_first is some(then) {
-      held_until = max(held_until, then + 10)
-    }
-
-    if event is :set_aside_in_last_run and by_last is some(then) { held_until = then + 10 }
+    if event is :left_out { holds.push(0) }
+    if event is :set_aside_in_first_run { held_until = max(held_until, holds.first() else 0) }
+    if event is :set_aside_in_last_run { held_until = max(held_until, holds.last() else 0) }
     match event {
       :fine => count += 1
       :set_aside_in_last_run | :set_aside_in_first_run | :set_aside_in_unknown_run => {}
