@@ -1,13 +1,5 @@
 # Notes
 
-## Open questions
-- **May a line be suggested while a mistake that's set aside is in its last ten runs?** Setting one
-  aside is meant to leave the line's label as if it had never been reported. But it keeps its link,
-  and SPEC.md only allows a suggestion if the last ten runs have no linked mistakes (rule 10). For
-  now SPEC.md wins. Say that Ink has had 12 quiet runs, and a mistake in the 12th is set aside. It's
-  labeled "Quiet for 12 runs", its screen says why, and it's suggested after run 22. The owner can
-  still retire it. A mistake that names an older delivery, or none, holds nothing back once set aside.
-
 ## Rules that always hold
 Who may see and do what:
 - A **visitor** can only sign in, create an account or reset a password.
@@ -61,6 +53,8 @@ The rules:
 20. Neither leaving an open run nor a teammate's different catch silently drops a catch that someone
     has begun.
 21. While a line has a recent serious mistake, its reminder is a serious one.
+22. A mistake that's set aside only holds back a line whose last ten completed runs include its
+    delivery. A run that didn't have the line isn't one of those.
 
 ## Other rules
 - A team's link lasts for good. Whoever has it can keep asking to join, even once removed.

@@ -35,7 +35,7 @@ The proofs are about the server, and take it that Stet's store works as it says.
 - A listed line is suggested exactly when all of these hold:
   - It isn't essential, and no open run has a catch on it.
   - Its quiet runs have reached its wait. Those are its completed runs since its last catch, since its last mistake that isn't set aside, and since it was last kept or brought back. That pressing Keep restarts them is only tested.
-  - It has had ten completed runs since the delivery of each of its linked mistakes, even one that's set aside. For now that includes a delivery whose run didn't have the line, which is bug 1 in REVIEWS.md.
+  - None of its linked mistakes, even one that's set aside, names one of the last ten completed runs that had the line.
 - A line's wait is ten runs for each catch, but at least 10 and at most 50. With any serious catch or serious linked mistake it's 100, so no line is suggested within 100 completed runs of either.
 - Each suggested line is among the suggestions once. Those with nothing serious come first, and then they go by fewer catches and fewer linked mistakes. Breaking a tie, by more quiet runs and then the list's order, is only tested.
 - The choices for a swap are just the listed lines that aren't essential, with the suggested ones first. That they're offered just when the list is full, and the rest of their order, are only tested.

@@ -67,6 +67,7 @@ pub fn History.suggests_retiring(self, line: Line) -> Bool {
       })
 
   proof @nothing_since_quiet(line)
+  proof @last_ten_are_quiet(line)
 
   // Working out the wait reads every run, and there's often no need.
   quiet = @quiet_runs(line)
@@ -88,8 +89,9 @@ fn History.has_mistake_in_last_ten(self, line_id: Int) -> Bool {
     }
   }
 
-  last = @ended.find_last_where(run => named.has(run.number)) else return false
-  @ended[last + 1..].count(run => run.is_completed() and run.has_line(line_id)) < recent_runs
+  last = @ended.find_last_where(run => named.has(run.number) and run.is_completed_with(line_id))
+    else return false
+  @ended[last + 1..].count(run => run.is_completed_with(line_id)) < recent_runs
 }
 
 spec fn History.was_linked_in_last_ten(self, line_id: Int) -> Bool {
@@ -171,7 +173,7 @@ spec fn History.is_quiet_since(self, line: Line, start: Int) -> Bool {
 // How many completed runs a line has been in since there was last any reason to keep it.
 pub fn History.quiet_runs(self, line: Line) -> Int {
   if @open.any(run => run.has_catch(line.id)) { return 0 }
-  @ended[@quiet_from(line)..].count(run => run.is_completed() and run.has_line(line.id))
+  @ended[@quiet_from(line)..].count(run => run.is_completed_with(line.id))
 }
 
 // Returns the position in `ended` that follows the line's last catch, the last mistake that counts
@@ -254,4 +256,20 @@ proof fn History.nothing_since_quiet(self, line: Line) {
   } by {
     @later_runs_count(mistake, @quiet_from(line), line.id)
   }
+}
+
+// Once a line has had ten quiet runs, they reach back to the first of its last ten.
+proof fn History.last_ten_are_quiet(self, line: Line) {
+  claim if @quiet_runs(line) >= 10 {
+    every i in 0..@ended.size {
+      if completed_runs(@ended[i + 1..], line.id) < 10 { is_quiet(@ended[i], line.id, @mistakes) }
+    }
+  }
+
+  prove @quiet_runs(line) <= completed_runs(@ended[@quiet_from(line)..], line.id)
+  prove every i in 0..@quiet_from(line) {
+    completed_runs(@ended[@quiet_from(line)..], line.id) <= completed_runs(@ended[i + 1..], line.id)
+  }
+
+  prove if @quiet_runs(line) >= 10 { @is_quiet_since(line, @quiet_from(line)) }
 }

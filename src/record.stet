@@ -248,7 +248,7 @@ fn has_miss_for(results: [Result], mistake: Mistake) -> Bool {
 // did.
 fn result_in(run: Run, line_id: Int, got_past: Set<Int>, serious: Set<Int>) -> Result? {
   is_catch = run.has_catch(line_id)
-  if not is_catch and not (run.is_completed() and run.has_line(line_id)) { return none }
+  if not is_catch and not run.is_completed_with(line_id) { return none }
   outcome: Outcome = if is_catch {
     :caught
   } else if got_past.has(run.number) {

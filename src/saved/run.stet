@@ -33,6 +33,9 @@ pub fn Run.is_completed(self) -> Bool { @ending is some(ending) and ending.is_co
 
 pub fn Run.has_line(self, line_id: Int) -> Bool { @lines.any(line => line.id == line_id) }
 
+// Whether this is one of a line's own completed runs.
+pub fn Run.is_completed_with(self, line_id: Int) -> Bool { @is_completed() and @has_line(line_id) }
+
 pub fn Run.has_catch(self, line_id: Int) -> Bool {
   @marks.get(line_id) is some(mark) and mark.is_catch
 }
