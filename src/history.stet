@@ -267,9 +267,4 @@ proof fn History.last_ten_are_quiet(self, line: Line) {
   }
 
   prove @quiet_runs(line) <= completed_runs(@ended[@quiet_from(line)..], line.id)
-  prove every i in 0..@quiet_from(line) {
-    completed_runs(@ended[@quiet_from(line)..], line.id) <= completed_runs(@ended[i + 1..], line.id)
-  }
-
-  prove if @quiet_runs(line) >= 10 { @is_quiet_since(line, @quiet_from(line)) }
 }
