@@ -184,6 +184,7 @@ if __name__ == "__main__":
         assert (len(story["catches"]), len(story["mistakes"])) == (20, 20)
         assert timed(client, "run_log/list", id=checklist, query={})["total"] == RUNS
         assert len(timed(client, "mistakes/run_choices", id=checklist, search="order")) == 20
+        assert timed(client, "mistakes/run_choices", id=checklist, search=" ORDER  1")[0]["delivery"] == "Order 1"
         assert len(timed(client, "runs/sheet", id=checklist, number=1)["checks"]) == len(LINES)
 
         for text in LONG_TEXTS:
