@@ -41,7 +41,7 @@ pub view CatchForm(
         "{name} {how} this run, so your catch wasn't recorded."
       </p>
     } else if @is_blocked and check.mark is some(mark) {
-      <p class="alert warning" role="alert">
+      <p class="alert blocked" role="alert">
         "{mark.signature.name} has recorded a catch on this line. They or the owner must undo it before yours can be recorded."
       </p>
     }
