@@ -63,16 +63,23 @@ A change that breaks one of these isn't saved. The first two are also checked on
 - Nobody adds more than a day's allowance, which is enough for one person to start 333 runs of 30 lines.
 
 ## What's only tested
-Everything else, including the review's other totals and labels, a line's last ten squares, passing the review on to the first screen, which of a run's lines a mistake got past, refusing to set aside a report that has changed, the "Serious" and "Set aside" labels, accounts, and all of the page. src/gathering.tests compares the server's review and reminders with a plain diary, over generated histories. Other tests cover screens that are out of date, people acting at once, lost replies, strangers and crashes.
+Everything else, including the review's other totals and labels, a line's last ten squares, passing the review on to the first screen, which of a run's lines a mistake got past, refusing to set aside a report that has changed, the "Serious" and "Set aside" labels, accounts, and all of the page. src/gathering.tests compares the server's review and reminders with a plain diary, over generated histories. src/begun_catches.tests does the same for a catch's form, as its author leaves and a teammate records, and src/delivery_search.tests for "Which delivery?". Other tests cover screens that are out of date, people acting at once, lost replies, strangers and crashes.
 
 ## Limits
 - Every run is kept. A checklist's review, each line's own screen, the table of runs, and retiring or swapping a line all read its whole history. With 30 lines of the longest plain text, the review took under 150 ms at 3,000 runs, and about 400 ms at 12,000. By 15,000 it needs more memory than a request may have, and fails. Shorter lines last longer, and text that isn't ASCII can take four times the room.
 - Past that limit, the first screen still shows the lines' words, starts runs and opens those under way, and says that the records couldn't be worked out. If it was already open, it keeps the last records and says that it's out of date. Runs and reports work as usual, but no line can be retired or swapped, so a full list can't make room. Nor does the page show which lines are essential, or offer to change that.
+- Tens of thousands of reports can stop the review too, even with no runs. With the longest reports on one line, 20,000 worked, and 30,000 stopped the review and that line's screen. A run reads its lines' recent reports to find a serious one, and still opened in 50 ms with 36,000.
+- Once something is typed in "Which delivery?", it reads every completed run, since the oldest may have that name. That took about 200 ms at 20,000 runs.
 - Runs that are still under way are all read by each of a checklist's screens, so the same limit applies to how many are left open at once.
 - Each open screen repeats its queries after any team's change. Other writes wait while a line is retired or swapped.
 - A checklist can't be deleted. Its team's link can't be replaced, and its id is in the server's log.
 - Anyone can create an account, and the allowance is for each one, so many accounts could still fill the server.
 - "Needed again" and a line's latest catch go by the server's clock, so they can be wrong if that's set back.
+- Case counts for the Turkish İ and ı. So "İzmir 4" and "izmir 4" can both be open runs, and "Işık" and "IŞIK" can both be lines. "Which delivery?" finds either by the other, but not as its exact name.
+- Staff who are on a team can disable its owner, and then take the checklist over.
+- Teammates with the same name look alike, even when the owner is handing over to one.
+- A report doesn't show that the owner corrected it.
+- Completing a run doesn't notice a catch that was replaced by another on the same line.
 - Once anything has been saved as serious, essential or set aside, a build from before those existed won't start on the data.
 
 ## Reading the code

@@ -1,4 +1,7 @@
 # Reviews
+Bugs 1 to 3 below have been fixed. The owner has since settled the questions about a minor catch or
+mistake that hides a serious one, an exact name in "Which delivery?", and a mistake that's set aside
+delaying a suggestion, and NOTES.md has those rules. Bug 4 and the other points stay as they are.
 
 ## 2027-01-08, at cfa55d6
 I found two small bugs. Neither loses data, or shows anyone what isn't theirs.
