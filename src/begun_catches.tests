@@ -3,7 +3,7 @@ import calls { Seen }
 import test_tabs { BrowserTab, css }
 import server/scenarios { wait }
 import ./account { signed_in }
-import ./helpers { Shop, allergens, ink, spelling, three_line_shop }
+import ./helpers { Shop, allergens, ink, new_shop, spelling }
 import ./main { play }
 import ./people
 import ./running
@@ -44,7 +44,7 @@ fn question(tab: BrowserTab) -> Text { tab.texts(css("dialog")).join(" ") }
 
 test "someone who follows a link from a catch is asked first, and can stay and record it" {
   play(() => {
-    shop = three_line_shop()
+    shop = new_shop()
     tab = open_ticked_run(shop)
     begin_catch(tab, allergens, note: "nuts missing", is_serious: true)
     tab.click("Mistakes")
@@ -62,7 +62,7 @@ test "someone who follows a link from a catch is asked first, and can stay and r
 
 test "someone who goes Back from a catch with no words is asked first, and leaving cancels it" {
   play(() => {
-    tab = open_ticked_run(three_line_shop())
+    tab = open_ticked_run(new_shop())
     begin_catch(tab, allergens, is_serious: true)
     tab.back()
     expect question(tab).contains("“Allergens”")
@@ -77,7 +77,7 @@ test "someone who goes Back from a catch with no words is asked first, and leavi
 
 test "once a slow catch has been recorded, its link is followed with no answer needed" {
   play(() => {
-    shop = three_line_shop()
+    shop = new_shop()
     tab = open_ticked_run(shop)
     begin_catch(tab, allergens, note: "nuts missing")
     tab.set_network(:late_request(3s))
@@ -91,7 +91,7 @@ test "once a slow catch has been recorded, its link is followed with no answer n
 
 test "if a teammate ends the run meanwhile, the question gives way to the offer of a report" {
   play(() => {
-    shop = three_line_shop()
+    shop = new_shop()
     tab = open_ticked_run(shop)
     begin_catch(tab, allergens, note: "nuts missing")
     tab.click("Mistakes")
@@ -105,7 +105,7 @@ test "if a teammate ends the run meanwhile, the question gives way to the offer 
 
 test "signing out asks too, and the question names no line once the session has ended" {
   play(() => {
-    shop = three_line_shop()
+    shop = new_shop()
     tab = open_ticked_run(shop)
     begin_catch(tab, allergens, note: "nuts missing")
     tab.click("Sign out")
@@ -131,7 +131,7 @@ fn ann_records(shop: Shop, line_id: Int, note: Str, is_serious: Bool = false) {
 
 test "a serious catch outlasts a teammate's minor one, and is recorded once that's undone" {
   play(() => {
-    shop = three_line_shop()
+    shop = new_shop()
     tab = open_ticked_run(shop)
     begin_catch(tab, allergens, is_serious: true)
     ann_records(shop, allergens, "typo")
@@ -149,7 +149,7 @@ test "a serious catch outlasts a teammate's minor one, and is recorded once that
 
 test "a teammate's catch closes a form with the same words, and leaves one with others" {
   play(() => {
-    shop = three_line_shop()
+    shop = new_shop()
     tab = open_ticked_run(shop)
     begin_catch(tab, spelling, note: "typo")
     begin_catch(tab, ink, note: "smudge")
@@ -169,7 +169,7 @@ test "a teammate's catch closes a form with the same words, and leaves one with 
 
 test "a catch that a teammate's has just beaten to the server keeps its form" {
   play(() => {
-    shop = three_line_shop()
+    shop = new_shop()
     tab = open_ticked_run(shop)
     begin_catch(tab, allergens, note: "nuts missing", is_serious: true)
     tab.set_network(:late_request(1s))
@@ -187,7 +187,7 @@ test "a catch that a teammate's has just beaten to the server keeps its form" {
 
 test "a catch with too many words is refused, and its form stays" {
   play(() => {
-    (tab, note) = (open_ticked_run(three_line_shop()), "x".repeat(301))
+    (tab, note) = (open_ticked_run(new_shop()), "x".repeat(301))
     begin_catch(tab, allergens, note: note)
     tab.click("Record catch")
     expect tab.texts(css(".field-error")) == ["Keep this to 300 characters."]
@@ -281,7 +281,7 @@ test "a form doesn't close because what's being typed matches a teammate's catch
 
 fn follow(steps: [Step]) {
   play(() => {
-    shop = three_line_shop()
+    shop = new_shop()
     tab = open_ticked_run(shop)
     var expected = Expected {}
     for step in steps {

@@ -1,6 +1,6 @@
 // Compares what "Which delivery?" offers with a plain model, however names and searches are typed.
 import server/scenarios
-import ./helpers { Shop, empty_shop, new_shop }
+import ./helpers { Shop, new_shop }
 import ./main { play }
 import ./mistakes
 
@@ -67,7 +67,7 @@ fn offered(shop: Shop, search: Str) -> List<Int> {
 
 fn compare_with_model(batches: [Batch]) {
   play(() => {
-    shop = empty_shop()
+    shop = new_shop(line_count: 0)
     _ = shop.add_line("Spelling")
     completed = make_runs(shop, batches)
     for search in Name.all.map(name => name.text) + ["", "der 1", "1 (run 1)"] {

@@ -18,10 +18,13 @@ import ./teams
 // A print shop's checklist. Ann owns it, and Bo is on its team.
 pub data Shop { id: Text, ann: TestClient, bo: TestClient }
 
-pub fn empty_shop(max_lines: Int = 4) -> Shop {
+// It starts with this many of the lines below. The default leaves room for one more, and four fill
+// it.
+pub fn new_shop(line_count: Int = 3, max_lines: Int = 4) -> Shop {
   (ann, bo) = (joined("Ann"), joined("Bo"))
   shop = Shop { id: ann.send(Server.checklists.create("Print orders", max_lines)), ann, bo }
   shop.let_in(shop.bo)
+  for text in ["Spelling", "Allergens", "Ink", "Staple"][..line_count] { _ = shop.add_line(text) }
   shop
 }
 
@@ -48,34 +51,11 @@ pub fn Shop.open(self, person: TestClient, screen: Str = "") -> BrowserTab {
 
 // ## Lines
 
-// These are the ids of the lines that `new_shop` starts with. It has room for one more.
+// These are the ids of a shop's first lines.
 pub const spelling = 1
-pub const quantity = 2
-pub const address = 3
-
-pub fn new_shop() -> Shop {
-  shop = empty_shop()
-  for text in ["Spelling", "Quantity", "Address"] { _ = shop.add_line(text) }
-  shop
-}
-
-// `full_shop` starts with Spelling and these, and has no room for more.
 pub const allergens = 2
 pub const ink = 3
 pub const staple = 4
-
-pub fn full_shop() -> Shop {
-  shop = empty_shop()
-  for text in ["Spelling", "Allergens", "Ink", "Staple"] { _ = shop.add_line(text) }
-  shop
-}
-
-// This has the first three of those.
-pub fn three_line_shop() -> Shop {
-  shop = empty_shop()
-  for text in ["Spelling", "Allergens", "Ink"] { _ = shop.add_line(text) }
-  shop
-}
 
 pub fn Shop.add_line(self, text: Str) -> Int { @ann.send(Server.lines.add(@id, Wording { text })) }
 

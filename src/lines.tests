@@ -3,9 +3,7 @@ import test_server
 import test_tabs { BrowserTab, css }
 import server/scenarios { kill, wait }
 import ./checklists
-import ./helpers {
-  address, allergens, empty_shop, full_shop, ink, new_shop, quantity, spelling, staple,
-}
+import ./helpers { allergens, ink, new_shop, spelling, staple }
 import ./main { play }
 import ./reporting
 import ./review
@@ -19,9 +17,9 @@ fn shown_lines(tab: BrowserTab) -> List<Text> { tab.texts(css(".lines .line-text
 
 test "the owner fills the list, and then has to retire a line to make room" with test_tabs {
   play(() => {
-    shop = empty_shop(max_lines: 3)
+    shop = new_shop(line_count: 0, max_lines: 3)
     tab = shop.open(shop.ann)
-    for text in ["Spelling", "Quantity", "Address"] {
+    for text in ["Spelling", "Allergens", "Ink"] {
       tab.click("Add a line")
       tab.type("What to check", text)
       tab.click("Add to the list")
@@ -31,10 +29,10 @@ test "the owner fills the list, and then has to retire a line to make room" with
     tab.click("Add a line")
     expect tab.count(css(".choice")) == 3 and not tab.is_visible("Add to the list")
     tab.click("Cancel")
-    tab.click("Actions for Quantity")
+    tab.click("Actions for Allergens")
     tab.click("Retire")
     tab.click("Retire it")
-    expect shown_lines(tab) == ["Spelling", "Address"] and tab.is_enabled("Add a line")
+    expect shown_lines(tab) == ["Spelling", "Ink"] and tab.is_enabled("Add a line")
     expect tab.count(css(".slot")) == 3 and tab.count(css(".slot.taken")) == 2
   })
 }
@@ -50,7 +48,7 @@ test "the owner rewords a line, and a member has no buttons to" with test_tabs {
     ann.click("Save")
 
     bo = shop.open(shop.bo)
-    expect shown_lines(bo) == ["Names", "Quantity", "Address"] and bo.is_visible("Read them aloud")
+    expect shown_lines(bo) == ["Names", "Allergens", "Ink"] and bo.is_visible("Read them aloud")
     for button in ["Add a line", "Actions for Names", "Rename"] { expect not bo.is_visible(button) }
   })
 }
@@ -62,9 +60,9 @@ test "the owner moves a line with the keys" with test_tabs {
     tab.focus("Move Spelling")
     for key in ["space", "down", "space"] { tab.press(key) }
     tab.reload()
-    expect shown_lines(tab) == ["Quantity", "Spelling", "Address"]
-    shop.ann.send(Server.lines.move(shop.id, quantity, none))
-    expect shop.line_ids() == [spelling, address, quantity]
+    expect shown_lines(tab) == ["Allergens", "Spelling", "Ink"]
+    shop.ann.send(Server.lines.move(shop.id, allergens, none))
+    expect shop.line_ids() == [spelling, ink, allergens]
   })
 }
 
@@ -72,7 +70,7 @@ test "the server refuses a member each of the owner's changes" {
   play(() => {
     shop = new_shop()
     (id, bo, wording) = (copy shop.id, copy shop.bo, Wording { text: "Spelling" })
-    shop.retire(address)
+    shop.retire(ink)
     expect bo.send(Server.lines.add(id, wording)) fails e and e.kind is :forbidden
     expect bo.send(Server.lines.reword(id, spelling, Edit.of(wording, wording))) fails e
       and e.kind is :forbidden
@@ -80,7 +78,7 @@ test "the server refuses a member each of the owner's changes" {
     expect bo.send(Server.lines.keep(id, spelling)) fails e and e.kind is :forbidden
     expect bo.send(Server.lines.retire(id, Seen.of(shop.record(spelling)))) fails e
       and e.kind is :forbidden
-    expect bo.send(Server.lines.restore(id, address)) fails e and e.kind is :forbidden
+    expect bo.send(Server.lines.restore(id, ink)) fails e and e.kind is :forbidden
     expect bo.send(Server.checklists.rename(id, Edit.of("Print orders", "Mine"))) fails e
       and e.kind is :forbidden
   })
@@ -110,7 +108,7 @@ test "a retired line only comes back once, and only if there's room" {
     expect shop.retire(paper) fails e and e.message == "That line has been retired."
     shop.ann.send(restoring)
     expect shop.ann.send(restoring) fails e and e.message == "That line is already on the list."
-    expect shop.line_ids() == [quantity, address, glue, spelling]
+    expect shop.line_ids() == [allergens, ink, glue, spelling]
   })
 }
 
@@ -125,7 +123,7 @@ test "no two lines say the same thing" {
 
 test "a doubled space doesn't make a line a different one" {
   play(() => {
-    shop = empty_shop()
+    shop = new_shop(line_count: 0)
     shop.retire(shop.add_line("Ink is dry"))
     expect shop.add_line("Ink  is dry") fails e and e.message.contains("Bring it back instead")
   })
@@ -133,7 +131,7 @@ test "a doubled space doesn't make a line a different one" {
 
 test "lines and deliveries are the same just when their words are, however they're spaced" {
   play(() => {
-    shop = empty_shop()
+    shop = new_shop(line_count: 0)
     (paper, _) = (shop.add_line("Paper"), shop.add_line("Box 1 2"))
     _ = shop.start_run("Box 1 2")
 
@@ -152,7 +150,7 @@ test "lines and deliveries are the same just when their words are, however they'
 
 test "a line is added once, whatever the network does" with test_tabs {
   play(() => {
-    shop = empty_shop()
+    shop = new_shop(line_count: 0)
     tab = shop.open(shop.ann)
     tab.click("Add a line")
     tab.type("What to check", "Paper")
@@ -175,7 +173,7 @@ test "the first screen shows the lines and starts runs, even without their recor
     tab.set_network(:lost_request(test_server.every_time), only: `"is_wanted":true`)
     tab.reload()
     wait(5s)
-    expect shown_lines(tab) == ["Spelling", "Quantity", "Address"]
+    expect shown_lines(tab) == ["Spelling", "Allergens", "Ink"]
     expect tab.texts(css(".alert span, .strip, .legend"))
       == ["The lines' records couldn't be worked out. You can still run the checklist."]
     if each(true, false) {
@@ -201,7 +199,7 @@ test "a line with no record can be reworded, but not retired" with test_tabs {
     tab.click("Reword")
     tab.type("What to check", "Names")
     tab.click("Save")
-    expect shown_lines(tab) == ["Names", "Quantity", "Address"]
+    expect shown_lines(tab) == ["Names", "Allergens", "Ink"]
 
     tab.set_network(:ok)
     wait(1s)
@@ -216,7 +214,7 @@ test "a line that's made essential can't be retired from a confirmation that was
     with test_tabs {
   set_time_limit(3m)
   play(() => {
-    shop = full_shop()
+    shop = new_shop(line_count: 4)
     shop.deliver(times: 10)
     screen = each("", "/review", "/review/2")
     first = shop.open(shop.ann, screen)
@@ -249,7 +247,7 @@ test "a line that's made essential can't be retired from a confirmation that was
 
 test "a reason outlasts a rewording, its owner and a restart, until it's lifted" with test_tabs {
   play(() => {
-    shop = full_shop()
+    shop = new_shop(line_count: 4)
     shop.deliver(times: 10)
     shop.make_essential(allergens)
     lifting = Server.lines.lift_essential(shop.id, allergens, Seen.of(shop.essential(allergens)))
@@ -278,7 +276,7 @@ test "a reason outlasts a rewording, its owner and a restart, until it's lifted"
 
 test "an essential line is still run and ranked, and pointed out if it's missed" with test_tabs {
   play(() => {
-    shop = full_shop()
+    shop = new_shop(line_count: 4)
     for line_id in [allergens, ink] { shop.make_essential(line_id) }
     shop.deliver(caught: [ink])
     shop.report(:line(allergens), run: 1)
@@ -293,7 +291,7 @@ test "an essential line is still run and ranked, and pointed out if it's missed"
 
 test "a late call neither replaces a reason nor lifts a newer one" {
   play(() => {
-    shop = full_shop()
+    shop = new_shop(line_count: 4)
     shop.make_essential(ink, reason: "é".repeat(200))
     expect shop.make_essential(ink) fails e and e.message == "That line is already essential."
     lifting = Server.lines.lift_essential(shop.id, ink, Seen.of(shop.essential(ink)))
@@ -305,7 +303,7 @@ test "a late call neither replaces a reason nor lifts a newer one" {
 
 test "if a line is retired as it's made essential, just one of those happens" {
   play(() => {
-    (shop, retirer) = (full_shop(), each(0, 1))
+    (shop, retirer) = (new_shop(line_count: 4), each(0, 1))
     seen = Seen.of(shop.record(ink))
     replies = tasks.map_index(2, i => if i == retirer {
       shop.ann.post_call(Server.lines.retire(shop.id, seen))
@@ -335,7 +333,7 @@ const paper_id = 5
 
 test "each kind of swap does both halves, or else changes nothing and says why" {
   play(() => {
-    (shop, incoming, hitch) = (full_shop(), each(Incoming.all), each(Hitch.all))
+    (shop, incoming, hitch) = (new_shop(line_count: 4), each(Incoming.all), each(Hitch.all))
     _ = shop.swap("Paper", staple)
     shop.deliver()
     shop.report(:gap)
@@ -398,7 +396,7 @@ table refusal_for(hitch: Hitch, incoming: Incoming) -> Str? {
 
 test "of three swaps that race for one line's place, one happens" {
   play(() => {
-    shop = full_shop()
+    shop = new_shop(line_count: 4)
     outgoing = shop.record(ink)
     replies = tasks.map_index(3, i => {
       shop.ann.post_call(Server.lines.add(shop.id, Wording { text: "Line {i}" }, outgoing))
@@ -412,7 +410,7 @@ test "of three swaps that race for one line's place, one happens" {
 
 test "a swap happens whole and once, even if the server crashes or its disk fails" {
   play(() => {
-    shop = full_shop()
+    shop = new_shop(line_count: 4)
     same_call = shop.ann.with_header("idempotency-key", "first-swap")
     swapping = Server.lines.add(shop.id, Wording { text: "Paper" }, shop.record(ink))
     _ = simulate(() => same_call.post_call(swapping))
@@ -424,7 +422,7 @@ test "a swap happens whole and once, even if the server crashes or its disk fail
 
 test "the choices for a swap are the suggestions, and then the rest that aren't essential" {
   play(() => {
-    shop = empty_shop(max_lines: 5)
+    shop = new_shop(line_count: 0, max_lines: 5)
     for n in 1..=4 { _ = shop.add_line("Line {n}") }
     expect shop.ann.send(Server.review.swap_choices(shop.id)) is none
     _ = shop.add_line("Line 5")
@@ -443,7 +441,7 @@ fn choose(tab: BrowserTab, line_id: Int) { tab.click(css(".choice [value='{line_
 
 test "a full list swaps a line for a gap's, and then for one that's needed again" with test_tabs {
   play(() => {
-    shop = full_shop()
+    shop = new_shop(line_count: 4)
     shop.deliver(times: 10)
     number = shop.start_run("Menus")
     shop.report(:gap, description: "Wrong paper stock", is_serious: true)
@@ -476,7 +474,7 @@ test "a full list swaps a line for a gap's, and then for one that's needed again
 
 test "a swap that's refused says why, and keeps what was typed" with test_tabs {
   play(() => {
-    shop = full_shop()
+    shop = new_shop(line_count: 4)
     shop.deliver(times: 10)
     tab = shop.open(shop.ann)
     tab.click("Add a line")
@@ -512,7 +510,7 @@ test "a swap that's refused says why, and keeps what was typed" with test_tabs {
 
 test "a swap shows each choice's figures and warning, and chooses none in advance" with test_tabs {
   play(() => {
-    shop = full_shop()
+    shop = new_shop(line_count: 4)
     shop.finish(shop.start_run("Menus"), caught: [spelling, allergens], serious: [spelling])
     shop.deliver(times: 10)
     shop.make_essential(ink)
@@ -538,7 +536,7 @@ test "a swap shows each choice's figures and warning, and chooses none in advanc
 
 test "if every line is essential, adding one says that none can be swapped" with test_tabs {
   play(() => {
-    shop = full_shop()
+    shop = new_shop(line_count: 4)
     for line_id in shop.line_ids() { shop.make_essential(line_id) }
     tab = shop.open(shop.ann)
     tab.click("Add a line")
@@ -549,7 +547,7 @@ test "if every line is essential, adding one says that none can be swapped" with
 
 test "if room appears while a swap is being chosen, nothing more is retired" with test_tabs {
   play(() => {
-    shop = full_shop()
+    shop = new_shop(line_count: 4)
     tab = shop.open(shop.ann)
     tab.click("Add a line")
     tab.type("What to check", "Paper")

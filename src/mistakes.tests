@@ -1,7 +1,7 @@
 import calls { Edit }
 import test_tabs { css }
 import server/scenarios { wait }
-import ./helpers { address, new_shop, quantity, spelling, three_line_shop }
+import ./helpers { allergens, ink, new_shop, spelling }
 import ./main { play }
 import ./reporting
 
@@ -62,7 +62,7 @@ fn orders(from: Int, down_to: Int) -> List<Text> {
 test "a delivery is offered first by its exact name, whatever the case and spacing" {
   set_time_limit(2m)
   play(() => {
-    shop = three_line_shop()
+    shop = new_shop()
     for n in 1..=130 { shop.finish(shop.start_run("Order {n}")) }
     shop.finish(shop.start_run("Menu  7"))
     tab = shop.open(shop.bo, "/mistakes")
@@ -83,7 +83,7 @@ test "a delivery is offered first by its exact name, whatever the case and spaci
 
 test "a delivery that was entered with two spaces is found by the name that's shown" {
   play(() => {
-    shop = three_line_shop()
+    shop = new_shop()
     shop.finish(shop.start_run("Order  12"))
     tab = shop.open(shop.bo, "/mistakes")
     tab.click("Report a mistake")
@@ -120,7 +120,7 @@ test "a serious mistake is labeled wherever it's shown, until it's corrected" {
   play(() => {
     shop = new_shop()
     shop.deliver()
-    shop.report(:line(quantity), run: 1, description: "Ten over")
+    shop.report(:line(allergens), run: 1, description: "Milk missing")
     tab = shop.open(shop.bo, "/runs/1")
     tab.click("Report a mistake")
     expect not tab.is_checked("Serious")
@@ -129,13 +129,13 @@ test "a serious mistake is labeled wherever it's shown, until it's corrected" {
     tab.type("Which line?", "Spelling")
     tab.click("Report it")
     expect tab.texts(css(".linked"))
-      == ["Ticked as fine Quantity", "Serious Ticked as fine Spelling"]
+      == ["Ticked as fine Allergens", "Serious Ticked as fine Spelling"]
     expect tab.texts(css(".missed small.danger"))
       == ["A serious mistake got past this line.", "A mistake got past this line."]
 
     tab.visit("/checklists/{shop.id}/runs/{shop.start_run("Menus")}")
     expect tab.texts(css(".reminder"))
-      == ["Serious Slipped through recently: Wrong dose", "Slipped through recently: Ten over"]
+      == ["Serious Slipped through recently: Wrong dose", "Slipped through recently: Milk missing"]
     tab.click("Checklist")
     expect tab.count(css(".strip .missed")) == 2 and tab.count(css(".strip .ringed")) == 1
     expect tab.is_visible("Flyers: Ticked, but a mistake got past (serious)")
@@ -181,7 +181,7 @@ test "nothing that's decided about a report overrides a correction that hadn't b
     gap = copy shop.mistakes()[0]
     corrected = each(
       Report { ..gap.report, description: "Wrong courier" },
-      Report { ..gap.report, link: :line(address) },
+      Report { ..gap.report, link: :line(ink) },
       Report { ..gap.report, run: "1" },
       Report { ..gap.report, is_serious: true },
     )
@@ -195,13 +195,13 @@ test "a reporter links their mistake to a retired line instead, and then withdra
   play(() => {
     shop = new_shop()
     shop.report(:line(spelling), description: "Lost")
-    shop.retire(address)
+    shop.retire(ink)
     tab = shop.open(shop.bo, "/mistakes")
     tab.click("Actions for Lost")
     tab.click("Correct")
-    tab.type("Which line?", "Address (retired)")
+    tab.type("Which line?", "Ink (retired)")
     tab.click("Save")
-    expect tab.texts(css(".linked")) == ["Linked to Address"]
+    expect tab.texts(css(".linked")) == ["Linked to Ink"]
     tab.click("Actions for Lost")
     tab.click("Withdraw")
     tab.click("Withdraw it")
@@ -212,12 +212,15 @@ test "a reporter links their mistake to a retired line instead, and then withdra
 test "the list is newest first, in pages, and can show just the gaps" {
   play(() => {
     shop = new_shop()
-    shop.deliver(caught: [quantity])
+    shop.deliver(caught: [allergens])
     shop.report(:gap, description: "Torn")
-    for n in 1..=21 { shop.report(:line(quantity), run: 1, description: "Box {n}") }
+    for n in 1..=21 {
+      shop.report(:line(allergens), run: 1, description: "Box {n}")
+    }
+
     tab = shop.open(shop.bo, "/mistakes?page=9")
     expect tab.texts(css(".description")) == ["Box 1", "Torn"] and tab.is_visible("All (22)")
-    expect tab.texts(css(".linked")) == ["Caught something else Quantity", "Gap in the list"]
+    expect tab.texts(css(".linked")) == ["Caught something else Allergens", "Gap in the list"]
     tab.click("Gaps (1)")
     expect tab.texts(css(".description")) == ["Torn"]
   })
@@ -274,7 +277,7 @@ test "the owner is told why a report that has just changed can't be set aside" {
       gap,
       each(
         Report { ..gap.report, description: "Badly packed" },
-        Report { ..gap.report, link: :line(address) },
+        Report { ..gap.report, link: :line(ink) },
         Report { ..gap.report, run: "1" },
       ),
     )

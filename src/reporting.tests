@@ -1,7 +1,7 @@
 // These call the server directly, as anyone could.
 import tasks
 import server/scenarios
-import ./helpers { new_shop, quantity, spelling }
+import ./helpers { allergens, new_shop, spelling }
 import ./main { play }
 import ./mistakes { ShownMistake }
 import ./running
@@ -33,7 +33,7 @@ test "only its reporter or the owner corrects or withdraws a report" {
     cy = shop.new_member("Cy")
     shop.report(:line(spelling))
     mistake = copy shop.mistakes()[0]
-    relinked = Report { ..mistake.report, link: :line(quantity) }
+    relinked = Report { ..mistake.report, link: :line(allergens) }
     correcting = Server.reporting.correct(shop.id, mistake.id, Edit.of(mistake.report, relinked))
     withdrawing = Server.reporting.withdraw(shop.id, mistake.id, Seen.of(mistake.report))
     expect not cy.send(Server.mistakes.list(shop.id, false, 1)).items[0].may_change
@@ -53,7 +53,7 @@ test "only the owner closes a gap, only once, and only if the list has room" {
     shop.report(:gap)
     gap = copy shop.mistakes()[0]
     closing =
-      Server.reporting.close_gap(shop.id, gap.id, Seen.of(gap.report), Wording { text: "Ink" })
+      Server.reporting.close_gap(shop.id, gap.id, Seen.of(gap.report), Wording { text: "Glue" })
     expect shop.bo.send(closing) fails e and e.kind is :forbidden
 
     paper = shop.add_line("Paper")
@@ -62,7 +62,7 @@ test "only the owner closes a gap, only once, and only if the list has room" {
 
     shop.retire(paper)
     shop.ann.send(closing)
-    expect shop.mistakes()[0].line_text == "Ink"
+    expect shop.mistakes()[0].line_text == "Glue"
     expect shop.ann.send(closing) fails e and e.message.contains("already been linked")
   })
 }
@@ -100,7 +100,7 @@ test "a correction makes a mistake count again, unless it only mends the words" 
     (corrected, stays_aside) = each(
       (Report { ..mistake.report, description: "Crushed" }, true),
       (Report { ..mistake.report, is_serious: true }, false),
-      (Report { ..mistake.report, link: :line(quantity) }, false),
+      (Report { ..mistake.report, link: :line(allergens) }, false),
       (Report { ..mistake.report, link: :gap }, false),
       (Report { ..mistake.report, run: "2" }, false),
       (Report { ..mistake.report, run: none }, false),

@@ -2,9 +2,7 @@ import calls { Edit, Seen }
 import test_tabs { BrowserTab, css }
 import server/scenarios { wait }
 import ./checklists
-import ./helpers {
-  Shop, address, allergens, empty_shop, full_shop, ink, new_shop, quantity, spelling, staple,
-}
+import ./helpers { Shop, allergens, ink, new_shop, spelling, staple }
 import ./lines
 import ./main { play }
 import ./mistakes { Report }
@@ -13,13 +11,13 @@ import ./running
 
 with scenarios
 
-// Quantity catches three problems and Address one. Spelling is ticked in run 2, which had a typo.
+// Allergens catches three problems and Ink one. Spelling is ticked in run 2, which had a typo.
 // Paper is only in the last of the four runs, and catches something there. A fifth run is called
 // off, and a sixth is still open.
 fn busy_shop() -> Shop {
   shop = new_shop()
-  shop.deliver(times: 2, caught: [quantity])
-  shop.deliver(caught: [quantity, address])
+  shop.deliver(times: 2, caught: [allergens])
+  shop.deliver(caught: [allergens, ink])
   shop.deliver(caught: [shop.add_line("Paper")])
   shop.report(:line(spelling), run: 2)
   shop.report(:gap)
@@ -37,7 +35,7 @@ test "the review ranks the lines, and shows what each has done" with test_tabs {
     shop = busy_shop()
     tab = shop.open(shop.bo, "/review")
     expect tab.texts(css(".stats dd")) == ["4", "5", "2", "4 of 4"]
-    expect tab.texts(css(".ranking .line-text")) == ["Quantity", "Paper", "Address", "Spelling"]
+    expect tab.texts(css(".ranking .line-text")) == ["Allergens", "Paper", "Ink", "Spelling"]
     expect tab.texts(css(".rank")) == ["1", "2", "2", "4"]
     expect tab.texts(css(".catches b")) == ["3", "1", "1", "0"]
     expect table_column(tab, 4) == ["4", "1", "4", "4"]
@@ -55,7 +53,7 @@ test "the review ranks the lines, and shows what each has done" with test_tabs {
 
 test "the review of a new checklist is all zeros" with test_tabs {
   play(() => {
-    shop = empty_shop()
+    shop = new_shop(line_count: 0)
     tab = shop.open(shop.bo, "/review")
     expect tab.texts(css(".stats dd")) == ["0", "0", "0", "0 of 4"]
     expect tab.is_visible("The list has no lines.")
@@ -64,7 +62,7 @@ test "the review of a new checklist is all zeros" with test_tabs {
 
 test "the ranking has every line of the longest list" with test_tabs {
   play(() => {
-    shop = empty_shop(max_lines: 30)
+    shop = new_shop(line_count: 0, max_lines: 30)
     for n in 1..=30 { _ = shop.add_line("Line {n}") }
     expect shop.open(shop.bo, "/review").count(css(".rank")) == 30
   })
@@ -75,9 +73,9 @@ test "a line's last ten runs are the last to be completed, whenever they started
     shop = new_shop()
     slow = shop.start_run("Catalog")
     shop.deliver(times: 10)
-    expect shop.suggested() == [spelling, quantity, address]
-    shop.finish(slow, caught: [quantity])
-    expect shop.suggested() == [spelling, address]
+    expect shop.suggested() == [spelling, allergens, ink]
+    shop.finish(slow, caught: [allergens])
+    expect shop.suggested() == [spelling, ink]
   })
 }
 
@@ -87,15 +85,15 @@ test "relinking a mistake starts the new line's count again, and rewording it do
     shop.report(:line(spelling))
     shop.deliver(times: 10)
     mistake = copy shop.mistakes()[0]
-    reworded = Report { ..mistake.report, description: "Ten short" }
+    reworded = Report { ..mistake.report, description: "Nuts missing" }
     _ = shop.bo.send(
       Server.reporting.correct(shop.id, mistake.id, Edit.of(mistake.report, reworded))
     )
-    expect shop.suggested() == [quantity, address, spelling]
+    expect shop.suggested() == [allergens, ink, spelling]
 
-    relinking = Edit.of(reworded, Report { ..reworded, link: :line(quantity) })
+    relinking = Edit.of(reworded, Report { ..reworded, link: :line(allergens) })
     _ = shop.bo.send(Server.reporting.correct(shop.id, mistake.id, relinking))
-    expect shop.suggested() == [spelling, address]
+    expect shop.suggested() == [spelling, ink]
   })
 }
 
@@ -142,23 +140,23 @@ test "the review points out a line that was ticked despite a mistake, and a gap"
 test "the owner keeps one suggested line, and retires another until it's needed" with test_tabs {
   play(() => {
     shop = new_shop()
-    shop.deliver(caught: [address])
-    shop.deliver(times: 10, caught: [quantity])
+    shop.deliver(caught: [ink])
+    shop.deliver(times: 10, caught: [allergens])
     tab = shop.open(shop.ann, "/review")
-    expect findings(tab) == ["Could be retired", "Spelling", "Could be retired", "Address"]
+    expect findings(tab) == ["Could be retired", "Spelling", "Could be retired", "Ink"]
     expect tab.has_text(css(".finding:nth-child(1)"), "in its last 11 completed runs")
     expect tab.has_text(css(".finding:nth-child(2)"), "in its last 10 completed runs")
     tab.click("Keep Spelling")
     wait(1s)
-    tab.click("Retire Address")
+    tab.click("Retire Ink")
     tab.click("Retire it")
     expect findings(tab).is_empty()
     expect tab.texts(css(".retired small")) == ["Retired Mar 1, 2027 · 1 catch in 11 runs"]
     expect tab.texts(css(".stats dd")) == ["11", "11", "0", "2 of 4"]
 
-    shop.report(:line(address))
+    shop.report(:line(ink))
     wait(10s)
-    expect findings(tab) == ["Needed again", "Address"]
+    expect findings(tab) == ["Needed again", "Ink"]
     tab.click(css(".finding button"))
     expect tab.texts(css(".ranking .verdict"))
       == ["Catching problems", "Recent mistake", "Quiet for 0 of 10"]
@@ -168,21 +166,21 @@ test "the owner keeps one suggested line, and retires another until it's needed"
 test "a retired line is needed again once an older report is linked to it, but not reworded" {
   play(() => {
     shop = new_shop()
-    shop.report(:line(quantity))
+    shop.report(:line(allergens))
     wait(1m)
-    for line_id in [quantity, address] { shop.retire(line_id) }
+    for line_id in [allergens, ink] { shop.retire(line_id) }
     wait(1m)
 
     mistake = copy shop.mistakes()[0]
-    reworded = Report { ..mistake.report, description: "Wrong street" }
+    reworded = Report { ..mistake.report, description: "Smudged" }
     _ = shop.bo.send(
       Server.reporting.correct(shop.id, mistake.id, Edit.of(mistake.report, reworded))
     )
-    expect shop.record(quantity).verdict == :retired
+    expect shop.record(allergens).verdict == :retired
 
-    relinking = Edit.of(reworded, Report { ..reworded, link: :line(address) })
+    relinking = Edit.of(reworded, Report { ..reworded, link: :line(ink) })
     _ = shop.bo.send(Server.reporting.correct(shop.id, mistake.id, relinking))
-    expect shop.record(address).verdict == :wanted_back(:a_mistake)
+    expect shop.record(ink).verdict == :wanted_back(:a_mistake)
   })
 }
 
@@ -190,28 +188,28 @@ test "a retired line that catches something is needed again, for ten more runs" 
   play(() => {
     shop = new_shop()
     number = shop.start_run("Menus")
-    shop.retire(quantity)
-    catching = Server.running.mark_caught(shop.id, number, quantity, "Ten short")
+    shop.retire(allergens)
+    catching = Server.running.mark_caught(shop.id, number, allergens, "Nuts missing")
     shop.bo.send(catching)
     tab = shop.open(shop.ann)
     tab.click("1 thing to review")
-    expect findings(tab) == ["Needed again", "Quantity"]
+    expect findings(tab) == ["Needed again", "Allergens"]
     expect tab.is_visible("It has caught a problem since it was retired.")
 
     mark = copy shop.sheet(number).checks[1].mark else never
     shop.bo.send(Server.running.unmark(shop.id, number, Seen.of(mark)))
-    expect shop.record(quantity).verdict == :retired
+    expect shop.record(allergens).verdict == :retired
 
     // Runs that are completed while this one is open don't count toward its ten.
     shop.bo.send(catching)
     shop.deliver(times: 10)
-    expect shop.record(quantity).verdict == :wanted_back(:a_catch)
+    expect shop.record(allergens).verdict == :wanted_back(:a_catch)
     shop.call_off(number)
     shop.call_off(shop.start_run("Posters"))
     shop.deliver(times: 9)
-    expect shop.record(quantity).verdict == :wanted_back(:a_catch)
+    expect shop.record(allergens).verdict == :wanted_back(:a_catch)
     shop.deliver()
-    expect shop.record(quantity).verdict == :retired and shop.record(quantity).catches == 1
+    expect shop.record(allergens).verdict == :retired and shop.record(allergens).catches == 1
   })
 }
 
@@ -220,14 +218,14 @@ test "a line isn't needed again for a tick, or for a catch from before it was la
     shop = new_shop()
     number = shop.start_run("Menus")
     was_retired_before = each(false, true)
-    if was_retired_before { shop.retire(quantity) }
-    shop.bo.send(Server.running.mark_caught(shop.id, number, quantity, "Ten short"))
-    if was_retired_before { shop.ann.send(Server.lines.restore(shop.id, quantity)) }
-    for line_id in [quantity, address] { shop.retire(line_id) }
-    for line_id in [spelling, address] { shop.tick(number, line_id) }
-    for line_id in [quantity, address] { expect shop.record(line_id).verdict == :retired }
-    shop.complete(number, [quantity])
-    for line_id in [quantity, address] { expect shop.record(line_id).verdict == :retired }
+    if was_retired_before { shop.retire(allergens) }
+    shop.bo.send(Server.running.mark_caught(shop.id, number, allergens, "Nuts missing"))
+    if was_retired_before { shop.ann.send(Server.lines.restore(shop.id, allergens)) }
+    for line_id in [allergens, ink] { shop.retire(line_id) }
+    for line_id in [spelling, ink] { shop.tick(number, line_id) }
+    for line_id in [allergens, ink] { expect shop.record(line_id).verdict == :retired }
+    shop.complete(number, [allergens])
+    for line_id in [allergens, ink] { expect shop.record(line_id).verdict == :retired }
   })
 }
 
@@ -235,11 +233,11 @@ test "a line that's needed again says whether that's for a mistake, or a catch t
   play(() => {
     shop = new_shop()
     number = shop.start_run("Menus")
-    shop.retire(quantity)
-    shop.report(:line(quantity))
-    tab = shop.open(shop.bo, "/review/{quantity}")
+    shop.retire(allergens)
+    shop.report(:line(allergens))
+    tab = shop.open(shop.bo, "/review/{allergens}")
     expect tab.is_visible("A mistake has been linked to it since it was retired.")
-    shop.finish(number, caught: [quantity])
+    shop.finish(number, caught: [allergens])
     tab.reload()
     expect tab.is_visible(
       "It has caught a problem, and a mistake has been linked to it, since it was retired."
@@ -252,12 +250,12 @@ test "a line that's kept or brought back gets ten more runs" {
     shop = new_shop()
     shop.deliver(times: 10)
     shop.ann.send(Server.lines.keep(shop.id, spelling))
-    shop.retire(address)
-    shop.ann.send(Server.lines.restore(shop.id, address))
+    shop.retire(ink)
+    shop.ann.send(Server.lines.restore(shop.id, ink))
     shop.deliver(times: 9)
-    expect shop.suggested() == [quantity]
+    expect shop.suggested() == [allergens]
     shop.deliver()
-    expect shop.suggested() == [quantity, spelling, address]
+    expect shop.suggested() == [allergens, spelling, ink]
   })
 }
 
@@ -305,13 +303,13 @@ test "a retirement on the first screen is stopped by a catch that comes as it's 
 test "retired lines are listed with the latest first" with test_tabs {
   play(() => {
     shop = new_shop()
-    for line_id in [quantity, spelling, address] {
+    for line_id in [allergens, spelling, ink] {
       shop.retire(line_id)
       wait(1m)
     }
 
     tab = shop.open(shop.bo, "/review")
-    expect tab.texts(css(".retired .line-text")) == ["Address", "Spelling", "Quantity"]
+    expect tab.texts(css(".retired .line-text")) == ["Ink", "Spelling", "Allergens"]
   })
 }
 
@@ -329,7 +327,7 @@ fn suggestions_on(tab: BrowserTab) -> List<Text> {
 
 test "three catches earn a line thirty quiet runs, and so does keeping it" with test_tabs {
   play(() => {
-    shop = full_shop()
+    shop = new_shop(line_count: 4)
     shop.deliver(times: 2, caught: [spelling])
     shop.finish(shop.start_run("Menus"), caught: [spelling, ink])
     shop.deliver(times: 10)
@@ -362,7 +360,7 @@ test "three catches earn a line thirty quiet runs, and so does keeping it" with 
 test "seven catches earn fifty quiet runs, and a serious one that's undone earns none"
     with test_tabs {
   play(() => {
-    shop = full_shop()
+    shop = new_shop(line_count: 4)
     shop.deliver(times: 7, caught: [spelling])
     shop.deliver(times: 49)
     tab = shop.open(shop.ann, "/review")
@@ -381,7 +379,7 @@ test "seven catches earn fifty quiet runs, and a serious one that's undone earns
 
 test "a wait follows a report that's corrected, relinked or withdrawn" with test_tabs {
   play(() => {
-    shop = full_shop()
+    shop = new_shop(line_count: 4)
     shop.deliver(times: 12)
     shop.report(:line(ink), run: 12, is_serious: true)
     tab = shop.open(shop.ann, "/review")
@@ -411,7 +409,7 @@ test "a serious catch puts a line last among the suggestions, and leaves its ran
     with test_tabs {
   set_time_limit(2m)
   play(() => {
-    shop = full_shop()
+    shop = new_shop(line_count: 4)
     shop.finish(shop.start_run("Menus"), caught: [spelling, allergens], serious: [allergens])
     shop.deliver(caught: [spelling])
     shop.deliver(times: 98)
@@ -436,9 +434,9 @@ test "a line's latest catch is the last to be recorded, whenever its run ends" {
     slow = shop.start_run("Catalog")
     shop.bo.send(Server.running.mark_caught(shop.id, slow, spelling, ""))
     wait(1m)
-    shop.deliver(caught: [spelling, quantity])
+    shop.deliver(caught: [spelling, allergens])
     wait(1m)
-    shop.bo.send(Server.running.mark_caught(shop.id, slow, quantity, ""))
+    shop.bo.send(Server.running.mark_caught(shop.id, slow, allergens, ""))
     if each(true, false) { shop.call_off(slow) }
     expect shop.records().map(record => record.latest_catch) == ["Flyers", "Catalog", none]
   })
@@ -449,7 +447,7 @@ test "a line's latest catch is the last to be recorded, whenever its run ends" {
 test "a mistake that's set aside in one of a line's last ten runs puts off its suggestion"
     with test_tabs {
   play(() => {
-    shop = full_shop()
+    shop = new_shop(line_count: 4)
     shop.deliver(times: 12)
     shop.report(:line(ink), run: 12)
     shop.report(:line(spelling), run: 2)
@@ -504,16 +502,16 @@ test "a run is still missed, and the next reminded, if only one of its two mista
 test "a line's screen has its own catches and mistakes, newest first" with test_tabs {
   play(() => {
     shop = busy_shop()
-    for description in ["Ten short", "Ten over"] {
-      shop.report(:line(quantity), description: description)
+    for description in ["Nuts missing", "Milk missing"] {
+      shop.report(:line(allergens), description: description)
     }
 
     shop.deliver()
     tab = shop.open(shop.bo)
-    tab.click("Quantity")
+    tab.click("Allergens")
     expect tab.texts(css(".stats dd")) == ["5", "3", "2", "1", "30"]
     expect tab.texts(css(".note")) == ["Problem in run 3", "Problem in run 2", "Problem in run 1"]
-    expect tab.texts(css(".description")) == ["Ten over", "Ten short"]
+    expect tab.texts(css(".description")) == ["Milk missing", "Nuts missing"]
     expect tab.attribute(css(".strip > :nth-child(6)"), "href") == "/checklists/{shop.id}/runs/1"
     expect tab.attribute(css(".strip > :last-child"), "href") == "/checklists/{shop.id}/runs/7"
     tab.visit("/checklists/{shop.id}/review/9")

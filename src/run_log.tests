@@ -1,6 +1,6 @@
 import test_tabs { css }
 import server/scenarios { wait }
-import ./helpers { Shop, address, new_shop, quantity, spelling }
+import ./helpers { Shop, allergens, ink, new_shop, spelling }
 import ./main { play }
 import ./running
 
@@ -9,7 +9,7 @@ with scenarios
 fn shop_with_runs() -> Shop {
   shop = new_shop()
   shop.finish(shop.start_run("Menus"))
-  shop.finish(shop.start_run("banners"), caught: [quantity, address])
+  shop.finish(shop.start_run("banners"), caught: [allergens, ink])
   shop.bo.send(Server.running.call_off(shop.id, shop.start_run("Posters")))
   _ = shop.ann.send(Server.running.start(shop.id, "Cards"))
   shop.report(:line(spelling), run: 1)

@@ -2,7 +2,7 @@
 import calls { Edit }
 import tasks
 import server/scenarios { kill, wait }
-import ./helpers { address, empty_shop, new_shop, quantity, spelling }
+import ./helpers { allergens, ink, new_shop, spelling }
 import ./lines
 import ./main { play }
 import ./saved/checklist { Wording }
@@ -14,19 +14,19 @@ test "a run keeps its lines through each kind of edit, and the next run has the 
     shop = new_shop()
     number = shop.start_run("Menus")
     paper = shop.add_line("Paper")
-    shop.retire(quantity)
-    shop.ann.send(Server.lines.move(shop.id, address, spelling))
+    shop.retire(allergens)
+    shop.ann.send(Server.lines.move(shop.id, ink, spelling))
     rewording = Edit.of(Wording { text: "Spelling" }, Wording { text: "Names" })
     _ = shop.ann.send(Server.lines.reword(shop.id, spelling, rewording))
 
     expect shop.sheet(number).checks.map(check => check.wording.text)
-      == ["Spelling", "Quantity", "Address"]
+      == ["Spelling", "Allergens", "Ink"]
     expect shop.tick(number, paper) fails e and e.message == "That line isn't in this run."
-    shop.finish(number, caught: [quantity])
+    shop.finish(number, caught: [allergens])
     expect shop.sheet(number).summary.status is :completed
 
     next = shop.sheet(shop.start_run("Posters"))
-    expect next.checks.map(check => check.wording.text) == ["Address", "Names", "Paper"]
+    expect next.checks.map(check => check.wording.text) == ["Ink", "Names", "Paper"]
   })
 }
 
@@ -42,7 +42,7 @@ test "a rewording is enough for a run to say that the list has changed" {
 
 test "a run needs lines, and a delivery that isn't being checked already" {
   play(() => {
-    shop = empty_shop()
+    shop = new_shop(line_count: 0)
     expect shop.start_run("Menus") fails e and e.message == "The checklist has no lines to run."
     _ = shop.add_line("Paper")
     number = shop.start_run("Menus")
@@ -56,7 +56,7 @@ test "a run needs lines, and a delivery that isn't being checked already" {
 test "someone who starts run after run is stopped for the day, and their teammate isn't" {
   set_time_limit(3m)
   play(() => {
-    shop = empty_shop(max_lines: 30)
+    shop = new_shop(line_count: 0, max_lines: 30)
     for n in 1..=30 { _ = shop.add_line("Line {n}") }
 
     // That's one every 90 seconds of a working day.
@@ -81,12 +81,12 @@ test "a run isn't completed with a line unmarked, or a catch unseen" {
   play(() => {
     shop = new_shop()
     number = shop.start_run("Menus")
-    for line_id in [spelling, quantity] { shop.tick(number, line_id) }
+    for line_id in [spelling, allergens] { shop.tick(number, line_id) }
     expect shop.complete(number, []) fails e
       and e.message == "Mark every line before you complete the run."
-    shop.ann.send(Server.running.mark_caught(shop.id, number, address, "Old postcode"))
+    shop.ann.send(Server.running.mark_caught(shop.id, number, ink, "Smudged"))
     expect shop.complete(number, []) fails e and e.message.contains("catches have just changed")
-    shop.complete(number, [address])
+    shop.complete(number, [ink])
   })
 }
 

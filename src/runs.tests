@@ -1,7 +1,7 @@
 import calls { Seen }
 import test_tabs { BrowserTab, css }
 import server/scenarios { becomes_true, wait }
-import ./helpers { Shop, allergens, new_shop, quantity, spelling, three_line_shop }
+import ./helpers { Shop, allergens, new_shop, spelling }
 import ./main { play }
 import ./mistakes { Report }
 import ./reporting
@@ -17,17 +17,17 @@ test "a member starts a run, marks each line, and completes it" with test_tabs {
     tab.type("What's about to go out?", "Menus")
     tab.click("Start a run")
     tab.click("Spelling: fine")
-    tab.click("Quantity: caught a problem")
-    tab.type("What was wrong?", "Ten short")
+    tab.click("Allergens: caught a problem")
+    tab.type("What was wrong?", "Nuts missing")
     tab.click("Record catch")
     expect tab.is_visible("2 of 3 marked · 1 catch") and tab.is_disabled("Complete run")
     expect tab.attribute(css("progress"), "max") == "3"
 
-    tab.click("Address: fine")
+    tab.click("Ink: fine")
     tab.click("Complete run")
     expect tab.is_visible("Completed") and tab.count(css(".check button")) == 0
     expect tab.texts(css(".signed")) == ["Ticked by Bo", "Caught by Bo", "Ticked by Bo"]
-    expect tab.texts(css(".caught q")) == ["Ten short"]
+    expect tab.texts(css(".caught q")) == ["Nuts missing"]
   })
 }
 
@@ -37,14 +37,14 @@ test "a serious catch is labeled wherever it's shown, and the box starts off" wi
     tab = shop.open(shop.bo, "/runs/{shop.start_run("Menus")}")
     for button in ["Spelling: caught a problem", "Serious", "Cancel"] { tab.click(button) }
     for button in ["Spelling: caught a problem", "Record catch"] { tab.click(button) }
-    for button in ["Quantity: caught a problem", "Serious", "Record catch"] { tab.click(button) }
+    for button in ["Allergens: caught a problem", "Serious", "Record catch"] { tab.click(button) }
     expect tab.count(css(".caught")) == 2
-    expect tab.texts(css(".check:has(.serious) .line-text")) == ["Quantity"]
+    expect tab.texts(css(".check:has(.serious) .line-text")) == ["Allergens"]
 
     tab.click("Checklist")
     expect tab.count(css(".strip .ringed")) == 1
       and tab.is_visible("Menus: Caught a problem (serious)")
-    for (line_id, labels) in [(spelling, 0), (quantity, 1)] {
+    for (line_id, labels) in [(spelling, 0), (allergens, 1)] {
       tab.visit("/checklists/{shop.id}/review/{line_id}")
       expect tab.count(css(".list .serious")) == labels
     }
@@ -61,12 +61,12 @@ test "two people share a run, which keeps a line that's retired meanwhile" with 
     expect becomes_true(5s, () => bo.is_visible("Ticked by Ann"))
     expect bo.count(css(".alert")) == 0
 
-    shop.retire(quantity)
+    shop.retire(allergens)
     expect becomes_true(
       5s,
       () => bo.has_text(css("main"), "The run keeps the lines it started with."),
     )
-    expect bo.texts(css(".line-text")) == ["Spelling", "Quantity", "Address"]
+    expect bo.texts(css(".line-text")) == ["Spelling", "Allergens", "Ink"]
   })
 }
 
@@ -158,7 +158,7 @@ test "a run ends with every catch that was begun and not canceled, or not at all
     number = shop.start_run("Menus")
     for line_id in shop.line_ids() { shop.tick(number, line_id) }
     tab = shop.open(shop.bo, "/runs/{number}")
-    fates = [(spelling, each(Fate.all)), (quantity, each(Fate.all))]
+    fates = [(spelling, each(Fate.all)), (allergens, each(Fate.all))]
     for (line_id, fate) in fates {
       row = ".check:nth-child({line_id})"
       tab.click(css("{row} button", text: "Caught a problem"))
@@ -188,14 +188,15 @@ test "a run ends with every catch that was begun and not canceled, or not at all
 test "for ten runs, a line reminds the team of the last mistake to get past it" with test_tabs {
   play(() => {
     shop = new_shop()
-    for description in ["Ten short", "Ten over"] {
-      shop.report(:line(quantity), description: description)
+    for description in ["Nuts missing", "Milk missing"] {
+      shop.report(:line(allergens), description: description)
     }
 
     shop.deliver(times: 9)
     tab = shop.open(shop.bo, "/runs/{shop.start_run("Menus")}")
     expect tab.count(css(".reminder")) == 1
-    expect tab.texts(css(".check:nth-child(2) .reminder")) == ["Slipped through recently: Ten over"]
+    expect tab.texts(css(".check:nth-child(2) .reminder"))
+      == ["Slipped through recently: Milk missing"]
     shop.deliver()
     tab.reload()
     expect tab.count(css(".reminder")) == 0
@@ -205,7 +206,7 @@ test "for ten runs, a line reminds the team of the last mistake to get past it" 
 test "a serious mistake is the reminder for its ten runs, whatever is reported after it"
     with test_tabs {
   play(() => {
-    shop = three_line_shop()
+    shop = new_shop()
     shop.deliver()
     shop.report(:line(allergens), description: "Nut warning missing", is_serious: true)
     for number in 2..=14 {
@@ -226,7 +227,7 @@ test "a serious mistake is the reminder for its ten runs, whatever is reported a
 test "a reminder is the latest serious mistake, as reports are corrected and withdrawn"
     with test_tabs {
   play(() => {
-    shop = three_line_shop()
+    shop = new_shop()
     tab = shop.open(shop.bo, "/runs/{shop.start_run("Menus")}")
     for (description, is_serious) in [("Nuts", true), ("Milk", true), ("typo", false)] {
       shop.report(:line(allergens), description: description, is_serious: is_serious)
@@ -248,18 +249,18 @@ test "runs that are called off don't use up a reminder" with test_tabs {
   play(() => {
     shop = new_shop()
     shop.deliver()
-    shop.report(:line(quantity), run: 1, description: "Smudged")
+    shop.report(:line(allergens), run: 1, description: "Smudged")
     for _ in 0..10 { shop.call_off(shop.start_run("Posters")) }
     shop.deliver(times: 9)
     number = shop.start_run("Menus")
     tab = shop.open(shop.bo, "/runs/{number}")
     expect tab.texts(css(".check:nth-child(2) .reminder")) == ["Slipped through recently: Smudged"]
-    expect shop.record(quantity).verdict == :ticked_but_missed
+    expect shop.record(allergens).verdict == :ticked_but_missed
 
     shop.finish(number)
     tab.visit("/checklists/{shop.id}/runs/{shop.start_run("Cards")}")
     expect tab.is_visible("Under way") and tab.count(css(".reminder")) == 0
-    expect shop.record(quantity).verdict == :could_retire
+    expect shop.record(allergens).verdict == :could_retire
   })
 }
 
@@ -375,7 +376,7 @@ test "each catch that a called-off run missed is offered until it's dealt with" 
   play(() => {
     shop = new_shop()
     (number, tab) = describe_typo(shop)
-    begin_catch(tab, quantity, "Ten short")
+    begin_catch(tab, allergens, "Nuts missing")
     as_ann(shop).call_off(number)
     wait(5s)
     expect tab.texts(css(".catch .alert"))
@@ -384,8 +385,8 @@ test "each catch that a called-off run missed is offered until it's dealt with" 
     tab.click(button_on(spelling, offer))
     tab.type("What went wrong?", "Second thoughts")
     tab.click("Cancel")
-    expect [spelling, quantity].map(line_id => tab.value(note_on(line_id)))
-      == ["Desert for dessert", "Ten short"]
+    expect [spelling, allergens].map(line_id => tab.value(note_on(line_id)))
+      == ["Desert for dessert", "Nuts missing"]
     expect shop.mistakes().is_empty()
 
     tab.click(button_on(spelling, offer))

@@ -1,7 +1,7 @@
 // What a team sees as its owner sets mistakes aside, from the report to the review.
 import test_tabs { BrowserTab, css }
 import server/scenarios { kill, wait }
-import ./helpers { Shop, allergens, ink, spelling, three_line_shop }
+import ./helpers { Shop, allergens, ink, new_shop, spelling }
 import ./main { play }
 import ./mistakes { Report }
 
@@ -35,7 +35,7 @@ fn set_aside_mistakes(shop: Shop) -> List<Text> {
 
 test "a mistake that's set aside leaves its line's label, squares, run and reminders, for good" {
   play(() => {
-    (shop, dropped) = (three_line_shop(), "The courier dropped the box")
+    (shop, dropped) = (new_shop(), "The courier dropped the box")
     shop.deliver(times: 5)
     shop.report(:line(ink), run: 5, description: dropped)
     expect label(shop, ink) == "Ticked, but missed"
@@ -71,7 +71,7 @@ test "a mistake that's set aside leaves its line's label, squares, run and remin
 
 test "a mistake that counts again does so from when it was linked" {
   play(() => {
-    shop = three_line_shop()
+    shop = new_shop()
     shop.deliver(times: 5)
     shop.report(:line(ink), run: 5, description: "Dropped")
     decide(shop, "Dropped", "Set aside")
@@ -89,7 +89,7 @@ test "a mistake that counts again does so from when it was linked" {
 
 test "a line's other mistake still counts until it's set aside too, and both stay on its card" {
   play(() => {
-    shop = three_line_shop()
+    shop = new_shop()
     shop.deliver(times: 3, caught: [spelling])
     shop.deliver(times: 17)
     shop.report(:line(spelling), run: 19, description: "Old logo")
@@ -117,7 +117,7 @@ test "a line's other mistake still counts until it's set aside too, and both sta
 
 test "a gap that's set aside isn't worth a look, and counts again once a line is added for it" {
   play(() => {
-    shop = three_line_shop()
+    shop = new_shop()
     shop.deliver(times: 2)
     shop.report(:gap, description: "Torn")
     expect shown(shop, "", "a.button[href$='/review']") == ["1 thing to review"]
@@ -139,7 +139,7 @@ test "a gap that's set aside isn't worth a look, and counts again once a line is
 
 test "a retired line isn't needed again for a mistake that's set aside" {
   play(() => {
-    shop = three_line_shop()
+    shop = new_shop()
     shop.deliver(times: 3)
     shop.retire(ink)
     shop.report(:line(ink), description: "Smuged")
@@ -162,7 +162,7 @@ test "a retired line isn't needed again for a mistake that's set aside" {
 
 test "a mistake is only set aside while it isn't serious" {
   play(() => {
-    shop = three_line_shop()
+    shop = new_shop()
     shop.deliver(times: 4)
     shop.report(:line(allergens), run: 4, description: "Nuts")
     mild = copy shop.mistakes()[0].report
@@ -188,7 +188,7 @@ test "a mistake is only set aside while it isn't serious" {
 
 test "its reporter or the owner can withdraw a mistake that's set aside" {
   play(() => {
-    shop = three_line_shop()
+    shop = new_shop()
     shop.deliver(times: 4)
     shop.report(:line(ink), run: 4, description: "Dropped")
     decide(shop, "Dropped", "Set aside")
@@ -203,7 +203,7 @@ test "its reporter or the owner can withdraw a mistake that's set aside" {
 
 test "a mistake that's set aside only holds a line back from one of its own last ten runs" {
   play(() => {
-    shop = three_line_shop()
+    shop = new_shop()
     slow = shop.start_run("Menus")
     paper = shop.add_line("Paper")
     shop.deliver(times: 10)

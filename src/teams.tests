@@ -3,7 +3,7 @@ import tasks
 import test_tabs { css }
 import server/scenarios { becomes_true, kill, wait }
 import ./account { joined, signed_in }
-import ./helpers { empty_shop, new_shop, quantity, spelling }
+import ./helpers { allergens, new_shop, spelling }
 import ./lines
 import ./main { play }
 import ./people { invited }
@@ -13,7 +13,7 @@ with scenarios
 
 test "someone asks to join by the link, and is in once the owner agrees" with test_tabs {
   play(() => {
-    shop = empty_shop()
+    shop = new_shop(line_count: 0)
     cy = joined("Cy").open_tab("/join/{shop.id}")
     expect cy.is_visible("Join Ann's team")
     cy.click("Ask to join")
@@ -32,7 +32,7 @@ test "someone asks to join by the link, and is in once the owner agrees" with te
 
 test "asking gives no access, and nobody is let in who isn't asking" {
   play(() => {
-    (shop, cy) = (empty_shop(), joined("Cy"))
+    (shop, cy) = (new_shop(line_count: 0), joined("Cy"))
     cy.send(Server.teams.ask_to_join(shop.id))
     cy_id = copy shop.ann.send(Server.teams.roster(shop.id)).waiting[0].id
     letting_in = Server.teams.let_in(shop.id, cy_id)
@@ -54,7 +54,7 @@ test "asking gives no access, and nobody is let in who isn't asking" {
 
 test "someone who is removed loses the screen that they had open" with test_tabs {
   play(() => {
-    shop = empty_shop()
+    shop = new_shop(line_count: 0)
     (ann, bo) = (shop.open(shop.ann, "/team"), shop.open(shop.bo))
     ann.click("Actions for Bo")
     ann.click("Remove from the team")
@@ -66,7 +66,7 @@ test "someone who is removed loses the screen that they had open" with test_tabs
 
 test "the owner can only leave after handing over" with test_tabs {
   play(() => {
-    shop = empty_shop()
+    shop = new_shop(line_count: 0)
     expect shop.ann.send(Server.teams.leave(shop.id)) fails e and e.message == owner_must_stay
     expect shop.ann.send(Server.teams.remove(shop.id, shop.id_of("Ann"))) fails e
       and e.message == owner_must_stay
@@ -85,7 +85,7 @@ test "the owner can only leave after handing over" with test_tabs {
 
 test "a checklist isn't handed to a teammate while their account is disabled" {
   play(() => {
-    (shop, admin) = (empty_shop(), signed_in("admin"))
+    (shop, admin) = (new_shop(line_count: 0), signed_in("admin"))
     bo_id = shop.id_of("Bo")
     handing_over = Server.teams.hand_over(shop.id, bo_id)
     admin.send(Server.people.set_disabled(bo_id, true))
@@ -99,7 +99,7 @@ test "a checklist isn't handed to a teammate while their account is disabled" {
 
 test "a member can't remove anyone, or take over" {
   play(() => {
-    shop = empty_shop()
+    shop = new_shop(line_count: 0)
     _ = shop.new_member("Cy")
     expect shop.bo.send(Server.teams.remove(shop.id, shop.id_of("Cy"))) fails e
       and e.kind is :forbidden
@@ -146,7 +146,7 @@ test "the first member to confirm takes over from a disabled owner, for good" wi
     bo.click("Take over")
     wait(5s)
     expect not bo.is_visible(offer)
-    shop.bo.send(Server.lines.retire(shop.id, Seen.of(shop.record(quantity))))
+    shop.bo.send(Server.lines.retire(shop.id, Seen.of(shop.record(allergens))))
     bo.click("Let Di in")
     cy.click("Take over")
     expect cy.is_visible(owned_by("Bo")) and not cy.is_visible(offer)
@@ -170,7 +170,7 @@ test "the first member to confirm takes over from a disabled owner, for good" wi
 
 test "a takeover is refused if the owner is enabled before it's confirmed" with test_tabs {
   play(() => {
-    (shop, admin) = (empty_shop(), signed_in("admin"))
+    (shop, admin) = (new_shop(line_count: 0), signed_in("admin"))
     (bo, ann_id) = (shop.open(shop.bo, "/team"), shop.id_of("Ann"))
     expect not bo.is_visible(offer)
     admin.send(Server.people.set_disabled(ann_id, true))
@@ -186,7 +186,7 @@ test "a takeover is refused if the owner is enabled before it's confirmed" with 
 
 test "an outsider can't take over, or tell whether the owner is disabled" {
   play(() => {
-    (shop, admin, di) = (empty_shop(), signed_in("admin"), joined("Di"))
+    (shop, admin, di) = (new_shop(line_count: 0), signed_in("admin"), joined("Di"))
     di.send(Server.teams.ask_to_join(shop.id))
     shop.ann.send(Server.teams.remove(shop.id, shop.id_of("Bo")))
     admin.send(Server.people.set_disabled(shop.id_of("Ann"), each(true, false)))
@@ -205,7 +205,7 @@ test "an outsider can't take over, or tell whether the owner is disabled" {
 
 test "of three members who take over at once, one gets the checklist, and nobody is dropped" {
   play(() => {
-    shop = empty_shop()
+    shop = new_shop(line_count: 0)
     rivals = [copy shop.bo, shop.new_member("Cy"), shop.new_member("Di")]
     signed_in("admin").send(Server.people.set_disabled(shop.id_of("Ann"), true))
     replies = tasks.map_index(3, i => rivals[i].post_call(Server.teams.take_over(shop.id)))
