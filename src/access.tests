@@ -10,7 +10,6 @@ import ./main { play }
 import ./mistakes { Report }
 import ./people { invited }
 import ./reporting
-import ./running
 import ./saved/checklist { Wording }
 import ./teams
 import ./reset
@@ -34,17 +33,17 @@ test "each route keeps users apart" with scenarios {
 test "only staff can tell what a member's email address is" with scenarios {
   set_time_limit(5m)
   two_worlds.run(play, worlds => {
-    (admin, (bo, bo_id), (cy, cy_id)) = (signed_in("admin"), invited("bo"), invited("cy"))
+    (admin, (ann, ann_id), (bo, bo_id)) = (signed_in("admin"), invited("ann"), invited("bo"))
     _ = worlds.secretly_either(
       owner: admin,
-      outsiders: [bo, cy, anonymous()],
-      () => admin.post_call(Server.people.invite("Ann", "ann@example.com", :member)),
-      () => admin.post_call(Server.people.invite("Ann", "amy@example.com", :member)),
+      outsiders: [ann, bo, anonymous()],
+      () => admin.post_call(Server.people.invite("Eve", "eve@example.com", :member)),
+      () => admin.post_call(Server.people.invite("Eve", "eva@example.com", :member)),
     )
-    own = Shop { id: bo.send(Server.checklists.create("Orders", 5)), ann: bo, bo: cy }
-    bo.send(Server.lines.move(own.id, own.add_line("Paper"), none))
-    own.let_in(cy)
-    pass_round(own, bo_id, cy_id)
+    own = Shop { id: ann.send(Server.checklists.create("Orders", 5)), ann, bo }
+    ann.send(Server.lines.move(own.id, own.add_line("Paper"), none))
+    own.let_in(bo)
+    pass_round(own, ann_id, bo_id)
   })
 }
 
@@ -56,7 +55,7 @@ test "neither an applicant nor the admin can tell what a team catches or reports
     number = shop.start_run("Menus")
     report = Report { description: "Lost a client", link: :line(spelling) }
     _ = worlds.secretly(owner: shop.bo, outsiders: [cy, admin, anonymous()], () => {
-      shop.bo.send(Server.running.mark_caught(shop.id, number, spelling, "Typo"))
+      shop.record_catch(number, spelling, "Typo")
       shop.bo.post_call(Server.reporting.add(shop.id, report))
     })
 
@@ -78,7 +77,7 @@ test "neither an applicant nor the admin can tell what a team catches or reports
 fn pass_round(shop: Shop, ann_id: Str, bo_id: Str) {
   shop.ann.send(Server.teams.hand_over(shop.id, bo_id))
   shop.ann.send(Server.teams.leave(shop.id))
-  Shop { ..shop, ann: shop.bo }.let_in(shop.ann)
+  shop.let_in(shop.ann, by: shop.bo)
   shop.bo.send(Server.teams.hand_over(shop.id, ann_id))
   shop.bo.send(Server.teams.leave(shop.id))
   shop.let_in(shop.bo)
@@ -134,11 +133,10 @@ fn use_lines(shop: Shop, name: Str) -> Int {
 
 fn use_runs(shop: Shop, name: Str, line_id: Int) {
   shop.finish(shop.start_run("{name} menus"), caught: [line_id])
-  shop.bo.send(Server.running.call_off(shop.id, shop.start_run("{name} cards")))
+  shop.call_off(shop.start_run("{name} cards"))
   number = shop.start_run("{name} posters")
   shop.tick(number, line_id)
-  mark = copy shop.sheet(number).checks[0].mark else never
-  shop.bo.send(Server.running.unmark(shop.id, number, Seen.of(mark)))
+  shop.undo(number, line_id)
   shop.tick(number, line_id)
 }
 

@@ -6,7 +6,6 @@ import ./account { signed_in }
 import ./helpers { Shop, allergens, ink, new_shop, spelling }
 import ./main { play }
 import ./people
-import ./running
 
 with scenarios, test_tabs
 
@@ -25,8 +24,7 @@ fn box_on(line_id: Int) -> Text { on(line_id, "[type=checkbox]") }
 
 // Every line of run 1 is ticked, and Bo opens it from the first screen.
 fn open_ticked_run(shop: Shop) -> BrowserTab {
-  number = shop.start_run("Menus")
-  for line_id in shop.line_ids() { shop.tick(number, line_id) }
+  _ = shop.ticked_run("Menus")
   tab = shop.open(shop.bo)
   tab.click("Continue Menus")
   tab
@@ -95,7 +93,7 @@ test "if a teammate ends the run meanwhile, the question gives way to the offer 
     tab = open_ticked_run(shop)
     begin_catch(tab, allergens, note: "nuts missing")
     tab.click("Mistakes")
-    shop.ann.send(Server.running.call_off(shop.id, 1))
+    shop.call_off(1, by: shop.ann)
     wait(5s)
     expect question(tab) == "" and tab.is_visible("Report it as a mistake")
     tab.click("Mistakes")
@@ -125,7 +123,7 @@ test "signing out asks too, and the question names no line once the session has 
 const in_the_way = "Ann has recorded a catch on this line. They or the owner must undo it before yours can be recorded."
 
 fn ann_records(shop: Shop, line_id: Int, note: Str, is_serious: Bool = false) {
-  shop.ann.send(Server.running.mark_caught(shop.id, 1, line_id, note, is_serious))
+  shop.record_catch(1, line_id, note, is_serious, by: shop.ann)
   wait(3s)
 }
 
@@ -329,9 +327,8 @@ fn Expected.ann_records(edit self, shop: Shop, line_id: Int, hers: Catch) {
 // She ticks the line again, so that only a form can stop the run from being completed.
 fn Expected.ann_undoes(edit self, shop: Shop, line_id: Int) {
   if @recorded.swap_remove(line_id) is none { return }
-  mark = copy shop.sheet(1).checks[line_id - 1].mark else never
-  shop.ann.send(Server.running.unmark(shop.id, 1, Seen.of(mark)))
-  shop.ann.send(Server.running.mark_fine(shop.id, 1, line_id))
+  shop.undo(1, line_id, by: shop.ann)
+  shop.tick(1, line_id, by: shop.ann)
   if @matched.swap_remove(line_id) is some(his) { @forms[line_id] = his }
 }
 
@@ -377,7 +374,7 @@ fn Expected.check(self, shop: Shop, tab: BrowserTab) {
   expect tab.is_disabled("Complete run") == not @forms.is_empty()
   expect shop.sheet(1).summary.catches == @recorded.size
   for line_id, caught in @recorded {
-    mark = copy shop.sheet(1).checks[line_id - 1].mark else never
+    mark = shop.mark(1, line_id)
     expect mark.note == caught.words.text and mark.is_serious == caught.is_serious
   }
 }

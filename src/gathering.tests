@@ -8,8 +8,6 @@ import ./lines
 import ./main { play }
 import ./mistakes { Report }
 import ./record { Verdict }
-import ./reporting
-import ./running
 import ./runs { Reminder }
 
 with scenarios
@@ -154,11 +152,7 @@ test "the reminders agree with the diary once a line has serious and minor mista
 test "runs that end at once each take a place" {
   play(() => {
     shop = new_shop()
-    for number in 1..=10 {
-      _ = shop.start_run("Order {number}")
-      for line_id in 1..=3 { shop.tick(number, line_id) }
-    }
-
+    for n in 1..=10 { _ = shop.ticked_run("Order {n}") }
     _ = tasks.map_index(10, i => shop.complete(10 - i, []))
     expect shop.records().map(record => record.quiet_runs) == [10, 10, 10]
     shop.report(:line(spelling))
@@ -242,7 +236,7 @@ fn Diary.catch_in(edit self, shop: Shop, age: Age, line: Int, is_serious: Bool) 
   at = position(age, @open.size) else return
   edit run = @open[at]
   if run.caught.has(line) or not run.lines.has(line) { return }
-  shop.ann.send(Server.running.mark_caught(shop.id, run.number, line, "", is_serious))
+  shop.record_catch(run.number, line, is_serious: is_serious, by: shop.ann)
   run.caught.push(line)
   if is_serious { run.serious.push(line) }
   @entries.push(:caught(run.number, line))
@@ -253,9 +247,7 @@ fn Diary.undo_catch(edit self, shop: Shop, age: Age) {
   line = @open[at].caught.pop() else return
   @open[at].serious.retain(other => other != line)
   number = @open[at].number
-  checks = shop.sheet(number).checks
-  mark = copy checks.first_where(check => check.line_id == line)?.mark else never
-  shop.ann.send(Server.running.unmark(shop.id, number, Seen.of(mark)))
+  shop.undo(number, line, by: shop.ann)
   @entries.retain(entry => entry != :caught(number, line))
 }
 
@@ -270,7 +262,7 @@ fn Diary.end(edit self, shop: Shop, age: Age, is_completed: Bool) {
     shop.complete(run.number, run.lines.filter(line => run.caught.has(line)))
     @entries.push(:completed(run))
   } else {
-    shop.bo.send(Server.running.call_off(shop.id, run.number))
+    shop.call_off(run.number)
     @entries.push(:called_off(run))
   }
 }
@@ -294,7 +286,7 @@ fn Diary.report(edit self, shop: Shop, line: Int, age: Age?) {
 fn Diary.relink_newest(edit self, shop: Shop, line: Int) {
   shown = copy shop.mistakes().first() else return
   relinked = Report { ..shown.report, link: :line(line) }
-  _ = shop.ann.send(Server.reporting.correct(shop.id, shown.id, Edit.of(shown.report, relinked)))
+  shop.correct(shown, relinked, by: shop.ann)
   if relinked == shown.report { return }
   @strike_out(shown.id)
   (description, run, is_serious) = (relinked.description, shown.run?.number, relinked.is_serious)
@@ -305,7 +297,7 @@ fn Diary.relink_newest(edit self, shop: Shop, line: Int) {
 fn Diary.switch_newest_serious(edit self, shop: Shop) {
   shown = copy shop.mistakes().first() else return
   switched = Report { ..shown.report, is_serious: not shown.report.is_serious }
-  _ = shop.bo.send(Server.reporting.correct(shop.id, shown.id, Edit.of(shown.report, switched)))
+  shop.correct(shown, switched)
   for edit entry in @entries {
     if edit entry is :linked(report) and report.id == shown.id {
       report.is_serious = not report.is_serious
@@ -332,7 +324,7 @@ fn Diary.switch_newest_aside(edit self, shop: Shop) {
 
 fn Diary.withdraw_newest(edit self, shop: Shop) {
   shown = copy shop.mistakes().first() else return
-  shop.bo.send(Server.reporting.withdraw(shop.id, shown.id, Seen.of(shown.report)))
+  shop.withdraw(shown)
   @strike_out(shown.id)
 }
 

@@ -8,14 +8,15 @@ import ./lines
 import ./mistakes { Report, ShownMistake }
 import ./record { Record }
 import ./reporting
-import ./review { ShownEssential }
+import ./review { Review, ShownEssential }
 import ./running
-import ./runs { RunSheet }
+import ./runs { RunSheet, ShownMark }
 import ./saved/checklist { Wording }
 import ./saved/mistake { Link }
 import ./teams
 
-// A print shop's checklist. Ann owns it, and Bo is on its team.
+// A print shop's checklist. Ann owns it, and Bo is on its team. Ann makes the owner's calls and Bo
+// the rest, unless `by` names someone else.
 pub data Shop { id: Text, ann: TestClient, bo: TestClient }
 
 // It starts with this many of the lines below. The default leaves room for one more, and four fill
@@ -28,9 +29,18 @@ pub fn new_shop(line_count: Int = 3, max_lines: Int = 4) -> Shop {
   shop
 }
 
-pub fn Shop.let_in(self, person: TestClient) {
+// The same two people have another checklist, with one line.
+pub fn Shop.second_checklist(self) -> Shop {
+  second = Shop { ..self, id: @ann.send(Server.checklists.create("Signs", 5)) }
+  second.let_in(second.bo)
+  _ = second.add_line("Size")
+  second
+}
+
+pub fn Shop.let_in(self, person: TestClient, by: TestClient? = none) {
   person.send(Server.teams.ask_to_join(@id))
-  @ann.send(Server.teams.let_in(@id, @ann.send(Server.teams.roster(@id)).waiting[0].id))
+  owner = by else @ann
+  owner.send(Server.teams.let_in(@id, owner.send(Server.teams.roster(@id)).waiting[0].id))
 }
 
 pub fn Shop.new_member(self, name: Str) -> TestClient {
@@ -82,28 +92,56 @@ pub fn Shop.lift_essential(self, line_id: Int) {
 
 pub fn Shop.line_ids(self) -> List<Int> { @records().map(line => line.id) }
 
-// ## Runs, which Bo makes
+// ## Runs
 
 pub fn Shop.start_run(self, delivery: Str) -> Int { @bo.send(Server.running.start(@id, delivery)) }
 
+// Starts a run and ticks every line, but leaves it open.
+pub fn Shop.ticked_run(self, delivery: Str) -> Int {
+  number = @start_run(delivery)
+  for line_id in @line_ids() { @tick(number, line_id) }
+  number
+}
+
 pub fn Shop.sheet(self, number: Int) -> RunSheet { @bo.send(Server.runs.sheet(@id, number)) }
 
-pub fn Shop.tick(self, number: Int, line_id: Int) {
-  @bo.send(Server.running.mark_fine(@id, number, line_id))
+pub fn Shop.mark(self, number: Int, line_id: Int) -> ShownMark {
+  @sheet(number).checks.first_where(check => check.line_id == line_id)?.mark
+    else panic("it isn't marked")
 }
 
-pub fn Shop.complete(self, number: Int, caught: List<Int>) {
-  @bo.send(Server.running.complete(@id, number, Seen.of(caught)))
+pub fn Shop.tick(self, number: Int, line_id: Int, by: TestClient? = none) {
+  (by else @bo).send(Server.running.mark_fine(@id, number, line_id))
 }
 
-pub fn Shop.call_off(self, number: Int) { @bo.send(Server.running.call_off(@id, number)) }
+pub fn Shop.record_catch(
+  self,
+  number: Int,
+  line_id: Int,
+  note: Str = "",
+  is_serious: Bool = false,
+  by: TestClient? = none,
+) {
+  (by else @bo).send(Server.running.mark_caught(@id, number, line_id, note, is_serious))
+}
+
+pub fn Shop.undo(self, number: Int, line_id: Int, by: TestClient? = none) {
+  (by else @bo).send(Server.running.unmark(@id, number, Seen.of(@mark(number, line_id))))
+}
+
+pub fn Shop.complete(self, number: Int, caught: List<Int>, by: TestClient? = none) {
+  (by else @bo).send(Server.running.complete(@id, number, Seen.of(caught)))
+}
+
+pub fn Shop.call_off(self, number: Int, by: TestClient? = none) {
+  (by else @bo).send(Server.running.call_off(@id, number))
+}
 
 // Marks every line of a run, and completes it. `serious` says which of the catches are.
 pub fn Shop.finish(self, number: Int, caught: List<Int> = [], serious: List<Int> = []) {
   for check in @sheet(number).checks {
     if caught.has(check.line_id) {
-      (note, is_serious) = ("Problem in run {number}", serious.has(check.line_id))
-      @bo.send(Server.running.mark_caught(@id, number, check.line_id, note, is_serious))
+      @record_catch(number, check.line_id, "Problem in run {number}", serious.has(check.line_id))
     } else {
       @tick(number, check.line_id)
     }
@@ -116,7 +154,7 @@ pub fn Shop.deliver(self, times: Int = 1, caught: List<Int> = []) {
   for _ in 0..times { @finish(@start_run("Flyers"), caught) }
 }
 
-// ## Mistakes, which Bo reports
+// ## Mistakes
 
 pub fn Shop.report(
   self,
@@ -137,8 +175,12 @@ pub fn Shop.mistakes(self) -> List<ShownMistake> {
   @bo.send(Server.mistakes.list(@id, false, 1)).items
 }
 
-pub fn Shop.correct(self, mistake: ShownMistake, report: Report) {
-  _ = @bo.send(Server.reporting.correct(@id, mistake.id, Edit.of(mistake.report, report)))
+pub fn Shop.correct(self, mistake: ShownMistake, report: Report, by: TestClient? = none) {
+  _ = (by else @bo).send(Server.reporting.correct(@id, mistake.id, Edit.of(mistake.report, report)))
+}
+
+pub fn Shop.withdraw(self, mistake: ShownMistake, by: TestClient? = none) {
+  (by else @bo).send(Server.reporting.withdraw(@id, mistake.id, Seen.of(mistake.report)))
 }
 
 pub fn Shop.set_aside(self, mistake: ShownMistake) {
@@ -151,14 +193,14 @@ pub fn Shop.count_again(self, mistake: ShownMistake) {
 
 // ## The review
 
-pub fn Shop.records(self) -> List<Record> { @bo.send(Server.review.whole_list(@id)).listed }
+pub fn Shop.review(self) -> Review { @bo.send(Server.review.whole_list(@id)) }
+
+pub fn Shop.records(self) -> List<Record> { @review().listed }
 
 pub fn Shop.record(self, line_id: Int) -> Record {
-  found = @bo.send(Server.review.whole_list(@id))
+  found = @review()
   all = found.listed + found.retired
   all.first_where(line => line.id == line_id) else panic("there's no such line")
 }
 
-pub fn Shop.suggested(self) -> List<Int> {
-  @bo.send(Server.review.whole_list(@id)).suggested.map(line => line.id)
-}
+pub fn Shop.suggested(self) -> List<Int> { @review().suggested.map(line => line.id) }

@@ -355,7 +355,7 @@ test "each kind of swap does both halves, or else changes nothing and says why" 
       shop.ann.send(Server.teams.remove(shop.id, shop.id_of("Cy")))
     }
 
-    before = shop.bo.send(Server.review.whole_list(shop.id))
+    before = shop.review()
     var refusal: Text? = none
     {
       match incoming {
@@ -370,7 +370,7 @@ test "each kind of swap does both halves, or else changes nothing and says why" 
     }
 
     expect refusal == refusal_for(hitch, incoming)
-    after = shop.bo.send(Server.review.whole_list(shop.id))
+    after = shop.review()
     if hitch is :no_hitch {
       last = if incoming is :retired_line { staple } else { paper_id + 1 }
       expect shop.line_ids() == [spelling, allergens, paper_id, last]
@@ -404,7 +404,7 @@ test "of three swaps that race for one line's place, one happens" {
 
     expect replies.map(reply => reply.status()).sorted() == [200, 400, 400]
     expect shop.line_ids() == [spelling, allergens, staple, paper_id]
-    expect shop.bo.send(Server.review.whole_list(shop.id)).retired.map(line => line.id) == [ink]
+    expect shop.review().retired.map(line => line.id) == [ink]
   })
 }
 
@@ -457,7 +457,7 @@ test "a full list swaps a line for a gap's, and then for one that's needed again
     expect shop.sheet(number).checks.map(check => check.line_id)
       == [spelling, allergens, ink, staple]
 
-    shop.bo.send(Server.running.mark_caught(shop.id, number, staple, "Loose"))
+    shop.record_catch(number, staple, "Loose")
     tab.click("Review")
     expect tab.texts(css(".finding:first-child :is(.verdict, .line-text)"))
       == ["Needed again", "Staple"]
@@ -490,7 +490,7 @@ test "a swap that's refused says why, and keeps what was typed" with test_tabs {
       tab.click("Swap the lines")
     }
 
-    shop.bo.send(Server.running.mark_caught(shop.id, shop.start_run("Menus"), staple, ""))
+    shop.record_catch(shop.start_run("Menus"), staple)
     wait(15s)
     tab.set_network(:ok)
     if not is_screen_behind { tab.click("Swap the lines") }

@@ -1,9 +1,7 @@
-import calls { Edit }
 import test_tabs { css }
 import server/scenarios { wait }
 import ./helpers { allergens, ink, new_shop, spelling }
 import ./main { play }
-import ./reporting
 
 with scenarios, test_tabs
 
@@ -104,7 +102,7 @@ test "a new line isn't linked to a gap that was rewritten while the line was on 
 
     gap = copy shop.mistakes()[0]
     rewritten = Report { ..gap.report, description: "Wrong courier" }
-    _ = shop.bo.send(Server.reporting.correct(shop.id, gap.id, Edit.of(gap.report, rewritten)))
+    shop.correct(gap, rewritten)
     wait(10s)
     expect shop.mistakes()[0].report == rewritten and shop.line_ids().size == 3
     expect ann.has_text(css("dialog"), "Wrong courier")
@@ -185,7 +183,7 @@ test "nothing that's decided about a report overrides a correction that hadn't b
       Report { ..gap.report, run: "1" },
       Report { ..gap.report, is_serious: true },
     )
-    _ = shop.bo.send(Server.reporting.correct(shop.id, gap.id, Edit.of(gap.report, corrected)))
+    shop.correct(gap, corrected)
     wait(10s)
     expect shop.mistakes().map(mistake => mistake.report) == [corrected]
   })

@@ -4,7 +4,6 @@ import server/scenarios
 import ./helpers { allergens, new_shop, spelling }
 import ./main { play }
 import ./mistakes { ShownMistake }
-import ./running
 
 with scenarios
 
@@ -13,7 +12,7 @@ test "a mistake has to name a real line, and a completed run or none" {
     shop = new_shop()
     shop.deliver()
     (open, called_off) = (shop.start_run("Menus"), shop.start_run("Posters"))
-    shop.bo.send(Server.running.call_off(shop.id, called_off))
+    shop.call_off(called_off)
 
     expect shop.report(:line(9)) fails e and e.message == "This checklist has no such line."
     expect shop.report(:gap, run: 9) fails e and e.message == "This checklist has no such run."
@@ -83,7 +82,7 @@ test "only the owner sets a mistake aside or counts it again, and doing so twice
     for _ in 0..2 { shop.ann.send(counting) }
     expect shop.mistakes() == [mistake]
 
-    shop.bo.send(Server.reporting.withdraw(shop.id, mistake.id, Seen.of(mistake.report)))
+    shop.withdraw(mistake)
     for call in [setting_aside, counting] {
       expect shop.ann.send(call) fails e and e.message == "That report has been withdrawn."
     }

@@ -1,13 +1,10 @@
 import calls { Edit, Seen }
 import test_tabs { BrowserTab, css }
 import server/scenarios { wait }
-import ./checklists
 import ./helpers { Shop, allergens, ink, new_shop, spelling, staple }
 import ./lines
 import ./main { play }
 import ./mistakes { Report }
-import ./reporting
-import ./running
 
 with scenarios
 
@@ -21,7 +18,7 @@ fn busy_shop() -> Shop {
   shop.deliver(caught: [shop.add_line("Paper")])
   shop.report(:line(spelling), run: 2)
   shop.report(:gap)
-  shop.bo.send(Server.running.call_off(shop.id, shop.start_run("Posters")))
+  shop.call_off(shop.start_run("Posters"))
   shop.tick(shop.start_run("Menus"), spelling)
   shop
 }
@@ -86,25 +83,19 @@ test "relinking a mistake starts the new line's count again, and rewording it do
     shop.deliver(times: 10)
     mistake = copy shop.mistakes()[0]
     reworded = Report { ..mistake.report, description: "Nuts missing" }
-    _ = shop.bo.send(
-      Server.reporting.correct(shop.id, mistake.id, Edit.of(mistake.report, reworded))
-    )
+    shop.correct(mistake, reworded)
     expect shop.suggested() == [allergens, ink, spelling]
 
-    relinking = Edit.of(reworded, Report { ..reworded, link: :line(allergens) })
-    _ = shop.bo.send(Server.reporting.correct(shop.id, mistake.id, relinking))
+    shop.correct(shop.mistakes()[0], Report { ..reworded, link: :line(allergens) })
     expect shop.suggested() == [spelling, ink]
   })
 }
 
 test "one checklist's history doesn't count toward another's" {
   play(() => {
-    first = busy_shop()
-    second = Shop { ..first, id: first.ann.send(Server.checklists.create("Signs", 5)) }
-    second.let_in(second.bo)
-    _ = second.add_line("Size")
+    second = busy_shop().second_checklist()
     second.deliver()
-    found = second.bo.send(Server.review.whole_list(second.id))
+    found = second.review()
     expect (found.completed_runs, found.catches, found.mistakes, found.retired.size) == (1, 0, 0, 0)
   })
 }
@@ -133,7 +124,7 @@ test "the review points out a line that was ticked despite a mistake, and a gap"
     expect tab.texts(css(".linked")) == ["Gap in the list"]
 
     shop.deliver(times: 10)
-    expect shop.bo.send(Server.review.whole_list(shop.id)).recent_gaps == 0
+    expect shop.review().recent_gaps == 0
   })
 }
 
@@ -173,13 +164,10 @@ test "a retired line is needed again once an older report is linked to it, but n
 
     mistake = copy shop.mistakes()[0]
     reworded = Report { ..mistake.report, description: "Smudged" }
-    _ = shop.bo.send(
-      Server.reporting.correct(shop.id, mistake.id, Edit.of(mistake.report, reworded))
-    )
+    shop.correct(mistake, reworded)
     expect shop.record(allergens).verdict == :retired
 
-    relinking = Edit.of(reworded, Report { ..reworded, link: :line(ink) })
-    _ = shop.bo.send(Server.reporting.correct(shop.id, mistake.id, relinking))
+    shop.correct(shop.mistakes()[0], Report { ..reworded, link: :line(ink) })
     expect shop.record(ink).verdict == :wanted_back(:a_mistake)
   })
 }
@@ -189,19 +177,17 @@ test "a retired line that catches something is needed again, for ten more runs" 
     shop = new_shop()
     number = shop.start_run("Menus")
     shop.retire(allergens)
-    catching = Server.running.mark_caught(shop.id, number, allergens, "Nuts missing")
-    shop.bo.send(catching)
+    shop.record_catch(number, allergens, "Nuts missing")
     tab = shop.open(shop.ann)
     tab.click("1 thing to review")
     expect findings(tab) == ["Needed again", "Allergens"]
     expect tab.is_visible("It has caught a problem since it was retired.")
 
-    mark = copy shop.sheet(number).checks[1].mark else never
-    shop.bo.send(Server.running.unmark(shop.id, number, Seen.of(mark)))
+    shop.undo(number, allergens)
     expect shop.record(allergens).verdict == :retired
 
     // Runs that are completed while this one is open don't count toward its ten.
-    shop.bo.send(catching)
+    shop.record_catch(number, allergens, "Nuts missing")
     shop.deliver(times: 10)
     expect shop.record(allergens).verdict == :wanted_back(:a_catch)
     shop.call_off(number)
@@ -219,7 +205,7 @@ test "a line isn't needed again for a tick, or for a catch from before it was la
     number = shop.start_run("Menus")
     was_retired_before = each(false, true)
     if was_retired_before { shop.retire(allergens) }
-    shop.bo.send(Server.running.mark_caught(shop.id, number, allergens, "Nuts missing"))
+    shop.record_catch(number, allergens, "Nuts missing")
     if was_retired_before { shop.ann.send(Server.lines.restore(shop.id, allergens)) }
     for line_id in [allergens, ink] { shop.retire(line_id) }
     for line_id in [spelling, ink] { shop.tick(number, line_id) }
@@ -389,18 +375,17 @@ test "a wait follows a report that's corrected, relinked or withdrawn" with test
 
     mistake = copy shop.mistakes()[0]
     mild = Report { ..mistake.report, is_serious: false }
-    correcting = Server.reporting.correct(shop.id, mistake.id, Edit.of(mistake.report, mild))
-    expect shop.new_member("Cy").send(correcting) fails e and e.kind is :forbidden
-    _ = shop.bo.send(correcting)
+    expect shop.correct(mistake, mild, by: shop.new_member("Cy")) fails e and e.kind is :forbidden
+    shop.correct(mistake, mild)
     expect suggestions_on(tab) == ["Spelling", "Allergens", "Staple", "Ink"]
 
     relinked = Report { ..mistake.report, link: :line(staple) }
-    _ = shop.ann.send(Server.reporting.correct(shop.id, mistake.id, Edit.of(mild, relinked)))
+    shop.correct(shop.mistakes()[0], relinked, by: shop.ann)
     expect verdict_on(tab, staple) == ["Ticked, but missed"]
     expect shop.records().map(record => record.wait) == [10, 10, 10, 100]
     expect suggestions_on(tab) == ["Spelling", "Allergens", "Ink"]
 
-    shop.ann.send(Server.reporting.withdraw(shop.id, mistake.id, Seen.of(relinked)))
+    shop.withdraw(shop.mistakes()[0], by: shop.ann)
     expect verdict_on(tab, staple) == ["Could be retired"]
   })
 }
@@ -432,11 +417,11 @@ test "a line's latest catch is the last to be recorded, whenever its run ends" {
   play(() => {
     shop = new_shop()
     slow = shop.start_run("Catalog")
-    shop.bo.send(Server.running.mark_caught(shop.id, slow, spelling, ""))
+    shop.record_catch(slow, spelling)
     wait(1m)
     shop.deliver(caught: [spelling, allergens])
     wait(1m)
-    shop.bo.send(Server.running.mark_caught(shop.id, slow, allergens, ""))
+    shop.record_catch(slow, allergens)
     if each(true, false) { shop.call_off(slow) }
     expect shop.records().map(record => record.latest_catch) == ["Flyers", "Catalog", none]
   })
@@ -488,12 +473,12 @@ test "a run is still missed, and the next reminded, if only one of its two mista
     shop.set_aside(dropped)
     expect shop.record(spelling).misses == 1 and shop.sheet(1).checks[0].has_mistake
     expect shop.sheet(open).checks[0].reminder?.description == "Typo"
-    expect shop.bo.send(Server.review.whole_list(shop.id)).recent_gaps == 1
+    expect shop.review().recent_gaps == 1
 
     for mistake in [typo, gap] { shop.set_aside(mistake) }
     expect shop.record(spelling).misses == 0 and not shop.sheet(1).checks[0].has_mistake
     expect shop.sheet(open).checks[0].reminder is none
-    expect shop.bo.send(Server.review.whole_list(shop.id)).recent_gaps == 0
+    expect shop.review().recent_gaps == 0
   })
 }
 

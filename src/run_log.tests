@@ -10,7 +10,7 @@ fn shop_with_runs() -> Shop {
   shop = new_shop()
   shop.finish(shop.start_run("Menus"))
   shop.finish(shop.start_run("banners"), caught: [allergens, ink])
-  shop.bo.send(Server.running.call_off(shop.id, shop.start_run("Posters")))
+  shop.call_off(shop.start_run("Posters"))
   _ = shop.ann.send(Server.running.start(shop.id, "Cards"))
   shop.report(:line(spelling), run: 1)
   shop

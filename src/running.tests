@@ -60,9 +60,7 @@ test "someone who starts run after run is stopped for the day, and their teammat
     for n in 1..=30 { _ = shop.add_line("Line {n}") }
 
     // That's one every 90 seconds of a working day.
-    for _ in 0..333 {
-      shop.bo.send(Server.running.call_off(shop.id, shop.start_run("Flyers")))
-    }
+    for _ in 0..333 { shop.call_off(shop.start_run("Flyers")) }
 
     expect shop.start_run("Flyers") fails e and e.message.contains("in a day")
     shop.finish(shop.ann.send(Server.running.start(shop.id, "Menus")), caught: [1])
@@ -84,7 +82,7 @@ test "a run isn't completed with a line unmarked, or a catch unseen" {
     for line_id in [spelling, allergens] { shop.tick(number, line_id) }
     expect shop.complete(number, []) fails e
       and e.message == "Mark every line before you complete the run."
-    shop.ann.send(Server.running.mark_caught(shop.id, number, ink, "Smudged"))
+    shop.record_catch(number, ink, "Smudged", by: shop.ann)
     expect shop.complete(number, []) fails e and e.message.contains("catches have just changed")
     shop.complete(number, [ink])
   })
@@ -95,17 +93,13 @@ test "nothing changes a run that has ended" {
     shop = new_shop()
     number = shop.start_run("Menus")
     shop.tick(number, spelling)
-    calling_off = Server.running.call_off(shop.id, number)
     how = each("completed", "called off")
-    if how == "completed" { shop.finish(number) } else { shop.bo.send(calling_off) }
+    if how == "completed" { shop.finish(number) } else { shop.call_off(number) }
 
     refusal: Text = "This run has been {how}, so it can't be changed."
-    mark = copy shop.sheet(number).checks[0].mark else never
-    expect shop.ann.send(Server.running.mark_caught(shop.id, number, spelling, "")) fails e
-      and e.message == refusal
-    expect shop.ann.send(Server.running.unmark(shop.id, number, Seen.of(mark))) fails e
-      and e.message == refusal
-    expect shop.ann.send(calling_off) fails e and e.message == refusal
+    expect shop.record_catch(number, spelling, by: shop.ann) fails e and e.message == refusal
+    expect shop.undo(number, spelling, by: shop.ann) fails e and e.message == refusal
+    expect shop.call_off(number, by: shop.ann) fails e and e.message == refusal
     expect shop.complete(number, []) fails e and e.message == refusal
   })
 }
@@ -130,16 +124,14 @@ test "a catch is only undone by its author or the owner, and only once they've s
     shop = new_shop()
     (cy, number) = (shop.new_member("Cy"), shop.start_run("Menus"))
     shop.tick(number, spelling)
-    tick = copy shop.sheet(number).checks[0].mark else never
-    shop.bo.send(Server.running.mark_caught(shop.id, number, spelling, "Typo"))
+    tick = shop.mark(number, spelling)
+    shop.record_catch(number, spelling, "Typo")
     expect shop.ann.send(Server.running.unmark(shop.id, number, Seen.of(tick))) fails e
       and e.code == "changed_elsewhere"
 
-    undoing =
-      Server.running.unmark(shop.id, number, Seen.of(shop.sheet(number).checks[0].mark else never))
     expect not cy.send(Server.runs.sheet(shop.id, number)).checks[0].may_undo
-    expect cy.send(undoing) fails e and e.kind is :forbidden
-    if each(true, false) { shop.ann.send(undoing) } else { shop.bo.send(undoing) }
+    expect shop.undo(number, spelling, by: cy) fails e and e.kind is :forbidden
+    shop.undo(number, spelling, by: if each(true, false) { shop.ann } else { shop.bo })
     expect shop.sheet(number).checks[0].mark is none
   })
 }
@@ -159,7 +151,7 @@ test "a run carries on after a restart" {
   play(() => {
     shop = new_shop()
     number = shop.start_run("Menus")
-    shop.bo.send(Server.running.mark_caught(shop.id, number, spelling, "Typo"))
+    shop.record_catch(number, spelling, "Typo")
     before = shop.sheet(number)
     kill()
     scenarios.start([])

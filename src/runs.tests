@@ -1,12 +1,8 @@
-import calls { Seen }
 import test_tabs { BrowserTab, css }
 import server/scenarios { becomes_true, wait }
 import ./helpers { Shop, allergens, new_shop, spelling }
 import ./main { play }
 import ./mistakes { Report }
-import ./reporting
-import ./running
-import ./checklists
 
 with scenarios
 
@@ -78,7 +74,7 @@ test "a slow tick gives way to a teammate's catch, and its sender is told" with 
     tab.set_network(:late_request(2s))
     tab.click("Spelling: fine")
     expect tab.count(css(".check.fine")) == 1
-    shop.ann.send(Server.running.mark_caught(shop.id, number, spelling, "Typo"))
+    shop.record_catch(number, spelling, "Typo", by: shop.ann)
     expect becomes_true(
       10s,
       () => tab.is_visible("A problem has already been caught on that line."),
@@ -106,8 +102,7 @@ test "a catch is undone, and the run is called off" with test_tabs {
 test "a run is completed without complaint if the reply is lost" with test_tabs {
   play(() => {
     shop = new_shop()
-    number = shop.start_run("Menus")
-    for line_id in shop.line_ids() { shop.tick(number, line_id) }
+    number = shop.ticked_run("Menus")
     tab = shop.open(shop.bo, "/runs/{number}")
     tab.set_network(:lost_reply(1))
     tab.click("Complete run")
@@ -119,10 +114,9 @@ test "a run is completed without complaint if the reply is lost" with test_tabs 
 test "Complete is stopped once if a teammate's catch has just come onto the screen" with test_tabs {
   play(() => {
     shop = new_shop()
-    number = shop.start_run("Menus")
-    for line_id in shop.line_ids() { shop.tick(number, line_id) }
+    number = shop.ticked_run("Menus")
     tab = shop.open(shop.bo, "/runs/{number}")
-    shop.ann.send(Server.running.mark_caught(shop.id, number, spelling, "Typo"))
+    shop.record_catch(number, spelling, "Typo", by: shop.ann)
     wait(3s)
     tab.click("Complete run")
     expect tab.has_text(css("body"), "has changed since") and tab.is_visible("Under way")
@@ -135,8 +129,7 @@ test "Complete is stopped once if a teammate's catch has just come onto the scre
 test "a run isn't completed over a catch that has been typed but not recorded" with test_tabs {
   play(() => {
     shop = new_shop()
-    number = shop.start_run("Menus")
-    for line_id in shop.line_ids() { shop.tick(number, line_id) }
+    number = shop.ticked_run("Menus")
     tab = shop.open(shop.bo, "/runs/{number}")
     tab.click("Spelling: caught a problem")
     tab.type("What was wrong?", "Desert for dessert")
@@ -155,8 +148,7 @@ type Fate = left_open | recorded | canceled | caught_by_teammate
 test "a run ends with every catch that was begun and not canceled, or not at all" with test_tabs {
   play(() => {
     shop = new_shop()
-    number = shop.start_run("Menus")
-    for line_id in shop.line_ids() { shop.tick(number, line_id) }
+    number = shop.ticked_run("Menus")
     tab = shop.open(shop.bo, "/runs/{number}")
     fates = [(spelling, each(Fate.all)), (allergens, each(Fate.all))]
     for (line_id, fate) in fates {
@@ -166,8 +158,7 @@ test "a run ends with every catch that was begun and not canceled, or not at all
         :left_open => {}
         :recorded => tab.click(css("{row} button", text: "Record catch"))
         :canceled => tab.click(css("{row} button", text: "Cancel"))
-        :caught_by_teammate =>
-          shop.ann.send(Server.running.mark_caught(shop.id, number, line_id, ""))
+        :caught_by_teammate => shop.record_catch(number, line_id, by: shop.ann)
       }
 
       wait(3s)
@@ -239,7 +230,7 @@ test "a reminder is the latest serious mistake, as reports are corrected and wit
     shop.correct(milk, Report { ..milk.report, is_serious: false })
     wait(5s)
     expect tab.texts(css(".reminder")) == ["Serious Slipped through recently: Nuts"]
-    shop.bo.send(Server.reporting.withdraw(shop.id, nuts.id, Seen.of(nuts.report)))
+    shop.withdraw(nuts)
     wait(5s)
     expect tab.texts(css(".reminder")) == ["Slipped through recently: typo"]
   })
@@ -267,9 +258,7 @@ test "runs that are called off don't use up a reminder" with test_tabs {
 test "a reminder goes by its own checklist's runs and mistakes" {
   play(() => {
     first = new_shop()
-    second = Shop { ..first, id: first.ann.send(Server.checklists.create("Signs", 5)) }
-    second.let_in(second.bo)
-    _ = second.add_line("Size")
+    second = first.second_checklist()
     (reporting, busy) = each((first, second), (second, first))
     reporting.deliver()
     reporting.report(:line(1), run: 1, description: "Smudged")
@@ -298,14 +287,11 @@ fn begin_catch(tab: BrowserTab, line_id: Int, note: Str) {
 
 // Bo ticks every line of a new run, and then begins a catch on Spelling.
 fn describe_typo(shop: Shop, note: Str = "Desert for dessert") -> (Int, BrowserTab) {
-  number = shop.start_run("Menus")
-  for line_id in shop.line_ids() { shop.tick(number, line_id) }
+  number = shop.ticked_run("Menus")
   tab = shop.open(shop.bo, "/runs/{number}")
   begin_catch(tab, spelling, note)
   (number, tab)
 }
-
-fn as_ann(shop: Shop) -> Shop { Shop { ..shop, bo: shop.ann } }
 
 test "a catch that a completed run missed is reported against that delivery" with test_tabs {
   play(() => {
@@ -317,7 +303,7 @@ test "a catch that a completed run missed is reported against that delivery" wit
       tab.click("Record catch")
     }
 
-    as_ann(shop).complete(number, [])
+    shop.complete(number, [], by: shop.ann)
     wait(5s)
     expect tab.is_visible("Ann completed this run, so your catch wasn't recorded.")
     tab.click(offer)
@@ -345,7 +331,7 @@ test "a late catch carries its Serious box into the report" with test_tabs {
       tab.click("Record catch")
     }
 
-    as_ann(shop).complete(number, [])
+    shop.complete(number, [], by: shop.ann)
     wait(5s)
     for button in [offer, "Cancel"] { tab.click(button) }
     expect tab.is_checked("Serious")
@@ -363,9 +349,9 @@ test "a serious catch is still offered if a teammate's has the same words, but i
     (shop, is_serious) = (new_shop(), each(false, true))
     (number, tab) = describe_typo(shop, note: "")
     tab.click("Serious")
-    shop.ann.send(Server.running.mark_caught(shop.id, number, spelling, "", is_serious))
+    shop.record_catch(number, spelling, is_serious: is_serious, by: shop.ann)
     wait(5s)
-    as_ann(shop).complete(number, [spelling])
+    shop.complete(number, [spelling], by: shop.ann)
     wait(5s)
     expect tab.is_visible(offer) == not is_serious
     expect is_serious or tab.is_checked(css(".catch [type=checkbox]"))
@@ -377,7 +363,7 @@ test "each catch that a called-off run missed is offered until it's dealt with" 
     shop = new_shop()
     (number, tab) = describe_typo(shop)
     begin_catch(tab, allergens, "Nuts missing")
-    as_ann(shop).call_off(number)
+    shop.call_off(number, by: shop.ann)
     wait(5s)
     expect tab.texts(css(".catch .alert"))
       == List.filled(2, Text("Ann called off this run, so your catch wasn't recorded."))
@@ -406,7 +392,7 @@ test "a late catch with no words, or too many, has to be mended before it's sent
     (shop, note) = (new_shop(), "x".repeat(each(0, 501)))
     (number, tab) = describe_typo(shop, note: note)
     shop.retire(spelling)
-    as_ann(shop).complete(number, [])
+    shop.complete(number, [], by: shop.ann)
     wait(5s)
     tab.click(offer)
     tab.click("Report it")
@@ -423,7 +409,7 @@ test "a catch that was recorded in time isn't offered, even if its reply is lost
     (number, tab) = describe_typo(shop)
     tab.set_network(each(:lost_reply(1), :late_reply(1500ms)))
     tab.click("Record catch")
-    as_ann(shop).complete(number, [spelling])
+    shop.complete(number, [spelling], by: shop.ann)
     expect not becomes_true(45s, () => tab.is_visible(offer))
     expect tab.is_visible("Completed") and tab.is_visible("Caught by Bo")
   })
@@ -434,11 +420,11 @@ test "words that a teammate's catch kept out are offered if a teammate ends the 
   play(() => {
     shop = new_shop()
     (number, tab) = describe_typo(shop)
-    shop.ann.send(Server.running.mark_caught(shop.id, number, spelling, "Another typo"))
+    shop.record_catch(number, spelling, "Another typo", by: shop.ann)
     wait(5s)
     expect tab.value(note_on(spelling)) == "Desert for dessert" and tab.is_disabled("Call off")
     if each(true, false) {
-      as_ann(shop).call_off(number)
+      shop.call_off(number, by: shop.ann)
       wait(5s)
       expect tab.is_enabled(offer) and tab.value(note_on(spelling)) == "Desert for dessert"
       expect tab.texts(css(".catch .alert"))
