@@ -1,10 +1,10 @@
 // A catch that someone has begun in an open run isn't dropped without their say.
-import calls { Seen }
 import test_tabs { BrowserTab, css }
-import server/scenarios { wait }
+import server/scenarios { becomes_true, wait }
 import ./account { signed_in }
 import ./helpers { Shop, allergens, ink, new_shop, spelling }
 import ./main { play }
+import ./mistakes { Report }
 import ./people
 
 with scenarios, test_tabs
@@ -22,7 +22,7 @@ fn note_on(line_id: Int) -> Text { on(line_id, "[name=note]") }
 
 fn box_on(line_id: Int) -> Text { on(line_id, "[type=checkbox]") }
 
-// Every line of run 1 is ticked, and Bo opens it from the first screen.
+// Bo ticks every line of a new run, and opens it from the first screen.
 fn open_ticked_run(shop: Shop) -> BrowserTab {
   _ = shop.ticked_run("Menus")
   tab = shop.open(shop.bo)
@@ -37,6 +37,54 @@ fn begin_catch(tab: BrowserTab, line_id: Int, note: Str = "", is_serious: Bool =
 }
 
 fn question(tab: BrowserTab) -> Text { tab.texts(css("dialog")).join(" ") }
+
+// ## Ending the run
+
+test "a run isn't completed over a catch that has been typed but not recorded" {
+  play(() => {
+    shop = new_shop()
+    tab = open_ticked_run(shop)
+    begin_catch(tab, spelling, note: "Desert for dessert")
+    expect tab.is_disabled("Complete run")
+    expect tab.is_visible("Record or cancel your catch on “Spelling” first.")
+
+    tab.click("Record catch")
+    tab.click("Complete run")
+    expect tab.is_visible("Completed") and shop.record(spelling).catches == 1
+  })
+}
+
+// What becomes of a catch that someone has begun.
+type Fate = left_open | recorded | canceled | caught_by_teammate
+
+test "a run ends with every catch that was begun and not canceled, or not at all" {
+  play(() => {
+    shop = new_shop()
+    tab = open_ticked_run(shop)
+    fates = [(spelling, each(Fate.all)), (allergens, each(Fate.all))]
+    for (line_id, fate) in fates {
+      begin_catch(tab, line_id)
+      match fate {
+        :left_open => {}
+        :recorded => tab.click(button_on(line_id, "Record catch"))
+        :canceled => tab.click(button_on(line_id, "Cancel"))
+        :caught_by_teammate => shop.record_catch(1, line_id, by: shop.ann)
+      }
+
+      wait(3s)
+    }
+
+    // A teammate's catch stops the first press of Complete.
+    for button in each(["Complete run", "Complete run"], ["Call off", "Call it off"]) {
+      if tab.is_visible(button) and tab.is_enabled(button) { tab.click(button) }
+      wait(1s)
+    }
+
+    run = shop.sheet(1).summary
+    expect (run.status is :open) == fates.any(((_, fate)) => fate is :left_open)
+    expect run.status is :open or run.catches == fates.count(((_, fate)) => fate is not :canceled)
+  })
+}
 
 // ## Leaving the screen
 
@@ -190,6 +238,156 @@ test "a catch with too many words is refused, and its form stays" {
     tab.click("Record catch")
     expect tab.texts(css(".field-error")) == ["Keep this to 300 characters."]
     expect tab.value(note_on(allergens)) == note
+  })
+}
+
+// ## A teammate ends the run
+
+const offer = "Report it as a mistake"
+
+test "a catch that a completed run missed is reported against that delivery" {
+  play(() => {
+    shop = new_shop()
+    shop.deliver(times: 9)
+    tab = open_ticked_run(shop)
+    begin_catch(tab, spelling, note: "Desert for dessert")
+    if each(false, true) {
+      tab.set_network(:late_request(1s))
+      tab.click("Record catch")
+    }
+
+    shop.complete(10, [], by: shop.ann)
+    wait(5s)
+    expect tab.is_visible("Ann completed this run, so your catch wasn't recorded.")
+    tab.click(offer)
+    expect tab.value("Which delivery?") == "Menus (run 10)" and shop.mistakes().is_empty()
+    tab.click("Report it")
+    expect not tab.is_visible(offer) and tab.count(css("#notices *")) == 0
+    expect shop.mistakes().map(mistake => mistake.report)
+      == [Report { description: "Desert for dessert", link: :line(spelling), run: "10" }]
+    expect (shop.record(spelling).catches, shop.record(spelling).mistakes) == (0, 1)
+    expect tab.texts(css(".signed"))[0] == "Ticked by Bo"
+
+    tab.click("Checklist")
+    expect tab.texts(css(".lines .verdict"))
+      == ["Ticked, but missed", "Could be retired", "Could be retired"]
+  })
+}
+
+test "a late catch carries its Serious box into the report" {
+  play(() => {
+    shop = new_shop()
+    tab = open_ticked_run(shop)
+    begin_catch(tab, spelling, note: "Desert for dessert", is_serious: true)
+    if each(false, true) {
+      tab.set_network(:late_request(1s))
+      tab.click("Record catch")
+    }
+
+    shop.complete(1, [], by: shop.ann)
+    wait(5s)
+    for button in [offer, "Cancel"] { tab.click(button) }
+    expect tab.is_checked("Serious")
+    tab.click(offer)
+    expect tab.is_checked(css("dialog [type=checkbox]"))
+    tab.click("Report it")
+    expect shop.mistakes().map(mistake => mistake.report.is_serious) == [true]
+    expect shop.record(spelling).verdict is :ticked_but_missed
+  })
+}
+
+test "a serious catch is still offered if a teammate's has the same words, but isn't serious" {
+  play(() => {
+    (shop, is_serious) = (new_shop(), each(false, true))
+    tab = open_ticked_run(shop)
+    begin_catch(tab, spelling, is_serious: true)
+    shop.record_catch(1, spelling, is_serious: is_serious, by: shop.ann)
+    wait(5s)
+    shop.complete(1, [spelling], by: shop.ann)
+    wait(5s)
+    expect tab.is_visible(offer) == not is_serious
+    expect is_serious or tab.is_checked(css(".catch [type=checkbox]"))
+  })
+}
+
+test "each catch that a called-off run missed is offered until it's dealt with" {
+  play(() => {
+    shop = new_shop()
+    tab = open_ticked_run(shop)
+    begin_catch(tab, spelling, note: "Desert for dessert")
+    begin_catch(tab, allergens, note: "Nuts missing")
+    shop.call_off(1, by: shop.ann)
+    wait(5s)
+    expect tab.texts(css(".catch .alert"))
+      == List.filled(2, Text("Ann called off this run, so your catch wasn't recorded."))
+
+    tab.click(button_on(spelling, offer))
+    tab.type("What went wrong?", "Second thoughts")
+    tab.click("Cancel")
+    expect [spelling, allergens].map(line_id => tab.value(note_on(line_id)))
+      == ["Desert for dessert", "Nuts missing"]
+    expect shop.mistakes().is_empty()
+
+    tab.click(button_on(spelling, offer))
+    tab.click("Report it")
+    wait(1s)
+    tab.click("Discard")
+    expect tab.count(css(".catch, #notices *")) == 0
+    expect shop.mistakes().map(mistake => mistake.report)
+      == [Report { description: "Desert for dessert", link: :line(spelling), run: none }]
+    tab.click("Review")
+    expect tab.texts(css(".ranking .verdict")) == ["Recent mistake", "New", "New"]
+  })
+}
+
+test "a late catch with no words, or too many, has to be mended before it's sent" {
+  play(() => {
+    (shop, note) = (new_shop(), "x".repeat(each(0, 501)))
+    tab = open_ticked_run(shop)
+    begin_catch(tab, spelling, note: note)
+    shop.retire(spelling)
+    shop.complete(1, [], by: shop.ann)
+    wait(5s)
+    tab.click(offer)
+    tab.click("Report it")
+    expect tab.value("What went wrong?") == note and shop.mistakes().is_empty()
+    tab.type("What went wrong?", "Typo")
+    tab.click("Report it")
+    expect shop.mistakes().map(mistake => mistake.line_text) == ["Spelling"]
+  })
+}
+
+test "a catch that was recorded in time isn't offered, even if its reply is lost" {
+  play(() => {
+    shop = new_shop()
+    tab = open_ticked_run(shop)
+    begin_catch(tab, spelling, note: "Desert for dessert")
+    tab.set_network(each(:lost_reply(1), :late_reply(1500ms)))
+    tab.click("Record catch")
+    shop.complete(1, [spelling], by: shop.ann)
+    expect not becomes_true(45s, () => tab.is_visible(offer))
+    expect tab.is_visible("Completed") and tab.is_visible("Caught by Bo")
+  })
+}
+
+test "words that a teammate's catch kept out are offered if a teammate ends the run" {
+  play(() => {
+    shop = new_shop()
+    tab = open_ticked_run(shop)
+    begin_catch(tab, spelling, note: "Desert for dessert")
+    shop.record_catch(1, spelling, "Another typo", by: shop.ann)
+    wait(5s)
+    expect tab.value(note_on(spelling)) == "Desert for dessert" and tab.is_disabled("Call off")
+    if each(true, false) {
+      shop.call_off(1, by: shop.ann)
+      wait(5s)
+      expect tab.is_enabled(offer) and tab.value(note_on(spelling)) == "Desert for dessert"
+      expect tab.texts(css(".catch .alert"))
+        == ["Ann called off this run, so your catch wasn't recorded."]
+    } else {
+      for button in ["Cancel", "Call off", "Call it off"] { tab.click(button) }
+      expect tab.is_visible("Called off") and not tab.is_visible(offer)
+    }
   })
 }
 

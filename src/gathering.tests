@@ -1,6 +1,5 @@
 // The proofs would pass a server that refused good requests, or saved something other than what it
 // was sent. So this compares the real one with a plain diary of what a team did.
-import calls { Edit, Seen }
 import tasks
 import server/scenarios { kill, wait }
 import ./helpers { Shop, new_shop, spelling }
