@@ -1,10 +1,53 @@
-// Compares what "Which delivery?" offers with a plain model, however names and searches are typed.
+// What a report's "Which delivery?" offers.
+import test_tabs { css }
 import server/scenarios
 import ./helpers { Shop, new_shop }
 import ./main { play }
 import ./mistakes
 
 with scenarios
+
+// ## On the page
+
+fn orders(from: Int, down_to: Int) -> List<Text> {
+  List.filled_by(from - down_to + 1, i => "Order {from - i} (run {from - i})")
+}
+
+test "a delivery is offered first by its exact name, whatever the case and spacing" with test_tabs {
+  set_time_limit(2m)
+  play(() => {
+    shop = new_shop()
+    for n in 1..=130 { shop.finish(shop.start_run("Order {n}")) }
+    shop.finish(shop.start_run("Menu  7"))
+    tab = shop.open(shop.bo, "/mistakes")
+    tab.click("Report a mistake")
+    tab.type("Which delivery?", "Order 1")
+    expect tab.texts(css("[role=option]")) == orders(1, 1) + orders(130, 112)
+
+    menu: List<Text> = ["Menu 7 (run 131)"]
+    for search in ["Menu 7", "Menu  7", " menu 7 "] {
+      tab.type("Which delivery?", search)
+      expect tab.texts(css("[role=option]")) == menu
+    }
+
+    tab.type("Which delivery?", "")
+    expect tab.texts(css("[role=option]")) == menu + orders(130, 112)
+  })
+}
+
+test "a delivery that was entered with two spaces is found by the name that's shown"
+    with test_tabs {
+  play(() => {
+    shop = new_shop()
+    shop.finish(shop.start_run("Order  12"))
+    tab = shop.open(shop.bo, "/mistakes")
+    tab.click("Report a mistake")
+    tab.type("Which delivery?", "Order 12")
+    expect tab.texts(css("[role=option]")) == ["Order 12 (run 1)"]
+  })
+}
+
+// ## Against a plain model, however names and searches are typed
 
 table Name | text: Str {
   order    | "order"

@@ -1,6 +1,6 @@
 // What the scenes share.
 import calls { Edit, Seen }
-import test_tabs { BrowserTab }
+import test_tabs { BrowserTab, css }
 import server/scenarios { TestClient }
 import ./account { joined }
 import ./checklists
@@ -204,3 +204,14 @@ pub fn Shop.record(self, line_id: Int) -> Record {
 }
 
 pub fn Shop.suggested(self) -> List<Int> { @review().suggested.map(line => line.id) }
+
+// These two reload the review's screen, and read it.
+pub fn verdict_on(tab: BrowserTab, line_id: Int) -> List<Text> {
+  tab.reload()
+  tab.texts(css(".ranking tr:has([href$='/review/{line_id}']) .verdict"))
+}
+
+pub fn suggestions_on(tab: BrowserTab) -> List<Text> {
+  tab.reload()
+  tab.texts(css(".finding:has(.figures) .line-text"))
+}

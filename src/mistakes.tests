@@ -53,43 +53,6 @@ test "a member finds a delivery and reports a gap, and the owner adds a line for
   })
 }
 
-fn orders(from: Int, down_to: Int) -> List<Text> {
-  List.filled_by(from - down_to + 1, i => "Order {from - i} (run {from - i})")
-}
-
-test "a delivery is offered first by its exact name, whatever the case and spacing" {
-  set_time_limit(2m)
-  play(() => {
-    shop = new_shop()
-    for n in 1..=130 { shop.finish(shop.start_run("Order {n}")) }
-    shop.finish(shop.start_run("Menu  7"))
-    tab = shop.open(shop.bo, "/mistakes")
-    tab.click("Report a mistake")
-    tab.type("Which delivery?", "Order 1")
-    expect tab.texts(css("[role=option]")) == orders(1, 1) + orders(130, 112)
-
-    menu: List<Text> = ["Menu 7 (run 131)"]
-    for search in ["Menu 7", "Menu  7", " menu 7 "] {
-      tab.type("Which delivery?", search)
-      expect tab.texts(css("[role=option]")) == menu
-    }
-
-    tab.type("Which delivery?", "")
-    expect tab.texts(css("[role=option]")) == menu + orders(130, 112)
-  })
-}
-
-test "a delivery that was entered with two spaces is found by the name that's shown" {
-  play(() => {
-    shop = new_shop()
-    shop.finish(shop.start_run("Order  12"))
-    tab = shop.open(shop.bo, "/mistakes")
-    tab.click("Report a mistake")
-    tab.type("Which delivery?", "Order 12")
-    expect tab.texts(css("[role=option]")) == ["Order 12 (run 1)"]
-  })
-}
-
 test "a new line isn't linked to a gap that was rewritten while the line was on its way" {
   play(() => {
     shop = new_shop()
@@ -221,67 +184,5 @@ test "the list is newest first, in pages, and can show just the gaps" {
     expect tab.texts(css(".linked")) == ["Caught something else Allergens", "Gap in the list"]
     tab.click("Gaps (1)")
     expect tab.texts(css(".description")) == ["Torn"]
-  })
-}
-
-test "the owner sets a mistake aside and counts it again, and it's labeled in every list" {
-  play(() => {
-    shop = new_shop()
-    shop.deliver()
-    shop.report(:line(spelling), run: 1, description: "Dropped")
-    shop.report(:line(spelling), run: 1, description: "Typo")
-    screen = each("/mistakes", "/runs/1", "/review/{spelling}")
-    (ann, bo) = (shop.open(shop.ann, screen), shop.open(shop.bo, screen))
-    bo.click("Actions for Dropped")
-    expect bo.texts(css("[role=menuitem]")) == ["Correct", "Withdraw"]
-    bo.press("escape")
-    for button in ["Actions for Dropped", "Set aside"] { ann.click(button) }
-    wait(10s)
-    for tab in [ann, bo] {
-      expect tab.texts(css(".mistake:has(.set-aside) p"))
-        == ["Dropped", "Set aside Ticked as fine Spelling"]
-      tab.click("Actions for Dropped")
-    }
-
-    expect bo.texts(css("[role=menuitem]")) == ["Correct", "Withdraw"]
-    expect ann.texts(css("[role=menuitem]")) == ["Correct", "Count it again", "Withdraw"]
-    ann.click("Count it again")
-    expect ann.texts(css(".linked")) == ["Ticked as fine Spelling", "Ticked as fine Spelling"]
-  })
-}
-
-test "the owner is told why a serious mistake can't be set aside" {
-  play(() => {
-    shop = new_shop()
-    shop.report(:gap, description: "Wrong dose", is_serious: true)
-    ann = shop.open(shop.ann, "/mistakes")
-    for button in ["Actions for Wrong dose", "Set aside"] { ann.click(button) }
-    expect ann.has_text(css("body"), "That mistake is marked as serious, so it can't be set aside.")
-    expect not shop.mistakes()[0].is_set_aside
-  })
-}
-
-test "the owner is told why a report that has just changed can't be set aside" {
-  play(() => {
-    shop = new_shop()
-    shop.deliver()
-    shop.report(:gap, description: "Dropped")
-    ann = shop.open(shop.ann, "/mistakes")
-    ann.click("Actions for Dropped")
-    ann.set_network(:late_request(3s))
-    ann.click("Set aside")
-    gap = copy shop.mistakes()[0]
-    shop.correct(
-      gap,
-      each(
-        Report { ..gap.report, description: "Badly packed" },
-        Report { ..gap.report, link: :line(ink) },
-        Report { ..gap.report, run: "1" },
-      ),
-    )
-
-    wait(5s)
-    expect ann.has_text(css("body"), "That report has changed since you saw it.")
-    expect not shop.mistakes()[0].is_set_aside
   })
 }

@@ -1,7 +1,7 @@
 import calls { Seen }
 import test_tabs { BrowserTab, css }
 import server/scenarios { wait }
-import ./helpers { Shop, allergens, ink, new_shop, spelling, staple }
+import ./helpers { Shop, allergens, ink, new_shop, spelling, staple, suggestions_on, verdict_on }
 import ./lines
 import ./main { play }
 import ./mistakes { Report }
@@ -301,16 +301,6 @@ test "retired lines are listed with the latest first" with test_tabs {
 
 // ## Each line's own wait
 
-fn verdict_on(tab: BrowserTab, line_id: Int) -> List<Text> {
-  tab.reload()
-  tab.texts(css(".ranking tr:has([href$='/review/{line_id}']) .verdict"))
-}
-
-fn suggestions_on(tab: BrowserTab) -> List<Text> {
-  tab.reload()
-  tab.texts(css(".finding:has(.figures) .line-text"))
-}
-
 test "three catches earn a line thirty quiet runs, and so does keeping it" with test_tabs {
   play(() => {
     shop = new_shop(line_count: 4)
@@ -424,61 +414,6 @@ test "a line's latest catch is the last to be recorded, whenever its run ends" {
     shop.record_catch(slow, allergens)
     if each(true, false) { shop.call_off(slow) }
     expect shop.records().map(record => record.latest_catch) == ["Flyers", "Catalog", none]
-  })
-}
-
-// ## Mistakes that are set aside
-
-test "a mistake that's set aside in one of a line's last ten runs puts off its suggestion"
-    with test_tabs {
-  play(() => {
-    shop = new_shop(line_count: 4)
-    shop.deliver(times: 12)
-    shop.report(:line(ink), run: 12)
-    shop.report(:line(spelling), run: 2)
-    shop.report(:line(allergens))
-    for mistake in shop.mistakes() { shop.set_aside(mistake) }
-    tab = shop.open(shop.ann, "/review/{ink}")
-    expect tab.texts(css(".summary .verdict, .summary p")) == [
-      "Quiet for 12 runs",
-      "It has had enough quiet runs, but a mistake that's set aside is still linked to it. It won't be suggested for retirement until it has had 10 runs since that delivery.",
-    ]
-
-    tab.click("Review")
-    expect suggestions_on(tab) == ["Staple", "Spelling", "Allergens"]
-    expect tab.texts(css(".finding .muted"))[..2] == [
-      "No catches and no linked mistakes in its last 12 completed runs, and it needed 10.",
-      "No catches and no linked mistakes in its last 12 completed runs, apart from any that are set aside, and it needed 10.",
-    ]
-
-    shop.deliver(times: 9)
-    expect verdict_on(tab, ink) == ["Quiet for 21 runs"]
-    shop.deliver()
-    expect suggestions_on(tab) == ["Staple", "Spelling", "Allergens", "Ink"]
-  })
-}
-
-test "a run is still missed, and the next reminded, if only one of its two mistakes is set aside" {
-  play(() => {
-    shop = new_shop()
-    shop.deliver()
-    for description in ["Typo", "Dropped"] {
-      shop.report(:line(spelling), run: 1, description: description)
-    }
-
-    shop.report(:gap)
-    (gap, dropped, typo) =
-      (copy shop.mistakes()[0], copy shop.mistakes()[1], copy shop.mistakes()[2])
-    open = shop.start_run("Menus")
-    shop.set_aside(dropped)
-    expect shop.record(spelling).misses == 1 and shop.sheet(1).checks[0].has_mistake
-    expect shop.sheet(open).checks[0].reminder?.description == "Typo"
-    expect shop.review().recent_gaps == 1
-
-    for mistake in [typo, gap] { shop.set_aside(mistake) }
-    expect shop.record(spelling).misses == 0 and not shop.sheet(1).checks[0].has_mistake
-    expect shop.sheet(open).checks[0].reminder is none
-    expect shop.review().recent_gaps == 0
   })
 }
 

@@ -1,7 +1,8 @@
 // What a team sees as its owner sets mistakes aside, from the report to the review.
+// reporting.tests calls the server directly.
 import test_tabs { BrowserTab, css }
 import server/scenarios { kill, wait }
-import ./helpers { Shop, allergens, ink, new_shop, spelling }
+import ./helpers { Shop, allergens, ink, new_shop, spelling, suggestions_on, verdict_on }
 import ./main { play }
 import ./mistakes { Report }
 
@@ -32,6 +33,113 @@ fn label(shop: Shop, line_id: Int) -> Text { shown(shop, "/review/{line_id}", ".
 fn set_aside_mistakes(shop: Shop) -> List<Text> {
   shown(shop, "/mistakes", ".mistake:has(.set-aside) .description")
 }
+
+// ## The owner's decision
+
+test "the owner sets a mistake aside and counts it again, and it's labeled in every list" {
+  play(() => {
+    shop = new_shop()
+    shop.deliver()
+    shop.report(:line(spelling), run: 1, description: "Dropped")
+    shop.report(:line(spelling), run: 1, description: "Typo")
+    screen = each("/mistakes", "/runs/1", "/review/{spelling}")
+    (ann, bo) = (shop.open(shop.ann, screen), shop.open(shop.bo, screen))
+    bo.click("Actions for Dropped")
+    expect bo.texts(css("[role=menuitem]")) == ["Correct", "Withdraw"]
+    bo.press("escape")
+    choose(ann, "Dropped", "Set aside")
+    wait(10s)
+    for tab in [ann, bo] {
+      expect tab.texts(css(".mistake:has(.set-aside) p"))
+        == ["Dropped", "Set aside Ticked as fine Spelling"]
+      tab.click("Actions for Dropped")
+    }
+
+    expect bo.texts(css("[role=menuitem]")) == ["Correct", "Withdraw"]
+    expect ann.texts(css("[role=menuitem]")) == ["Correct", "Count it again", "Withdraw"]
+    ann.click("Count it again")
+    expect ann.texts(css(".linked")) == ["Ticked as fine Spelling", "Ticked as fine Spelling"]
+  })
+}
+
+test "the owner is told why a serious mistake can't be set aside" {
+  play(() => {
+    shop = new_shop()
+    shop.report(:gap, description: "Wrong dose", is_serious: true)
+    ann = shop.open(shop.ann, "/mistakes")
+    choose(ann, "Wrong dose", "Set aside")
+    expect ann.has_text(css("body"), "That mistake is marked as serious, so it can't be set aside.")
+    expect not shop.mistakes()[0].is_set_aside
+  })
+}
+
+test "the owner is told why a report that has just changed can't be set aside" {
+  play(() => {
+    shop = new_shop()
+    shop.deliver()
+    shop.report(:gap, description: "Dropped")
+    ann = shop.open(shop.ann, "/mistakes")
+    ann.click("Actions for Dropped")
+    ann.set_network(:late_request(3s))
+    ann.click("Set aside")
+    gap = copy shop.mistakes()[0]
+    shop.correct(
+      gap,
+      each(
+        Report { ..gap.report, description: "Badly packed" },
+        Report { ..gap.report, link: :line(ink) },
+        Report { ..gap.report, run: "1" },
+      ),
+    )
+
+    wait(5s)
+    expect ann.has_text(css("body"), "That report has changed since you saw it.")
+    expect not shop.mistakes()[0].is_set_aside
+  })
+}
+
+test "a mistake is only set aside while it isn't serious" {
+  play(() => {
+    shop = new_shop()
+    shop.deliver(times: 4)
+    shop.report(:line(allergens), run: 4, description: "Nuts")
+    mild = copy shop.mistakes()[0].report
+    serious = Report { ..mild, is_serious: true }
+    ann = shop.open(shop.ann, "/mistakes")
+    ann.set_network(:late_request(3s))
+    choose(ann, "Nuts", "Set aside")
+    shop.correct(shop.mistakes()[0], serious)
+    wait(5s)
+    expect ann.has_text(css("body"), "That mistake is marked as serious, so it can't be set aside.")
+    expect set_aside_mistakes(shop).is_empty()
+
+    shop.correct(shop.mistakes()[0], mild)
+    decide(shop, "Nuts", "Set aside")
+    expect set_aside_mistakes(shop) == ["Nuts"]
+
+    shop.correct(shop.mistakes()[0], serious)
+    expect set_aside_mistakes(shop).is_empty()
+    expect shown(shop, "/review/{allergens}", ".verdict, .stats dd")
+      == ["Ticked, but missed", "4", "0", "1", "0", "100"]
+  })
+}
+
+test "its reporter or the owner can withdraw a mistake that's set aside" {
+  play(() => {
+    shop = new_shop()
+    shop.deliver(times: 4)
+    shop.report(:line(ink), run: 4, description: "Dropped")
+    decide(shop, "Dropped", "Set aside")
+    expect label(shop, ink) == "Quiet for 4 of 10"
+
+    tab = shop.open(if each(true, false) { shop.ann } else { shop.bo }, "/review/{ink}")
+    choose(tab, "Dropped", "Withdraw")
+    tab.click("Withdraw it")
+    expect tab.texts(css(".stats dd")) == ["4", "0", "0", "4", "10"]
+  })
+}
+
+// ## What it still counts for
 
 test "a mistake that's set aside leaves its line's label, squares, run and reminders, for good" {
   play(() => {
@@ -160,44 +268,57 @@ test "a retired line isn't needed again for a mistake that's set aside" {
   })
 }
 
-test "a mistake is only set aside while it isn't serious" {
+test "a run is still missed, and the next reminded, if only one of its two mistakes is set aside" {
   play(() => {
     shop = new_shop()
-    shop.deliver(times: 4)
-    shop.report(:line(allergens), run: 4, description: "Nuts")
-    mild = copy shop.mistakes()[0].report
-    serious = Report { ..mild, is_serious: true }
-    ann = shop.open(shop.ann, "/mistakes")
-    ann.set_network(:late_request(3s))
-    choose(ann, "Nuts", "Set aside")
-    shop.correct(shop.mistakes()[0], serious)
-    wait(5s)
-    expect ann.has_text(css("body"), "That mistake is marked as serious, so it can't be set aside.")
-    expect set_aside_mistakes(shop).is_empty()
+    shop.deliver()
+    for description in ["Typo", "Dropped"] {
+      shop.report(:line(spelling), run: 1, description: description)
+    }
 
-    shop.correct(shop.mistakes()[0], mild)
-    decide(shop, "Nuts", "Set aside")
-    expect set_aside_mistakes(shop) == ["Nuts"]
+    shop.report(:gap)
+    (gap, dropped, typo) =
+      (copy shop.mistakes()[0], copy shop.mistakes()[1], copy shop.mistakes()[2])
+    open = shop.start_run("Menus")
+    shop.set_aside(dropped)
+    expect shop.record(spelling).misses == 1 and shop.sheet(1).checks[0].has_mistake
+    expect shop.sheet(open).checks[0].reminder?.description == "Typo"
+    expect shop.review().recent_gaps == 1
 
-    shop.correct(shop.mistakes()[0], serious)
-    expect set_aside_mistakes(shop).is_empty()
-    expect shown(shop, "/review/{allergens}", ".verdict, .stats dd")
-      == ["Ticked, but missed", "4", "0", "1", "0", "100"]
+    for mistake in [typo, gap] { shop.set_aside(mistake) }
+    expect shop.record(spelling).misses == 0 and not shop.sheet(1).checks[0].has_mistake
+    expect shop.sheet(open).checks[0].reminder is none
+    expect shop.review().recent_gaps == 0
   })
 }
 
-test "its reporter or the owner can withdraw a mistake that's set aside" {
-  play(() => {
-    shop = new_shop()
-    shop.deliver(times: 4)
-    shop.report(:line(ink), run: 4, description: "Dropped")
-    decide(shop, "Dropped", "Set aside")
-    expect label(shop, ink) == "Quiet for 4 of 10"
+// ## Holding back a suggestion
 
-    tab = shop.open(if each(true, false) { shop.ann } else { shop.bo }, "/review/{ink}")
-    choose(tab, "Dropped", "Withdraw")
-    tab.click("Withdraw it")
-    expect tab.texts(css(".stats dd")) == ["4", "0", "0", "4", "10"]
+test "a mistake that's set aside in one of a line's last ten runs puts off its suggestion" {
+  play(() => {
+    shop = new_shop(line_count: 4)
+    shop.deliver(times: 12)
+    shop.report(:line(ink), run: 12)
+    shop.report(:line(spelling), run: 2)
+    shop.report(:line(allergens))
+    for mistake in shop.mistakes() { shop.set_aside(mistake) }
+    tab = shop.open(shop.ann, "/review/{ink}")
+    expect tab.texts(css(".summary .verdict, .summary p")) == [
+      "Quiet for 12 runs",
+      "It has had enough quiet runs, but a mistake that's set aside is still linked to it. It won't be suggested for retirement until it has had 10 runs since that delivery.",
+    ]
+
+    tab.click("Review")
+    expect suggestions_on(tab) == ["Staple", "Spelling", "Allergens"]
+    expect tab.texts(css(".finding .muted"))[..2] == [
+      "No catches and no linked mistakes in its last 12 completed runs, and it needed 10.",
+      "No catches and no linked mistakes in its last 12 completed runs, apart from any that are set aside, and it needed 10.",
+    ]
+
+    shop.deliver(times: 9)
+    expect verdict_on(tab, ink) == ["Quiet for 21 runs"]
+    shop.deliver()
+    expect suggestions_on(tab) == ["Staple", "Spelling", "Allergens", "Ink"]
   })
 }
 
