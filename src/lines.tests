@@ -121,6 +121,24 @@ test "no two lines say the same thing" {
   })
 }
 
+test "a retired line is offered last in a report, and can't be kept or copied" with test_tabs {
+  play(() => {
+    shop = new_shop(line_count: 4, max_lines: 5)
+    shop.ann.send(Server.lines.move(shop.id, staple, allergens))
+    for line_id in [ink, spelling] { shop.retire(line_id) }
+    tab = shop.open(shop.bo, "/mistakes")
+    for button in ["Report a mistake", "Yes, a line covers this"] { tab.click(button) }
+    expect tab.texts(css("dialog select option"))
+      == ["Choose a line", "Staple", "Allergens", "Spelling (retired)", "Ink (retired)"]
+
+    expect shop.ann.send(Server.lines.keep(shop.id, ink)) fails e
+      and e.message == "That line has been retired."
+    rewording = Edit.of(Wording { text: "Staple" }, Wording { text: "INK" })
+    expect shop.ann.send(Server.lines.reword(shop.id, staple, rewording)) fails e
+      and e.message == "A retired line says that. Bring it back instead, and it keeps its record."
+  })
+}
+
 test "a doubled space doesn't make a line a different one" {
   play(() => {
     shop = new_shop(line_count: 0)

@@ -438,3 +438,23 @@ test "a line's screen has its own catches and mistakes, newest first" with test_
     expect tab.is_visible("This checklist has no such line.")
   })
 }
+
+test "a line's screen lists its latest twenty of each, and says if there are more" with test_tabs {
+  play(() => {
+    shop = new_shop(line_count: 4, max_lines: 5)
+    for n in 1..=21 {
+      number = shop.ticked_run("Flyers")
+      shop.record_catch(number, spelling, "Catch {n}")
+      shop.complete(number, [spelling])
+    }
+
+    for n in 1..=20 { shop.report(:line(spelling), description: "Mistake {n}") }
+    tab = shop.open(shop.ann, "/review/{spelling}")
+    expect tab.texts(css(".verdict")) == ["Catching problems"]
+    expect tab.texts(css(".stats dd")) == ["21", "21", "20", "0", "50"]
+    expect tab.texts(css(".note")) == List.filled_by(20, i => "Catch {21 - i}")
+    expect tab.texts(css(".description")) == List.filled_by(20, i => "Mistake {20 - i}")
+    expect tab.texts(css("section:first-child > p")) == ["These are the latest 20 of 21."]
+    expect tab.count(css("section:last-child > p")) == 0
+  })
+}

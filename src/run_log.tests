@@ -49,6 +49,19 @@ test "runs are filtered, sorted and paged" {
   })
 }
 
+test "by status, runs go from under way to completed to called off, or the reverse" with test_tabs {
+  play(() => {
+    shop = new_shop(line_count: 4, max_lines: 5)
+    for n in 1..=4 { _ = shop.start_run("Order {n}") }
+    for number in [1, 4] { shop.finish(number) }
+    shop.call_off(2)
+    for (sort, expected) in [("status", [3, 1, 4, 2]), ("-status", [2, 4, 1, 3])] {
+      tab = shop.open(shop.bo, "/runs?sort={sort}")
+      expect tab.texts(css(".row-link")) == expected.map(n => "Order {n}")
+    }
+  })
+}
+
 test "a search can be for the longest delivery and name, but not for thousands of words" {
   play(() => {
     shop = new_shop()

@@ -66,6 +66,19 @@ test "two people share a run, which keeps a line that's retired meanwhile" with 
   })
 }
 
+test "the first tick on a line stands, and any teammate can undo it" with test_tabs {
+  play(() => {
+    shop = new_shop(line_count: 4, max_lines: 5)
+    (cy, number) = (shop.new_member("Cy"), shop.start_run("Menus"))
+    shop.tick(number, spelling)
+    shop.tick(number, spelling, by: shop.ann)
+    tab = shop.open(cy, "/runs/{number}")
+    expect tab.texts(css(".signed")) == ["Ticked by Bo"] and tab.is_visible("1 of 4 marked")
+    tab.click("Spelling: undo")
+    expect tab.is_visible("0 of 4 marked")
+  })
+}
+
 test "a slow tick gives way to a teammate's catch, and its sender is told" with test_tabs {
   play(() => {
     shop = new_shop()

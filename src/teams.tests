@@ -30,6 +30,29 @@ test "someone asks to join by the link, and is in once the owner agrees" with te
   })
 }
 
+test "someone who is turned away can ask again, and can't be turned away once they're in"
+    with test_tabs {
+  play(() => {
+    shop = new_shop(line_count: 4, max_lines: 5)
+    cy = joined("Cy").open_tab("/join/{shop.id}")
+    cy.click("Ask to join")
+    expect cy.is_visible("Waiting for Ann")
+    ann = shop.open(shop.ann, "/team")
+    ann.click("Turn Cy away")
+    expect ann.count(css(".waiting")) == 0
+    expect becomes_true(5s, () => cy.is_visible("Join Ann's team"))
+
+    cy.click("Ask to join")
+    expect becomes_true(5s, () => ann.is_visible("Let Cy in"))
+    ann.click("Let Cy in")
+    expect becomes_true(5s, () => cy.is_visible("You're on the team"))
+    expect shop.ann.send(Server.teams.turn_away(shop.id, shop.id_of("Cy"))) fails e
+      and e.message == "They've already been let in. You can remove them from the team."
+    ann.reload()
+    expect ann.is_visible("3 people")
+  })
+}
+
 test "asking gives no access, and nobody is let in who isn't asking" {
   play(() => {
     (shop, cy) = (new_shop(line_count: 0), joined("Cy"))
