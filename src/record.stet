@@ -1,6 +1,8 @@
 // What a checklist's history says about each of its lines.
 import ../share/limits { recent_runs }
-import ./history { History, is_held_against, wait_for, was_caught_seriously }
+import ./history {
+  History, is_held_against, wait_for, was_caught, was_caught_seriously, was_completed_with,
+}
 import ./saved/checklist { Line, Wording }
 import ./saved/mistake { Mistake }
 import ./saved/run { Run }
@@ -76,13 +78,14 @@ pub fn Record.new(history: History, line: Line, is_listed: Bool) -> Record {
 
   // Every catch counts, once, for the line that made it.
   claim result.id == line.id and result.wording == line.wording
-  claim result.catches == every_run(history).count(run => was_caught(run, line.id))
+  claim result.catches == history.every_run().count(run => was_caught(run, line.id))
   claim result.runs
-    == every_run(history).count(run => was_caught(run, line.id) or was_ticked(run, line.id))
-  claim result.misses == every_run(history).count(run => was_missed(run, line.id, history.mistakes))
+    == history.every_run().count(run => was_caught(run, line.id) or was_ticked(run, line.id))
+  claim result.misses
+    == history.every_run().count(run => was_missed(run, line.id, history.mistakes))
   claim result.mistakes == history.mistakes.count(mistake => mistake.link == :line(line.id))
   claim result.serious_catches
-    == every_run(history).count(run => was_caught_seriously(run, line.id))
+    == history.every_run().count(run => was_caught_seriously(run, line.id))
   claim result.serious_mistakes
     == history.mistakes.count(mistake => mistake.link == :line(line.id) and mistake.is_serious)
   claim result.mistakes_set_aside
@@ -95,7 +98,7 @@ pub fn Record.new(history: History, line: Line, is_listed: Bool) -> Record {
     + results_of(history.open, line.id, history.mistakes)
   prove every mistake in history.mistakes {
     (is_held_against(mistake, line.id) and has_miss_for(results, mistake))
-      == got_past_any(mistake, every_run(history), line.id)
+      == got_past_any(mistake, history.every_run(), line.id)
   }
 
   proof late_catch_counts(history, line)
@@ -141,27 +144,21 @@ pub fn Record.new(history: History, line: Line, is_listed: Bool) -> Record {
 }
 
 proof fn wait_follows_counts(history: History, line_id: Int) {
-  spec catches = every_run(history).count(run => was_caught(run, line_id))
-  spec serious = every_run(history).count(run => was_caught_seriously(run, line_id))
+  spec catches = history.every_run().count(run => was_caught(run, line_id))
+  spec serious = history.every_run().count(run => was_caught_seriously(run, line_id))
     + history.mistakes.count(mistake => mistake.link == :line(line_id) and mistake.is_serious)
   claim history.wait(line_id) == if serious > 0 { 100 } else { max(10, min(50, 10 * catches)) }
 }
 
 proof fn late_catch_counts(history: History, line: Line) {
   claim if history.was_caught_lately(line.id, line.since) {
-    every_run(history).count(run => was_caught(run, line.id)) > 0
+    history.every_run().count(run => was_caught(run, line.id)) > 0
   }
 }
 
-spec fn every_run(history: History) -> [Run] { history.ended + history.open }
-
-spec fn was_caught(run: Run, line_id: Int) -> Bool { run.marks.get(line_id)?.is_catch == true }
-
 // A completed run has every line marked, so one that caught nothing was ticked as fine.
 spec fn was_ticked(run: Run, line_id: Int) -> Bool {
-  run.ending?.is_completed == true
-    and run.lines.any(line => line.id == line_id)
-    and not was_caught(run, line_id)
+  was_completed_with(run, line_id) and not was_caught(run, line_id)
 }
 
 spec fn got_past_tick(mistake: Mistake, run: Run, line_id: Int) -> Bool {
@@ -180,7 +177,7 @@ spec fn was_missed(run: Run, line_id: Int, mistakes: [Mistake]) -> Bool {
 
 spec fn was_missed_lately(history: History, line_id: Int) -> Bool {
   any mistake in history.mistakes {
-    history.completed_since(mistake) < 10 and got_past_any(mistake, every_run(history), line_id)
+    history.completed_since(mistake) < 10 and got_past_any(mistake, history.every_run(), line_id)
   }
 }
 
