@@ -6,7 +6,7 @@ import ../share/limits {
 }
 import ./saved/checklist { Line }
 import ./saved/mistake { Mistake }
-import ./saved/run { Run }
+import ./saved/run { Mark, Run }
 
 part history/terms, history/lemmas
 
@@ -80,18 +80,15 @@ pub fn History.wait(self, line_id: Int) -> Int {
     or any mistake in @mistakes { mistake.link == :line(line_id) and mistake.is_serious }
   claim result == if is_serious { 100 } else { max(10, min(50, 10 * catches)) }
 
-  caught = @ended.count(run => run.has_catch(line_id)) + @open.count(run => run.has_catch(line_id))
-  wait_for(
-    caught,
-    is_serious: @ended.any(run => run.has_serious_catch(line_id))
-      or @open.any(run => run.has_serious_catch(line_id))
-      or @mistakes.any(mistake => mistake.is_serious and mistake.link == :line(line_id)),
-  )
+  @wait_given(@catches_of(line_id), line_id)
 }
 
-pub fn wait_for(catches: Int, is_serious: Bool) -> Int {
+// For a caller that has the line's catches already, since finding them reads every run.
+pub fn History.wait_given(self, catches: [Catch], line_id: Int) -> Int {
+  is_serious = catches.any(it => it.mark.is_serious)
+    or @mistakes.any(mistake => mistake.is_serious and mistake.link == :line(line_id))
   if is_serious { return serious_wait }
-  (catches * wait_per_catch).clamp(shortest_wait, longest_usual_wait)
+  (catches.size * wait_per_catch).clamp(shortest_wait, longest_usual_wait)
 }
 
 // A mistake that's set aside doesn't end a line's quiet runs, but it keeps its link. So this is
@@ -117,6 +114,23 @@ fn History.runs_with_linked_mistake(self, line_id: Int) -> Set<Int> {
 }
 
 // ## Catches and mistakes
+
+pub data Catch { run_number: Int, delivery: Str, mark: read Mark }
+
+// A catch counts whatever becomes of its run. Those in open runs come last.
+pub fn History.catches_of(self, line_id: Int) -> List<Catch> {
+  claim result.size == @every_run().count(run => was_caught(run, line_id))
+  claim result.count(it => it.mark.is_serious)
+    == @every_run().count(run => was_caught_seriously(run, line_id))
+
+  @ended.filter_map(run => catch_in(run, line_id)) + @open.filter_map(run => catch_in(run, line_id))
+}
+
+fn catch_in(run: Run, line_id: Int) -> Catch? {
+  mark = try run.marks.get(line_id)
+  if not mark.is_catch { return none }
+  Catch { run_number: run.number, delivery: run.delivery, mark }
+}
 
 pub fn History.mistakes_of(self, line_id: Int) -> List<Mistake> {
   @mistakes.filter(mistake => mistake.link == :line(line_id))

@@ -1,8 +1,6 @@
 // What a checklist's history says about each of its lines.
 import ../share/limits { recent_runs }
-import ./history {
-  History, is_held_against, wait_for, was_caught, was_caught_seriously, was_completed_with,
-}
+import ./history { History, is_held_against, was_caught, was_caught_seriously, was_completed_with }
 import ./saved/checklist { Line, Wording }
 import ./saved/mistake { Mistake }
 import ./saved/run { Run }
@@ -119,35 +117,25 @@ pub fn Record.new(history: History, line: Line, is_listed: Bool) -> Record {
     )
   }
 
-  caught = catches_in(history.ended, line.id) + catches_in(history.open, line.id)
-  serious_catches = caught.count(it => it.is_serious)
-  serious_mistakes = linked.count(mistake => mistake.is_serious)
-  proof wait_follows_counts(history, line.id)
+  catches = history.catches_of(line.id)
   Record {
     id: line.id,
     wording: line.wording,
     since: line.since,
     is_essential: line.essential is not none,
     runs: results.size,
-    catches: results.count(it => it.outcome is :caught),
-    serious_catches,
-    latest_catch: caught.max_by(it => it.at)?.delivery,
+    catches: catches.size,
+    serious_catches: catches.count(it => it.mark.is_serious),
+    latest_catch: catches.max_by(it => it.mark.stamp.at)?.delivery,
     misses: results.count(it => it.outcome is :missed),
     mistakes: linked.size,
-    serious_mistakes,
+    serious_mistakes: linked.count(mistake => mistake.is_serious),
     mistakes_set_aside: linked.count(mistake => mistake.is_set_aside),
     quiet_runs: history.quiet_runs(line),
-    wait: wait_for(caught.size, is_serious: serious_catches > 0 or serious_mistakes > 0),
+    wait: history.wait_given(catches, line.id),
     latest,
     verdict,
   }
-}
-
-proof fn wait_follows_counts(history: History, line_id: Int) {
-  spec catches = history.every_run().count(run => was_caught(run, line_id))
-  spec serious = history.every_run().count(run => was_caught_seriously(run, line_id))
-    + history.mistakes.count(mistake => mistake.link == :line(line_id) and mistake.is_serious)
-  claim history.wait(line_id) == if serious > 0 { 100 } else { max(10, min(50, 10 * catches)) }
 }
 
 proof fn late_catch_counts(history: History, line: Line) {
@@ -256,19 +244,6 @@ fn result_in(run: Run, line_id: Int, got_past: Set<Int>, serious: Set<Int>) -> R
 
   is_serious = if is_catch { run.has_serious_catch(line_id) } else { serious.has(run.number) }
   Result { run_number: run.number, delivery: run.delivery, outcome, is_serious }
-}
-
-data Caught { delivery: Str, at: Moment, is_serious: Bool }
-
-fn catches_in(runs: [Run], line_id: Int) -> List<Caught> {
-  claim result.size == runs.count(run => was_caught(run, line_id))
-  claim result.count(it => it.is_serious) == runs.count(run => was_caught_seriously(run, line_id))
-
-  runs.filter_map(run => {
-    mark = try run.marks.get(line_id)
-    if not mark.is_catch { return none }
-    some(Caught { delivery: run.delivery, at: mark.stamp.at, is_serious: mark.is_serious })
-  })
 }
 
 // Of two lines with as many catches, the one that took fewer runs to make them comes first.

@@ -1,14 +1,13 @@
 // How the lines are doing, for the screens on which a team reviews its checklist.
 import server/backend { User }
 import ./access { Member }
+import ./history { Catch, History }
 import ./mistakes { ShownMistake }
 import ./record { Record, ranked, suggestions }
 import ./rules { opened }
 import ./runs { Signature }
 import ./saved/checklist { Essential }
-import ./saved/run { Run }
 import ./state { State }
-import ./history
 
 // Lines with as many catches share a rank.
 pub data Ranked { rank: Int, record: Record }
@@ -97,7 +96,7 @@ fn in_swap_order(listed: [Record]) -> List<Record> {
     + listed.filter(record => record.verdict is not :could_retire and not record.is_essential)
 }
 
-fn listed_records(db: State, me: Member, history: history.History) -> List<Record> {
+fn listed_records(db: State, me: Member, history: History) -> List<Record> {
   claim if succeeds { are_listed_records(result, db, me.checklist_id(), history) }
 
   line_ids = me.checklist(db).line_ids
@@ -134,7 +133,7 @@ fn ranking_of(records: [Record]) -> List<Ranked> {
   })
 }
 
-spec fn are_mistakes_counted(review: Review, history: history.History) -> Bool {
+spec fn are_mistakes_counted(review: Review, history: History) -> Bool {
   review.mistakes == history.mistakes.size
     and review.recent_gaps == history.mistakes.count(mistake => {
       mistake.link == :gap and not mistake.is_set_aside and history.completed_since(mistake) < 10
@@ -145,35 +144,34 @@ pub spec fn listed_ids(db: State, id: Str) -> [Int] {
   opened(id, db.checklists.row(id))?.line_ids else []
 }
 
-spec fn is_record_of(
-  record: Record,
-  db: State,
-  id: Str,
-  line_id: Int,
-  history: history.History,
-) -> Bool {
+spec fn is_record_of(record: Record, db: State, id: Str, line_id: Int, history: History) -> Bool {
   opened(id, db.lines.row((id, line_id))) is some(line)
     and record.id == line_id
     and identical(record, Record(history, line, listed_ids(db, id).has(line_id)))
 }
 
-spec fn are_listed_records(
-  records: [Record],
-  db: State,
-  id: Str,
-  history: history.History,
-) -> Bool {
+spec fn are_listed_records(records: [Record], db: State, id: Str, history: History) -> Bool {
   line_ids = listed_ids(db, id)
   records.size == line_ids.size
     and every i in 0..records.size { is_record_of(records[i], db, id, line_ids[i], history) }
 }
 
-pub data Catch {
+pub data ShownCatch {
   key run_number: Int,
   delivery: Text,
   note: Text,
   is_serious: Bool,
   signature: Signature,
+}
+
+fn ShownCatch.new(db: State, found: Catch) -> ShownCatch {
+  ShownCatch {
+    run_number: found.run_number,
+    delivery: found.delivery,
+    note: found.mark.note,
+    is_serious: found.mark.is_serious,
+    signature: Signature(db, found.mark.stamp),
+  }
 }
 
 pub data ShownEssential { reason: Text, signature: Signature }
@@ -186,7 +184,7 @@ pub fn ShownEssential.new(db: State, essential: Essential) -> ShownEssential {
 pub data LineStory {
   record: Record,
   essential: ShownEssential?,
-  catches: List<Catch>,
+  catches: List<ShownCatch>,
   mistakes: List<ShownMistake>,
 }
 
@@ -197,31 +195,16 @@ export query one_line(user: User, db: State, id: Text, line_id: Int) -> LineStor
 
   me = access.member(db, user, id)
   (line, history) = (me.line(db, line_id), me.history(db))
-  catches = catches_in(db, history.ended, line_id) + catches_in(db, history.open, line_id)
   LineStory {
     record: Record(history, line, me.checklist(db).line_ids.has(line_id)),
     essential: line.essential.map(essential => ShownEssential(db, essential)),
-    catches: latest(catches),
+    catches: latest(history.catches_of(line_id)).map(found => ShownCatch(db, found)),
     mistakes: latest(history.mistakes_of(line_id)).map(mistake => ShownMistake(db, me, mistake)),
   }
 }
 
-fn catches_in(db: State, among: [Run], line_id: Int) -> List<Catch> {
-  among.filter_map(run => {
-    mark = try run.marks.get(line_id)
-    if not mark.is_catch { return none }
-    some(Catch {
-      run_number: run.number,
-      delivery: run.delivery,
-      note: mark.note,
-      is_serious: mark.is_serious,
-      signature: Signature(db, mark.stamp),
-    })
-  })
-}
-
 const story_length = 20
 
-fn latest<T: Copy + Owned>(oldest_first: [T]) -> List<T> {
+fn latest<T: Copy>(oldest_first: [T]) -> List<T> {
   oldest_first[max(0, oldest_first.size - story_length)..].reversed()
 }

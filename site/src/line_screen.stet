@@ -5,7 +5,7 @@ import widgets/relative_time { RelativeTime }
 import ../../src/checklists
 import ../../src/lines
 import ../../src/record { Record }
-import ../../src/review { Catch, ShownEssential }
+import ../../src/review { ShownCatch, ShownEssential }
 import ./layout { ChecklistLayout }
 import ./line_actions { LineActions, RetireDialog }
 import ./mistake_row { MistakeRow }
@@ -99,7 +99,7 @@ view ListNote(shown: Int, total: Int) {
   }
 }
 
-view CatchRow(id: Text, found: Catch) {
+view CatchRow(id: Text, found: ShownCatch) {
   <li>
     <div class="words">
       <span class="note">
