@@ -6,8 +6,8 @@ import ./helpers { Shop, new_shop, spelling }
 import ./lines
 import ./main { play }
 import ./mistakes { Report }
-import ./record { Verdict }
 import ./runs { Reminder }
+import ./verdicts { Verdict }
 
 with scenarios
 

@@ -74,11 +74,8 @@ fn History.quiet_from(self, line: Line) -> Int {
 }
 
 // How many quiet runs a line needs before it's suggested.
-pub fn History.wait(self, line_id: Int) -> Int {
-  spec catches = @every_run().count(run => was_caught(run, line_id))
-  spec is_serious = @every_run().any(run => was_caught_seriously(run, line_id))
-    or any mistake in @mistakes { mistake.link == :line(line_id) and mistake.is_serious }
-  claim result == if is_serious { 100 } else { max(10, min(50, 10 * catches)) }
+fn History.wait(self, line_id: Int) -> Int {
+  claim result == @earned_wait(line_id)
 
   @wait_given(@catches_of(line_id), line_id)
 }

@@ -1,7 +1,8 @@
 // The pieces of a line's record that several screens show.
 import icons { Icon }
 import ../../share/limits { recent_runs }
-import ../../src/record { Outcome, Record }
+import ../../src/outcomes { Outcome }
+import ../../src/record { Record }
 
 pub view LineLink(id: Text, record: Record) {
   <a class="line-text" href="/checklists/{id}/review/{record.id}">{record.wording.text}</a>

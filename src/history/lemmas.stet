@@ -1,4 +1,4 @@
-// The steps by which the claims in history.stet are proved. None of this runs.
+// The steps by which the claims about a history are proved. None of this runs.
 part of history
 
 // Once a line has had ten quiet runs, they reach back to the first of its last ten.
@@ -33,4 +33,10 @@ proof fn History.nothing_since_quiet(self, line: Line) {
 proof fn History.later_runs_count(self, mistake: Mistake, start: Int, line_id: Int) {
   require 0 <= start <= @ended.size, mistake.runs_before <= start
   claim completed_runs(@ended[start..], line_id) <= @completed_since(mistake)
+}
+
+pub proof fn History.recent_catch_is_counted(self, line: Line) {
+  claim if @was_caught_lately(line.id, line.since) {
+    @every_run().count(run => was_caught(run, line.id)) > 0
+  }
 }

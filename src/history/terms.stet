@@ -14,7 +14,7 @@ spec fn was_caught_since(run: Run, line_id: Int, since: Moment) -> Bool {
   was_caught(run, line_id) and run.marks.get(line_id) is some(mark) and mark.stamp.at >= since
 }
 
-pub spec fn was_completed_with(run: Run, line_id: Int) -> Bool {
+spec fn was_completed_with(run: Run, line_id: Int) -> Bool {
   run.ending?.is_completed == true and run.lines.any(line => line.id == line_id)
 }
 
@@ -66,6 +66,33 @@ pub spec fn History.was_caught_lately(self, line_id: Int, since: Moment) -> Bool
   }
 }
 
+// ## Ticks, and the mistakes that got past them
+
+// A completed run has every line marked, so one that caught nothing was ticked as fine.
+pub spec fn was_ticked(run: Run, line_id: Int) -> Bool {
+  was_completed_with(run, line_id) and not was_caught(run, line_id)
+}
+
+spec fn got_past_tick(mistake: Mistake, run: Run, line_id: Int) -> Bool {
+  is_held_against(mistake, line_id)
+    and mistake.run_number == run.number
+    and was_ticked(run, line_id)
+}
+
+pub spec fn got_past_any(mistake: Mistake, runs: [Run], line_id: Int) -> Bool {
+  runs.any(run => got_past_tick(mistake, run, line_id))
+}
+
+pub spec fn was_missed(run: Run, line_id: Int, mistakes: [Mistake]) -> Bool {
+  mistakes.any(mistake => got_past_tick(mistake, run, line_id))
+}
+
+pub spec fn History.was_missed_lately(self, line_id: Int) -> Bool {
+  any mistake in @mistakes {
+    @completed_since(mistake) < 10 and got_past_any(mistake, @every_run(), line_id)
+  }
+}
+
 // ## What earns a line a suggestion
 
 spec fn History.is_catching_now(self, line_id: Int) -> Bool {
@@ -80,10 +107,18 @@ spec fn History.was_linked_in_last_ten(self, line_id: Int) -> Bool {
   }
 }
 
-// Whether a line's quiet runs have reached its wait, which has a claim of its own.
+pub spec fn History.earned_wait(self, line_id: Int) -> Int {
+  catches = @every_run().count(run => was_caught(run, line_id))
+  is_serious = @every_run().any(run => was_caught_seriously(run, line_id))
+    or any mistake in @mistakes { mistake.link == :line(line_id) and mistake.is_serious }
+  if is_serious { 100 } else { max(10, min(50, 10 * catches)) }
+}
+
+// Whether a line's quiet runs have reached its wait.
 spec fn History.has_waited(self, line: Line) -> Bool {
   any start in 0..=@ended.size {
-    @is_quiet_since(line, start) and completed_runs(@ended[start..], line.id) >= @wait(line.id)
+    @is_quiet_since(line, start)
+      and completed_runs(@ended[start..], line.id) >= @earned_wait(line.id)
   }
 }
 
