@@ -1,20 +1,45 @@
 // What the owner can decide about a line, on whichever screen shows it.
-import calls { Seen }
 import icons { Icon }
-import widgets/dialog
 import widgets/menus
 import widgets/toasts
 import ../../src/checklists { ListedLine }
 import ../../src/lines
 import ../../src/record { Record }
+import ../../src/saved/checklist { Wording }
+import ../../src/verdicts { Verdict }
 import ./line_dialogs { BringBackDialog, EssentialDialog, RewordDialog }
-import ./record_parts { figures, not_suggested, way_back }
 
-// These are buttons, unless there's only room for a menu. `on.retire` asks for a RetireDialog.
-pub view LineActions(id: Text, record: Record, is_menu: Bool = false, on.retire) {
+// ## Which actions a line gets, and in what order
+
+table Action     | label: Str {
+  keep           | "Keep"
+  reword         | "Reword"
+  retire         | "Retire"
+  make_essential | "Make essential"
+  bring_back     | "Bring back"
+}
+
+// A line that mistakes get past needs mending, so only its menu offers to drop it.
+table buttons_for(verdict: Verdict, is_essential: Bool) -> List<Action> {
+  :retired or :wanted_back(_) | _    => [:bring_back]
+  _                           | true => [:reword]
+  :ticked_but_missed          | _    => [:reword, :make_essential]
+  :could_retire               | _    => [:keep, :retire, :make_essential]
+  _                           | _    => [:reword, :retire, :make_essential]
+}
+
+// The owner has to see a line's record to retire it, and only that says whether it's essential.
+fn menu_for(record: Record?) -> List<Action> {
+  if record?.is_essential == false { [:reword, :make_essential, :retire] } else { [:reword] }
+}
+
+// ## The views. Draw the first two in a RetireQuestion, and have `on.retire` ask it.
+
+// For a line's own screen, and its card in the review.
+pub view LineButtons(id: Text, record: Record, on.retire: Record) {
   live text = record.wording.text
-  var is_rewording = false
-  var is_giving_reason = false
+  live actions = buttons_for(record.verdict, record.is_essential)
+  var chosen: Action? = none
 
   action keep() {
     skip if running
@@ -23,54 +48,61 @@ pub view LineActions(id: Text, record: Record, is_menu: Bool = false, on.retire)
     toasts.show("Kept. It won't be suggested again for {record.wait} runs.")
   }
 
-  if is_menu {
-    <menus.Menu class="ghost icon" aria-label="Actions for {@text}">
-      view label() { <Icon name={icons.ellipsis}/> }
-      <menus.MenuItem on.click={@is_rewording = true}>"Reword"</menus.MenuItem>
-      if not record.is_essential {
-        <menus.MenuItem on.click={@is_giving_reason = true}>"Make essential"</menus.MenuItem>
-        <menus.MenuItem on.click={on.retire()}>"Retire"</menus.MenuItem>
-      }
-    </menus.Menu>
-  } else if record.verdict is :retired | :wanted_back(_) {
+  if @actions.has(:bring_back) {
     <BringBackButton id={id} record={record}/>
   } else {
     <div class="row">
-      if record.verdict is :could_retire {
-        <button aria-label="Keep {@text}" on.click={keep()}><Icon name={icons.pin}/>"Keep"</button>
-      } else {
-        <button aria-label="Reword {@text}" on.click={@is_rewording = true}>
-          <Icon name={icons.pencil}/>"Reword"
-        </button>
-      }
-
-      // A line that mistakes get past needs mending, so only its menu offers to drop it.
-      if record.verdict is not :ticked_but_missed | :essential {
-        <button aria-label="Retire {@text}" on.click={on.retire()}>
-          <Icon name={icons.archive}/>"Retire"
-        </button>
-      }
-      if not record.is_essential {
-        <button
-          class="ghost"
-          aria-label="Make essential: {@text}"
-          on.click={@is_giving_reason = true}
-        >
-          <Icon name={icons.shield_check}/>"Make essential"
-        </button>
+      for it in @actions {
+        match it {
+          :keep => <button aria-label="Keep {@text}" on.click={keep()}>
+            <Icon name={icons.pin}/>{it.label}
+          </button>
+          :reword => <button aria-label="Reword {@text}" on.click={@chosen = it}>
+            <Icon name={icons.pencil}/>{it.label}
+          </button>
+          :retire => <button aria-label="Retire {@text}" on.click={on.retire(record)}>
+            <Icon name={icons.archive}/>{it.label}
+          </button>
+          :make_essential => <button
+            class="ghost"
+            aria-label="Make essential: {@text}"
+            on.click={@chosen = it}
+          >
+            <Icon name={icons.shield_check}/>{it.label}
+          </button>
+          :bring_back => {}  // It's drawn above, with no row.
+        }
       }
     </div>
   }
-  if @is_giving_reason {
-    <EssentialDialog id={id} line_id={record.id} text={@text} on.close={@is_giving_reason = false}/>
-  }
-  if @is_rewording {
-    <RewordDialog
-      id={id}
-      line_id={record.id}
-      wording={record.wording}
-      on.close={@is_rewording = false}
-    />
+  <ActionDialog id={id} line_id={record.id} wording={record.wording} chosen={edit @chosen}/>
+}
+
+// For the first screen, which shows a line even if its record isn't known.
+pub view LineMenu(id: Text, line: ListedLine, record: Record?, on.retire: Record) {
+  live wording = copy (record?.wording else line.wording)
+  var chosen: Action? = none
+
+  <menus.Menu class="ghost icon" aria-label="Actions for {@wording.text}">
+    view label() { <Icon name={icons.ellipsis}/> }
+    for it in menu_for(record) {
+      <menus.MenuItem
+        on.click={
+          if it is :retire and record is some(known) { on.retire(known) } else { @chosen = it }
+        }
+      >
+        {it.label}
+      </menus.MenuItem>
+    }
+  </menus.Menu>
+  <ActionDialog id={id} line_id={line.id} wording={@wording} chosen={edit @chosen}/>
+}
+
+view ActionDialog(id: Text, line_id: Int, wording: Wording, edit chosen: Action?) {
+  if @chosen == :reword {
+    <RewordDialog id={id} line_id={line_id} wording={wording} on.close={@chosen = none}/>
+  } else if @chosen == :make_essential {
+    <EssentialDialog id={id} line_id={line_id} text={wording.text} on.close={@chosen = none}/>
   }
 }
 
@@ -85,58 +117,9 @@ pub view BringBackButton(id: Text, record: Record) {
   }
 
   <button aria-label="Bring back {@text}" on.click={await bring_back()}>
-    <Icon name={icons.archive_restore}/>"Bring back"
+    <Icon name={icons.archive_restore}/>{Action.bring_back.label}
   </button>
   if @is_swapping {
     <BringBackDialog id={id} line_id={record.id} text={@text} on.close={@is_swapping = false}/>
   }
-}
-
-// `record` is the line's as it was when this opened. A change to that can take the line's buttons
-// off the screen, which would close a `dialog.confirm`. This stays, so that the server can say why
-// it's too late.
-pub view RetireDialog(id: Text, record: Record, on.close) {
-  live question = "Retire “{record.wording.text}”?"
-  live is_risky = record.verdict is not :could_retire
-
-  <dialog.AlertDialog aria-label={@question} on.close={on.close()}>
-    <form
-      on.submit={
-        on.close()
-        // allow(unchecked-edit): this is the record that the question shows, and no refresh changes it.
-        await Server.lines.retire(id, Seen.of(record))
-      }
-    >
-      <hgroup><h2>{@question}</h2> <p>{advice(record)}</p></hgroup>
-      <footer>
-        <button type="button" on.click={on.close()}>"Cancel"</button>
-        <button class={if @is_risky { "danger" } else { "primary" }}>
-          "Retire it"
-        </button>
-      </footer>
-    </form>
-  </dialog.AlertDialog>
-}
-
-// For a line whose record isn't known. The owner has to see that to retire it.
-pub view RewordMenu(id: Text, line: ListedLine) {
-  var is_rewording = false
-
-  <menus.Menu class="ghost icon" aria-label="Actions for {line.wording.text}">
-    view label() { <Icon name={icons.ellipsis}/> }
-    <menus.MenuItem on.click={@is_rewording = true}>"Reword"</menus.MenuItem>
-  </menus.Menu>
-  if @is_rewording {
-    <RewordDialog
-      id={id}
-      line_id={line.id}
-      wording={line.wording}
-      on.close={@is_rewording = false}
-    />
-  }
-}
-
-fn advice(record: Record) -> Text {
-  facts = "{figures(record)} {way_back}"
-  if record.verdict is :could_retire { facts } else { "{not_suggested} {facts}" }
 }

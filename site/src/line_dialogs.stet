@@ -1,4 +1,6 @@
-// The owner's forms for adding a line, bringing one back, rewording one and making one essential.
+// The owner's forms for adding a line, and for bringing one back, rewording it, making it
+// essential and retiring it.
+import calls { Seen }
 import editing { Draft }
 import widgets/dialog
 import ../../src/lines
@@ -6,6 +8,7 @@ import ../../src/mistakes { Report }
 import ../../src/record { Record }
 import ../../src/saved/checklist { Wording }
 import ./parts { Field, FormButtons, SeriousBadge }
+import ./record_parts { figures, not_suggested, way_back }
 import ./swap_fields { SwapFields }
 
 pub data NewLine { wording: Wording, in_place_of: Record? }
@@ -112,4 +115,51 @@ pub view EssentialDialog(id: Text, line_id: Int, text: Text, on.close) {
       <FormButtons submit="Make it essential" on.cancel={on.close()}/>
     </form>
   </dialog.Dialog>
+}
+
+// A change to a line's record can take its buttons off the screen, which would close a
+// `dialog.confirm`. So this goes around them, and its question stays for the server to say why it's
+// too late.
+pub view RetireQuestion(id: Text, around: view(retirement)) {
+  live state = retirement()
+
+  around(@state)
+  if @state.record is some(record) {
+    <RetireDialog id={id} record={record} on.close={@state.close()}/>
+  }
+}
+
+pub helper retirement() {
+  pub var record: Record? = none  // as it was when the question was asked
+
+  pub fn ask(chosen: Record) { @record = chosen }
+  pub fn close() { @record = none }
+}
+
+view RetireDialog(id: Text, record: Record, on.close) {
+  live question = "Retire “{record.wording.text}”?"
+  live is_risky = record.verdict is not :could_retire
+
+  <dialog.AlertDialog aria-label={@question} on.close={on.close()}>
+    <form
+      on.submit={
+        on.close()
+        // allow(unchecked-edit): this is the record that the question shows, and no refresh changes it.
+        await Server.lines.retire(id, Seen.of(record))
+      }
+    >
+      <hgroup><h2>{@question}</h2> <p>{advice(record)}</p></hgroup>
+      <footer>
+        <button type="button" on.click={on.close()}>"Cancel"</button>
+        <button class={if @is_risky { "danger" } else { "primary" }}>
+          "Retire it"
+        </button>
+      </footer>
+    </form>
+  </dialog.AlertDialog>
+}
+
+fn advice(record: Record) -> Text {
+  facts = "{figures(record)} {way_back}"
+  if record.verdict is :could_retire { facts } else { "{not_suggested} {facts}" }
 }

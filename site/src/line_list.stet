@@ -6,8 +6,8 @@ import ../../src/checklists { ListedLine, Summary }
 import ../../src/lines
 import ../../src/record { Record }
 import ./capacity { Capacity }
-import ./line_actions { LineActions, RetireDialog, RewordMenu }
-import ./line_dialogs { AddLineDialog }
+import ./line_actions { LineMenu }
+import ./line_dialogs { AddLineDialog, RetireQuestion }
 import ./parts { EmptyState }
 import ./record_parts { Legend, Strip, VerdictBadge }
 
@@ -100,30 +100,27 @@ view SortableLines(id: Text, listed: List<ListedLine>, records: List<Record>) {
 
 view LineRow(id: Text, line: ListedLine, records: List<Record>, is_owner: Bool) {
   live record = copy records.first_where(other => other.id == line.id)
-  var retiring: Record? = none
 
-  <div class="line">
-    <div class="about">
-      <div class="words">
-        <a class="line-text" href="/checklists/{id}/review/{line.id}">{line.wording.text}</a>
-        if not line.wording.hint.is_blank() { <small class="muted">{line.wording.hint}</small> }
-      </div>
-      if @record is some(record) {
-        if record.verdict is :ticked_but_missed | :essential | :could_retire {
-          <VerdictBadge record={record}/>
+  <RetireQuestion id={id}>
+    view around(retirement) {
+      <div class="line">
+        <div class="about">
+          <div class="words">
+            <a class="line-text" href="/checklists/{id}/review/{line.id}">{line.wording.text}</a>
+            if not line.wording.hint.is_blank() { <small class="muted">{line.wording.hint}</small> }
+          </div>
+          if @record is some(record) {
+            if record.verdict is :ticked_but_missed | :essential | :could_retire {
+              <VerdictBadge record={record}/>
+            }
+            <Strip id={id} record={record}/>
+          }
+        </div>
+        if is_owner {
+          // The menu starts over when the record comes, since its items change.
+          <LineMenu key={@record is none} id={id} line={line} record={@record} on.retire={retirement.ask(value)}/>
         }
-        <Strip id={id} record={record}/>
-      }
-    </div>
-    if is_owner {
-      if @record is some(record) {
-        <LineActions id={id} record={record} is_menu={true} on.retire={@retiring = record}/>
-      } else {
-        <RewordMenu id={id} line={line}/>
-      }
+      </div>
     }
-  </div>
-  if @retiring is some(chosen) {
-    <RetireDialog id={id} record={chosen} on.close={@retiring = none}/>
-  }
+  </RetireQuestion>
 }

@@ -4,10 +4,10 @@ import locale
 import widgets/relative_time { RelativeTime }
 import ../../src/checklists
 import ../../src/lines
-import ../../src/record { Record }
 import ../../src/review { ShownCatch, ShownEssential }
 import ./layout { ChecklistLayout }
-import ./line_actions { LineActions, RetireDialog }
+import ./line_actions { LineButtons }
+import ./line_dialogs { RetireQuestion }
 import ./mistake_row { MistakeRow }
 import ./parts { SeriousBadge }
 import ./record_parts { Strip, VerdictBadge, explain }
@@ -16,7 +16,6 @@ view LineScreen(id: Text, line_id: Int) at "/checklists/{id}/review/{line_id}" i
   live checklist = await Server.checklists.summary(id)
   live story = await Server.review.one_line(id, line_id)
   live record = @story.record
-  var retiring: Record? = none
   live standing = if @record.verdict is :retired | :wanted_back(_) {
     "Retired"
   } else {
@@ -24,18 +23,19 @@ view LineScreen(id: Text, line_id: Int) at "/checklists/{id}/review/{line_id}" i
   }
 
   <title>{@record.wording.text}</title>
-  <header>
-    <hgroup>
-      <h1>{@record.wording.text}</h1>
-      <p>"{@standing} {locale.moment_date(@record.since)}. {@record.wording.hint}"</p>
-    </hgroup>
-    if @checklist.is_owner {
-      <LineActions id={id} record={@record} on.retire={@retiring = @record}/>
+  <RetireQuestion id={id}>
+    view around(retirement) {
+      <header>
+        <hgroup>
+          <h1>{@record.wording.text}</h1>
+          <p>"{@standing} {locale.moment_date(@record.since)}. {@record.wording.hint}"</p>
+        </hgroup>
+        if @checklist.is_owner {
+          <LineButtons id={id} record={@record} on.retire={retirement.ask(value)}/>
+        }
+      </header>
     }
-  </header>
-  if @retiring is some(chosen) {
-    <RetireDialog id={id} record={chosen} on.close={@retiring = none}/>
-  }
+  </RetireQuestion>
   <div class="card row summary">
     <div class="words"><VerdictBadge record={@record}/> <p>{explain(@record)}</p></div>
     <Strip id={id} record={@record}/>
