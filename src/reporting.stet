@@ -37,26 +37,11 @@ export mutation correct(
   var mistake = me.mistake_to_change(db, mistake_id)
   report = change.over(Report(mistake))
   (link, run_number) = (checked_link(db, me, report), checked_run_number(db, me, report))
-
-  // A new link is new evidence about a line, but mending a typo or changing how serious it was
-  // isn't.
-  if link != mistake.link or run_number != mistake.run_number {
-    mistake.runs_before = me.ended_run_count(db)
-    mistake.is_set_aside = false
-  }
-
-  if link != mistake.link { mistake.relinked_at = tx.now }
-  corrected = Mistake {
-    ..mistake,
-    description: report.description,
-    link,
-    run_number,
-    is_serious: report.is_serious,
-    is_set_aside: mistake.is_set_aside and not report.is_serious,
-  }
-
-  me.save_mistake(edit db, mistake_id, corrected)
-  Report(corrected)
+  mistake.description = report.description
+  mistake.relink(link, run_number, me.ended_run_count(db), tx.now)
+  mistake.set_serious(report.is_serious)
+  me.save_mistake(edit db, mistake_id, mistake)
+  Report(mistake)
 }
 
 export mutation withdraw(
@@ -89,10 +74,8 @@ export mutation close_gap(
   }
 
   seen.check_unchanged(Report(mistake))
-  mistake.link = :line(lines.add_new(edit db, me, wording, in_place_of, tx.now))
-  mistake.relinked_at = tx.now
-  mistake.runs_before = me.ended_run_count(db)
-  mistake.is_set_aside = false
+  line_id = lines.add_new(edit db, me, wording, in_place_of, tx.now)
+  mistake.relink(:line(line_id), mistake.run_number, me.ended_run_count(db), tx.now)
   me.save_mistake(edit db, mistake_id, mistake)
 }
 
@@ -118,11 +101,11 @@ export mutation set_aside(
   me.save_mistake(edit db, mistake_id, Mistake { ..mistake, is_set_aside: true })
 }
 
-// This isn't a new link, so the mistake keeps its dates.
 export mutation count_again(user: User, edit db: State, id: Text, mistake_id: Text) {
   me = access.owner(db, user, id)
-  mistake = me.mistake_to_change(db, mistake_id)
-  me.save_mistake(edit db, mistake_id, Mistake { ..mistake, is_set_aside: false })
+  var mistake = me.mistake_to_change(db, mistake_id)
+  mistake.count_again()
+  me.save_mistake(edit db, mistake_id, mistake)
 }
 
 fn checked_link(db: State, me: Member, report: Report) -> Link {

@@ -118,7 +118,13 @@ view LineRow(id: Text, line: ListedLine, records: List<Record>, is_owner: Bool) 
         </div>
         if is_owner {
           // The menu starts over when the record comes, since its items change.
-          <LineMenu key={@record is none} id={id} line={line} record={@record} on.retire={retirement.ask(value)}/>
+          <LineMenu
+            key={@record is none}
+            id={id}
+            line={line}
+            record={@record}
+            on.retire={retirement.ask(value)}
+          />
         }
       </div>
     }

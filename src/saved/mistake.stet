@@ -32,3 +32,23 @@ pub fn Mistake.linked_at(self) -> Moment { @relinked_at else @reported.at }
 pub fn Mistake.counts_against(self, line_id: Int) -> Bool {
   @link == :line(line_id) and not @is_set_aside
 }
+
+// A new link or delivery is new evidence, so the mistake is dated afresh, and counts again if it
+// was set aside. Giving it the ones that it has changes nothing.
+pub fn Mistake.relink(edit self, link: Link, run_number: Int?, ended_runs: Int, now: Moment) {
+  if link == @link and run_number == @run_number { return }
+  if link != @link { @relinked_at = now }
+  @link = link
+  @run_number = run_number
+  @runs_before = ended_runs
+  @count_again()
+}
+
+// This isn't a new link, but a serious mistake always counts.
+pub fn Mistake.set_serious(edit self, is_serious: Bool) {
+  if is_serious { @count_again() }
+  @is_serious = is_serious
+}
+
+// Nor is this, so the mistake keeps its dates.
+pub fn Mistake.count_again(edit self) { @is_set_aside = false }
