@@ -64,22 +64,23 @@ export mutation move(user: User, edit db: State, id: Text, line_id: Int, before:
 
 export mutation retire(user: User, edit db: State, edit tx: Tx, id: Text, seen: Seen<Record>) {
   me = access.owner(db, user, id)
-  var line = me.line(db, seen.value.id), checklist = me.checklist(db)
+  var checklist = me.checklist(db)
+  line = me.line(db, seen.value.id)
   checklist.remove(line.id)
-  check_may_retire(db, me, line, seen)
-  line.since = tx.now
+  save_as_retired(edit db, me, line, seen, tx.now)
   me.save_checklist(edit db, checklist)
-  me.save_line(edit db, line)
 }
 
-// The owner passes the record that they saw, so a line that has just caught something isn't retired
-// on an old suggestion.
-fn check_may_retire(db: State, me: Member, line: Line, seen: Seen<Record>) {
+// All that happens to a line that has been taken off the list, alone or in a swap. The owner passes
+// the record that they saw, so a line that has just caught something isn't retired on an old
+// suggestion.
+fn save_as_retired(edit db: State, me: Member, line: Line, seen: Seen<Record>, now: Moment) {
   if line.essential is not none {
     fail calls.invalid("“{line.wording.text}” is essential, so it can't be retired.")
   }
 
   check_is_as_seen(db, me, line, seen)
+  me.save_line(edit db, Line { ..line, since: now })
 }
 
 // The next two have claims so that the proofs of `State.rules` can go by those. Without them, the
@@ -161,8 +162,7 @@ fn put_on_list(edit db: State, me: Member, line: Line, in_place_of: Record?, now
   if in_place_of is some(seen) {
     outgoing = me.line(db, seen.id)
     checklist.swap(outgoing.id, line.id)
-    check_may_retire(db, me, outgoing, Seen.of(seen))
-    me.save_line(edit db, Line { ..outgoing, since: now })
+    save_as_retired(edit db, me, outgoing, Seen.of(seen), now)
   } else {
     checklist.add(line.id)
   }
