@@ -5,10 +5,8 @@ import time
 import server/backend { User }
 import server/members { Members }
 import server/private_rows { Private, Reader }
-import ../share/limits { recent_runs }
 import ./gathering
-import ./history { History, is_held_against }
-import ./rules { opened }
+import ./history { History }
 import ./saved/allowance { Allowance, entries_per_day, used_on }
 import ./saved/checklist { Checklist, Line }
 import ./saved/mistake { Mistake }
@@ -198,14 +196,6 @@ pub fn Member.completed_run_numbers(self, db: State) -> List<Int> {
   db.runs.all_by(it => it.completed).under(@checklist_id()).map(row => row.key().1)
 }
 
-// A mistake is recent if at least this many runs had ended when it was linked. That agrees with
-// `History.is_recent`, without reading the history.
-fn Member.recent_from(self, db: State) -> Int {
-  completed = db.runs.all_by(it => it.completed).under(@checklist_id())
-  latest = completed.reversed().limit(recent_runs).map(row => row.walk_key().1)
-  if latest.size < recent_runs { 0 } else { latest[recent_runs - 1] }
-}
-
 pub fn Member.may_undo(self, mark: Mark) -> Bool {
   not mark.is_catch or mark.stamp.by == @id or @is_owner()
 }
@@ -235,37 +225,9 @@ pub fn Member.mistakes_in_run(self, db: State, number: Int) -> List<Mistake> {
   @open_all(db.mistakes.all_with_key(it => it.run, (@checklist_id(), number)).values())
 }
 
-// These are in the order that they were reported, and include any that are set aside.
-fn Member.recent_mistake_keys(self, db: State, line_id: Int) -> List<(Text, Text)> {
-  linked = db.mistakes.all_by(it => it.line).under((@checklist_id(), line_id))
-  linked.from((@checklist_id(), line_id, @recent_from(db))).keys().sorted()
-}
-
-// Whether a recent mistake counts against a line, or with `only_serious`, a serious one does.
-pub spec fn Member.has_recent_mistake(self, db: State, line_id: Int, only_serious: Bool) -> Bool {
-  any key in @recent_mistake_keys(db, line_id) {
-    opened(@checklist_id(), db.mistakes.row(key)) is some(mistake)
-      and is_held_against(mistake, line_id)
-      and (mistake.is_serious or not only_serious)
-  }
-}
-
-// Of the recent mistakes that count against a line, gives the last serious one to be reported, or
-// else the last of any. There can be too many to hold at once, so this reads them one by one.
-pub fn Member.mistake_to_recall(self, db: State, line_id: Int) -> Mistake? {
-  claim if result is some(mistake) { is_held_against(mistake, line_id) }
-  claim (result is not none) == @has_recent_mistake(db, line_id, only_serious: false)
-  claim (result?.is_serious == true) == @has_recent_mistake(db, line_id, only_serious: true)
-
-  var last_minor: Mistake? = none
-  for key in reverse @recent_mistake_keys(db, line_id) {
-    if @open(db.mistakes.get(key)) is some(mistake) and mistake.counts_against(line_id) {
-      if mistake.is_serious { return mistake }
-      if last_minor is none { last_minor = mistake }
-    }
-  }
-
-  last_minor
+// For showing a mistake. To change one, use `mistake_to_change`.
+pub fn Member.mistake(self, db: State, id: Str) -> Mistake? {
+  @open(db.mistakes.get((@checklist_id(), id)))
 }
 
 pub fn Member.may_change(self, mistake: Mistake) -> Bool {
@@ -273,8 +235,7 @@ pub fn Member.may_change(self, mistake: Mistake) -> Bool {
 }
 
 pub fn Member.mistake_to_change(self, db: State, id: Str) -> Mistake {
-  mistake = @open(db.mistakes.get((@checklist_id(), id)))
-    else fail calls.not_found("That report has been withdrawn.")
+  mistake = @mistake(db, id) else fail calls.not_found("That report has been withdrawn.")
   if not @may_change(mistake) {
     fail calls.forbidden("Only the person who reported a mistake, or the owner, can change it.")
   }

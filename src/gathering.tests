@@ -6,7 +6,7 @@ import ./helpers { Shop, new_shop, spelling }
 import ./lines
 import ./main { play }
 import ./mistakes { Report }
-import ./runs { Reminder }
+import ./reminders { Reminder }
 import ./verdicts { Verdict }
 
 with scenarios

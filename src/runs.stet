@@ -3,8 +3,10 @@ import server/backend { User }
 import ./access { Member }
 import ./account { name_of }
 import ./mistakes { ShownMistake }
+import ./reminders { Reminder, reminder_for }
 import ./saved/checklist { Wording }
-import ./saved/run { Mark, Run, Stamp }
+import ./saved/mistake { Mistake }
+import ./saved/run { Mark, Run, RunLine, Stamp }
 import ./state { State }
 
 // A Stamp, with the person's name in place of their id.
@@ -65,8 +67,6 @@ export query under_way(user: User, db: State, id: Text) -> List<RunSummary> {
   access.member(db, user, id).open_runs(db).map(run => summarize(db, run))
 }
 
-pub data Reminder { description: Text, is_serious: Bool }
-
 pub data Check {
   key line_id: Int,
   wording: Wording,
@@ -74,7 +74,22 @@ pub data Check {
   may_undo: Bool,
   has_mistake: Bool,  // in this delivery, and not set aside
   has_serious_mistake: Bool,
-  reminder: Reminder?,  // the latest recent mistake to get past this line, with serious ones first
+  reminder: Reminder?,
+}
+
+// `slipped` has the mistakes that name the line's run.
+fn Check.new(db: State, me: Member, line: RunLine, mark: read Mark?, slipped: [Mistake]) -> Check {
+  Check {
+    line_id: line.id,
+    wording: line.wording,
+    mark: mark.map(it => ShownMark(db, line.id, it)),
+    may_undo: mark is some(it) and me.may_undo(it),
+    has_mistake: slipped.any(mistake => mistake.counts_against(line.id)),
+    has_serious_mistake: slipped.any(
+      mistake => mistake.link == :line(line.id) and mistake.is_serious
+    ),
+    reminder: reminder_for(db, me, line.id),
+  }
 }
 
 pub data RunSheet {
@@ -86,51 +101,22 @@ pub data RunSheet {
 }
 
 export query sheet(user: User, db: State, id: Text, number: Int) -> RunSheet {
-  // Each reminder is of a mistake that's linked to its line, and isn't set aside.
+  // This carries what's proved of a reminder through to the reply.
   claim if succeeds {
     every check in result.checks {
-      if check.reminder is some(reminder) {
-        access.member(db, user, id).mistake_to_recall(db, check.line_id) is some(mistake)
-          and mistake.link == :line(check.line_id)
-          and not mistake.is_set_aside
-          and mistake.description == reminder.description
-      }
-    }
-  }
-
-  // A line has a reminder just when it has a recent mistake, and it's serious if any of them is.
-  claim if succeeds {
-    every check in result.checks {
-      reader = access.member(db, user, id)
-      (check.reminder is not none)
-          == reader.has_recent_mistake(db, check.line_id, only_serious: false)
-        and (check.reminder?.is_serious == true)
-          == reader.has_recent_mistake(db, check.line_id, only_serious: true)
+      identical(check.reminder, reminder_for(db, access.member(db, user, id), check.line_id))
     }
   }
 
   me = access.member(db, user, id)
   run = me.run(db, number)
-  own = me.mistakes_in_run(db, number)
+  slipped = me.mistakes_in_run(db, number)
   RunSheet {
     summary: summarize(db, run),
-    checks: run.lines.map(line => Check {
-      line_id: line.id,
-      wording: line.wording,
-      mark: run.marks.get(line.id).map(mark => ShownMark(db, line.id, mark)),
-      may_undo: run.marks.get(line.id) is some(mark) and me.may_undo(mark),
-      has_mistake: own.any(mistake => mistake.counts_against(line.id)),
-      has_serious_mistake: own.any(
-        mistake => mistake.link == :line(line.id) and mistake.is_serious
-      ),
-      reminder: me.mistake_to_recall(db, line.id).map(mistake => Reminder {
-        description: mistake.description,
-        is_serious: mistake.is_serious,
-      }),
-    }),
+    checks: run.lines.map(line => Check(db, me, line, run.marks.get(line.id), slipped)),
     ended: run.ending.map(ending => Signature(db, ending.stamp)),
     has_list_changed: has_list_changed(db, me, run),
-    mistakes: own.map(mistake => ShownMistake(db, me, mistake)),
+    mistakes: slipped.map(mistake => ShownMistake(db, me, mistake)),
   }
 }
 
