@@ -225,9 +225,9 @@ pub fn Member.mistakes_in_run(self, db: State, number: Int) -> List<Mistake> {
   @open_all(db.mistakes.all_with_key(it => it.run, (@checklist_id(), number)).values())
 }
 
-// For showing a mistake. To change one, use `mistake_to_change`.
-pub fn Member.mistake(self, db: State, id: Str) -> Mistake? {
-  @open(db.mistakes.get((@checklist_id(), id)))
+// For a key that was found in an index. Another checklist's gives none.
+pub fn Member.mistake_at(self, db: State, key: (Text, Text)) -> Mistake? {
+  @open(db.mistakes.get(key))
 }
 
 pub fn Member.may_change(self, mistake: Mistake) -> Bool {
@@ -235,7 +235,8 @@ pub fn Member.may_change(self, mistake: Mistake) -> Bool {
 }
 
 pub fn Member.mistake_to_change(self, db: State, id: Str) -> Mistake {
-  mistake = @mistake(db, id) else fail calls.not_found("That report has been withdrawn.")
+  mistake = @open(db.mistakes.get((@checklist_id(), id)))
+    else fail calls.not_found("That report has been withdrawn.")
   if not @may_change(mistake) {
     fail calls.forbidden("Only the person who reported a mistake, or the owner, can change it.")
   }

@@ -77,13 +77,14 @@ fn History.quiet_from(self, line: Line) -> Int {
 fn History.wait(self, line_id: Int) -> Int {
   claim result == @earned_wait(line_id)
 
-  @wait_given(@catches_of(line_id), line_id)
+  wait_for(line_id, @catches_of(line_id), @mistakes)
 }
 
-// For a caller that has the line's catches already, since finding them reads every run.
-pub fn History.wait_given(self, catches: [Catch], line_id: Int) -> Int {
+// A record calls this with the catches and mistakes that it has found, so as not to read the
+// history again.
+pub fn wait_for(line_id: Int, catches: [Catch], mistakes: [Mistake]) -> Int {
   is_serious = catches.any(it => it.mark.is_serious)
-    or @mistakes.any(mistake => mistake.is_serious and mistake.link == :line(line_id))
+    or mistakes.any(mistake => mistake.is_serious and mistake.link == :line(line_id))
   if is_serious { return serious_wait }
   (catches.size * wait_per_catch).clamp(shortest_wait, longest_usual_wait)
 }

@@ -12,8 +12,9 @@ pub type Outcome = fine | caught | missed
 pub data Result { key run_number: Int, delivery: Text, outcome: Outcome, is_serious: Bool }
 
 pub fn results_of(history: History, line_id: Int) -> List<Result> {
-  results_in(history.ended, line_id, history.mistakes)
-    + results_in(history.open, line_id, history.mistakes)
+  serious = runs_named_by(history.mistakes.filter(mistake => mistake.is_serious), line_id)
+  results_in(history.ended, line_id, history.mistakes, serious)
+    + results_in(history.open, line_id, history.mistakes, serious)
 }
 
 pub fn last_ten(results: [Result]) -> [Result] { results[max(0, results.size - recent_runs)..] }
@@ -23,7 +24,7 @@ pub fn has_miss_for(results: [Result], mistake: Mistake) -> Bool {
 }
 
 // A catch counts whatever becomes of its run, but a tick only counts once the run is completed.
-fn results_in(runs: [Run], line_id: Int, mistakes: [Mistake]) -> List<Result> {
+fn results_in(runs: [Run], line_id: Int, mistakes: [Mistake], serious: Set<Int>) -> List<Result> {
   claim result.size == runs.count(run => was_caught(run, line_id) or was_ticked(run, line_id))
   claim result.count(it => it.outcome is :caught) == runs.count(run => was_caught(run, line_id))
   claim result.count(it => it.outcome is :missed)
@@ -31,7 +32,6 @@ fn results_in(runs: [Run], line_id: Int, mistakes: [Mistake]) -> List<Result> {
   claim shows_each_miss(result, runs, line_id, mistakes)
 
   got_past = runs_named_by(mistakes, line_id)
-  serious = runs_named_by(mistakes.filter(mistake => mistake.is_serious), line_id)
   prove every run in runs {
     (result_in(run, line_id, got_past, serious)?.outcome == :missed)
       == was_missed(run, line_id, mistakes)

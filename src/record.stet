@@ -1,5 +1,5 @@
 // What a checklist's history says about each of its lines.
-import ./history { History, was_caught, was_caught_seriously, was_missed, was_ticked }
+import ./history { History, wait_for, was_caught, was_caught_seriously, was_missed, was_ticked }
 import ./outcomes { Result, last_ten, results_of }
 import ./saved/checklist { Line, Wording }
 import ./verdicts { Verdict, verdict_of }
@@ -64,7 +64,7 @@ pub fn Record.new(history: History, line: Line, is_listed: Bool) -> Record {
     serious_mistakes: linked.count(mistake => mistake.is_serious),
     mistakes_set_aside: linked.count(mistake => mistake.is_set_aside),
     quiet_runs: history.quiet_runs(line),
-    wait: history.wait_given(catches, line.id),
+    wait: wait_for(line.id, catches, linked),
     latest: last_ten(results),
     verdict: verdict_of(history, line, is_listed, results),
   }

@@ -1,8 +1,8 @@
 // Which of a line's recent mistakes a run reminds the team of.
 import ../share/limits { recent_runs }
 import ./access { Member }
-import ./gathering { saved_mistake }
 import ./history { is_held_against }
+import ./rules { opened }
 import ./saved/mistake { Mistake }
 import ./state { State }
 
@@ -33,7 +33,7 @@ fn mistake_to_recall(db: State, me: Member, line_id: Int) -> Mistake? {
 
   var last_minor: Mistake? = none
   for key in reverse recent_mistake_keys(db, me, line_id) {
-    if me.mistake(db, key.1) is some(mistake) and mistake.counts_against(line_id) {
+    if me.mistake_at(db, key) is some(mistake) and mistake.counts_against(line_id) {
       if mistake.is_serious { return mistake }
       if last_minor is none { last_minor = mistake }
     }
@@ -59,7 +59,7 @@ fn recent_from(db: State, me: Member) -> Int {
 // Whether a recent mistake counts against a line, or with `only_serious`, a serious one does.
 spec fn has_recent_mistake(db: State, me: Member, line_id: Int, only_serious: Bool) -> Bool {
   any key in recent_mistake_keys(db, me, line_id) {
-    saved_mistake(db, me.checklist_id(), key.1) is some(mistake)
+    opened(me.checklist_id(), db.mistakes.row(key)) is some(mistake)
       and is_held_against(mistake, line_id)
       and (mistake.is_serious or not only_serious)
   }
