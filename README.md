@@ -1,73 +1,54 @@
 # Catchlist
 
-A checklist with a memory. A team runs it before every delivery, marking each line as fine or as having caught a problem, and reports the mistakes that slip through. The app ranks the lines by catches, points out those that were ticked despite a later mistake, and suggests quiet ones for retirement, so the list stays within its maximum without losing the lines that work. A line that has caught more, or anything serious, waits longer to be suggested, and one that the owner calls essential never is. A full list offers to swap a line for a new one. The owner can set aside a mistake that no check could have caught, which stays on record but no longer counts against its line.
+Catchlist is a web app for a team that goes through the same checklist before every delivery. Checklists tend to grow until people tick them without looking. This one has a fixed maximum length, and remembers which lines catch problems and which let mistakes through. That shows its owner which lines to keep, which to reword, and which to retire.
 
-    stet run --watch    # serves it at http://127.0.0.1:8081, and needs Node 22.15 or later
-    stet test           # with --scripts, this also tries the built server, using Python 3 and Chromium
-    stet prove
-    stet build && slow/longest_history.py    # makes a delivery in Chromium, after 20,000 runs
-    stet build && slow/upgrade.py OLD_BUILD  # carries on from runs that an older build saved
+## Try it
+You need Stet, and Node 22.15 or later. Start the server from this folder, wait for it to build, and open http://127.0.0.1:8081.
 
-It needs no settings. Create an account, with the code that the server prints in place of mailing it, and then a checklist. You're its owner, and its Team screen has a link by which others ask to join. NOTES.md says who may do what, and how the brief was read.
+    stet run --watch
+
+1. Press **Create an account**. Enter `ann@example.com`, the name `Ann` and a password, and press **Join**. The server prints a code in your terminal, in place of mailing it. Enter that, and press **Join** again.
+2. Press **New checklist**. Name it `Print orders`, set its maximum length to `5`, and press **Create checklist**. A maximum can be from 3 to 30 lines.
+3. Press **Add a line**, type `Spelling`, and press **Add to the list**. Do the same for `Allergens` and `Ink`.
+4. Type `Menus` under "What's about to go out?", and press **Start a run**.
+5. On Spelling, press **Caught a problem**, type `Desert for dessert`, and press **Record catch**. Press **Fine** on the other two lines, and then **Complete run**.
+6. Now suppose that the client finds a mistake. Press **Report a mistake**, and type `The nut warning was missing`. Choose **Yes, a line covers this**, pick Allergens, and press **Report it**.
+7. Open **Review**. It counts one completed run, one problem caught and one that slipped through. Allergens is under "Worth a look", since it was ticked and still let a mistake past. The ranking says:
+
+| Line | Catches | Verdict |
+|-|-|-|
+| Spelling | 1 | Catching problems |
+| Allergens | 0 | Ticked, but missed |
+| Ink | 0 | Quiet for 1 of 10 |
+
+After nine more runs with every line fine, the review says that Ink "Could be retired". Only the owner can retire it. To bring in a teammate, send them the link on the **Team** screen, and let them in there once they ask. NOTES.md has the rest of the rules, including those for serious catches, essential lines, swaps and mistakes that are set aside.
 
 ## What's proved
-The proofs are about the server, and take it that Stet's store works as it says. They say nothing of the page, or of a call that panics. A server that refused everything would pass them too. So it's only tested that an allowed call is accepted, and that it saves what was sent, such as the "Serious" box.
+SPEC.md's two rules are proved:
+- **A run keeps the lines that it started with,** in the same words and order, whatever the owner does meanwhile.
+- **A line is only suggested for retirement if its last ten completed runs have no catches and no linked mistakes,** even ones that are set aside. A line with fewer than ten is never suggested.
 
-**For every change that the server can make:**
-- A run starts with the checklist's lines. Their words and order never change, and nor does its delivery. No other line is marked in it.
-- A run is only completed with every line marked, and never changes once it has ended. No run or line is deleted.
-- A list never grows past its maximum, and the maximum never changes. It has only its own checklist's lines, and none of them twice.
-- Only the owner changes the lines or the team, though a member can leave or take over. Only the team changes its runs and mistakes.
-- Only a listed line is made essential, and an essential line never leaves the list. Only the owner makes one essential, in their own name, or lifts that.
-- Nobody is put on a team without asking.
-- A checklist's owner changes only when they hand it over, or when a teammate takes it for themselves while the owner's account is disabled. A takeover keeps everyone on the team. The new owner is always a teammate whose account isn't disabled.
-- Nobody starts or ends a run, marks a line or reports a mistake in another's name. Only its author or the owner changes a catch or a report.
-- A mistake is linked to a gap or to one of its checklist's lines, and any run that it names is a completed one.
-- Only the owner sets a mistake aside, and no serious mistake is ever set aside. It counts again once it's made serious or its link or delivery changes, and otherwise only when the owner says so. Neither setting it aside nor counting it again changes when it was linked.
-- Runs are put in the order that they end. A mistake records how many had ended when it was linked, and so does a line when it's brought back.
-- Everything is saved under its own checklist and id.
+So are these:
+- A list never outgrows its maximum or loses an essential line. No line or run is deleted. A run is only completed with every line marked, and never changes once it has ended.
+- Only the owner changes the lines or sets a mistake aside. Only they change the team, though a member can leave, or take over from an owner whose account is disabled. Only its author or the owner changes a catch or a report, and nobody marks a line or reports a mistake in another's name.
+- The server only opens a checklist's name, lines, runs and mistakes for its team. Anyone else gets the same refusal from each query that src/privacy.stet lists, whether or not the checklist exists. For the query that offers a takeover, fetching the saved data is only tested.
+- The review reads the whole history. Each listed line's wait, and its counts of runs, catches, misses and linked mistakes, are right, and the ranking goes by catches.
+- A line's verdict is "Could be retired", "Ticked, but missed" or "Essential" exactly when NOTES.md says. The same goes for "Needed again" on a line's own screen.
+- A swap for a new or a retired line takes just the chosen line off the list, and puts the other last.
+- A line has a reminder exactly when one of the recent mistakes that were found for it isn't set aside, and the reminder is serious if any of those is. Finding them, and choosing the latest, are only tested.
 
-**For a swap** that adds a line or brings one back: the chosen line leaves the list, the incoming one goes last, and no other moves. A swap for a gap is only tested, and so is refusing a swap because the chosen line's record has changed.
+The proofs are about the server, and assume that Stet's store works as it says. They say nothing of a call that panics, and a server that refused everything would pass them too. `stet prove --list-claims` prints every claim.
 
-**For the review, and each line's own screen.** A mistake is *recent* until ten runs have been completed since it was linked. A catch is recent while its run is open, and then for ten more completed runs.
-- Every run and mistake of the checklist is read, each just once, with the runs in the order that they ended.
-- A line is only suggested for retirement if it has had ten completed runs, and the last ten have no catches and no linked mistakes, even ones that are set aside.
-- A listed line is suggested exactly when all of these hold:
-  - It isn't essential, and no open run has a catch on it.
-  - Its quiet runs have reached its wait. Those are its completed runs since its last catch, since its last mistake that isn't set aside, and since it was last kept or brought back. That pressing Keep restarts them is only tested.
-  - None of its linked mistakes, even one that's set aside, names one of the last ten completed runs that had the line.
-- A line's wait is ten runs for each catch, but at least 10 and at most 50. With any serious catch or serious linked mistake it's 100, so no line is suggested within 100 completed runs of either.
-- Each suggested line is among the suggestions once. Those with nothing serious come first, and then they go by fewer catches and fewer linked mistakes. Breaking a tie, by more quiet runs and then the list's order, is only tested.
-- The choices for a swap are just the listed lines that aren't essential, with the suggested ones first. That they're offered just when the list is full, and the rest of their order, are only tested.
-- A listed line is "Ticked, but missed" exactly when a recent mistake that isn't set aside is linked to it, and names a completed run in which it was marked fine. Any other listed line is labeled "Essential" exactly when it's essential.
-- A line's counts of runs, catches, misses and linked mistakes are right, and so is how many of those catches and mistakes were serious. A mistake that's set aside is still linked, but isn't a miss. The number of quiet runs that's shown, as in "Quiet for 5 of 10", is only tested, and so is which delivery had its latest catch.
-- The ranking has each listed line once, with the most catches first. Lines with as many share a rank, and the one with fewer runs comes first.
-- A retired line is never suggested.
-- On its own screen, a retired line is "Needed again" exactly when it has had a recent catch, or a recent mistake that isn't set aside, since it was last retired. The reason given is the right one. That the review lists every retired line, and points out those that are needed again, is only tested. So is saving the time of a catch, a report or a retirement.
-- "Slipped through" counts every mistake. The count of recent gaps leaves out just those that are set aside.
-
-**For a run's reminders:** each is of a mistake that's linked to its line, and isn't set aside. A line has one just when a mistake that counts is among the recent ones that were found for it, and it's serious just when one of those is. Finding the recent ones, and choosing the latest, are only tested.
-
-**For outsiders:**
-- The server only opens a checklist's name, lines, runs, mistakes and applicants' addresses for someone on its team. This doesn't cover who is on a team, or the numbers by which its records are counted and looked up.
-- Anyone else gets the same refusal from each of the fourteen queries that src/privacy.stet lists, whatever is saved, and whether or not the checklist exists. A new query has to be added to that list by hand. For the one that offers a takeover, fetching the saved data is outside the proof.
-- The Team screen's list of applicants is only sent to the owner.
-
-That no other reply leaks anything, including the refusal of a change, is only tested.
-
-## What's checked at run time
-A change that breaks one of these isn't saved. The first two are also checked on the saved rows when a new build starts.
-- A checklist's runs are counted 1, 2, 3 and so on as they end, with no gap and no tie.
-- No mistake was linked after more runs than have ended.
-- Only staff set someone else's name.
-- Nobody adds more than a day's allowance, which is enough for one person to start 333 runs of 30 lines.
+A few rules aren't proved, but are checked on every change, which isn't saved if it breaks one. Ended runs are numbered with no gaps, no mistake is linked after more runs than have ended, only staff set someone else's name, and nobody goes over a day's allowance.
 
 ## What's only tested
-Everything else, including the review's other totals and labels, a line's last ten squares, passing the review on to the first screen, which of a run's lines a mistake got past, refusing to set aside a report that has changed, the "Serious" and "Set aside" labels, accounts, and all of the page. src/gathering.tests compares the server's review and reminders with a plain diary, over generated histories. src/begun_catches.tests does the same for a catch's form, as its author leaves and a teammate records, and src/delivery_search.tests for "Which delivery?". Other tests cover screens that are out of date, people acting at once, lost replies, strangers and crashes.
+Apart from some smaller claims, everything else is only tested. That includes all of the page, accounts, and that an allowed call is accepted and saves what was sent, such as the "Serious" box, the time, or a press of Keep. It also includes the review's other verdicts and figures, the last tie-breaks among suggestions, a swap for a gap, refusing a decision made from an out-of-date screen, and that no other reply leaks anything.
+
+The tests play the real page against the real server, with lost replies, crashes, strangers and people acting at once. They compare the review, reminders, begun catches and "Which delivery?" with plain models, over generated steps.
 
 ## Limits
-- Every run is kept. A checklist's review, each line's own screen, the table of runs, and retiring or swapping a line all read its whole history. With 30 lines of the longest plain text, the review took under 150 ms at 3,000 runs, and about 400 ms at 12,000. By 15,000 it needs more memory than a request may have, and fails. Shorter lines last longer, and text that isn't ASCII can take four times the room.
-- Past that limit, the first screen still shows the lines' words, starts runs and opens those under way, and says that the records couldn't be worked out. If it was already open, it keeps the last records and says that it's out of date. Runs and reports work as usual, but no line can be retired or swapped, so a full list can't make room. Nor does the page show which lines are essential, or offer to change that.
+- Every run is kept. The review, each line's own screen, the table of runs, and retiring or swapping a line all read a checklist's whole history. With 30 lines of the longest plain text, the review took under 150 ms at 3,000 runs, and about 400 ms at 12,000. By 15,000 it needs more memory than a request may have, and fails. Shorter lines last longer, and text that isn't ASCII can take four times the room.
+- Past that limit, the first screen still shows the lines' words, starts runs and opens those under way. It says that the records couldn't be worked out, and offers to try again. If it was already open, it keeps the last records and says that it's out of date. Runs and reports work as usual, and the owner can add, move and reword lines. But no line can be retired or swapped, so a full list can't make room. Nor does the page show which lines are essential, or offer to change that.
 - Tens of thousands of reports can stop the review too, even with no runs. With the longest reports on one line, 20,000 worked, and 30,000 stopped the review and that line's screen. A run reads its lines' recent reports to find a serious one, and still opened in 50 ms with 36,000.
 - Once something is typed in "Which delivery?", it reads every completed run, since the oldest may have that name. That took about 200 ms at 20,000 runs.
 - Runs that are still under way are all read by each of a checklist's screens, so the same limit applies to how many are left open at once.
@@ -82,12 +63,6 @@ Everything else, including the review's other totals and labels, a line's last t
 - Completing a run doesn't notice a catch that was replaced by another on the same line.
 - Once anything has been saved as serious, essential or set aside, a build from before those existed won't start on the data.
 
-## Reading the code
-- src/saved/ has the saved types, src/state.stet and src/rules.stet the rules for changing them, and src/access.stet who may see what.
-- src/gathering.stet says what a whole history is, src/history.stet has the retirement rule and each line's wait, and src/record.stet the rest of what's worked out about a line. The other files in src/ are mostly what the screens in site/src/ call.
-- The page uses Stet's own parts. Mistakes, lines and people are plain lists and not data tables, since they have no columns to compare, and a swap's choices are radio buttons, since their order is fixed and one has to be picked. widgets/shortcuts is left out on purpose: one key that ticked line after line would invite the habit that this app is meant to expose. A takeover and a retirement are confirmed in a Dialog, since `dialog.confirm` would close as soon as someone else took over, or the line's card left the review.
-- Accounts are the starter's. Anyone can join, unless share/joining.stet says otherwise. At /people, staff invite and disable accounts, and admins give roles and can demote or disable each other. Neither role opens a checklist.
-
 ## Putting it online
 Stet's pages are experimental, and `stet doc KNOWN.pages` lists their known bugs.
 
@@ -97,3 +72,20 @@ For a hosting service, run `stet release --verify --target x86_64-linux-gnu` and
 - DATA is the folder that it saves in, which has to be on a disk that lasts. After the first start, set DATA_THERE=1, so that it won't start empty if that disk is missing. Back it up with `out/backup --from FOLDER --to NEW_FOLDER`, and never with cp.
 - ADMIN_EMAIL and ADMIN_PASSWORD add an admin. Use an address that's yours, since its mail can reset the password. If no admin can sign in, a new address adds another.
 - SMTP is the mail relay's HOST:PORT, and SMTP_LOGIN is user:password@HOST if it needs a login. MAIL_FROM is the sender's address, and SITE_URL is where a mail's links lead.
+
+Anyone can create an account, unless share/joining.stet says otherwise. At /people, staff invite and disable accounts, and admins give roles and can demote or disable each other. Neither role opens a checklist.
+
+## Working on it
+The server is in src/ and the page is in site/src/. AGENTS.md says how to add to them.
+- src/saved/ has the saved types, src/state.stet and src/rules.stet have the rules for changing them, and src/access.stet says who may see what.
+- src/history.stet has the retirement rule. src/record.stet puts a line's record together, src/verdicts.stet chooses its verdict, and src/reminders.stet chooses its reminder. src/history/ and src/gathering.stet have what their claims and proofs need.
+- The scenes are in src/*.tests, by topic, and share the shop in src/helpers.tests. src/readme.tests plays the example above.
+
+These commands check it. The scripts need Python 3 and Chromium.
+
+    stet prove --thorough
+    stet test --thorough --scripts
+    stet build && slow/longest_history.py    # makes a delivery after 20,000 runs
+    stet build && slow/upgrade.py OLD_BUILD  # carries on from runs that an older build saved
+
+The page uses Stet's own parts. Mistakes, lines and people are plain lists and not data tables, since they have no columns to compare, and a swap's choices are radio buttons, since their order is fixed and one has to be picked. widgets/shortcuts is left out on purpose: one key that ticked line after line would invite the habit that this app is meant to expose. A takeover and a retirement are confirmed in a Dialog, since `dialog.confirm` would close as soon as someone else took over, or the line's card left the review.
